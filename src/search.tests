@@ -1,0 +1,104 @@
+import ./groups { positions }
+import ./helpers { changes_of, picture_of, trial_of }
+import ./trials { Verdict }
+
+// Answers every question with `judge`, and returns the outcome and the trials.
+fn play(tied: Groups, judge: fn([Bool]) -> Verdict) -> (Outcome, List<Trial>) {
+  var answered = List<Trial>()
+  loop {
+    match next_step(answered, tied) {
+      :ask(question) =>
+        answered.push(Trial { changes: question.changes, verdict: judge(question.changes) })
+      :done(outcome) => return (outcome, answered)
+    }
+  }
+}
+
+fn fails_if(is_broken: Bool) -> Verdict {
+  if is_broken { :failed } else { :worked }
+}
+
+test "both configurations are checked, and then the halves and their parts" {
+  (outcome, answered) = play(Groups.new(4), changes => fails_if(changes[2]))
+  expect answered.map(trial => picture_of(trial.changes))
+    == ["xxxx", "....", "xx..", "..xx", "..x."]
+  expect outcome == :minimal(changes_of("..x."))
+}
+
+test "one culprit among eighty takes at most 16 trials" {
+  culprit = each(0..80)
+  (outcome, answered) = play(Groups.new(80), changes => fails_if(changes[culprit]))
+  expect outcome is :minimal(found) and positions(found) == [culprit]
+  expect answered.size <= 16
+}
+
+test "two culprits among eighty, which only fail together, take at most 34 trials" {
+  (first, second) = (each(0, 7, 22, 39), each(40, 41, 58, 79))
+  (outcome, answered) =
+    play(Groups.new(80), changes => fails_if(changes[first] and changes[second]))
+  expect outcome is :minimal(found) and positions(found) == [first, second]
+  expect answered.size <= 34
+}
+
+test "a removal is tried even if a larger trial worked" {
+  // The last change hides the failure of the first, so "x.x" working says nothing about "x..".
+  answered = [
+    trial_of("xx.", :failed),
+    trial_of("...", :worked),
+    trial_of("x.x", :worked),
+    trial_of(".x.", :worked),
+  ]
+  expect next_step(answered, Groups.new(3))
+    == :ask(Question { changes: changes_of("x.."), purpose: :removal })
+}
+
+test "an unclear removal leaves the result unconfirmed" {
+  (outcome, _) = play(Groups.new(4), changes => {
+    if changes[0] != changes[3] { :unclear } else { fails_if(changes[0]) }
+  })
+
+  expect outcome == :unconfirmed(changes_of("x..x"))
+}
+
+test "one change isn't minimal unless the working configuration was seen to work" {
+  (outcome, _) = play(Groups.new(1), changes => if changes[0] { :failed } else { :unclear })
+  expect outcome == :unconfirmed(changes_of("x"))
+}
+
+test "the hunt stops if the broken one isn't seen to fail, or the working one fails" {
+  expect play(Groups.new(3), _ => :worked).0 == :not_reproduced
+  expect play(Groups.new(3), _ => :unclear).0 == :not_reproduced
+  expect play(Groups.new(3), _ => :failed).0 == :working_fails
+}
+
+type Position = Size where it < 7
+
+// The answers follow no pattern. This checks the outcome against the trials as pictures, without
+// the code that the search uses to look them up.
+test "whatever the answers are, the hunt ends and keeps its rules" (
+  ties: List<(Position, Position)>,
+  verdicts: List<Verdict>,
+) {
+  var tied = Groups.new(7)
+  declared = ties.first_items(3)
+  for (a, b) in declared { tied.tie(a, b) }
+
+  var script = verdicts + [Verdict.worked, Verdict.failed]
+  (outcome, answered) = play(tied, _ => script.pop() else :unclear)
+  seen = Map.of(answered, trial => (picture_of(trial.changes), trial.verdict))
+  expect seen.size == answered.size
+  for trial in answered {
+    expect declared.all(((a, b)) => trial.changes[a] == trial.changes[b])
+  }
+
+  (:minimal(found) | :unconfirmed(found)) = outcome else panic("both checks passed")
+  expect seen[picture_of(found)] == :failed
+  removals = positions(found).map(removed => {
+    seen[
+      picture_of(List.filled_by(7, at => found[at] and tied.leaders[at] != tied.leaders[removed]))
+    ]
+  })
+
+  expect not removals.has(:failed)
+  expect (outcome is :minimal(_)) == not removals.has(:unclear)
+}
