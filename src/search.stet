@@ -10,6 +10,7 @@ pub type Purpose =
   | part        // one part of the suspects
   | complement  // the suspects without one part
   | removal     // the suspects without one group
+  | repeat      // the user asked for it
 
 pub data Question { changes: Changes, purpose: Purpose }
 

@@ -1,0 +1,83 @@
+// A hunt: the groups, the answers so far, and a trial that the user has asked to repeat.
+import ./groups { Changes, Groups }
+import ./search { Question, Step }
+import ./trials { Trial, Verdict, is_new, verdict_on }
+
+pub type Hunt {
+  pub readonly groups: Groups,
+  pub readonly trials: List<Trial> = [],
+  pub readonly repeat: Changes? = none,
+}
+  claim every trial in @trials { trial.changes.size == @groups.leaders.size }
+  claim if @repeat is some(changes) { @groups.keeps_together(changes) }
+  // Only the user's own request brings back a trial.
+  claim every method except [ask_again, undo] { @repeat is none or @repeat == old @repeat }
+  // Only an undo takes away an answer.
+  claim every method except [undo] { @trials.first_items((old @trials).size) == old @trials }
+
+// `past` has the answers from an earlier run.
+pub fn Hunt.new(take tied: Groups, take past: List<Trial> = []) -> Hunt {
+  require every trial in past { trial.changes.size == tied.leaders.size }
+
+  claim result.repeat is none and result.trials == old past and result.groups == old tied
+
+  Hunt { groups: tied, trials: past }
+}
+
+pub fn Hunt.step(self) -> Step {
+  claim if result is :ask(question) {
+    @groups.keeps_together(question.changes)
+      and (is_new(@trials, question.changes) or @repeat == question.changes)
+  }
+
+  claim if @repeat is none { result == search.next_step(@trials, @groups) }
+  claim if @repeat is some(changes) { result is :ask(question) and question.changes == changes }
+
+  if @repeat is some(changes) { return :ask(Question { changes, purpose: :repeat }) }
+  search.next_step(@trials, @groups)
+}
+
+// Records the verdict on the trial that `step` asks for. There has to be one.
+pub fn Hunt.answer(edit self, verdict: Verdict) {
+  claim (old self).step() is :ask(question)
+    and @trials == old @trials + [Trial { changes: question.changes, verdict }]
+  claim @repeat is none and @groups == old @groups
+
+  :ask(question) = @step() else panic("the hunt is over, so there's nothing to answer")
+  @trials.push(Trial { changes: question.changes, verdict })
+  @repeat = none
+}
+
+// Takes back the last answer. If that was to a repeat, the repeat is open again.
+pub fn Hunt.undo(edit self) {
+  claim @trials == (old @trials).first_items(max((old @trials).size - 1, 0))
+
+  last = @trials.pop() else return
+  was_repeat = verdict_on(@trials, last.changes) is not none
+  @repeat = if was_repeat and @groups.allows(last.changes) { last.changes } else { none }
+}
+
+pub data SplitsGroup {}
+
+// Makes an earlier trial the next one, unless it would split settings that have since been tied.
+pub fn Hunt.ask_again(edit self, at: Size) {
+  require at < @trials.size
+
+  claim succeeds == @groups.keeps_together(@trials[at].changes)
+  claim @repeat == if succeeds { some(@trials[at].changes) } else { old @repeat }
+
+  if not @groups.allows(@trials[at].changes) { fail SplitsGroup {} }
+  @repeat = @trials[at].changes
+}
+
+pub fn Hunt.cancel_repeat(edit self) { @repeat = none }
+
+// Keeps every answer. Those that split one of the new groups no longer guide the search.
+pub fn Hunt.regroup(edit self, take tied: Groups) {
+  require tied.leaders.size == @groups.leaders.size
+
+  claim @groups == old tied
+
+  if @repeat is some(changes) and not tied.allows(changes) { @repeat = none }
+  @groups = tied
+}

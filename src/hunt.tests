@@ -1,0 +1,63 @@
+import ./helpers { picture_of }
+
+fn hunt_after(count: Size, verdicts: [Verdict]) -> Hunt {
+  var hunt = Hunt.new(Groups.new(count))
+  for verdict in verdicts { hunt.answer(verdict) }
+  hunt
+}
+
+fn Hunt.picture(self) -> Text {
+  match @step() {
+    :ask(question) => picture_of(question.changes)
+    :done(:minimal(found)) => "minimal {picture_of(found)}"
+    :done(:unconfirmed(found)) => "unconfirmed {picture_of(found)}"
+    :done(:not_reproduced) => "not reproduced"
+    :done(:working_fails) => "working fails"
+  }
+}
+
+fn tying(count: Size, a: Size, b: Size) -> Groups {
+  var tied = Groups.new(count)
+  tied.tie(a, b)
+  tied
+}
+
+test "undo puts the same trial up again, and does nothing at the start" {
+  var hunt = hunt_after(4, [:failed, :worked, :failed])
+  expect hunt.picture() == "x..."
+  hunt.undo()
+  expect hunt.picture() == "xx.." and hunt.repeat is none
+  for _ in 0..3 { hunt.undo() }
+  expect hunt.picture() == "xxxx"
+}
+
+test "repeating an unclear removal can confirm a result, and undo reopens the repeat" {
+  var hunt = hunt_after(2, [:failed, :worked, :unclear, :worked])
+  expect hunt.picture() == "unconfirmed xx"
+  hunt.ask_again(2)
+  expect hunt.picture() == "x."
+  hunt.answer(:worked)
+  expect hunt.picture() == "minimal xx"
+  hunt.undo()
+  expect hunt.picture() == "x."
+  hunt.cancel_repeat()
+  expect hunt.picture() == "unconfirmed xx"
+}
+
+test "a failure that works when it's repeated reopens the hunt" {
+  var hunt = hunt_after(2, [:failed, :worked, :failed])
+  expect hunt.picture() == "minimal x."
+  hunt.ask_again(2)
+  hunt.answer(:worked)
+  expect hunt.picture() == ".x"
+}
+
+test "a trial that splits a new group is never put up again" {
+  var hunt = hunt_after(4, [:failed, :worked, :failed])
+  hunt.ask_again(2)
+  hunt.regroup(tying(4, 1, 2))
+  expect hunt.picture() == "xxx." and hunt.trials.size == 3
+  expect hunt.ask_again(2) fails SplitsGroup {}
+  hunt.undo()
+  expect hunt.picture() == "xxx."
+}
