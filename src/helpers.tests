@@ -1,4 +1,5 @@
 import ./groups { Changes }
+import ./outline { Block }
 import ./trials { Trial, Verdict }
 
 // Reads a picture such as "x..x", where each x is a difference that's changed.
@@ -10,4 +11,17 @@ pub fn picture_of(changes: [Bool]) -> Text {
 
 pub fn trial_of(picture: Str, verdict: Verdict) -> Trial {
   Trial { changes: changes_of(picture), verdict }
+}
+
+// Lists an outline's settings as name=value, with those of a section in braces after its name.
+pub fn sketch(block: Block) -> Text {
+  block.entries
+    .map(entry => {
+      if entry.block is some(inner) {
+        "{entry.name}\{{sketch(inner)}}"
+      } else {
+        "{entry.name}={entry.value.utf8_lossy()}"
+      }
+    })
+    .join(" ")
 }

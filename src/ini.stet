@@ -1,0 +1,127 @@
+// Reads files of `name = value` lines, with or without [sections]: INI, .env, .properties and TOML.
+import ./outline { Block, Entry, Line, entry_of_lines, join_lines, skip_comments }
+
+const comment_marks = "#;"
+const separators = ascii_set("=:")
+
+// Returns none if a line isn't a setting, a section's header or a comment. The settings before the
+// first header go in a section with no name, so that a trial can't put them below another.
+pub fn read(source: [u8]) -> Block? {
+  lines = outline.split_lines(source)
+  first = skip_comments(lines, 0, comment_marks)
+  var at = first
+  unnamed = Block {
+    opening: join_lines(lines[..first]),
+    entries: try read_settings(lines, edit at),
+  }
+
+  var sections: List<Entry> = [
+    Entry {
+      name: "",
+      value: [],
+      lead: [],
+      text: join_lines(lines[..at]),
+      trail: [],
+      block: unnamed,
+    },
+  ]
+
+  loop {
+    header = skip_comments(lines, at, comment_marks)
+    if header == lines.size {
+      return Block { entries: sections, closing: join_lines(lines[at..]) }
+    }
+
+    name = try section_name(lines[header])
+    lead = lines[at..header]
+    at = header + 1
+    block = Block {
+      opening: join_lines(lines[header..at]),
+      entries: try read_settings(lines, edit at),
+    }
+
+    sections.push(Entry { ..entry_of_lines(name, lead, lines[header..at], 0), block })
+  }
+}
+
+// Reads up to the next header, and leaves `at` after the last setting.
+fn read_settings(lines: [Line], edit at: Size) -> List<Entry>? {
+  var settings = List<Entry>()
+  loop {
+    start = skip_comments(lines, at, comment_marks)
+    if start == lines.size or is_header(lines[start]) { return settings }
+
+    (name, value_start) = try split_setting(lines[start].text)
+    end = start + try line_count_of_setting(lines[start..], value_start)
+    settings.push(entry_of_lines(name, lines[at..start], lines[start..end], value_start))
+    at = end
+  }
+}
+
+fn is_header(line: Line) -> Bool { line.text.trim_start().starts_with("[") }
+
+fn section_name(line: Line) -> Text? {
+  (inside, some(_)) = line.text.trim().trim_chars(ascii_set("[")).cut(']') else return none
+  if inside.trim().is_empty() { none } else { inside.trim().utf8_lossy() }
+}
+
+// Returns the setting's name, and where its value starts. A word alone is a setting with no value.
+fn split_setting(line: [u8]) -> (Text, Size)? {
+  separator = line.find_in(separators) else {
+    is_word = line.trim().all(byte => byte.is_letter() or byte.is_digit() or "_-.".bytes.has(byte))
+    return if is_word { (line.trim().utf8_lossy(), line.size) } else { none }
+  }
+
+  written = line[..separator].trim()
+  name = (written.strip_prefix("export ") else written).trim()
+  if name.is_empty() or name.any(byte => "\{}<>".bytes.has(byte)) { return none }
+  (name.utf8_lossy(), line.size - line[separator + 1..].trim_start().size)
+}
+
+// A value goes on until its opening quote or bracket is closed, after a backslash, and on lines
+// that are indented further. Returns none if it's never closed.
+fn line_count_of_setting(lines: [Line], value_start: Size) -> Size? {
+  var count = try line_count_of_enclosed(lines, value_start)
+  while lines.get(count) is some(next) and not next.text.trim().is_empty() and not is_header(next) {
+    if not lines[count - 1].text.ends_with("\\") and next.indent() <= lines[0].indent() { break }
+    count += 1
+  }
+
+  count
+}
+
+const quotes: List<Text> = [`"""`, "'''", `"`, "'"]
+
+fn line_count_of_enclosed(lines: [Line], value_start: Size) -> Size? {
+  value = lines[0].text[value_start..]
+  if value.first() is not some('[' | '{' | '"' | '\'') { return 1 }
+
+  var depth = 0, open_quote = ""
+  for number, line in lines {
+    var rest = if number == 0 { value } else { line.text }
+    while rest.first() is some(byte) {
+      var used = 1
+      if not open_quote.is_empty() {
+        if byte == '\\' and open_quote.starts_with(`"`) {
+          used = min(2, rest.size)
+        } else if rest.starts_with(open_quote) {
+          used = replace(edit open_quote, "").size
+        }
+      } else if quotes.first_where(quote => rest.starts_with(quote)) is some(quote) {
+        (open_quote, used) = (quote, quote.size)
+      } else {
+        match byte {
+          '[' | '{' => depth += 1
+          ']' | '}' => depth -= 1
+          '#' => used = rest.size
+          else => {}
+        }
+      }
+
+      if depth == 0 and open_quote.is_empty() { return number + 1 }
+      rest = rest[used..]
+    }
+  }
+
+  none
+}

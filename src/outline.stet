@@ -1,0 +1,86 @@
+// A configuration cut into named entries, whatever its format. Every byte of the file is kept.
+
+// A setting, or a section of them. In the file it's `lead`, `text` and `trail`, in that order.
+pub data Entry {
+  name: Text,
+  // What's compared and shown. Two entries with one name and one value differ only in layout.
+  value: List<u8>,
+  // The comments and blank space before it.
+  lead: List<u8>,
+  text: List<u8>,
+  // Its line ending, or the space after it.
+  trail: List<u8>,
+  // For a section, `text` and `trail` again, cut into the entries inside.
+  block: Block? = none,
+}
+
+pub data Block {
+  opening: List<u8> = [],
+  entries: List<Entry> = [],
+  closing: List<u8> = [],
+  // The entries of two blocks can be mixed only if this is the same in both.
+  shape: List<u8> = [],
+}
+
+pub data Line { text: [u8], ending: [u8] }
+
+pub fn split_lines(source: [u8]) -> List<Line> {
+  var lines = List<Line>(), rest = source
+  while not rest.is_empty() {
+    feed = rest.find('\n') else {
+      lines.push(Line { text: rest, ending: rest[..0] })
+      break
+    }
+
+    end = if rest[..feed].ends_with("\r") { feed - 1 } else { feed }
+    lines.push(Line { text: rest[..end], ending: rest[end..feed + 1] })
+    rest = rest[feed + 1..]
+  }
+
+  lines
+}
+
+pub fn join_lines(lines: [Line]) -> List<u8> {
+  var joined = List<u8>()
+  for line in lines {
+    joined.extend(line.text)
+    joined.extend(line.ending)
+  }
+
+  joined
+}
+
+pub fn Line.indent(self) -> Size { @text.size - @text.trim_start().size }
+
+// Makes an entry of the lines in `body`. Its value is all that follows `value_start` in them.
+pub fn entry_of_lines(take name: Text, lead: [Line], body: [Line], value_start: Size) -> Entry {
+  require not body.is_empty() and value_start <= body[0].text.size
+
+  last = body[body.size - 1]
+  text = concat([join_lines(body[..body.size - 1]), last.text])
+  Entry {
+    name,
+    value: text[value_start..].replace("\r\n", "\n"),
+    lead: join_lines(lead),
+    text,
+    trail: last.ending,
+  }
+}
+
+// Returns the position of the first line from `start` on that isn't blank or a comment, or the
+// number of lines. `marks` has the characters that begin a comment.
+pub fn skip_comments(lines: [Line], start: Size, marks: Str) -> Size {
+  for at in start..lines.size {
+    if lines[at].text.trim_start().first() is some(first) and not marks.bytes.has(first) {
+      return at
+    }
+  }
+
+  lines.size
+}
+
+test "lines keep their endings" {
+  source = "a\r\n\nb".bytes
+  expect split_lines(source).map(line => line.text.utf8_lossy()) == ["a", "", "b"]
+  expect join_lines(split_lines(source)) == source
+}
