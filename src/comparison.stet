@@ -1,0 +1,166 @@
+// The differences between the two configurations, and the file that any set of them makes.
+import ./formats { Format }
+import ./matching
+import ./outline { Block, Entry }
+import ./template { Choice, Node, Side, Wording }
+
+pub type Edit =
+  | changed(working: Text, broken: Text)
+  | added(Text)
+  | removed(Text)
+  | layout  // all the comments, spacing and order that differ, as one
+
+// `name` has the sections that the setting is in, as in "db.pool.size".
+pub data Difference { name: Text, change: Edit }
+
+pub type Comparison {
+  pub readonly format: Format,
+  pub readonly differences: List<Difference>,
+  // The names of the settings that are the same in both.
+  pub readonly unchanged: List<Text>,
+  root: Node,
+  // The byte-order marks of the working and the broken file, which are empty if there's none.
+  marks: (List<u8>, List<u8>),
+}
+
+const byte_order_mark: [u8; 3] = [0xef, 0xbb, 0xbf]
+
+// Returns none unless both files are in this format.
+pub fn compare(format: Format, working: [u8], broken: [u8]) -> Comparison? {
+  claim if result is some(comparison) { comparison.spans(working, broken) }
+
+  (working_mark, working_rest) = split_mark(working)
+  (broken_mark, broken_rest) = split_mark(broken)
+  (working_block, broken_block) = try format.read(working_rest, broken_rest)
+  var found = Findings {}
+  root = found.merge_blocks("", [], working_block, [], broken_block)
+  var comparison = Comparison {
+    format,
+    differences: found.differences,
+    unchanged: found.unchanged,
+    root,
+    marks: (working_mark, broken_mark),
+  }
+
+  if comparison.file_with_all(true) != broken {
+    comparison.differences.push(Difference { name: "(layout)", change: :layout })
+  }
+
+  if not comparison.spans(working, broken) {
+    panic("the differences don't add up to the two files")
+  }
+
+  comparison
+}
+
+fn split_mark(source: [u8]) -> ([u8], [u8]) {
+  size = if source.starts_with(byte_order_mark) { byte_order_mark.size } else { 0 }
+  (source[..size], source[size..])
+}
+
+// Returns true if no changes give the working file, and all of them the broken one, byte for byte.
+fn Comparison.spans(self, working: [u8], broken: [u8]) -> Bool {
+  @file_with_all(false) == working and @file_with_all(true) == broken
+}
+
+fn Comparison.file_with_all(self, is_changed: Bool) -> List<u8> {
+  @file_with(List.filled(@differences.size, is_changed))
+}
+
+// Returns the working configuration with these changes made to it.
+pub fn Comparison.file_with(self, changes: [Bool]) -> List<u8> {
+  require changes.size == @differences.size
+
+  changes_layout = @differences.last()?.change is some(:layout) and changes[changes.size - 1]
+  layout: Side = if changes_layout { :broken } else { :working }
+  var out = List<u8>()
+  @root.write(Choice { changes, layout, separator: @format.separator }, edit out)
+  concat([if changes_layout { @marks.1 } else { @marks.0 }, out])
+}
+
+data Findings { differences: List<Difference> = [], unchanged: List<Text> = [] }
+
+fn Findings.note(edit self, name: Str, take change: Edit) -> Size {
+  @differences.push(Difference { name, change })
+  @differences.size - 1
+}
+
+fn Findings.merge_blocks(
+  edit self,
+  path: Str,
+  working_lead: [u8],
+  working: Block,
+  broken_lead: [u8],
+  broken: Block,
+) -> Node {
+  matched = matching.match_entries(working.entries, broken.entries)
+  working_names = full_names(path, working.entries)
+  broken_names = full_names(path, broken.entries)
+  var children = List<Node>()
+  for found in matched.matches {
+    children.push(match found {
+      :both(at, partner) => @merge(working_names[at], working.entries[at], broken.entries[partner])
+      :removed(at) => @merge_alone(working_names[at], working.entries[at], :working)
+      :added(at) => @merge_alone(broken_names[at], broken.entries[at], :broken)
+    })
+  }
+
+  Node {
+    versions: :both(section_wording(working_lead, working), section_wording(broken_lead, broken)),
+    children,
+    broken_order: matched.broken_order,
+  }
+}
+
+fn Findings.merge(edit self, name: Str, working: Entry, broken: Entry) -> Node {
+  if working.block is some(ours) and broken.block is some(theirs) and ours.shape == theirs.shape {
+    return @merge_blocks(name, working.lead, ours, broken.lead, theirs)
+  }
+
+  var node = Node { versions: :both(setting_wording(working), setting_wording(broken)) }
+  if working.value == broken.value {
+    @unchanged.push(name)
+  } else {
+    node.difference = @note(name, :changed(working.value.utf8_lossy(), broken.value.utf8_lossy()))
+  }
+
+  node
+}
+
+// For an entry that only one file has.
+fn Findings.merge_alone(edit self, name: Str, entry: Entry, side: Side) -> Node {
+  if entry.block is some(block) and not block.entries.is_empty() {
+    names = full_names(name, block.entries)
+    var children = List<Node>()
+    for at, inner in block.entries { children.push(@merge_alone(names[at], inner, side)) }
+    return Node {
+      versions: :only(side, section_wording(entry.lead, block)),
+      broken_order: List.filled_by(children.size, at => at),
+      children,
+    }
+  }
+
+  value = entry.value.utf8_lossy()
+  difference = @note(name, if side is :working { :removed(value) } else { :added(value) })
+  Node { versions: :only(side, setting_wording(entry)), difference }
+}
+
+fn setting_wording(entry: Entry) -> Wording {
+  Wording { lead: entry.lead, text: entry.text, trail: entry.trail }
+}
+
+fn section_wording(lead: [u8], block: Block) -> Wording {
+  Wording { lead, text: block.opening, trail: block.closing }
+}
+
+// The second entry with a name is called "name#2", and so on.
+fn full_names(path: Str, entries: [Entry]) -> List<Text> {
+  var counts = Map<Text, Int>(), names = List<Text>()
+  for entry in entries {
+    counts.increment(entry.name)
+    name = if counts[entry.name] > 1 { "{entry.name}#{counts[entry.name]}" } else { entry.name }
+    names.push(if path.is_empty() { name } else { "{path}.{name}" })
+  }
+
+  names
+}

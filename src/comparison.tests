@@ -1,0 +1,56 @@
+import ./helpers { changes_of }
+
+fn compared(format: Format, working: Str, broken: Str) -> Comparison {
+  compare(format, working, broken) else panic("they aren't {format}")
+}
+
+fn Comparison.names(self) -> Text { @differences.map(difference => difference.name).join(" ") }
+
+fn Comparison.trial(self, picture: Str) -> Text { @file_with(changes_of(picture)).utf8_lossy() }
+
+test "each setting that's changed, removed or added is a difference" {
+  comparison = compared(:ini, "a=1\n[db]\nhost=x\nport=1\n", "a=1\n[db]\nport=2\nuser=me\n")
+  expect comparison.differences == [
+    Difference { name: "db.host", change: :removed("x") },
+    Difference { name: "db.port", change: :changed("1", "2") },
+    Difference { name: "db.user", change: :added("me") },
+  ]
+  expect comparison.unchanged == ["a"]
+  expect comparison.trial(".x.") == "a=1\n[db]\nhost=x\nport=2\n"
+  expect comparison.trial("x.x") == "a=1\n[db]\nport=1\nuser=me\n"
+}
+
+test "comments, spacing, order and a byte-order mark are one difference" {
+  comparison = compared(:ini, "# old\na=1\nb=1\nc=1\n", "\u{feff}c = 1\r\n# new\r\nb=2\r\na=1")
+  expect comparison.names() == "b (layout)"
+  expect comparison.trial("x.") == "# old\na=1\nb=2\nc=1\n"
+  expect comparison.trial(".x") == "\u{feff}c = 1\r\n# new\r\nb=1\r\na=1"
+}
+
+test "a section that only one file has comes and goes with its settings" {
+  comparison = compared(:ini, "[old]\na=1\nb=1\n", "top=1\n[new]\nc=1\n")
+  expect comparison.names() == "top new.c old.a old.b"
+  expect comparison.trial("x.x.") == "top=1\n[old]\nb=1\n"
+  expect comparison.trial(".xxx") == "[new]\nc=1\n"
+}
+
+test "a setting that's added after a last line with no ending gets its own line" {
+  expect compared(:ini, "a=1\r\nb=1", "a=2\r\nb=1\r\nc=1").trial(".x") == "a=1\r\nb=1\r\nc=1"
+  expect compared(:ini, "a=1\nb=1\n# end\n", "a=1\nb=1\nc=1").trial("x.")
+    == "a=1\nb=1\nc=1\n# end\n"
+}
+
+test "repeated names are numbered" {
+  comparison = compared(:ini, "[[s]]\nx=1\nx=2\n[[s]]\nx=3\n", "[[s]]\nx=1\nx=9\n[[s]]\nx=4\n")
+  expect comparison.names() == "s.x#2 s#2.x"
+}
+
+test "bytes that aren't UTF-8 are kept" {
+  broken = concat(["a=caf", [0xe9], "\nb=2\n"])
+  comparison = compare(:ini, "a=x\nb=1\n", broken) else panic("they're INI")
+  expect comparison.file_with([true, false]) == concat(["a=caf", [0xe9], "\nb=1\n"])
+}
+
+test "equal files have no differences" {
+  expect compared(:ini, "a=1", "a=1").differences.is_empty()
+}

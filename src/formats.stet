@@ -1,0 +1,18 @@
+// The formats in which settings can be told apart.
+import ./ini
+import ./outline { Block }
+
+// In the order that they're tried.
+pub table Format | title: Str | separator: Separator {
+  ini            | "INI"      | :line_break
+}
+
+// What has to come between two entries.
+pub type Separator = line_break | comma
+
+// Returns the outlines of both files, or none unless both are in this format.
+pub fn Format.read(self, working: [u8], broken: [u8]) -> (Block, Block)? {
+  match self {
+    :ini => (try ini.read(working), try ini.read(broken))
+  }
+}
