@@ -54,3 +54,16 @@ test "bytes that aren't UTF-8 are kept" {
 test "equal files have no differences" {
   expect compared(:ini, "a=1", "a=1").differences.is_empty()
 }
+
+test "JSON keeps its commas right, whichever members are there" {
+  comparison =
+    compared(:json, `{"a": 1, "o": {"b": 1}}`, `{"o": {"b": 2, "c": [1]}, "n": {"d": 1}}`)
+  expect comparison.names() == "a o.b o.c n.d (layout)"
+  expect comparison.trial("x....") == `{ "o": {"b": 1}}`
+  expect comparison.trial("..xx.") == `{"a": 1, "o": {"b": 1, "c": [1]}, "n": {"d": 1}}`
+}
+
+test "an object that became another kind of value is one difference" {
+  expect compared(:json, `{"o": {"b": 1, "c": 2}}`, `{"o": null}`).differences
+    == [Difference { name: "o", change: :changed(`{"b":1,"c":2}`, "null") }]
+}

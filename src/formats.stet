@@ -1,9 +1,11 @@
 // The formats in which settings can be told apart.
 import ./ini
+import ./json_config
 import ./outline { Block }
 
 // In the order that they're tried.
 pub table Format | title: Str | separator: Separator {
+  json           | "JSON"     | :comma
   ini            | "INI"      | :line_break
 }
 
@@ -13,6 +15,7 @@ pub type Separator = line_break | comma
 // Returns the outlines of both files, or none unless both are in this format.
 pub fn Format.read(self, working: [u8], broken: [u8]) -> (Block, Block)? {
   match self {
+    :json => (try json_config.read(working), try json_config.read(broken))
     :ini => (try ini.read(working), try ini.read(broken))
   }
 }
