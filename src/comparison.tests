@@ -67,3 +67,14 @@ test "an object that became another kind of value is one difference" {
   expect compared(:json, `{"o": {"b": 1, "c": 2}}`, `{"o": null}`).differences
     == [Difference { name: "o", change: :changed(`{"b":1,"c":2}`, "null") }]
 }
+
+test "YAML settings stay in their mappings" {
+  comparison =
+    compared(:yaml, "db:\n  a: 1\nlog: x\n", "db:\n  a: 2\n  tls:\n    on: y\n    v: 3\n")
+  expect comparison.names() == "db.a db.tls.on db.tls.v log"
+  expect comparison.trial("..x.") == "db:\n  a: 1\n  tls:\n    v: 3\nlog: x\n"
+}
+
+test "YAML mappings that are indented differently aren't mixed" {
+  expect compared(:yaml, "db:\n  a: 1\n  b: 1\n", "db:\n    a: 2\n    b: 2\n").names() == "db"
+}

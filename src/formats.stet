@@ -2,10 +2,12 @@
 import ./ini
 import ./json_config
 import ./outline { Block }
+import ./yaml
 
 // In the order that they're tried.
 pub table Format | title: Str | separator: Separator {
   json           | "JSON"     | :comma
+  yaml           | "YAML"     | :line_break
   ini            | "INI"      | :line_break
 }
 
@@ -16,6 +18,7 @@ pub type Separator = line_break | comma
 pub fn Format.read(self, working: [u8], broken: [u8]) -> (Block, Block)? {
   match self {
     :json => (try json_config.read(working), try json_config.read(broken))
+    :yaml => (try yaml.read(working), try yaml.read(broken))
     :ini => (try ini.read(working), try ini.read(broken))
   }
 }

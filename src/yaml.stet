@@ -1,0 +1,83 @@
+// Reads a YAML document that's a mapping. Each mapping inside it is a section, and any other value,
+// such as a list or a block of text, is one setting.
+import ./outline { Block, Entry, Line, entry_of_lines, join_lines, skip_comments }
+
+const comment_marks = "#"
+
+// A mapping that's nested deeper is one setting, so that a file can't exhaust the stack.
+const max_depth = 100
+
+pub fn read(source: [u8]) -> Block? {
+  lines = outline.split_lines(source)
+  first = skip_comments(lines, 0, comment_marks)
+  has_marker = lines.get(first) is some(line) and line.text.trim_end() == "---"
+  read_mapping(lines, if has_marker { first + 1 } else { first }, [], 0)
+}
+
+// The lines before `from` open the block. Returns none if the rest aren't a mapping.
+fn read_mapping(lines: [Line], from: Size, properties: [u8], depth: Size) -> Block? {
+  first = skip_comments(lines, from, comment_marks)
+  indent = (try lines.get(first)).indent()
+  var entries = List<Entry>(), at = first
+  loop {
+    start = skip_comments(lines, at, comment_marks)
+    if start == lines.size { break }
+    if lines[start].indent() != indent { return none }
+
+    end = start + line_count_of_entry(lines[start..])
+    entries.push(try read_entry(lines[at..start], lines[start..end], depth))
+    at = end
+  }
+
+  Block {
+    opening: join_lines(lines[..first]),
+    entries,
+    closing: join_lines(lines[at..]),
+    shape: concat([lines[first].text[..indent], properties]),
+  }
+}
+
+fn read_entry(lead: [Line], body: [Line], depth: Size) -> Entry? {
+  (name, value_start) = try split_key(body[0].text)
+  entry = entry_of_lines(name, lead, body, value_start)
+
+  // Only an anchor, a tag or a comment can come between a key and its mapping.
+  properties = body[0].text[value_start..].cut('#').0.trim()
+  if depth >= max_depth or not properties.words().all(word => word[0] is '&' | '!') { return entry }
+  Entry { ..entry, block: read_mapping(body, 1, properties, depth + 1) }
+}
+
+// An entry takes the lines below it that are indented further, and the items of a list, which
+// needn't be.
+fn line_count_of_entry(lines: [Line]) -> Size {
+  indent = lines[0].indent()
+  var count = 1
+  for at in 1..lines.size {
+    text = lines[at].text.trim()
+    if text.is_empty() { continue }
+    if lines[at].indent() > indent or (lines[at].indent() == indent and is_item(text)) {
+      count = at + 1
+    } else if not text.starts_with("#") {
+      break
+    }
+  }
+
+  count
+}
+
+fn is_item(text: [u8]) -> Bool { text == "-" or text.starts_with("- ") }
+
+// Returns the key, and where its value starts.
+fn split_key(line: [u8]) -> (Text, Size)? {
+  text = line.trim_start()
+  quote_end = if text[0] is '"' | '\'' { 2 + try text[1..].find(text[0]) } else { 0 }
+  colon = quote_end + try concat([text[quote_end..], " "]).find_bytes(": ")
+  key = text[..colon].trim()
+  if quote_end == 0
+      and (key.is_empty() or is_item(key) or key[0] is '[' | '{' | '?' or key.has('=')) {
+    return none
+  }
+
+  name = if quote_end > 0 { text[1..quote_end - 1] } else { key }
+  (name.utf8_lossy(), line.size - text[colon + 1..].trim_start().size)
+}
