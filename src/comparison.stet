@@ -53,6 +53,15 @@ pub fn compare(format: Format, working: [u8], broken: [u8]) -> Comparison? {
   comparison
 }
 
+// Compares the files in the first format that both are in.
+pub fn compare_in_any_format(working: [u8], broken: [u8]) -> Comparison {
+  for format in Format.all {
+    if compare(format, working, broken) is some(comparison) { return comparison }
+  }
+
+  panic("any file can be read as lines")
+}
+
 fn split_mark(source: [u8]) -> ([u8], [u8]) {
   size = if source.starts_with(byte_order_mark) { byte_order_mark.size } else { 0 }
   (source[..size], source[size..])

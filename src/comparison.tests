@@ -78,3 +78,137 @@ test "YAML settings stay in their mappings" {
 test "YAML mappings that are indented differently aren't mixed" {
   expect compared(:yaml, "db:\n  a: 1\n  b: 1\n", "db:\n    a: 2\n    b: 2\n").names() == "db"
 }
+
+test "in any other file, each edited, added or removed line is a difference" {
+  comparison =
+    compared(:lines, "Port 22\nUsePAM yes\nkeep\ngone\n", "Banner x\nPort 2222\nUsePAM no\nkeep\n")
+  expect comparison.names() == "new line 1 line 1 line 2 line 4"
+  expect comparison.trial(".x.x") == "Port 2222\nUsePAM yes\nkeep\n"
+}
+
+test "the format is the first that both files are in" {
+  expect compare_in_any_format(`{"a": 1}`, "\u{feff}\{}").format == :json
+  expect compare_in_any_format("a:\n  b: 1\n", "a: 2\n").format == :yaml
+  expect compare_in_any_format("[a]\nb: 1\n", "c=1\n").format == :ini
+  expect compare_in_any_format(`{"a": 1}`, `{"a": 1,}`).format == :lines
+}
+
+table Scrap       | text: Str {
+  newline         | "\n"
+  crlf            | "\r\n"
+  carriage_return | "\r"
+  indent          | "  "
+  mark            | "\u{feff}"
+  comment         | "# c"
+  header          | "[s]\n"
+  other_header    | "[t]"
+  setting         | "a=1\n"
+  unended         | "b="
+  key             | "a:\n"
+  pair            | "b: 1\n"
+  unended_pair    | "c: "
+  item            | "- "
+  marker          | "---\n"
+  quote           | "\""
+  backslash       | "\\"
+  open_list       | "["
+  close_list      | "]"
+}
+
+// `compare` panics if they don't.
+test "the differences of any two files add up to those files" (
+  working: List<Scrap>,
+  broken: List<Scrap>,
+) {
+  for format in Format.all {
+    _ = compare(
+      format,
+      working.map(scrap => scrap.text).join(""),
+      broken.map(scrap => scrap.text).join(""),
+    )
+  }
+}
+
+type Small = Int where 0 <= it < 3
+
+// Section 0 is the top level.
+data Setting { section: Small, key: Small, value: Small }
+
+fn Setting.name(self) -> Text {
+  if @section == 0 { "k{@key}" } else { "s{@section}.k{@key}" }
+}
+
+fn values_of(settings: [Setting]) -> Map<Text, Text> {
+  Map.of(settings, setting => (setting.name(), "{setting.value}"))
+}
+
+fn file_of(format: Format, settings: [Setting]) -> Text {
+  var sections = Map<Int, Map<Int, Int>>.of_pairs([(0, Map())])
+  for setting in settings {
+    sections.get_or_insert(setting.section, Map())[setting.key] = setting.value
+  }
+
+  var parts = List<Text>()
+  for section, values in sections {
+    members = values.map((key, value) => match format {
+      :json => "\"k{key}\": {value}"
+      :yaml if section > 0 => "  k{key}: {value}"
+      else => "k{key}: {value}"
+    })
+
+    if section == 0 {
+      parts.extend(members)
+      continue
+    }
+
+    parts.push(match format {
+      :json => "\"s{section}\": \{{members.join(", ")}}"
+      :yaml => "# about\ns{section}:\n{members.join("\n")}"
+      else => "\n[s{section}]\n{members.join("\n")}"
+    })
+  }
+
+  if format is :json {
+    "\{\"z\": 0{parts.map(part => ",\n" + part).join("")}}"
+  } else {
+    "z: 0\n{parts.join("\n")}"
+  }
+}
+
+// Lists the settings that have a value, which leaves out a section that has lost all of its own.
+fn add_values(block: Block, path: Str, edit values: Map<Text, Text>) {
+  for entry in block.entries {
+    if entry.block is some(inner) {
+      add_values(inner, if entry.name.is_empty() { "" } else { "{entry.name}." }, edit values)
+    } else if not entry.value.is_empty() {
+      expect not values.has(path + entry.name)
+      values[path + entry.name] = entry.value.utf8_lossy()
+    }
+  }
+}
+
+test "a trial has the broken value of each chosen setting, and the working value of the rest" (
+  working: List<Setting>,
+  broken: List<Setting>,
+  chosen: u16,
+) {
+  format = each(Format.json, Format.yaml, Format.ini)
+  comparison = compared(format, file_of(format, working), file_of(format, broken))
+  changes = List.filled_by(comparison.differences.size, at => (chosen >> at) & 1 == 1)
+  var expected = values_of(working)
+  expected["z"] = "0"
+  for at, difference in comparison.differences {
+    if not changes[at] { continue }
+    if values_of(broken).get(difference.name) is some(value) {
+      expected[difference.name] = value
+    } else {
+      _ = expected.swap_remove(difference.name)
+    }
+  }
+
+  trial = comparison.file_with(changes)
+  (block, _) = format.read(trial, trial) else panic("the trial isn't valid")
+  var actual = Map<Text, Text>()
+  add_values(block, "", edit actual)
+  expect actual == expected
+}

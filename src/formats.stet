@@ -2,6 +2,7 @@
 import ./ini
 import ./json_config
 import ./outline { Block }
+import ./plain_lines
 import ./yaml
 
 // In the order that they're tried.
@@ -9,6 +10,7 @@ pub table Format | title: Str | separator: Separator {
   json           | "JSON"     | :comma
   yaml           | "YAML"     | :line_break
   ini            | "INI"      | :line_break
+  lines          | "lines"    | :line_break
 }
 
 // What has to come between two entries.
@@ -20,5 +22,6 @@ pub fn Format.read(self, working: [u8], broken: [u8]) -> (Block, Block)? {
     :json => (try json_config.read(working), try json_config.read(broken))
     :yaml => (try yaml.read(working), try yaml.read(broken))
     :ini => (try ini.read(working), try ini.read(broken))
+    :lines => plain_lines.read_both(working, broken)
   }
 }
