@@ -1,4 +1,6 @@
 // The differences between the two configurations, and the file that any set of them makes.
+import codec
+import sha256
 import ./formats { Format }
 import ./matching
 import ./outline { Block, Entry }
@@ -15,6 +17,8 @@ pub data Difference { name: Text, change: Edit }
 
 pub type Comparison {
   pub readonly format: Format,
+  pub readonly working_digest: Text,
+  pub readonly broken_digest: Text,
   pub readonly differences: List<Difference>,
   // The names of the settings that are the same in both.
   pub readonly unchanged: List<Text>,
@@ -36,6 +40,8 @@ pub fn compare(format: Format, working: [u8], broken: [u8]) -> Comparison? {
   root = found.merge_blocks("", [], working_block, [], broken_block)
   var comparison = Comparison {
     format,
+    working_digest: digest(working),
+    broken_digest: digest(broken),
     differences: found.differences,
     unchanged: found.unchanged,
     root,
@@ -61,6 +67,8 @@ pub fn compare_in_any_format(working: [u8], broken: [u8]) -> Comparison {
 
   panic("any file can be read as lines")
 }
+
+pub fn digest(file: [u8]) -> Text { codec.hex(sha256.sha256(file)) }
 
 fn split_mark(source: [u8]) -> ([u8], [u8]) {
   size = if source.starts_with(byte_order_mark) { byte_order_mark.size } else { 0 }

@@ -15,6 +15,14 @@ pub fn Groups.new(difference_count: Size) -> Groups {
   Groups { leaders: List.filled_by(difference_count, at => at) }
 }
 
+// Returns none unless each leader leads itself, and comes first in its group.
+pub fn Groups.of_leaders(leaders: [Size]) -> Groups? {
+  claim if result is some(restored) { restored.leaders == leaders }
+
+  is_valid = every at, leader in leaders { leader <= at and leaders[leader] == leader }
+  if is_valid { Groups { leaders } } else { none }
+}
+
 pub fn Groups.difference_count(self) -> Size { @leaders.size }
 
 pub spec fn Groups.are_tied(self, a: Int, b: Int) -> Bool {

@@ -1,0 +1,60 @@
+const working = "a=1\nb=1\nc=1\nd=1\n"
+const broken = "a=2\nb=2\nc=2\nd=secret\n"
+
+fn sample() -> Comparison { comparison.compare_in_any_format(working, broken) }
+
+fn read_back(text: Str) -> Hunt { decode(text).restore(sample()) }
+
+type Position = Size where it < 4
+type Action = answer(Verdict) | undo | ask_again(Position) | tie(Position, Position)
+
+test "any hunt reads back as it was" (actions: List<Action>) {
+  var current = Hunt.new(Groups.new(4))
+  for action in actions {
+    match action {
+      :answer(verdict) => if current.step() is :ask(_) { current.answer(verdict) }
+      :undo => current.undo()
+      :ask_again(at) => if at < current.trials.size {
+        current.ask_again(at) catch _ {}
+      }
+      :tie(a, b) => {
+        var tied = current.groups
+        tied.tie(a, b)
+        current.regroup(tied)
+      }
+    }
+  }
+
+  restored = read_back(encode(sample(), current))
+  expect restored.trials == current.trials and restored.repeat == current.repeat
+  expect restored.groups.leaders == current.groups.leaders
+}
+
+fn one_answer() -> Text {
+  var current = Hunt.new(Groups.new(4))
+  current.answer(:failed)
+  encode(sample(), current)
+}
+
+test "values aren't saved" { expect not one_answer().contains("secret") }
+
+test "a hunt is refused for other files, or another way of comparing them" {
+  hunted = decode(one_answer())
+  hunted.check_files(working, broken)
+  expect hunted.check_files(broken, working) fails :other_working
+  expect hunted.check_files(working, broken + "\n") fails :other_broken
+  by_lines = comparison.compare(:lines, working, broken) else panic("any file has lines")
+  expect hunted.restore(by_lines) fails :other_differences
+}
+
+test "a damaged hunt is refused" {
+  (good, bad) = each(
+    (`"changes":[0,`, `"changes":[4,`),
+    (`"leaders":[0,1,2,3]`, `"leaders":[0,1,2]`),
+    (`"leaders":[0,1,2,3]`, `"leaders":[0,0,1,9]`),
+    (`"trials"`, `"repeat":1,"trials"`),
+    (`"trials"`, `"extra":1,"trials"`),
+    (`"failed"`, `"maybe"`),
+  )
+  expect read_back(one_answer().replace(good, bad)) fails :damaged
+}
