@@ -22,6 +22,15 @@ pub type Outcome =
 
 pub type Step = ask(Question) | done(Outcome)
 
+// Returns the changes to try, or those that the hunt has ended with.
+pub fn Step.changes(self) -> Changes? {
+  match self {
+    :ask(question) => question.changes
+    :done(:minimal(found) | :unconfirmed(found)) => found
+    :done(:not_reproduced | :working_fails) => none
+  }
+}
+
 pub fn next_step(trials: [Trial], groups: Groups) -> Step {
   claim if result is :ask(question) {
     groups.keeps_together(question.changes) and is_new(trials, question.changes)

@@ -1,0 +1,80 @@
+import file_details
+import system { FakeDisk }
+import ./groups { Groups }
+
+with Fs, Disk, FileInfo, FileControl = FakeDisk.new()
+
+const working = "a=1\nb=1\n"
+const broken = "a=2\nb=2\n"
+
+fn new_desk(is_private: Bool = false) -> Desk {
+  io.make_folders("hunt")
+  Desk.new(
+    Places { trial_file: "trial", folder: "hunt", is_private },
+    comparison.compare_in_any_format(working, broken),
+    Hunt.new(Groups.new(2)),
+  )
+}
+
+fn started_desk() -> Desk {
+  var desk = new_desk()
+  _ = desk.move_to(desk.hunt)
+  desk
+}
+
+fn Desk.saved_answers(self) -> Size {
+  (@places.load() else panic("it isn't saved")).restore(@comparison.value).trials.size
+}
+
+test "each answer is saved, and the trial file follows the hunt to its result" {
+  var desk = started_desk()
+  expect io.read("trial") == broken
+  for at, (verdict, expected) in [
+    (Verdict.failed, working),
+    (Verdict.worked, "a=2\nb=1\n"),
+    (Verdict.worked, "a=1\nb=2\n"),
+  ] {
+    expect desk.answer(verdict) == :replaced
+    expect io.read("trial") == expected and desk.saved_answers() == at + 1
+  }
+
+  expect desk.answer(:failed) == :same and desk.step is :done(_)
+  expect io.list_names("hunt") == ["hunt.json"]
+}
+
+test "an answer that can't be saved changes nothing" {
+  var desk = started_desk()
+  Fs.free_bytes = 0
+  expect desk.answer(:failed) fails :not_saved(_)
+  expect desk.hunt.trials.is_empty() and desk.is_written and desk.is_trial_file_intact()
+}
+
+test "an answer stays saved if the next trial can't be written" {
+  var desk = started_desk()
+  Fs.denied = ["trial"]
+  expect desk.answer(:failed) fails :not_written(_)
+  expect desk.saved_answers() == 1 and not desk.is_written
+  Fs.denied = []
+  expect desk.write_again() == :replaced and desk.is_written and io.read("trial") == working
+}
+
+test "what someone else put in the trial file is noticed, and kept" {
+  var desk = started_desk()
+  io.save("trial", "mine")
+  expect not desk.is_trial_file_intact()
+  :kept(name) = desk.answer(:failed) else panic("it was lost")
+  expect io.read("hunt/{name}") == "mine" and io.read("trial") == working
+}
+
+test "a trial file that's a copy of the working file isn't kept" {
+  io.save("trial", working)
+  var desk = new_desk()
+  expect desk.move_to(desk.hunt) == :replaced
+}
+
+test "a private trial file stays private" {
+  var desk = new_desk(is_private: true)
+  _ = desk.move_to(desk.hunt)
+  _ = desk.answer(:failed)
+  expect file_details.metadata("trial", true)?.mode == 0o600
+}
