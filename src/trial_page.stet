@@ -1,0 +1,107 @@
+// The page that asks about a trial, and shows the result once there's one.
+import extra/term_ui as ui
+import extra/tui { Style }
+import ./app { App }
+import ./desk { Desk }
+import ./groups { count_changes, positions }
+import ./phrases { change_count }
+import ./report { Evidence }
+import ./search { Outcome, Purpose, Question }
+import ./trials { smallest_failing }
+import ./widgets
+
+table explanation(purpose: Purpose) -> Str {
+  :check_broken  => "This is the broken configuration, so it should fail."
+  :check_working => "This is the working configuration, so it should work."
+  :part          => "This is one part of the suspects."
+  :complement    => "These are the suspects with one part left out."
+  :removal       => "These are the suspects with one group left out."
+  :repeat        => "You asked to repeat this one. The new answer replaces the old."
+}
+
+table advice(outcome: Outcome) -> Str {
+  :minimal(_)     => "That's the end of the hunt."
+  :unconfirmed(_) => "A \"can't tell\" isn't a pass. Repeat those trials, or tie the settings that belong together."
+  :not_reproduced => "Check that your test reads the trial file, and then repeat the trial."
+  :working_fails  => "The cause may be outside these files. Check the test, and then repeat the trial."
+}
+
+pub fn show(edit state: App) {
+  match state.desk.step {
+    :ask(question) => show_question(state, question)
+    :done(outcome) => show_outcome(state, outcome)
+  }
+
+  if state.desk.step is :ask(_) {
+    if ui.is_pressed(:char('w'), help: "works") { state.answer(:worked) }
+    if ui.is_pressed(:char('f'), help: "fails") { state.answer(:failed) }
+    if ui.is_pressed(:char('c'), help: "can't tell") { state.answer(:unclear) }
+  }
+
+  if ui.is_pressed(:char('u'), help: "undo") { state.undo() }
+  if state.desk.step.changes() is not none and ui.is_pressed(:char('t'), help: "write file") {
+    state.write_again()
+  }
+}
+
+fn show_question(state: App, question: Question) {
+  current = state.desk.hunt
+  count = question.changes.size
+  suspects = smallest_failing(current.trials, current.groups) else List.filled(count, true)
+  ui.panel("Trial {current.trials.size + 1}", padding: (1, 0), () => {
+    if state.desk.is_written {
+      ui.text("Test {state.trial_name} now. Does it work?", style: Style { bold: true })
+    } else {
+      ui.text("This trial isn't in {state.trial_name} yet. Press t to write it.", style: Style {
+        bold: true,
+        color: :red,
+      })
+    }
+
+    ui.text(explanation(question.purpose))
+    widgets.strip(question.changes, suspects)
+    ui.label(
+      "■ {change_count(count_changes(question.changes))} in this trial   ■□ {count_changes(suspects)} of {count} under suspicion",
+      style: Style { dim: true },
+    )
+  })
+
+  change_list(state.desk, positions(question.changes), [])
+}
+
+fn show_outcome(state: App, outcome: Outcome) {
+  color: tui.Color = if outcome is :minimal(_) { :green } else { :yellow }
+  ui.panel("Result", padding: (1, 0), () => {
+    ui.text(report.headline(outcome), style: Style { bold: true, color })
+    ui.text(advice(outcome))
+    if state.desk.is_written {
+      ui.text("{state.trial_name} now holds this set, so it's broken.")
+    }
+  })
+
+  found = positions(state.desk.step.changes() else [])
+  change_list(state.desk, found, report.evidence(state.desk.hunt, outcome))
+}
+
+// Lists these differences, and below them any trials that a result rests on.
+fn change_list(at_hand: Desk, shown: [Size], evidence: [Evidence]) {
+  current = at_hand.hunt
+  gap = if shown.is_empty() or evidence.is_empty() { 0 } else { 1 }
+
+  // The name changes with each answer, so that a new trial is shown from its top.
+  ui.scroll_list(
+    "changes {current.trials.size}",
+    shown.size + gap + evidence.size,
+    row => ui.row(gap: 2, () => {
+      if shown.get(row) is some(at) {
+        widgets.difference_cells(at_hand.comparison.differences, at, current.groups.leaders[at])
+      } else if evidence.get(row - shown.size - gap) is some(item) {
+        ui.label(" trial {item.trial + 1}", width: :fixed(10))
+        widgets.verdict_label(current.trials[item.trial].verdict)
+        ui.label(item.subject(at_hand.comparison.value, current), width: :fill)
+      } else {
+        ui.label(" ")
+      }
+    }),
+  )
+}
