@@ -3,6 +3,9 @@ import ./desk { Desk, Found, Trouble }
 import ./hunt { Hunt }
 import ./trials { Verdict }
 
+// A key that's held down starts to repeat within this time, and no test by hand is as quick.
+const repeat_delay = 700ms
+
 pub data Notice { text: Text, is_warning: Bool = false }
 
 pub data App {
@@ -11,6 +14,9 @@ pub data App {
   trial_name: Text,
   folder_name: Text,
   notice: Notice? = none,
+  // An answer that waits for the user to confirm it, because the trial file had been altered.
+  doubted: Verdict? = none,
+  last_press: (Char, MonotonicTime)? = none,
 }
 
 // Saves the hunt that a run starts with, and puts up its trial. A finished hunt that's only being
@@ -26,11 +32,37 @@ pub fn App.begin(edit self, take first: Hunt, is_resumed: Bool) {
   })
 }
 
+// Runs a key's action, unless that key is held down or was pressed twice. Otherwise one slip would
+// answer trials that were never tried, or undo a day's work.
+pub fn App.unless_repeated(edit self, key: Char, action: fn(edit App)) {
+  if @last_press is some((last, time)) and last == key and Clock.monotonic() - time < repeat_delay {
+    @notice = Notice { text: "Pressed twice in a moment, so {key} counted only once." }
+  } else {
+    action(edit self)
+  }
+
+  // The time is read afterward, so that a slow disk can't use up the delay.
+  @last_press = (key, Clock.monotonic())
+}
+
 pub fn App.answer(edit self, verdict: Verdict) {
   if not @desk.is_written {
     return @warn("Not recorded, since this trial isn't in {@trial_name}. Press t to write it.")
   }
 
+  is_intact = @desk.is_trial_file_intact() catch e {
+    return @warn("Not recorded, since the trial file can't be checked: {e}")
+  }
+
+  if is_intact { @record(verdict) } else { @doubted = verdict }
+}
+
+// Some programs rewrite their own configuration as they run, so the answer may still be good.
+pub fn App.confirm_doubted(edit self) {
+  if @doubted.take() is some(verdict) { @record(verdict) }
+}
+
+fn App.record(edit self, verdict: Verdict) {
   found = @desk.answer(verdict) catch trouble { return @explain(trouble) }
   @announce(found, "Trial {@desk.hunt.trials.size}: {verdict.words}.")
 }
@@ -44,6 +76,7 @@ pub fn App.undo(edit self) {
 }
 
 pub fn App.write_again(edit self) {
+  @doubted = none
   found = @desk.write_again() catch trouble { return @explain(trouble) }
   @announce(found, "{@trial_name} holds the changes that are shown.")
 }

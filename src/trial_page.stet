@@ -7,8 +7,14 @@ import ./groups { count_changes, positions }
 import ./phrases { change_count }
 import ./report { Evidence }
 import ./search { Outcome, Purpose, Question }
-import ./trials { smallest_failing }
+import ./trials { Verdict, smallest_failing }
 import ./widgets
+
+table key_of(verdict: Verdict) -> Char {
+  :worked  => 'w'
+  :failed  => 'f'
+  :unclear => 'c'
+}
 
 table explanation(purpose: Purpose) -> Str {
   :check_broken  => "This is the broken configuration, so it should fail."
@@ -33,12 +39,18 @@ pub fn show(edit state: App) {
   }
 
   if state.desk.step is :ask(_) {
-    if ui.is_pressed(:char('w'), help: "works") { state.answer(:worked) }
-    if ui.is_pressed(:char('f'), help: "fails") { state.answer(:failed) }
-    if ui.is_pressed(:char('c'), help: "can't tell") { state.answer(:unclear) }
+    for verdict in Verdict.all {
+      key = key_of(verdict)
+      if ui.is_pressed(:char(key), help: verdict.words) {
+        state.unless_repeated(key, (edit same) => same.answer(verdict))
+      }
+    }
   }
 
-  if ui.is_pressed(:char('u'), help: "undo") { state.undo() }
+  if ui.is_pressed(:char('u'), help: "undo") {
+    state.unless_repeated('u', (edit same) => same.undo())
+  }
+
   if state.desk.step.changes() is not none and ui.is_pressed(:char('t'), help: "write file") {
     state.write_again()
   }

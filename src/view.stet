@@ -3,6 +3,7 @@ import extra/term_ui as ui
 import extra/tui { Style }
 import ./app { App }
 import ./trial_page
+import ./trials { Verdict }
 
 // This runs again after every key, so it changes the state only inside a handler.
 pub fn show(edit state: App) {
@@ -22,4 +23,18 @@ pub fn show(edit state: App) {
 
   if ui.is_pressed(:char('q'), help: "quit") { ui.quit() }
   ui.key_help()
+  if state.doubted is some(verdict) { altered_file_dialog(edit state, verdict) }
+}
+
+fn altered_file_dialog(edit state: App, verdict: Verdict) {
+  ui.dialog("altered", "The trial file was altered", width: :fixed(64), gap: 1, () => {
+    ui.text("{state.trial_name} isn't as it was written, so you may have tested something else.")
+    if ui.is_pressed(:char('y'), help: "record \"{verdict.words}\" anyway") {
+      state.confirm_doubted()
+    }
+
+    if ui.is_pressed(:char('t'), help: "write it again") { state.write_again() }
+    if ui.is_pressed(:escape, help: "back") { state.doubted = none }
+    ui.key_help()
+  })
 }
