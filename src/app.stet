@@ -8,11 +8,18 @@ const repeat_delay = 700ms
 
 pub data Notice { text: Text, is_warning: Bool = false }
 
+pub table Page | title: Str {
+  trial        | "Trial"
+  answers      | "Answers"
+}
+
 pub data App {
   desk: Desk,
   // The trial file and the hunt's folder, as the user named them.
   trial_name: Text,
   folder_name: Text,
+  page: Page = :trial,
+  selected_trial: Size = 0,
   notice: Notice? = none,
   // An answer that waits for the user to confirm it, because the trial file had been altered.
   doubted: Verdict? = none,
@@ -73,6 +80,22 @@ pub fn App.undo(edit self) {
   message = "Took back \"{last.verdict.words}\" for trial {next.trials.size}."
   next.undo()
   @move_to(next, message)
+}
+
+pub fn App.ask_again(edit self, trial: Size) {
+  var next = @desk.hunt
+  next.ask_again(trial) catch _ {
+    return @warn("Trial {trial + 1} splits settings that are now tied, so it can't be repeated.")
+  }
+
+  @page = :trial
+  @move_to(next, "Repeating trial {trial + 1}. Press Esc to keep its answer instead.")
+}
+
+pub fn App.cancel_repeat(edit self) {
+  var next = @desk.hunt
+  next.cancel_repeat()
+  @move_to(next, "The repeat is canceled.")
 }
 
 pub fn App.write_again(edit self) {

@@ -47,12 +47,30 @@ pub fn show(edit state: App) {
     }
   }
 
+  if state.desk.hunt.repeat is not none and ui.is_pressed(:escape) { state.cancel_repeat() }
+  if trial_in_doubt(state.desk) is some(trial)
+      and ui.is_pressed(:char('r'), help: "repeat trial {trial + 1}") {
+    state.ask_again(trial)
+  }
+
   if ui.is_pressed(:char('u'), help: "undo") {
     state.unless_repeated('u', (edit same) => same.undo())
   }
 
   if state.desk.step.changes() is not none and ui.is_pressed(:char('t'), help: "write file") {
     state.write_again()
+  }
+}
+
+// Returns a trial that stands in the way of a minimal result. Of several, it's the one that was
+// answered longest ago, so that repeats take turns.
+fn trial_in_doubt(at_hand: Desk) -> Size? {
+  :done(outcome) = at_hand.step else return none
+  answered = report.evidence(at_hand.hunt, outcome).map(item => item.trial)
+  match outcome {
+    :minimal(_) => none
+    :unconfirmed(_) => answered.filter(at => at_hand.hunt.trials[at].verdict is :unclear).min()
+    :not_reproduced | :working_fails => answered[0]
   }
 }
 

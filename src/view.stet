@@ -1,7 +1,8 @@
 // The screen, and what each key does.
 import extra/term_ui as ui
 import extra/tui { Style }
-import ./app { App }
+import ./answers_page
+import ./app { App, Page }
 import ./trial_page
 import ./trials { Verdict }
 
@@ -15,15 +16,29 @@ pub fn show(edit state: App) {
     ui.label("{count}, read as {compared.format.title}", style: Style { dim: true })
   })
 
-  trial_page.show(edit state)
+  page_tabs(edit state)
+  match state.page {
+    :trial => trial_page.show(edit state)
+    :answers => answers_page.show(edit state)
+  }
 
   if state.notice is some(notice) {
     ui.text(notice.text, style: Style { color: if notice.is_warning { :red } else { :cyan } })
   }
 
+  if ui.is_pressed(:tab, help: "page") {
+    state.page = Page.all[(Int(state.page) + 1) % Page.all.size]
+  }
+
   if ui.is_pressed(:char('q'), help: "quit") { ui.quit() }
   ui.key_help()
   if state.doubted is some(verdict) { altered_file_dialog(edit state, verdict) }
+}
+
+fn page_tabs(edit state: App) {
+  var selected = Size(Int(state.page))
+  ui.tabs("pages", Page.all.map(page => page.title), edit selected, takes_focus: false)
+  state.page = Page.all[selected]
 }
 
 fn altered_file_dialog(edit state: App, verdict: Verdict) {

@@ -104,3 +104,29 @@ test "a trial that couldn't be written can't be answered" {
   tester.press("tw")
   expect tester.verdicts() == [:failed, :worked]
 }
+
+test "an unconfirmed result becomes minimal once its unclear trials are repeated and work" {
+  var tester = new_tester()
+  tester.press("fwfcc")
+  expect tester.screen.contains("Unconfirmed") and tester.screen.contains("r repeat trial 4")
+  tester.press("wrc")
+  expect tester.screen.contains("Unconfirmed") and tester.screen.contains("r repeat trial 5")
+  tester.press("rw")
+  expect tester.screen.contains("Unconfirmed") and tester.screen.contains("r repeat trial 6")
+  tester.press("rw")
+  expect tester.screen.contains("Minimal") and trial_file() == "a=2\nb=2\nc=1\nd=1\n"
+}
+
+test "any answered trial can be repeated from the list, and the repeat canceled" {
+  var tester = new_tester()
+  tester.press("\t")
+  expect tester.screen.contains("No trial has been answered")
+  tester.press("\tfwf\tw")
+  expect tester.verdicts().size == 3 and tester.screen.contains("a, b, c, d")
+  tester.press("r")
+  expect tester.screen.contains("You asked to repeat") and trial_file() == "a=2\nb=2\nc=2\nd=2\n"
+  tester.press("\x1b")
+  expect trial_file() == "a=2\nb=1\nc=1\nd=1\n"
+  tester.press("\trf\t")
+  expect tester.screen.contains("replaced by 4")
+}
