@@ -1,5 +1,6 @@
 // The state of the interface, and what the user can do to it.
 import ./desk { Desk, Found, Trouble }
+import ./groups { Groups }
 import ./hunt { Hunt }
 import ./trials { Verdict }
 
@@ -11,6 +12,7 @@ pub data Notice { text: Text, is_warning: Bool = false }
 pub table Page | title: Str {
   trial        | "Trial"
   answers      | "Answers"
+  differences  | "Differences"
 }
 
 pub data App {
@@ -20,6 +22,9 @@ pub data App {
   folder_name: Text,
   page: Page = :trial,
   selected_trial: Size = 0,
+  selected_difference: Size = 0,
+  // The differences that are about to be tied.
+  marked: Set<Size> = Set(),
   notice: Notice? = none,
   // An answer that waits for the user to confirm it, because the trial file had been altered.
   doubted: Verdict? = none,
@@ -96,6 +101,41 @@ pub fn App.cancel_repeat(edit self) {
   var next = @desk.hunt
   next.cancel_repeat()
   @move_to(next, "The repeat is canceled.")
+}
+
+pub fn App.toggle_mark(edit self, difference: Size) {
+  if @marked.has(difference) {
+    _ = @marked.swap_remove(difference)
+  } else {
+    @marked.add(difference)
+  }
+}
+
+pub fn App.tie_marked(edit self) {
+  [first, _, ..] = @marked.keys() else return @warn("First mark two or more with Space.")
+  var tied = @desk.hunt.groups
+  for other in @marked { tied.tie(first, other) }
+  @regroup(tied, "Tied.")
+  if @desk.hunt.groups.leaders == tied.leaders { @marked.clear() }
+}
+
+pub fn App.separate(edit self, member: Size) {
+  var tied = @desk.hunt.groups
+  if tied.members(tied.leaders[member]).size == 1 { return @warn("That isn't tied to anything.") }
+  tied.separate(member)
+  @regroup(tied, "Separated.")
+}
+
+// The user may have tested the trial that was up, so this says if it's no longer the one.
+fn App.regroup(edit self, take tied: Groups, message: Str) {
+  var next = @desk.hunt
+  next.regroup(tied)
+  step = next.step()
+  is_new_trial = step is :ask(_) and step.changes() != @desk.step.changes()
+  @move_to(
+    next,
+    if is_new_trial { "{message} The trial has changed, so test it afresh." } else { message },
+  )
 }
 
 pub fn App.write_again(edit self) {

@@ -3,6 +3,7 @@ import extra/term_ui as ui
 import extra/tui { Style }
 import ./answers_page
 import ./app { App, Page }
+import ./differences_page
 import ./trial_page
 import ./trials { Verdict }
 
@@ -20,6 +21,7 @@ pub fn show(edit state: App) {
   match state.page {
     :trial => trial_page.show(edit state)
     :answers => answers_page.show(edit state)
+    :differences => differences_page.show(edit state)
   }
 
   if state.notice is some(notice) {

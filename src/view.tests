@@ -121,7 +121,7 @@ test "any answered trial can be repeated from the list, and the repeat canceled"
   var tester = new_tester()
   tester.press("\t")
   expect tester.screen.contains("No trial has been answered")
-  tester.press("\tfwf\tw")
+  tester.press("\t\tfwf\tw")
   expect tester.verdicts().size == 3 and tester.screen.contains("a, b, c, d")
   tester.press("r")
   expect tester.screen.contains("You asked to repeat") and trial_file() == "a=2\nb=2\nc=2\nd=2\n"
@@ -129,4 +129,49 @@ test "any answered trial can be repeated from the list, and the repeat canceled"
   expect trial_file() == "a=2\nb=1\nc=1\nd=1\n"
   tester.press("\trf\t")
   expect tester.screen.contains("replaced by 4")
+}
+
+const down = "\x1b[B"
+
+test "settings can be tied and separated in the middle of a hunt" {
+  var tester = new_tester()
+  tester.press("fwc\t\t g")
+  expect tester.screen.contains("First mark two")
+  tester.session.send_keys("{down}{down} g")
+  tester.render()
+  expect tester.screen.contains("tied to 1") and tester.screen.contains("The trial has changed")
+  expect trial_file() == "a=2\nb=2\nc=2\nd=1\n" and tester.verdicts().size == 3
+
+  tester.session.send_keys("\t\t{down}{down}r")
+  tester.render()
+  expect tester.screen.contains("splits a group") and tester.screen.contains("can't be repeated")
+
+  tester.press("\ts")
+  expect not tester.screen.contains("tied to") and trial_file() == "a=1\nb=1\nc=2\nd=2\n"
+}
+
+type Extent = Int where 1 <= it <= 100
+
+test "whatever is pressed, the disk and the trial file agree with the screen" (
+  choices: List<u8>,
+  size: (Extent, Extent),
+) {
+  var tester = new_tester(size)
+  for choice in choices.first_items(60) {
+    events = tester.session.active_events()
+    _ = tasks.sleep(1s)
+    tester.session.send_event(events[choice % events.size])
+    tester.render()
+    if tester.session.has_quit() { break }
+
+    at_hand = tester.state.desk
+    restored =
+      (at_hand.places.load() else panic("it isn't saved")).restore(at_hand.comparison.value)
+    expect restored.trials == at_hand.hunt.trials and restored.step() == at_hand.step
+    if at_hand.step is :ask(question) {
+      values = question.changes.map(is_changed => if is_changed { 2 } else { 1 })
+      expect trial_file() == "a={values[0]}\nb={values[1]}\nc={values[2]}\nd={values[3]}\n"
+      for at, leader in at_hand.hunt.groups.leaders { expect values[at] == values[leader] }
+    }
+  }
 }
