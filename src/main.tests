@@ -148,3 +148,35 @@ test "a mistake on the command line is refused before anything is written" with 
     expect read_file("good") == working and read_file("bad") == broken
   })
 }
+
+fn saved_answer_count() -> Int {
+  run_command("good bad trial --report").stdout.count("\n  trial ")
+}
+
+test "whatever fails, an accepted answer is kept, and so is what the trial file held"
+    with scenarios {
+  with_files(() => {
+    write_file("trial", "mine")
+    var accepted = 0
+    simulate(() => {
+      program = start_command("good bad trial", has_terminal: true)
+      wait(1s)
+      for at, key in ["f", "w"] {
+        press(program, key)
+        if not screen(program).contains("Trial {at + 2}") { break }
+        accepted += 1
+      }
+
+      program.signal(:kill)
+    })
+
+    wait(1s)
+    program = launch()
+    answered = saved_answer_count()
+    expect accepted <= answered <= accepted + 1
+    expect screen(program).contains("Trial {answered + 1}")
+    expect trial() == [broken, working, "a=2\nb=2\nc=1\nd=1\n"][answered]
+    expect read_file("hunt/replaced-{comparison.digest("mine")[..12]}") == "mine"
+    quit(program)
+  })
+}
