@@ -9,8 +9,9 @@ import ./trials { find_latest, smallest_failing }
 
 pub fn headline(outcome: Outcome) -> Text {
   match outcome {
-    :minimal(found) => "Minimal: it fails with {change_count(count_changes(found))}, and was seen to work with any one group removed."
-    :unconfirmed(found) => "Unconfirmed: it fails with {change_count(count_changes(found))}, but not every group was shown to be needed."
+    :minimal(found) => "Minimal: it fails with {change_count(count_changes(found))}, and works with any one group removed."
+    :unconfirmed(found) =>
+      "Unconfirmed: it fails with {change_count(count_changes(found))}, but some may not be needed."
     :not_reproduced => "No result: the broken configuration wasn't seen to fail."
     :working_fails => "No result: the working configuration fails too."
   }

@@ -19,7 +19,7 @@ test "a full report has the result, its evidence, every trial and every differen
   current.ask_again(3)
   current.answer(:worked)
   expect in_full(sample(), current) == """
-    Minimal: it fails with 3 changes, and was seen to work with any one group removed.
+    Minimal: it fails with 3 changes, and works with any one group removed.
 
       1  a    1 → 2
       2  b    1 → 2

@@ -24,10 +24,12 @@ pub fn number_label(at: Size, count: Size) {
 pub fn difference_cells(differences: [Difference], at: Size, leader: Size) {
   number_label(at, differences.size)
   ui.label(phrases.name_of(differences[at]), width: :percent(36))
-  ui.label(phrases.short_change_of(differences[at]), width: :fill)
-  if leader != at {
-    ui.label("tied to {leader + 1}", style: Style { color: :magenta })
-  }
+  ui.row(width: :fill, gap: 1, () => {
+    ui.label(phrases.short_change_of(differences[at]), width: :fill)
+    if leader != at {
+      ui.label("tied to {leader + 1}", style: Style { color: :magenta })
+    }
+  })
 }
 
 // Draws all the differences as one row, to show which of them are in a trial. If there are more
