@@ -52,7 +52,8 @@ fn main() -> u8 {
     reason = match e {
       Refusal(refusal) => refusal.reason
       io.Error(problem) => "{problem}"
-      saved.Mismatch(mismatch) => "can't use the hunt in {folder_name(options)}: {mismatch.reason}. To start another, name a new folder with --hunt"
+      saved.Mismatch(mismatch) => "can't use the hunt in {folder_name(options)}: {mismatch.reason}."
+        + " To start another, name a new folder with --hunt"
       declared.UnknownSetting(unknown) =>
         "--together: neither file has a setting called \"{unknown.pattern}\""
       desk.Trouble(:not_saved(problem)) => "can't save the hunt: {problem}"
@@ -86,14 +87,7 @@ fn run(options: Options) -> u8 {
     return 0
   }
 
-  for other in [options.working.path(), options.broken.path(), places.hunt_file()] {
-    if io.is_same_file(places.trial_file, other) or io.is_within(places.trial_file, other) {
-      fail Refusal {
-        reason: "TRIAL is overwritten, so it can't be WORKING, BROKEN or the saved hunt. Make a copy first",
-      }
-    }
-  }
-
+  check_trial_file(places, options.working.path(), options.broken.path())
   if not Terminal.is_terminal(:input) or not Terminal.is_terminal(:output) {
     fail Refusal { reason: "a hunt needs a terminal. To print one, use --report" }
   }
@@ -112,6 +106,20 @@ fn run(options: Options) -> u8 {
 
   io.write_stdout(report.summary(state.desk.comparison.value, state.desk.hunt))
   0
+}
+
+fn check_trial_file(places: Places, working: Path, broken: Path) {
+  // Reading a pipe or a device, to keep what it holds, might never end.
+  if io.stat(places.trial_file) is some(existing) and existing.kind is not :file {
+    fail Refusal { reason: "TRIAL has to be an ordinary file" }
+  }
+
+  // The saved hunt may not exist yet, and `is_within` compares paths even then.
+  for other in [working, broken, places.hunt_file()] {
+    if io.is_same_file(places.trial_file, other) or io.is_within(places.trial_file, other) {
+      fail Refusal { reason: "TRIAL is overwritten, so it can't be WORKING, BROKEN or hunt.json" }
+    }
+  }
 }
 
 // A configuration that others can't read may have secrets, and so may the trials that are made of

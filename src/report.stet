@@ -82,7 +82,7 @@ fn progress(current: Hunt) -> Text {
   answers = current.trials.size.with_noun("answer", "answers")
   suspects = smallest_failing(current.trials, current.groups)
     else return "Unfinished: nothing has failed after {answers}.\n"
-  "Unfinished: {count_changes(suspects)} of {change_count(suspects.size)} still under suspicion after {answers}.\n"
+  "Unfinished: {count_changes(suspects).with_commas()} of {change_count(suspects.size)} still under suspicion after {answers}.\n"
 }
 
 // Returns the summary, and then every trial and every difference.

@@ -90,10 +90,9 @@ fn show_question(state: App, question: Question) {
 
     ui.text(explanation(question.purpose))
     widgets.strip(question.changes, suspects)
-    ui.label(
-      "■ {change_count(count_changes(question.changes))} in this trial   ■□ {count_changes(suspects)} of {count} under suspicion",
-      style: Style { dim: true },
-    )
+    tried = change_count(count_changes(question.changes))
+    suspected = "{count_changes(suspects).with_commas()} of {count.with_commas()}"
+    ui.label("■ {tried} in this trial   ■□ {suspected} under suspicion", style: Style { dim: true })
   })
 
   change_list(state.desk, positions(question.changes), [])

@@ -1,0 +1,74 @@
+#!/usr/bin/env python3
+"""Runs the built program, $PROGRAM, on large configurations, and on files that aren't ordinary."""
+import fcntl
+import json
+import os
+import pty
+import select
+import struct
+import subprocess
+import termios
+
+PROGRAM = os.environ["PROGRAM"]
+
+
+def play(arguments, keys):
+    """Types the keys at the first screen, and returns the exit code and all that was printed."""
+    keyboard, terminal = pty.openpty()
+    fcntl.ioctl(terminal, termios.TIOCSWINSZ, struct.pack("4H", 24, 80, 0, 0))
+    process = subprocess.Popen([PROGRAM, *arguments], stdin=terminal, stdout=terminal, stderr=terminal)
+    os.close(terminal)
+    output = b""
+    try:
+        while select.select([keyboard], [], [], 30)[0] and (chunk := os.read(keyboard, 65536)):
+            output += chunk
+            if keys and b"quit" in output:
+                os.write(keyboard, keys)
+                keys = b""
+    except OSError:
+        pass  # On Linux, this is how a read says that the program has closed the terminal.
+
+    try:
+        return process.wait(5), output.decode()
+    finally:
+        process.kill()
+
+
+def configuration(kind, changed):
+    """Returns 100,000 settings, of which every fifth has the value `changed`."""
+    tree = {f"s{s}": {f"k{k}": 0 if k % 5 else changed for k in range(100)} for s in range(1000)}
+    if kind == "json":
+        return json.dumps(tree, indent=2)
+
+    header, line = {
+        "yaml": ("{s}:\n", "  {k}: {v}\n"),
+        "ini": ("[{s}]\n", "{k} = {v}\n"),
+        "lines": ("", "set {s} {k} {v}\n"),
+    }[kind]
+    return "".join(
+        header.format(s=s) + "".join(line.format(s=s, k=k, v=v) for k, v in settings.items())
+        for s, settings in tree.items()
+    )
+
+
+for kind in ["json", "yaml", "ini", "lines"]:
+    for name, changed in [("good", 0), ("bad", 1)]:
+        with open(name, "w") as file:
+            file.write(configuration(kind, changed))
+
+    arguments = ["good", "bad", f"trial.{kind}", "--hunt", kind]
+    code, output = play(arguments, b"fwfq")
+    assert code == 0 and "10,000 of 20,000 changes" in output, output[-500:]
+    with open(f"trial.{kind}") as trial, open("good") as good:
+        assert sum(ours != theirs for ours, theirs in zip(trial, good, strict=True)) == 5000
+
+    report = subprocess.run([PROGRAM, *arguments, "--report"], capture_output=True, check=True)
+    assert report.stdout.count("0 → ".encode()) == 20000
+
+os.mkfifo("pipe")
+code, output = play(["good", "bad", "pipe"], b"")
+assert code == 1 and "ordinary file" in output, output
+
+os.symlink("good", "link")
+code, output = play(["good", "bad", "link"], b"")
+assert code == 1 and "TRIAL is overwritten" in output, output
