@@ -1,7 +1,9 @@
 // Delta debugging. The next step is worked out from the groups and the answers alone, so there's no
 // position to save, and undoing an answer or tying two settings can't leave the search out of step.
 import ./groups { Changes, Groups, count_changes }
-import ./trials { Trial, is_new, is_standing, smallest_failing, verdict_on, was_seen }
+import ./trials {
+  Trial, is_new, is_standing, is_standing_failure, smallest_failing, verdict_on, was_seen,
+}
 
 // Why a trial is asked for. The suspects are the smallest set of changes that was seen to fail.
 pub type Purpose =
@@ -45,6 +47,16 @@ pub fn next_step(trials: [Trial], groups: Groups) -> Step {
     fails_whole(trials, groups, found)
       and each_removal_was_tried(trials, groups, found)
       and not each_removal_worked(trials, groups, found)
+  }
+
+  // It ends without a result only if nothing failed, or if the working configuration did.
+  claim if result is :done(:not_reproduced) {
+    not trials.is_empty()
+      and every at in 0..trials.size { not is_standing_failure(trials, at, groups) }
+  }
+
+  claim if result is :done(:working_fails) {
+    any trial in trials { trial.verdict is :failed and not trial.changes.has(true) }
   }
 
   suspects = smallest_failing(trials, groups) else {

@@ -50,6 +50,13 @@ pub fn is_standing(trials: [Trial], at: Size, groups: Groups) -> Bool {
   find_latest(trials, trials[at].changes) == at and groups.allows(trials[at].changes)
 }
 
+pub spec fn is_standing_failure(trials: [Trial], at: Int, groups: Groups) -> Bool {
+  0 <= at < trials.size
+    and trials[at].verdict is :failed
+    and groups.keeps_together(trials[at].changes)
+    and every later in at + 1..trials.size { trials[later].changes != trials[at].changes }
+}
+
 // Returns the smallest set of whole groups that was seen to fail, and the earliest if there's a
 // tie.
 pub fn smallest_failing(trials: [Trial], groups: Groups) -> Changes? {
@@ -57,8 +64,20 @@ pub fn smallest_failing(trials: [Trial], groups: Groups) -> Changes? {
     was_seen(trials, changes, :failed) and groups.keeps_together(changes)
   }
 
+  // No failure is overlooked, and none is smaller.
+  claim every at in 0..trials.size {
+    not is_standing_failure(trials, at, groups)
+      or (result is some(changes) and count_changes(changes) <= count_changes(trials[at].changes))
+  }
+
   var smallest: Changes? = none
   for at, trial in trials {
+    invariant every earlier in 0..at {
+      not is_standing_failure(trials, earlier, groups)
+        or (smallest is some(changes)
+          and count_changes(changes) <= count_changes(trials[earlier].changes))
+    }
+
     invariant if smallest is some(changes) {
       was_seen(trials, changes, :failed) and groups.keeps_together(changes)
     }
