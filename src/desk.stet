@@ -5,7 +5,7 @@ import ./comparison { Comparison }
 import ./hunt { Hunt }
 import ./saved { SavedHunt }
 import ./search { Step }
-import ./trials { Verdict }
+import ./trials { Trial, Verdict }
 
 pub data Places {
   trial_file: Path,
@@ -33,6 +33,7 @@ pub type Desk {
   pub readonly is_written: Bool = false,
 }
   claim @step == @hunt.step()
+  claim every method except [move_to, answer] { @hunt == old @hunt }
 
 pub type Trouble =
   | not_saved(io.Error)    // Nothing has changed.
@@ -53,6 +54,7 @@ pub fn Desk.new(take places: Places, take compared: Comparison, take current: Hu
 pub fn Desk.move_to(edit self, take next: Hunt) -> Found {
   // The hunt doesn't move on, and nor does the trial file, until the move is on the disk.
   claim @hunt == old @hunt or save_hunt(current: @hunt) returned _
+  claim if succeeds { @hunt == old next }
   claim before Desk.replace_trial_file(_, _) { save_hunt returned _ }
 
   save_hunt(@places, @comparison.value, next) catch e { fail Trouble.not_saved(e) }
@@ -69,6 +71,12 @@ fn save_hunt(places: Places, compared: Comparison, current: Hunt) {
 
 pub fn Desk.answer(edit self, verdict: Verdict) -> Found {
   require @step is :ask(_) and @is_written
+
+  claim @hunt == old @hunt or save_hunt(current: @hunt) returned _
+  claim if succeeds {
+    (old @step) is :ask(question)
+      and @hunt.trials == (old @hunt).trials + [Trial { changes: question.changes, verdict }]
+  }
 
   var next = @hunt
   next.answer(verdict)

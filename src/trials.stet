@@ -72,12 +72,14 @@ pub fn smallest_failing(trials: [Trial], groups: Groups) -> Changes? {
 
   var smallest: Changes? = none
   for at, trial in trials {
+    // No failure so far is smaller than the one in hand.
     invariant every earlier in 0..at {
       not is_standing_failure(trials, earlier, groups)
         or (smallest is some(changes)
           and count_changes(changes) <= count_changes(trials[earlier].changes))
     }
 
+    // The one in hand is itself a failure that stands.
     invariant if smallest is some(changes) {
       was_seen(trials, changes, :failed) and groups.keeps_together(changes)
     }
