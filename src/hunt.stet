@@ -9,11 +9,15 @@ pub type Hunt {
   pub readonly repeat: Changes? = none,
 }
   claim every trial in @trials { trial.changes.size == @groups.leaders.size }
-  claim if @repeat is some(changes) { @groups.keeps_together(changes) }
+  claim if @repeat is some(changes) {
+    @groups.keeps_together(changes) and not is_new(@trials, changes)
+  }
+  // Only the user's own request changes the groups.
+  claim every method except [regroup] { @groups == old @groups }
   // Only the user's own request brings back a trial.
   claim every method except [ask_again, undo] { @repeat is none or @repeat == old @repeat }
-  // Only an undo takes away an answer.
-  claim every method except [undo] { @trials.first_items((old @trials).size) == old @trials }
+  // Nothing else adds, alters or takes away an answer.
+  claim every method except [answer, undo] { @trials == old @trials }
 
 // `past` has the answers from an earlier run.
 pub fn Hunt.new(take tied: Groups, take past: List<Trial> = []) -> Hunt {
@@ -41,7 +45,7 @@ pub fn Hunt.step(self) -> Step {
 pub fn Hunt.answer(edit self, verdict: Verdict) {
   claim (old self).step() is :ask(question)
     and @trials == old @trials + [Trial { changes: question.changes, verdict }]
-  claim @repeat is none and @groups == old @groups
+  claim @repeat is none
 
   :ask(question) = @step() else panic("the hunt is over, so there's nothing to answer")
   @trials.push(Trial { changes: question.changes, verdict })
@@ -51,6 +55,20 @@ pub fn Hunt.answer(edit self, verdict: Verdict) {
 // Takes back the last answer. If that was to a repeat, the repeat is open again.
 pub fn Hunt.undo(edit self) {
   claim @trials == (old @trials).first_items(max((old @trials).size - 1, 0))
+  claim @repeat
+    == if (old @trials).last() is some(last)
+        and not is_new(@trials, last.changes)
+        and @groups.keeps_together(last.changes) {
+          some(last.changes)
+        } else {
+          none
+        }
+
+  // An undo brings back no trial but the one whose answer it took back.
+  claim if @step() is :ask(question) {
+    is_new(old @trials, question.changes)
+      or ((old @trials).last() is some(last) and last.changes == question.changes)
+  }
 
   last = @trials.pop() else return
   was_repeat = verdict_on(@trials, last.changes) is not none
@@ -70,14 +88,31 @@ pub fn Hunt.ask_again(edit self, at: Size) {
   @repeat = @trials[at].changes
 }
 
-pub fn Hunt.cancel_repeat(edit self) { @repeat = none }
+pub fn Hunt.cancel_repeat(edit self) {
+  claim @repeat is none
+
+  @repeat = none
+}
 
 // Keeps every answer. Those that split one of the new groups no longer guide the search.
 pub fn Hunt.regroup(edit self, take tied: Groups) {
   require tied.leaders.size == @groups.leaders.size
 
   claim @groups == old tied
+  claim if (old @repeat) is some(changes) and @groups.keeps_together(changes) { @repeat == changes }
 
   if @repeat is some(changes) and not tied.allows(changes) { @repeat = none }
   @groups = tied
+}
+
+// An undo straight after an answer puts the hunt back just as it was.
+pub fn undo_reverses_an_answer(earlier: Hunt, verdict: Verdict) -> Bool {
+  require earlier.step() is :ask(_)
+
+  claim result
+
+  var later = copy earlier
+  later.answer(verdict)
+  later.undo()
+  later == earlier
 }

@@ -61,3 +61,10 @@ test "a trial that splits a new group is never put up again" {
   hunt.undo()
   expect hunt.picture() == "xxx."
 }
+
+test "an undo drops an open repeat, and puts up the trial that it took back" {
+  var hunt = hunt_after(4, [:failed, :worked, :failed])
+  hunt.ask_again(0)
+  hunt.undo()
+  expect hunt.picture() == "xx.." and hunt.repeat is none and hunt.trials.size == 2
+}
