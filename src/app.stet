@@ -112,9 +112,9 @@ pub fn App.toggle_mark(edit self, difference: Size) {
 }
 
 pub fn App.tie_marked(edit self) {
-  [first, _, ..] = @marked.keys() else return @warn("First mark two or more with Space.")
+  if @marked.size < 2 { return @warn("First mark two or more with Space.") }
   var tied = @desk.hunt.groups
-  for other in @marked { tied.tie(first, other) }
+  tied.tie(@marked.keys())
   @regroup(tied, "Tied.")
   if @desk.hunt.groups.leaders == tied.leaders { @marked.clear() }
 }

@@ -24,3 +24,11 @@ test "a setting that doesn't differ may be named, but not one that doesn't exist
   expect leaders_after(["DB_HOST,DB"]) fails UnknownSetting { pattern: "DB" }
   expect leaders_after(["DB_HOST,"]) fails UnknownSetting { pattern: "" }
 }
+
+test "a star alone ties everything, and a refused declaration ties nothing" {
+  expect leaders_after(["*"]) == [0, 0, 0, 0, 0, 0]
+  var tied = Groups.new(2)
+  compared = comparison.compare_in_any_format("a=1\nb=1\n", "a=2\nb=2\n")
+  expect tie(edit tied, compared, "a,b,c") fails UnknownSetting { pattern: "c" }
+  expect tied.leaders == [0, 1]
+}

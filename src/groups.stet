@@ -5,7 +5,7 @@ pub type Changes = List<Bool>
 
 // Each difference is in one group, which is known by its leader: the first difference in it.
 pub type Groups { pub readonly leaders: List<Size> }
-  claim every leader in @leaders { leader < @leaders.size and @leaders[leader] == leader }
+  claim every at, leader in @leaders { leader <= at and @leaders[leader] == leader }
 
 // Every difference starts in a group by itself.
 pub fn Groups.new(difference_count: Size) -> Groups {
@@ -18,6 +18,8 @@ pub fn Groups.new(difference_count: Size) -> Groups {
 // Returns none unless each leader leads itself, and comes first in its group.
 pub fn Groups.of_leaders(leaders: [Size]) -> Groups? {
   claim if result is some(restored) { restored.leaders == leaders }
+  claim (result is not none)
+    == every at, leader in leaders { leader <= at and leaders[leader] == leader }
 
   is_valid = every at, leader in leaders { leader <= at and leaders[leader] == leader }
   if is_valid { Groups { leaders } } else { none }
@@ -29,25 +31,44 @@ pub spec fn Groups.are_tied(self, a: Int, b: Int) -> Bool {
   0 <= a < @leaders.size and 0 <= b < @leaders.size and @leaders[a] == @leaders[b]
 }
 
-// Joins the groups of two differences.
-pub fn Groups.tie(edit self, a: Size, b: Size) {
-  require a < @leaders.size and b < @leaders.size
+// Says that whatever is tied in `other` is tied here too.
+pub spec fn Groups.includes(self, other: Groups) -> Bool {
+  @leaders.size == other.leaders.size and every a in 0..@leaders.size {
+    every b in 0..@leaders.size { not other.are_tied(a, b) or @are_tied(a, b) }
+  }
+}
+
+pub spec fn Groups.is_tied_to_any(self, at: Int, members: [Size]) -> Bool {
+  any member in members { @are_tied(at, member) }
+}
+
+// Joins the groups of all these differences.
+pub fn Groups.tie(edit self, members: [Size]) {
+  require every member in members { member < @leaders.size }
 
   claim @leaders.size == old @leaders.size
 
-  // The two are now tied, along with all that was tied to either, and nothing else has changed.
+  // They're now tied, along with all that was tied to any of them, and nothing else has changed.
   claim every x in 0..@leaders.size {
     every y in 0..@leaders.size {
       @are_tied(x, y)
         == ((old self).are_tied(x, y)
-          or ((old self).are_tied(x, a) and (old self).are_tied(y, b))
-          or ((old self).are_tied(x, b) and (old self).are_tied(y, a)))
+          or ((old self).is_tied_to_any(x, members) and (old self).is_tied_to_any(y, members)))
     }
   }
 
-  kept = min(@leaders[a], @leaders[b])
-  dropped = max(@leaders[a], @leaders[b])
-  @leaders = @leaders.map(leader => if leader == dropped { kept } else { leader })
+  var is_joined = List.filled(@leaders.size, false)
+  for done, member in members {
+    // The leaders of the members so far are marked, and nothing else is.
+    invariant every at in 0..@leaders.size {
+      is_joined[at] == any earlier in members[..done] { @leaders[earlier] == at }
+    }
+
+    is_joined[@leaders[member]] = true
+  }
+
+  first = is_joined.find(true) else return
+  @leaders = @leaders.map(leader => if is_joined[leader] { first } else { leader })
 }
 
 // Breaks up the group that this difference is in.

@@ -18,7 +18,7 @@ fn Hunt.picture(self) -> Text {
 
 fn tying(count: Size, a: Size, b: Size) -> Groups {
   var tied = Groups.new(count)
-  tied.tie(a, b)
+  tied.tie([a, b])
   tied
 }
 

@@ -8,7 +8,7 @@ fn sample() -> Comparison {
 // b and new are tied.
 fn hunt_after(verdicts: [Verdict]) -> Hunt {
   var tied = Groups.new(4)
-  tied.tie(1, 2)
+  tied.tie([1, 2])
   var current = Hunt.new(tied)
   for verdict in verdicts { current.answer(verdict) }
   current

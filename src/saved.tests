@@ -19,7 +19,7 @@ test "any hunt reads back as it was" (actions: List<Action>) {
       }
       :tie(a, b) => {
         var tied = current.groups
-        tied.tie(a, b)
+        tied.tie([a, b])
         current.regroup(tied)
       }
     }

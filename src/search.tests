@@ -81,7 +81,7 @@ test "whatever the answers are, the hunt ends and keeps its rules" (
 ) {
   var tied = Groups.new(7)
   declared = ties.first_items(3)
-  for (a, b) in declared { tied.tie(a, b) }
+  for (a, b) in declared { tied.tie([a, b]) }
 
   var script = verdicts + [Verdict.worked, Verdict.failed]
   (outcome, answered) = play(tied, _ => script.pop() else :unclear)

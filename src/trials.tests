@@ -20,7 +20,7 @@ test "the smallest failure is the earliest of its size, and never an unclear tri
 
 test "a failure that was taken back, or that splits a group, doesn't count" {
   var tied = Groups.new(3)
-  tied.tie(0, 1)
+  tied.tie([0, 1])
   answered = [trial_of("xxx", :failed), trial_of("x..", :failed), trial_of("x..", :worked)]
   expect smallest_failing(answered, Groups.new(3)) == changes_of("xxx")
   expect smallest_failing(answered[..2], Groups.new(3)) == changes_of("x..")
