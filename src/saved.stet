@@ -30,8 +30,45 @@ pub table Mismatch  | reason: Str {
   other_differences | "it began with the files compared in another way"
 }
 
+// Says that this has all of the hunt: its groups, its answers in order, and its open repeat.
+pub spec fn SavedHunt.holds(self, current: Hunt) -> Bool {
+  @leaders == current.groups.leaders
+    and @trials.size == current.trials.size
+    and (every at, trial in @trials { trial.holds(current.trials[at]) })
+    and match @repeat {
+      some(at) => at < current.trials.size and current.repeat == current.trials[at].changes
+      none => current.repeat is none
+    }
+}
+
+spec fn SavedTrial.holds(self, trial: Trial) -> Bool {
+  @verdict == trial.verdict
+    and (every at in @changes { at < trial.changes.size })
+    and every at, is_changed in trial.changes { is_changed == @changes.has(at) }
+}
+
+spec fn SavedHunt.is_about(self, compared: Comparison) -> Bool {
+  @format == compared.format
+    and @differences == compared.differences.map(difference => difference.name)
+}
+
+// A hunt that's saved and then resumed has the same groups, answers and open repeat.
+pub proof fn reads_back(compared: Comparison, current: Hunt) {
+  require current.groups.leaders.size == compared.differences.size
+
+  claim decode(encode(compared, current)).restore(compared) == current
+}
+
 pub fn encode(compared: Comparison, current: Hunt) -> Text {
-  json.encode(SavedHunt {
+  json.encode(SavedHunt.of(compared, current))
+}
+
+fn SavedHunt.of(compared: Comparison, current: Hunt) -> SavedHunt {
+  claim result.holds(current) and result.is_about(compared)
+  claim result.working_sha256 == compared.working_digest
+    and result.broken_sha256 == compared.broken_digest
+
+  SavedHunt {
     working_sha256: compared.working_digest,
     broken_sha256: compared.broken_digest,
     format: compared.format,
@@ -46,7 +83,7 @@ pub fn encode(compared: Comparison, current: Hunt) -> Text {
     } else {
       none
     },
-  })
+  }
 }
 
 pub fn decode(bytes: [u8]) -> SavedHunt {
@@ -55,28 +92,31 @@ pub fn decode(bytes: [u8]) -> SavedHunt {
 
 // Answers about one pair of files say nothing about another.
 pub fn SavedHunt.check_files(self, working: [u8], broken: [u8]) {
+  claim succeeds
+    == (@working_sha256 == comparison.digest(working)
+      and @broken_sha256 == comparison.digest(broken))
+
   if @working_sha256 != comparison.digest(working) { fail Mismatch.other_working }
   if @broken_sha256 != comparison.digest(broken) { fail Mismatch.other_broken }
 }
 
 pub fn SavedHunt.restore(self, compared: Comparison) -> Hunt {
+  claim if succeeds { @holds(result) and @is_about(compared) }
+  claim if succeeds { result.groups.leaders.size == compared.differences.size }
+  claim every current: Hunt {
+    if @holds(current) and @is_about(compared) and @leaders.size == @differences.size {
+      succeeds and result == current
+    }
+  }
+
   if @format != compared.format
       or @differences != compared.differences.map(difference => difference.name) {
     fail Mismatch.other_differences
   }
 
   count = @differences.size
-  var past = List<Trial>()
-  for trial in @trials {
-    var changes = List.filled(count, false)
-    for at in trial.changes {
-      if at >= count { fail Mismatch.damaged }
-      changes[at] = true
-    }
-
-    past.push(Trial { changes, verdict: trial.verdict })
-  }
-
+  if @trials.any(trial => trial.changes.any(at => at >= count)) { fail Mismatch.damaged }
+  past = @trials.map(trial => trial.restore(count))
   if @leaders.size != count { fail Mismatch.damaged }
   var restored = Hunt.new(Groups.of_leaders(@leaders) else fail Mismatch.damaged, past)
   if @repeat is some(at) {
@@ -85,4 +125,14 @@ pub fn SavedHunt.restore(self, compared: Comparison) -> Hunt {
   }
 
   restored
+}
+
+fn SavedTrial.restore(self, count: Size) -> Trial {
+  require every at in @changes { at < count }
+
+  claim result.changes.size == count and @holds(result)
+
+  var changes = List.filled(count, false)
+  for at in @changes { changes[at] = true }
+  Trial { changes, verdict: @verdict }
 }

@@ -1,3 +1,5 @@
+import ./helpers { changes_of, trial_of }
+
 const working = "a=1\nb=1\nc=1\nd=1\n"
 const broken = "a=2\nb=2\nc=2\nd=secret\n"
 
@@ -53,8 +55,22 @@ test "a damaged hunt is refused" {
     (`"leaders":[0,1,2,3]`, `"leaders":[0,1,2]`),
     (`"leaders":[0,1,2,3]`, `"leaders":[0,0,1,9]`),
     (`"trials"`, `"repeat":1,"trials"`),
+    (`[0,1,2,3],"trials":[{"changes":[0,`, `[0,0,2,3],"repeat":0,"trials":[{"changes":[`),
     (`"trials"`, `"extra":1,"trials"`),
     (`"failed"`, `"maybe"`),
   )
   expect read_back(one_answer().replace(good, bad)) fails :damaged
+}
+
+// A round trip would still hold if a change to the layout stranded every hunt that's on a disk.
+test "a hunt that the first release saved is resumed" {
+  restored = read_back(
+    `{"working_sha256":"","broken_sha256":"","format":"ini",`
+      + `"differences":["a","b","c","d"],"leaders":[0,1,0,3],"repeat":1,"trials":[`
+      + `{"changes":[0,1,2,3],"verdict":"failed"},{"changes":[],"verdict":"unclear"},`
+      + `{"changes":[0,1],"verdict":"worked"}]}`
+  )
+  expect restored.groups.leaders == [0, 1, 0, 3] and restored.repeat == changes_of("....")
+  expect restored.trials
+    == [trial_of("xxxx", :failed), trial_of("....", :unclear), trial_of("xx..", :worked)]
 }
