@@ -2,6 +2,7 @@
 // before it's shown, and the trial file follows it.
 import io
 import ./comparison { Comparison }
+import ./groups { Changes }
 import ./hunt { Hunt }
 import ./saved { SavedHunt }
 import ./search { Step }
@@ -17,10 +18,35 @@ pub data Places {
 pub fn Places.hunt_file(self) -> Path { "{@folder}/hunt.json" }
 
 // Returns none if no hunt has been saved there.
-pub fn Places.load(self) -> SavedHunt? { saved.decode(try read_if_there(@hunt_file())) }
+pub fn Places.load(self) -> SavedHunt? {
+  claim if succeeds {
+    any read_if_there(path) returned found {
+      path == @hunt_file() and match found {
+        some(bytes) => result == saved.decode(bytes)
+        none => result is none
+      }
+    }
+  }
 
+  saved.decode(try read_if_there(@hunt_file()))
+}
+
+// A file that can't be read isn't taken for a missing one, which would then be overwritten.
 fn read_if_there(path: Path) -> List<u8>? {
+  claim if succeeds {
+    match result {
+      some(contents) => any io.read(from, _) returned bytes { from == path and bytes == contents }
+      none => any io.read(from, _) failed problem { from == path and problem.reason is :missing }
+    }
+  }
+
   io.read(path) catch io.Error { reason: :missing, .. } { return none }
+}
+
+spec fn was_read(path: Path, contents: [u8]) -> Bool {
+  any read_if_there(from) returned found {
+    from == path and found is some(bytes) and bytes == contents
+  }
 }
 
 pub type Desk {
@@ -33,7 +59,20 @@ pub type Desk {
   pub readonly is_written: Bool = false,
 }
   claim @step == @hunt.step()
+  claim @hunt.groups.leaders.size == @comparison.differences.size
+  claim every method { @comparison == old @comparison and @places == old @places }
   claim every method except [move_to, answer] { @hunt == old @hunt }
+  // A trial counts as written only once it has been.
+  claim every method {
+    not @is_written or (old @is_written and @hunt == old @hunt) or @was_put_up()
+  }
+
+// Says that the trial file was found to hold the step's changes, or has been given them.
+spec fn Desk.was_put_up(self) -> Bool {
+  @step.changes() is some(changes)
+    and (was_read(@places.trial_file, @comparison.file_with(changes))
+      or write_trial_file(@places, @comparison.file_with(changes)) returned _)
+}
 
 pub type Trouble =
   | not_saved(io.Error)    // Nothing has changed.
@@ -47,24 +86,34 @@ pub type Found = same | replaced | kept(Text)
 pub fn Desk.new(take places: Places, take compared: Comparison, take current: Hunt) -> Desk {
   require current.groups.difference_count() == compared.differences.size
 
+  claim result.hunt == old current and result.comparison.value == old compared
+
   Desk { places, comparison: Frozen.of(compared), step: current.step(), hunt: current }
 }
 
 // Saves `next`, makes it the hunt, and writes its trial.
 pub fn Desk.move_to(edit self, take next: Hunt) -> Found {
+  require next.groups.difference_count() == @comparison.differences.size
+
   // The hunt doesn't move on, and nor does the trial file, until the move is on the disk.
-  claim @hunt == old @hunt or save_hunt(current: @hunt) returned _
-  claim if succeeds { @hunt == old next }
+  claim @hunt
+    == if save_hunt(@places, @comparison.value, old next) returned _ { old next } else { old @hunt }
+  claim (fails :not_saved(_)) == save_hunt failed _
+  claim if succeeds { save_hunt returned _ and @hunt == old next }
   claim before Desk.replace_trial_file(_, _) { save_hunt returned _ }
+  claim if succeeds { @is_written == (@step.changes() is not none) }
 
   save_hunt(@places, @comparison.value, next) catch e { fail Trouble.not_saved(e) }
-  previous = @step.changes().map(changes => @comparison.file_with(changes))
+  previous = @step.changes()
   self = Desk { ..self, step: next.step(), hunt: next, is_written: false }
   @replace_trial_file(previous) catch e { fail Trouble.not_written(e) }
 }
 
 fn save_hunt(places: Places, compared: Comparison, current: Hunt) {
-  claim if succeeds { io.save returned _ }
+  claim succeeds == io.save returned _
+  claim before io.save(path, bytes, is_durable) {
+    is_durable and path == places.hunt_file() and bytes == saved.encode(compared, current)
+  }
 
   io.save(places.hunt_file(), saved.encode(compared, current))
 }
@@ -73,9 +122,13 @@ pub fn Desk.answer(edit self, verdict: Verdict) -> Found {
   require @step is :ask(_) and @is_written
 
   claim @hunt == old @hunt or save_hunt(current: @hunt) returned _
-  claim if succeeds {
+  claim if fails :not_saved(_) {
+    @hunt == old @hunt
+  } else {
     (old @step) is :ask(question)
       and @hunt.trials == (old @hunt).trials + [Trial { changes: question.changes, verdict }]
+      and @hunt.groups == old @hunt.groups
+      and @hunt.repeat is none
   }
 
   var next = @hunt
@@ -89,37 +142,67 @@ pub fn Desk.write_again(edit self) -> Found {
 
 // Returns true if the trial file is exactly what the step calls for.
 pub fn Desk.is_trial_file_intact(self) -> Bool {
+  claim if succeeds and result {
+    @step.changes() is some(changes)
+      and was_read(@places.trial_file, @comparison.file_with(changes))
+  }
+
   changes = @step.changes() else return false
   read_if_there(@places.trial_file) == @comparison.file_with(changes)
 }
 
 // `previous` is the trial that was up before, which may have had no answer.
-fn Desk.replace_trial_file(edit self, previous: List<u8>?) -> Found {
+fn Desk.replace_trial_file(edit self, previous: Changes?) -> Found {
+  claim if succeeds and @step.changes() is not none { @is_written and @was_put_up() }
+
+  // What the file held is overwritten only if it's one of the hunt's own, or a copy has been saved.
+  claim before write_trial_file(_, _, _) {
+    last read_if_there((old self).places.trial_file) returned existing and match existing {
+      some(contents) =>
+        (old self).can_rebuild(contents, previous) or keep_copy(contents: contents) returned _
+      none => true
+    }
+  }
+
   wanted = @comparison.file_with(@step.changes() else return :same)
   existing = read_if_there(@places.trial_file)
-  var found: Found = if existing == wanted { :same } else { :replaced }
-  if existing is some(contents)
-      and found is :replaced
-      and existing != previous
-      and not @can_rebuild(contents) {
-    name = "replaced-{comparison.digest(contents)[..12]}"
-    io.save_private("{@places.folder}/{name}", contents)
-    found = :kept(name)
+  found: Found = match existing {
+    some(contents) if contents == wanted => :same
+    some(contents) if not @can_rebuild(contents, previous) => :kept(keep_copy(@places, contents))
+    else => :replaced
   }
 
-  if existing is none and @places.is_private {
-    io.save_private(@places.trial_file, wanted)
-  } else if found is not :same {
-    io.save(@places.trial_file, wanted)
-  }
-
+  if found is not :same { write_trial_file(@places, wanted, is_new: existing is none) }
   @is_written = true
   found
 }
 
-fn Desk.can_rebuild(self, contents: [u8]) -> Bool {
+fn Desk.can_rebuild(self, contents: [u8], previous: Changes?) -> Bool {
+  if previous is some(changes) and @comparison.file_with(changes) == contents { return true }
   digest = comparison.digest(contents)
   digest == @comparison.working_digest
     or digest == @comparison.broken_digest
     or @hunt.trials.any(trial => @comparison.file_with(trial.changes) == contents)
+}
+
+// Returns the copy's name in the hunt's folder.
+fn keep_copy(places: Places, contents: [u8]) -> Text {
+  claim if succeeds { io.save_private(_, contents) returned _ }
+
+  name = "replaced-{comparison.digest(contents)[..12]}"
+  io.save_private("{places.folder}/{name}", contents)
+  name
+}
+
+fn write_trial_file(places: Places, contents: [u8], is_new: Bool) {
+  claim if succeeds {
+    io.save(places.trial_file, contents) returned _
+      or io.save_private(places.trial_file, contents) returned _
+  }
+
+  if is_new and places.is_private {
+    io.save_private(places.trial_file, contents)
+  } else {
+    io.save(places.trial_file, contents)
+  }
 }

@@ -78,3 +78,19 @@ test "a private trial file stays private" {
   _ = desk.answer(:failed)
   expect file_details.metadata("trial", true)?.mode == 0o600
 }
+
+test "a trial that was put up and never answered isn't kept as someone else's" {
+  var desk = started_desk()
+  for verdict in [Verdict.failed, Verdict.worked] { _ = desk.answer(verdict) }
+  var next = desk.hunt
+  next.undo()
+  expect desk.move_to(next) == :replaced and io.list_names("hunt") == ["hunt.json"]
+}
+
+test "the trial file is left alone if what it holds can't be kept" {
+  var desk = started_desk()
+  io.save("trial", "mine")
+  Fs.denied = ["hunt"]
+  expect desk.write_again() fails :not_written(_)
+  expect io.read("trial") == "mine"
+}

@@ -41,6 +41,16 @@ Options is cli.Cli {
   format as "--format"
 }
 
+// Nothing but these writes, renames or removes a file. The lock only opens the hunt's folder.
+claim never uses files except [
+  files.read,
+  io.make_folders,
+  io.lock,
+  desk.save_hunt,
+  desk.keep_copy,
+  desk.write_trial_file,
+]
+
 // How long the program has to finish after a signal such as SIGTERM.
 const time_to_stop = 5s
 
