@@ -15,26 +15,57 @@ pub table Page | title: Str {
   differences  | "Differences"
 }
 
-pub data App {
-  desk: Desk,
+// The pages can change the hunt only through these methods. `unless_repeated` just runs another,
+// and `begin` comes before the first key.
+pub type App {
+  pub readonly desk: Desk,
   // The trial file and the hunt's folder, as the user named them.
-  trial_name: Text,
+  pub readonly trial_name: Text,
   folder_name: Text,
-  page: Page = :trial,
-  selected_trial: Size = 0,
-  selected_difference: Size = 0,
+  pub page: Page = :trial,
+  pub selected_trial: Size = 0,
+  pub selected_difference: Size = 0,
   // The differences that are about to be tied.
-  marked: Set<Size> = Set(),
-  notice: Notice? = none,
+  pub readonly marked: Set<Size> = Set(),
+  pub readonly notice: Notice? = none,
   // An answer that waits for the user to confirm it, because the trial file had been altered.
-  doubted: Verdict? = none,
+  pub readonly doubted: Verdict? = none,
   last_press: (Char, MonotonicTime)? = none,
+}
+  // Settings that are tied stay tied until the user separates them.
+  claim every pub method except [begin, unless_repeated, separate] {
+    @desk.hunt.groups.includes(old @desk.hunt.groups)
+  }
+  // Only an undo takes away an answer.
+  claim every pub method except [begin, unless_repeated, undo] {
+    (old @desk.hunt.trials).is_prefix_of(@desk.hunt.trials)
+  }
+  // Only an answer adds one.
+  claim every pub method except [begin, unless_repeated, answer, confirm_doubted] {
+    @desk.hunt.trials.is_prefix_of(old @desk.hunt.trials)
+  }
+  // Only the user's own request brings back a trial.
+  claim every pub method except [begin, unless_repeated, ask_again, undo] {
+    @desk.hunt.repeat is none or @desk.hunt.repeat == old @desk.hunt.repeat
+  }
+  // An answer that waits is never carried over to another trial.
+  claim every pub method except [begin, unless_repeated, answer] {
+    @doubted is none or (@doubted == old @doubted and @desk.hunt == old @desk.hunt)
+  }
+
+// Says that the disk refused something.
+spec fn was_stopped() -> Bool { Desk.move_to failed _ }
+
+pub fn App.new(take at_hand: Desk, take trial_name: Text, take folder_name: Text) -> App {
+  App { desk: at_hand, trial_name, folder_name }
 }
 
 // Saves the hunt that a run starts with, and puts up its trial. A finished hunt that's only being
 // looked at leaves the trial file alone, since the user may have mended it since.
 pub fn App.begin(edit self, take first: Hunt, is_resumed: Bool) {
-  if first.step() is :done(_) and first.groups.leaders == @desk.hunt.groups.leaders { return }
+  claim if succeeds { @desk.hunt == old first }
+
+  if first.step() is :done(_) and first == @desk.hunt { return }
 
   found = @desk.move_to(first)
   @announce(found, match (is_resumed, found) {
@@ -58,6 +89,16 @@ pub fn App.unless_repeated(edit self, key: Char, action: fn(edit App)) {
 }
 
 pub fn App.answer(edit self, verdict: Verdict) {
+  // The answer is recorded only if the trial file has just been found as it was written.
+  claim before Desk.answer(_, given) {
+    given == verdict and last Desk.is_trial_file_intact returned true
+  }
+
+  claim @desk.hunt.is_answer_to(old @desk.hunt, verdict)
+    or (@desk.hunt == old @desk.hunt
+      and (was_stopped() or not Desk.is_trial_file_intact returned true))
+
+  @doubted = none
   if not @desk.is_written {
     return @warn("Not recorded, since this trial isn't in {@trial_name}. Press t to write it.")
   }
@@ -71,8 +112,13 @@ pub fn App.answer(edit self, verdict: Verdict) {
 
 // Some programs rewrite their own configuration as they run, so the answer may still be good.
 pub fn App.confirm_doubted(edit self) {
+  claim ((old @doubted) is some(verdict) and @desk.hunt.is_answer_to(old @desk.hunt, verdict))
+    or (@desk.hunt == old @desk.hunt and (was_stopped() or (old @doubted) is none))
+
   if @doubted.take() is some(verdict) { @record(verdict) }
 }
+
+pub fn App.drop_doubted(edit self) { @doubted = none }
 
 fn App.record(edit self, verdict: Verdict) {
   found = @desk.answer(verdict) catch trouble { return @explain(trouble) }
@@ -80,6 +126,12 @@ fn App.record(edit self, verdict: Verdict) {
 }
 
 pub fn App.undo(edit self) {
+  // It takes back just one answer, and no trial but that one comes back.
+  claim (@desk.hunt == old @desk.hunt and (was_stopped() or @desk.hunt.trials.is_empty()))
+    or (@desk.hunt.trials.size == old @desk.hunt.trials.size - 1
+      and (@desk.hunt.repeat is none
+        or @desk.hunt.repeat == (old @desk.hunt.trials).last()?.changes))
+
   var next = @desk.hunt
   last = next.trials.last() else return @warn("There's no answer to undo.")
   message = "Took back \"{last.verdict.words}\" for trial {next.trials.size}."
@@ -88,6 +140,9 @@ pub fn App.undo(edit self) {
 }
 
 pub fn App.ask_again(edit self, trial: Size) {
+  claim @desk.hunt.repeat == @desk.hunt.trials.get(trial)?.changes
+    or (@desk.hunt == old @desk.hunt and (was_stopped() or Hunt.ask_again failed _))
+
   var next = @desk.hunt
   next.ask_again(trial) catch _ {
     return @warn("Trial {trial + 1} splits settings that are now tied, so it can't be repeated.")
@@ -112,14 +167,28 @@ pub fn App.toggle_mark(edit self, difference: Size) {
 }
 
 pub fn App.tie_marked(edit self) {
+  claim was_stopped() or (old @marked).size < 2 or @desk.hunt.groups.ties_all((old @marked).keys())
+
   if @marked.size < 2 { return @warn("First mark two or more with Space.") }
   var tied = @desk.hunt.groups
   tied.tie(@marked.keys())
   @regroup(tied, "Tied.")
+
+  // Taking the two outcomes one at a time makes the proof much quicker.
+  prove @desk.hunt.groups.includes(old @desk.hunt.groups) by { cases @desk.hunt.groups == tied }
   if @desk.hunt.groups.leaders == tied.leaders { @marked.clear() }
 }
 
 pub fn App.separate(edit self, member: Size) {
+  // Every other group stays tied.
+  claim every a in 0..(old @desk.hunt.groups).leaders.size {
+    every b in 0..(old @desk.hunt.groups).leaders.size {
+      not (old @desk.hunt.groups).are_tied(a, b)
+        or (old @desk.hunt.groups).are_tied(a, member)
+        or @desk.hunt.groups.are_tied(a, b)
+    }
+  }
+
   var tied = @desk.hunt.groups
   if tied.members(tied.leaders[member]).size == 1 { return @warn("That isn't tied to anything.") }
   tied.separate(member)
@@ -128,6 +197,8 @@ pub fn App.separate(edit self, member: Size) {
 
 // The user may have tested the trial that was up, so this says if it's no longer the one.
 fn App.regroup(edit self, take tied: Groups, message: Str) {
+  claim @desk.hunt.groups == old tied or (@desk.hunt == old @desk.hunt and was_stopped())
+
   var next = @desk.hunt
   next.regroup(tied)
   step = next.step()
@@ -145,6 +216,9 @@ pub fn App.write_again(edit self) {
 }
 
 fn App.move_to(edit self, take next: Hunt, message: Str) {
+  claim @desk.hunt == old next or (@desk.hunt == old @desk.hunt and was_stopped())
+
+  @doubted = none
   found = @desk.move_to(next) catch trouble { return @explain(trouble) }
   @announce(found, message)
 }

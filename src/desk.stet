@@ -6,7 +6,7 @@ import ./groups { Changes }
 import ./hunt { Hunt }
 import ./saved { SavedHunt }
 import ./search { Step }
-import ./trials { Trial, Verdict }
+import ./trials { Verdict }
 
 pub data Places {
   trial_file: Path,
@@ -122,13 +122,11 @@ pub fn Desk.answer(edit self, verdict: Verdict) -> Found {
   require @step is :ask(_) and @is_written
 
   claim @hunt == old @hunt or save_hunt(current: @hunt) returned _
+  claim succeeds == Desk.move_to returned _
   claim if fails :not_saved(_) {
     @hunt == old @hunt
   } else {
-    (old @step) is :ask(question)
-      and @hunt.trials == (old @hunt).trials + [Trial { changes: question.changes, verdict }]
-      and @hunt.groups == old @hunt.groups
-      and @hunt.repeat is none
+    @hunt.is_answer_to(old @hunt, verdict)
   }
 
   var next = @hunt
@@ -142,9 +140,10 @@ pub fn Desk.write_again(edit self) -> Found {
 
 // Returns true if the trial file is exactly what the step calls for.
 pub fn Desk.is_trial_file_intact(self) -> Bool {
-  claim if succeeds and result {
-    @step.changes() is some(changes)
-      and was_read(@places.trial_file, @comparison.file_with(changes))
+  claim if succeeds {
+    result
+      == (@step.changes() is some(changes)
+        and was_read(@places.trial_file, @comparison.file_with(changes)))
   }
 
   changes = @step.changes() else return false

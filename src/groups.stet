@@ -38,7 +38,13 @@ pub spec fn Groups.includes(self, other: Groups) -> Bool {
   }
 }
 
-pub spec fn Groups.is_tied_to_any(self, at: Int, members: [Size]) -> Bool {
+pub spec fn Groups.ties_all(self, members: [Size]) -> Bool {
+  every a in members {
+    every b in members { @are_tied(a, b) }
+  }
+}
+
+spec fn Groups.is_tied_to_any(self, at: Int, members: [Size]) -> Bool {
   any member in members { @are_tied(at, member) }
 }
 
@@ -46,9 +52,9 @@ pub spec fn Groups.is_tied_to_any(self, at: Int, members: [Size]) -> Bool {
 pub fn Groups.tie(edit self, members: [Size]) {
   require every member in members { member < @leaders.size }
 
-  claim @leaders.size == old @leaders.size
+  claim @ties_all(members) and @includes(old self)
 
-  // They're now tied, along with all that was tied to any of them, and nothing else has changed.
+  // All that was tied to any of them is in that group, and nothing else has changed.
   claim every x in 0..@leaders.size {
     every y in 0..@leaders.size {
       @are_tied(x, y)

@@ -41,11 +41,17 @@ pub fn Hunt.step(self) -> Step {
   search.next_step(@trials, @groups)
 }
 
+// Says that this is `earlier` with one more answer, which is to the trial that it asked about.
+pub spec fn Hunt.is_answer_to(self, earlier: Hunt, verdict: Verdict) -> Bool {
+  earlier.step() is :ask(question)
+    and @trials == earlier.trials + [Trial { changes: question.changes, verdict }]
+    and @groups == earlier.groups
+    and @repeat is none
+}
+
 // Records the verdict on the trial that `step` asks for. There has to be one.
 pub fn Hunt.answer(edit self, verdict: Verdict) {
-  claim (old self).step() is :ask(question)
-    and @trials == old @trials + [Trial { changes: question.changes, verdict }]
-  claim @repeat is none
+  claim @is_answer_to(old self, verdict)
 
   :ask(question) = @step() else panic("the hunt is over, so there's nothing to answer")
   @trials.push(Trial { changes: question.changes, verdict })

@@ -170,12 +170,11 @@ fn start(options: Options, places: Places, working: [u8], broken: [u8]) -> App {
   var first = current
   first.regroup(tied)
 
-  var state = App {
-    desk: Desk.new(places, compared, current),
+  var state = App.new(
+    Desk.new(places, compared, current),
     trial_name: printf.replace_control_chars(options.trial.text()),
     folder_name: printf.replace_control_chars(folder_name(options)),
-  }
-
+  )
   state.begin(first, is_resumed: earlier is not none)
   state
 }

@@ -51,7 +51,7 @@ fn altered_file_dialog(edit state: App, verdict: Verdict) {
     }
 
     if ui.is_pressed(:char('t'), help: "write it again") { state.write_again() }
-    if ui.is_pressed(:escape, help: "back") { state.doubted = none }
+    if ui.is_pressed(:escape, help: "back") { state.drop_doubted() }
     ui.key_help()
   })
 }

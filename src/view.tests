@@ -15,12 +15,11 @@ fn new_tester(size: (Int, Int) = (80, 24)) -> Tester {
   io.make_folders("hunt")
   compared = comparison.compare_in_any_format("a=1\nb=1\nc=1\nd=1\n", "a=2\nb=2\nc=2\nd=2\n")
   first = Hunt.new(Groups.new(4))
-  var state = App {
-    desk: Desk.new(Places { trial_file: "trial", folder: "hunt" }, compared, first),
+  var state = App.new(
+    Desk.new(Places { trial_file: "trial", folder: "hunt" }, compared, first),
     trial_name: "trial",
     folder_name: "hunt",
-  }
-
+  )
   state.begin(first, is_resumed: false)
   var tester = Tester { state, session: ui.Session.new(size) }
   tester.render()
@@ -81,6 +80,26 @@ test "an answer about an altered file waits to be confirmed" {
   }
 
   expect tester.screen.contains("hunt/replaced-") and not tester.screen.contains("was altered")
+}
+
+test "while an answer waits to be confirmed, no other key moves the hunt, and Esc drops it" {
+  var tester = new_tester()
+  tester.press("f")
+  io.save("trial", "edited")
+  tester.press("wufc\tr")
+  expect tester.verdicts() == [:failed] and tester.screen.contains(`record "works" anyway`)
+  tester.press("\x1by")
+  expect tester.verdicts() == [:failed] and trial_file() == "edited"
+  expect not tester.screen.contains("was altered")
+}
+
+test "an undo that can't be saved doesn't count" {
+  var tester = new_tester()
+  tester.press("f")
+  Fs.free_bytes = 0
+  tester.press("u")
+  expect tester.verdicts() == [:failed] and tester.screen.contains("didn't count")
+  expect trial_file() == "a=1\nb=1\nc=1\nd=1\n"
 }
 
 test "an answer that can't be saved doesn't count, and can be given again" {
