@@ -32,6 +32,7 @@ pub type App {
   pub readonly doubted: Verdict? = none,
   last_press: (Char, MonotonicTime)? = none,
 }
+  claim every pub method except [unless_repeated] { @desk.comparison == old @desk.comparison }
   // Settings that are tied stay tied until the user separates them.
   claim every pub method except [begin, unless_repeated, separate] {
     @desk.hunt.groups.includes(old @desk.hunt.groups)

@@ -4,9 +4,21 @@ import ./groups { Groups }
 
 pub data UnknownSetting { pattern: Text }
 
+pub fn tie_all(edit tied: Groups, compared: Comparison, declarations: [Text]) {
+  require tied.difference_count() == compared.differences.size
+
+  claim tied.includes(old tied)
+  claim if declarations.is_empty() { succeeds and tied == old tied }
+  claim if succeeds {
+    every declaration in declarations { is_kept(declaration, compared, tied) }
+  }
+
+  for declaration in declarations { tie(edit tied, compared, declaration) }
+}
+
 // `declaration` has patterns with commas between them. One that names no setting in either file is
 // refused, since a typing mistake would let the hunt separate what it shouldn't.
-pub fn tie(edit tied: Groups, compared: Comparison, declaration: Str) {
+fn tie(edit tied: Groups, compared: Comparison, declaration: Str) {
   require tied.difference_count() == compared.differences.size
 
   claim succeeds == every written in declaration.parts(',') { is_known(written.trim(), compared) }

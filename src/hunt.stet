@@ -100,6 +100,18 @@ pub fn Hunt.cancel_repeat(edit self) {
   @repeat = none
 }
 
+// Says that this is `earlier`, with perhaps more settings tied.
+pub spec fn Hunt.carries_on(self, earlier: Hunt) -> Bool {
+  @trials == earlier.trials
+    and @groups.includes(earlier.groups)
+    and @repeat
+      == if earlier.repeat is some(changes) and @groups.keeps_together(changes) {
+        some(changes)
+      } else {
+        none
+      }
+}
+
 // Keeps every answer. Those that split one of the new groups no longer guide the search.
 pub fn Hunt.regroup(edit self, take tied: Groups) {
   require tied.leaders.size == @groups.leaders.size

@@ -145,6 +145,11 @@ fn open_hunt(
   asked: Format?,
   earlier: SavedHunt?,
 ) -> (Comparison, Hunt) {
+  claim if succeeds { result.1.groups.leaders.size == result.0.differences.size }
+  claim if succeeds and earlier is some(hunted) {
+    hunted.holds(result.1) and hunted.check_files(working, broken) succeeds
+  }
+
   if earlier is some(hunted) { hunted.check_files(working, broken) }
   compared = if (asked else earlier?.format) is some(format) {
     comparison.compare(format, working, broken)
@@ -163,10 +168,29 @@ fn open_hunt(
 }
 
 fn start(options: Options, places: Places, working: [u8], broken: [u8]) -> App {
+  // The hunt that comes up keeps every group that the command line declares.
+  claim if succeeds {
+    every declaration in options.together {
+      declared.is_kept(declaration, result.desk.comparison.value, result.desk.hunt.groups)
+    }
+  }
+
+  // It has the answers that were saved, the groups, and the open repeat unless that's now split.
+  claim if succeeds {
+    any Places.load(from) returned earlier {
+      from == places and match earlier {
+        some(hunted) => any saved_hunt: Hunt {
+          hunted.holds(saved_hunt) and result.desk.hunt.carries_on(saved_hunt)
+        }
+        none => result.desk.hunt.trials.is_empty()
+      }
+    }
+  }
+
   earlier = places.load()
   (compared, current) = open_hunt(working, broken, options.format, earlier)
   var tied = current.groups
-  for declaration in options.together { declared.tie(edit tied, compared, declaration) }
+  declared.tie_all(edit tied, compared, options.together)
   var first = current
   first.regroup(tied)
 

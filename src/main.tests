@@ -73,6 +73,22 @@ test "settings that were declared together stay together, even in a later run" w
   })
 }
 
+test "a later run adds its groups to the saved ones, and keeps an open repeat that they allow"
+    with scenarios {
+  with_files(() => {
+    first = launch("--together a,d")
+    press(first, "fwc\tr")
+    quit(first)
+    second = launch("--together b,c")
+    expect screen(second).contains("You asked to repeat") and trial() == broken
+    press(second, "f")
+    expect trial() == "a=2\nb=1\nc=1\nd=2\n"
+    press(second, "w")
+    expect trial() == "a=1\nb=2\nc=2\nd=1\n"
+    quit(second)
+  })
+}
+
 test "a hunt resumes at the same trial, however it was stopped" with scenarios {
   with_files(() => {
     first = launch()
