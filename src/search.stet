@@ -34,6 +34,7 @@ pub fn Step.changes(self) -> Changes? {
 }
 
 pub fn next_step(trials: [Trial], groups: Groups) -> Step {
+  claim terminates
   claim if result is :ask(question) {
     groups.keeps_together(question.changes) and is_new(trials, question.changes)
   }

@@ -71,6 +71,30 @@ test "the hunt stops if the broken one isn't seen to fail, or the working one fa
   expect play(Groups.new(3), _ => :failed).0 == :working_fails
 }
 
+// Follows every answer to every question from here on, and returns the most trials that it took.
+fn longest_hunt(answered: [Trial], tied: Groups) -> Size {
+  :ask(question) = next_step(answered, tied) else return answered.size
+  lengths = Verdict.all.map(
+    verdict => longest_hunt(answered + [Trial { changes: question.changes, verdict }], tied)
+  )
+  lengths.max() else panic("there are three verdicts")
+}
+
+test "the longest hunt of a few differences, over every sequence of answers" {
+  expect [1, 2, 3, 4].map(count => longest_hunt([], Groups.new(count))) == [2, 4, 8, 14]
+}
+
+// The proof that a hunt ends would allow 2^80 trials here.
+test "a hunt of eighty in which no mixture fails takes at most four trials for each" {
+  verdict = each(Verdict.worked, Verdict.unclear)
+  (outcome, answered) = play(Groups.new(80), changes => {
+    if not changes.has(false) { :failed } else if not changes.has(true) { :worked } else { verdict }
+  })
+
+  expect (outcome is :minimal(_)) == (verdict is :worked)
+  expect answered.size <= 4 * 80
+}
+
 type Position = Size where it < 7
 
 // The answers follow no pattern. This checks the outcome against the trials as pictures, without
