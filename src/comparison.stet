@@ -167,7 +167,7 @@ fn setting_wording(entry: Entry) -> Wording {
 }
 
 fn section_wording(lead: [u8], block: Block) -> Wording {
-  Wording { lead, text: block.opening, trail: block.closing }
+  Wording { lead, text: block.opening, filler: block.filler, trail: block.closing }
 }
 
 // The second entry with a name is called "name#2", and so on.

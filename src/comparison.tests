@@ -75,6 +75,14 @@ test "YAML settings stay in their mappings" {
   expect comparison.trial("..x.") == "db:\n  a: 1\n  tls:\n    v: 3\nlog: x\n"
 }
 
+test "a YAML mapping that loses all its settings is empty, and not null" {
+  expect compared(:yaml, "a:\n  x: 1\nb: 1\n", "a:\n  y: 2\nb: 2\n").trial(".x.")
+    == "a:\n  \{}\nb: 1\n"
+  expect compared(:yaml, "a: &m # c\r\n  x: 1", "a: &m # c\r\n  y: 2").trial(".x")
+    == "a: &m # c\r\n  \{}\r\n"
+  expect compared(:yaml, "---\na: 1\n", "---\nb: 1\n").trial(".x") == "---\n\{}\n"
+}
+
 test "YAML mappings that are indented differently aren't mixed" {
   expect compared(:yaml, "db:\n  a: 1\n  b: 1\n", "db:\n    a: 2\n    b: 2\n").names() == "db"
 }
@@ -175,12 +183,12 @@ fn file_of(format: Format, settings: [Setting]) -> Text {
   }
 }
 
-// Lists the settings that have a value, which leaves out a section that has lost all of its own.
+// Lists the settings. The YAML reader takes an empty mapping for one, so that's left out.
 fn add_values(block: Block, path: Str, edit values: Map<Text, Text>) {
   for entry in block.entries {
     if entry.block is some(inner) {
       add_values(inner, if entry.name.is_empty() { "" } else { "{entry.name}." }, edit values)
-    } else if not entry.value.is_empty() {
+    } else if entry.value.trim() != `{}` {
       expect not values.has(path + entry.name)
       values[path + entry.name] = entry.value.utf8_lossy()
     }

@@ -18,6 +18,8 @@ pub data Block {
   opening: List<u8> = [],
   entries: List<Entry> = [],
   closing: List<u8> = [],
+  // What has to stand in for the entries if a trial has none of them.
+  filler: List<u8> = [],
   // The entries of two blocks can be mixed only if this is the same in both.
   shape: List<u8> = [],
 }

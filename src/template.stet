@@ -4,7 +4,8 @@ import ./formats { Separator }
 pub type Side = working | broken
 
 // For a section, `text` is what comes before its children, and `trail` what comes after them.
-pub data Wording { lead: List<u8>, text: List<u8>, trail: List<u8> }
+// `filler` comes between the two if no child does.
+pub data Wording { lead: List<u8>, text: List<u8>, filler: List<u8> = [], trail: List<u8> }
 
 pub type Versions = both(working: Wording, broken: Wording) | only(Side, Wording)
 
@@ -63,6 +64,7 @@ pub fn Node.write(self, choice: Choice, edit out: List<u8>) {
     is_first = false
   }
 
+  if is_first { out.extend(layout.filler) }
   if choice.separator is :line_break and not @children.is_empty() and not layout.trail.is_empty() {
     end_line(edit out)
   }

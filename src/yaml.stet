@@ -29,11 +29,14 @@ fn read_mapping(lines: [Line], from: Size, properties: [u8], depth: Size) -> Blo
     at = end
   }
 
+  margin = lines[first].text[..indent]
   Block {
     opening: join_lines(lines[..first]),
     entries,
     closing: join_lines(lines[at..]),
-    shape: concat([lines[first].text[..indent], properties]),
+    // A key with nothing below it would be null, and so would a document.
+    filler: concat([margin, `{}`, lines[0].ending]),
+    shape: concat([margin, properties]),
   }
 }
 
