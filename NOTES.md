@@ -26,5 +26,5 @@
 - The trial file has to be an ordinary file, or a link to one. A new one is private if either configuration isn't readable by everyone.
 - The saved hunt has the settings' names and no values. The screen and the report show values, even secret ones.
 - A repeated name is numbered, as in `server#2`. A line is `line 12` by its place in the working file, or `new line 12` by its place in the broken one.
-- A section that only one file has is in a trial whenever one of its settings is. A YAML mapping that both files have, and that loses all its settings in a trial, is written as `{}`. One that's indented or anchored differently in the two files is one difference.
+- A section that only one file has is in a trial whenever one of its settings is. A YAML mapping that both files have, and that loses all its settings in a trial, is written as `{}`. One that's indented or anchored differently in the two files is one difference, which at the top level is called `(whole file)`.
 - The exit code is 0 after `q` or a report, 1 if the hunt can't start, 2 for a wrong command line, and 130 after Ctrl-C.

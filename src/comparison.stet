@@ -32,12 +32,20 @@ const byte_order_mark: [u8; 3] = [0xef, 0xbb, 0xbf]
 // Returns none unless both files are in this format.
 pub fn compare(format: Format, working: [u8], broken: [u8]) -> Comparison? {
   claim if result is some(comparison) { comparison.spans(working, broken) }
+  claim if result is some(comparison) {
+    comparison.working_digest == digest(working) and comparison.broken_digest == digest(broken)
+  }
 
   (working_mark, working_rest) = split_mark(working)
   (broken_mark, broken_rest) = split_mark(broken)
   (working_block, broken_block) = try format.read(working_rest, broken_rest)
   var found = Findings {}
-  root = found.merge_blocks("", [], working_block, [], broken_block)
+  root = if working_block.shape == broken_block.shape {
+    found.merge_blocks("", [], working_block, [], broken_block)
+  } else {
+    found.merge("(whole file)", entry_of_file(working_rest), entry_of_file(broken_rest))
+  }
+
   var comparison = Comparison {
     format,
     working_digest: digest(working),
@@ -69,6 +77,10 @@ pub fn compare_in_any_format(working: [u8], broken: [u8]) -> Comparison {
 }
 
 pub fn digest(file: [u8]) -> Text { codec.hex(sha256.sha256(file)) }
+
+fn entry_of_file(source: [u8]) -> Entry {
+  Entry { name: "", value: source, lead: [], text: source, trail: [] }
+}
 
 fn split_mark(source: [u8]) -> ([u8], [u8]) {
   size = if source.starts_with(byte_order_mark) { byte_order_mark.size } else { 0 }

@@ -85,6 +85,13 @@ test "a YAML mapping that loses all its settings is empty, and not null" {
 
 test "YAML mappings that are indented differently aren't mixed" {
   expect compared(:yaml, "db:\n  a: 1\n  b: 1\n", "db:\n    a: 2\n    b: 2\n").names() == "db"
+  expect compared(:yaml, "  a: 1\n  b: 1\n", "a: 2\nb: 2\n").names() == "(whole file)"
+}
+
+test "YAML text that keeps its blank lines doesn't lose them with the next setting" {
+  comparison = compared(:yaml, "s:\n  t: |+\n    x\n\nb: 1\nc: 1\n", "s:\n  t: |+\n    x\n\nc: 2\n")
+  expect comparison.names() == "b c" and comparison.trial("x.") == "s:\n  t: |+\n    x\n\nc: 1\n"
+  expect compared(:yaml, "t: >+2 # c\n  x\n\nb: 1\n", "t: >+2 # c\n  x\nb: 1\n").names() == "t"
 }
 
 test "in any other file, each edited, added or removed line is a difference" {

@@ -51,7 +51,7 @@ fn read_entry(lead: [Line], body: [Line], depth: Size) -> Entry? {
 }
 
 // An entry takes the lines below it that are indented further, and the items of a list, which
-// needn't be.
+// needn't be. It takes the blank lines after those only if they may be part of its value.
 fn line_count_of_entry(lines: [Line]) -> Size {
   indent = lines[0].indent()
   var count = 1
@@ -65,7 +65,17 @@ fn line_count_of_entry(lines: [Line]) -> Size {
     }
   }
 
+  if lines[..count].any(line => keeps_blank_lines(line.text)) {
+    while lines.get(count) is some(next) and next.text.trim().is_empty() { count += 1 }
+  }
+
   count
+}
+
+// Returns true if the line opens a block of text with a plus sign, as in `|+` or `>2+`.
+fn keeps_blank_lines(line: [u8]) -> Bool {
+  line.has('+')
+    and line.words().any(word => word.size <= 3 and word[0] is '|' | '>' and word.has('+'))
 }
 
 fn is_item(text: [u8]) -> Bool { text == "-" or text.starts_with("- ") }
