@@ -175,7 +175,12 @@ fn Findings.merge_alone(edit self, name: Str, entry: Entry, side: Side) -> Node 
 }
 
 fn setting_wording(entry: Entry) -> Wording {
-  Wording { lead: entry.lead, text: entry.text, trail: entry.trail }
+  Wording {
+    lead: entry.lead,
+    text: entry.text,
+    trail: entry.trail,
+    is_at_margin: entry.is_at_margin,
+  }
 }
 
 fn section_wording(lead: [u8], block: Block) -> Wording {

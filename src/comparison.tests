@@ -40,6 +40,17 @@ test "a setting that's added after a last line with no ending gets its own line"
     == "a=1\nb=1\nc=1\n# end\n"
 }
 
+test "a setting isn't left indented below another, where it would be more of that one's value" {
+  comparison = compared(:ini, "[s]\n  a=1\n  b=1\n    more\n", "[s]\na=2\nb=2\n")
+  expect comparison.trial("x.") == "[s]\na=2\nb=1\n    more\n"
+  expect comparison.trial(".x") == "[s]\n  a=1\nb=2\n"
+}
+
+test "lines that are indented further in their own file stay so" {
+  deps = "deps =\n  x\n\n  y==1\n  z==1\n"
+  expect compared(:ini, "a=1\n{deps}b=1\n", "a=2\n{deps}b=2\n").trial("x.") == "a=2\n{deps}b=1\n"
+}
+
 test "repeated names are numbered" {
   comparison = compared(:ini, "[[s]]\nx=1\nx=2\n[[s]]\nx=3\n", "[[s]]\nx=1\nx=9\n[[s]]\nx=4\n")
   expect comparison.names() == "s.x#2 s#2.x"

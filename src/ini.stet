@@ -46,14 +46,19 @@ pub fn read(source: [u8]) -> Block? {
 
 // Reads up to the next header, and leaves `at` after the last setting.
 fn read_settings(lines: [Line], edit at: Size) -> List<Entry>? {
-  var settings = List<Entry>()
+  var settings = List<Entry>(), margin = Int.max_value()
   loop {
     start = skip_comments(lines, at, comment_marks)
     if start == lines.size or is_header(lines[start]) { return settings }
 
     (name, value_start) = try split_setting(lines[start].text)
     end = start + try line_count_of_setting(lines[start..], value_start)
-    settings.push(entry_of_lines(name, lines[at..start], lines[start..end], value_start))
+    margin = min(margin, lines[start].indent())
+    settings.push(Entry {
+      ..entry_of_lines(name, lines[at..start], lines[start..end], value_start),
+      is_at_margin: lines[start].indent() == margin,
+    })
+
     at = end
   }
 }

@@ -10,6 +10,8 @@ pub data Entry {
   text: List<u8>,
   // Its line ending, or the space after it.
   trail: List<u8>,
+  // Whether it would be read as more of an earlier setting if it were indented further than that.
+  is_at_margin: Bool = false,
   // For a section, `text` and `trail` again, cut into the entries inside.
   block: Block? = none,
 }
@@ -52,7 +54,9 @@ pub fn join_lines(lines: [Line]) -> List<u8> {
   joined
 }
 
-pub fn Line.indent(self) -> Size { @text.size - @text.trim_start().size }
+pub fn indent_of(text: [u8]) -> Size { text.size - text.trim_start().size }
+
+pub fn Line.indent(self) -> Size { indent_of(@text) }
 
 // Makes an entry of the lines in `body`. Its value is all that follows `value_start` in them.
 pub fn entry_of_lines(take name: Text, lead: [Line], body: [Line], value_start: Size) -> Entry {

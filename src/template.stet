@@ -1,11 +1,18 @@
 // Both configurations merged into one tree, from which any trial file can be written.
 import ./formats { Separator }
+import ./outline { indent_of }
 
 pub type Side = working | broken
 
 // For a section, `text` is what comes before its children, and `trail` what comes after them.
 // `filler` comes between the two if no child does.
-pub data Wording { lead: List<u8>, text: List<u8>, filler: List<u8> = [], trail: List<u8> }
+pub data Wording {
+  lead: List<u8>,
+  text: List<u8>,
+  filler: List<u8> = [],
+  trail: List<u8>,
+  is_at_margin: Bool = false,
+}
 
 pub type Versions = both(working: Wording, broken: Wording) | only(Side, Wording)
 
@@ -40,18 +47,19 @@ fn Node.wording(self, side: Side) -> read Wording {
   }
 }
 
-pub fn Node.write(self, choice: Choice, edit out: List<u8>) {
+fn Node.text(self, choice: Choice) -> [u8] {
+  @wording(
+    if @difference is some(difference) { choice.side_of(difference) } else { choice.layout }
+  ).text
+}
+
+// The first `excess` bytes of its text are indentation that's left out.
+pub fn Node.write(self, choice: Choice, edit out: List<u8>, excess: Size = 0) {
   layout = @wording(choice.layout)
-  text_side = if @difference is some(difference) {
-    choice.side_of(difference)
-  } else {
-    choice.layout
-  }
-
   out.extend(layout.lead)
-  out.extend(@wording(text_side).text)
+  out.extend(@text(choice)[excess..])
 
-  var is_first = true
+  var is_first = true, margin = Int.max_value()
   for at in 0..@children.size {
     child = @children[if choice.layout is :working { at } else { @broken_order[at] }]
     if not child.is_present(choice) { continue }
@@ -60,7 +68,15 @@ pub fn Node.write(self, choice: Choice, edit out: List<u8>) {
       :comma => if not is_first { out.push(',') }
     }
 
-    child.write(choice, edit out)
+    // The two files may be indented differently.
+    if child.wording(choice.layout).is_at_margin {
+      indent = indent_of(child.text(choice))
+      margin = min(margin, indent)
+      child.write(choice, edit out, excess: indent - margin)
+    } else {
+      child.write(choice, edit out)
+    }
+
     is_first = false
   }
 
