@@ -28,4 +28,5 @@
 - A repeated name is numbered, as in `server#2`. A line is `line 12` by its place in the working file, or `new line 12` by its place in the broken one.
 - A section that only one file has is in a trial whenever one of its settings is. A YAML mapping that both files have, and that loses all its settings in a trial, is written as `{}`. One that's indented or anchored differently in the two files is one difference, which at the top level is called `(whole file)`.
 - In an INI-like trial, a setting loses any indentation that would put it further in than the ones above it, unless it's further in in its own file too.
+- A trial whose settings run together, as when one ends in a backslash and gains a neighbor, is still written and can be answered. The screen warns of it.
 - The exit code is 0 after `q` or a report, 1 if the hunt can't start, 2 for a wrong command line, and 130 after Ctrl-C.

@@ -100,11 +100,29 @@ fn Comparison.file_with_all(self, is_changed: Bool) -> List<u8> {
 pub fn Comparison.file_with(self, changes: [Bool]) -> List<u8> {
   require changes.size == @differences.size
 
-  changes_layout = @differences.last()?.change is some(:layout) and changes[changes.size - 1]
-  layout: Side = if changes_layout { :broken } else { :working }
+  choice = @choice_of(changes)
   var out = List<u8>()
-  @root.write(Choice { changes, layout, separator: @format.separator }, edit out)
-  concat([if changes_layout { @marks.1 } else { @marks.0 }, out])
+  @root.write(choice, edit out)
+  concat([if choice.layout is :broken { @marks.1 } else { @marks.0 }, out])
+}
+
+// Returns true if reading this file finds just the settings that these changes call for. It may
+// not, since a setting's text can run into a neighbor that it has in neither configuration.
+pub fn Comparison.reads_back(self, file: [u8], changes: [Bool]) -> Bool {
+  require changes.size == @differences.size
+
+  choice = @choice_of(changes)
+  if not @root.is_section or @root.is_filled(choice) { return true }
+  @format.read_one(split_mark(file).1) is some(block) and @root.is_read_as(block, choice)
+}
+
+fn Comparison.choice_of(self, changes: [Bool]) -> Choice {
+  changes_layout = @differences.last()?.change is some(:layout) and changes[changes.size - 1]
+  Choice {
+    changes,
+    layout: if changes_layout { :broken } else { :working },
+    separator: @format.separator,
+  }
 }
 
 data Findings { differences: List<Difference> = [], unchanged: List<Text> = [] }
@@ -136,6 +154,7 @@ fn Findings.merge_blocks(
 
   Node {
     versions: :both(section_wording(working_lead, working), section_wording(broken_lead, broken)),
+    is_section: true,
     children,
     broken_order: matched.broken_order,
   }
@@ -164,6 +183,7 @@ fn Findings.merge_alone(edit self, name: Str, entry: Entry, side: Side) -> Node 
     for at, inner in block.entries { children.push(@merge_alone(names[at], inner, side)) }
     return Node {
       versions: :only(side, section_wording(entry.lead, block)),
+      is_section: true,
       broken_order: List.filled_by(children.size, at => at),
       children,
     }

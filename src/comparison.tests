@@ -8,6 +8,11 @@ fn Comparison.names(self) -> Text { @differences.map(difference => difference.na
 
 fn Comparison.trial(self, picture: Str) -> Text { @file_with(changes_of(picture)).utf8_lossy() }
 
+fn reads_back(format: Format, working: Str, broken: Str, picture: Str) -> Bool {
+  comparison = compared(format, working, broken)
+  comparison.reads_back(comparison.trial(picture), changes_of(picture))
+}
+
 test "each setting that's changed, removed or added is a difference" {
   comparison = compared(:ini, "a=1\n[db]\nhost=x\nport=1\n", "a=1\n[db]\nport=2\nuser=me\n")
   expect comparison.differences == [
@@ -119,6 +124,29 @@ test "the format is the first that both files are in" {
   expect compare_in_any_format(`{"a": 1}`, `{"a": 1,}`).format == :lines
 }
 
+test "a file doesn't read back if a setting is lost, added, altered or moved" {
+  comparison = compared(:yaml, "s:\n  a: 1\n  b: 1\nc: 1\n", "s:\n  a: 2\n  b: 2\nc: 2\n")
+  expect comparison.reads_back("s:\n  a: 2\n  b: 1\nc: 1\n", changes_of("x.."))
+  wrong = each(
+    "s:\n  a: 1\n  b: 1\nc: 1\n",
+    "s:\n  a: 2\nc: 1\n",
+    "s:\n  a: 2\n  b: 1\nc: 1\nd: 1\n",
+    "s:\n  a: 2\n  b: 1\n  c: 1\n",
+    "s:\n  a: 2\n  b: 1#\nc: 1\n",
+    "t:\n  a: 2\n  b: 1\nc: 1\n",
+    "s:\nc: 1\n",
+    "- s\n",
+  )
+  expect not comparison.reads_back(wrong, changes_of("x.."))
+}
+
+test "an empty mapping and an indented comment read back, but not text that gains a line" {
+  expect reads_back(:yaml, "a:\n  x: 1\n", "a:\n  y: 1\n", ".x")
+  expect reads_back(:yaml, "x: 1\n", "y: 1\n", ".x")
+  expect reads_back(:ini, "  a=1\n  # why\n  b=1\n", "a=2\n# why\nb=2\n", "x..")
+  expect not reads_back(:yaml, "t: |+\n  x\nb: 1\n\nc: 1\n", "t: |+\n  x\nc: 1\n", "x.")
+}
+
 table Scrap       | text: Str {
   newline         | "\n"
   crlf            | "\r\n"
@@ -147,11 +175,17 @@ test "the differences of any two files add up to those files" (
   broken: List<Scrap>,
 ) {
   for format in Format.all {
-    _ = compare(
+    comparison = compare(
       format,
       working.map(scrap => scrap.text).join(""),
       broken.map(scrap => scrap.text).join(""),
-    )
+    ) else continue
+
+    // The user's own files never get a warning.
+    for is_changed in [false, true] {
+      changes = List.filled(comparison.differences.size, is_changed)
+      expect comparison.reads_back(comparison.file_with(changes), changes)
+    }
   }
 }
 
@@ -233,7 +267,8 @@ test "a trial has the broken value of each chosen setting, and the working value
   }
 
   trial = comparison.file_with(changes)
-  (block, _) = format.read(trial, trial) else panic("the trial isn't valid")
+  expect comparison.reads_back(trial, changes)
+  block = format.read_one(trial) else panic("the trial isn't valid")
   var actual = Map<Text, Text>()
   add_values(block, "", edit actual)
   expect actual == expected

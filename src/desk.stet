@@ -57,9 +57,15 @@ pub type Desk {
   pub readonly step: Step,
   // Whether the step's changes were put in the trial file. Someone may have edited it since.
   pub readonly is_written: Bool = false,
+  // Whether what was written doesn't read back as those changes.
+  pub readonly is_garbled: Bool = false,
 }
   claim @step == @hunt.step()
   claim @hunt.groups.leaders.size == @comparison.differences.size
+  // Every trial that's written has been checked.
+  claim if @is_written and @step.changes() is some(changes) {
+    @is_garbled == not @comparison.reads_back(@comparison.file_with(changes), changes)
+  }
   claim every method { @comparison == old @comparison and @places == old @places }
   claim every method except [move_to, answer] { @hunt == old @hunt }
   // A trial counts as written only once it has been.
@@ -163,7 +169,8 @@ fn Desk.replace_trial_file(edit self, previous: Changes?) -> Found {
     }
   }
 
-  wanted = @comparison.file_with(@step.changes() else return :same)
+  changes = @step.changes() else return :same
+  wanted = @comparison.file_with(changes)
   existing = read_if_there(@places.trial_file)
   found: Found = match existing {
     some(contents) if contents == wanted => :same
@@ -172,6 +179,7 @@ fn Desk.replace_trial_file(edit self, previous: Changes?) -> Found {
   }
 
   if found is not :same { write_trial_file(@places, wanted, is_new: existing is none) }
+  @is_garbled = not @comparison.reads_back(wanted, changes)
   @is_written = true
   found
 }

@@ -18,10 +18,15 @@ pub type Separator = line_break | comma
 
 // Returns the outlines of both files, or none unless both are in this format.
 pub fn Format.read(self, working: [u8], broken: [u8]) -> (Block, Block)? {
+  if self is :lines { return plain_lines.read_both(working, broken) }
+  (try @read_one(working), try @read_one(broken))
+}
+
+pub fn Format.read_one(self, source: [u8]) -> Block? {
   match self {
-    :json => (try json_config.read(working), try json_config.read(broken))
-    :yaml => (try yaml.read(working), try yaml.read(broken))
-    :ini => (try ini.read(working), try ini.read(broken))
-    :lines => plain_lines.read_both(working, broken)
+    :json => json_config.read(source)
+    :yaml => yaml.read(source)
+    :ini => ini.read(source)
+    :lines => plain_lines.read(source)
   }
 }

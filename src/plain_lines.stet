@@ -3,6 +3,9 @@
 import diff
 import ./outline { Block, Line, entry_of_lines }
 
+// With no other file to match them to, the lines have no names.
+pub fn read(source: [u8]) -> Block { block_of(outline.split_lines(source), _ => "") }
+
 pub fn read_both(working: [u8], broken: [u8]) -> (Block, Block) {
   working_lines = outline.split_lines(working)
   broken_lines = outline.split_lines(broken)

@@ -1,6 +1,6 @@
 // Both configurations merged into one tree, from which any trial file can be written.
 import ./formats { Separator }
-import ./outline { indent_of }
+import ./outline { Block, Entry, indent_of }
 
 pub type Side = working | broken
 
@@ -18,6 +18,7 @@ pub type Versions = both(working: Wording, broken: Wording) | only(Side, Wording
 
 pub data Node {
   versions: Versions,
+  is_section: Bool = false,
   // The difference that chooses this setting's text, or whether it's there at all. A section has
   // none, and nor does a setting with one value in both files.
   difference: Size? = none,
@@ -47,6 +48,10 @@ fn Node.wording(self, side: Side) -> read Wording {
   }
 }
 
+fn Node.child(self, at: Size, layout: Side) -> read Node {
+  @children[if layout is :working { at } else { @broken_order[at] }]
+}
+
 fn Node.text(self, choice: Choice) -> [u8] {
   @wording(
     if @difference is some(difference) { choice.side_of(difference) } else { choice.layout }
@@ -61,7 +66,7 @@ pub fn Node.write(self, choice: Choice, edit out: List<u8>, excess: Size = 0) {
 
   var is_first = true, margin = Int.max_value()
   for at in 0..@children.size {
-    child = @children[if choice.layout is :working { at } else { @broken_order[at] }]
+    child = @child(at, choice.layout)
     if not child.is_present(choice) { continue }
     match choice.separator {
       :line_break => end_line(edit out)
@@ -86,6 +91,49 @@ pub fn Node.write(self, choice: Choice, edit out: List<u8>, excess: Size = 0) {
   }
 
   out.extend(layout.trail)
+}
+
+// Returns true if `block` has just the sections and settings that `write` means to put in this
+// section, in order, and each setting has just its own text.
+pub fn Node.is_read_as(self, block: Block, choice: Choice) -> Bool {
+  var rest = block.entries[..]
+  for at in 0..@children.size {
+    child = @child(at, choice.layout)
+    if not child.is_present(choice) { continue }
+    entry = rest.first() else return false
+    if not child.is_entry(entry, choice) { return false }
+    rest = rest[1..]
+  }
+
+  rest.is_empty()
+}
+
+fn Node.is_entry(self, entry: Entry, choice: Choice) -> Bool {
+  text = @text(choice).trim_start()
+  if not @is_section {
+    return entry.text.trim_start().strip_prefix(text) is some(extra)
+      and is_only_comments(extra, text)
+  }
+
+  if not entry.text.trim_start().starts_with(text.trim_end()) { return false }
+  if entry.block is some(inner) { @is_read_as(inner, choice) } else { @is_filled(choice) }
+}
+
+// Returns true if this section has lost all its children, and has its filler in their place.
+pub fn Node.is_filled(self, choice: Choice) -> Bool {
+  not @wording(choice.layout).filler.is_empty()
+    and not @children.any(child => child.is_present(choice))
+}
+
+// A reader takes an indented comment along with the setting above it. That's harmless, unless the
+// setting ends in a backslash.
+fn is_only_comments(extra: [u8], setting: [u8]) -> Bool {
+  if extra.is_empty() { return true }
+  lines = outline.split_lines(extra)
+  not setting.ends_with("\\")
+    and lines.size > 1
+    and lines[0].text.is_empty()
+    and lines[1..].all(line => line.text.trim_start().first() is some('#' | ';'))
 }
 
 // A file's last line may have no ending, and yet not be the last in a trial.

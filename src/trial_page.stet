@@ -32,6 +32,8 @@ table advice(outcome: Outcome) -> Str {
   :working_fails  => "The cause may be outside these files. Check the test, and then repeat the trial."
 }
 
+const garbled_warning = "Some settings run together in this file. Mend it by hand, or press c."
+
 pub fn show(edit state: App) {
   match state.desk.step {
     :ask(question) => show_question(state, question)
@@ -81,6 +83,7 @@ fn show_question(state: App, question: Question) {
   ui.panel("Trial {current.trials.size + 1}", padding: (1, 0), () => {
     if state.desk.is_written {
       ui.text("Test {state.trial_name} now. Does it work?", style: Style { bold: true })
+      if state.desk.is_garbled { ui.text(garbled_warning, style: Style { color: :red }) }
     } else {
       ui.text("This trial isn't in {state.trial_name} yet. Press t to write it.", style: Style {
         bold: true,

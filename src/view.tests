@@ -11,10 +11,14 @@ with Fs, Disk, FileInfo, FileControl = FakeDisk.new()
 
 data Tester { state: App, session: ui.Session, screen: Text = "" }
 
-fn new_tester(size: (Int, Int) = (80, 24)) -> Tester {
+fn new_tester(
+  size: (Int, Int) = (80, 24),
+  working: Str = "a=1\nb=1\nc=1\nd=1\n",
+  broken: Str = "a=2\nb=2\nc=2\nd=2\n",
+) -> Tester {
   io.make_folders("hunt")
-  compared = comparison.compare_in_any_format("a=1\nb=1\nc=1\nd=1\n", "a=2\nb=2\nc=2\nd=2\n")
-  first = Hunt.new(Groups.new(4))
+  compared = comparison.compare_in_any_format(working, broken)
+  first = Hunt.new(Groups.new(compared.differences.size))
   var state = App.new(
     Desk.new(Places { trial_file: "trial", folder: "hunt" }, compared, first),
     trial_name: "trial",
@@ -51,6 +55,16 @@ test "the screen lists the changes that are in the trial file" {
   expect tester.verdicts() == [:failed, :worked, :unclear]
   expect trial_file() == "a=1\nb=1\nc=2\nd=2\n" and tester.screen.contains("□□■■")
   expect tester.screen.contains("3  c ") and not tester.screen.contains("2  b ")
+}
+
+test "a trial that doesn't read back as its changes has a warning" {
+  var tester = new_tester(working: "a=x\\\n", broken: "a=y\nb=1\n")
+  tester.press("fw")
+  expect not tester.screen.contains("run together")
+  tester.press("w")
+  expect trial_file() == "a=x\\\nb=1\n" and tester.screen.contains("run together")
+  tester.press("u")
+  expect not tester.screen.contains("run together")
 }
 
 test "a key that's held down answers or undoes only once" {
