@@ -110,6 +110,15 @@ test "YAML text that keeps its blank lines doesn't lose them with the next setti
   expect compared(:yaml, "t: >+2 # c\n  x\n\nb: 1\n", "t: >+2 # c\n  x\nb: 1\n").names() == "t"
 }
 
+test "YAML text has its final line break or not as in its own file" {
+  expect compared(:yaml, "a: 1\nt: 1", "a: 2\nt: |\n  x\n").trial(".x") == "a: 1\nt: |\n  x\n"
+  expect compared(:yaml, "t: 1\na: 1\n", "t: |+\n  x\na: 2\n").trial("x.") == "t: |+\n  x\na: 1\n"
+  expect compared(:yaml, "t: |\n  x", "t: |\n  x\n").names() == "t"
+  expect compared(:yaml, "t: |-\n  x", "t: |-\n  x\n").names() == "(layout)"
+  expect compared(:yaml, "t: |+-\n\n", "t: 1\n\n").names() == "t"
+  expect not reads_back(:yaml, "t: |\n  x", "t: 1\na: 1\n", ".x")
+}
+
 test "in any other file, each edited, added or removed line is a difference" {
   comparison =
     compared(:lines, "Port 22\nUsePAM yes\nkeep\ngone\n", "Banner x\nPort 2222\nUsePAM no\nkeep\n")
@@ -161,6 +170,8 @@ table Scrap       | text: Str {
   key             | "a:\n"
   pair            | "b: 1\n"
   unended_pair    | "c: "
+  block_of_text   | "t: |\n  x"
+  keeping_text    | "t: >+"
   item            | "- "
   marker          | "---\n"
   quote           | "\""

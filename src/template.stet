@@ -61,8 +61,9 @@ fn Node.text(self, choice: Choice) -> [u8] {
 // The first `excess` bytes of its text are indentation that's left out.
 pub fn Node.write(self, choice: Choice, edit out: List<u8>, excess: Size = 0) {
   layout = @wording(choice.layout)
+  text = @text(choice)
   out.extend(layout.lead)
-  out.extend(@text(choice)[excess..])
+  out.extend(text[excess..])
 
   var is_first = true, margin = Int.max_value()
   for at in 0..@children.size {
@@ -90,7 +91,8 @@ pub fn Node.write(self, choice: Choice, edit out: List<u8>, excess: Size = 0) {
     end_line(edit out)
   }
 
-  out.extend(layout.trail)
+  // A setting's text may have its own line ending.
+  if @is_section or not text.ends_with("\n") { out.extend(layout.trail) }
 }
 
 // Returns true if `block` has just the sections and settings that `write` means to put in this

@@ -42,7 +42,15 @@ fn read_mapping(lines: [Line], from: Size, properties: [u8], depth: Size) -> Blo
 
 fn read_entry(lead: [Line], body: [Line], depth: Size) -> Entry? {
   (name, value_start) = try split_key(body[0].text)
-  entry = entry_of_lines(name, lead, body, value_start)
+  var entry = entry_of_lines(name, lead, body, value_start)
+
+  // This line break is part of the value, so it mustn't come and go with the layout.
+  if final_text_header(body) is some(header)
+      and not header.has('-')
+      and not entry.trail.is_empty() {
+    entry.value.push('\n')
+    entry.text.append(replace(edit entry.trail, []))
+  }
 
   // Only an anchor, a tag or a comment can come between a key and its mapping.
   properties = body[0].text[value_start..].cut('#').0.trim()
@@ -65,17 +73,31 @@ fn line_count_of_entry(lines: [Line]) -> Size {
     }
   }
 
-  if lines[..count].any(line => keeps_blank_lines(line.text)) {
+  if final_text_header(lines[..count]) is some(header) and header.has('+') {
     while lines.get(count) is some(next) and next.text.trim().is_empty() { count += 1 }
   }
 
   count
 }
 
-// Returns true if the line opens a block of text with a plus sign, as in `|+` or `>2+`.
-fn keeps_blank_lines(line: [u8]) -> Bool {
-  line.has('+')
-    and line.words().any(word => word.size <= 3 and word[0] is '|' | '>' and word.has('+'))
+// If these lines end in a block of text, returns its header, such as `|`, `>-` or `|2+`. With a
+// minus the text has no final line break, and with a plus it has the blank lines after it too.
+fn final_text_header(lines: [Line]) -> [u8]? {
+  var header: [u8]? = none, indent = 0
+  for line in lines {
+    if line.text.trim().is_empty() or (header is not none and line.indent() > indent) { continue }
+    header = line.text.cut_bytes(" #").0.words().last()
+    if header is some(word) and not is_text_header(word) { header = none }
+    indent = line.indent()
+  }
+
+  header
+}
+
+fn is_text_header(word: [u8]) -> Bool {
+  word[0] is '|' | '>'
+    and word[1..].all(byte => byte is '+' | '-' | '1'..='9')
+    and not (word.has('+') and word.has('-'))
 }
 
 fn is_item(text: [u8]) -> Bool { text == "-" or text.starts_with("- ") }

@@ -10,7 +10,7 @@ test "mappings are sections" {
 test "a list or a block of text is one setting" {
   expect sketch_of("l:\n- a: 1\n# note\n- b\nm:\n  - c: 1\n")
     == "l=\n- a: 1\n# note\n- b m=\n  - c: 1"
-  expect sketch_of("t: |\n  a: 1\n\n  # kept\nb: 2") == "t=|\n  a: 1\n\n  # kept b=2"
+  expect sketch_of("t: |\n  a: 1\n\n  # kept\nb: 2") == "t=|\n  a: 1\n\n  # kept\n b=2"
 }
 
 test "other kinds of file are refused" {

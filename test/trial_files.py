@@ -1,0 +1,167 @@
+#!/usr/bin/env python3
+"""Has other people's parsers read the trials that the built program, $PROGRAM, writes.
+
+Each pair of configurations is made from two random trees, in two random styles. A trial has to parse
+as the working tree with just the chosen changes, or else have a warning on the screen.
+"""
+import configparser
+import copy
+import fcntl
+import json
+import os
+import pty
+import random
+import select
+import struct
+import subprocess
+import sys
+import termios
+
+try:
+    import tomllib
+    import yaml
+except ImportError as missing:
+    with open(os.environ["SKIP_FILE"], "w") as file:
+        file.write(f"needs Python 3.11 and PyYAML: {missing}")
+    sys.exit(0)
+
+PAIRS, TRIALS = int(os.environ.get("PAIRS", 40)), 5
+rng = random.Random(int(os.environ.get("SEED", 1)))
+
+# How each format's values may be written. A margin goes after each line break.
+VALUES = {
+    "json": ["1", "2", "null", '"a, }"', '[1,\n{"k": 2}]'],
+    "yaml": ["1", "2 # c", "", "'a: b'", "\n- 1\n- k: 2", "|\n  a: 1\n  # b", ">-\n  a", "|+\n  a\n"],
+    "ini": ["1", "2", "", "a: b", "x\n  y", "\n  x\n  y = 1"],
+    "toml": ["1", "2 # c", '"[a]"', "[\n1,\n2]"],
+}
+
+
+def random_tree(kind, depth=0):
+    """Returns a dict whose leaves are the texts of values."""
+    has_sections = depth < (2 if kind in ("json", "yaml") else 1)
+    tree = {}
+    for name in rng.sample("abc", rng.randint(1, 3)):
+        if has_sections and ((kind, depth) == ("ini", 0) or rng.random() < 0.6):
+            tree[name] = random_tree(kind, depth + 1)
+        else:
+            tree[name + "_" * (kind == "toml")] = rng.choice(VALUES[kind])
+    return tree
+
+
+def lines_of(kind, tree, margin, step):
+    # In TOML, a setting that came after a section would be in it.
+    for name in sorted(tree, key=lambda name: kind == "toml" and isinstance(tree[name], dict)):
+        yield from rng.choice([[], [], [], [""], [f"{margin}# about {name}"]])
+        if isinstance(tree[name], dict):
+            yield f"{margin}{name}:" if kind == "yaml" else f"[{name}]"
+            yield from lines_of(kind, tree[name], margin + step, step)
+        else:
+            setting = f"{name}{':' if kind == 'yaml' else ' ='} {tree[name]}"
+            yield from (line and margin + line for line in setting.split("\n"))
+
+
+def json_of(tree, space):
+    members = (
+        f'{space}"{name}":{space}{json_of(value, space) if isinstance(value, dict) else value}'
+        for name, value in tree.items()
+    )
+    return "{" + ",".join(members) + space + "}"
+
+
+def random_file(kind):
+    tree = random_tree(kind)
+    if kind == "json":
+        text = json_of(tree, rng.choice(["", " ", "\n"]))
+    elif kind == "yaml":
+        margin, step = rng.choice([""] * 9 + [" "]), rng.choice(["  "] * 5 + ["    "])
+        text = rng.choice(["", "---\n"]) + "\n".join(lines_of(kind, tree, margin, step))
+    else:
+        text = "\n".join(lines_of(kind, tree, "", rng.choice(["", "  ", "\t"])))
+    ending = rng.choice(["\n", "", "\n\n" if kind == "json" else "\n# end\n"])
+    return (text + ending).replace("\n", rng.choice(["\n", "\r\n"]))
+
+
+def parse(kind, path):
+    with open(path) as file:
+        text = file.read()
+    if kind != "ini":
+        return {"json": json.loads, "yaml": yaml.safe_load, "toml": tomllib.loads}[kind](text)
+    parser = configparser.ConfigParser()
+    parser.read_string(text)
+    return {name: dict(parser[name]) for name in parser.sections()}
+
+
+def change(tree, broken, path):
+    """Gives one setting its broken value. A section that `broken` lacks goes with its last setting."""
+    name, *rest = path
+    if rest:
+        change(tree.setdefault(name, {}), broken.get(name, {}), rest)
+        if not tree[name] and name not in broken:
+            del tree[name]
+    elif name in broken:
+        tree[name] = broken[name]
+    else:
+        del tree[name]
+
+
+def expected(working, broken, names):
+    if "(whole file)" in names:
+        return broken
+    tree = copy.deepcopy(working)
+    for name in names:
+        if name != "(layout)":
+            change(tree, broken, name.split("."))
+    return tree
+
+
+def first_screen(arguments):
+    keyboard, terminal = pty.openpty()
+    fcntl.ioctl(terminal, termios.TIOCSWINSZ, struct.pack("4H", 24, 80, 0, 0))
+    process = subprocess.Popen([os.environ["PROGRAM"], *arguments], stdin=terminal, stdout=terminal)
+    os.close(terminal)
+    try:
+        output = b""
+        while b"quit" not in output:
+            assert select.select([keyboard], [], [], 30)[0], output
+            output += os.read(keyboard, 65536)
+        return output
+    finally:
+        process.kill()
+        process.wait()
+        os.close(keyboard)
+
+
+def check_pair(kind, folder):
+    """Returns how many of its trials had a warning."""
+    texts = [random_file(kind), random_file(kind)]
+    if texts[0] == texts[1]:
+        return 0
+    for path, text in zip(["good", "bad"], texts):
+        with open(path, "w", newline="") as file:
+            file.write(text)
+
+    arguments = ["good", "bad", "trial", "--hunt", folder, "--format", kind.replace("toml", "ini")]
+    first_screen(arguments)
+    with open(f"{folder}/hunt.json") as file:
+        hunt = json.load(file)
+
+    warnings = 0
+    for _ in range(TRIALS):
+        # The hunt puts up any set that it's asked to repeat.
+        chosen = [at for at in range(len(hunt["differences"])) if rng.random() < 0.5]
+        with open(f"{folder}/hunt.json", "w") as file:
+            json.dump({**hunt, "trials": [{"changes": chosen, "verdict": "unclear"}], "repeat": 0}, file)
+
+        has_warning = b"together" in first_screen(arguments)
+        names = [hunt["differences"][at] for at in chosen]
+        wanted, found = expected(parse(kind, "good"), parse(kind, "bad"), names), parse(kind, "trial")
+        assert has_warning == (found != wanted), (kind, texts, names, wanted, found)
+        warnings += has_warning
+    return warnings
+
+
+for kind in VALUES:
+    warnings = sum(check_pair(kind, f"{kind}{number}") for number in range(PAIRS))
+    # Only a block of YAML text, which can gain a line break, has reason to run together here.
+    assert warnings <= (PAIRS * TRIALS // 10 if kind == "yaml" else 0), (kind, warnings)
