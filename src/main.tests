@@ -145,7 +145,13 @@ test "of three runs that start at once, one gets the hunt" with scenarios {
         programs.push(start_command("good bad trial", has_terminal: true))
       }
 
-      wait(5s)
+      // The simulator may pause a run for several seconds at each file operation.
+      expect becomes_true(
+        10m,
+        () => programs.all(
+          program => not program.stderr().is_empty() or screen(program).contains("Trial 1")
+        ),
+      )
     })
 
     expect programs.count(program => program.stderr().contains("already open")) == 2
