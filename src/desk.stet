@@ -185,6 +185,12 @@ fn Desk.replace_trial_file(edit self, previous: Changes?) -> Found {
 }
 
 fn Desk.can_rebuild(self, contents: [u8], previous: Changes?) -> Bool {
+  claim if result {
+    [@comparison.working_digest, @comparison.broken_digest].has(comparison.digest(contents))
+      or (previous is some(changes) and @comparison.file_with(changes) == contents)
+      or any trial in @hunt.trials { @comparison.file_with(trial.changes) == contents }
+  }
+
   if previous is some(changes) and @comparison.file_with(changes) == contents { return true }
   digest = comparison.digest(contents)
   digest == @comparison.working_digest

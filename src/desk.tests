@@ -94,3 +94,18 @@ test "the trial file is left alone if what it holds can't be kept" {
   expect desk.write_again() fails :not_written(_)
   expect io.read("trial") == "mine"
 }
+
+test "each edit is kept by itself, even one that looks like a trial" {
+  var desk = started_desk()
+  _ = desk.answer(:failed)
+  edits: List<Text> = ["a=1\nb=3\n", "a=3\nb=1\n"]
+  for edited in edits {
+    io.save("trial", edited)
+    _ = desk.answer(:worked)
+  }
+
+  kept = io.list_names("hunt")
+    .filter(name => name != "hunt.json")
+    .map(name => io.read_text("hunt/{name}"))
+  expect kept.sorted() == edits
+}

@@ -113,6 +113,15 @@ test "a hunt resumes at the same trial, however it was stopped" with scenarios {
   })
 }
 
+test "a hunt resumes in the format that it began with" with scenarios {
+  with_files(() => {
+    quit(launch("--format lines"))
+    second = launch()
+    expect screen(second).contains("read as lines")
+    quit(second)
+  })
+}
+
 test "looking at a finished hunt leaves the trial file alone" with scenarios {
   with_files(() => {
     first = launch()

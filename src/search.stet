@@ -26,6 +26,9 @@ pub type Step = ask(Question) | done(Outcome)
 
 // Returns the changes to try, or those that the hunt has ended with.
 pub fn Step.changes(self) -> Changes? {
+  claim if self is :ask(question) { result == question.changes }
+  claim if self is :done(:minimal(found) | :unconfirmed(found)) { result == found }
+
   match self {
     :ask(question) => question.changes
     :done(:minimal(found) | :unconfirmed(found)) => found

@@ -150,6 +150,28 @@ test "an unconfirmed result becomes minimal once its unclear trials are repeated
   expect tester.screen.contains("Minimal") and trial_file() == "a=2\nb=2\nc=1\nd=1\n"
 }
 
+// Returns the screen's lines, with one space between words.
+fn Tester.rows(self) -> List<Text> { @screen.lines().map(line => line.words().list().join(" ")) }
+
+test "a result lists its changes, and the real answer for each removal" {
+  var tester = new_tester()
+  tester.press("fwwfcw")
+  expect tester.screen.contains("Unconfirmed") and trial_file() == "a=1\nb=1\nc=2\nd=2\n"
+  expect tester.rows().filter(row => row.contains(" 1 → 2") or row.starts_with("trial ")) == [
+    "3 c 1 → 2",
+    "4 d 1 → 2",
+    "trial 4 fails with just this set",
+    "trial 6 works without c",
+    "trial 5 can't tell without d",
+  ]
+}
+
+test "if the working configuration fails, that's the trial that's offered again" {
+  var tester = new_tester()
+  tester.press("ffr")
+  expect tester.screen.contains("You asked to repeat") and trial_file() == "a=1\nb=1\nc=1\nd=1\n"
+}
+
 test "any answered trial can be repeated from the list, and the repeat canceled" {
   var tester = new_tester()
   tester.press("\t")
@@ -181,6 +203,15 @@ test "settings can be tied and separated in the middle of a hunt" {
 
   tester.press("\ts")
   expect not tester.screen.contains("tied to") and trial_file() == "a=1\nb=1\nc=2\nd=2\n"
+}
+
+test "only the selected group is separated" {
+  var tester = new_tester()
+  tester.session.send_keys("\t\t {down} g{down} {down} g")
+  tester.render()
+  expect tester.state.desk.hunt.groups.leaders == [0, 0, 2, 2]
+  tester.press("s")
+  expect tester.state.desk.hunt.groups.leaders == [0, 0, 2, 3]
 }
 
 type Extent = Int where 1 <= it <= 100

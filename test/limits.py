@@ -72,3 +72,15 @@ assert code == 1 and "ordinary file" in output, output
 os.symlink("good", "link")
 code, output = play(["good", "bad", "link"], b"")
 assert code == 1 and "TRIAL is overwritten" in output, output
+
+os.link("bad", "hard-link")
+code, output = play(["good", "bad", "hard-link"], b"")
+assert code == 1 and "TRIAL is overwritten" in output, output
+
+for name, mode in [("secret", 0o600), ("open", 0o644)]:
+    with open(name, "w") as file:
+        file.write(f"key={name}\n")
+    os.chmod(name, mode)
+
+code, output = play(["secret", "open", "private"], b"q")
+assert code == 0 and os.stat("private").st_mode & 0o777 == 0o600, output
