@@ -51,6 +51,11 @@ claim never uses files except [
   desk.write_trial_file,
 ]
 
+// Nothing gets round App's claims, by changing a copy of its desk or by making another App.
+claim never uses Desk.move_to except [App.begin, App.move_to, App.answer, App.confirm_doubted]
+claim never uses App.new except [start]
+claim never uses App.begin except [start]
+
 // How long the program has to finish after a signal such as SIGTERM.
 const time_to_stop = 5s
 
