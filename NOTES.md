@@ -3,6 +3,7 @@
 ## Open questions
 - SPEC.md names no configuration format. The program matches settings by name in JSON, YAML and INI-like files, and compares anything else line by line. Is a format missing that should be matched by name?
 - SPEC.md doesn't say which answer stands when a trial is repeated on request. The latest one does, even if it's "can't tell".
+- SPEC.md doesn't say what's left of a YAML mapping that both files have, when a trial has none of its settings. It's written as `{}`, as in JSON. Should its key go too?
 
 ## Rules that must always hold
 1. Settings that I declared inseparable always change together.
@@ -19,6 +20,7 @@
 - Minimal doesn't mean smallest or only: another set of changes may fail too.
 - A trial is known by its set of changes. Two sets that happen to make the same file, as when either of two equal lines is removed, are two trials.
 - `w`, `f`, `c` or `u` within 0.7 seconds of the same key is ignored, so that a held key can't answer trials that weren't tried.
+- An undo drops an open repeat. If the answer that it takes back was to a repeat, that repeat is open again, unless it now splits a group.
 - Groups are saved with the hunt, and `--together` adds to them. `--report` ignores it. A name that neither file has is refused.
 - When groups change, every answer is kept, but a trial that splits a group no longer counts and can't be repeated.
 - A hunt isn't resumed if either configuration has changed by a byte, if its file is damaged, or while another run has it open.
@@ -26,7 +28,8 @@
 - The trial file has to be an ordinary file, or a link to one. A new one is private if either configuration isn't readable by everyone.
 - The saved hunt has the settings' names and no values. The screen and the report show values, even secret ones.
 - A repeated name is numbered, as in `server#2`. A line is `line 12` by its place in the working file, or `new line 12` by its place in the broken one.
-- A section that only one file has is in a trial whenever one of its settings is. A YAML mapping that both files have, and that loses all its settings in a trial, is written as `{}`. One that's indented or anchored differently in the two files is one difference, which at the top level is called `(whole file)`.
+- A section that only one file has is in a trial whenever one of its settings is. A YAML mapping that's indented or anchored differently in the two files is one difference, which at the top level is called `(whole file)`.
+- The line breaks that end a block of YAML text are part of its value wherever YAML counts them.
 - In an INI-like trial, a setting loses any indentation that would put it further in than the ones above it, unless it's further in in its own file too.
 - A trial whose settings run together, as when one ends in a backslash and gains a neighbor, is still written and can be answered. The screen warns of it.
 - The exit code is 0 after `q` or a report, 1 if the hunt can't start, 2 for a wrong command line, and 130 after Ctrl-C.
