@@ -9,6 +9,8 @@ const broken = "a=2\nb=2\n"
 
 fn new_desk(is_private: Bool = false) -> Desk {
   io.make_folders("hunt")
+  io.save("good", working)
+  io.save("bad", broken)
   Desk.new(
     Places { trial_file: "trial", folder: "hunt", is_private },
     comparison.compare_in_any_format(working, broken),
@@ -108,4 +110,16 @@ test "each edit is kept by itself, even one that looks like a trial" {
     .filter(name => name != "hunt.json")
     .map(name => io.read_text("hunt/{name}"))
   expect kept.sorted() == edits
+}
+
+test "a trial file that becomes a link to one of the hunt's files isn't written through" {
+  var desk = started_desk()
+  for verdict in [Verdict.failed, Verdict.worked] { _ = desk.answer(verdict) }
+  io.remove("trial")
+  file_details.make_symlink(each("good", "bad", "hunt/hunt.json"), "trial")
+  expect desk.write_again() fails :not_written(_)
+  expect io.read("good") == working and io.read("bad") == broken and desk.saved_answers() == 2
+
+  io.remove("trial")
+  expect desk.write_again() == :replaced and io.read("trial") == "a=2\nb=1\n"
 }
