@@ -9,6 +9,8 @@ import ./search { Step }
 import ./trials { Verdict }
 
 pub data Places {
+  working: Path,
+  broken: Path,
   trial_file: Path,
   folder: Path,
   // Whether a trial file that has to be created is for its owner alone.
@@ -16,6 +18,32 @@ pub data Places {
 }
 
 pub fn Places.hunt_file(self) -> Path { "{@folder}/hunt.json" }
+
+pub table UnfitTrialFile | reason: Str {
+  not_ordinary           | "TRIAL has to be an ordinary file"
+  needed                 | "TRIAL is overwritten, so it can't be WORKING, BROKEN or hunt.json"
+}
+
+// Fails unless the trial file, wherever it leads just now, is safe to read and overwrite.
+pub fn Places.check_trial_file(self) {
+  claim if succeeds {
+    every other in [@working, @broken, @hunt_file()] {
+      io.is_same_file(@trial_file, other) returned false
+    }
+  }
+
+  // Reading a pipe or a device, to keep what it holds, might never end.
+  if io.stat(@trial_file) is some(existing) and existing.kind is not :file {
+    fail UnfitTrialFile.not_ordinary
+  }
+
+  // The saved hunt may not exist yet, and `is_within` compares paths even then.
+  for other in [@working, @broken, @hunt_file()] {
+    if io.is_same_file(@trial_file, other) or io.is_within(@trial_file, other) {
+      fail UnfitTrialFile.needed
+    }
+  }
+}
 
 // Returns none if no hunt has been saved there.
 pub fn Places.load(self) -> SavedHunt? {
@@ -159,6 +187,9 @@ pub fn Desk.is_trial_file_intact(self) -> Bool {
 // `previous` is the trial that was up before, which may have had no answer.
 fn Desk.replace_trial_file(edit self, previous: Changes?) -> Found {
   claim if succeeds and @step.changes() is not none { @is_written and @was_put_up() }
+
+  // No write reaches a configuration or the saved hunt, however the links have changed.
+  claim before write_trial_file(at, _, _) { Places.check_trial_file(at) returned _ }
 
   // What the file held is overwritten only if it's one of the hunt's own, or a copy has been saved.
   claim before write_trial_file(_, _, _) {

@@ -12,7 +12,7 @@ fn new_desk(is_private: Bool = false) -> Desk {
   io.save("good", working)
   io.save("bad", broken)
   Desk.new(
-    Places { trial_file: "trial", folder: "hunt", is_private },
+    Places { working: "good", broken: "bad", trial_file: "trial", folder: "hunt", is_private },
     comparison.compare_in_any_format(working, broken),
     Hunt.new(Groups.new(2)),
   )

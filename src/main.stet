@@ -51,6 +51,9 @@ claim never uses files except [
   desk.write_trial_file,
 ]
 
+// Nothing gets round the checks that come before a write.
+claim never uses desk.write_trial_file except [Desk.replace_trial_file]
+
 // Nothing gets round App's claims, by changing a copy of its desk or by making another App.
 claim never uses Desk.move_to except [App.begin, App.move_to, App.answer, App.confirm_doubted]
 claim never uses App.new except [start]
@@ -71,6 +74,7 @@ fn main() -> u8 {
         + " To start another, name a new folder with --hunt"
       declared.UnknownSetting(unknown) =>
         "--together: neither file has a setting called \"{unknown.pattern}\""
+      desk.UnfitTrialFile(unfit) => unfit.reason
       desk.Trouble(:not_saved(problem)) => "can't save the hunt: {problem}"
       desk.Trouble(:not_written(problem)) => "can't write the trial: {problem}"
     }
@@ -89,6 +93,8 @@ fn run(options: Options) -> u8 {
   }
 
   places = Places {
+    working: options.working.path(),
+    broken: options.broken.path(),
     trial_file: options.trial.path(),
     folder: if options.hunt is some(folder) { folder.path() } else { "hunt" },
     is_private: is_private(options.working.path()) or is_private(options.broken.path()),
@@ -102,7 +108,7 @@ fn run(options: Options) -> u8 {
     return 0
   }
 
-  check_trial_file(places, options.working.path(), options.broken.path())
+  places.check_trial_file()
   if not Terminal.is_terminal(:input) or not Terminal.is_terminal(:output) {
     fail Refusal { reason: "a hunt needs a terminal. To print one, use --report" }
   }
@@ -121,20 +127,6 @@ fn run(options: Options) -> u8 {
 
   io.write_stdout(report.summary(state.desk.comparison.value, state.desk.hunt))
   0
-}
-
-fn check_trial_file(places: Places, working: Path, broken: Path) {
-  // Reading a pipe or a device, to keep what it holds, might never end.
-  if io.stat(places.trial_file) is some(existing) and existing.kind is not :file {
-    fail Refusal { reason: "TRIAL has to be an ordinary file" }
-  }
-
-  // The saved hunt may not exist yet, and `is_within` compares paths even then.
-  for other in [working, broken, places.hunt_file()] {
-    if io.is_same_file(places.trial_file, other) or io.is_within(places.trial_file, other) {
-      fail Refusal { reason: "TRIAL is overwritten, so it can't be WORKING, BROKEN or hunt.json" }
-    }
-  }
 }
 
 // A configuration that others can't read may have secrets, and so may the trials that are made of

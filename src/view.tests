@@ -20,7 +20,11 @@ fn new_tester(
   compared = comparison.compare_in_any_format(working, broken)
   first = Hunt.new(Groups.new(compared.differences.size))
   var state = App.new(
-    Desk.new(Places { trial_file: "trial", folder: "hunt" }, compared, first),
+    Desk.new(
+      Places { working: "good", broken: "bad", trial_file: "trial", folder: "hunt" },
+      compared,
+      first,
+    ),
     trial_name: "trial",
     folder_name: "hunt",
   )
