@@ -24,6 +24,10 @@ pub table UnfitTrialFile | reason: Str {
   needed                 | "TRIAL is overwritten, so it can't be WORKING, BROKEN or hunt.json"
 }
 
+pub UnfitTrialFile is Shown {
+  fn text(self) -> Text { @reason }
+}
+
 // Fails unless the trial file, wherever it leads just now, is safe to read and overwrite.
 pub fn Places.check_trial_file(self) {
   claim if succeeds {
@@ -109,8 +113,8 @@ spec fn Desk.was_put_up(self) -> Bool {
 }
 
 pub type Trouble =
-  | not_saved(io.Error)    // Nothing has changed.
-  | not_written(io.Error)  // The hunt has moved on, and the trial file hasn't.
+  | not_saved(io.Error)  // Nothing has changed.
+  | not_written(Text)    // The hunt has moved on, and the trial file hasn't.
 
 // What a write found in the trial file. If this hunt couldn't make that again, it's `kept` in a
 // file of that name in the hunt's folder.
@@ -140,7 +144,7 @@ pub fn Desk.move_to(edit self, take next: Hunt) -> Found {
   save_hunt(@places, @comparison.value, next) catch e { fail Trouble.not_saved(e) }
   previous = @step.changes()
   self = Desk { ..self, step: next.step(), hunt: next, is_written: false }
-  @replace_trial_file(previous) catch e { fail Trouble.not_written(e) }
+  @replace_trial_file(previous) catch e { fail Trouble.not_written("{e}") }
 }
 
 fn save_hunt(places: Places, compared: Comparison, current: Hunt) {
@@ -169,7 +173,7 @@ pub fn Desk.answer(edit self, verdict: Verdict) -> Found {
 }
 
 pub fn Desk.write_again(edit self) -> Found {
-  @replace_trial_file(none) catch e { fail Trouble.not_written(e) }
+  @replace_trial_file(none) catch e { fail Trouble.not_written("{e}") }
 }
 
 // Returns true if the trial file is exactly what the step calls for.
@@ -181,6 +185,7 @@ pub fn Desk.is_trial_file_intact(self) -> Bool {
   }
 
   changes = @step.changes() else return false
+  @places.check_trial_file()
   read_if_there(@places.trial_file) == @comparison.file_with(changes)
 }
 
@@ -202,6 +207,7 @@ fn Desk.replace_trial_file(edit self, previous: Changes?) -> Found {
 
   changes = @step.changes() else return :same
   wanted = @comparison.file_with(changes)
+  @places.check_trial_file()
   existing = read_if_there(@places.trial_file)
   found: Found = match existing {
     some(contents) if contents == wanted => :same

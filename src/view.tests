@@ -1,4 +1,5 @@
 // A Session runs the view with no terminal.
+import file_details
 import io
 import system { FakeDisk }
 import tasks
@@ -242,4 +243,15 @@ test "whatever is pressed, the disk and the trial file agree with the screen" (
       for at, leader in at_hand.hunt.groups.leaders { expect values[at] == values[leader] }
     }
   }
+}
+
+test "an answer waits while the trial file is a link to a configuration" {
+  var tester = new_tester()
+  io.save("good", "mine")
+  io.remove("trial")
+  file_details.make_symlink("good", "trial")
+  tester.press("fy")
+  expect tester.verdicts() == [] and tester.screen.contains("Not recorded")
+  tester.press("t")
+  expect tester.screen.contains("can't be WORKING") and trial_file() == "mine"
 }
