@@ -123,3 +123,13 @@ test "a trial file that becomes a link to one of the hunt's files isn't written 
   io.remove("trial")
   expect desk.write_again() == :replaced and io.read("trial") == "a=2\nb=1\n"
 }
+
+test "a configuration that was moved onto the trial file is kept, since it's the last copy" {
+  var desk = started_desk()
+  for verdict in [Verdict.failed, Verdict.worked] { _ = desk.answer(verdict) }
+  (name, contents) = each(("good", working), ("bad", broken))
+  io.rename("./{name}", "trial")
+  if each(false, true) { io.save("./{name}", "something else") }
+  :kept(kept) = desk.write_again() else panic("it was lost")
+  expect io.read("hunt/{kept}") == contents
+}
