@@ -205,6 +205,15 @@ fn Desk.replace_trial_file(edit self, previous: Changes?) -> Found {
     }
   }
 
+  // Nor is a configuration overwritten there, unless its own file still has it or it has been kept.
+  claim before write_trial_file(_, _, _) {
+    last read_if_there((old self).places.trial_file) returned existing and match existing {
+      some(contents) =>
+        keep_copy(contents: contents) returned _ or (old self).has_original(contents)
+      none => true
+    }
+  }
+
   changes = @step.changes() else return :same
   wanted = @comparison.file_with(changes)
   @places.check_trial_file()
@@ -219,6 +228,17 @@ fn Desk.replace_trial_file(edit self, previous: Changes?) -> Found {
   @is_garbled = not @comparison.reads_back(wanted, changes)
   @is_written = true
   found
+}
+
+// Says that if this is one of the configurations, it has been read from that one's own file.
+spec fn Desk.has_original(self, contents: [u8]) -> Bool {
+  digest = comparison.digest(contents)
+  (digest != @comparison.working_digest or was_found(@places.working, contents))
+    and (digest != @comparison.broken_digest or was_found(@places.broken, contents))
+}
+
+spec fn was_found(path: Path, contents: [u8]) -> Bool {
+  any io.read(from, _) returned bytes { from == path and bytes == contents }
 }
 
 fn Desk.can_rebuild(self, contents: [u8], previous: Changes?) -> Bool {
