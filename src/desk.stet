@@ -220,7 +220,8 @@ fn Desk.replace_trial_file(edit self, previous: Changes?) -> Found {
   existing = read_if_there(@places.trial_file)
   found: Found = match existing {
     some(contents) if contents == wanted => :same
-    some(contents) if not @can_rebuild(contents, previous) => :kept(keep_copy(@places, contents))
+    some(contents) if not @can_rebuild(contents, previous) or @is_last_copy(contents) =>
+      :kept(keep_copy(@places, contents))
     else => :replaced
   }
 
@@ -239,6 +240,22 @@ spec fn Desk.has_original(self, contents: [u8]) -> Bool {
 
 spec fn was_found(path: Path, contents: [u8]) -> Bool {
   any io.read(from, _) returned bytes { from == path and bytes == contents }
+}
+
+// Returns true for a configuration that's no longer in its own file, as after `mv WORKING TRIAL`.
+fn Desk.is_last_copy(self, contents: [u8]) -> Bool {
+  claim result or @has_original(contents)
+
+  digest = comparison.digest(contents)
+  (digest == @comparison.working_digest and not file_holds(@places.working, contents))
+    or (digest == @comparison.broken_digest and not file_holds(@places.broken, contents))
+}
+
+// A file that can't be read is no help, and nor is a pipe, which has been read once already.
+fn file_holds(path: Path, contents: [u8]) -> Bool {
+  claim if result { was_found(path, contents) }
+
+  (io.stat(path)?.kind is some(:file) and io.read(path) == contents) catch _ { false }
 }
 
 fn Desk.can_rebuild(self, contents: [u8], previous: Changes?) -> Bool {

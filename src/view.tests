@@ -18,6 +18,8 @@ fn new_tester(
   broken: Str = "a=2\nb=2\nc=2\nd=2\n",
 ) -> Tester {
   io.make_folders("hunt")
+  io.save("good", working)
+  io.save("bad", broken)
   compared = comparison.compare_in_any_format(working, broken)
   first = Hunt.new(Groups.new(compared.differences.size))
   var state = App.new(
@@ -247,11 +249,10 @@ test "whatever is pressed, the disk and the trial file agree with the screen" (
 
 test "an answer waits while the trial file is a link to a configuration" {
   var tester = new_tester()
-  io.save("good", "mine")
   io.remove("trial")
   file_details.make_symlink("good", "trial")
   tester.press("fy")
   expect tester.verdicts() == [] and tester.screen.contains("Not recorded")
   tester.press("t")
-  expect tester.screen.contains("can't be WORKING") and trial_file() == "mine"
+  expect tester.screen.contains("can't be WORKING") and trial_file() == "a=1\nb=1\nc=1\nd=1\n"
 }
