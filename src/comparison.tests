@@ -32,6 +32,17 @@ test "comments, spacing, order and a byte-order mark are one difference" {
   expect comparison.trial(".x") == "\u{feff}c = 1\r\n# new\r\nb=1\r\na=1"
 }
 
+test "a setting or a section that's introduced differently has changed, and is shown whole" {
+  expect compared(:ini, "export A=1\nexport B=1\n", "A=1\nB=2\n").differences == [
+    Difference { name: "A", change: :changed("export A=1", "A=1") },
+    Difference { name: "B", change: :changed("export B=1", "B=2") },
+  ]
+  expect compared(:ini, "[s]\na=1\n", "[[s]]\na=1\n").differences
+    == [Difference { name: "s", change: :changed("[s]\na=1", "[[s]]\na=1") }]
+  expect compared(:yaml, "on: 1\n", "'on': 1\n").names() == "on"
+  expect compared(:ini, "[s] # old\na=1\n", "[ s ] ; new\na = 1\n").names() == "(layout)"
+}
+
 test "a section that only one file has comes and goes with its settings" {
   comparison = compared(:ini, "[old]\na=1\nb=1\n", "top=1\n[new]\nc=1\n")
   expect comparison.names() == "top new.c old.a old.b"
