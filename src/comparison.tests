@@ -211,6 +211,43 @@ test "the differences of any two files add up to those files" (
   }
 }
 
+// They share a name, so that any two may be matched.
+table Spelling   | text: Str {
+  plain          | "a=1"
+  spaced         | "a = 1"
+  exported       | "export a=1"
+  colon          | "a: 1"
+  quoted         | "'a': 1"
+  empty          | "a="
+  bare           | "a"
+  header         | "[a]"
+  noted_header   | "[a] # c"
+  list_header    | "[[a]]"
+  crowded_header | "[a] b=1"
+  mapping        | "a:\n  b: 1"
+  quoted_mapping | "'a':\n  b: 1"
+  comment        | "# c"
+}
+
+// Returns the lines with no comments, spacing or order.
+fn gist(file: Str) -> List<Text> {
+  lines = file.lines().map(line => line.cut('#').0.replace(" ", ""))
+  lines.filter(line => not line.is_empty()).sorted()
+}
+
+test "the layout has nothing in it but comments, spacing and order" (
+  working: List<Spelling>,
+  broken: List<Spelling>,
+) {
+  file = working.map(line => "{line.text}\n").join("")
+  other = broken.map(line => "{line.text}\n").join("")
+  for format in Format.all {
+    comparison = compare(format, file, other) else continue
+    only_layout = comparison.differences.map(difference => difference.change is :layout)
+    expect gist(comparison.file_with(only_layout).utf8_lossy()) == gist(file)
+  }
+}
+
 type Small = Int where 0 <= it < 3
 
 // Section 0 is the top level.
