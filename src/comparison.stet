@@ -161,12 +161,18 @@ fn Findings.merge_blocks(
 }
 
 fn Findings.merge(edit self, name: Str, working: Entry, broken: Entry) -> Node {
-  if working.block is some(ours) and broken.block is some(theirs) and ours.shape == theirs.shape {
+  has_one_label = working.label == broken.label
+  if has_one_label
+      and working.block is some(ours)
+      and broken.block is some(theirs)
+      and ours.shape == theirs.shape {
     return @merge_blocks(name, working.lead, ours, broken.lead, theirs)
   }
 
   var node = Node { versions: :both(setting_wording(working), setting_wording(broken)) }
-  if working.value == broken.value {
+  if not has_one_label {
+    node.difference = @note(name, :changed(whole_text(working), whole_text(broken)))
+  } else if working.value == broken.value {
     @unchanged.push(name)
   } else {
     node.difference = @note(name, :changed(working.value.utf8_lossy(), broken.value.utf8_lossy()))
@@ -174,6 +180,8 @@ fn Findings.merge(edit self, name: Str, working: Entry, broken: Entry) -> Node {
 
   node
 }
+
+fn whole_text(entry: Entry) -> Text { entry.text.trim_start().replace("\r\n", "\n").utf8_lossy() }
 
 // For an entry that only one file has.
 fn Findings.merge_alone(edit self, name: Str, entry: Entry, side: Side) -> Node {

@@ -32,7 +32,7 @@ pub fn read(source: [u8]) -> Block? {
       return Block { entries: sections, closing: join_lines(lines[at..]) }
     }
 
-    name = try section_name(lines[header])
+    (name, label) = try split_header(lines[header])
     lead = lines[at..header]
     at = header + 1
     block = Block {
@@ -40,7 +40,7 @@ pub fn read(source: [u8]) -> Block? {
       entries: try read_settings(lines, edit at),
     }
 
-    sections.push(Entry { ..entry_of_lines(name, lead, lines[header..at], 0), block })
+    sections.push(Entry { ..entry_of_lines(name, lead, lines[header..at], 0), label, block })
   }
 }
 
@@ -65,9 +65,13 @@ fn read_settings(lines: [Line], edit at: Size) -> List<Entry>? {
 
 fn is_header(line: Line) -> Bool { line.text.trim_start().starts_with("[") }
 
-fn section_name(line: Line) -> Text? {
-  (inside, some(_)) = line.text.trim().trim_chars(ascii_set("[")).cut(']') else return none
-  if inside.trim().is_empty() { none } else { inside.trim().utf8_lossy() }
+// Returns the section's name, and its label, which is all of the line but a comment.
+fn split_header(line: Line) -> (Text, List<u8>)? {
+  (opened, some(rest)) = line.text.trim().cut(']') else return none
+  name = opened.trim_chars(ascii_set("[")).trim()
+  if name.is_empty() { return none }
+  end = rest.find_where(byte => comment_marks.bytes.has(byte)) else rest.size
+  (name.utf8_lossy(), outline.without_spaces(concat([opened, "]", rest[..end]])))
 }
 
 // Returns the setting's name, and where its value starts. A word alone is a setting with no value.

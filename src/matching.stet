@@ -50,7 +50,7 @@ pub fn match_entries(working: [Entry], broken: [Entry]) -> Matching {
 }
 
 fn key_of(entry: Entry, compares_values: Bool) -> (Text, List<u8>) {
-  (entry.name, if compares_values { entry.value } else { [] })
+  (entry.name, if compares_values { entry.label + entry.value } else { [] })
 }
 
 // Returns `base`, with each entry that only `other` has placed after the last shared one before it.

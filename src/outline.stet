@@ -3,7 +3,9 @@
 // A setting, or a section of them. In the file it's `lead`, `text` and `trail`, in that order.
 pub data Entry {
   name: Text,
-  // What's compared and shown. Two entries with one name and one value differ only in layout.
+  // The words that introduce it, as in `export A=`, `'on':` or `[[s]]`, with the spaces left out.
+  label: List<u8> = [],
+  // What's compared and shown. Two entries with one name, label and value differ only in layout.
   value: List<u8>,
   // The comments and blank space before it.
   lead: List<u8>,
@@ -56,6 +58,8 @@ pub fn join_lines(lines: [Line]) -> List<u8> {
 
 pub fn indent_of(text: [u8]) -> Size { text.size - text.trim_start().size }
 
+pub fn without_spaces(text: [u8]) -> List<u8> { text.filter(byte => not byte.is_space()) }
+
 pub fn Line.indent(self) -> Size { indent_of(@text) }
 
 // Makes an entry of the lines in `body`. Its value is all that follows `value_start` in them.
@@ -66,6 +70,7 @@ pub fn entry_of_lines(take name: Text, lead: [Line], body: [Line], value_start: 
   text = concat([join_lines(body[..body.size - 1]), last.text])
   Entry {
     name,
+    label: without_spaces(text[..value_start]),
     value: text[value_start..].replace("\r\n", "\n"),
     lead: join_lines(lead),
     text,
