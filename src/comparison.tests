@@ -144,6 +144,18 @@ test "the format is the first that both files are in" {
   expect compare_in_any_format(`{"a": 1}`, `{"a": 1,}`).format == :lines
 }
 
+test "YAML documents, or the items of a list, aren't taken for one section of INI settings" {
+  (start, between) = each(("", "---\n"), ("", "...\n"), ("- ", ""))
+  working = "{start}replicas: 1\n{between}{start}replicas: 2\n"
+  broken = "{start}replicas: 2\n{between}{start}replicas: 3\n"
+  expect compare_in_any_format(working, broken).format == :lines
+}
+
+test "a value that hangs below its name isn't cut in two by a blank line or a comment" {
+  expect compare_in_any_format("", "db:\n  host: a\n\n  port: 1\nlog: x\n").names() == "db log"
+  expect compared(:ini, "x = 1\ndeps =\n  a\n# b\n  c\n", "x = 2\n").trial(".x") == "x = 1\n"
+}
+
 test "a file doesn't read back if a setting is lost, added, altered or moved" {
   comparison = compared(:yaml, "s:\n  a: 1\n  b: 1\nc: 1\n", "s:\n  a: 2\n  b: 2\nc: 2\n")
   expect comparison.reads_back("s:\n  a: 2\n  b: 1\nc: 1\n", changes_of("x.."))
