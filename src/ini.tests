@@ -25,3 +25,34 @@ test "other kinds of file are refused" {
   expect sketch_of(each("Port 22\n", "server \{\n}\n", "a = [1,\n", "[open\n", "=1\n", `{"a": 1}`))
     is none
 }
+
+table YamlValue    | text: Str {
+  plain            | " 1"
+  empty            | ""
+  folded           | " x\n\n  y"
+  mapping          | "\n  a: 1\n  b: 1"
+  spaced_mapping   | "\n\n  a: 1\n\n  b: 1"
+  noted_mapping    | "\n  a: 1\n# c\n  b: 1"
+  list             | "\n  - a: 1\n\n  - b: 1"
+  list_at_margin   | "\n- a: 1\n- b: 1"
+  list_in_brackets | "\n  [a, b]"
+  block_of_text    | " |\n\n  a=1\n  [b]"
+}
+
+fn yaml_of(values: [YamlValue]) -> Text {
+  List.filled_by(values.size, at => "k{at}:{values[at].text}\n").join("")
+}
+
+// YAML gets here if the other file isn't YAML, or if the YAML reader can't manage it.
+test "YAML is either refused, or cut just where its top-level keys are" (
+  first: List<YamlValue>,
+  second: List<YamlValue>,
+) {
+  if read(yaml_of(first)) is some(block) {
+    [unnamed] = block.entries else panic("it has no headers")
+    expect unnamed.block?.entries.map(entry => entry.name)
+      == List.filled_by(first.size, at => "k{at}")
+  }
+
+  expect read("{yaml_of(first)}---\n{yaml_of(second)}") is none
+}

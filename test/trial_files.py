@@ -32,7 +32,7 @@ rng = random.Random(int(os.environ.get("SEED", 1)))
 VALUES = {
     "json": ["1", "2", "null", '"a, }"', '[1,\n{"k": 2}]'],
     "yaml": ["1", "2 # c", "", "'a: b'", "\n- 1\n- k: 2", "|\n  a: 1\n  # b", ">-\n  a", "|+\n  a\n"],
-    "ini": ["1", "2", "", "a: b", "x\n  y", "\n  x\n  y = 1"],
+    "ini": ["1", "2", "", "a: b", "x\n  y", "\n  x\n  y = 1", "\n  x\n\n  y = 1", "x\n  y\n# c\n  [z]"],
     "toml": ["1", "2 # c", '"[a]"', "[\n1,\n2]"],
 }
 
