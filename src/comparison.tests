@@ -63,7 +63,7 @@ test "a setting isn't left indented below another, where it would be more of tha
 }
 
 test "lines that are indented further in their own file stay so" {
-  deps = "deps =\n  x\n\n  y==1\n  z==1\n"
+  deps = "deps ={each("\n  x", " x")}\n\n  y==1\n  z==1\n"
   expect compared(:ini, "a=1\n{deps}b=1\n", "a=2\n{deps}b=2\n").trial("x.") == "a=2\n{deps}b=1\n"
 }
 

@@ -76,6 +76,9 @@ fn split_header(line: Line) -> (Text, List<u8>)? {
 
 // Returns the setting's name, and where its value starts. A word alone is a setting with no value.
 fn split_setting(line: [u8]) -> (Text, Size)? {
+  // These begin an item or a document in YAML, and settings mustn't be matched across them.
+  if line.words().first() is some("-" | "---" | "...") { return none }
+
   separator = line.find_in(separators) else {
     is_word = line.trim().all(byte => byte.is_letter() or byte.is_digit() or "_-.".bytes.has(byte))
     return if is_word { (line.trim().utf8_lossy(), line.size) } else { none }
@@ -90,13 +93,36 @@ fn split_setting(line: [u8]) -> (Text, Size)? {
 // A value goes on until its opening quote or bracket is closed, after a backslash, and on lines
 // that are indented further. Returns none if it's never closed.
 fn line_count_of_setting(lines: [Line], value_start: Size) -> Size? {
+  indent = lines[0].indent()
   var count = try line_count_of_enclosed(lines, value_start)
-  while lines.get(count) is some(next) and not next.text.trim().is_empty() and not is_header(next) {
-    if not lines[count - 1].text.ends_with("\\") and next.indent() <= lines[0].indent() { break }
+
+  // A value that hangs below its name goes on past blank lines and comments, as it does for YAML
+  // and for Python. After any other, a gap more likely comes before an unevenly indented setting.
+  var is_hanging = may_hang(lines[0].text, value_start)
+  while lines.get(count) is some(next) {
+    if is_hanging {
+      after_gap = skip_comments(lines, count, comment_marks)
+      is_hanging = lines.get(after_gap) is some(line) and line.indent() > indent
+      if is_hanging { count = after_gap + 1 }
+      continue
+    }
+
+    if next.text.trim().is_empty() or is_header(next) { break }
+    if not lines[count - 1].text.ends_with("\\") {
+      if next.indent() <= indent { break }
+      is_hanging = not next.is_comment(comment_marks)
+    }
+
     count += 1
   }
 
   count
+}
+
+// Returns true for a line such as `deps =`, or one that could be YAML.
+fn may_hang(line: [u8], value_start: Size) -> Bool {
+  label = line[..value_start].trim_end()
+  label.ends_with(":") or (label.ends_with("=") and value_start == line.size)
 }
 
 const quotes: List<Text> = [`"""`, "'''", `"`, "'"]

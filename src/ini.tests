@@ -21,6 +21,11 @@ test "settings that are indented alike are separate" {
   expect sketch_of("[user]\n\tname = it's me\n\tmail = m\n") == `{} user{name=it's me mail=m}`
 }
 
+test "a gap ends a value that fits on its line, whatever the indentation after it" {
+  expect sketch_of("a = 1\n\n  b = 1\n  # c\n  c = 1\n") == `{a=1 b=1 c=1}`
+  expect sketch_of("a = 1\n  # c\n\n  b = 1\n") == "\{a=1\n  # c b=1}"
+}
+
 test "other kinds of file are refused" {
   expect sketch_of(each("Port 22\n", "server \{\n}\n", "a = [1,\n", "[open\n", "=1\n", `{"a": 1}`))
     is none

@@ -62,6 +62,11 @@ pub fn without_spaces(text: [u8]) -> List<u8> { text.filter(byte => not byte.is_
 
 pub fn Line.indent(self) -> Size { indent_of(@text) }
 
+// `marks` has the characters that begin a comment.
+pub fn Line.is_comment(self, marks: Str) -> Bool {
+  @text.trim_start().first() is some(first) and marks.bytes.has(first)
+}
+
 // Makes an entry of the lines in `body`. Its value is all that follows `value_start` in them.
 pub fn entry_of_lines(take name: Text, lead: [Line], body: [Line], value_start: Size) -> Entry {
   require not body.is_empty() and value_start <= body[0].text.size
@@ -79,12 +84,10 @@ pub fn entry_of_lines(take name: Text, lead: [Line], body: [Line], value_start: 
 }
 
 // Returns the position of the first line from `start` on that isn't blank or a comment, or the
-// number of lines. `marks` has the characters that begin a comment.
+// number of lines.
 pub fn skip_comments(lines: [Line], start: Size, marks: Str) -> Size {
   for at in start..lines.size {
-    if lines[at].text.trim_start().first() is some(first) and not marks.bytes.has(first) {
-      return at
-    }
+    if not lines[at].text.trim().is_empty() and not lines[at].is_comment(marks) { return at }
   }
 
   lines.size
