@@ -72,6 +72,22 @@ test "repeated names are numbered" {
   expect comparison.names() == "s.x#2 s#2.x"
 }
 
+test "a TOML table stays in its own item of a list" {
+  first = "[[r]]\nn=1\n[r.docker]\nimage=a\n"
+  added = compared(:ini, first, "{first}[[r]]\nn=2\n[r.docker]\nimage=b\n")
+  expect added.trial(".x") == "{first}[[r]]\n[r.docker]\nimage=b\n"
+
+  shifted = compared(
+    :ini,
+    "[[r]]\n[r.docker]\nimage=a\n[[r]]\nn=2\n[r.docker]\nimage=b\n",
+    "[[r]]\n[r.docker]\nimage=b\n[[r]]\nn=2\n[r.docker]\nimage=c\n",
+  )
+  expect shifted.differences == [
+    Difference { name: "r.docker.image", change: :changed("a", "b") },
+    Difference { name: "r#2.docker.image", change: :changed("b", "c") },
+  ]
+}
+
 test "bytes that aren't UTF-8 are kept" {
   broken = concat(["a=caf", [0xe9], "\nb=2\n"])
   comparison = compare(:ini, "a=x\nb=1\n", broken) else panic("they're INI")
