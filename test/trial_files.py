@@ -36,6 +36,9 @@ VALUES = {
     "toml": ["1", "2 # c", '"[a]"', "[\n1,\n2]"],
 }
 
+# The items of a TOML list of tables, as the program names them. Each has tables of its own.
+ITEMS = ["list", "list#2"]
+
 
 def random_tree(kind, depth=0):
     """Returns a dict whose leaves are the texts of values."""
@@ -49,13 +52,17 @@ def random_tree(kind, depth=0):
     return tree
 
 
-def lines_of(kind, tree, margin, step):
+def header_of(name, parent):
+    return "[[list]]" if name in ITEMS else f"[list.{name}]" if parent in ITEMS else f"[{name}]"
+
+
+def lines_of(kind, tree, margin, step, parent=None):
     # In TOML, a setting that came after a section would be in it.
     for name in sorted(tree, key=lambda name: kind == "toml" and isinstance(tree[name], dict)):
         yield from rng.choice([[], [], [], [""], [f"{margin}# about {name}"]])
         if isinstance(tree[name], dict):
-            yield f"{margin}{name}:" if kind == "yaml" else f"[{name}]"
-            yield from lines_of(kind, tree[name], margin + step, step)
+            yield f"{margin}{name}:" if kind == "yaml" else header_of(name, parent)
+            yield from lines_of(kind, tree[name], margin + step, step, name)
         else:
             setting = f"{name}{':' if kind == 'yaml' else ' ='} {tree[name]}"
             yield from (line and margin + line for line in setting.split("\n"))
@@ -71,6 +78,9 @@ def json_of(tree, space):
 
 def random_file(kind):
     tree = random_tree(kind)
+    if kind == "toml":
+        for name in ITEMS[: rng.randint(1, 2)]:
+            tree[name] = {"item": f'"{name}"', **random_tree(kind)}
     if kind == "json":
         text = json_of(tree, rng.choice(["", " ", "\n"]))
     elif kind == "yaml":
@@ -85,8 +95,12 @@ def random_file(kind):
 def parse(kind, path):
     with open(path) as file:
         text = file.read()
+    if kind == "toml":
+        tree = tomllib.loads(text)
+        items = tree.pop("list")
+        return {**tree, **dict(zip(ITEMS, items))}
     if kind != "ini":
-        return {"json": json.loads, "yaml": yaml.safe_load, "toml": tomllib.loads}[kind](text)
+        return {"json": json.loads, "yaml": yaml.safe_load}[kind](text)
     parser = configparser.ConfigParser()
     parser.read_string(text)
     return {name: dict(parser[name]) for name in parser.sections()}
