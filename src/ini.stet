@@ -26,21 +26,37 @@ pub fn read(source: [u8]) -> Block? {
     },
   ]
 
+  sections.append(try read_sections(lines, edit at, ""))
+  Block { entries: sections, closing: join_lines(lines[at..]) }
+}
+
+// Reads sections for as long as their names begin with `prefix`, and leaves `at` after the last.
+fn read_sections(lines: [Line], edit at: Size, prefix: Str) -> List<Entry>? {
+  var sections = List<Entry>()
   loop {
     header = skip_comments(lines, at, comment_marks)
-    if header == lines.size {
-      return Block { entries: sections, closing: join_lines(lines[at..]) }
-    }
+    if header == lines.size { return sections }
 
-    (name, label) = try split_header(lines[header])
+    (path, label) = try split_header(lines[header])
+    name = path.strip_prefix(prefix) else return sections
     lead = lines[at..header]
     at = header + 1
-    block = Block {
+    var block = Block {
       opening: join_lines(lines[header..at]),
       entries: try read_settings(lines, edit at),
     }
 
-    sections.push(Entry { ..entry_of_lines(name, lead, lines[header..at], 0), label, block })
+    // In TOML, [a.b] belongs to the [[a]] above it, which is one item of a list.
+    if label.starts_with("[[") {
+      block.entries.append(try read_sections(lines, edit at, "{path}."))
+    }
+
+    sections.push(Entry {
+      ..entry_of_lines(name, lead, lines[header..at], 0),
+      label,
+      block,
+      is_open_ended: true,
+    })
   }
 }
 

@@ -4,6 +4,7 @@ import ./outline { Entry }
 // An entry's position in each block that has it.
 pub type Match = both(working: Size, broken: Size) | removed(working: Size) | added(broken: Size)
 
+// In both orders, the entries that are open-ended come after the rest, as they do in each file.
 pub data Matching {
   // In the working block's order. An added entry follows the one that it follows in its own file.
   matches: List<Match>,
@@ -17,7 +18,7 @@ pub fn match_entries(working: [Entry], broken: [Entry]) -> Matching {
   var in_broken = List<Size?>.filled(working.size, none)
   var in_working = List<Size?>.filled(broken.size, none)
   for compares_values in [true, false] {
-    var unpaired = Map<(Text, List<u8>), List<Size>>()
+    var unpaired = Map<(Text, Bool, List<u8>), List<Size>>()
     for at, entry in reverse broken {
       if in_working[at] is none {
         unpaired.get_or_insert(key_of(entry, compares_values), []).push(at)
@@ -40,17 +41,27 @@ pub fn match_entries(working: [Entry], broken: [Entry]) -> Matching {
     if in_working[at] is some(partner) { :both(partner, at) } else { :added(at) }
   })
 
-  matches = interleave(of_working, of_broken)
+  matches =
+    interleave(of_working, of_broken).sorted_by(found => found.is_open_ended(working, broken))
   var position_of = Map<Match, Size>()
   for at, found in matches { position_of[found] = at }
   Matching {
     matches,
-    broken_order: interleave(of_broken, of_working).map(found => position_of[found]),
+    broken_order: interleave(of_broken, of_working)
+      .sorted_by(found => found.is_open_ended(working, broken))
+      .map(found => position_of[found]),
   }
 }
 
-fn key_of(entry: Entry, compares_values: Bool) -> (Text, List<u8>) {
-  (entry.name, if compares_values { entry.label + entry.value } else { [] })
+fn Match.is_open_ended(self, working: [Entry], broken: [Entry]) -> Bool {
+  match self {
+    :both(at, _) | :removed(at) => working[at].is_open_ended
+    :added(at) => broken[at].is_open_ended
+  }
+}
+
+fn key_of(entry: Entry, compares_values: Bool) -> (Text, Bool, List<u8>) {
+  (entry.name, entry.is_open_ended, if compares_values { entry.label + entry.value } else { [] })
 }
 
 // Returns `base`, with each entry that only `other` has placed after the last shared one before it.

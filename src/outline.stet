@@ -14,6 +14,8 @@ pub data Entry {
   trail: List<u8>,
   // Whether it would be read as more of an earlier setting if it were indented further than that.
   is_at_margin: Bool = false,
+  // Whether a setting that came after it would be read as part of it, as after an INI header.
+  is_open_ended: Bool = false,
   // For a section, `text` and `trail` again, cut into the entries inside.
   block: Block? = none,
 }
