@@ -32,3 +32,24 @@ test "a star alone ties everything, and a refused declaration ties nothing" {
   expect tie(edit tied, compared, "a,b,c") fails UnknownSetting { pattern: "c" }
   expect tied.leaders == [0, 1]
 }
+
+fn leaders_of(working: Str, broken: Str, declaration: Str) -> List<Size> {
+  compared = comparison.compare_in_any_format(working, broken)
+  var tied = Groups.new(compared.differences.size)
+  tie(edit tied, compared, declaration)
+  tied.leaders
+}
+
+test "a name with no numbers is that setting in every section of that name" {
+  working = "[s]\na=1\nb=1\n[s]\na=1\nb=1\nc=1\n"
+  broken = "[s]\na=2\nb=1\n[s]\na=2\nb=2\nc=1\n"
+  expect leaders_of(working, broken, "s.a,s.b") == [0, 0, 0]
+  expect leaders_of(working, broken, "s#2.a,s#2.b") == [0, 1, 1]
+  expect leaders_of(working, broken, "s.c") == [0, 1, 2]
+}
+
+test "a setting can be named even if all of its section is one difference" {
+  (working, broken) = ("db:\n  host: 1\nx: 1\ny: 1\n", "db:\n    host: 2\nx: 2\ny: 2\n")
+  expect leaders_of(working, broken, "db.host,y") == [0, 1, 0]
+  expect leaders_of(working, broken, "db.hots,y") fails UnknownSetting { pattern: "db.hots" }
+}
