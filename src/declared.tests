@@ -53,3 +53,44 @@ test "a setting can be named even if all of its section is one difference" {
   expect leaders_of(working, broken, "db.host,y") == [0, 1, 0]
   expect leaders_of(working, broken, "db.hots,y") fails UnknownSetting { pattern: "db.hots" }
 }
+
+type Small = Int where 0 <= it < 3
+
+data Section { number: Small, is_rewritten: Bool }
+
+// Section s1 has the settings s1k0 and s1k1. A rewritten one is one difference.
+fn file_of(sections: [Section], is_yaml: Bool, value: Str) -> Text {
+  var file = ""
+  for section in sections {
+    name = "s{section.number}"
+    is_odd = section.is_rewritten and value == "new"
+    file.add(if is_yaml { "{name}:\n" } else if is_odd { "[[{name}]]\n" } else { "[{name}]\n" })
+    for key in 0..2 {
+      file.add("{if is_odd { "    " } else { "  " }}{name}k{key}: {value}\n")
+    }
+  }
+
+  file
+}
+
+test "settings that the files have can be declared, and then no trial splits them" (
+  sections: List<Section>,
+  is_yaml: Bool,
+) {
+  [first, ..] = sections else return
+  last = sections[sections.size - 1]
+  (a, b) = ("s{first.number}k0", "s{last.number}k1")
+  compared = comparison.compare_in_any_format(
+    file_of(sections, is_yaml, "old"),
+    file_of(sections, is_yaml, "new"),
+  )
+  var tied = Groups.new(compared.differences.size)
+  tie(edit tied, compared, "s{first.number}.{a},s{last.number}.{b}")
+  for group in tied.leaders {
+    trial = compared.file_with(tied.leaders.map(leader => leader == group)).utf8_lossy()
+    has = ["old", "new"].map(
+      value => trial.contains("{a}: {value}") or trial.contains("{b}: {value}")
+    )
+    expect has[0] != has[1]
+  }
+}
