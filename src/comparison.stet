@@ -13,20 +13,26 @@ pub type Edit =
   | layout  // all the comments, spacing and order that differ, as one
 
 // `name` has the sections that the setting is in, as in "db.pool.size".
-pub data Difference { name: Text, change: Edit }
+pub data Difference {
+  name: Text,
+  change: Edit,
+  // What else a user may call it: its name with no numbers, and the name of any setting inside it.
+  aliases: List<Text> = [],
+}
 
 pub type Comparison {
   pub readonly format: Format,
   pub readonly working_digest: Text,
   pub readonly broken_digest: Text,
   pub readonly differences: List<Difference>,
-  // The names of the settings that are the same in both.
+  // The names and aliases of the settings that are the same in both.
   pub readonly unchanged: List<Text>,
   root: Node,
   // The byte-order marks of the working and the broken file, which are empty if there's none.
   marks: (List<u8>, List<u8>),
 }
 
+const whole_file = "(whole file)"
 const byte_order_mark: [u8; 3] = [0xef, 0xbb, 0xbf]
 
 // Returns none unless both files are in this format.
@@ -43,7 +49,11 @@ pub fn compare(format: Format, working: [u8], broken: [u8]) -> Comparison? {
   root = if working_block.shape == broken_block.shape {
     found.merge_blocks("", [], working_block, [], broken_block)
   } else {
-    found.merge("(whole file)", entry_of_file(working_rest), entry_of_file(broken_rest))
+    found.merge(
+      whole_file,
+      entry_of_file(working_rest, working_block),
+      entry_of_file(broken_rest, broken_block),
+    )
   }
 
   var comparison = Comparison {
@@ -78,8 +88,8 @@ pub fn compare_in_any_format(working: [u8], broken: [u8]) -> Comparison {
 
 pub fn digest(file: [u8]) -> Text { codec.hex(sha256.sha256(file)) }
 
-fn entry_of_file(source: [u8]) -> Entry {
-  Entry { name: "", value: source, lead: [], text: source, trail: [] }
+fn entry_of_file(source: [u8], take block: Block) -> Entry {
+  Entry { name: "", value: source, lead: [], text: source, trail: [], block }
 }
 
 fn split_mark(source: [u8]) -> ([u8], [u8]) {
@@ -127,8 +137,8 @@ fn Comparison.choice_of(self, changes: [Bool]) -> Choice {
 
 data Findings { differences: List<Difference> = [], unchanged: List<Text> = [] }
 
-fn Findings.note(edit self, name: Str, take change: Edit) -> Size {
-  @differences.push(Difference { name, change })
+fn Findings.note(edit self, name: Str, take change: Edit, inner: [Text] = []) -> Size {
+  @differences.push(Difference { name, change, aliases: aliases_of(name, inner) })
   @differences.size - 1
 }
 
@@ -170,12 +180,16 @@ fn Findings.merge(edit self, name: Str, working: Entry, broken: Entry) -> Node {
   }
 
   var node = Node { versions: :both(setting_wording(working), setting_wording(broken)) }
+  path = if name == whole_file { "" } else { name }
+  inner = names_inside(path, working) + names_inside(path, broken)
   if not has_one_label {
-    node.difference = @note(name, :changed(whole_text(working), whole_text(broken)))
+    node.difference = @note(name, :changed(whole_text(working), whole_text(broken)), inner)
   } else if working.value == broken.value {
     @unchanged.push(name)
+    @unchanged.append(aliases_of(name, inner))
   } else {
-    node.difference = @note(name, :changed(working.value.utf8_lossy(), broken.value.utf8_lossy()))
+    node.difference =
+      @note(name, :changed(working.value.utf8_lossy(), broken.value.utf8_lossy()), inner)
   }
 
   node
@@ -225,4 +239,32 @@ fn full_names(path: Str, entries: [Entry]) -> List<Text> {
   }
 
   names
+}
+
+fn names_inside(path: Str, entry: Entry) -> List<Text> {
+  block = entry.block else return []
+  var found = List<Text>()
+  for at, name in full_names(path, block.entries) {
+    found.push(name)
+    found.append(names_inside(name, block.entries[at]))
+  }
+
+  found
+}
+
+fn aliases_of(name: Str, inner: [Text]) -> List<Text> {
+  var aliases = Set.of(inner)
+  for other in inner { aliases.add(without_numbers(other)) }
+  if name.has('#') { aliases.add(without_numbers(name)) }
+  aliases.keys()
+}
+
+// Turns "server#2.host" into "server.host".
+fn without_numbers(name: Str) -> Text {
+  parts = name.split('.').map(part => {
+    (start, number) = part.cut_last('#')
+    if number?.to_u64() is none { part } else { start }
+  })
+
+  parts.join(".")
 }

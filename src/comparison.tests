@@ -38,7 +38,7 @@ test "a setting or a section that's introduced differently has changed, and is s
     Difference { name: "B", change: :changed("export B=1", "B=2") },
   ]
   expect compared(:ini, "[s]\na=1\n", "[[s]]\na=1\n").differences
-    == [Difference { name: "s", change: :changed("[s]\na=1", "[[s]]\na=1") }]
+    == [Difference { name: "s", change: :changed("[s]\na=1", "[[s]]\na=1"), aliases: ["s.a"] }]
   expect compared(:yaml, "on: 1\n", "'on': 1\n").names() == "on"
   expect compared(:ini, "[s] # old\na=1\n", "[ s ] ; new\na = 1\n").names() == "(layout)"
 }
@@ -84,7 +84,11 @@ test "a TOML table stays in its own item of a list" {
   )
   expect shifted.differences == [
     Difference { name: "r.docker.image", change: :changed("a", "b") },
-    Difference { name: "r#2.docker.image", change: :changed("b", "c") },
+    Difference {
+      name: "r#2.docker.image",
+      change: :changed("b", "c"),
+      aliases: ["r.docker.image"],
+    },
   ]
 }
 
@@ -107,8 +111,9 @@ test "JSON keeps its commas right, whichever members are there" {
 }
 
 test "an object that became another kind of value is one difference" {
-  expect compared(:json, `{"o": {"b": 1, "c": 2}}`, `{"o": null}`).differences
-    == [Difference { name: "o", change: :changed(`{"b":1,"c":2}`, "null") }]
+  expect compared(:json, `{"o": {"b": 1, "c": 2}}`, `{"o": null}`).differences == [
+    Difference { name: "o", change: :changed(`{"b":1,"c":2}`, "null"), aliases: ["o.b", "o.c"] },
+  ]
 }
 
 test "YAML settings stay in their mappings" {

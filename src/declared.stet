@@ -1,8 +1,9 @@
 // Ties the settings that the command line declares inseparable.
-import ./comparison { Comparison }
+import ./comparison { Comparison, Difference }
+import ./formats { Format }
 import ./groups { Groups }
 
-pub data UnknownSetting { pattern: Text }
+pub data UnknownSetting { pattern: Text, format: Format }
 
 pub fn tie_all(edit tied: Groups, compared: Comparison, declarations: [Text]) {
   require tied.difference_count() == compared.differences.size
@@ -51,13 +52,17 @@ pub spec fn is_kept(declaration: [u8], compared: Comparison, tied: Groups) -> Bo
 
 spec fn names(declaration: [u8], compared: Comparison, at: Int) -> Bool {
   0 <= at < compared.differences.size and any written in declaration.parts(',') {
-    covers(written.trim(), compared.differences[at].name)
+    refers_to(written.trim(), compared.differences[at])
   }
 }
 
 spec fn is_known(pattern: [u8], compared: Comparison) -> Bool {
-  (any difference in compared.differences { covers(pattern, difference.name) })
+  (any difference in compared.differences { refers_to(pattern, difference) })
     or any name in compared.unchanged { covers(pattern, name) }
+}
+
+spec fn refers_to(pattern: [u8], difference: Difference) -> Bool {
+  covers(pattern, difference.name) or any alias in difference.aliases { covers(pattern, alias) }
 }
 
 // A pattern is a setting's name, a section's name, or the start of a name and a star.
@@ -83,17 +88,23 @@ fn differences_named(compared: Comparison, declaration: Str) -> List<Size> {
   patterns = declaration.split(',').list()
   for written in patterns {
     pattern = written.trim()
-    if not compared.differences.any(difference => matches(pattern, difference.name))
+    if not compared.differences.any(difference => matches_difference(pattern, difference))
         and not compared.unchanged.any(name => matches(pattern, name)) {
-      fail UnknownSetting { pattern }
+      fail UnknownSetting { pattern, format: compared.format }
     }
   }
 
   groups.positions(
     compared.differences.map(
-      difference => patterns.any(written => matches(written.trim(), difference.name))
+      difference => patterns.any(written => matches_difference(written.trim(), difference))
     )
   )
+}
+
+fn matches_difference(pattern: Str, difference: Difference) -> Bool {
+  claim result == refers_to(pattern, difference)
+
+  matches(pattern, difference.name) or difference.aliases.any(alias => matches(pattern, alias))
 }
 
 fn matches(pattern: Str, name: Str) -> Bool {

@@ -21,15 +21,15 @@ test "declarations that share a difference make one group" {
 
 test "a setting that doesn't differ may be named, but not one that doesn't exist" {
   expect leaders_after(["same,DB_HOST"]) == [0, 1, 2, 3, 4, 5]
-  expect leaders_after(["DB_HOST,DB"]) fails UnknownSetting { pattern: "DB" }
-  expect leaders_after(["DB_HOST,"]) fails UnknownSetting { pattern: "" }
+  expect leaders_after(["DB_HOST,DB"]) fails UnknownSetting { pattern: "DB", .. }
+  expect leaders_after(["DB_HOST,"]) fails UnknownSetting { pattern: "", .. }
 }
 
 test "a star alone ties everything, and a refused declaration ties nothing" {
   expect leaders_after(["*"]) == [0, 0, 0, 0, 0, 0]
   var tied = Groups.new(2)
   compared = comparison.compare_in_any_format("a=1\nb=1\n", "a=2\nb=2\n")
-  expect tie(edit tied, compared, "a,b,c") fails UnknownSetting { pattern: "c" }
+  expect tie(edit tied, compared, "a,b,c") fails UnknownSetting { pattern: "c", .. }
   expect tied.leaders == [0, 1]
 }
 
@@ -51,7 +51,8 @@ test "a name with no numbers is that setting in every section of that name" {
 test "a setting can be named even if all of its section is one difference" {
   (working, broken) = ("db:\n  host: 1\nx: 1\ny: 1\n", "db:\n    host: 2\nx: 2\ny: 2\n")
   expect leaders_of(working, broken, "db.host,y") == [0, 1, 0]
-  expect leaders_of(working, broken, "db.hots,y") fails UnknownSetting { pattern: "db.hots" }
+  expect leaders_of(working, broken, "db.hots,y") fails UnknownSetting { pattern: "db.hots", .. }
+  expect leaders_of(" a: 1\n b: 1\n", "a: 2\nb: 2\n", "a,b") == [0]
 }
 
 type Small = Int where 0 <= it < 3

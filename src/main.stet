@@ -72,8 +72,7 @@ fn main() -> u8 {
       io.Error(problem) => "{problem}"
       saved.Mismatch(mismatch) => "can't use the hunt in {folder_name(options)}: {mismatch.reason}."
         + " To start another, name a new folder with --hunt"
-      declared.UnknownSetting(unknown) =>
-        "--together: neither file has a setting called \"{unknown.pattern}\""
+      declared.UnknownSetting(unknown) => "--together: no setting called \"{unknown.pattern}\" was found, with the files read as {unknown.format.title}"
       desk.UnfitTrialFile(unfit) => unfit.reason
       desk.Trouble(:not_saved(problem)) => "can't save the hunt: {problem}"
       desk.Trouble(:not_written(problem)) => "can't write the trial: {problem}"

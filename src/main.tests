@@ -191,6 +191,7 @@ test "a mistake on the command line is refused before anything is written" with 
     expect refusal("good good trial").contains("are the same")
     expect refusal("good missing trial").contains("no such file")
     expect refusal("good bad trial --together a,z").contains(`called "z"`)
+    expect refusal("good bad trial --format lines --together a,b").contains("read as lines")
     expect refusal("good bad trial --format json").contains("can't both be read as JSON")
     expect run_command("good bad trial").stderr.contains("needs a terminal")
     expect run_command("good bad trial --report")
