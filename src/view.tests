@@ -7,6 +7,7 @@ import ./comparison
 import ./desk { Desk, Places }
 import ./groups { Groups }
 import ./hunt { Hunt }
+import ./report
 
 with Fs, Disk, FileInfo, FileControl = FakeDisk.new()
 
@@ -72,6 +73,17 @@ test "a trial that doesn't read back as its changes has a warning" {
   expect trial_file() == "a=x\\\nb=1\n" and tester.screen.contains("run together")
   tester.press("u")
   expect not tester.screen.contains("run together")
+}
+
+fn Tester.summary(self) -> Text {
+  report.summary(@state.desk.comparison.value, @state.desk.hunt)
+}
+
+test "a result whose file doesn't read back has a warning too, and so does its report" {
+  var tester = new_tester(working: "a=x\\\n", broken: "a=y\nb=1\n")
+  tester.press("fwwf")
+  expect tester.screen.contains("Minimal") and tester.screen.contains("run together")
+  expect tester.summary().contains("run together")
 }
 
 test "a key that's held down answers or undoes only once" {
