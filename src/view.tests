@@ -86,6 +86,19 @@ test "a result whose file doesn't read back has a warning too, and so does its r
   expect tester.summary().contains("run together")
 }
 
+test "a garbled file is never offered or blamed without a warning" (verdicts: [Verdict; 8]) {
+  var tester = new_tester(working: "c=1\na=x\\\n", broken: "c=2\na=y\nb=1\n")
+  tester.press("fw")
+  for verdict in verdicts {
+    tester.press(verdict.words[..1])
+    is_garbled = trial_file().contains("\\\nb")
+    expect tester.screen.contains("run together") == is_garbled
+    if tester.state.desk.step is :done(_) {
+      expect tester.summary().contains("run together") == is_garbled
+    }
+  }
+}
+
 test "a key that's held down answers or undoes only once" {
   var tester = new_tester()
   tester.press("fw")
