@@ -116,9 +116,15 @@ pub fn Comparison.file_with(self, changes: [Bool]) -> List<u8> {
   concat([if choice.layout is :broken { @marks.1 } else { @marks.0 }, out])
 }
 
+pub fn Comparison.is_garbled(self, changes: [Bool]) -> Bool {
+  require changes.size == @differences.size
+
+  not @reads_back(@file_with(changes), changes)
+}
+
 // Returns true if reading this file finds just the settings that these changes call for. It may
 // not, since a setting's text can run into a neighbor that it has in neither configuration.
-pub fn Comparison.reads_back(self, file: [u8], changes: [Bool]) -> Bool {
+fn Comparison.reads_back(self, file: [u8], changes: [Bool]) -> Bool {
   require changes.size == @differences.size
 
   choice = @choice_of(changes)

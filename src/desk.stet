@@ -89,15 +89,13 @@ pub type Desk {
   pub readonly step: Step,
   // Whether the step's changes were put in the trial file. Someone may have edited it since.
   pub readonly is_written: Bool = false,
-  // Whether what was written doesn't read back as those changes.
-  pub readonly is_garbled: Bool = false,
+  // Whether the file for the step's changes doesn't read back as those changes.
+  pub readonly is_garbled: Bool,
 }
   claim @step == @hunt.step()
   claim @hunt.groups.leaders.size == @comparison.differences.size
-  // Every trial that's written has been checked.
-  claim if @is_written and @step.changes() is some(changes) {
-    @is_garbled == not @comparison.reads_back(@comparison.file_with(changes), changes)
-  }
+  // Every trial has been checked, and so has the result.
+  claim @is_garbled == is_garbled(@comparison.value, @step)
   claim every method { @comparison == old @comparison and @places == old @places }
   claim every method except [move_to, answer] { @hunt == old @hunt }
   // A trial counts as written only once it has been.
@@ -126,7 +124,18 @@ pub fn Desk.new(take places: Places, take compared: Comparison, take current: Hu
 
   claim result.hunt == old current and result.comparison.value == old compared
 
-  Desk { places, comparison: Frozen.of(compared), step: current.step(), hunt: current }
+  step = current.step()
+  Desk {
+    places,
+    is_garbled: is_garbled(compared, step),
+    comparison: Frozen.of(compared),
+    step,
+    hunt: current,
+  }
+}
+
+fn is_garbled(compared: Comparison, step: Step) -> Bool {
+  step.changes() is some(changes) and compared.is_garbled(changes)
 }
 
 // Saves `next`, makes it the hunt, and writes its trial.
@@ -143,7 +152,15 @@ pub fn Desk.move_to(edit self, take next: Hunt) -> Found {
 
   save_hunt(@places, @comparison.value, next) catch e { fail Trouble.not_saved(e) }
   previous = @step.changes()
-  self = Desk { ..self, step: next.step(), hunt: next, is_written: false }
+  step = next.step()
+  self = Desk {
+    ..self,
+    is_garbled: is_garbled(@comparison.value, step),
+    step,
+    hunt: next,
+    is_written: false,
+  }
+
   @replace_trial_file(previous) catch e { fail Trouble.not_written("{e}") }
 }
 
@@ -226,7 +243,6 @@ fn Desk.replace_trial_file(edit self, previous: Changes?) -> Found {
   }
 
   if found is not :same { write_trial_file(@places, wanted, is_new: existing is none) }
-  @is_garbled = not @comparison.reads_back(wanted, changes)
   @is_written = true
   found
 }

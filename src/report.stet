@@ -17,6 +17,9 @@ pub fn headline(outcome: Outcome) -> Text {
   }
 }
 
+pub const garbled_result =
+  "Some settings run together in this set's file, which may be why it fails."
+
 // A trial that an outcome rests on. `without` is the leader of the group that it leaves out.
 pub data Evidence { trial: Size, without: Size? = none }
 
@@ -63,6 +66,7 @@ pub fn summary(compared: Comparison, current: Hunt) -> Text {
   :done(outcome) = current.step() else return progress(current)
   var text = "{headline(outcome)}\n"
   if current.step().changes() is some(found) {
+    if compared.is_garbled(found) { text.add("{garbled_result}\n") }
     text.add("\n{difference_table(compared, current, positions(found))}")
   }
 

@@ -105,6 +105,7 @@ fn show_outcome(state: App, outcome: Outcome) {
   color: tui.Color = if outcome is :minimal(_) { :green } else { :yellow }
   ui.panel("Result", padding: (1, 0), () => {
     ui.text(report.headline(outcome), style: Style { bold: true, color })
+    if state.desk.is_garbled { ui.text(report.garbled_result, style: Style { color: :red }) }
     ui.text(advice(outcome))
     if state.desk.is_written {
       ui.text("{state.trial_name} now holds this set, so it's broken.")

@@ -84,6 +84,10 @@ test "a result whose file doesn't read back has a warning too, and so does its r
   tester.press("fwwf")
   expect tester.screen.contains("Minimal") and tester.screen.contains("run together")
   expect tester.summary().contains("run together")
+
+  // A finished hunt that's opened again writes nothing, and still knows.
+  at_hand = tester.state.desk
+  expect Desk.new(at_hand.places, at_hand.comparison.value, at_hand.hunt).is_garbled
 }
 
 test "a garbled file is never offered or blamed without a warning" (verdicts: [Verdict; 8]) {
