@@ -142,6 +142,15 @@ test "YAML text that keeps its blank lines doesn't lose them with the next setti
   expect compared(:yaml, "t: >+2 # c\n  x\n\nb: 1\n", "t: >+2 # c\n  x\nb: 1\n").names() == "t"
 }
 
+test "the text that ends a YAML setting is found, wherever its header is" {
+  text = each("l:\n- t: |\n    x\n  u: |+\n    y\n\n", "t:\n  |+\n  y\n\n")
+  expect compared(:yaml, "{text}b: 1\nc: 1\n", "{text}c: 2\n").trial("x.") == "{text}c: 1\n"
+}
+
+test "a colon in a YAML comment doesn't make a key of the value before it" {
+  expect compared(:yaml, "k:\n  a # note: x\n", "k:\n  b # note: x\n").names() == "k"
+}
+
 test "YAML text has its final line break or not as in its own file" {
   expect compared(:yaml, "a: 1\nt: 1", "a: 2\nt: |\n  x\n").trial(".x") == "a: 1\nt: |\n  x\n"
   expect compared(:yaml, "t: 1\na: 1\n", "t: |+\n  x\na: 2\n").trial("x.") == "t: |+\n  x\na: 1\n"
