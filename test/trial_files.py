@@ -36,6 +36,12 @@ VALUES = {
     "toml": ["1", "2 # c", '"[a]"', "[\n1,\n2]"],
 }
 
+# Half of the YAML values are less usual: each kind of scalar, in each place that it may begin.
+SCALARS = ["a # b: c", "'a' # b: c", "'a\nb: c'", "{a: 1}", "|\na", "|-\na", "|+\na\n", "!!str >+\na\n"]
+PLACES = [("", 2), ("\n  ", 2), ("\n- ", 2), ("\n- - ", 4), ("\n- k: ", 4), ("\n- j: |-\n    a\n  k: ", 4)]
+ODD_YAML = [start + scalar.replace("\n", "\n" + " " * indent) for scalar in SCALARS for start, indent in PLACES]
+VALUES["yaml"] = VALUES["yaml"] * len(PLACES) + [value.rstrip(" ") for value in ODD_YAML]
+
 # The items of a TOML list of tables, as the program names them. Each has tables of its own.
 ITEMS = ["list", "list#2"]
 
