@@ -88,10 +88,25 @@ fn final_text_header(lines: [Line]) -> [u8]? {
     if line.text.trim().is_empty() or (header is not none and line.indent() > indent) { continue }
     header = line.text.cut_bytes(" #").0.words().last()
     if header is some(word) and not is_text_header(word) { header = none }
-    indent = line.indent()
+    if owner_column(line) is some(column) { indent = column }
   }
 
   header
+}
+
+// Returns the column of the key or the dash that the end of this line belongs to, if it has one.
+fn owner_column(line: Line) -> Int? {
+  var rest = line.text.trim_start(), dash: Int? = none
+  while is_item(rest) {
+    dash = line.text.size - rest.size
+    rest = rest[1..].trim_start()
+  }
+
+  if not rest.is_empty() and split_key(rest) is not none {
+    line.text.size - rest.size
+  } else {
+    dash
+  }
 }
 
 fn is_text_header(word: [u8]) -> Bool {
@@ -108,6 +123,7 @@ fn split_key(line: [u8]) -> (Text, Size)? {
   quote_end = if text[0] is '"' | '\'' { 2 + try text[1..].find(text[0]) } else { 0 }
   colon = quote_end + try concat([text[quote_end..], " "]).find_bytes(": ")
   key = text[..colon].trim()
+  if text[0] == '#' or text[quote_end..colon].contains(" #") { return none }
   if quote_end == 0
       and (key.is_empty() or is_item(key) or key[0] is '[' | '{' | '?' or key.has('=')) {
     return none
