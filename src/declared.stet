@@ -14,6 +14,17 @@ pub fn tie_all(edit tied: Groups, compared: Comparison, declarations: [Text]) {
     every declaration in declarations { is_kept(declaration, compared, tied) }
   }
 
+  // A group that no declaration names is left as it was.
+  claim every x in 0..tied.leaders.size {
+    every y in 0..tied.leaders.size {
+      not tied.are_tied(x, y) or (old tied).are_tied(x, y) or any declaration in declarations {
+        any at in 0..tied.leaders.size {
+          names(declaration, compared, at) and (old tied).are_tied(x, at)
+        }
+      }
+    }
+  }
+
   for declaration in declarations { tie(edit tied, compared, declaration) }
 }
 
