@@ -1,7 +1,12 @@
 # Notes
 
 ## Open questions
-- SPEC.md names no configuration format. The program matches settings by name in JSON, YAML and INI-like files, and compares anything else line by line. Is a format missing that should be matched by name?
+- SPEC.md says that an answered trial is never repeated unasked. A trial is known by its set of changes, so the same file can come up twice: with `a=1⏎b=1⏎` against `a=2`, trial 4 is the working file again, and equal lines do it too. Should the earlier answer be taken over, though the result would then cite a trial of other changes?
+- Different keys count however fast they come, so `ufw` typed into the wrong window undoes one answer and gives two. Should an answer wait until its trial has been up for a moment?
+- A trial can have a YAML alias without its anchor, with no warning. It won't load, and "fails" then blames the alias. Should the two be tied without being asked?
+- In an INI-like file, a value that ends in a backslash takes the next line, as in .properties. So after `dir=C:\logs\`, the next setting is shown as part of `dir`, and `--together` doesn't know its name. Should that depend on the kind of file?
+- The screen and the report show values, even secret ones. Should some be hidden?
+- SPEC.md names no configuration format. The program matches settings by name in JSON, YAML and INI-like files, and compares anything else line by line, as it does YAML with several documents. Is a format missing that should be matched by name?
 - SPEC.md doesn't say which answer stands when a trial is repeated on request. The latest one does, even if it's "can't tell".
 - SPEC.md doesn't say what's left of a YAML mapping that both files have, when a trial has none of its settings. It's written as `{}`, as in JSON. Should its key go too?
 
@@ -18,18 +23,20 @@
 - The first two trials are the broken and the working configuration. The hunt stops, and offers a repeat, if the broken one isn't seen to fail or the working one fails. It goes on if the working one is unclear.
 - While it narrows, the hunt passes over a set whose changes all worked in a larger trial. It never does that for the final removals.
 - Minimal doesn't mean smallest or only: another set of changes may fail too.
-- A trial is known by its set of changes. Two sets that happen to make the same file, as when either of two equal lines is removed, are two trials.
 - `w`, `f`, `c` or `u` within 0.7 seconds of the same key is ignored, so that a held key can't answer trials that weren't tried.
 - An undo drops an open repeat. If the answer that it takes back was to a repeat, that repeat is open again, unless it now splits a group.
-- Groups are saved with the hunt, and `--together` adds to them. `--report` ignores it. A name that neither file has is refused.
+- Groups are saved with the hunt, and `--together` adds to them. `--report` ignores it. A name that neither file has is refused. A name with no numbers covers every repeat, so `server.host` is also `server#2.host`. A setting in a section that's one difference stands for that difference.
 - When groups change, every answer is kept, but a trial that splits a group no longer counts and can't be repeated.
 - A hunt isn't resumed if either configuration has changed by a byte, if its file is damaged, or while another run has it open.
 - Opening a finished hunt leaves the trial file alone until `t` is pressed.
-- The trial file has to be an ordinary file, or a link to one. A new one is private if either configuration isn't readable by everyone.
-- The saved hunt has the settings' names and no values. The screen and the report show values, even secret ones.
-- A repeated name is numbered, as in `server#2`. A line is `line 12` by its place in the working file, or `new line 12` by its place in the broken one.
+- The trial file has to be an ordinary file, or a symbolic link to one. While it leads to a configuration or to hunt.json, it isn't written and no answer is taken. A new one is private if either configuration isn't readable by everyone.
+- The saved hunt has the settings' names and no values.
+- A repeated name is numbered, as in `server#2`, and a TOML table that follows a `[[server]]` is named after it, as in `server#2.tls`. A line is `line 12` by its place in the working file, or `new line 12` by its place in the broken one.
+- A setting or a section has changed if anything but spacing differs before its value, as with `export`, `:` for `=`, quotes around a YAML key, or `[[s]]` for `[s]`. Such a section is one difference.
+- A changed setting brings its own spacing and any comment on its line. An added or removed one also brings or takes the comments above it.
+- An INI-like value goes on over lines that are indented further. It goes on past a blank line or a comment only if it follows a colon, begins below its name, or already has such a line.
 - A section that only one file has is in a trial whenever one of its settings is. A YAML mapping that's indented or anchored differently in the two files is one difference, which at the top level is called `(whole file)`.
 - The line breaks that end a block of YAML text are part of its value wherever YAML counts them.
 - In an INI-like trial, a setting loses any indentation that would put it further in than the ones above it, unless it's further in in its own file too.
-- A trial whose settings run together, as when one ends in a backslash and gains a neighbor, is still written and can be answered. The screen warns of it.
+- A trial whose settings run together, as when one ends in a backslash and gains a neighbor, is still written and can be answered. The screen warns of it, and so does the report if that's the result.
 - The exit code is 0 after `q` or a report, 1 if the hunt can't start, 2 for a wrong command line, and 130 after Ctrl-C.
