@@ -5,6 +5,7 @@ import json
 import os
 import pty
 import select
+import shutil
 import struct
 import subprocess
 import termios
@@ -12,7 +13,7 @@ import termios
 PROGRAM = os.environ["PROGRAM"]
 
 
-def play(arguments, keys):
+def play(arguments, keys, before_keys=lambda: None):
     """Types the keys at the first screen, and returns the exit code and all that was printed."""
     keyboard, terminal = pty.openpty()
     fcntl.ioctl(terminal, termios.TIOCSWINSZ, struct.pack("4H", 24, 80, 0, 0))
@@ -23,6 +24,7 @@ def play(arguments, keys):
         while select.select([keyboard], [], [], 30)[0] and (chunk := os.read(keyboard, 65536)):
             output += chunk
             if keys and b"quit" in output:
+                before_keys()
                 os.write(keyboard, keys)
                 keys = b""
     except OSError:
@@ -84,3 +86,12 @@ for name, mode in [("secret", 0o600), ("open", 0o644)]:
 
 code, output = play(["secret", "open", "private"], b"q")
 assert code == 0 and os.stat("private").st_mode & 0o777 == 0o600, output
+
+# Once a configuration's folder has gone, the limits deny its path. The open hunt has to go on.
+os.mkdir("gone")
+shutil.copy("secret", "gone/secret")
+code, output = play(["gone/secret", "open", "last", "--hunt", "on"], b"fwq", lambda: shutil.rmtree("gone"))
+assert code == 0 and "Minimal" in output, output[-500:]
+[kept] = set(os.listdir("on")) - {"hunt.json"}
+with open(f"on/{kept}") as file:
+    assert file.read() == "key=secret\n"
