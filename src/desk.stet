@@ -41,12 +41,12 @@ pub fn Places.check_trial_file(self) {
     fail UnfitTrialFile.not_ordinary
   }
 
-  // The saved hunt may not exist yet, and `is_within` compares paths even then.
   for other in [@working, @broken, @hunt_file()] {
-    if io.is_same_file(@trial_file, other) or io.is_within(@trial_file, other) {
-      fail UnfitTrialFile.needed
-    }
+    if io.is_same_file(@trial_file, other) { fail UnfitTrialFile.needed }
   }
+
+  // The saved hunt may not exist yet, and `is_within` compares paths even then.
+  if io.is_within(@trial_file, @hunt_file()) { fail UnfitTrialFile.needed }
 }
 
 // Returns none if no hunt has been saved there.

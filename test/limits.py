@@ -87,7 +87,7 @@ for name, mode in [("secret", 0o600), ("open", 0o644)]:
 code, output = play(["secret", "open", "private"], b"q")
 assert code == 0 and os.stat("private").st_mode & 0o777 == 0o600, output
 
-# Once a configuration's folder has gone, the limits deny its path. The open hunt has to go on.
+# An open hunt goes on after a configuration's folder has gone, and keeps the last copy of it.
 os.mkdir("gone")
 shutil.copy("secret", "gone/secret")
 code, output = play(["gone/secret", "open", "last", "--hunt", "on"], b"fwq", lambda: shutil.rmtree("gone"))
