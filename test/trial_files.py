@@ -6,16 +6,12 @@ as the working tree with just the chosen changes, or else have a warning on the 
 """
 import configparser
 import copy
-import fcntl
 import json
 import os
-import pty
 import random
-import select
-import struct
-import subprocess
 import sys
-import termios
+
+from screens import first_screen, screen_of_trial
 
 try:
     import tomllib
@@ -135,23 +131,6 @@ def expected(working, broken, names):
     return tree
 
 
-def first_screen(arguments):
-    keyboard, terminal = pty.openpty()
-    fcntl.ioctl(terminal, termios.TIOCSWINSZ, struct.pack("4H", 24, 80, 0, 0))
-    process = subprocess.Popen([os.environ["PROGRAM"], *arguments], stdin=terminal, stdout=terminal)
-    os.close(terminal)
-    try:
-        output = b""
-        while b"quit" not in output:
-            assert select.select([keyboard], [], [], 30)[0], output
-            output += os.read(keyboard, 65536)
-        return output
-    finally:
-        process.kill()
-        process.wait()
-        os.close(keyboard)
-
-
 def check_pair(kind, folder):
     """Returns how many of its trials had a warning."""
     texts = [random_file(kind), random_file(kind)]
@@ -168,12 +147,8 @@ def check_pair(kind, folder):
 
     warnings = 0
     for _ in range(TRIALS):
-        # The hunt puts up any set that it's asked to repeat.
         chosen = [at for at in range(len(hunt["differences"])) if rng.random() < 0.5]
-        with open(f"{folder}/hunt.json", "w") as file:
-            json.dump({**hunt, "trials": [{"changes": chosen, "verdict": "unclear"}], "repeat": 0}, file)
-
-        has_warning = b"together" in first_screen(arguments)
+        has_warning = b"together" in screen_of_trial(arguments, folder, hunt, chosen)
         names = [hunt["differences"][at] for at in chosen]
         wanted, found = expected(parse(kind, "good"), parse(kind, "bad"), names), parse(kind, "trial")
         assert has_warning == (found != wanted), (kind, texts, names, wanted, found)
