@@ -1,6 +1,7 @@
 // The differences between the two configurations, and the file that any set of them makes.
 import codec
 import sha256
+import ./anchors
 import ./formats { Format }
 import ./matching
 import ./outline { Block, Entry }
@@ -30,6 +31,8 @@ pub type Comparison {
   root: Node,
   // The byte-order marks of the working and the broken file, which are empty if there's none.
   marks: (List<u8>, List<u8>),
+  // YAML may be compared in another format, as it is if it has several documents.
+  is_yaml: Bool,
 }
 
 const whole_file = "(whole file)"
@@ -64,6 +67,7 @@ pub fn compare(format: Format, working: [u8], broken: [u8]) -> Comparison? {
     unchanged: found.unchanged,
     root,
     marks: (working_mark, broken_mark),
+    is_yaml: format is :yaml or uses_an_anchor(working_rest, broken_rest),
   }
 
   if comparison.file_with_all(true) != broken {
@@ -87,6 +91,12 @@ pub fn compare_in_any_format(working: [u8], broken: [u8]) -> Comparison {
 }
 
 pub fn digest(file: [u8]) -> Text { codec.hex(sha256.sha256(file)) }
+
+// A star alone doesn't show that files are YAML, since it may begin a pattern such as *.log.
+fn uses_an_anchor(working: [u8], broken: [u8]) -> Bool {
+  found = Set.of(anchors.marks_in(working) + anchors.marks_in(broken))
+  found.any(mark => mark is :anchor(name) and found.has(:alias(name)))
+}
 
 fn entry_of_file(source: [u8], take block: Block) -> Entry {
   Entry { name: "", value: source, lead: [], text: source, trail: [], block }
@@ -120,6 +130,13 @@ pub fn Comparison.is_garbled(self, changes: [Bool]) -> Bool {
   require changes.size == @differences.size
 
   not @reads_back(@file_with(changes), changes)
+}
+
+// Returns the YAML aliases that have no anchor above them in the file for these changes.
+pub fn Comparison.lost_aliases(self, changes: [Bool]) -> List<Text> {
+  require changes.size == @differences.size
+
+  if @is_yaml { anchors.lost_aliases(split_mark(@file_with(changes)).1) } else { [] }
 }
 
 // Returns true if reading this file finds just the settings that these changes call for. It may

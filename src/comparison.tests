@@ -209,6 +209,15 @@ test "an empty mapping and an indented comment read back, but not text that gain
   expect not reads_back(:yaml, "t: |+\n  x\nb: 1\n\nc: 1\n", "t: |+\n  x\nc: 1\n", "x.")
 }
 
+test "a lost alias is found however YAML is compared, but a pattern in another file isn't one" {
+  format = each(Format.yaml, Format.ini, Format.lines)
+  comparison =
+    compared(format, "\u{feff}&v a: &w 1\nb: [*v, *w]\n", "\u{feff}&v a: 1\nb: [*v, 2]\n")
+  expect comparison.lost_aliases(changes_of("x.")) == ["w"]
+  expect comparison.lost_aliases(changes_of(".x")) == []
+  expect compared(:lines, "*.log\n", "*.tmp\n*.log\n").lost_aliases([true]) == []
+}
+
 table Scrap       | text: Str {
   newline         | "\n"
   crlf            | "\r\n"

@@ -91,11 +91,14 @@ pub type Desk {
   pub readonly is_written: Bool = false,
   // Whether the file for the step's changes doesn't read back as those changes.
   pub readonly is_garbled: Bool,
+  // The aliases in that file that have no anchor above them.
+  pub readonly lost_aliases: List<Text>,
 }
   claim @step == @hunt.step()
   claim @hunt.groups.leaders.size == @comparison.differences.size
   // Every trial has been checked, and so has the result.
   claim @is_garbled == is_garbled(@comparison.value, @step)
+  claim @lost_aliases == lost_aliases(@comparison.value, @step)
   claim every method { @comparison == old @comparison and @places == old @places }
   claim every method except [move_to, answer] { @hunt == old @hunt }
   // A trial counts as written only once it has been.
@@ -128,6 +131,7 @@ pub fn Desk.new(take places: Places, take compared: Comparison, take current: Hu
   Desk {
     places,
     is_garbled: is_garbled(compared, step),
+    lost_aliases: lost_aliases(compared, step),
     comparison: Frozen.of(compared),
     step,
     hunt: current,
@@ -136,6 +140,10 @@ pub fn Desk.new(take places: Places, take compared: Comparison, take current: Hu
 
 fn is_garbled(compared: Comparison, step: Step) -> Bool {
   step.changes() is some(changes) and compared.is_garbled(changes)
+}
+
+fn lost_aliases(compared: Comparison, step: Step) -> List<Text> {
+  if step.changes() is some(changes) { compared.lost_aliases(changes) } else { [] }
 }
 
 // Saves `next`, makes it the hunt, and writes its trial.
@@ -156,6 +164,7 @@ pub fn Desk.move_to(edit self, take next: Hunt) -> Found {
   self = Desk {
     ..self,
     is_garbled: is_garbled(@comparison.value, step),
+    lost_aliases: lost_aliases(@comparison.value, step),
     step,
     hunt: next,
     is_written: false,

@@ -35,11 +35,23 @@ fn value_of(value: Str) -> Text {
   if shown.is_empty() or shown.ends_with(" ") { "‹{shown}›" } else { shown }
 }
 
+// Names no more than `limit` of the aliases, and counts the rest.
+pub fn lost_alias_warning(aliases: [Text], limit: Size) -> Text {
+  names = aliases.first_items(limit).map(name => "*{printf.replace_control_chars(name)}")
+  more = if aliases.size > limit { " and {(aliases.size - limit).with_commas()} more" } else { "" }
+  "This file has no anchor above {names.join(", ")}{more}, so it may not load."
+}
+
 pub fn change_count(count: Int) -> Text { count.with_noun("change", "changes") }
 
 test "values are shown on one line, with nothing that a terminal would obey" {
   expect change_of(Difference { name: "a", change: :changed("", "1 ") }) == "‹› → ‹1 ›"
   expect change_of(Difference { name: "a", change: :added("x\n\x1b[2J") }) == "added: x⏎\u{fffd}[2J"
+}
+
+test "lost aliases are named as far as there's room" {
+  expect lost_alias_warning(["a", "b"], 2).contains("above *a, *b, so")
+  expect lost_alias_warning(["a\x1b", "b", "c"], 1).contains("above *a\u{fffd} and 2 more, so")
 }
 
 test "two long values are shown from near where they differ" {

@@ -67,6 +67,8 @@ pub fn summary(compared: Comparison, current: Hunt) -> Text {
   var text = "{headline(outcome)}\n"
   if current.step().changes() is some(found) {
     if compared.is_garbled(found) { text.add("{garbled_result}\n") }
+    lost = compared.lost_aliases(found)
+    if not lost.is_empty() { text.add("{phrases.lost_alias_warning(lost, lost.size)}\n") }
     text.add("\n{difference_table(compared, current, positions(found))}")
   }
 

@@ -91,6 +91,7 @@ fn show_question(state: App, question: Question) {
       })
     }
 
+    widgets.lost_alias_warning(state.desk.lost_aliases)
     ui.text(explanation(question.purpose))
     widgets.strip(question.changes, suspects)
     tried = change_count(count_changes(question.changes))
@@ -106,6 +107,7 @@ fn show_outcome(state: App, outcome: Outcome) {
   ui.panel("Result", padding: (1, 0), () => {
     ui.text(report.headline(outcome), style: Style { bold: true, color })
     if state.desk.is_garbled { ui.text(report.garbled_result, style: Style { color: :red }) }
+    widgets.lost_alias_warning(state.desk.lost_aliases)
     ui.text(advice(outcome))
     if state.desk.is_written {
       ui.text("{state.trial_name} now holds this set, so it's broken.")

@@ -15,6 +15,14 @@ pub fn verdict_label(verdict: Verdict) {
   ui.label(verdict.words, style: Style { color: color_of(verdict) }, width: :fixed(10))
 }
 
+// Many more would push the rest of the page off the screen.
+const aliases_shown = 20
+
+pub fn lost_alias_warning(aliases: [Text]) {
+  if aliases.is_empty() { return }
+  ui.text(phrases.lost_alias_warning(aliases, aliases_shown), style: Style { color: :red })
+}
+
 // Shows a position as people count, from 1.
 pub fn number_label(at: Size, count: Size) {
   ui.label("{at + 1}", style: Style { dim: true }, align: :right, width: :fixed("{count}".size + 1))
