@@ -3,7 +3,7 @@
 ## Open questions
 - SPEC.md says that an answered trial is never repeated unasked. A trial is known by its set of changes, so the same file can come up twice: with `a=1⏎b=1⏎` against `a=2`, trial 4 is the working file again, and equal lines do it too. Should the earlier answer be taken over, though the result would then cite a trial of other changes?
 - Different keys count however fast they come, so `ufw` typed into the wrong window undoes one answer and gives two. Should an answer wait until its trial has been up for a moment?
-- A trial can have a YAML alias without its anchor, with no warning. It won't load, and "fails" then blames the alias. Should the two be tied without being asked?
+- YAML that's compared by lines, as it is with several documents, is warned of lost aliases, but nothing in it is tied, since it has no settings. Should its lines be tied?
 - In an INI-like file, a value that ends in a backslash takes the next line, as in .properties. So after `dir=C:\logs\`, the next setting is shown as part of `dir`, and `--together` doesn't know its name. Should that depend on the kind of file?
 - The screen and the report show values, even secret ones. Should some be hidden?
 - SPEC.md names no configuration format. The program matches settings by name in JSON, YAML and INI-like files, and compares anything else line by line, as it does YAML with several documents. Is a format missing that should be matched by name?
@@ -18,6 +18,7 @@
 5. However the hunt is interrupted, no answer that it accepted is lost.
 6. The trial file is my working configuration with exactly the changes on the screen, and my answer is recorded against those.
 7. My two configurations are never written to, and nothing that I had in the trial file is lost.
+8. I'm never given a trial that has an alias without an anchor above it, unless I'm warned.
 
 ## Other rules
 - The first two trials are the broken and the working configuration. The hunt stops, and offers a repeat, if the broken one isn't seen to fail or the working one fails. It goes on if the working one is unclear.
@@ -39,4 +40,7 @@
 - The line breaks that end a block of YAML text are part of its value wherever YAML counts them.
 - In an INI-like trial, a setting loses any indentation that would put it further in than the ones above it, unless it's further in in its own file too.
 - A trial whose settings run together, as when one ends in a backslash and gains a neighbor, is still written and can be answered. The screen warns of it, and so does the report if that's the result.
+- A new hunt on files that are read as YAML takes each anchor that some difference adds or removes, and ties all the differences that add or remove it or an alias of it. Each setting of a mapping that only one file has adds or removes that mapping's anchor. An anchor that both files have on one setting ties nothing. Two anchors with one name are taken as one.
+- Those are ordinary groups: they join declared ones, `s` separates them, and a resumed hunt isn't tied afresh.
+- A trial that has an alias with no anchor above it, in its own document, is still written and can be answered. The screen names up to 20 such aliases and counts the rest, and the report names all of a result's. Files that aren't read as YAML get this warning only if the two have, between them, an anchor and an alias of one name.
 - The exit code is 0 after `q` or a report, 1 if the hunt can't start, 2 for a wrong command line, and 130 after Ctrl-C.

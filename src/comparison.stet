@@ -1,6 +1,7 @@
 // The differences between the two configurations, and the file that any set of them makes.
 import codec
 import sha256
+import ./anchor_ties
 import ./anchors
 import ./formats { Format }
 import ./matching
@@ -130,6 +131,11 @@ pub fn Comparison.is_garbled(self, changes: [Bool]) -> Bool {
   require changes.size == @differences.size
 
   not @reads_back(@file_with(changes), changes)
+}
+
+// Returns the sets of differences that a new hunt ties, so that YAML aliases keep their anchors.
+pub fn Comparison.anchor_ties(self) -> List<List<Size>> {
+  if @format is :yaml { anchor_ties.find(@root) } else { [] }
 }
 
 // Returns the YAML aliases that have no anchor above them in the file for these changes.

@@ -209,6 +209,20 @@ test "an empty mapping and an indented comment read back, but not text that gain
   expect not reads_back(:yaml, "t: |+\n  x\nb: 1\n\nc: 1\n", "t: |+\n  x\nc: 1\n", "x.")
 }
 
+test "an anchor that moves ties both its settings, and only the aliases that come or go" {
+  comparison = compared(
+    :yaml,
+    "a: &v 1\nb: 1\nkept: [*v, 1]\nmore: [*v]\n",
+    "a: 1\nb: &v 1\nkept: [*v, 2]\nmore: [*v, *v]\n",
+  )
+  expect comparison.anchor_ties() == [[0, 1, 3]]
+}
+
+test "an anchor goes with every setting below it, however deep" {
+  comparison = compared(:yaml, "m: &v\n  a: 1\n  n:\n    b: 1\nz: 1\nu: *v\n", "z: 2\nu: 1\n")
+  expect comparison.names() == "m.a m.n.b z u" and comparison.anchor_ties() == [[0, 1, 3]]
+}
+
 test "a lost alias is found however YAML is compared, but a pattern in another file isn't one" {
   format = each(Format.yaml, Format.ini, Format.lines)
   comparison =

@@ -15,6 +15,16 @@ pub fn Groups.new(difference_count: Size) -> Groups {
   Groups { leaders: List.filled_by(difference_count, at => at) }
 }
 
+// Starts with each of these sets tied. Sets that overlap are in one group.
+pub fn Groups.tying(difference_count: Size, ties: [List<Size>]) -> Groups {
+  claim result.leaders.size == difference_count
+  claim every members in ties { result.ties_all(members) }
+
+  var tied = Groups.new(difference_count)
+  for members in ties { tied.tie(members) }
+  tied
+}
+
 // Returns none unless each leader leads itself, and comes first in its group.
 pub fn Groups.of_leaders(leaders: [Size]) -> Groups? {
   claim if result is some(restored) { restored.leaders == leaders }

@@ -146,6 +146,10 @@ fn open_hunt(
     hunted.holds(result.1) and hunted.check_files(working, broken) succeeds
   }
 
+  claim if succeeds and earlier is none {
+    every members in result.0.anchor_ties() { result.1.groups.ties_all(members) }
+  }
+
   if earlier is some(hunted) { hunted.check_files(working, broken) }
   compared = if (asked else earlier?.format) is some(format) {
     comparison.compare(format, working, broken)
@@ -157,7 +161,7 @@ fn open_hunt(
   current = if earlier is some(hunted) {
     hunted.restore(compared)
   } else {
-    Hunt.new(Groups.new(compared.differences.size))
+    Hunt.new(Groups.tying(compared.differences.size, compared.anchor_ties()))
   }
 
   (compared, current)

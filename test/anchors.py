@@ -131,6 +131,8 @@ def check_pair(folder):
     if hunt["format"] == "yaml":
         assert hunt["leaders"] == expected_leaders(working, broken, hunt["differences"]), (texts, hunt)
 
+    # With the groups separated, any set of changes can come up.
+    hunt["leaders"] = list(range(len(hunt["differences"])))
     for _ in range(TRIALS):
         chosen = [at for at in range(len(hunt["differences"])) if rng.random() < 0.5]
         warning = re.search("no anchor[^\x1b]*", screen_of_trial(arguments, folder, hunt, chosen).decode())
