@@ -331,6 +331,90 @@ test "an alias above its anchor has a warning in the trial, the result and the r
   })
 }
 
+const three_lines = "x y\nx y\nx y\nz z\n"
+const no_lines = "z z\n"
+
+test "two removals that make one file are one trial, which one undo takes back" with scenarios {
+  with_pair(three_lines, no_lines, () => {
+    program = launch()
+    expect play(program, file => file.count("x y") < 2).map(file => file.count("x y"))
+      == [0, 3, 1, 2]
+    expect full_report().starts_with("""
+      Minimal: it fails with 2 changes, and works with any one group removed.
+
+        1  line 1  removed: x y
+        2  line 2  removed: x y
+
+        trial 3  fails  with just this set
+        trial 4  works  without line 1 (same file)
+        trial 4  works  without line 2
+
+      """)
+    expect screen(program).count("trial 4") == 2 and screen(program).count("same file") == 1
+    press(program, "u")
+    expect screen(program).contains("Trial 4") and saved_answer_count() == 3
+    expect trial() == "x y\nx y\nz z\n" and not screen(program).contains("repeat")
+    quit(program)
+  })
+}
+
+test "an unclear answer stands for both sets of a file, and so does its repeat" with scenarios {
+  with_pair(three_lines, no_lines, () => {
+    program = launch()
+    press(program, "fwfc")
+    expect screen(program).contains("Unconfirmed") and screen(program).contains("r repeat trial 4")
+    press(program, "rw")
+    expect screen(program).contains("Minimal") and screen(program).count("trial 5") == 2
+    quit(program)
+  })
+}
+
+test "a layout that makes the working file again isn't asked about" with scenarios {
+  with_pair("a=1\nb=1\n", "a=2", () => {
+    program = launch()
+    tested = play(program, file => file == "a=2")
+    expect tested.size == 5 and Set.of(tested).size == 5
+    expect screen(program).contains("Minimal: it fails with 3 changes")
+    quit(program)
+  })
+}
+
+// Saves a hunt of `three_lines` as the first release did, with two answers for one file.
+fn save_two_answers(earlier: Verdict, later: Verdict) {
+  quit(launch())
+  write_file(
+    "hunt/hunt.json",
+    `{"working_sha256":"`
+      + comparison.digest(three_lines)
+      + `","broken_sha256":"`
+      + comparison.digest(no_lines)
+      + `","format":"lines","differences":["line 1","line 2","line 3"],"leaders":[0,1,2],"trials":[`
+      + `{"changes":[0,1,2],"verdict":"failed"},{"changes":[],"verdict":"worked"},`
+      + `{"changes":[0,1],"verdict":"failed"},{"changes":[0],"verdict":"`
+      + earlier.name
+      + `"},{"changes":[1],"verdict":"`
+      + later.name
+      + `"}]}`,
+  )
+}
+
+test "of two answers that a saved hunt has for one file, the later stands" with scenarios {
+  with_pair(three_lines, no_lines, () => {
+    (earlier, later, headline) = each(
+      (Verdict.failed, Verdict.worked, "Minimal: it fails with 2 changes"),
+      (Verdict.worked, Verdict.failed, "Minimal: it fails with 1 change"),
+      (Verdict.worked, Verdict.unclear, "Unconfirmed: it fails with 2 changes"),
+    )
+    save_two_answers(earlier, later)
+    expect full_report().starts_with(headline) and full_report().contains("1 (replaced by trial 5)")
+    program = launch()
+    expect screen(program).contains(headline) and not screen(program).contains("trial 4")
+    press(program, "\t")
+    expect screen(program).contains("replaced by 5")
+    quit(program)
+  })
+}
+
 type Setting = Size where it < 4
 type Row = Size where it < 8
 
