@@ -285,3 +285,103 @@ test "an answer waits while the trial file is a link to a configuration" {
   tester.press("t")
   expect tester.screen.contains("can't be WORKING") and trial_file() == "a=1\nb=1\nc=1\nd=1\n"
 }
+
+// Files of these lines have many sets of changes that make the same bytes.
+table Piece | text: Str {
+  one       | "a=1\n"
+  two       | "a=2\n"
+  other     | "b=1\n"
+  words     | "x y\n"
+}
+
+data Sample { pieces: List<Piece>, is_unended: Bool } where pieces.size <= 6
+
+fn Sample.file(self) -> Text {
+  file = @pieces.map(piece => piece.text).join("")
+  if @is_unended { file.trim_end() } else { file }
+}
+
+type Row = Size where it < 8
+type Move = answer([Verdict; 3]) | undo | retry | repeat(Row) | tie(Row, Row) | separate(Row)
+type Moves = List<Move> where it.size <= 16
+
+fn to_row(at: Size) -> Text { "\x1b[H" + down.repeat(at) }
+
+// There's a pause before each of these.
+fn Move.keys(self) -> List<Text> {
+  match self {
+    :answer(verdicts) => verdicts.map(verdict => "{verdict.words[..1]}")
+    :undo => ["u"]
+    :retry => ["r"]
+    :repeat(at) => ["\t{to_row(at)}r"]
+    :tie(a, b) => ["\t\t{to_row(a)} {to_row(b)} g"]
+    :separate(at) => ["\t\t{to_row(at)}s"]
+  }
+}
+
+// `tested` has each file that was answered, as it was in the trial file, with its answer.
+fn Tester.check_files(self, tested: [(Text, Verdict)], was_requested: Bool) {
+  expect tested.size == @verdicts().size
+  if @screen.contains("Does it work?") {
+    expect was_requested or not tested.any(answer => answer.0 == trial_file())
+  }
+
+  :done(:minimal(found) | :unconfirmed(found)) = @state.desk.step else return
+  leaders = @state.desk.hunt.groups.leaders
+  var files: List<Text> = [trial_file()]
+  for removed, leader in leaders {
+    if not found[removed] or leader != removed { continue }
+    rest = List.filled_by(found.size, at => found[at] and leaders[at] != leader)
+    files.push(@state.desk.comparison.file_with(rest).utf8_lossy())
+  }
+
+  cited =
+    files.map(file => tested.find_last_where(answer => answer.0 == file) else panic("untested"))
+  seen = cited.map(at => tested[at].1)
+  expect seen[0] == :failed and not seen[1..].has(:failed)
+  expect @screen.contains("Minimal") == not seen.has(:unclear)
+  rows = @rows().filter(row => row.starts_with("trial ") and row[6].is_digit())
+  expect rows.map(row => "{row.cut_text(" with").0}")
+    == cited.map(at => "trial {at + 1} {tested[at].1.words}")
+}
+
+test "no file comes up twice unasked, and a result cites the latest test of each of its files" (
+  working: Sample,
+  broken: Sample,
+  moves: Moves,
+) {
+  if working.file() == broken.file() { return }
+  var tester = new_tester((100, 50), working.file(), broken.file())
+  tester.press("fw")
+  var tested: List<(Text, Verdict)> = [(broken.file(), :failed), (working.file(), :worked)]
+  var requested: Text? = none
+  tester.check_files(tested, false)
+  for move in moves {
+    for keys in move.keys() {
+      (file, shown) = (trial_file(), copy tester.screen)
+      _ = tasks.sleep(1s)
+      tester.session.send_keys(keys)
+      tester.render()
+      while tester.state.page is not :trial { tester.press("\t") }
+
+      match move {
+        :answer(_) => if shown.contains("Does it work?") {
+          tested.push((file, Verdict.all.filter(verdict => verdict.words.starts_with(keys))[0]))
+          requested = none
+        }
+        :undo => requested = tested.pop()?.0
+        :retry => for at, answer in tested {
+          if not shown.contains("r repeat trial {at + 1} ") { continue }
+          expect tester.screen.contains("Does it work?") and trial_file() == answer.0
+          requested = answer.0
+        }
+        :repeat(at) => if not tester.screen.contains("can't be repeated") {
+          requested = tested.first_items(at + 1).last()?.0
+        }
+        :tie(_, _) | :separate(_) => {}
+      }
+
+      tester.check_files(tested, requested == trial_file())
+    }
+  }
+}
