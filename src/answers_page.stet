@@ -55,7 +55,7 @@ fn remark(current: Hunt, at: Size) -> Text {
 fn names_in(at_hand: Desk, trial: Size) -> Text {
   changed = positions(at_hand.hunt.trials[trial].changes)
   if changed.is_empty() { return "The working configuration, with no changes." }
-  names =
-    changed.first_items(names_shown).map(at => phrases.name_of(at_hand.comparison.differences[at]))
+  names = changed.first_items(names_shown)
+    .map(at => phrases.name_of(at_hand.hunt.comparison.differences[at]))
   names.join(", ") + if changed.size > names_shown { ", …" } else { "" }
 }

@@ -32,7 +32,9 @@ pub type App {
   pub readonly doubted: Verdict? = none,
   last_press: (Char, MonotonicTime)? = none,
 }
-  claim every pub method except [unless_repeated] { @desk.comparison == old @desk.comparison }
+  claim every pub method except [unless_repeated] {
+    @desk.hunt.comparison == old @desk.hunt.comparison
+  }
   // Settings that are tied stay tied until the user separates them.
   claim every pub method except [begin, unless_repeated, separate] {
     @desk.hunt.groups.includes(old @desk.hunt.groups)
@@ -64,6 +66,8 @@ pub fn App.new(take at_hand: Desk, take trial_name: Text, take folder_name: Text
 // Saves the hunt that a run starts with, and puts up its trial. A finished hunt that's only being
 // looked at leaves the trial file alone, since the user may have mended it since.
 pub fn App.begin(edit self, take first: Hunt, is_resumed: Bool) {
+  proved require first.comparison == @desk.hunt.comparison
+
   claim if succeeds { @desk.hunt == old first }
 
   if first.step() is :done(_) and first == @desk.hunt { return }
@@ -217,6 +221,8 @@ pub fn App.write_again(edit self) {
 }
 
 fn App.move_to(edit self, take next: Hunt, message: Str) {
+  proved require next.comparison == @desk.hunt.comparison
+
   claim @desk.hunt == old next or (@desk.hunt == old @desk.hunt and was_stopped())
 
   @doubted = none

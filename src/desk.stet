@@ -83,7 +83,6 @@ spec fn was_read(path: Path, contents: [u8]) -> Bool {
 
 pub type Desk {
   pub readonly places: Places,
-  pub readonly comparison: Frozen<Comparison>,
   pub readonly hunt: Hunt,
   // The hunt's step, which is kept because the screen needs it at every key.
   pub readonly step: Step,
@@ -95,11 +94,12 @@ pub type Desk {
   pub readonly lost_aliases: List<Text>,
 }
   claim @step == @hunt.step()
-  claim @hunt.groups.leaders.size == @comparison.differences.size
   // Every trial has been checked, and so has the result.
-  claim @is_garbled == is_garbled(@comparison.value, @step)
-  claim @lost_aliases == lost_aliases(@comparison.value, @step)
-  claim every method { @comparison == old @comparison and @places == old @places }
+  claim @is_garbled == is_garbled(@hunt.comparison.value, @step)
+  claim @lost_aliases == lost_aliases(@hunt.comparison.value, @step)
+  claim every method {
+    @hunt.comparison == old @hunt.comparison and @places == old @places
+  }
   claim every method except [move_to, answer] { @hunt == old @hunt }
   // A trial counts as written only once it has been.
   claim every method {
@@ -109,8 +109,8 @@ pub type Desk {
 // Says that the trial file was found to hold the step's changes, or has been given them.
 spec fn Desk.was_put_up(self) -> Bool {
   @step.changes() is some(changes)
-    and (was_read(@places.trial_file, @comparison.file_with(changes))
-      or write_trial_file(@places, @comparison.file_with(changes)) returned _)
+    and (was_read(@places.trial_file, @hunt.comparison.file_with(changes))
+      or write_trial_file(@places, @hunt.comparison.file_with(changes)) returned _)
 }
 
 pub type Trouble =
@@ -122,17 +122,14 @@ pub type Trouble =
 pub type Found = same | replaced | kept(Text)
 
 // This touches no file.
-pub fn Desk.new(take places: Places, take compared: Comparison, take current: Hunt) -> Desk {
-  require current.groups.difference_count() == compared.differences.size
-
-  claim result.hunt == old current and result.comparison.value == old compared
+pub fn Desk.new(take places: Places, take current: Hunt) -> Desk {
+  claim result.hunt == old current and result.places == old places and not result.is_written
 
   step = current.step()
   Desk {
     places,
-    is_garbled: is_garbled(compared, step),
-    lost_aliases: lost_aliases(compared, step),
-    comparison: Frozen.of(compared),
+    is_garbled: is_garbled(current.comparison.value, step),
+    lost_aliases: lost_aliases(current.comparison.value, step),
     step,
     hunt: current,
   }
@@ -148,38 +145,28 @@ fn lost_aliases(compared: Comparison, step: Step) -> List<Text> {
 
 // Saves `next`, makes it the hunt, and writes its trial.
 pub fn Desk.move_to(edit self, take next: Hunt) -> Found {
-  require next.groups.difference_count() == @comparison.differences.size
+  proved require next.comparison == @hunt.comparison
 
   // The hunt doesn't move on, and nor does the trial file, until the move is on the disk.
-  claim @hunt
-    == if save_hunt(@places, @comparison.value, old next) returned _ { old next } else { old @hunt }
+  claim @hunt == if save_hunt(@places, old next) returned _ { old next } else { old @hunt }
   claim (fails :not_saved(_)) == save_hunt failed _
   claim if succeeds { save_hunt returned _ and @hunt == old next }
   claim before Desk.replace_trial_file(_, _) { save_hunt returned _ }
   claim if succeeds { @is_written == (@step.changes() is not none) }
 
-  save_hunt(@places, @comparison.value, next) catch e { fail Trouble.not_saved(e) }
+  save_hunt(@places, next) catch e { fail Trouble.not_saved(e) }
   previous = @step.changes()
-  step = next.step()
-  self = Desk {
-    ..self,
-    is_garbled: is_garbled(@comparison.value, step),
-    lost_aliases: lost_aliases(@comparison.value, step),
-    step,
-    hunt: next,
-    is_written: false,
-  }
-
+  self = Desk.new(@places, next)
   @replace_trial_file(previous) catch e { fail Trouble.not_written("{e}") }
 }
 
-fn save_hunt(places: Places, compared: Comparison, current: Hunt) {
+fn save_hunt(places: Places, current: Hunt) {
   claim succeeds == io.save returned _
   claim before io.save(path, bytes, is_durable) {
-    is_durable and path == places.hunt_file() and bytes == saved.encode(compared, current)
+    is_durable and path == places.hunt_file() and bytes == saved.encode(current)
   }
 
-  io.save(places.hunt_file(), saved.encode(compared, current))
+  io.save(places.hunt_file(), saved.encode(current))
 }
 
 pub fn Desk.answer(edit self, verdict: Verdict) -> Found {
@@ -207,12 +194,12 @@ pub fn Desk.is_trial_file_intact(self) -> Bool {
   claim if succeeds {
     result
       == (@step.changes() is some(changes)
-        and was_read(@places.trial_file, @comparison.file_with(changes)))
+        and was_read(@places.trial_file, @hunt.comparison.file_with(changes)))
   }
 
   changes = @step.changes() else return false
   @places.check_trial_file()
-  read_if_there(@places.trial_file) == @comparison.file_with(changes)
+  read_if_there(@places.trial_file) == @hunt.comparison.file_with(changes)
 }
 
 // `previous` is the trial that was up before, which may have had no answer.
@@ -241,7 +228,7 @@ fn Desk.replace_trial_file(edit self, previous: Changes?) -> Found {
   }
 
   changes = @step.changes() else return :same
-  wanted = @comparison.file_with(changes)
+  wanted = @hunt.comparison.file_with(changes)
   @places.check_trial_file()
   existing = read_if_there(@places.trial_file)
   found: Found = match existing {
@@ -259,8 +246,8 @@ fn Desk.replace_trial_file(edit self, previous: Changes?) -> Found {
 // Says that if this is one of the configurations, it has been read from that one's own file.
 spec fn Desk.has_original(self, contents: [u8]) -> Bool {
   digest = comparison.digest(contents)
-  (digest != @comparison.working_digest or was_found(@places.working, contents))
-    and (digest != @comparison.broken_digest or was_found(@places.broken, contents))
+  (digest != @hunt.comparison.working_digest or was_found(@places.working, contents))
+    and (digest != @hunt.comparison.broken_digest or was_found(@places.broken, contents))
 }
 
 spec fn was_found(path: Path, contents: [u8]) -> Bool {
@@ -272,8 +259,8 @@ fn Desk.is_last_copy(self, contents: [u8]) -> Bool {
   claim result or @has_original(contents)
 
   digest = comparison.digest(contents)
-  (digest == @comparison.working_digest and not file_holds(@places.working, contents))
-    or (digest == @comparison.broken_digest and not file_holds(@places.broken, contents))
+  (digest == @hunt.comparison.working_digest and not file_holds(@places.working, contents))
+    or (digest == @hunt.comparison.broken_digest and not file_holds(@places.broken, contents))
 }
 
 // A file that can't be read is no help, and nor is a pipe, which has been read once already.
@@ -285,16 +272,18 @@ fn file_holds(path: Path, contents: [u8]) -> Bool {
 
 fn Desk.can_rebuild(self, contents: [u8], previous: Changes?) -> Bool {
   claim if result {
-    [@comparison.working_digest, @comparison.broken_digest].has(comparison.digest(contents))
-      or (previous is some(changes) and @comparison.file_with(changes) == contents)
-      or any trial in @hunt.trials { @comparison.file_with(trial.changes) == contents }
+    [@hunt.comparison.working_digest, @hunt.comparison.broken_digest].has(
+      comparison.digest(contents)
+    )
+      or (previous is some(changes) and @hunt.comparison.file_with(changes) == contents)
+      or any trial in @hunt.trials { @hunt.comparison.file_with(trial.changes) == contents }
   }
 
-  if previous is some(changes) and @comparison.file_with(changes) == contents { return true }
+  if previous is some(changes) and @hunt.comparison.file_with(changes) == contents { return true }
   digest = comparison.digest(contents)
-  digest == @comparison.working_digest
-    or digest == @comparison.broken_digest
-    or @hunt.trials.any(trial => @comparison.file_with(trial.changes) == contents)
+  digest == @hunt.comparison.working_digest
+    or digest == @hunt.comparison.broken_digest
+    or @hunt.trials.any(trial => @hunt.comparison.file_with(trial.changes) == contents)
 }
 
 // Returns the copy's name in the hunt's folder.

@@ -13,8 +13,7 @@ fn new_desk(is_private: Bool = false) -> Desk {
   io.save("bad", broken)
   Desk.new(
     Places { working: "good", broken: "bad", trial_file: "trial", folder: "hunt", is_private },
-    comparison.compare_in_any_format(working, broken),
-    Hunt.new(Groups.new(2)),
+    Hunt.new(comparison.compare_in_any_format(working, broken), Groups.new(2)),
   )
 }
 
@@ -25,7 +24,7 @@ fn started_desk() -> Desk {
 }
 
 fn Desk.saved_answers(self) -> Size {
-  (@places.load() else panic("it isn't saved")).restore(@comparison.value).trials.size
+  (@places.load() else panic("it isn't saved")).restore(@hunt.comparison.value).trials.size
 }
 
 test "each answer is saved, and the trial file follows the hunt to its result" {

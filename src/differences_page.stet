@@ -5,7 +5,7 @@ import ./app { App }
 import ./widgets
 
 pub fn show(edit state: App) {
-  differences = state.desk.comparison.differences
+  differences = state.desk.hunt.comparison.differences
   leaders = state.desk.hunt.groups.leaders
   ui.label(
     "Mark settings that make no sense apart, and tie them. Your answers are kept.",

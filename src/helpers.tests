@@ -1,3 +1,4 @@
+import ./comparison { Comparison }
 import ./groups { Changes }
 import ./outline { Block }
 import ./trials { Trial, Verdict }
@@ -11,6 +12,14 @@ pub fn picture_of(changes: [Bool]) -> Text {
 
 pub fn trial_of(picture: Str, verdict: Verdict) -> Trial {
   Trial { changes: changes_of(picture), verdict }
+}
+
+// Returns a comparison in which each set of changes makes a file of its own.
+pub fn distinct_settings(count: Size) -> Comparison {
+  comparison.compare_in_any_format(
+    List.filled_by(count, at => "k{at}=1\n").join(""),
+    List.filled_by(count, at => "k{at}=2\n").join(""),
+  )
 }
 
 // Lists an outline's settings as name=value, with those of a section in braces after its name.

@@ -1,17 +1,22 @@
-// A hunt: the groups, the answers so far, and a trial that the user has asked to repeat.
+// A hunt: the differences, their groups, the answers so far, and a trial that the user has asked to
+// repeat.
+import ./comparison { Comparison }
 import ./groups { Changes, Groups }
 import ./search { Question, Step }
 import ./trials { Trial, Verdict, is_new, verdict_on }
 
 pub type Hunt {
+  pub readonly comparison: Frozen<Comparison>,
   pub readonly groups: Groups,
   pub readonly trials: List<Trial> = [],
   pub readonly repeat: Changes? = none,
 }
+  claim @groups.leaders.size == @comparison.differences.size
   claim every trial in @trials { trial.changes.size == @groups.leaders.size }
   claim if @repeat is some(changes) {
     @groups.keeps_together(changes) and not is_new(@trials, changes)
   }
+  claim every method { @comparison == old @comparison }
   // Only the user's own request changes the groups.
   claim every method except [regroup] { @groups == old @groups }
   // Only the user's own request brings back a trial.
@@ -20,12 +25,14 @@ pub type Hunt {
   claim every method except [answer, undo] { @trials == old @trials }
 
 // `past` has the answers from an earlier run.
-pub fn Hunt.new(take tied: Groups, take past: List<Trial> = []) -> Hunt {
+pub fn Hunt.new(take compared: Comparison, take tied: Groups, take past: List<Trial> = []) -> Hunt {
+  require tied.leaders.size == compared.differences.size
   require every trial in past { trial.changes.size == tied.leaders.size }
 
   claim result.repeat is none and result.trials == old past and result.groups == old tied
+  claim result.comparison.value == old compared
 
-  Hunt { groups: tied, trials: past }
+  Hunt { comparison: Frozen.of(compared), groups: tied, trials: past }
 }
 
 pub fn Hunt.step(self) -> Step {

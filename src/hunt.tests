@@ -1,7 +1,7 @@
-import ./helpers { picture_of }
+import ./helpers { distinct_settings, picture_of }
 
 fn hunt_after(count: Size, verdicts: [Verdict]) -> Hunt {
-  var hunt = Hunt.new(Groups.new(count))
+  var hunt = Hunt.new(distinct_settings(count), Groups.new(count))
   for verdict in verdicts { hunt.answer(verdict) }
   hunt
 }

@@ -10,7 +10,7 @@ import system
 import terminal
 import extra/term_ui as ui
 import ./app { App }
-import ./comparison { Comparison }
+import ./comparison
 import ./declared
 import ./desk { Desk, Places }
 import ./formats { Format }
@@ -102,8 +102,7 @@ fn run(options: Options) -> u8 {
   if options.report {
     earlier = places.load()
       else fail Refusal { reason: "there's no hunt in {folder_name(options)}" }
-    (compared, current) = open_hunt(working, broken, options.format, earlier)
-    io.write_stdout(report.in_full(compared, current))
+    io.write_stdout(report.in_full(open_hunt(working, broken, options.format, earlier)))
     return 0
   }
 
@@ -124,7 +123,7 @@ fn run(options: Options) -> u8 {
 
   if ending is :interrupted { return 130 }  // as a shell reports Ctrl-C
 
-  io.write_stdout(report.summary(state.desk.comparison.value, state.desk.hunt))
+  io.write_stdout(report.summary(state.desk.hunt))
   0
 }
 
@@ -134,20 +133,14 @@ fn is_private(path: Path) -> Bool {
   file_details.metadata(path, true) is some(details) and details.mode & 0o004 == 0
 }
 
-// Returns the comparison, and the earlier hunt or else a new one.
-fn open_hunt(
-  working: [u8],
-  broken: [u8],
-  asked: Format?,
-  earlier: SavedHunt?,
-) -> (Comparison, Hunt) {
-  claim if succeeds { result.1.groups.leaders.size == result.0.differences.size }
+// Returns the earlier hunt, or else a new one.
+fn open_hunt(working: [u8], broken: [u8], asked: Format?, earlier: SavedHunt?) -> Hunt {
   claim if succeeds and earlier is some(hunted) {
-    hunted.holds(result.1) and hunted.check_files(working, broken) succeeds
+    hunted.holds(result) and hunted.check_files(working, broken) succeeds
   }
 
   claim if succeeds and earlier is none {
-    every members in result.0.anchor_ties() { result.1.groups.ties_all(members) }
+    every members in result.comparison.anchor_ties() { result.groups.ties_all(members) }
   }
 
   if earlier is some(hunted) { hunted.check_files(working, broken) }
@@ -158,20 +151,19 @@ fn open_hunt(
     comparison.compare_in_any_format(working, broken)
   }
 
-  current = if earlier is some(hunted) {
+  if earlier is some(hunted) {
     hunted.restore(compared)
   } else {
-    Hunt.new(Groups.tying(compared.differences.size, compared.anchor_ties()))
+    tied = Groups.tying(compared.differences.size, compared.anchor_ties())
+    Hunt.new(compared, tied)
   }
-
-  (compared, current)
 }
 
 fn start(options: Options, places: Places, working: [u8], broken: [u8]) -> App {
   // The hunt that comes up keeps every group that the command line declares.
   claim if succeeds {
     every declaration in options.together {
-      declared.is_kept(declaration, result.desk.comparison.value, result.desk.hunt.groups)
+      declared.is_kept(declaration, result.desk.hunt.comparison.value, result.desk.hunt.groups)
     }
   }
 
@@ -188,14 +180,14 @@ fn start(options: Options, places: Places, working: [u8], broken: [u8]) -> App {
   }
 
   earlier = places.load()
-  (compared, current) = open_hunt(working, broken, options.format, earlier)
+  current = open_hunt(working, broken, options.format, earlier)
   var tied = current.groups
-  declared.tie_all(edit tied, compared, options.together)
+  declared.tie_all(edit tied, current.comparison.value, options.together)
   var first = current
   first.regroup(tied)
 
   var state = App.new(
-    Desk.new(places, compared, current),
+    Desk.new(places, current),
     trial_name: printf.replace_control_chars(options.trial.text()),
     folder_name: printf.replace_control_chars(folder_name(options)),
   )

@@ -1,6 +1,5 @@
 // What a hunt has found, and the trials that show it.
 import unicode
-import ./comparison { Comparison }
 import ./groups { count_changes, positions }
 import ./hunt { Hunt }
 import ./phrases { change_count, change_of, name_of }
@@ -45,9 +44,9 @@ fn trial_of(current: Hunt, changes: [Bool]) -> Size {
 }
 
 // Says what the trial had in it, as in "without db.port".
-pub fn Evidence.subject(self, compared: Comparison, current: Hunt) -> Text {
+pub fn Evidence.subject(self, current: Hunt) -> Text {
   if @without is some(leader) {
-    names = current.groups.members(leader).map(at => name_of(compared.differences[at]))
+    names = current.groups.members(leader).map(at => name_of(current.comparison.differences[at]))
     return "without {names.join(" + ")}"
   }
 
@@ -62,21 +61,21 @@ pub fn Evidence.subject(self, compared: Comparison, current: Hunt) -> Text {
 }
 
 // Returns the result and its evidence, or how far the hunt has got.
-pub fn summary(compared: Comparison, current: Hunt) -> Text {
+pub fn summary(current: Hunt) -> Text {
   :done(outcome) = current.step() else return progress(current)
   var text = "{headline(outcome)}\n"
   if current.step().changes() is some(found) {
-    if compared.is_garbled(found) { text.add("{garbled_result}\n") }
-    lost = compared.lost_aliases(found)
+    if current.comparison.is_garbled(found) { text.add("{garbled_result}\n") }
+    lost = current.comparison.lost_aliases(found)
     if not lost.is_empty() { text.add("{phrases.lost_alias_warning(lost, lost.size)}\n") }
-    text.add("\n{difference_table(compared, current, positions(found))}")
+    text.add("\n{difference_table(current, positions(found))}")
   }
 
   rows = evidence(current, outcome).map(item => {
     row: List<Text> = [
       "  trial {item.trial + 1}",
       current.trials[item.trial].verdict.words,
-      item.subject(compared, current),
+      item.subject(current),
     ]
     row
   })
@@ -92,7 +91,7 @@ fn progress(current: Hunt) -> Text {
 }
 
 // Returns the summary, and then every trial and every difference.
-pub fn in_full(compared: Comparison, current: Hunt) -> Text {
+pub fn in_full(current: Hunt) -> Text {
   var rows = List<List<Text>>()
   for at, trial in current.trials {
     latest = trial_of(current, trial.changes)
@@ -100,23 +99,23 @@ pub fn in_full(compared: Comparison, current: Hunt) -> Text {
     rows.push(["  trial {at + 1}", trial.verdict.words, "{number_ranges(trial.changes)}{note}"])
   }
 
-  everything: List<Size> = List.filled_by(compared.differences.size, at => at)
+  everything: List<Size> = List.filled_by(current.comparison.differences.size, at => at)
   [
-    summary(compared, current),
+    summary(current),
     "Every trial, with the numbers of its changes:\n{unicode.format_table(rows, [])}",
-    "Every difference:\n{difference_table(compared, current, everything)}",
+    "Every difference:\n{difference_table(current, everything)}",
   ].join("\n")
 }
 
-fn difference_table(compared: Comparison, current: Hunt, shown: [Size]) -> Text {
+fn difference_table(current: Hunt, shown: [Size]) -> Text {
   unicode.format_table(
     shown.map(at => {
       leader = current.groups.leaders[at]
       tie = if leader == at { "" } else { " (tied to {leader + 1})" }
       row: List<Text> = [
         "  {at + 1}",
-        name_of(compared.differences[at]),
-        "{change_of(compared.differences[at])}{tie}",
+        name_of(current.comparison.differences[at]),
+        "{change_of(current.comparison.differences[at])}{tie}",
       ]
       row
     }),

@@ -53,21 +53,18 @@ spec fn SavedHunt.is_about(self, compared: Comparison) -> Bool {
 }
 
 // A hunt that's saved and then resumed has the same groups, answers and open repeat.
-pub proof fn reads_back(compared: Comparison, current: Hunt) {
-  require current.groups.leaders.size == compared.differences.size
-
-  claim decode(encode(compared, current)).restore(compared) == current
+pub proof fn reads_back(current: Hunt) {
+  claim decode(encode(current)).restore(current.comparison.value) == current
 }
 
-pub fn encode(compared: Comparison, current: Hunt) -> Text {
-  json.encode(SavedHunt.of(compared, current))
-}
+pub fn encode(current: Hunt) -> Text { json.encode(SavedHunt.of(current)) }
 
-fn SavedHunt.of(compared: Comparison, current: Hunt) -> SavedHunt {
-  claim result.holds(current) and result.is_about(compared)
-  claim result.working_sha256 == compared.working_digest
-    and result.broken_sha256 == compared.broken_digest
+fn SavedHunt.of(current: Hunt) -> SavedHunt {
+  claim result.holds(current) and result.is_about(current.comparison.value)
+  claim result.working_sha256 == current.comparison.working_digest
+    and result.broken_sha256 == current.comparison.broken_digest
 
+  compared = current.comparison
   SavedHunt {
     working_sha256: compared.working_digest,
     broken_sha256: compared.broken_digest,
@@ -102,9 +99,9 @@ pub fn SavedHunt.check_files(self, working: [u8], broken: [u8]) {
 
 pub fn SavedHunt.restore(self, compared: Comparison) -> Hunt {
   claim if succeeds { @holds(result) and @is_about(compared) }
-  claim if succeeds { result.groups.leaders.size == compared.differences.size }
+  claim if succeeds { result.comparison.value == compared }
   claim every current: Hunt {
-    if @holds(current) and @is_about(compared) and @leaders.size == @differences.size {
+    if @holds(current) and @is_about(compared) and current.comparison.value == compared {
       succeeds and result == current
     }
   }
@@ -118,7 +115,7 @@ pub fn SavedHunt.restore(self, compared: Comparison) -> Hunt {
   if @trials.any(trial => trial.changes.any(at => at >= count)) { fail Mismatch.damaged }
   past = @trials.map(trial => trial.restore(count))
   if @leaders.size != count { fail Mismatch.damaged }
-  var restored = Hunt.new(Groups.of_leaders(@leaders) else fail Mismatch.damaged, past)
+  var restored = Hunt.new(compared, Groups.of_leaders(@leaders) else fail Mismatch.damaged, past)
   if @repeat is some(at) {
     if at >= restored.trials.size { fail Mismatch.damaged }
     restored.ask_again(at) catch _ { fail Mismatch.damaged }

@@ -11,7 +11,7 @@ type Position = Size where it < 4
 type Action = answer(Verdict) | undo | ask_again(Position) | tie(Position, Position)
 
 test "any hunt reads back as it was" (actions: List<Action>) {
-  var current = Hunt.new(Groups.new(4))
+  var current = Hunt.new(sample(), Groups.new(4))
   for action in actions {
     match action {
       :answer(verdict) => if current.step() is :ask(_) { current.answer(verdict) }
@@ -27,15 +27,15 @@ test "any hunt reads back as it was" (actions: List<Action>) {
     }
   }
 
-  restored = read_back(encode(sample(), current))
+  restored = read_back(encode(current))
   expect restored.trials == current.trials and restored.repeat == current.repeat
   expect restored.groups.leaders == current.groups.leaders
 }
 
 fn one_answer() -> Text {
-  var current = Hunt.new(Groups.new(4))
+  var current = Hunt.new(sample(), Groups.new(4))
   current.answer(:failed)
-  encode(sample(), current)
+  encode(current)
 }
 
 test "values aren't saved" { expect not one_answer().contains("secret") }

@@ -129,11 +129,11 @@ fn change_list(at_hand: Desk, shown: [Size], evidence: [Evidence]) {
     shown.size + gap + evidence.size,
     row => ui.row(gap: 2, () => {
       if shown.get(row) is some(at) {
-        widgets.difference_cells(at_hand.comparison.differences, at, current.groups.leaders[at])
+        widgets.difference_cells(current.comparison.differences, at, current.groups.leaders[at])
       } else if evidence.get(row - shown.size - gap) is some(item) {
         ui.label(" trial {item.trial + 1}", width: :fixed(10))
         widgets.verdict_label(current.trials[item.trial].verdict)
-        ui.label(item.subject(at_hand.comparison.value, current), width: :fill)
+        ui.label(item.subject(current), width: :fill)
       } else {
         ui.label(" ")
       }

@@ -9,7 +9,7 @@ import ./trials { Verdict }
 
 // This runs again after every key, so it changes the state only inside a handler.
 pub fn show(edit state: App) {
-  compared = state.desk.comparison
+  compared = state.desk.hunt.comparison
   ui.row(gap: 2, () => {
     ui.label("Which setting broke it?", style: Style { bold: true })
     ui.spacer()

@@ -22,13 +22,9 @@ fn new_tester(
   io.save("good", working)
   io.save("bad", broken)
   compared = comparison.compare_in_any_format(working, broken)
-  first = Hunt.new(Groups.new(compared.differences.size))
+  first = Hunt.new(compared, Groups.new(compared.differences.size))
   var state = App.new(
-    Desk.new(
-      Places { working: "good", broken: "bad", trial_file: "trial", folder: "hunt" },
-      compared,
-      first,
-    ),
+    Desk.new(Places { working: "good", broken: "bad", trial_file: "trial", folder: "hunt" }, first),
     trial_name: "trial",
     folder_name: "hunt",
   )
@@ -75,9 +71,7 @@ test "a trial that doesn't read back as its changes has a warning" {
   expect not tester.screen.contains("run together")
 }
 
-fn Tester.summary(self) -> Text {
-  report.summary(@state.desk.comparison.value, @state.desk.hunt)
-}
+fn Tester.summary(self) -> Text { report.summary(@state.desk.hunt) }
 
 test "a result whose file doesn't read back has a warning too, and so does its report" {
   var tester = new_tester(working: "a=x\\\n", broken: "a=y\nb=1\n")
@@ -87,7 +81,7 @@ test "a result whose file doesn't read back has a warning too, and so does its r
 
   // A finished hunt that's opened again writes nothing, and still knows.
   at_hand = tester.state.desk
-  expect Desk.new(at_hand.places, at_hand.comparison.value, at_hand.hunt).is_garbled
+  expect Desk.new(at_hand.places, at_hand.hunt).is_garbled
 }
 
 test "a garbled file is never offered or blamed without a warning" (verdicts: [Verdict; 8]) {
@@ -266,7 +260,7 @@ test "whatever is pressed, the disk and the trial file agree with the screen" (
 
     at_hand = tester.state.desk
     restored =
-      (at_hand.places.load() else panic("it isn't saved")).restore(at_hand.comparison.value)
+      (at_hand.places.load() else panic("it isn't saved")).restore(at_hand.hunt.comparison.value)
     expect restored.trials == at_hand.hunt.trials and restored.step() == at_hand.step
     if at_hand.step is :ask(question) {
       values = question.changes.map(is_changed => if is_changed { 2 } else { 1 })
@@ -332,7 +326,7 @@ fn Tester.check_files(self, tested: [(Text, Verdict)], was_requested: Bool) {
   for removed, leader in leaders {
     if not found[removed] or leader != removed { continue }
     rest = List.filled_by(found.size, at => found[at] and leaders[at] != leader)
-    files.push(@state.desk.comparison.file_with(rest).utf8_lossy())
+    files.push(@state.desk.hunt.comparison.file_with(rest).utf8_lossy())
   }
 
   cited =
