@@ -6,7 +6,6 @@ import ./desk { Desk }
 import ./groups { count_changes, positions }
 import ./hunt { Hunt }
 import ./phrases { change_count }
-import ./trials { find_latest }
 import ./widgets
 
 // More names than this wouldn't fit below the list.
@@ -44,12 +43,9 @@ fn trial_row(current: Hunt, at: Size) {
 
 // Says why a trial no longer guides the search.
 fn remark(current: Hunt, at: Size) -> Text {
-  changes = current.trials[at].changes
-  if find_latest(current.trials, changes) is some(latest) and latest != at {
-    return "replaced by {latest + 1}"
-  }
-
-  if current.groups.allows(changes) { "" } else { "splits a group" }
+  latest = current.latest_of(at)
+  if latest != at { return "replaced by {latest + 1}" }
+  if current.groups.allows(current.trials[at].changes) { "" } else { "splits a group" }
 }
 
 fn names_in(at_hand: Desk, trial: Size) -> Text {

@@ -127,6 +127,8 @@ pub fn Comparison.file_with(self, changes: [Bool]) -> List<u8> {
   concat([if choice.layout is :broken { @marks.1 } else { @marks.0 }, out])
 }
 
+pub fn Comparison.digest_with(self, changes: [Bool]) -> Text { digest(@file_with(changes)) }
+
 pub fn Comparison.is_garbled(self, changes: [Bool]) -> Bool {
   require changes.size == @differences.size
 

@@ -2,6 +2,7 @@
 // before it's shown, and the trial file follows it.
 import io
 import ./comparison { Comparison }
+import ./evidence { Evidence }
 import ./groups { Changes }
 import ./hunt { Hunt }
 import ./saved { SavedHunt }
@@ -84,8 +85,10 @@ spec fn was_read(path: Path, contents: [u8]) -> Bool {
 pub type Desk {
   pub readonly places: Places,
   pub readonly hunt: Hunt,
-  // The hunt's step, which is kept because the screen needs it at every key.
+  // These three follow from the hunt, and are kept because the screen needs them at every key.
   pub readonly step: Step,
+  pub readonly suspects: Changes?,
+  pub readonly cited: Frozen<List<Evidence>>,
   // Whether the step's changes were put in the trial file. Someone may have edited it since.
   pub readonly is_written: Bool = false,
   // Whether the file for the step's changes doesn't read back as those changes.
@@ -94,6 +97,8 @@ pub type Desk {
   pub readonly lost_aliases: List<Text>,
 }
   claim @step == @hunt.step()
+  claim @suspects == @hunt.progress().suspects
+  claim @cited.value == evidence.behind(@hunt, @step)
   // Every trial has been checked, and so has the result.
   claim @is_garbled == is_garbled(@hunt.comparison.value, @step)
   claim @lost_aliases == lost_aliases(@hunt.comparison.value, @step)
@@ -130,6 +135,8 @@ pub fn Desk.new(take places: Places, take current: Hunt) -> Desk {
     places,
     is_garbled: is_garbled(current.comparison.value, step),
     lost_aliases: lost_aliases(current.comparison.value, step),
+    suspects: current.progress().suspects,
+    cited: Frozen.of(evidence.behind(current, step)),
     step,
     hunt: current,
   }

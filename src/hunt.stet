@@ -1,18 +1,22 @@
 // A hunt: the differences, their groups, the answers so far, and a trial that the user has asked to
-// repeat.
+// repeat. Two sets of changes that make the same file are one trial.
 import ./comparison { Comparison }
 import ./groups { Changes, Groups }
-import ./search { Question, Step }
-import ./trials { Trial, Verdict, is_new, verdict_on }
+import ./search { Question, Step, without_group }
+import ./trials { Trial, Verdict, is_new, one_less_untried, smallest_failing, untried }
 
 pub type Hunt {
   pub readonly comparison: Frozen<Comparison>,
   pub readonly groups: Groups,
   pub readonly trials: List<Trial> = [],
+  // The digest of each trial's file.
+  digests: List<Text> = [],
   pub readonly repeat: Changes? = none,
 }
   claim @groups.leaders.size == @comparison.differences.size
   claim every trial in @trials { trial.changes.size == @groups.leaders.size }
+  claim @digests.size == @trials.size
+  claim every at, trial in @trials { @digests[at] == @comparison.digest_with(trial.changes) }
   claim if @repeat is some(changes) {
     @groups.keeps_together(changes) and not is_new(@trials, changes)
   }
@@ -32,7 +36,109 @@ pub fn Hunt.new(take compared: Comparison, take tied: Groups, take past: List<Tr
   claim result.repeat is none and result.trials == old past and result.groups == old tied
   claim result.comparison.value == old compared
 
-  Hunt { comparison: Frozen.of(compared), groups: tied, trials: past }
+  digests = past.map(trial => compared.digest_with(trial.changes))
+  Hunt { comparison: Frozen.of(compared), groups: tied, trials: past, digests }
+}
+
+// Returns the position of the trial whose answer stands for the file that these changes make.
+pub fn Hunt.find_tested(self, changes: [Bool]) -> Size? {
+  find_last(@digests, @comparison.digest_with(changes))
+}
+
+// Returns the position of the latest trial of the same file as this one.
+pub fn Hunt.latest_of(self, at: Size) -> Size {
+  find_last(@digests, @digests[at]) else panic("a trial has its own file")
+}
+
+fn find_last(digests: [Text], digest: Str) -> Size? {
+  claim (result is none) == every other in digests { other != digest }
+  claim if result is some(at) { is_last(digests, at, digest) }
+
+  digests.find_last_where(other => other == digest)
+}
+
+spec fn is_last(digests: [Text], at: Int, digest: [u8]) -> Bool {
+  0 <= at < digests.size
+    and digests[at] == digest
+    and every later in at + 1..digests.size { digests[later] != digest }
+}
+
+// Returns the latest answer for the file that these changes make, whichever changes made it then.
+pub fn Hunt.verdict_on(self, changes: [Bool]) -> Verdict? {
+  claim (result is none) == not @digests.has(@comparison.digest_with(changes))
+  claim every at, trial in @trials {
+    if is_last(@digests, at, @comparison.digest_with(changes)) { result == trial.verdict }
+  }
+
+  @trials[try @find_tested(changes)].verdict
+}
+
+// The suspects are the smallest set of changes whose file was seen to fail.
+pub data Progress { step: Step, suspects: Changes? }
+
+// Runs the search until it ends, or asks about a file that hasn't been tested. The answers that it
+// takes over on the way are never stored, so they follow any undo or repeat.
+pub fn Hunt.progress(self) -> Progress {
+  claim terminates
+  claim if result.step is :ask(question) {
+    @groups.keeps_together(question.changes)
+      and is_new(@trials, question.changes)
+      and not @digests.has(@comparison.digest_with(question.changes))
+  }
+
+  claim if result.step is :done(:minimal(found) | :unconfirmed(found)) {
+    @groups.keeps_together(found) and @verdict_on(found) == :failed
+  }
+
+  claim if result.step is :done(:minimal(found)) {
+    every at in 0..found.size {
+      not found[at] or @verdict_on(without_group(found, @groups, @groups.leaders[at])) == :worked
+    }
+  }
+
+  claim if result.step is :done(:unconfirmed(found)) {
+    (every at in 0..found.size {
+      not found[at] or @verdict_on(without_group(found, @groups, @groups.leaders[at])) is not none
+    })
+      and any at in 0..found.size {
+        found[at] and @verdict_on(without_group(found, @groups, @groups.leaders[at])) != :worked
+      }
+  }
+
+  // It ends without a result only if no failure stands, or if the working file's does.
+  claim if result.step is :done(:not_reproduced) {
+    every trial in @trials {
+      not @groups.keeps_together(trial.changes) or @verdict_on(trial.changes) != :failed
+    }
+  }
+
+  claim if result.step is :done(:working_fails) {
+    @verdict_on(List.filled(@groups.leaders.size, false)) == :failed
+  }
+
+  var known = List.filled_by(@trials.size, at => Trial {
+    changes: @trials[at].changes,
+    verdict: @trials[@latest_of(at)].verdict,
+  })
+
+  loop {
+    invariant known.size >= @trials.size
+    invariant every at, trial in @trials { known[at].changes == trial.changes }
+    invariant every trial in known {
+      trial.changes.size == @groups.leaders.size and @verdict_on(trial.changes) == trial.verdict
+    }
+
+    decreases untried(known, [], @groups.leaders.size)
+
+    step = search.next_step(known, @groups)
+    if step is :ask(question) and @verdict_on(question.changes) is some(verdict) {
+      taken_over = Trial { changes: question.changes, verdict }
+      proof one_less_untried(known, taken_over, [], @groups.leaders.size)
+      known.push(taken_over)
+    } else {
+      return Progress { step, suspects: smallest_failing(known, @groups) }
+    }
+  }
 }
 
 pub fn Hunt.step(self) -> Step {
@@ -41,11 +147,18 @@ pub fn Hunt.step(self) -> Step {
       and (is_new(@trials, question.changes) or @repeat == question.changes)
   }
 
-  claim if @repeat is none { result == search.next_step(@trials, @groups) }
+  // Nobody is asked about the same bytes twice, unless they asked to be.
+  claim if result is :ask(question) and @repeat is none {
+    every trial in @trials {
+      @comparison.file_with(trial.changes) != @comparison.file_with(question.changes)
+    }
+  }
+
+  claim if @repeat is none { result == @progress().step }
   claim if @repeat is some(changes) { result is :ask(question) and question.changes == changes }
 
   if @repeat is some(changes) { return :ask(Question { changes, purpose: :repeat }) }
-  search.next_step(@trials, @groups)
+  @progress().step
 }
 
 // Says that this is `earlier` with one more answer, which is to the trial that it asked about.
@@ -61,6 +174,7 @@ pub fn Hunt.answer(edit self, verdict: Verdict) {
   claim @is_answer_to(old self, verdict)
 
   :ask(question) = @step() else panic("the hunt is over, so there's nothing to answer")
+  @digests.push(@comparison.digest_with(question.changes))
   @trials.push(Trial { changes: question.changes, verdict })
   @repeat = none
 }
@@ -84,7 +198,8 @@ pub fn Hunt.undo(edit self) {
   }
 
   last = @trials.pop() else return
-  was_repeat = verdict_on(@trials, last.changes) is not none
+  _ = @digests.pop()
+  was_repeat = trials.verdict_on(@trials, last.changes) is not none
   @repeat = if was_repeat and @groups.allows(last.changes) { last.changes } else { none }
 }
 

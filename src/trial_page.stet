@@ -5,9 +5,9 @@ import ./app { App }
 import ./desk { Desk }
 import ./groups { count_changes, positions }
 import ./phrases { change_count }
-import ./report { Evidence }
+import ./report
 import ./search { Outcome, Purpose, Question }
-import ./trials { Verdict, smallest_failing }
+import ./trials { Verdict }
 import ./widgets
 
 table key_of(verdict: Verdict) -> Char {
@@ -68,7 +68,7 @@ pub fn show(edit state: App) {
 // answered longest ago, so that repeats take turns.
 fn trial_in_doubt(at_hand: Desk) -> Size? {
   :done(outcome) = at_hand.step else return none
-  answered = report.evidence(at_hand.hunt, outcome).map(item => item.trial)
+  answered = at_hand.cited.value.map(item => item.trial)
   match outcome {
     :minimal(_) => none
     :unconfirmed(_) => answered.filter(at => at_hand.hunt.trials[at].verdict is :unclear).min()
@@ -79,7 +79,7 @@ fn trial_in_doubt(at_hand: Desk) -> Size? {
 fn show_question(state: App, question: Question) {
   current = state.desk.hunt
   count = question.changes.size
-  suspects = smallest_failing(current.trials, current.groups) else List.filled(count, true)
+  suspects = state.desk.suspects else List.filled(count, true)
   ui.panel("Trial {current.trials.size + 1}", padding: (1, 0), () => {
     if state.desk.is_written {
       ui.text("Test {state.trial_name} now. Does it work?", style: Style { bold: true })
@@ -99,7 +99,7 @@ fn show_question(state: App, question: Question) {
     ui.label("■ {tried} in this trial   ■□ {suspected} under suspicion", style: Style { dim: true })
   })
 
-  change_list(state.desk, positions(question.changes), [])
+  change_list(state.desk, positions(question.changes))
 }
 
 fn show_outcome(state: App, outcome: Outcome) {
@@ -114,13 +114,13 @@ fn show_outcome(state: App, outcome: Outcome) {
     }
   })
 
-  found = positions(state.desk.step.changes() else [])
-  change_list(state.desk, found, report.evidence(state.desk.hunt, outcome))
+  change_list(state.desk, positions(state.desk.step.changes() else []))
 }
 
 // Lists these differences, and below them any trials that a result rests on.
-fn change_list(at_hand: Desk, shown: [Size], evidence: [Evidence]) {
+fn change_list(at_hand: Desk, shown: [Size]) {
   current = at_hand.hunt
+  evidence = at_hand.cited.value
   gap = if shown.is_empty() or evidence.is_empty() { 0 } else { 1 }
 
   // The name changes with each answer, so that a new trial is shown from its top.
@@ -134,6 +134,7 @@ fn change_list(at_hand: Desk, shown: [Size], evidence: [Evidence]) {
         ui.label(" trial {item.trial + 1}", width: :fixed(10))
         widgets.verdict_label(current.trials[item.trial].verdict)
         ui.label(item.subject(current), width: :fill)
+        ui.label(item.remark(current))
       } else {
         ui.label(" ")
       }

@@ -91,3 +91,27 @@ pub fn smallest_failing(trials: [Trial], groups: Groups) -> Changes? {
 
   smallest
 }
+
+// Counts the sets of changes that have no answer, among those that are `start` and `more` items.
+pub spec fn untried(answered: [Trial], start: [Bool], more: Int) -> Int {
+  claim 0 <= result <= 1 << max(more, 0)
+
+  if more <= 0 {
+    return if is_new(answered, start) { 1 } else { 0 }
+  }
+
+  untried(answered, start + [false], more - 1) + untried(answered, start + [true], more - 1)
+}
+
+pub proof fn one_less_untried(answered: [Trial], trial: Trial, start: [Bool], more: Int) {
+  require more >= 0 and start.size + more == trial.changes.size
+
+  claim untried(answered + [trial], start, more)
+    == untried(answered, start, more)
+      - if start.is_prefix_of(trial.changes) and is_new(answered, trial.changes) { 1 } else { 0 }
+
+  if more > 0 {
+    one_less_untried(answered, trial, start + [false], more - 1)
+    one_less_untried(answered, trial, start + [true], more - 1)
+  }
+}
