@@ -145,11 +145,11 @@ pub fn App.undo(edit self) {
 }
 
 pub fn App.ask_again(edit self, trial: Size) {
-  claim @desk.hunt.repeat == @desk.hunt.trials.get(trial)?.changes
+  claim @desk.hunt.repeat == (old @desk).changes_to_repeat(trial)
     or (@desk.hunt == old @desk.hunt and (was_stopped() or Hunt.ask_again failed _))
 
   var next = @desk.hunt
-  next.ask_again(trial) catch _ {
+  next.ask_again(@desk.changes_to_repeat(trial)) catch _ {
     return @warn("Trial {trial + 1} splits settings that are now tied, so it can't be repeated.")
   }
 

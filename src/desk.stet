@@ -150,6 +150,26 @@ fn lost_aliases(compared: Comparison, step: Step) -> List<Text> {
   if step.changes() is some(changes) { compared.lost_aliases(changes) } else { [] }
 }
 
+// A trial that splits a group can't come up as it was. But a result may rest on its answer, and
+// then the set that took that answer over stands in for it.
+pub fn Desk.changes_to_repeat(self, trial: Size) -> Changes {
+  require trial < @hunt.trials.size
+
+  claim if @hunt.groups.keeps_together(@hunt.trials[trial].changes) {
+    result == @hunt.trials[trial].changes
+  }
+
+  claim @hunt.comparison.digest_with(result) == @hunt.digests[trial]
+
+  own = @hunt.trials[trial].changes
+  if @hunt.groups.allows(own) { return own }
+  for item in @cited.value {
+    if @hunt.comparison.digest_with(item.changes) == @hunt.digests[trial] { return item.changes }
+  }
+
+  own
+}
+
 // Saves `next`, makes it the hunt, and writes its trial.
 pub fn Desk.move_to(edit self, take next: Hunt) -> Found {
   proved require next.comparison == @hunt.comparison

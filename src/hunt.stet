@@ -10,7 +10,7 @@ pub type Hunt {
   pub readonly groups: Groups,
   pub readonly trials: List<Trial> = [],
   // The digest of each trial's file.
-  digests: List<Text> = [],
+  pub readonly digests: List<Text> = [],
   pub readonly repeat: Changes? = none,
 }
   claim @groups.leaders.size == @comparison.differences.size
@@ -18,7 +18,7 @@ pub type Hunt {
   claim @digests.size == @trials.size
   claim every at, trial in @trials { @digests[at] == @comparison.digest_with(trial.changes) }
   claim if @repeat is some(changes) {
-    @groups.keeps_together(changes) and not is_new(@trials, changes)
+    @groups.keeps_together(changes) and @digests.has(@comparison.digest_with(changes))
   }
   claim every method { @comparison == old @comparison }
   // Only the user's own request changes the groups.
@@ -184,36 +184,38 @@ pub fn Hunt.undo(edit self) {
   claim @trials == (old @trials).first_items(max((old @trials).size - 1, 0))
   claim @repeat
     == if (old @trials).last() is some(last)
-        and not is_new(@trials, last.changes)
+        and @digests.has(@comparison.digest_with(last.changes))
         and @groups.keeps_together(last.changes) {
           some(last.changes)
         } else {
           none
         }
 
-  // An undo brings back no trial but the one whose answer it took back.
+  // An undo brings back no file but the one whose answer it took back.
   claim if @step() is :ask(question) {
-    is_new(old @trials, question.changes)
-      or ((old @trials).last() is some(last) and last.changes == question.changes)
+    not (old @digests).has(@comparison.digest_with(question.changes))
+      or (old @digests).last() == @comparison.digest_with(question.changes)
   }
 
   last = @trials.pop() else return
   _ = @digests.pop()
-  was_repeat = trials.verdict_on(@trials, last.changes) is not none
+  was_repeat = @find_tested(last.changes) is not none
   @repeat = if was_repeat and @groups.allows(last.changes) { last.changes } else { none }
 }
 
-pub data SplitsGroup {}
+pub type Unrepeatable = splits_group | untested
 
-// Makes an earlier trial the next one, unless it would split settings that have since been tied.
-pub fn Hunt.ask_again(edit self, at: Size) {
-  require at < @trials.size
+// Makes these changes the next trial, if their file has been tested and they keep to the groups.
+pub fn Hunt.ask_again(edit self, changes: [Bool]) {
+  require changes.size == @groups.leaders.size
 
-  claim succeeds == @groups.keeps_together(@trials[at].changes)
-  claim @repeat == if succeeds { some(@trials[at].changes) } else { old @repeat }
+  claim succeeds
+    == (@groups.keeps_together(changes) and @digests.has(@comparison.digest_with(changes)))
+  claim if succeeds { @repeat == changes } else { @repeat == old @repeat }
 
-  if not @groups.allows(@trials[at].changes) { fail SplitsGroup {} }
-  @repeat = @trials[at].changes
+  if not @groups.allows(changes) { fail Unrepeatable.splits_group }
+  if @find_tested(changes) is none { fail Unrepeatable.untested }
+  @repeat = changes
 }
 
 pub fn Hunt.cancel_repeat(edit self) {

@@ -34,7 +34,7 @@ test "undo puts the same trial up again, and does nothing at the start" {
 test "repeating an unclear removal can confirm a result, and undo reopens the repeat" {
   var hunt = hunt_after(2, [:failed, :worked, :unclear, :worked])
   expect hunt.picture() == "unconfirmed xx"
-  hunt.ask_again(2)
+  hunt.ask_again(hunt.trials[2].changes)
   expect hunt.picture() == "x."
   hunt.answer(:worked)
   expect hunt.picture() == "minimal xx"
@@ -47,24 +47,24 @@ test "repeating an unclear removal can confirm a result, and undo reopens the re
 test "a failure that works when it's repeated reopens the hunt" {
   var hunt = hunt_after(2, [:failed, :worked, :failed])
   expect hunt.picture() == "minimal x."
-  hunt.ask_again(2)
+  hunt.ask_again(hunt.trials[2].changes)
   hunt.answer(:worked)
   expect hunt.picture() == ".x"
 }
 
 test "a trial that splits a new group is never put up again" {
   var hunt = hunt_after(4, [:failed, :worked, :failed])
-  hunt.ask_again(2)
+  hunt.ask_again(hunt.trials[2].changes)
   hunt.regroup(tying(4, 1, 2))
   expect hunt.picture() == "xxx." and hunt.trials.size == 3
-  expect hunt.ask_again(2) fails SplitsGroup {}
+  expect hunt.ask_again(hunt.trials[2].changes) fails :splits_group
   hunt.undo()
   expect hunt.picture() == "xxx."
 }
 
 test "an undo drops an open repeat, and puts up the trial that it took back" {
   var hunt = hunt_after(4, [:failed, :worked, :failed])
-  hunt.ask_again(0)
+  hunt.ask_again(hunt.trials[0].changes)
   hunt.undo()
   expect hunt.picture() == "xx.." and hunt.repeat is none and hunt.trials.size == 2
 }

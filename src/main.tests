@@ -369,6 +369,32 @@ test "an unclear answer stands for both sets of a file, and so does its repeat" 
   })
 }
 
+test "a trial that a result rests on can be repeated, even after it has come to split a group"
+    with scenarios {
+  with_pair(three_lines, no_lines, () => {
+    // Trial 3 removes lines 1 and 2, which makes the same file as removing the new group does.
+    first = launch()
+    press(first, "fwc")
+    quit(first)
+    second = launch("--together 'line 2,line 3'")
+    press(second, "w")
+    expect full_report().contains("trial 3  can't tell  without line 1 (same file)")
+    type_keys(second, each("r", "\t{row(2)}r"))
+    quit(second)
+
+    third = launch()
+    for keys in ["", "wu"] {
+      press(third, keys)
+      expect screen(third).contains("You asked to repeat") and trial() == "x y\nz z\n"
+      expect screen(third).contains("line 3") and not screen(third).contains("line 1")
+    }
+
+    press(third, "w")
+    expect screen(third).contains("Minimal")
+    quit(third)
+  })
+}
+
 test "a layout that makes the working file again isn't asked about" with scenarios {
   with_pair("a=1\nb=1\n", "a=2", () => {
     program = launch()

@@ -17,7 +17,7 @@ fn hunt_after(verdicts: [Verdict]) -> Hunt {
 
 test "a full report has the result, its evidence, every trial and every difference" {
   var current = hunt_after([:failed, :worked, :failed, :unclear, :worked])
-  current.ask_again(3)
+  current.ask_again(current.trials[3].changes)
   current.answer(:worked)
   expect in_full(current) == """
     Minimal: it fails with 3 changes, and works with any one group removed.

@@ -2,7 +2,7 @@
 import json { Json }
 import ./comparison { Comparison }
 import ./formats { Format }
-import ./groups { Groups, positions }
+import ./groups { Changes, Groups, positions }
 import ./hunt { Hunt }
 import ./trials { Trial, Verdict, find_latest }
 
@@ -19,6 +19,8 @@ pub type SavedHunt {
   trials: List<SavedTrial>,
   // The position of the trial that's being repeated.
   repeat: Size? = none,
+  // In its place, the changes of a repeat that has only its file in common with a trial.
+  repeat_as: List<Size>? = none,
 }
 
 SavedHunt is Json { is_saved = true }
@@ -35,16 +37,20 @@ pub spec fn SavedHunt.holds(self, current: Hunt) -> Bool {
   @leaders == current.groups.leaders
     and @trials.size == current.trials.size
     and (every at, trial in @trials { trial.holds(current.trials[at]) })
-    and match @repeat {
-      some(at) => at < current.trials.size and current.repeat == current.trials[at].changes
-      none => current.repeat is none
+    and match (@repeat, @repeat_as) {
+      (some(at), _) => at < current.trials.size and current.repeat == current.trials[at].changes
+      (none, some(listed)) => current.repeat is some(changes) and lists(listed, changes)
+      (none, none) => current.repeat is none
     }
 }
 
 spec fn SavedTrial.holds(self, trial: Trial) -> Bool {
-  @verdict == trial.verdict
-    and (every at in @changes { at < trial.changes.size })
-    and every at, is_changed in trial.changes { is_changed == @changes.has(at) }
+  @verdict == trial.verdict and lists(@changes, trial.changes)
+}
+
+spec fn lists(listed: [Size], changes: [Bool]) -> Bool {
+  (every at in listed { at < changes.size })
+    and every at, is_changed in changes { is_changed == listed.has(at) }
 }
 
 spec fn SavedHunt.is_about(self, compared: Comparison) -> Bool {
@@ -65,6 +71,7 @@ fn SavedHunt.of(current: Hunt) -> SavedHunt {
     and result.broken_sha256 == current.comparison.broken_digest
 
   compared = current.comparison
+  repeat = if current.repeat is some(changes) { find_latest(current.trials, changes) } else { none }
   SavedHunt {
     working_sha256: compared.working_digest,
     broken_sha256: compared.broken_digest,
@@ -75,8 +82,9 @@ fn SavedHunt.of(current: Hunt) -> SavedHunt {
       changes: positions(trial.changes),
       verdict: trial.verdict,
     }),
-    repeat: if current.repeat is some(changes) {
-      find_latest(current.trials, changes)
+    repeat,
+    repeat_as: if repeat is none and current.repeat is some(changes) {
+      positions(changes)
     } else {
       none
     },
@@ -113,23 +121,30 @@ pub fn SavedHunt.restore(self, compared: Comparison) -> Hunt {
 
   count = @differences.size
   if @trials.any(trial => trial.changes.any(at => at >= count)) { fail Mismatch.damaged }
-  past = @trials.map(trial => trial.restore(count))
+  past = @trials.map(trial => Trial {
+    changes: changes_at(trial.changes, count),
+    verdict: trial.verdict,
+  })
+
   if @leaders.size != count { fail Mismatch.damaged }
   var restored = Hunt.new(compared, Groups.of_leaders(@leaders) else fail Mismatch.damaged, past)
   if @repeat is some(at) {
     if at >= restored.trials.size { fail Mismatch.damaged }
-    restored.ask_again(at) catch _ { fail Mismatch.damaged }
+    restored.ask_again(restored.trials[at].changes) catch _ { fail Mismatch.damaged }
+  } else if @repeat_as is some(listed) {
+    if listed.any(at => at >= count) { fail Mismatch.damaged }
+    restored.ask_again(changes_at(listed, count)) catch _ { fail Mismatch.damaged }
   }
 
   restored
 }
 
-fn SavedTrial.restore(self, count: Size) -> Trial {
-  require every at in @changes { at < count }
+fn changes_at(listed: [Size], count: Size) -> Changes {
+  require every at in listed { at < count }
 
-  claim result.changes.size == count and @holds(result)
+  claim result.size == count and lists(listed, result)
 
   var changes = List.filled(count, false)
-  for at in @changes { changes[at] = true }
-  Trial { changes, verdict: @verdict }
+  for at in listed { changes[at] = true }
+  changes
 }

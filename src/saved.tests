@@ -17,7 +17,7 @@ test "any hunt reads back as it was" (actions: List<Action>) {
       :answer(verdict) => if current.step() is :ask(_) { current.answer(verdict) }
       :undo => current.undo()
       :ask_again(at) => if at < current.trials.size {
-        current.ask_again(at) catch _ {}
+        current.ask_again(current.trials[at].changes) catch _ {}
       }
       :tie(a, b) => {
         var tied = current.groups
@@ -56,6 +56,8 @@ test "a damaged hunt is refused" {
     (`"leaders":[0,1,2,3]`, `"leaders":[0,0,1,9]`),
     (`"trials"`, `"repeat":1,"trials"`),
     (`[0,1,2,3],"trials":[{"changes":[0,`, `[0,0,2,3],"repeat":0,"trials":[{"changes":[`),
+    (`"trials"`, `"repeat_as":[4],"trials"`),
+    (`"trials"`, `"repeat_as":[0],"trials"`),
     (`"trials"`, `"extra":1,"trials"`),
     (`"failed"`, `"maybe"`),
   )
