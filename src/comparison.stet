@@ -32,8 +32,7 @@ pub type Comparison {
   root: Node,
   // The byte-order marks of the working and the broken file, which are empty if there's none.
   marks: (List<u8>, List<u8>),
-  // YAML may be compared in another format, as it is if it has several documents.
-  is_yaml: Bool,
+  may_have_aliases: Bool,
 }
 
 const whole_file = "(whole file)"
@@ -68,7 +67,7 @@ pub fn compare(format: Format, working: [u8], broken: [u8]) -> Comparison? {
     unchanged: found.unchanged,
     root,
     marks: (working_mark, broken_mark),
-    is_yaml: format is :yaml or uses_an_anchor(working_rest, broken_rest),
+    may_have_aliases: may_have_aliases(format, working_rest, broken_rest),
   }
 
   if comparison.file_with_all(true) != broken {
@@ -93,8 +92,10 @@ pub fn compare_in_any_format(working: [u8], broken: [u8]) -> Comparison {
 
 pub fn digest(file: [u8]) -> Text { codec.hex(sha256.sha256(file)) }
 
-// A star alone doesn't show that files are YAML, since it may begin a pattern such as *.log.
-fn uses_an_anchor(working: [u8], broken: [u8]) -> Bool {
+// YAML may be compared in another format, as it is if it has several documents. But there a star
+// shows nothing without an anchor, since it may begin a pattern such as *.log.
+fn may_have_aliases(format: Format, working: [u8], broken: [u8]) -> Bool {
+  if format is :yaml { return working.has('*') or broken.has('*') }
   found = Set.of(anchors.marks_in(working) + anchors.marks_in(broken))
   found.any(mark => mark is :anchor(name) and found.has(:alias(name)))
 }
@@ -144,7 +145,7 @@ pub fn Comparison.anchor_ties(self) -> List<List<Size>> {
 pub fn Comparison.lost_aliases(self, changes: [Bool]) -> List<Text> {
   require changes.size == @differences.size
 
-  if @is_yaml { anchors.lost_aliases(split_mark(@file_with(changes)).1) } else { [] }
+  if @may_have_aliases { anchors.lost_aliases(split_mark(@file_with(changes)).1) } else { [] }
 }
 
 // Returns true if reading this file finds just the settings that these changes call for. It may

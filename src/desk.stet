@@ -4,7 +4,7 @@ import io
 import ./comparison { Comparison }
 import ./evidence { Evidence }
 import ./groups { Changes }
-import ./hunt { Hunt }
+import ./hunt { Hunt, Progress }
 import ./saved { SavedHunt }
 import ./search { Step }
 import ./trials { Verdict }
@@ -130,12 +130,12 @@ pub type Found = same | replaced | kept(Text)
 pub fn Desk.new(take places: Places, take current: Hunt) -> Desk {
   claim result.hunt == old current and result.places == old places and not result.is_written
 
-  step = current.step()
+  Progress { step, suspects } = current.progress()
   Desk {
     places,
     is_garbled: is_garbled(current.comparison.value, step),
     lost_aliases: lost_aliases(current.comparison.value, step),
-    suspects: current.progress().suspects,
+    suspects,
     cited: Frozen.of(evidence.behind(current, step)),
     step,
     hunt: current,

@@ -78,7 +78,7 @@ pub data Progress { step: Step, suspects: Changes? }
 
 // Runs the search until it ends, or asks about a file that hasn't been tested. The answers that it
 // takes over on the way are never stored, so they follow any undo or repeat.
-pub fn Hunt.progress(self) -> Progress {
+fn Hunt.search(self) -> Progress {
   claim terminates
   claim if result.step is :ask(question) {
     @groups.keeps_together(question.changes)
@@ -121,6 +121,7 @@ pub fn Hunt.progress(self) -> Progress {
     verdict: @trials[@latest_of(at)].verdict,
   })
 
+  var settled: Size = 0
   loop {
     invariant known.size >= @trials.size
     invariant every at, trial in @trials { known[at].changes == trial.changes }
@@ -130,15 +131,23 @@ pub fn Hunt.progress(self) -> Progress {
 
     decreases untried(known, [], @groups.leaders.size)
 
-    step = search.next_step(known, @groups)
+    step = search.next_step(known, @groups, settled)
     if step is :ask(question) and @verdict_on(question.changes) is some(verdict) {
       taken_over = Trial { changes: question.changes, verdict }
       proof one_less_untried(known, taken_over, [], @groups.leaders.size)
       known.push(taken_over)
+      settled = if verdict is :failed { 0 } else { question.settled }
     } else {
       return Progress { step, suspects: smallest_failing(known, @groups) }
     }
   }
+}
+
+// An open repeat comes before whatever the search would do.
+pub fn Hunt.progress(self) -> Progress {
+  searched = @search()
+  changes = @repeat else return searched
+  Progress { ..searched, step: :ask(Question { changes, purpose: :repeat }) }
 }
 
 pub fn Hunt.step(self) -> Step {
@@ -154,10 +163,9 @@ pub fn Hunt.step(self) -> Step {
     }
   }
 
-  claim if @repeat is none { result == @progress().step }
+  claim if @repeat is none { result == @search().step }
   claim if @repeat is some(changes) { result is :ask(question) and question.changes == changes }
 
-  if @repeat is some(changes) { return :ask(Question { changes, purpose: :repeat }) }
   @progress().step
 }
 

@@ -68,3 +68,14 @@ test "an undo drops an open repeat, and puts up the trial that it took back" {
   hunt.undo()
   expect hunt.picture() == "xx.." and hunt.repeat is none and hunt.trials.size == 2
 }
+
+test "a hunt of 300 equal lines takes over hundreds of answers, and asks for few" {
+  compared = comparison.compare_in_any_format("x y\n".repeat(300), "")
+  var hunt = Hunt.new(compared, Groups.new(300))
+  while hunt.step() is :ask(question) {
+    hunt.answer(if groups.count_changes(question.changes) < 299 { :worked } else { :failed })
+  }
+
+  expect hunt.step() is :done(:minimal(found)) and groups.count_changes(found) == 299
+  expect hunt.trials.size <= 30
+}

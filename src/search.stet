@@ -14,7 +14,8 @@ pub type Purpose =
   | removal     // the suspects without one group
   | repeat      // the user asked for it
 
-pub data Question { changes: Changes, purpose: Purpose }
+// `settled` counts the splits of the suspects that come before this one, and need no trial.
+pub data Question { changes: Changes, purpose: Purpose, settled: Size = 0 }
 
 pub type Outcome =
   | minimal(Changes)
@@ -36,7 +37,8 @@ pub fn Step.changes(self) -> Changes? {
   }
 }
 
-pub fn next_step(trials: [Trial], groups: Groups) -> Step {
+// To save time, `settled` may be that of the last question, if its answer left the same suspects.
+pub fn next_step(trials: [Trial], groups: Groups, settled: Size = 0) -> Step {
   claim terminates
   claim if result is :ask(question) {
     groups.keeps_together(question.changes) and is_new(trials, question.changes)
@@ -76,7 +78,7 @@ pub fn next_step(trials: [Trial], groups: Groups) -> Step {
     return :ask(Question { changes: nothing, purpose: :check_working })
   }
 
-  if next_split(trials, groups, suspects) is some(question) { return :ask(question) }
+  if next_split(trials, groups, suspects, settled) is some(question) { return :ask(question) }
   confirm(trials, groups, suspects)
 }
 
@@ -126,7 +128,7 @@ fn confirm(trials: [Trial], groups: Groups, suspects: [Bool]) -> Step {
 // Cuts the differences into 2, 4, 8 and more parts, and returns the first part of the suspects, or
 // complement of one, that's worth a trial. The cuts don't move as the suspects shrink, so the
 // coarse ones stay settled by the answers that they've had.
-fn next_split(trials: [Trial], groups: Groups, suspects: [Bool]) -> Question? {
+fn next_split(trials: [Trial], groups: Groups, suspects: [Bool], settled: Size) -> Question? {
   proved require groups.keeps_together(suspects)
 
   claim if result is some(question) {
@@ -134,7 +136,7 @@ fn next_split(trials: [Trial], groups: Groups, suspects: [Bool]) -> Question? {
   }
 
   count = groups.difference_count()
-  var part_count = 1
+  var part_count = 1, passed = 0
   while part_count < count {
     part_count *= 2
     part_of = groups.leaders.map(leader => leader * part_count / count)
@@ -143,13 +145,15 @@ fn next_split(trials: [Trial], groups: Groups, suspects: [Bool]) -> Question? {
 
     for purpose in [Purpose.part, Purpose.complement] {
       for chosen in parts {
+        passed += 1
+        if passed <= settled { continue }
         changes = List.filled_by(
           count,
           at => suspects[at] and (part_of[at] == chosen) == (purpose is :part),
         )
         if verdict_on(trials, changes) is none
             and not is_unpromising(trials, groups, suspects, changes) {
-          return Question { changes, purpose }
+          return Question { changes, purpose, settled: passed - 1 }
         }
       }
     }

@@ -126,3 +126,14 @@ test "whatever the answers are, the hunt ends and keeps its rules" (
   expect not removals.has(:failed)
   expect (outcome is :minimal(_)) == not removals.has(:unclear)
 }
+
+test "skipping the splits that were settled doesn't change the search" (verdicts: List<Verdict>) {
+  var answered: List<Trial> = [trial_of("xxxxxxx", :failed)], settled: Size = 0
+  for verdict in [Verdict.worked] + verdicts {
+    step = next_step(answered, Groups.new(7))
+    expect next_step(answered, Groups.new(7), settled) == step
+    :ask(question) = step else break
+    answered.push(Trial { changes: question.changes, verdict })
+    settled = if verdict is :failed { 0 } else { question.settled }
+  }
+}
