@@ -107,6 +107,20 @@ test "a key that's held down answers or undoes only once" {
   expect tester.verdicts() == [:failed] and trial_file() == "a=1\nb=1\nc=1\nd=1\n"
 }
 
+test "a command that's typed into the hunt changes no answer" {
+  var tester = new_tester(
+    working: List.filled_by(20, at => "k{at}=1\n").join(""),
+    broken: List.filled_by(20, at => "k{at}=2\n").join(""),
+  )
+  tester.press("fws")
+  tester.press("udo ufw status", pause: 200ms)
+  expect tester.verdicts() == [:failed, :worked] and tester.screen.contains("Trial 3")
+  expect tester.screen.contains("too soon")
+  tester.press("\t")
+  tester.press("\t\tw", pause: 0ms)
+  expect tester.verdicts() == [:failed, :worked, :worked] and not tester.screen.contains("too soon")
+}
+
 test "an answer about an altered file waits to be confirmed" {
   var tester = new_tester()
   io.save("trial", "edited")
