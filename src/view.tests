@@ -121,6 +121,54 @@ test "a command that's typed into the hunt changes no answer" {
   expect tester.verdicts() == [:failed, :worked, :worked] and not tester.screen.contains("too soon")
 }
 
+table Stroke            | bytes: Str | types_a_character: Bool {
+  w                     | "w"        | true
+  f                     | "f"        | true
+  c                     | "c"        | true
+  u                     | "u"        | true
+  t                     | "t"        | true
+  capital               | "W"        | true
+  accented              | "é"        | true
+  space                 | " "        | true
+  three_tabs            | "\t\t\t"   | false
+  space_on_another_page | "\t\t \t"  | true
+  arrow                 | "\x1b[B"   | false
+  escape                | "\x1b"     | false
+}
+
+table Pause  | length: Duration {
+  instant    | 0ms
+  typing     | 400ms
+  just_short | 699ms
+  enough     | 700ms
+}
+
+test "whatever is typed, an answer or an undo counts just if it comes after a pause" (
+  strokes: List<(Pause, Stroke)>,
+) {
+  var tester = new_tester(), quiet = 0ms
+  tester.press("fw")
+  var expected = tester.verdicts()
+  for (pause, stroke) in strokes {
+    is_asking = tester.screen.contains("Does it work?")
+    _ = tasks.sleep(pause.length)
+    quiet += pause.length
+    tester.session.send_keys(stroke.bytes)
+    tester.render()
+    match stroke {
+      :w | :f | :c | :u if quiet < 700ms => expect tester.screen.contains("Ignored {stroke.name}")
+      :w if is_asking => expected.push(:worked)
+      :f if is_asking => expected.push(:failed)
+      :c if is_asking => expected.push(:unclear)
+      :u => _ = expected.pop()
+      else => {}
+    }
+
+    expect tester.verdicts() == expected
+    if stroke.types_a_character { quiet = 0ms }
+  }
+}
+
 test "an answer about an altered file waits to be confirmed" {
   var tester = new_tester()
   io.save("trial", "edited")
