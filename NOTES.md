@@ -2,7 +2,6 @@
 
 ## Open questions
 - SPEC.md says that an answered trial is never repeated unasked. A trial is known by its set of changes, so the same file can come up twice: with `a=1⏎b=1⏎` against `a=2`, trial 4 is the working file again, and equal lines do it too. Should the earlier answer be taken over, though the result would then cite a trial of other changes?
-- Different keys count however fast they come, so `ufw` typed into the wrong window undoes one answer and gives two. Should an answer wait until its trial has been up for a moment?
 - YAML that's compared by lines, as it is with several documents, is warned of lost aliases, but nothing in it is tied, since it has no settings. Should its lines be tied?
 - In an INI-like file, a value that ends in a backslash takes the next line, as in .properties. So after `dir=C:\logs\`, the next setting is shown as part of `dir`, and `--together` doesn't know its name. Should that depend on the kind of file?
 - The screen and the report show values, even secret ones. Should some be hidden?
@@ -24,7 +23,7 @@
 - The first two trials are the broken and the working configuration. The hunt stops, and offers a repeat, if the broken one isn't seen to fail or the working one fails. It goes on if the working one is unclear.
 - While it narrows, the hunt passes over a set whose changes all worked in a larger trial. It never does that for the final removals.
 - Minimal doesn't mean smallest or only: another set of changes may fail too.
-- `w`, `f`, `c` or `u` within 0.7 seconds of the same key is ignored, so that a held key can't answer trials that weren't tried.
+- `w`, `f`, `c` or `u` is ignored, and the screen says so, within 0.7 seconds of any key that types a character, even a space or a key that was itself ignored. Tab, the arrows, Esc, Enter, Backspace, a paste and keys with Ctrl or Alt don't start that wait. Time that the program spends busy, as on a slow disk, doesn't count toward it.
 - An undo drops an open repeat. If the answer that it takes back was to a repeat, that repeat is open again, unless it now splits a group.
 - Groups are saved with the hunt, and `--together` adds to them. `--report` ignores it. A name that neither file has is refused. A name with no numbers covers every repeat, so `server.host` is also `server#2.host`. A setting in a section that's one difference stands for that difference.
 - When groups change, every answer is kept, but a trial that splits a group no longer counts and can't be repeated.

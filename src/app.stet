@@ -3,9 +3,7 @@ import ./desk { Desk, Found, Trouble }
 import ./groups { Groups }
 import ./hunt { Hunt }
 import ./trials { Verdict }
-
-// A key that's held down starts to repeat within this time, and no test by hand is as quick.
-const repeat_delay = 700ms
+import ./typing { Typing }
 
 pub data Notice { text: Text, is_warning: Bool = false }
 
@@ -15,8 +13,7 @@ pub table Page | title: Str {
   differences  | "Differences"
 }
 
-// The pages can change the hunt only through these methods. `unless_repeated` just runs another,
-// and `begin` comes before the first key.
+// The pages can change the hunt only through these methods. `begin` comes before the first key.
 pub type App {
   pub readonly desk: Desk,
   // The trial file and the hunt's folder, as the user named them.
@@ -30,29 +27,27 @@ pub type App {
   pub readonly notice: Notice? = none,
   // An answer that waits for the user to confirm it, because the trial file had been altered.
   pub readonly doubted: Verdict? = none,
-  last_press: (Char, MonotonicTime)? = none,
+  pub typing: Typing = Typing.new(),
 }
-  claim every pub method except [unless_repeated] {
-    @desk.hunt.comparison == old @desk.hunt.comparison
-  }
+  claim every pub method { @desk.hunt.comparison == old @desk.hunt.comparison }
   // Settings that are tied stay tied until the user separates them.
-  claim every pub method except [begin, unless_repeated, separate] {
+  claim every pub method except [begin, separate] {
     @desk.hunt.groups.includes(old @desk.hunt.groups)
   }
   // Only an undo takes away an answer.
-  claim every pub method except [begin, unless_repeated, undo] {
+  claim every pub method except [begin, undo] {
     (old @desk.hunt.trials).is_prefix_of(@desk.hunt.trials)
   }
   // Only an answer adds one.
-  claim every pub method except [begin, unless_repeated, answer, confirm_doubted] {
+  claim every pub method except [begin, answer, confirm_doubted] {
     @desk.hunt.trials.is_prefix_of(old @desk.hunt.trials)
   }
   // Only the user's own request brings back a trial.
-  claim every pub method except [begin, unless_repeated, ask_again, undo] {
+  claim every pub method except [begin, ask_again, undo] {
     @desk.hunt.repeat is none or @desk.hunt.repeat == old @desk.hunt.repeat
   }
   // An answer that waits is never carried over to another trial.
-  claim every pub method except [begin, unless_repeated, answer] {
+  claim every pub method except [begin, answer] {
     @doubted is none or (@doubted == old @doubted and @desk.hunt == old @desk.hunt)
   }
 
@@ -78,19 +73,6 @@ pub fn App.begin(edit self, take first: Hunt, is_resumed: Bool) {
     (true, :same) => "Resumed. {@trial_name} still holds this trial."
     (true, _) => "Resumed. {@trial_name} has just been written, so test it afresh."
   })
-}
-
-// Runs a key's action, unless that key is held down or was pressed twice. Otherwise one slip would
-// answer trials that were never tried, or undo a day's work.
-pub fn App.unless_repeated(edit self, key: Char, action: fn(edit App)) {
-  if @last_press is some((last, time)) and last == key and Clock.monotonic() - time < repeat_delay {
-    @notice = Notice { text: "Pressed twice in a moment, so {key} counted only once." }
-  } else {
-    action(edit self)
-  }
-
-  // The time is read afterward, so that a slow disk can't use up the delay.
-  @last_press = (key, Clock.monotonic())
 }
 
 pub fn App.answer(edit self, verdict: Verdict) {

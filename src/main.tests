@@ -441,6 +441,20 @@ test "of two answers that a saved hunt has for one file, the later stands" with 
   })
 }
 
+test "a key that waited for a slow disk still came too soon" with scenarios {
+  with_files(() => {
+    program = launch()
+    press(program, "f")
+    (keys, answers) = each(("wf", 2), ("tu", 1))
+    if keys == "tu" { write_file("trial", "edited") }
+    scenarios.set_disk_fault(:slow(2s))
+    program.type_text(keys)
+    wait(1m)
+    expect saved_answer_count() == answers and screen(program).contains("too soon")
+    quit(program)
+  })
+}
+
 type Setting = Size where it < 4
 type Row = Size where it < 8
 

@@ -42,10 +42,7 @@ pub fn show(edit state: App) {
 
   if state.desk.step is :ask(_) {
     for verdict in Verdict.all {
-      key = key_of(verdict)
-      if ui.is_pressed(:char(key), help: verdict.words) {
-        state.unless_repeated(key, (edit same) => same.answer(verdict))
-      }
+      if ui.is_pressed(:char(key_of(verdict)), help: verdict.words) { state.answer(verdict) }
     }
   }
 
@@ -55,9 +52,7 @@ pub fn show(edit state: App) {
     state.ask_again(trial)
   }
 
-  if ui.is_pressed(:char('u'), help: "undo") {
-    state.unless_repeated('u', (edit same) => same.undo())
-  }
+  if ui.is_pressed(:char('u'), help: "undo") { state.undo() }
 
   if state.desk.step.changes() is not none and ui.is_pressed(:char('t'), help: "write file") {
     state.write_again()

@@ -7,8 +7,16 @@ import ./differences_page
 import ./trial_page
 import ./trials { Verdict }
 
-// This runs again after every key, so it changes the state only inside a handler.
+// Every character goes to `typing` first, whichever page or dialog is up.
 pub fn show(edit state: App) {
+  now = Clock.monotonic()
+  ui.intercept_keys(event => event is :key(:char(key), :plain) and not state.typing.admit(key, now))
+  show_screen(edit state)
+  state.typing.discount(Clock.monotonic() - now)
+}
+
+// This runs again after every key, so it changes the state only inside a handler.
+fn show_screen(edit state: App) {
   compared = state.desk.hunt.comparison
   ui.row(gap: 2, () => {
     ui.label("Which setting broke it?", style: Style { bold: true })
@@ -26,6 +34,13 @@ pub fn show(edit state: App) {
 
   if state.notice is some(notice) {
     ui.text(notice.text, style: Style { color: if notice.is_warning { :red } else { :cyan } })
+  }
+
+  // This leaves the notice up, since the first of the stray keys may have counted.
+  if state.typing.ignored is some(key) {
+    ui.text("Ignored {key}, which came too soon after another key.", style: Style {
+      color: :yellow,
+    })
   }
 
   if ui.is_pressed(:tab, help: "page") {

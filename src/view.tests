@@ -102,8 +102,9 @@ test "a key that's held down answers or undoes only once" {
   tester.press("fw")
   tester.press("w", pause: 600ms)
   tester.press("w".repeat(50), pause: 30ms)
-  expect tester.verdicts() == [:failed, :worked] and tester.screen.contains("counted only once")
-  tester.press("uuuu", pause: 30ms)
+  expect tester.verdicts() == [:failed, :worked] and tester.screen.contains("Ignored w")
+  tester.press("u")
+  tester.press("uuu", pause: 30ms)
   expect tester.verdicts() == [:failed] and trial_file() == "a=1\nb=1\nc=1\nd=1\n"
 }
 

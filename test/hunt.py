@@ -70,7 +70,7 @@ while report().startswith("Unfinished"):
         assert read_trial() == changed
 
     key, words = (b"f", "fails") if {"s3.k4", "s6.k9"} <= changed else (b"w", "works")
-    time.sleep(0.8)  # Any sooner, and the same key again would be taken for one that's held down.
+    time.sleep(0.8)  # Any sooner, and the key would be ignored.
     run.press(key, f"Trial {len(asked)}: {words}".encode())
 
 run.press(b"q", b"Minimal")

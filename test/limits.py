@@ -9,24 +9,29 @@ import shutil
 import struct
 import subprocess
 import termios
+import time
 
 PROGRAM = os.environ["PROGRAM"]
 
 
 def play(arguments, keys, before_keys=lambda: None):
-    """Types the keys at the first screen, and returns the exit code and all that was printed."""
+    """Types each key once the last answer is shown, and returns the exit code and all that was printed."""
     keyboard, terminal = pty.openpty()
     fcntl.ioctl(terminal, termios.TIOCSWINSZ, struct.pack("4H", 24, 80, 0, 0))
     process = subprocess.Popen([PROGRAM, *arguments], stdin=terminal, stdout=terminal, stderr=terminal)
     os.close(terminal)
-    output = b""
+    output, typed = b"", 0
     try:
         while select.select([keyboard], [], [], 30)[0] and (chunk := os.read(keyboard, 65536)):
             output += chunk
-            if keys and b"quit" in output:
-                before_keys()
-                os.write(keyboard, keys)
-                keys = b""
+            if typed < len(keys) and (b"Trial %d: " % typed if typed else b"quit") in output:
+                if typed:
+                    time.sleep(0.8)  # Any sooner, and an answer would be ignored.
+                else:
+                    before_keys()
+                # Ctrl-L asks for a whole new frame.
+                os.write(keyboard, bytes([keys[typed]]) + b"\x0c")
+                typed += 1
     except OSError:
         pass  # On Linux, this is how a read says that the program has closed the terminal.
 
