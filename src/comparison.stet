@@ -130,6 +130,11 @@ pub fn Comparison.file_with(self, changes: [Bool]) -> List<u8> {
 
 pub fn Comparison.digest_with(self, changes: [Bool]) -> Text { digest(@file_with(changes)) }
 
+// Says that these changes make a file with this digest.
+pub spec fn Comparison.makes(self, changes: [Bool], wanted: [u8]) -> Bool {
+  @digest_with(changes) returns _ and @digest_with(changes) == wanted
+}
+
 pub fn Comparison.is_garbled(self, changes: [Bool]) -> Bool {
   require changes.size == @differences.size
 

@@ -3,7 +3,9 @@
 import ./comparison { Comparison }
 import ./groups { Changes, Groups }
 import ./search { Question, Step, without_group }
-import ./trials { Trial, Verdict, is_new, one_less_untried, smallest_failing, untried }
+import ./trials {
+  Trial, Verdict, find_latest, is_new, one_less_untried, smallest_failing, untried, was_seen,
+}
 
 pub type Hunt {
   pub readonly comparison: Frozen<Comparison>,
@@ -16,10 +18,8 @@ pub type Hunt {
   claim @groups.leaders.size == @comparison.differences.size
   claim every trial in @trials { trial.changes.size == @groups.leaders.size }
   claim @digests.size == @trials.size
-  claim every at, trial in @trials { @digests[at] == @comparison.digest_with(trial.changes) }
-  claim if @repeat is some(changes) {
-    @groups.keeps_together(changes) and @digests.has(@comparison.digest_with(changes))
-  }
+  claim every at, trial in @trials { @comparison.makes(trial.changes, @digests[at]) }
+  claim if @repeat is some(changes) { @groups.keeps_together(changes) and @was_tested(changes) }
   claim every method { @comparison == old @comparison }
   // Only the user's own request changes the groups.
   claim every method except [regroup] { @groups == old @groups }
@@ -38,6 +38,29 @@ pub fn Hunt.new(take compared: Comparison, take tied: Groups, take past: List<Tr
 
   digests = past.map(trial => compared.digest_with(trial.changes))
   Hunt { comparison: Frozen.of(compared), groups: tied, trials: past, digests }
+}
+
+// Says that some trial had the file that these changes make.
+spec fn Hunt.was_tested(self, changes: [Bool]) -> Bool {
+  any digest in @digests { @comparison.makes(changes, digest) }
+}
+
+// Says that the last trial of the file that these changes make had this verdict.
+spec fn Hunt.saw(self, changes: [Bool], verdict: Verdict) -> Bool {
+  opaque
+  any at in 0..@trials.size {
+    @comparison.makes(changes, @digests[at])
+      and is_last(@digests, at, @digests[at])
+      and @trials[at].verdict == verdict
+  }
+}
+
+proof fn Hunt.one_verdict_stands(self) {
+  claim every changes: Changes {
+    every a: Verdict {
+      every b: Verdict { not @saw(changes, a) or not @saw(changes, b) or a == b }
+    }
+  }
 }
 
 // Returns the position of the trial whose answer stands for the file that these changes make.
@@ -64,11 +87,9 @@ spec fn is_last(digests: [Text], at: Int, digest: [u8]) -> Bool {
 }
 
 // Returns the latest answer for the file that these changes make, whichever changes made it then.
-pub fn Hunt.verdict_on(self, changes: [Bool]) -> Verdict? {
-  claim (result is none) == not @digests.has(@comparison.digest_with(changes))
-  claim every at, trial in @trials {
-    if is_last(@digests, at, @comparison.digest_with(changes)) { result == trial.verdict }
-  }
+fn Hunt.verdict_on(self, changes: [Bool]) -> Verdict? {
+  claim (result is none) == not @was_tested(changes)
+  claim if result is some(verdict) { @saw(changes, verdict) }
 
   @trials[try @find_tested(changes)].verdict
 }
@@ -83,37 +104,37 @@ fn Hunt.search(self) -> Progress {
   claim if result.step is :ask(question) {
     @groups.keeps_together(question.changes)
       and is_new(@trials, question.changes)
-      and not @digests.has(@comparison.digest_with(question.changes))
+      and not @was_tested(question.changes)
   }
 
   claim if result.step is :done(:minimal(found) | :unconfirmed(found)) {
-    @groups.keeps_together(found) and @verdict_on(found) == :failed
+    @groups.keeps_together(found) and @saw(found, :failed)
   }
 
   claim if result.step is :done(:minimal(found)) {
     every at in 0..found.size {
-      not found[at] or @verdict_on(without_group(found, @groups, @groups.leaders[at])) == :worked
+      not found[at] or @saw(without_group(found, @groups, @groups.leaders[at]), :worked)
     }
   }
 
   claim if result.step is :done(:unconfirmed(found)) {
     (every at in 0..found.size {
-      not found[at] or @verdict_on(without_group(found, @groups, @groups.leaders[at])) is not none
+      not found[at] or @was_tested(without_group(found, @groups, @groups.leaders[at]))
     })
       and any at in 0..found.size {
-        found[at] and @verdict_on(without_group(found, @groups, @groups.leaders[at])) != :worked
+        found[at] and not @saw(without_group(found, @groups, @groups.leaders[at]), :worked)
       }
   }
 
   // It ends without a result only if no failure stands, or if the working file's does.
   claim if result.step is :done(:not_reproduced) {
     every trial in @trials {
-      not @groups.keeps_together(trial.changes) or @verdict_on(trial.changes) != :failed
+      not @groups.keeps_together(trial.changes) or not @saw(trial.changes, :failed)
     }
   }
 
   claim if result.step is :done(:working_fails) {
-    @verdict_on(List.filled(@groups.leaders.size, false)) == :failed
+    @saw(List.filled(@groups.leaders.size, false), :failed)
   }
 
   var known = List.filled_by(@trials.size, at => Trial {
@@ -126,7 +147,7 @@ fn Hunt.search(self) -> Progress {
     invariant known.size >= @trials.size
     invariant every at, trial in @trials { known[at].changes == trial.changes }
     invariant every trial in known {
-      trial.changes.size == @groups.leaders.size and @verdict_on(trial.changes) == trial.verdict
+      trial.changes.size == @groups.leaders.size and @saw(trial.changes, trial.verdict)
     }
 
     decreases untried(known, [], @groups.leaders.size)
@@ -138,6 +159,15 @@ fn Hunt.search(self) -> Progress {
       known.push(taken_over)
       settled = if verdict is :failed { 0 } else { question.settled }
     } else {
+      proof @one_verdict_stands()
+      prove every trial in known {
+        find_latest(known, trial.changes) is some(at) and known[at].verdict == trial.verdict
+      }
+
+      prove every trial in known {
+        was_seen(known, trial.changes, trial.verdict) and @was_tested(trial.changes)
+      }
+
       return Progress { step, suspects: smallest_failing(known, @groups) }
     }
   }
@@ -154,6 +184,7 @@ pub fn Hunt.step(self) -> Step {
   claim if result is :ask(question) {
     @groups.keeps_together(question.changes)
       and (is_new(@trials, question.changes) or @repeat == question.changes)
+      and (not @was_tested(question.changes) or @repeat == question.changes)
   }
 
   // Nobody is asked about the same bytes twice, unless they asked to be.
@@ -192,22 +223,16 @@ pub fn Hunt.undo(edit self) {
   claim @trials == (old @trials).first_items(max((old @trials).size - 1, 0))
   claim @repeat
     == if (old @trials).last() is some(last)
-        and @digests.has(@comparison.digest_with(last.changes))
+        and @was_tested(last.changes)
         and @groups.keeps_together(last.changes) {
           some(last.changes)
         } else {
           none
         }
 
-  // An undo brings back no file but the one whose answer it took back.
-  claim if @step() is :ask(question) {
-    not (old @digests).has(@comparison.digest_with(question.changes))
-      or (old @digests).last() == @comparison.digest_with(question.changes)
-  }
-
   last = @trials.pop() else return
-  _ = @digests.pop()
-  was_repeat = @find_tested(last.changes) is not none
+  digest = @digests.remove(@trials.size)
+  was_repeat = @digests.has(digest)
   @repeat = if was_repeat and @groups.allows(last.changes) { last.changes } else { none }
 }
 
@@ -217,8 +242,7 @@ pub type Unrepeatable = splits_group | untested
 pub fn Hunt.ask_again(edit self, changes: [Bool]) {
   require changes.size == @groups.leaders.size
 
-  claim succeeds
-    == (@groups.keeps_together(changes) and @digests.has(@comparison.digest_with(changes)))
+  claim succeeds == (@groups.keeps_together(changes) and @was_tested(changes))
   claim if succeeds { @repeat == changes } else { @repeat == old @repeat }
 
   if not @groups.allows(changes) { fail Unrepeatable.splits_group }
@@ -265,4 +289,17 @@ pub fn undo_reverses_an_answer(earlier: Hunt, verdict: Verdict) -> Bool {
   later.answer(verdict)
   later.undo()
   later == earlier
+}
+
+// An undo brings back no file but the one whose answer it took back.
+pub fn step_after_undo(earlier: Hunt) -> Step {
+  claim if result is :ask(question) {
+    every tested in earlier.digests {
+      not earlier.comparison.makes(question.changes, tested) or earlier.digests.last() == tested
+    }
+  }
+
+  var later = copy earlier
+  later.undo()
+  later.step()
 }

@@ -59,8 +59,10 @@ spec fn SavedHunt.is_about(self, compared: Comparison) -> Bool {
 }
 
 // A hunt that's saved and then resumed has the same groups, answers and open repeat.
-pub proof fn reads_back(current: Hunt) {
-  claim decode(encode(current)).restore(current.comparison.value) == current
+pub fn reads_back(current: Hunt) -> Hunt {
+  claim succeeds and result == current
+
+  decode(encode(current)).restore(current.comparison.value)
 }
 
 pub fn encode(current: Hunt) -> Text { json.encode(SavedHunt.of(current)) }
