@@ -124,6 +124,9 @@ pub fn App.undo(edit self) {
   message = "Took back \"{last.verdict.words}\" for trial {next.trials.size}."
   next.undo()
   @move_to(next, message)
+
+  // This makes the proof much quicker.
+  prove @desk.hunt.groups.leaders == old @desk.hunt.groups.leaders
 }
 
 pub fn App.ask_again(edit self, trial: Size) {

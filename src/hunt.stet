@@ -55,14 +55,6 @@ spec fn Hunt.saw(self, changes: [Bool], verdict: Verdict) -> Bool {
   }
 }
 
-proof fn Hunt.one_verdict_stands(self) {
-  claim every changes: Changes {
-    every a: Verdict {
-      every b: Verdict { not @saw(changes, a) or not @saw(changes, b) or a == b }
-    }
-  }
-}
-
 // Returns the position of the trial whose answer stands for the file that these changes make.
 pub fn Hunt.find_tested(self, changes: [Bool]) -> Size? {
   find_last(@digests, @comparison.digest_with(changes))
@@ -159,17 +151,26 @@ fn Hunt.search(self) -> Progress {
       known.push(taken_over)
       settled = if verdict is :failed { 0 } else { question.settled }
     } else {
-      proof @one_verdict_stands()
-      prove every trial in known {
-        find_latest(known, trial.changes) is some(at) and known[at].verdict == trial.verdict
-      }
-
-      prove every trial in known {
-        was_seen(known, trial.changes, trial.verdict) and @was_tested(trial.changes)
-      }
-
+      proof @agrees_with(known)
       return Progress { step, suspects: smallest_failing(known, @groups) }
     }
+  }
+}
+
+// What the search is told of a set of changes is the only verdict that stands for its file.
+proof fn Hunt.agrees_with(self, known: List<Trial>) {
+  require every trial in known { @saw(trial.changes, trial.verdict) }
+
+  claim every trial in known {
+    was_seen(known, trial.changes, trial.verdict) and @was_tested(trial.changes)
+  }
+
+  claim every trial in known {
+    every verdict: Verdict { not @saw(trial.changes, verdict) or verdict == trial.verdict }
+  }
+
+  prove every trial in known {
+    find_latest(known, trial.changes) is some(at) and known[at].verdict == trial.verdict
   }
 }
 
