@@ -72,6 +72,16 @@ for kind in ["json", "yaml", "ini", "lines"]:
     report = subprocess.run([PROGRAM, *arguments, "--report"], capture_output=True, check=True)
     assert report.stdout.count("0 → ".encode()) == 20000
 
+# Each of 10,000 anchors is tied to its own alias.
+for name, pair in [("good", "a{n}: &v{n} 1\nu{n}: *v{n}\n"), ("bad", "a{n}: 1\nu{n}: 1\n")]:
+    with open(name, "w") as file:
+        file.writelines(pair.format(n=n) for n in range(10000))
+
+code, output = play(["good", "bad", "trial.anchors", "--hunt", "anchors"], b"fwfq")
+assert code == 0 and "10,000 of 20,000 changes" in output and "no anchor" not in output, output[-500:]
+with open("anchors/hunt.json") as file:
+    assert json.load(file)["leaders"] == [at - at % 2 for at in range(20000)]
+
 os.mkfifo("pipe")
 code, output = play(["good", "bad", "pipe"], b"")
 assert code == 1 and "ordinary file" in output, output
