@@ -120,7 +120,7 @@ fn Hunt.search(self) -> Progress {
 
   // It ends without a result only if no failure stands, or if the working file's does.
   claim if result.step is :done(:not_reproduced) {
-    every trial in @trials {
+    not @trials.is_empty() and every trial in @trials {
       not @groups.keeps_together(trial.changes) or not @saw(trial.changes, :failed)
     }
   }
