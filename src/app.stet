@@ -124,9 +124,6 @@ pub fn App.undo(edit self) {
   message = "Took back \"{last.verdict.words}\" for trial {next.trials.size}."
   next.undo()
   @move_to(next, message)
-
-  // This makes the proof much quicker.
-  prove @desk.hunt.groups.leaders == old @desk.hunt.groups.leaders
 }
 
 pub fn App.ask_again(edit self, trial: Size) {
@@ -209,6 +206,9 @@ fn App.move_to(edit self, take next: Hunt, message: Str) {
   proved require next.comparison == @desk.hunt.comparison
 
   claim @desk.hunt == old next or (@desk.hunt == old @desk.hunt and was_stopped())
+
+  // This follows, but callers' proofs are quicker with a claim that names no calls.
+  claim identical(@desk.hunt, old next) or identical(@desk.hunt, old @desk.hunt)
 
   @doubted = none
   found = @desk.move_to(next) catch trouble { return @explain(trouble) }

@@ -176,6 +176,7 @@ pub fn Desk.move_to(edit self, take next: Hunt) -> Found {
 
   // The hunt doesn't move on, and nor does the trial file, until the move is on the disk.
   claim @hunt == if save_hunt(@places, old next) returned _ { old next } else { old @hunt }
+  claim identical(@hunt, old next) or identical(@hunt, old @hunt)
   claim (fails :not_saved(_)) == save_hunt failed _
   claim if succeeds { save_hunt returned _ and @hunt == old next }
   claim before Desk.replace_trial_file(_, _) { save_hunt returned _ }
