@@ -1,8 +1,8 @@
 # Notes
 
 ## Open questions
-- YAML that's compared by lines, as it is with several documents, is warned of lost aliases, but nothing in it is tied, since it has no settings. Should its lines be tied?
-- Only `w`, `f`, `c` and `u` wait for a pause. So stray typing can still quit, open a repeat, tie or separate on the Differences page, or confirm an answer about an altered file with `y`. Should those keys wait too?
+- A block of YAML text that ends its file with no line break, or that keeps its blank lines (`|+`), can gain a line break from a new neighbor. In an item that bends rule 9. The trial has the garbled warning, as it does for a setting. Should the block's header be rewritten instead?
+- A YAML item in braces, such as `- {name: a, port: 1}`, pairs by its key but is one setting, as any mapping in braces is. Should those be compared inside?
 
 ## Rules that must always hold
 1. Settings that I declared inseparable always change together.
@@ -13,6 +13,8 @@
 6. The trial file is my working configuration with exactly the changes on the screen, and my answer is recorded against those.
 7. My two configurations are never written to, and nothing that I had in the trial file is lost.
 8. I'm never given a trial that has an alias without an anchor above it, unless I'm warned.
+9. Every list in a trial has exactly the items, values and order that the changes on the screen call for. No item or document is lost, doubled or run into its neighbor.
+10. If both of my JSON or YAML files load, so does every trial, unless I'm warned or they're compared by lines.
 
 ## Other rules
 - The first two trials are the broken and the working configuration. The hunt stops, and offers a repeat, if the broken one isn't seen to fail or the working one fails. It goes on if the working one is unclear.
@@ -27,7 +29,9 @@
 - A hunt isn't resumed if either configuration has changed by a byte, if its file is damaged, or while another run has it open.
 - Opening a finished hunt leaves the trial file alone until `t` is pressed.
 - The trial file has to be an ordinary file, or a symbolic link to one. While it leads to a configuration or to hunt.json, it isn't written and no answer is taken. A new one is private if either configuration isn't readable by everyone.
-- The saved hunt has the settings' names and no values.
+- The saved hunt has the settings' names, which include items' keys, and no other values.
+- A hunt that was saved before lists were compared by item keeps each list as one setting, and several documents as lines, for as long as it lasts.
+- A name that's too long for the screen loses its start. So do the names of a group, taken as one, in a result's "without" row. The report gives them whole.
 - A repeated name is numbered, as in `server#2`, and a TOML table that follows a `[[server]]` is named after it, as in `server#2.tls`. A line is `line 12` by its place in the working file, or `new line 12` by its place in the broken one.
 - A setting or a section has changed if anything but spacing differs before its value, as with `export`, `:` for `=`, quotes around a YAML key, or `[[s]]` for `[s]`. Such a section is one difference.
 - A changed setting brings its own spacing and any comment on its line. An added or removed one also brings or takes the comments above it.
@@ -37,7 +41,19 @@
 - The line breaks that end a block of YAML text are part of its value wherever YAML counts them.
 - In an INI-like trial, a setting loses any indentation that would put it further in than the ones above it, unless it's further in in its own file too.
 - A trial whose settings run together, as when one ends in a backslash and gains a neighbor, is still written and can be answered. The screen warns of it, and so does the report if that's the result.
-- A new hunt on files that are read as YAML takes each anchor that some difference adds or removes, and ties all the differences that add or remove it or an alias of it. Each setting of a mapping that only one file has adds or removes that mapping's anchor. An anchor that both files have on one setting ties nothing. Two anchors with one name are taken as one.
+- A new hunt on files that are read as YAML takes each anchor that some difference adds or removes, and ties all the differences that add or remove it or an alias of it. Each setting of a mapping that only one file has adds or removes that mapping's anchor. An anchor that both files have on one setting ties nothing. Two anchors with one name in one document are taken as one. Nothing is tied in files that are compared by lines.
 - Those are ordinary groups: they join declared ones, `s` separates them, and a resumed hunt isn't tied afresh.
 - A trial that has an alias with no anchor above it, in its own document, is still written and can be answered. The screen names up to 20 such aliases and counts the rest, and the report names all of a result's. Files that aren't read as YAML get this warning only if the two have, between them, an anchor and an alias of one name.
 - The exit code is 0 after `q` or a report, 1 if the hunt can't start, 2 for a wrong command line, and 130 after Ctrl-C.
+
+### Lists and documents
+- A JSON list, or a YAML list with dashes, that both files have is a section. A list, an item or a document that only one file has is one difference. So is a YAML list in brackets, one that's indented or anchored differently in the two files, and any INI-like list. A file that's a list, against one that's a mapping, is `(whole file)`.
+- An item's key is a mapping's `name`, or else its `id`, if that's text or a number. For text, it's what precedes the first `=`, if that's one or more letters, digits, `_`, `-` and `.`. Quotes, anchors, tags and comments aren't part of a key. `true`, `false`, null and an alias aren't text, but `yes` and `on` are.
+- Items pair by key, and a repeated key is treated as a repeated name is. Of those with no key, equal ones pair first, so as to keep the most items in order, counting those with keys. The rest pair off in order if they follow the same paired item, or none, in both files.
+- Items are equal whatever their comments, spacing, quotes or order of settings. Once they're paired, other quotes or another comment on a value's line is a change, as it is for any setting.
+- An item with no key is `item 2` by its place in the working list, or `new item 2` by its place in the broken one.
+- If paired items are in different orders, that's the difference `(order)` in their list. An item that only one file has goes after the nearest paired item above it in that file, or else first. Where added and removed items meet, the added ones come first.
+- An emptied list is `[]`. In YAML that's on the line below its key. The comments above a list's first item stay at the top of the list.
+- Each item of a YAML `!!omap` or `!!pairs` is one setting, since it wouldn't load with more keys or fewer.
+- If either YAML file has several documents, they follow the rules for items. The key is `kind/metadata.name`, and without both it's `document 2` or `new document 2`. A trial may have no documents. `---`, `...` and a document that's empty or only comments are layout.
+- Files aren't read as YAML if they have any directive but the same opening `%YAML`, or a document that's several lines of bare text, as below Markdown's front matter.
