@@ -1,5 +1,7 @@
 // Matches the entries of a block in the working configuration with those in the broken one.
+import ./items { Identity }
 import ./outline { Entry }
+import ./pairs { Pairs }
 
 // An entry's position in each block that has it.
 pub type Match = both(working: Size, broken: Size) | removed(working: Size) | added(broken: Size)
@@ -13,44 +15,70 @@ pub data Matching {
 }
 
 pub fn match_entries(working: [Entry], broken: [Entry]) -> Matching {
-  // A name may be repeated. Equal entries are paired first, so that removing one of several doesn't
-  // look like a change to all those after it.
-  var in_broken = List<Size?>.filled(working.size, none)
-  var in_working = List<Size?>.filled(broken.size, none)
-  for compares_values in [true, false] {
-    var unpaired = Map<(Text, Bool, List<u8>), List<Size>>()
-    for at, entry in reverse broken {
-      if in_working[at] is none {
-        unpaired.get_or_insert(key_of(entry, compares_values), []).push(at)
-      }
-    }
+  (of_working, of_broken) =
+    matches_in_each(pair_by_name(working, broken, at => working[at].name, at => broken[at].name))
+  Matching.of_orders(
+    interleave(of_working, of_broken).sorted_by(found => found.is_open_ended(working, broken)),
+    interleave(of_broken, of_working).sorted_by(found => found.is_open_ended(working, broken)),
+  )
+}
 
-    for at, entry in working {
-      if in_broken[at] is not none { continue }
-      edit candidates = unpaired.get(key_of(entry, compares_values)) else continue
-      partner = candidates.pop() else continue
-      (in_broken[at], in_working[partner]) = (partner, at)
-    }
+// `ours` identifies the working items, and `theirs` the broken ones.
+pub fn match_items(
+  working: [Entry],
+  broken: [Entry],
+  ours: [Identity],
+  theirs: [Identity],
+) -> Matching {
+  var paired = pair_by_name(working, broken, at => ours[at].key(), at => theirs[at].key())
+  items.pair_keyless(edit paired, ours, theirs)
+  (of_working, of_broken) = matches_in_each(paired)
+
+  // Added items come before removed ones in both orders, which so differ only as the paired ones
+  // do.
+  shared = of_broken.filter(found => found is :both(_, _))
+  Matching.of_orders(
+    interleave(of_working, of_broken),
+    interleave(interleave(shared, of_working), of_broken),
+  )
+}
+
+// A name may be repeated. Equal entries are paired first, so that removing one of several doesn't
+// look like a change to all those after it.
+fn pair_by_name(
+  working: [Entry],
+  broken: [Entry],
+  working_name: fn(Size) -> Text?,
+  broken_name: fn(Size) -> Text?,
+) -> Pairs {
+  var paired = Pairs.new(working.size, broken.size)
+  for compares_values in [true, false] {
+    paired.pair_off<EntryKey>(
+      at => key_of(try working_name(at), working[at], compares_values),
+      at => key_of(try broken_name(at), broken[at], compares_values),
+    )
   }
 
-  of_working = List<Match>.filled_by(working.size, at => {
-    if in_broken[at] is some(partner) { :both(at, partner) } else { :removed(at) }
+  paired
+}
+
+// Returns the match of each working entry, and of each broken one.
+fn matches_in_each(paired: Pairs) -> (List<Match>, List<Match>) {
+  of_working = List<Match>.filled_by(paired.in_broken.size, at => {
+    if paired.in_broken[at] is some(partner) { :both(at, partner) } else { :removed(at) }
   })
 
-  of_broken = List<Match>.filled_by(broken.size, at => {
-    if in_working[at] is some(partner) { :both(partner, at) } else { :added(at) }
+  of_broken = List<Match>.filled_by(paired.in_working.size, at => {
+    if paired.in_working[at] is some(partner) { :both(partner, at) } else { :added(at) }
   })
 
-  matches =
-    interleave(of_working, of_broken).sorted_by(found => found.is_open_ended(working, broken))
+  (of_working, of_broken)
+}
+
+fn Matching.of_orders(take matches: List<Match>, in_broken_order: [Match]) -> Matching {
   var position_of = Map<Match, Size>()
   for at, found in matches { position_of[found] = at }
-  Matching {
-    matches,
-    broken_order: interleave(of_broken, of_working)
-      .sorted_by(found => found.is_open_ended(working, broken))
-      .map(found => position_of[found]),
-  }
+  Matching { matches, broken_order: in_broken_order.map(found => position_of[found]) }
 }
 
 fn Match.is_open_ended(self, working: [Entry], broken: [Entry]) -> Bool {
@@ -60,8 +88,10 @@ fn Match.is_open_ended(self, working: [Entry], broken: [Entry]) -> Bool {
   }
 }
 
-fn key_of(entry: Entry, compares_values: Bool) -> (Text, Bool, List<u8>) {
-  (entry.name, entry.is_open_ended, if compares_values { entry.label + entry.value } else { [] })
+type EntryKey = (Text, Bool, List<u8>)
+
+fn key_of(take name: Text, entry: Entry, compares_values: Bool) -> EntryKey {
+  (name, entry.is_open_ended, if compares_values { entry.label + entry.value } else { [] })
 }
 
 // Returns `base`, with each entry that only `other` has placed after the last shared one before it.

@@ -20,13 +20,18 @@ pub data Entry {
   block: Block? = none,
 }
 
+// What a block's entries are. Only settings have names.
+pub type Kind = settings | json_items
+
 pub data Block {
+  kind: Kind = :settings,
   opening: List<u8> = [],
   entries: List<Entry> = [],
   closing: List<u8> = [],
   // What has to stand in for the entries if a trial has none of them.
   filler: List<u8> = [],
-  // The entries of two blocks can be mixed only if this is the same in both.
+  // The entries of two blocks can be mixed only if this is the same in both. In YAML it's the
+  // margin, and then any anchor or tag.
   shape: List<u8> = [],
 }
 
