@@ -5,7 +5,7 @@ import ./anchor_ties
 import ./anchors
 import ./formats { Format }
 import ./matching
-import ./outline { Block, Entry }
+import ./outline { Block, Entry, Lists }
 import ./template { Choice, Node, Side, Wording }
 
 pub type Edit =
@@ -24,6 +24,7 @@ pub data Difference {
 
 pub type Comparison {
   pub readonly format: Format,
+  pub readonly lists: Lists,
   pub readonly working_digest: Text,
   pub readonly broken_digest: Text,
   pub readonly differences: List<Difference>,
@@ -39,8 +40,14 @@ const whole_file = "(whole file)"
 const byte_order_mark: [u8; 3] = [0xef, 0xbb, 0xbf]
 
 // Returns none unless both files are in this format.
-pub fn compare(format: Format, working: [u8], broken: [u8]) -> Comparison? {
+pub fn compare(
+  format: Format,
+  working: [u8],
+  broken: [u8],
+  lists: Lists = :by_item,
+) -> Comparison? {
   claim if result is some(comparison) { comparison.spans(working, broken) }
+  claim if result is some(comparison) { comparison.format == format and comparison.lists == lists }
   claim if result is some(comparison) {
     comparison.working_digest == digest(working) and comparison.broken_digest == digest(broken)
   }
@@ -61,6 +68,7 @@ pub fn compare(format: Format, working: [u8], broken: [u8]) -> Comparison? {
 
   var comparison = Comparison {
     format,
+    lists,
     working_digest: digest(working),
     broken_digest: digest(broken),
     differences: found.differences,

@@ -34,3 +34,17 @@ pub fn sketch(block: Block) -> Text {
     })
     .join(" ")
 }
+
+pub const working_environment = "web:\n  environment:\n  - A=1\n  - B=1\n  - C=1\n"
+pub const broken_environment = "web:\n  environment:\n  - A=2\n  - C=1\n  - D=1\n"
+
+pub const service = "kind: Service\nmetadata:\n  name: web\n"
+pub const secret = "kind: Secret\nmetadata:\n  name: db\n"
+
+pub fn pod(host: Str) -> Text {
+  "kind: Pod\nmetadata:\n  name: web\nspec:\n  containers:\n  - name: app\n    env:\n"
+    + "    - name: DB_HOST\n      value: {host}\n"
+}
+
+pub const working_manifests = "{service}---\n{pod("a")}"
+pub const broken_manifests = "{pod("b")}---\n{service}---\n{secret}---\n"

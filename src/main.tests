@@ -3,6 +3,7 @@ import extra/tui
 import server/scenarios {
   CommandResult, HostProcess, becomes_true, read_file, run_command, start_command, wait, write_file,
 }
+import ./helpers { broken_environment, broken_manifests, working_environment, working_manifests }
 import ./trials { Verdict }
 
 const working = "a=1\nb=1\nc=1\nd=1\n"
@@ -437,6 +438,49 @@ test "of two answers that a saved hunt has for one file, the later stands" with 
     expect screen(program).contains(headline) and not screen(program).contains("trial 4")
     press(program, "\t")
     expect screen(program).contains("replaced by 5")
+    quit(program)
+  })
+}
+
+// The next two tests have what the program saved before it compared lists by item.
+fn save_old_hunt(text: Str) {
+  quit(launch())
+  write_file("hunt/hunt.json", text)
+}
+
+test "a hunt that took a list as one setting carries on so" with scenarios {
+  with_pair("{working_environment}z: 1\n", "{broken_environment}z: 2\n", () => {
+    save_old_hunt(
+      `{"working_sha256":"b5c1927d530d5e3f7657790bab985fbdc64d5bb77bf96a71103c00d5a7564d59",`
+        + `"broken_sha256":"29f5d23fa102e3106a6608fa43c3666cb0b20500c1d40795f6141ee92c838c0f",`
+        + `"format":"yaml","differences":["web.environment","z"],"leaders":[0,1],"trials":[`
+        + `{"changes":[0,1],"verdict":"failed"},{"changes":[],"verdict":"worked"},`
+        + `{"changes":[0],"verdict":"worked"}]}`
+    )
+
+    // The second run reads what the first has saved.
+    for _ in 0..2 {
+      program = launch()
+      expect screen(program).contains("Trial 4") and screen(program).contains("2 differences")
+      expect trial() == "{working_environment}z: 2\n" and saved_answer_count() == 3
+      quit(program)
+    }
+  })
+}
+
+test "a hunt that compared documents by lines carries on so" with scenarios {
+  with_pair(working_manifests, broken_manifests, () => {
+    save_old_hunt(
+      `{"working_sha256":"8016dc58c520793cf657e5207d58c1decf602948c5227dd4b9be98c6ec0c465e",`
+        + `"broken_sha256":"aa0b278ebd627026dc48b4c1bee7e553b32f6fafef5f2227b4a3164feb6dc84b",`
+        + `"format":"lines","differences":["line 1","line 2","line 3","line 4","line 13",`
+        + `"new line 10","new line 11","new line 12","new line 13","new line 14","new line 15",`
+        + `"new line 16","new line 17","new line 18"],"leaders":[0,0,2,3,4,5,6,7,8,9,10,11,12,13],`
+        + `"trials":[{"changes":[0,1,2,3,4,5,6,7,8,9,10,11,12,13],"verdict":"failed"}]}`
+    )
+    program = launch()
+    expect screen(program).contains("Trial 2") and screen(program).contains("read as lines")
+    expect reported_leaders().starts_with("1 1 3")
     quit(program)
   })
 }

@@ -20,6 +20,9 @@ pub data Entry {
   block: Block? = none,
 }
 
+// Whether a list is a section. It's one setting in a hunt that began before lists were looked into.
+pub type Lists = whole | by_item
+
 // What a block's entries are. Only settings have names.
 pub type Kind = settings | json_items
 

@@ -4,6 +4,7 @@ import ./comparison { Comparison }
 import ./formats { Format }
 import ./groups { Changes, Groups, positions }
 import ./hunt { Hunt }
+import ./outline { Lists }
 import ./trials { Trial, Verdict, find_latest }
 
 // `changes` has positions in `differences`.
@@ -13,6 +14,7 @@ pub type SavedHunt {
   working_sha256: Text,
   broken_sha256: Text,
   pub readonly format: Format,
+  pub readonly lists: Lists = :whole,
   differences: List<Text>,
   // The leader of each difference's group.
   leaders: List<Size>,
@@ -55,6 +57,7 @@ spec fn lists(listed: [Size], changes: [Bool]) -> Bool {
 
 spec fn SavedHunt.is_about(self, compared: Comparison) -> Bool {
   @format == compared.format
+    and @lists == compared.lists
     and @differences == compared.differences.map(difference => difference.name)
 }
 
@@ -78,6 +81,7 @@ fn SavedHunt.of(current: Hunt) -> SavedHunt {
     working_sha256: compared.working_digest,
     broken_sha256: compared.broken_digest,
     format: compared.format,
+    lists: compared.lists,
     differences: compared.differences.map(difference => difference.name),
     leaders: current.groups.leaders,
     trials: current.trials.map(trial => SavedTrial {
@@ -117,6 +121,7 @@ pub fn SavedHunt.restore(self, compared: Comparison) -> Hunt {
   }
 
   if @format != compared.format
+      or @lists != compared.lists
       or @differences != compared.differences.map(difference => difference.name) {
     fail Mismatch.other_differences
   }

@@ -5,7 +5,10 @@ const broken = "a=2\nb=2\nc=2\nd=secret\n"
 
 fn sample() -> Comparison { comparison.compare_in_any_format(working, broken) }
 
-fn read_back(text: Str) -> Hunt { decode(text).restore(sample()) }
+fn read_back(text: Str) -> Hunt {
+  hunted = decode(text)
+  hunted.restore(comparison.compare(:ini, working, broken, hunted.lists) else panic("they're INI"))
+}
 
 type Position = Size where it < 4
 type Action = answer(Verdict) | undo | ask_again(Position) | tie(Position, Position)
@@ -47,6 +50,8 @@ test "a hunt is refused for other files, or another way of comparing them" {
   expect hunted.check_files(working, broken + "\n") fails :other_broken
   by_lines = comparison.compare(:lines, working, broken) else panic("any file has lines")
   expect hunted.restore(by_lines) fails :other_differences
+  whole_lists = comparison.compare(:ini, working, broken, :whole) else panic("they're INI")
+  expect hunted.restore(whole_lists) fails :other_differences
 }
 
 test "a damaged hunt is refused" {
