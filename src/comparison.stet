@@ -4,15 +4,16 @@ import sha256
 import ./anchor_ties
 import ./anchors
 import ./formats { Format }
-import ./matching
-import ./outline { Block, Entry, Lists }
+import ./items { Identity }
+import ./matching { Matching }
+import ./outline { Block, Entry, Kind, Lists }
 import ./template { Choice, Node, Side, Wording }
 
 pub type Edit =
   | changed(working: Text, broken: Text)
   | added(Text)
   | removed(Text)
-  | layout  // all the comments, spacing and order that differ, as one
+  | layout  // all the comments, spacing and order of settings that differ, as one
 
 // `name` has the sections that the setting is in, as in "db.pool.size".
 pub data Difference {
@@ -54,9 +55,9 @@ pub fn compare(
 
   (working_mark, working_rest) = split_mark(working)
   (broken_mark, broken_rest) = split_mark(broken)
-  (working_block, broken_block) = try format.read(working_rest, broken_rest)
+  (working_block, broken_block) = try format.read(working_rest, broken_rest, lists)
   var found = Findings {}
-  root = if working_block.shape == broken_block.shape {
+  root = if working_block.mixes_with(broken_block) {
     found.merge_blocks("", [], working_block, [], broken_block)
   } else {
     found.merge(
@@ -168,7 +169,7 @@ fn Comparison.reads_back(self, file: [u8], changes: [Bool]) -> Bool {
 
   choice = @choice_of(changes)
   if not @root.is_section or @root.is_filled(choice) { return true }
-  @format.read_one(split_mark(file).1) is some(block) and @root.is_read_as(block, choice)
+  @format.read_one(split_mark(file).1, @lists) is some(block) and @root.is_read_as(block, choice)
 }
 
 fn Comparison.choice_of(self, changes: [Bool]) -> Choice {
@@ -187,6 +188,11 @@ fn Findings.note(edit self, name: Str, take change: Edit, inner: [Text] = []) ->
   @differences.size - 1
 }
 
+fn Findings.note_unchanged(edit self, name: Str, inner: [Text] = []) {
+  @unchanged.push(name)
+  @unchanged.append(aliases_of(name, inner))
+}
+
 fn Findings.merge_blocks(
   edit self,
   path: Str,
@@ -195,24 +201,69 @@ fn Findings.merge_blocks(
   broken_lead: [u8],
   broken: Block,
 ) -> Node {
-  matched = matching.match_entries(working.entries, broken.entries)
-  working_names = full_names(path, working.entries)
-  broken_names = full_names(path, broken.entries)
+  (ours, theirs) = (items.identify(working), items.identify(broken))
+  matched = if working.kind is :settings {
+    matching.match_entries(working.entries, broken.entries)
+  } else {
+    matching.match_items(working.entries, broken.entries, ours, theirs)
+  }
+
+  working_names = full_names(path, ours, working.kind, :working)
+  broken_names = full_names(path, theirs, broken.kind, :broken)
   var children = List<Node>()
   for found in matched.matches {
     children.push(match found {
       :both(at, partner) => @merge(working_names[at], working.entries[at], broken.entries[partner])
-      :removed(at) => @merge_alone(working_names[at], working.entries[at], :working)
-      :added(at) => @merge_alone(broken_names[at], broken.entries[at], :broken)
+      :removed(at) => @merge_alone(working_names[at], working.entries[at], working.kind, :working)
+      :added(at) => @merge_alone(broken_names[at], broken.entries[at], broken.kind, :broken)
     })
   }
 
+  // A lone item doesn't show what its file would put between two.
+  if working.kind.leads_separate and working.entries.size == 1 {
+    for edit child in children {
+      if edit child.versions is :both(lone, partner) { lone.lead = partner.lead }
+    }
+  }
+
+  is_list = working.kind is not :settings
+  if is_list and children.is_empty() { @note_unchanged(path) }
   Node {
     versions: :both(section_wording(working_lead, working), section_wording(broken_lead, broken)),
     is_section: true,
+    kind: working.kind,
     children,
+    reordering: if is_list { @note_order(path, matched, working, ours) } else { none },
     broken_order: matched.broken_order,
   }
+}
+
+// Returns none if the paired items are in one order in both files.
+fn Findings.note_order(
+  edit self,
+  path: Str,
+  matched: Matching,
+  working: Block,
+  identities: [Identity],
+) -> Size? {
+  order = matched.broken_order.filter_map(position => if matched.matches[position] is :both(at, _) {
+    at
+  } else {
+    none
+  })
+
+  if order.is_sorted() { return none }
+
+  // A lone value says more than its place does.
+  var shown = full_names("", identities, working.kind, :working)
+  for at, identity in identities {
+    if identity is :keyless(value) and value.word() is some(word) { shown[at] = word }
+  }
+
+  @note(
+    full_name(path, "(order)"),
+    :changed(order.sorted().map(at => shown[at]).join(", "), order.map(at => shown[at]).join(", ")),
+  )
 }
 
 fn Findings.merge(edit self, name: Str, working: Entry, broken: Entry) -> Node {
@@ -220,18 +271,17 @@ fn Findings.merge(edit self, name: Str, working: Entry, broken: Entry) -> Node {
   if has_one_label
       and working.block is some(ours)
       and broken.block is some(theirs)
-      and ours.shape == theirs.shape {
+      and ours.mixes_with(theirs) {
     return @merge_blocks(name, working.lead, ours, broken.lead, theirs)
   }
 
   var node = Node { versions: :both(setting_wording(working), setting_wording(broken)) }
   path = if name == whole_file { "" } else { name }
-  inner = names_inside(path, working) + names_inside(path, broken)
+  inner = names_inside(path, working, :working) + names_inside(path, broken, :broken)
   if not has_one_label {
     node.difference = @note(name, :changed(whole_text(working), whole_text(broken)), inner)
   } else if working.value == broken.value {
-    @unchanged.push(name)
-    @unchanged.append(aliases_of(name, inner))
+    @note_unchanged(name, inner)
   } else {
     node.difference =
       @note(name, :changed(working.value.utf8_lossy(), broken.value.utf8_lossy()), inner)
@@ -242,12 +292,18 @@ fn Findings.merge(edit self, name: Str, working: Entry, broken: Entry) -> Node {
 
 fn whole_text(entry: Entry) -> Text { entry.text.trim_start().replace("\r\n", "\n").utf8_lossy() }
 
-// For an entry that only one file has.
-fn Findings.merge_alone(edit self, name: Str, entry: Entry, side: Side) -> Node {
-  if entry.block is some(block) and not block.entries.is_empty() {
-    names = full_names(name, block.entries)
+// For an entry that only one file has. A list or an item comes and goes whole.
+fn Findings.merge_alone(edit self, name: Str, entry: Entry, among: Kind, side: Side) -> Node {
+  if among is :settings
+      and entry.block is some(block)
+      and block.kind is :settings
+      and not block.entries.is_empty() {
+    names = full_names(name, items.identify(block), block.kind, side)
     var children = List<Node>()
-    for at, inner in block.entries { children.push(@merge_alone(names[at], inner, side)) }
+    for at, inner in block.entries {
+      children.push(@merge_alone(names[at], inner, block.kind, side))
+    }
+
     return Node {
       versions: :only(side, section_wording(entry.lead, block)),
       is_section: true,
@@ -257,7 +313,11 @@ fn Findings.merge_alone(edit self, name: Str, entry: Entry, side: Side) -> Node 
   }
 
   value = entry.value.utf8_lossy()
-  difference = @note(name, if side is :working { :removed(value) } else { :added(value) })
+  difference = @note(
+    name,
+    if side is :working { :removed(value) } else { :added(value) },
+    names_inside(name, entry, side),
+  )
   Node { versions: :only(side, setting_wording(entry)), difference }
 }
 
@@ -274,24 +334,30 @@ fn section_wording(lead: [u8], block: Block) -> Wording {
   Wording { lead, text: block.opening, filler: block.filler, trail: block.closing }
 }
 
-// The second entry with a name is called "name#2", and so on.
-fn full_names(path: Str, entries: [Entry]) -> List<Text> {
+// The second entry with a name is called "name#2", and so on. One with no key is named by its
+// place.
+fn full_names(path: Str, entries: [Identity], kind: Kind, side: Side) -> List<Text> {
+  noun = if side is :working { "{kind.noun}" } else { "new {kind.noun}" }
   var counts = Map<Text, Int>(), names = List<Text>()
-  for entry in entries {
-    counts.increment(entry.name)
-    name = if counts[entry.name] > 1 { "{entry.name}#{counts[entry.name]}" } else { entry.name }
-    names.push(if path.is_empty() { name } else { "{path}.{name}" })
+  for at, entry in entries {
+    name = entry.key() else "{noun} {at + 1}"
+    counts.increment(name)
+    names.push(full_name(path, if counts[name] > 1 { "{name}#{counts[name]}" } else { name }))
   }
 
   names
 }
 
-fn names_inside(path: Str, entry: Entry) -> List<Text> {
+fn full_name(path: Str, name: Str) -> Text {
+  if path.is_empty() { name } else { "{path}.{name}" }
+}
+
+fn names_inside(path: Str, entry: Entry, side: Side) -> List<Text> {
   block = entry.block else return []
   var found = List<Text>()
-  for at, name in full_names(path, block.entries) {
+  for at, name in full_names(path, items.identify(block), block.kind, side) {
     found.push(name)
-    found.append(names_inside(name, block.entries[at]))
+    found.append(names_inside(name, block.entries[at], side))
   }
 
   found

@@ -392,7 +392,7 @@ test "a trial has the broken value of each chosen setting, and the working value
 
   trial = comparison.file_with(changes)
   expect comparison.reads_back(trial, changes)
-  block = format.read_one(trial) else panic("the trial isn't valid")
+  block = format.read_one(trial, :by_item) else panic("the trial isn't valid")
   var actual = Map<Text, Text>()
   add_values(block, "", edit actual)
   expect actual == expected

@@ -95,3 +95,12 @@ test "settings that the files have can be declared, and then no trial splits the
     expect has[0] != has[1]
   }
 }
+
+test "a list's name covers its items and its order" {
+  working = `{"l":["a","b","K=1"],"empty":[],"z":1}`
+  broken = `{"l":["b","a","K=2",{"id":"n","to":1},"c"],"empty":[],"z":2}`
+  expect leaders_of(working, broken, "l") == [0, 0, 0, 0, 4]
+  expect leaders_of(working, broken, "l.new item 5,l.(order),l.item 1,empty") == [0, 1, 2, 2, 4]
+  expect leaders_of(working, broken, "l.K,l.n.to") == [0, 0, 2, 3, 4]
+  expect leaders_of(working, broken, "l.item 9") fails UnknownSetting { pattern: "l.item 9", .. }
+}

@@ -11,8 +11,13 @@ pub fn Identity.key(self) -> Text? {
   if self is :keyed(key) { key } else { none }
 }
 
-pub fn identify(list: Block) -> List<Identity> {
-  list.entries.map(item => {
+// A setting's key is its name.
+pub fn identify(block: Block) -> List<Identity> {
+  if block.kind is :settings {
+    return block.entries.map(entry => Identity.keyed(entry.name))
+  }
+
+  block.entries.map(item => {
     value = meaning_of(item)
     if item_key(value) is some(key) { Identity.keyed(key) } else { :keyless(value) }
   })

@@ -1,49 +1,75 @@
-// Reads a JSON object. Each object inside it is a section, and any other value, even a list, is one
-// setting.
+// Reads a JSON object or list. Each one inside it is a section, and any other value is one setting.
 import json
-import ./outline { Block, Entry }
+import ./outline { Block, Entry, Lists }
 
 const space = ascii_set(" \t\r\n")
 
-pub fn read(source: [u8]) -> Block? {
+pub fn read(source: [u8], lists: Lists) -> Block? {
   // The functions below rely on this check of the syntax and the depth.
   _ = json.parse_with(source, json.Options { allow_duplicates: true }) catch _ { return none }
-  brace = source.skip(0, space)
-  if source[brace] != '{' { return none }
-  read_object(source, brace)
+  read_block(source, source.skip(0, space), lists)
 }
 
-// `source` is all of the block: what comes before the brace, the object, and any space after it.
-fn read_object(source: [u8], brace: Size) -> Block {
-  var entries = List<Entry>(), at = brace + 1
+// `source` is all of the block: what comes before the value, the value, and any space after it.
+fn read_block(source: [u8], value_start: Size, lists: Lists) -> Block? {
+  match source[value_start] {
+    '{' => read_members(source, value_start, lists)
+    '[' if lists is :by_item => as_list(read_members(source, value_start, lists))
+    else => none
+  }
+}
+
+fn read_members(source: [u8], bracket: Size, lists: Lists) -> Block {
+  var entries = List<Entry>(), at = bracket + 1
   loop {
     start = source.skip(at, space)
-    if source[start] == '}' { break }
+    if source[start] is '}' | ']' { break }
 
-    name_end = string_end(source, start)
-    value_start = source.skip(source.skip(name_end, space) + 1, space)
+    (name, value_start) = if source[bracket] == '{' {
+      read_name(source, start)
+    } else {
+      ("", start)
+    }
+
     (value, value_end) = read_value(source, value_start)
     next = source.skip(value_end, space)
 
-    // The space before the closing brace stays with the brace, whichever member comes last.
+    // The space before the closing bracket stays with the bracket, whichever member comes last.
     end = if source[next] == ',' { next } else { value_end }
     entries.push(Entry {
-      name: json.unquote(source[start..name_end].utf8_lossy()) else panic("a name is a string"),
+      name,
       value,
       lead: source[at..start],
       text: source[start..value_end],
       trail: source[value_end..end],
-      block: if source[value_start] == '{' {
-        read_object(source[start..end], value_start - start)
-      } else {
-        none
-      },
+      block: read_block(source[start..end], value_start - start, lists),
     })
 
     at = if source[next] == ',' { next + 1 } else { value_end }
   }
 
-  Block { opening: source[..brace + 1], entries, closing: source[at..] }
+  Block { opening: source[..bracket + 1], entries, closing: source[at..] }
+}
+
+// The space after the opening bracket stays with the bracket too, whichever item comes first.
+fn as_list(take block: Block) -> Block {
+  block.kind = :json_items
+  if block.entries.is_empty() {
+    bracket = block.closing.split_off(block.closing.skip(0, space))
+    block.filler = replace(edit block.closing, bracket)
+  } else {
+    block.opening.extend(block.entries[0].lead)
+    if block.entries.size > 1 { block.entries[0].lead = block.entries[1].lead }
+  }
+
+  block
+}
+
+// Returns a member's name, and where its value starts.
+fn read_name(source: [u8], start: Size) -> (Text, Size) {
+  end = string_end(source, start)
+  name = json.unquote(source[start..end].utf8_lossy()) else panic("a name is a string")
+  (name, source.skip(source.skip(end, space) + 1, space))
 }
 
 // Returns the value without the space between its parts, and where it ends.
@@ -51,7 +77,7 @@ fn read_value(source: [u8], start: Size) -> (List<u8>, Size) {
   var compact = List<u8>(), at = start, depth = 0
   loop {
     byte = source[at]
-    if depth == 0 and (byte is ',' | '}' or space.has(byte)) { return (compact, at) }
+    if depth == 0 and (byte is ',' | '}' | ']' or space.has(byte)) { return (compact, at) }
     if byte is '[' | '{' { depth += 1 }
     if byte is ']' | '}' { depth -= 1 }
 

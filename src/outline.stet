@@ -23,8 +23,12 @@ pub data Entry {
 // Whether a list is a section. It's one setting in a hunt that began before lists were looked into.
 pub type Lists = whole | by_item
 
-// What a block's entries are. Only settings have names.
-pub type Kind = settings | json_items
+// What a block's entries are. Only settings have names. Where leads only separate the entries,
+// whichever entry comes first goes without its lead.
+pub table Kind | noun: Str | leads_separate: Bool {
+  settings     | "setting" | false
+  json_items   | "item"    | true
+}
 
 pub data Block {
   kind: Kind = :settings,
@@ -36,6 +40,10 @@ pub data Block {
   // The entries of two blocks can be mixed only if this is the same in both. In YAML it's the
   // margin, and then any anchor or tag.
   shape: List<u8> = [],
+}
+
+pub fn Block.mixes_with(self, other: Block) -> Bool {
+  @kind == other.kind and @shape == other.shape
 }
 
 pub data Line { text: [u8], ending: [u8] }

@@ -1,6 +1,6 @@
 // Both configurations merged into one tree, from which any trial file can be written.
 import ./formats { Separator }
-import ./outline { Block, Entry, indent_of }
+import ./outline { Block, Entry, Kind, indent_of }
 
 pub type Side = working | broken
 
@@ -19,15 +19,18 @@ pub type Versions = both(working: Wording, broken: Wording) | only(Side, Wording
 pub data Node {
   versions: Versions,
   is_section: Bool = false,
+  kind: Kind = :settings,
   // The difference that chooses this setting's text, or whether it's there at all. A section has
   // none, and nor does a setting with one value in both files.
   difference: Size? = none,
   children: List<Node> = [],
   // Positions in `children`, in the order of the broken file.
   broken_order: List<Size> = [],
+  // For a list, the difference that chooses that order.
+  reordering: Size? = none,
 }
 
-// `layout` is the file whose comments, spacing and order are used.
+// `layout` is the file whose comments, spacing and order of settings are used.
 pub data Choice { changes: [Bool], layout: Side, separator: Separator }
 
 fn Choice.side_of(self, difference: Size) -> Side {
@@ -38,6 +41,10 @@ fn Choice.side_of(self, difference: Size) -> Side {
 fn Node.is_present(self, choice: Choice) -> Bool {
   :only(side, _) = @versions else return true
   if @difference is some(difference) { return choice.side_of(difference) == side }
+  @has_children(choice)
+}
+
+fn Node.has_children(self, choice: Choice) -> Bool {
   @children.any(child => child.is_present(choice))
 }
 
@@ -48,8 +55,13 @@ fn Node.wording(self, side: Side) -> read Wording {
   }
 }
 
-fn Node.child(self, at: Size, layout: Side) -> read Node {
-  @children[if layout is :working { at } else { @broken_order[at] }]
+fn Node.order(self, choice: Choice) -> Side {
+  if @kind is :settings { return choice.layout }
+  if @reordering is some(difference) { choice.side_of(difference) } else { :working }
+}
+
+fn Node.child(self, at: Size, choice: Choice) -> read Node {
+  @children[if @order(choice) is :working { at } else { @broken_order[at] }]
 }
 
 fn Node.text(self, choice: Choice) -> [u8] {
@@ -58,21 +70,26 @@ fn Node.text(self, choice: Choice) -> [u8] {
   ).text
 }
 
-// The first `excess` bytes of its text are indentation that's left out.
+// Writes all but its lead. The first `excess` bytes of its text are indentation that's left out.
 pub fn Node.write(self, choice: Choice, edit out: List<u8>, excess: Size = 0) {
   layout = @wording(choice.layout)
   text = @text(choice)
-  out.extend(layout.lead)
+  if @kind is :json_items and not @has_children(choice) {
+    return out.append(concat([text.trim_end(), layout.filler, layout.trail.trim_start()]))
+  }
+
   out.extend(text[excess..])
 
   var is_first = true, margin = Int.max_value()
   for at in 0..@children.size {
-    child = @child(at, choice.layout)
+    child = @child(at, choice)
     if not child.is_present(choice) { continue }
     match choice.separator {
       :line_break => end_line(edit out)
       :comma => if not is_first { out.push(',') }
     }
+
+    if not (is_first and @kind.leads_separate) { out.extend(child.wording(choice.layout).lead) }
 
     // The two files may be indented differently.
     if child.wording(choice.layout).is_at_margin {
@@ -100,14 +117,14 @@ pub fn Node.write(self, choice: Choice, edit out: List<u8>, excess: Size = 0) {
 pub fn Node.is_read_as(self, block: Block, choice: Choice) -> Bool {
   var rest = block.entries[..]
   for at in 0..@children.size {
-    child = @child(at, choice.layout)
+    child = @child(at, choice)
     if not child.is_present(choice) { continue }
     entry = rest.first() else return false
     if not child.is_entry(entry, choice) { return false }
     rest = rest[1..]
   }
 
-  rest.is_empty()
+  rest.is_empty() and block.kind == @kind
 }
 
 fn Node.is_entry(self, entry: Entry, choice: Choice) -> Bool {
@@ -123,8 +140,7 @@ fn Node.is_entry(self, entry: Entry, choice: Choice) -> Bool {
 
 // Returns true if this section has lost all its children, and has its filler in their place.
 pub fn Node.is_filled(self, choice: Choice) -> Bool {
-  not @wording(choice.layout).filler.is_empty()
-    and not @children.any(child => child.is_present(choice))
+  not @wording(choice.layout).filler.is_empty() and not @has_children(choice)
 }
 
 // A reader takes an indented comment along with the setting above it. That's harmless, unless the
