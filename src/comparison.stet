@@ -331,7 +331,13 @@ fn setting_wording(entry: Entry) -> Wording {
 }
 
 fn section_wording(lead: [u8], block: Block) -> Wording {
-  Wording { lead, text: block.opening, filler: block.filler, trail: block.closing }
+  Wording {
+    lead,
+    text: block.opening,
+    filler: block.filler,
+    trail: block.closing,
+    dash: block.dash,
+  }
 }
 
 // The second entry with a name is called "name#2", and so on. One with no key is named by its

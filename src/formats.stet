@@ -25,7 +25,7 @@ pub fn Format.read(self, working: [u8], broken: [u8], lists: Lists) -> (Block, B
 pub fn Format.read_one(self, source: [u8], lists: Lists) -> Block? {
   match self {
     :json => json_config.read(source, lists)
-    :yaml => yaml.read(source)
+    :yaml => yaml.read(source, lists)
     :ini => ini.read(source)
     :lines => plain_lines.read(source)
   }

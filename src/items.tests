@@ -1,6 +1,6 @@
 // Lists and documents, from the two files to their differences and trials.
 import ./comparison { Comparison }
-import ./helpers { changes_of }
+import ./helpers { broken_environment, changes_of, working_environment }
 import ./phrases
 
 fn compared(working: Str, broken: Str) -> Comparison {
@@ -62,4 +62,61 @@ test "an item that only one file has follows its paired item in either order" {
 test "a list is one difference unless both files have it" {
   expect names_of(`{"a":[1]}`, `{"a":{"b":1},"s":{"l":[1,2]}}`) == ["a", "s.l"]
   expect names_of("[1]", `{"a":1}`) == ["(whole file)"]
+}
+
+test "YAML items are named by their keys, but a list in brackets is one setting" {
+  expect compared(working_environment, broken_environment).rows() == [
+    "web.environment.A | A=1 → A=2",
+    "web.environment.B | removed: B=1",
+    "web.environment.D | added: D=1",
+  ]
+  expect names_of("a: [1, 2]\n", each("a: [2, 3]\n", "a:\n- 1\n- 3\n")) == ["a"]
+  expect names_of("- \{name: a, v: 1}\n", "- 'B=1' # c\n- \{name: a, v: 2}\n") == ["B", "a"]
+}
+
+test "a list that's indented or anchored differently is one setting, and so is an INI-like one" {
+  expect names_of("a:\n- 1\n- 2\n", each("a:\n  - 3\n  - 4\n", "a: &v\n- 3\n- 4\n")) == ["a"]
+  expect names_of("a = [1, 2]\n", "a = [3, 4]\n") == ["a"]
+  expect names_of("- a:\n    b: 1\n", "-   a:\n    b: 1\n") == ["item 1"]
+  expect names_of("m: !!omap\n- a: 1\n", "m: !!omap\n- b: 1\n") == ["m.item 1"]
+}
+
+test "the order of a list isn't layout" {
+  moved =
+    compared("use:\n- auth\n- cache\n- log\n", "# new\nuse:\n- cache\n- gzip\n- auth\n- log\n")
+  expect moved.differences.map(found => found.name) == ["use.new item 2", "use.(order)", "(layout)"]
+  expect moved.trial("x..") == "use:\n- auth\n- cache\n- gzip\n- log\n"
+  expect moved.trial(".x.") == "use:\n- cache\n- auth\n- log\n"
+  expect moved.trial("..x") == "# new\nuse:\n- auth\n- cache\n- log\n"
+}
+
+test "an emptied list keeps its key, and an item that loses its first setting keeps its dash" {
+  jobs = compared(
+    "jobs:\n- wait: 1\n  name: a\nenv:\n- A=1\n",
+    "jobs:\n- name: a\nenv:\n- B=1\nrun:\n- x\n- z\n",
+  )
+  expect jobs.differences.map(found => found.name) == ["jobs.a.wait", "env.B", "env.A", "run"]
+  expect jobs.trial("x.x.") == "jobs:\n- name: a\nenv:\n  []\n"
+  expect compared("- A=1\n", "- B=1\n").trial(".x") == "[]\n"
+  expect compared("- - A=1\n- x\n", "- - B=1\n- x\n").trial(".x") == "- []\n- x\n"
+  expect compared("- a: 1\n", "- b: 1\n").trial(".x") == "- \{}\n"
+  expect compared("- a: 1\n", "- b: 1\n").trial("x.") == "- b: 1\n  a: 1\n"
+}
+
+test "a comment that comes first in an item doesn't run into the text above" {
+  (lead, start) = each(("  # c\n", "- # c\n"), ("# c\n", "-\n# c\n"), ("\r\n", "-\r\n\r\n"))
+  expect compared("- |+\n  x\n- a: 1\n{lead}  id: b\n", "- |+\n  x\n- id: b\n").trial("x.")
+    == "- |+\n  x\n{start}  id: b\n"
+}
+
+test "an item whose text gains a line break has a warning" {
+  expect compared("- id: a\n  t: |\n    x", "- id: a\n  t: 1\n- b").is_garbled(changes_of(".x"))
+}
+
+test "anchors in items are tied, and an order that puts an alias first has a warning" {
+  moved =
+    compared("- id: a\n  x: &v 1\n- id: b\n  x: *v\n", "- id: b\n  x: &v 1\n- id: a\n  x: *v\n")
+  expect moved.anchor_ties().map(tied => Set.of(tied)) == [Set<Size>.of([0, 1])]
+  expect moved.lost_aliases(changes_of("..x")) == ["v"]
+  expect compared("- &v\n  id: a\n- id: b\n  x: *v\n", "- id: b\n").anchor_ties() == [[0, 1]]
 }

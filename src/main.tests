@@ -442,6 +442,32 @@ test "of two answers that a saved hunt has for one file, the later stands" with 
   })
 }
 
+test "a hunt finds the one item that matters, unless its list is tied" with scenarios {
+  with_pair(working_environment, broken_environment, () => {
+    program = launch()
+    _ = play(program, file => not file.contains("B="))
+    expect screen(program).contains("Minimal: it fails with 1 change")
+    expect trial() == "web:\n  environment:\n  - A=1\n  - C=1\n"
+    quit(program)
+    quit(launch("--together web.environment"))
+    expect reported_leaders() == "1 1 1"
+  })
+}
+
+test "a hunt can blame the order of a list" with scenarios {
+  with_pair(
+    "use:\n- auth\n- cache\n- log\n",
+    "# new\nuse:\n- cache\n- gzip\n- auth\n- log\n",
+    () => {
+      program = launch()
+      _ = play(program, file => file.cut_text("auth").0.contains("cache"))
+      expect screen(program).contains("Minimal: it fails with 1 change")
+      expect screen(program).contains("without use.(order)")
+      quit(program)
+    },
+  )
+}
+
 // The next two tests have what the program saved before it compared lists by item.
 fn save_old_hunt(text: Str) {
   quit(launch())

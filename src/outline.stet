@@ -28,6 +28,7 @@ pub type Lists = whole | by_item
 pub table Kind | noun: Str | leads_separate: Bool {
   settings     | "setting" | false
   json_items   | "item"    | true
+  yaml_items   | "item"    | false
 }
 
 pub data Block {
@@ -40,6 +41,8 @@ pub data Block {
   // The entries of two blocks can be mixed only if this is the same in both. In YAML it's the
   // margin, and then any anchor or tag.
   shape: List<u8> = [],
+  // For a YAML item, the column of a dash that was taken out of its first entry.
+  dash: Size? = none,
 }
 
 pub fn Block.mixes_with(self, other: Block) -> Bool {

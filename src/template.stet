@@ -12,6 +12,8 @@ pub data Wording {
   filler: List<u8> = [],
   trail: List<u8>,
   is_at_margin: Bool = false,
+  // The column of a dash that goes on whichever line comes first.
+  dash: Size? = none,
 }
 
 pub type Versions = both(working: Wording, broken: Wording) | only(Side, Wording)
@@ -78,6 +80,7 @@ pub fn Node.write(self, choice: Choice, edit out: List<u8>, excess: Size = 0) {
     return out.append(concat([text.trim_end(), layout.filler, layout.trail.trim_start()]))
   }
 
+  start = out.size
   out.extend(text[excess..])
 
   var is_first = true, margin = Int.max_value()
@@ -110,6 +113,20 @@ pub fn Node.write(self, choice: Choice, edit out: List<u8>, excess: Size = 0) {
 
   // A setting's text may have its own line ending.
   if @is_section or not text.ends_with("\n") { out.extend(layout.trail) }
+  if layout.dash is some(column) { put_dash(edit out, start, column) }
+}
+
+// Makes an item of all that's been written since `start`. If that begins with a blank line, or a
+// comment that leaves no room, the dash gets a line of its own.
+fn put_dash(edit out: List<u8>, start: Size, column: Size) {
+  if indent_of(out[start..].cut('\n').0) > column + 1 {
+    out[start + column] = '-'
+    return
+  }
+
+  item = out.split_off(start)
+  ending = if item.cut('\n').0.ends_with("\r") { "\r\n" } else { "\n" }
+  out.append(concat([" ".repeat(column), "-", ending, item]))
 }
 
 // Returns true if `block` has just the sections and settings that `write` means to put in this

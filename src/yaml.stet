@@ -1,23 +1,26 @@
-// Reads a YAML document that's a mapping. Each mapping inside it is a section, and any other value,
-// such as a list or a block of text, is one setting.
-import ./outline { Block, Entry, Line, entry_of_lines, join_lines, skip_comments }
+// Reads a YAML document that's a mapping or a list. Each mapping or list with dashes inside it is a
+// section, and any other value, such as a list in brackets or a block of text, is one setting.
+import ./outline { Block, Entry, Line, Lists, entry_of_lines, join_lines, skip_comments }
 
 const comment_marks = "#"
 
-// A mapping that's nested deeper is one setting, so that a file can't exhaust the stack.
+// A section that's nested deeper is one setting, so that a file can't exhaust the stack.
 const max_depth = 100
 
-pub fn read(source: [u8]) -> Block? {
+pub fn read(source: [u8], lists: Lists) -> Block? {
   lines = outline.split_lines(source)
   first = skip_comments(lines, 0, comment_marks)
   has_marker = lines.get(first) is some(line) and line.text.trim_end() == "---"
-  read_mapping(lines, if has_marker { first + 1 } else { first }, [], 0)
+  read_block(lines, if has_marker { first + 1 } else { first }, [], 0, lists)
 }
 
-// The lines before `from` open the block. Returns none if the rest aren't a mapping.
-fn read_mapping(lines: [Line], from: Size, properties: [u8], depth: Size) -> Block? {
+// The lines before `from` open the block. Returns none if the rest aren't a mapping or a list.
+fn read_block(lines: [Line], from: Size, properties: [u8], depth: Size, lists: Lists) -> Block? {
+  if depth > max_depth { return none }
+
   first = skip_comments(lines, from, comment_marks)
   indent = (try lines.get(first)).indent()
+  is_list = lists is :by_item and is_item(lines[first].text.trim())
   var entries = List<Entry>(), at = first
   loop {
     start = skip_comments(lines, at, comment_marks)
@@ -25,23 +28,72 @@ fn read_mapping(lines: [Line], from: Size, properties: [u8], depth: Size) -> Blo
     if lines[start].indent() != indent { return none }
 
     end = start + line_count_of_entry(lines[start..])
-    entries.push(try read_entry(lines[at..start], lines[start..end], depth))
+    (lead, body) = (lines[at..start], lines[start..end])
+    entry = if is_list {
+      read_item(lead, body, depth)
+    } else {
+      read_setting(lead, body, depth, lists)
+    }
+
+    entries.push(try entry)
     at = end
   }
 
+  // Each item of these has to have exactly one key.
+  if is_list and properties.words().any(word => word is "!!omap" | "!!pairs") {
+    for edit entry in entries { entry.block = none }
+  }
+
+  // Dashes may be level with their key, but brackets may not.
   margin = lines[first].text[..indent]
+  is_level = depth > 0 and first > 0 and lines[0].indent() == indent
+  empty = if not is_list { `{}` } else if is_level { "  []" } else { "[]" }
   Block {
+    kind: if is_list { :yaml_items } else { :settings },
     opening: join_lines(lines[..first]),
     entries,
     closing: join_lines(lines[at..]),
-    // A key with nothing below it would be null, and so would a document.
-    filler: concat([margin, `{}`, lines[0].ending]),
+    // A key with nothing below it would be null, and so would an item or a document.
+    filler: concat([margin, empty, lines[0].ending]),
     shape: concat([margin, properties]),
   }
 }
 
-fn read_entry(lead: [Line], body: [Line], depth: Size) -> Entry? {
+fn read_setting(lead: [Line], body: [Line], depth: Size, lists: Lists) -> Entry? {
   (name, value_start) = try split_key(body[0].text)
+  read_entry(name, lead, body, value_start, depth, lists)
+}
+
+fn read_item(lead: [Line], body: [Line], depth: Size) -> Entry? {
+  line = body[0].text
+  if not is_item(line.trim()) { return none }
+
+  dash = body[0].indent()
+  value_start = line.size - line[dash + 1..].trim_start().size
+  var item = read_entry("", lead, body, value_start, depth, :by_item)
+
+  // A block that begins beside the dash is read as if that were a space, so that any of its entries
+  // can come first.
+  if properties_in(line[value_start..]) is none {
+    undashed = concat([line[..dash], " ", line[dash + 1..]])
+    lines = [Line { text: undashed, ending: body[0].ending }] + body[1..]
+    item.block = read_block(lines, 0, [], depth + 1, :by_item)
+    if edit item.block is some(block) { block.dash = dash }
+  }
+
+  // Its margin isn't in the value then, and yet says which lines are inside which.
+  if item.block is some(block) { item.label.extend(block.shape) }
+  item
+}
+
+fn read_entry(
+  take name: Text,
+  lead: [Line],
+  body: [Line],
+  value_start: Size,
+  depth: Size,
+  lists: Lists,
+) -> Entry {
   var entry = entry_of_lines(name, lead, body, value_start)
 
   // This line break is part of the value, so it mustn't come and go with the layout.
@@ -52,21 +104,29 @@ fn read_entry(lead: [Line], body: [Line], depth: Size) -> Entry? {
     entry.text.append(replace(edit entry.trail, []))
   }
 
-  // Only an anchor, a tag or a comment can come between a key and its mapping.
-  properties = body[0].text[value_start..].cut('#').0.trim()
-  if depth >= max_depth or not properties.words().all(word => word[0] is '&' | '!') { return entry }
-  Entry { ..entry, block: read_mapping(body, 1, properties, depth + 1) }
+  properties = properties_in(body[0].text[value_start..]) else return entry
+  Entry { ..entry, block: read_block(body, 1, properties, depth + 1, lists) }
 }
 
-// An entry takes the lines below it that are indented further, and the items of a list, which
-// needn't be. It takes the blank lines after those only if they may be part of its value.
+// Only an anchor, a tag or a comment can come between a key or a dash and the block below it.
+// Returns none if the rest of that line has anything else.
+fn properties_in(rest: [u8]) -> [u8]? {
+  properties = rest.cut('#').0.trim()
+  if properties.words().all(word => word[0] is '&' | '!') { properties } else { none }
+}
+
+// An entry takes the lines below it that are indented further, and a setting takes the items of a
+// list, which needn't be. It takes the blank lines after those only if they may be part of its
+// value.
 fn line_count_of_entry(lines: [Line]) -> Size {
   indent = lines[0].indent()
+  takes_items = not is_item(lines[0].text.trim())
   var count = 1
   for at in 1..lines.size {
     text = lines[at].text.trim()
     if text.is_empty() { continue }
-    if lines[at].indent() > indent or (lines[at].indent() == indent and is_item(text)) {
+    if lines[at].indent() > indent
+        or (takes_items and lines[at].indent() == indent and is_item(text)) {
       count = at + 1
     } else if not text.starts_with("#") {
       break
