@@ -1,4 +1,5 @@
 // Finds the anchors and aliases in YAML text. A & or a * is one only where a key or a value begins.
+// The same scan finds the lines that quotes or brackets join.
 import ./outline { Line }
 
 // An alias can't refer to an anchor on the other side of a `new_document`.
@@ -9,17 +10,7 @@ pub fn marks_in(source: [u8]) -> List<Mark> {
   if not source.has('&') and not source.has('*') { return [] }
 
   var scanner = Scanner {}, marks = List<Mark>()
-  for line in outline.split_lines(source) {
-    if line.indent() == 0 and line.text.words().first() is some("---" | "...") {
-      marks.push(:new_document)
-      scanner = Scanner {}
-      scanner.read(line.text, "---".size, edit marks)
-    } else if not line.text.trim().is_empty() {
-      scanner.begin(line)
-      scanner.read(line.text, line.indent(), edit marks)
-    }
-  }
-
+  for line in outline.split_lines(source) { scanner.read_line(line, edit marks) }
   marks
 }
 
@@ -37,6 +28,45 @@ pub fn lost_aliases(file: [u8]) -> List<Text> {
   lost.keys()
 }
 
+pub type Marker = start | end
+
+// Returns none unless the line starts or ends a document.
+pub fn marker_of(line: Line) -> Marker? {
+  if line.text.get(3) is some(next) and not next.is_space() { return none }
+  if line.text.starts_with("---") { return :start }
+  if line.text.starts_with("...") { :end } else { none }
+}
+
+// Returns the lines, taking as one those that a value in quotes or brackets runs over, since their
+// indentation means nothing. A value that doesn't end where a line does is left in pieces, because
+// a missing quote may be just what the hunt is looking for.
+pub fn logical_lines(source: [u8]) -> List<Line> {
+  lines = outline.split_lines(source)
+  if source.find_in(openers) is none { return lines }
+
+  var scanner = Scanner {}, marks = List<Mark>(), joined = List<Line>(), at = 0
+
+  // The line and the byte at which the current logical line began.
+  var first = 0, start = 0
+  for line in lines {
+    if not scanner.is_enclosed() or marker_of(line) is not none {
+      (first, start) = (joined.size, at)
+    }
+
+    scanner.read_line(line, edit marks)
+    if scanner.is_enclosed() or scanner.scalar is not none {
+      joined.push(line)
+    } else {
+      joined.truncate(first)
+      joined.push(Line { text: source[start..at + line.text.size], ending: line.ending })
+    }
+
+    at += line.text.size + line.ending.size
+  }
+
+  joined
+}
+
 // The ways to write text. Each may go on for several lines.
 type Scalar = plain | single_quoted | double_quoted | block
 
@@ -51,6 +81,22 @@ data Scanner {
 const blank = ascii_set(" \t")
 const punctuation = ascii_set(",[]\{}")
 const word_end = ascii_set(" \t,[]\{}")
+const openers = ascii_set("'\"[\{")
+
+fn Scanner.is_enclosed(self) -> Bool {
+  @open_brackets > 0 or @scalar is some(:single_quoted | :double_quoted)
+}
+
+fn Scanner.read_line(edit self, line: Line, edit marks: List<Mark>) {
+  if marker_of(line) is not none {
+    marks.push(:new_document)
+    self = Scanner {}
+    @read(line.text, "---".size, edit marks)
+  } else if not line.text.trim().is_empty() {
+    @begin(line)
+    @read(line.text, line.indent(), edit marks)
+  }
+}
 
 // Outside quotes and brackets, text goes on only in lines that are further in than its owner.
 fn Scanner.begin(edit self, line: Line) {

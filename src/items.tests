@@ -120,3 +120,16 @@ test "anchors in items are tied, and an order that puts an alias first has a war
   expect moved.lost_aliases(changes_of("..x")) == ["v"]
   expect compared("- &v\n  id: a\n- id: b\n  x: *v\n", "- id: b\n").anchor_ties() == [[0, 1]]
 }
+
+test "a value in quotes or brackets isn't cut at a colon or a line break" {
+  value =
+    each(`"{\"a\": 1}"`, "'it''s: 1'", `&v {a: 1}`, `!Sub "a: 1"`, "'1\n- 1'", "\{a: 1,\nb: 1\n}")
+  expect names_of("- {value}\n", "- {value.replace("1", "2")}\n") == ["item 1"]
+  expect names_of("- id: a\n  l: [\n    1\n  ]\n  z: 1\n", "- id: a\n  l: [\n    2\n  ]\n  z: 2\n")
+    == ["a.l", "a.z"]
+}
+
+test "a quote or a bracket that's never closed is blamed on its own item" {
+  rest = each("- B=1\n", "- B=\"1\"\n- \"C=[1]\"\n")
+  expect names_of("- a\n{rest}", "- {each(`"a`, "[a")}\n{rest}") == ["item 1"]
+}

@@ -1,5 +1,7 @@
 // Reads a YAML document that's a mapping or a list. Each mapping or list with dashes inside it is a
 // section, and any other value, such as a list in brackets or a block of text, is one setting.
+import ./anchors
+import ./meaning
 import ./outline { Block, Entry, Line, Lists, entry_of_lines, join_lines, skip_comments }
 
 const comment_marks = "#"
@@ -8,7 +10,7 @@ const comment_marks = "#"
 const max_depth = 100
 
 pub fn read(source: [u8], lists: Lists) -> Block? {
-  lines = outline.split_lines(source)
+  lines = if lists is :whole { outline.split_lines(source) } else { anchors.logical_lines(source) }
   first = skip_comments(lines, 0, comment_marks)
   has_marker = lines.get(first) is some(line) and line.text.trim_end() == "---"
   read_block(lines, if has_marker { first + 1 } else { first }, [], 0, lists)
@@ -60,8 +62,14 @@ fn read_block(lines: [Line], from: Size, properties: [u8], depth: Size, lists: L
 }
 
 fn read_setting(lead: [Line], body: [Line], depth: Size, lists: Lists) -> Entry? {
+  if lists is :by_item and is_only_a_value(body[0].text.trim()) { return none }
   (name, value_start) = try split_key(body[0].text)
   read_entry(name, lead, body, value_start, depth, lists)
+}
+
+// Returns true for a line such as `"a\": b"` or `&v {a: b}`, in which `split_key` would find a key.
+fn is_only_a_value(text: [u8]) -> Bool {
+  text[0] is '"' | '\'' | '&' | '!' and meaning.read(text) is not none
 }
 
 fn read_item(lead: [Line], body: [Line], depth: Size) -> Entry? {
