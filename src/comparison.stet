@@ -58,7 +58,13 @@ pub fn compare(
   (working_block, broken_block) = try format.read(working_rest, broken_rest, lists)
   var found = Findings {}
   root = if working_block.mixes_with(broken_block) {
-    found.merge_blocks("", [], working_block, [], broken_block)
+    found.merge_blocks(
+      "",
+      block_wording(working_block),
+      working_block,
+      block_wording(broken_block),
+      broken_block,
+    )
   } else {
     found.merge(
       whole_file,
@@ -101,7 +107,7 @@ pub fn compare_in_any_format(working: [u8], broken: [u8]) -> Comparison {
 
 pub fn digest(file: [u8]) -> Text { codec.hex(sha256.sha256(file)) }
 
-// YAML may be compared in another format, as it is if it has several documents. But there a star
+// YAML may be compared in another format, as it is with `--format lines`. But there a star
 // shows nothing without an anchor, since it may begin a pattern such as *.log.
 fn may_have_aliases(format: Format, working: [u8], broken: [u8]) -> Bool {
   if format is :yaml { return working.has('*') or broken.has('*') }
@@ -169,7 +175,8 @@ fn Comparison.reads_back(self, file: [u8], changes: [Bool]) -> Bool {
 
   choice = @choice_of(changes)
   if not @root.is_section or @root.is_filled(choice) { return true }
-  @format.read_one(split_mark(file).1, @lists) is some(block) and @root.is_read_as(block, choice)
+  found = @format.read_one(split_mark(file).1, @lists, has_documents: @root.kind is :documents)
+  found is some(block) and @root.is_read_as(block, choice)
 }
 
 fn Comparison.choice_of(self, changes: [Bool]) -> Choice {
@@ -196,9 +203,9 @@ fn Findings.note_unchanged(edit self, name: Str, inner: [Text] = []) {
 fn Findings.merge_blocks(
   edit self,
   path: Str,
-  working_lead: [u8],
+  take working_wording: Wording,
   working: Block,
-  broken_lead: [u8],
+  take broken_wording: Wording,
   broken: Block,
 ) -> Node {
   (ours, theirs) = (items.identify(working), items.identify(broken))
@@ -229,7 +236,7 @@ fn Findings.merge_blocks(
   is_list = working.kind is not :settings
   if is_list and children.is_empty() { @note_unchanged(path) }
   Node {
-    versions: :both(section_wording(working_lead, working), section_wording(broken_lead, broken)),
+    versions: :both(working_wording, broken_wording),
     is_section: true,
     kind: working.kind,
     children,
@@ -272,7 +279,13 @@ fn Findings.merge(edit self, name: Str, working: Entry, broken: Entry) -> Node {
       and working.block is some(ours)
       and broken.block is some(theirs)
       and ours.mixes_with(theirs) {
-    return @merge_blocks(name, working.lead, ours, broken.lead, theirs)
+    return @merge_blocks(
+      name,
+      section_wording(working, ours),
+      ours,
+      section_wording(broken, theirs),
+      theirs,
+    )
   }
 
   var node = Node { versions: :both(setting_wording(working), setting_wording(broken)) }
@@ -305,7 +318,7 @@ fn Findings.merge_alone(edit self, name: Str, entry: Entry, among: Kind, side: S
     }
 
     return Node {
-      versions: :only(side, section_wording(entry.lead, block)),
+      versions: :only(side, section_wording(entry, block)),
       is_section: true,
       broken_order: List.filled_by(children.size, at => at),
       children,
@@ -327,12 +340,17 @@ fn setting_wording(entry: Entry) -> Wording {
     text: entry.text,
     trail: entry.trail,
     is_at_margin: entry.is_at_margin,
+    follows_marker: entry.follows_marker,
   }
 }
 
-fn section_wording(lead: [u8], block: Block) -> Wording {
+fn section_wording(entry: Entry, block: Block) -> Wording {
+  Wording { ..block_wording(block), lead: entry.lead, follows_marker: entry.follows_marker }
+}
+
+fn block_wording(block: Block) -> Wording {
   Wording {
-    lead,
+    lead: [],
     text: block.opening,
     filler: block.filler,
     trail: block.closing,

@@ -178,7 +178,7 @@ test "YAML documents, or the items of a list, aren't taken for one section of IN
   (start, between) = each(("", "---\n"), ("", "...\n"), ("- ", ""))
   working = "{start}replicas: 1\n{between}{start}replicas: 2\n"
   broken = "{start}replicas: 2\n{between}{start}replicas: 3\n"
-  expect compare_in_any_format(working, broken).format == if start == "" { :lines } else { :yaml }
+  expect compare_in_any_format(working, broken).format == :yaml
   expect compare(:ini, working, broken) is none
 }
 

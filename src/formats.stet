@@ -4,6 +4,7 @@ import ./json_config
 import ./outline { Block, Lists }
 import ./plain_lines
 import ./yaml
+import ./yaml_documents
 
 // In the order that they're tried.
 pub table Format | title: Str | separator: Separator {
@@ -19,13 +20,17 @@ pub type Separator = line_break | comma
 // Returns the outlines of both files, or none unless both are in this format.
 pub fn Format.read(self, working: [u8], broken: [u8], lists: Lists) -> (Block, Block)? {
   if self is :lines { return plain_lines.read_both(working, broken) }
+  if self is :yaml and lists is :by_item { return yaml_documents.read_both(working, broken) }
   (try @read_one(working, lists), try @read_one(broken, lists))
 }
 
-pub fn Format.read_one(self, source: [u8], lists: Lists) -> Block? {
+// A trial of files that have several documents is read as documents too, however few it has.
+pub fn Format.read_one(self, source: [u8], lists: Lists, has_documents: Bool = false) -> Block? {
   match self {
     :json => json_config.read(source, lists)
-    :yaml => yaml.read(source, lists)
+    :yaml if lists is :whole => yaml.read_with_whole_lists(source)
+    :yaml if has_documents => yaml_documents.read_all(source)
+    :yaml => yaml_documents.read_single(source)
     :ini => ini.read(source)
     :lines => plain_lines.read(source)
   }

@@ -1,4 +1,5 @@
-// Tells apart the items of a list, which have no names of their own, and pairs them.
+// Tells apart the items of a list, which have no names of their own, and pairs them. A file's
+// documents are items too.
 import unicode
 import ./meaning { Meaning }
 import ./outline { Block, Entry }
@@ -19,7 +20,8 @@ pub fn identify(block: Block) -> List<Identity> {
 
   block.entries.map(item => {
     value = meaning_of(item)
-    if item_key(value) is some(key) { Identity.keyed(key) } else { :keyless(value) }
+    found = if block.kind is :documents { document_key(value) } else { item_key(value) }
+    if found is some(key) { Identity.keyed(key) } else { :keyless(value) }
   })
 }
 
@@ -41,6 +43,12 @@ fn item_key(item: Meaning) -> Text? {
   is_name = key.char_list()
     .all(char => unicode.is_letter(char) or unicode.is_digit(char) or char is '_' | '-' | '.')
   if is_name and not key.is_empty() { key } else { none }
+}
+
+fn document_key(document: Meaning) -> Text? {
+  kind = try document.field("kind")?.word()
+  name = try document.field("metadata")?.field("name")?.word()
+  "{kind}/{name}"
 }
 
 // Pairs the items that have no key, once those with keys have been paired.

@@ -1,6 +1,9 @@
 // Lists and documents, from the two files to their differences and trials.
 import ./comparison { Comparison }
-import ./helpers { broken_environment, changes_of, working_environment }
+import ./helpers {
+  broken_environment, broken_manifests, changes_of, pod, secret, service, working_environment,
+  working_manifests,
+}
 import ./phrases
 
 fn compared(working: Str, broken: Str) -> Comparison {
@@ -132,4 +135,49 @@ test "a value in quotes or brackets isn't cut at a colon or a line break" {
 test "a quote or a bracket that's never closed is blamed on its own item" {
   rest = each("- B=1\n", "- B=\"1\"\n- \"C=[1]\"\n")
   expect names_of("- a\n{rest}", "- {each(`"a`, "[a")}\n{rest}") == ["item 1"]
+}
+
+test "documents are named by their kind and name" {
+  manifests = compared(working_manifests, broken_manifests)
+  expect manifests.format == :yaml
+  expect names_of(working_manifests, broken_manifests)
+    == ["Secret/db", "Pod/web.spec.containers.app.env.DB_HOST.value", "(order)", "(layout)"]
+  expect manifests.trial("x...") == "{service}---\n{secret}---\n{pod("a")}"
+  expect manifests.trial("..x.") == "{pod("a")}---\n{service}"
+  expect names_of("kind: a\nname: b\n", "kind: c\nname: b\n---\n- d\n")
+    == ["document 1.kind", "new document 2"]
+}
+
+test "a marker comes and goes with its document" {
+  start = each("", "---\n", "# c\n%YAML 1.2\n--- # c\n")
+  (one, two) = ("{start}{service}", "{start}{secret}---\n{service}")
+  expect names_of(one, two) == ["Secret/db"] and names_of(two, one) == ["Secret/db"]
+}
+
+test "a document that's empty or only comments is layout, and isn't counted" {
+  expect names_of("a: 1\n", "---\n# c\n---\na: 2\n...\n---\n") == ["a", "(layout)"]
+  expect names_of("a: 1\n---\n---\nb: 1\n", "a: 1\n---\nb: 2\n") == ["document 2.b", "(layout)"]
+  expect compared("# c", "a: 1\n---\nb: 1").trial(".x.") == "# c\nb: 1"
+}
+
+test "a trial may have no documents" {
+  (end, trial) = each(("", ""), ("...\n", "---\n...\n"))
+  expect compared("{service}{end}", "{secret}---\na: 1\n{end}").trial("..x") == trial
+}
+
+test "a document may begin on its marker's line, and needn't be a mapping" {
+  odd = compared("--- !t\na: 1\n--- [1]\n", "--- |\n x\n--- !t\na: 2\n---\nb: 1\n")
+  expect odd.differences.map(found => found.name) == ["document 1", "document 2", "new document 3"]
+  expect odd.trial("x.x") == "--- |\n x\n--- [1]\n---\nb: 1\n"
+  expect compared("{service}--- !t\na: 1\n", "--- !t\na: 2\n").trial("xx.") == " !t\na: 2\n"
+}
+
+test "files with other directives, or with prose between markers, are compared by lines" {
+  start = each("%TAG ! tag:a,2000:\n---\n", "a: 1\n...\n%YAML 1.2\n---\n", "Some\nprose\n---\n")
+  expect compared("{start}a: 1\n", "{start}a: 2\n").format == :lines
+  expect compared("%YAML 1.1\n---\na: on\n", "%YAML 1.2\n---\na: on\n").format == :lines
+}
+
+test "a document whose text gains a line break has a warning" {
+  expect compared("a: |\n  x", "a: 1\n---\nb: 1\n").is_garbled(changes_of(".x"))
 }

@@ -16,6 +16,8 @@ pub data Entry {
   is_at_margin: Bool = false,
   // Whether a setting that came after it would be read as part of it, as after an INI header.
   is_open_ended: Bool = false,
+  // Whether it's a document that begins on the line of its `---`.
+  follows_marker: Bool = false,
   // For a section, `text` and `trail` again, cut into the entries inside.
   block: Block? = none,
 }
@@ -25,10 +27,11 @@ pub type Lists = whole | by_item
 
 // What a block's entries are. Only settings have names. Where leads only separate the entries,
 // whichever entry comes first goes without its lead.
-pub table Kind | noun: Str | leads_separate: Bool {
-  settings     | "setting" | false
-  json_items   | "item"    | true
-  yaml_items   | "item"    | false
+pub table Kind | noun: Str  | leads_separate: Bool {
+  settings     | "setting"  | false
+  json_items   | "item"     | true
+  yaml_items   | "item"     | false
+  documents    | "document" | true
 }
 
 pub data Block {
@@ -112,6 +115,16 @@ pub fn skip_comments(lines: [Line], start: Size, marks: Str) -> Size {
   }
 
   lines.size
+}
+
+// Returns the text from its first line that isn't blank or a # comment.
+pub fn below_comments(text: [u8]) -> [u8] {
+  var rest = text
+  while rest.cut('\n') is (line, some(below)) and line.trim().first() is none | some('#') {
+    rest = below
+  }
+
+  rest
 }
 
 test "lines keep their endings" {

@@ -1,6 +1,6 @@
 // Both configurations merged into one tree, from which any trial file can be written.
 import ./formats { Separator }
-import ./outline { Block, Entry, Kind, indent_of }
+import ./outline { Block, Entry, Kind, below_comments, indent_of }
 
 pub type Side = working | broken
 
@@ -12,6 +12,7 @@ pub data Wording {
   filler: List<u8> = [],
   trail: List<u8>,
   is_at_margin: Bool = false,
+  follows_marker: Bool = false,
   // The column of a dash that goes on whichever line comes first.
   dash: Size? = none,
 }
@@ -66,11 +67,12 @@ fn Node.child(self, at: Size, choice: Choice) -> read Node {
   @children[if @order(choice) is :working { at } else { @broken_order[at] }]
 }
 
-fn Node.text(self, choice: Choice) -> [u8] {
-  @wording(
-    if @difference is some(difference) { choice.side_of(difference) } else { choice.layout }
-  ).text
+// Returns the wording that its text comes from.
+fn Node.chosen(self, choice: Choice) -> read Wording {
+  @wording(if @difference is some(difference) { choice.side_of(difference) } else { choice.layout })
 }
+
+fn Node.text(self, choice: Choice) -> [u8] { @chosen(choice).text }
 
 // Writes all but its lead. The first `excess` bytes of its text are indentation that's left out.
 pub fn Node.write(self, choice: Choice, edit out: List<u8>, excess: Size = 0) {
@@ -88,11 +90,12 @@ pub fn Node.write(self, choice: Choice, edit out: List<u8>, excess: Size = 0) {
     child = @child(at, choice)
     if not child.is_present(choice) { continue }
     match choice.separator {
-      :line_break => end_line(edit out)
+      :line_break => if not (is_first and is_at_marker(out)) { end_line(edit out) }
       :comma => if not is_first { out.push(',') }
     }
 
     if not (is_first and @kind.leads_separate) { out.extend(child.wording(choice.layout).lead) }
+    if @kind is :documents and not child.chosen(choice).follows_marker { end_line(edit out) }
 
     // The two files may be indented differently.
     if child.wording(choice.layout).is_at_margin {
@@ -137,22 +140,26 @@ pub fn Node.is_read_as(self, block: Block, choice: Choice) -> Bool {
     child = @child(at, choice)
     if not child.is_present(choice) { continue }
     entry = rest.first() else return false
-    if not child.is_entry(entry, choice) { return false }
+    if not child.is_entry(entry, @kind, choice) { return false }
     rest = rest[1..]
   }
 
   rest.is_empty() and block.kind == @kind
 }
 
-fn Node.is_entry(self, entry: Entry, choice: Choice) -> Bool {
-  text = @text(choice).trim_start()
+fn Node.is_entry(self, entry: Entry, among: Kind, choice: Choice) -> Bool {
+  (text, found) = (content_of(@text(choice), among), content_of(entry.text, among))
   if not @is_section {
-    return entry.text.trim_start().strip_prefix(text) is some(extra)
-      and is_only_comments(extra, text)
+    return found.strip_prefix(text) is some(extra) and is_only_comments(extra, text)
   }
 
-  if not entry.text.trim_start().starts_with(text.trim_end()) { return false }
+  if not found.starts_with(text.trim_end()) { return false }
   if entry.block is some(inner) { @is_read_as(inner, choice) } else { @is_filled(choice) }
+}
+
+// A file's first document is read with any comments that the file begins with.
+fn content_of(text: [u8], among: Kind) -> [u8] {
+  (if among is :documents { below_comments(text) } else { text }).trim_start()
 }
 
 // Returns true if this section has lost all its children, and has its filler in their place.
@@ -170,6 +177,9 @@ fn is_only_comments(extra: [u8], setting: [u8]) -> Bool {
     and lines[0].text.is_empty()
     and lines[1..].all(line => line.text.trim_start().first() is some('#' | ';'))
 }
+
+// The document that comes next decides whether this line ends here.
+fn is_at_marker(out: [u8]) -> Bool { out == "---" or out.ends_with("\n---") }
 
 // A file's last line may have no ending, and yet not be the last in a trial.
 fn end_line(edit out: List<u8>) {

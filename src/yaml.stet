@@ -1,23 +1,29 @@
 // Reads a YAML document that's a mapping or a list. Each mapping or list with dashes inside it is a
 // section, and any other value, such as a list in brackets or a block of text, is one setting.
-import ./anchors
 import ./meaning
 import ./outline { Block, Entry, Line, Lists, entry_of_lines, join_lines, skip_comments }
 
-const comment_marks = "#"
+pub const comment_marks = "#"
 
 // A section that's nested deeper is one setting, so that a file can't exhaust the stack.
 const max_depth = 100
 
-pub fn read(source: [u8], lists: Lists) -> Block? {
-  lines = if lists is :whole { outline.split_lines(source) } else { anchors.logical_lines(source) }
+// Reads a file as the hunts that take lists whole always have. It has to be one mapping.
+pub fn read_with_whole_lists(source: [u8]) -> Block? {
+  lines = outline.split_lines(source)
   first = skip_comments(lines, 0, comment_marks)
   has_marker = lines.get(first) is some(line) and line.text.trim_end() == "---"
-  read_block(lines, if has_marker { first + 1 } else { first }, [], 0, lists)
+  read_block(lines, if has_marker { first + 1 } else { first }, [], 0, :whole)
 }
 
 // The lines before `from` open the block. Returns none if the rest aren't a mapping or a list.
-fn read_block(lines: [Line], from: Size, properties: [u8], depth: Size, lists: Lists) -> Block? {
+pub fn read_block(
+  lines: [Line],
+  from: Size,
+  properties: [u8],
+  depth: Size,
+  lists: Lists,
+) -> Block? {
   if depth > max_depth { return none }
 
   first = skip_comments(lines, from, comment_marks)
@@ -102,6 +108,13 @@ fn read_entry(
   depth: Size,
   lists: Lists,
 ) -> Entry {
+  entry = entry_of(name, lead, body, value_start)
+  properties = properties_in(body[0].text[value_start..]) else return entry
+  Entry { ..entry, block: read_block(body, 1, properties, depth + 1, lists) }
+}
+
+// Makes an entry of these lines, without looking for a block inside it.
+pub fn entry_of(take name: Text, lead: [Line], body: [Line], value_start: Size) -> Entry {
   var entry = entry_of_lines(name, lead, body, value_start)
 
   // This line break is part of the value, so it mustn't come and go with the layout.
@@ -112,13 +125,12 @@ fn read_entry(
     entry.text.append(replace(edit entry.trail, []))
   }
 
-  properties = properties_in(body[0].text[value_start..]) else return entry
-  Entry { ..entry, block: read_block(body, 1, properties, depth + 1, lists) }
+  entry
 }
 
 // Only an anchor, a tag or a comment can come between a key or a dash and the block below it.
 // Returns none if the rest of that line has anything else.
-fn properties_in(rest: [u8]) -> [u8]? {
+pub fn properties_in(rest: [u8]) -> [u8]? {
   properties = rest.cut('#').0.trim()
   if properties.words().all(word => word[0] is '&' | '!') { properties } else { none }
 }

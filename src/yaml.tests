@@ -1,6 +1,9 @@
+import ./formats { Format }
 import ./helpers { sketch }
 
-fn sketch_of(source: Str, lists: Lists = :by_item) -> Text? { sketch(try read(source, lists)) }
+fn sketch_of(source: Str, lists: Lists = :by_item) -> Text? {
+  sketch(try Format.yaml.read_one(source, lists))
+}
 
 test "mappings are sections" {
   source = "# top\n---\na: 1\ndb: &main # note\n  # why\n  url: http://x:1\n\n  pool:\n    \"a: b\": 2\nempty:\n"
