@@ -6,8 +6,10 @@ import ./template { Node }
 type Movers = Map<Mark, List<Size>>
 
 // For each anchor that some difference adds or removes, returns all the differences that add or
-// remove it or an alias of it.
+// remove it or an alias of it. An anchor belongs to its own document.
 pub fn find(root: Node) -> List<List<Size>> {
+  if root.kind is :documents { return root.children.flat_map(document => find(document)) }
+
   var movers = Movers(), ties = List<List<Size>>()
   collect(root, [], edit movers)
   for mark, differences in movers {

@@ -181,3 +181,14 @@ test "files with other directives, or with prose between markers, are compared b
 test "a document whose text gains a line break has a warning" {
   expect compared("a: |\n  x", "a: 1\n---\nb: 1\n").is_garbled(changes_of(".x"))
 }
+
+test "an anchor ties only the aliases in its own document" {
+  anchored =
+    compared("l:\n- &v 1\nuse: *v\n---\nm: &v 1\nuse: *v\n", "l:\n- 2\nuse: 2\n---\nm: 2\nuse: 2\n")
+  expect anchored.differences.map(found => found.name)
+    == ["document 1.l.item 1", "document 1.use", "document 2.m", "document 2.use"]
+  expect anchored.anchor_ties() == [[0, 1], [2, 3]]
+  expect anchored.trial("xx..") == "l:\n- 2\nuse: 2\n---\nm: &v 1\nuse: *v\n"
+  expect anchored.trial("..xx") == "l:\n- &v 1\nuse: *v\n---\nm: 2\nuse: 2\n"
+  expect anchored.lost_aliases(changes_of("..x.")) == ["v"]
+}
