@@ -1,4 +1,5 @@
 // The page that lists every answered trial, where the user can ask to repeat one.
+import unicode
 import extra/term_ui as ui
 import extra/tui { Style }
 import ./app { App }
@@ -25,7 +26,7 @@ pub fn show(edit state: App) {
     "Trial {selected + 1}",
     height: :fixed(5),
     padding: (1, 0),
-    () => ui.text(names_in(state.desk, selected)),
+    () => ui.with_size((columns, _) => ui.text(names_in(state.desk, selected, columns))),
   )
   if ui.is_pressed(:char('r'), help: "repeat this trial") { state.ask_again(selected) }
 }
@@ -48,10 +49,12 @@ fn remark(current: Hunt, at: Size) -> Text {
   if current.groups.allows(current.trials[at].changes) { "" } else { "splits a group" }
 }
 
-fn names_in(at_hand: Desk, trial: Size) -> Text {
+// Each name fits on one line, with its comma.
+fn names_in(at_hand: Desk, trial: Size, columns: Size) -> Text {
   changed = positions(at_hand.hunt.trials[trial].changes)
   if changed.is_empty() { return "The working configuration, with no changes." }
   names = changed.first_items(names_shown)
     .map(at => phrases.name_of(at_hand.hunt.comparison.differences[at]))
+    .map(name => unicode.truncate_start(name, columns - 1))
   names.join(", ") + if changed.size > names_shown { ", …" } else { "" }
 }

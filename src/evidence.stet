@@ -1,4 +1,5 @@
 // The trials that an outcome rests on.
+import unicode
 import ./groups { Changes }
 import ./hunt { Hunt }
 import ./phrases { name_of }
@@ -29,11 +30,12 @@ fn cite(current: Hunt, take changes: Changes, without: Size? = none) -> Evidence
   Evidence { changes, trial, without }
 }
 
-// Says what the set has in it, as in "without db.port".
-pub fn Evidence.subject(self, current: Hunt) -> Text {
+// Says what the set has in it, as in "without db.port". Names lose their start to fit the columns.
+pub fn Evidence.subject(self, current: Hunt, columns: Size = Size.largest()) -> Text {
   if @without is some(leader) {
     names = current.groups.members(leader).map(at => name_of(current.comparison.differences[at]))
-    return "without {names.join(" + ")}"
+    start = "without "
+    return start + unicode.truncate_start(names.join(" + "), columns - start.size)
   }
 
   if not @changes.has(true) {

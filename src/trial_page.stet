@@ -128,7 +128,7 @@ fn change_list(at_hand: Desk, shown: [Size]) {
       } else if evidence.get(row - shown.size - gap) is some(item) {
         ui.label(" trial {item.trial + 1}", width: :fixed(10))
         widgets.verdict_label(current.trials[item.trial].verdict)
-        ui.label(item.subject(current), width: :fill)
+        ui.with_size(height: :fixed(1), (columns, _) => ui.label(item.subject(current, columns)))
         ui.label(item.remark(current))
       } else {
         ui.label(" ")

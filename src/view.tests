@@ -6,6 +6,7 @@ import tasks
 import ./comparison
 import ./desk { Desk, Places }
 import ./groups { Groups }
+import ./helpers { broken_manifests, working_manifests }
 import ./hunt { Hunt }
 import ./report
 
@@ -257,6 +258,23 @@ test "a result lists its changes, and the real answer for each removal" {
     "trial 6 works without c",
     "trial 5 can't tell without d",
   ]
+}
+
+test "a long name's row shows its end" {
+  var tester = new_tester(working: working_manifests, broken: broken_manifests)
+  (keys, start) = each(("", "…ners"), ("\t\t", "…ers"))
+  tester.press(keys)
+  expect tester.screen.contains("2  {start}.app.env.DB_HOST.value  a → b")
+}
+
+test "a long name loses its start in a result and in an answer, but not in the report" {
+  name = "{"début.".repeat(50)}end"
+  var tester = new_tester(working: "{name}=1\n", broken: "{name}=2\n")
+  tester.press("fw")
+  expect tester.rows().any(row => row.contains("works without …") and row.ends_with("début.end"))
+  expect tester.summary().count(name) == 2
+  tester.press("\t")
+  expect tester.screen.contains("│ …") and tester.screen.contains("début.end")
 }
 
 test "if the working configuration fails, that's the trial that's offered again" {

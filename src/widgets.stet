@@ -1,4 +1,5 @@
 // Pieces of the screen that several pages use.
+import unicode
 import extra/term_ui as ui
 import extra/tui { Color, Style }
 import ./comparison { Difference }
@@ -31,7 +32,10 @@ pub fn number_label(at: Size, count: Size) {
 // The cells of a row about one difference. `leader` leads its group.
 pub fn difference_cells(differences: [Difference], at: Size, leader: Size) {
   number_label(at, differences.size)
-  ui.label(phrases.name_of(differences[at]), width: :percent(36))
+  ui.with_size(width: :percent(36), height: :fixed(1), (columns, _) => {
+    ui.label(unicode.truncate_start(phrases.name_of(differences[at]), columns))
+  })
+
   ui.row(width: :fill, gap: 1, () => {
     ui.label(phrases.short_change_of(differences[at]), width: :fill)
     if leader != at {
