@@ -112,6 +112,12 @@ test "a comment that comes first in an item doesn't run into the text above" {
     == "- |+\n  x\n{start}  id: b\n"
 }
 
+test "a line of spaces that's part of an item's text stays with it" {
+  text = each("- |\n  x\n   \n", "- >1-\n  x\n\n  \n")
+  expect compared("{text}- b\n- c\n", "{text}- c\n").trial("x") == "{text}- c\n"
+  expect compared("- |\n  x\n  \n- b\n", "- |\n  x\n").trial("x") == "- |\n  x\n"
+}
+
 test "an item whose text gains a line break has a warning" {
   expect compared("- id: a\n  t: |\n    x", "- id: a\n  t: 1\n- b").is_garbled(changes_of(".x"))
 }

@@ -35,7 +35,7 @@ pub fn read_block(
     if start == lines.size { break }
     if lines[start].indent() != indent { return none }
 
-    end = start + line_count_of_entry(lines[start..])
+    end = start + line_count_of_entry(lines[start..], lists)
     (lead, body) = (lines[at..start], lines[start..end])
     entry = if is_list {
       read_item(lead, body, depth)
@@ -118,9 +118,7 @@ pub fn entry_of(take name: Text, lead: [Line], body: [Line], value_start: Size) 
   var entry = entry_of_lines(name, lead, body, value_start)
 
   // This line break is part of the value, so it mustn't come and go with the layout.
-  if final_text_header(body) is some(header)
-      and not header.has('-')
-      and not entry.trail.is_empty() {
+  if final_text(body) is some(text) and not text.header.has('-') and not entry.trail.is_empty() {
     entry.value.push('\n')
     entry.text.append(replace(edit entry.trail, []))
   }
@@ -138,7 +136,7 @@ pub fn properties_in(rest: [u8]) -> [u8]? {
 // An entry takes the lines below it that are indented further, and a setting takes the items of a
 // list, which needn't be. It takes the blank lines after those only if they may be part of its
 // value.
-fn line_count_of_entry(lines: [Line]) -> Size {
+fn line_count_of_entry(lines: [Line], lists: Lists) -> Size {
   indent = lines[0].indent()
   takes_items = not is_item(lines[0].text.trim())
   var count = 1
@@ -153,25 +151,40 @@ fn line_count_of_entry(lines: [Line]) -> Size {
     }
   }
 
-  if final_text_header(lines[..count]) is some(header) and header.has('+') {
-    while lines.get(count) is some(next) and next.text.trim().is_empty() { count += 1 }
+  text = final_text(lines[..count]) else return count
+  for at in count..lines.size {
+    if not lines[at].text.trim().is_empty() { break }
+
+    // Spaces that reach past the margin are text.
+    has_text = lists is :by_item and text.margin is some(margin) and lines[at].text.size > margin
+    if has_text or text.header.has('+') { count = at + 1 }
   }
 
   count
 }
 
-// If these lines end in a block of text, returns its header, such as `|`, `>-` or `|2+`. With a
-// minus the text has no final line break, and with a plus it has the blank lines after it too.
-fn final_text_header(lines: [Line]) -> [u8]? {
-  var header: [u8]? = none, indent = 0
+// The header is a word such as `|`, `>-` or `|2+`. With a minus the text has no final line break,
+// and with a plus it has the blank lines after it too.
+data TextBlock { header: [u8], margin: Int? }
+
+// Returns the block of text that these lines end in, if they do.
+fn final_text(lines: [Line]) -> TextBlock? {
+  var header: [u8]? = none, indent = 0, margin: Int? = none
   for line in lines {
-    if line.text.trim().is_empty() or (header is not none and line.indent() > indent) { continue }
-    header = line.text.cut_bytes(" #").0.words().last()
+    if line.text.trim().is_empty() { continue }
+    if header is not none and line.indent() > indent {
+      margin = margin else line.indent()
+      continue
+    }
+
+    (header, margin) = (line.text.cut_bytes(" #").0.words().last(), none)
     if header is some(word) and not is_text_header(word) { header = none }
     if owner_column(line) is some(column) { indent = column }
   }
 
-  header
+  word = try header
+  stated = word.filter_map(byte => byte.to_digit(10)).first()
+  TextBlock { header: word, margin: stated.map(extra => indent + extra) else margin }
 }
 
 // Returns the column of the key or the dash that the end of this line belongs to, if it has one.
