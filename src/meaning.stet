@@ -150,13 +150,20 @@ fn folded(text: [u8]) -> Text {
 fn block_text(block: [u8]) -> Text {
   (first_line, some(body)) = block.cut('\n') else return ""
   header = first_line.cut(' ').0
-  lines = body.trim_end().split('\n').list()
-  margin = lines.filter_map(line => line.find_where(byte => byte != ' ')).min() else 0
-  text = if header.starts_with(">") {
-    folded(body)
-  } else {
-    lines.map(line => line[min(margin, line.size)..]).join("\n").utf8_lossy()
-  }
+  lines = body.split('\n').list()
+  margin = lines.filter_map(line => first_column(line)).first() else 0
 
-  if header.has('-') { text } else { text + "\n" }
+  // Only a comment can be further out than the first line.
+  end = lines.find_where(line => first_column(line) is some(at) and at < margin) else lines.size
+  var whole = lines[..end].map(line => line[min(margin, line.size)..]).join("\n")
+  if end < lines.size { whole.push('\n') }
+
+  size = whole.find_last_where(byte => byte != '\n').map(last => last + 1) else 0
+  text = if header.starts_with(">") { folded(whole[..size]) } else { whole[..size].utf8_lossy() }
+  breaks = whole.size - size
+  text + "\n".repeat(
+    if header.has('-') { 0 } else if header.has('+') { breaks } else { min(breaks, 1) }
+  )
 }
+
+fn first_column(line: [u8]) -> Size? { line.find_where(byte => byte != ' ') }

@@ -5,6 +5,16 @@ test "text is the same however it's written" {
   expect read(each("it's#1, [a]:b", "'it''s#1, [a]:b'")) == :text("it's#1, [a]:b")
 }
 
+test "a block of text ends in the line breaks that its header keeps" {
+  (source, text) = each(
+    ("|\n  a", "a"),
+    ("|\n  a\n\n # c", "a\n"),
+    (">+\n  a\n\n", "a\n\n"),
+    ("|-\n  a\n   \n", "a\n "),
+  )
+  expect read(source) == :text(text)
+}
+
 test "brackets are read whatever their spacing and their order of settings" {
   expect read(`{a: 1, b: [x, y]}`) == read("\{ \"b\":[x,'y',], # c\n a: 1 }")
   expect read(`{a: 1, b: [x, y]}`) != read(each(`{a: 1, b: [y, x]}`, `{a: "1", b: [x, y]}`))
