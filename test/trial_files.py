@@ -5,12 +5,12 @@ Each pair of configurations is made from two random trees, in two random styles.
 as the working tree with just the chosen changes, or else have a warning on the screen.
 """
 import configparser
-import copy
 import json
 import os
 import random
 import sys
 
+from model import mixtures
 from screens import first_screen, screen_of_trial
 
 try:
@@ -108,29 +108,6 @@ def parse(kind, path):
     return {name: dict(parser[name]) for name in parser.sections()}
 
 
-def change(tree, broken, path):
-    """Gives one setting its broken value. A section that `broken` lacks goes with its last setting."""
-    name, *rest = path
-    if rest:
-        change(tree.setdefault(name, {}), broken.get(name, {}), rest)
-        if not tree[name] and name not in broken:
-            del tree[name]
-    elif name in broken:
-        tree[name] = broken[name]
-    else:
-        del tree[name]
-
-
-def expected(working, broken, names):
-    if "(whole file)" in names:
-        return broken
-    tree = copy.deepcopy(working)
-    for name in names:
-        if name != "(layout)":
-            change(tree, broken, name.split("."))
-    return tree
-
-
 def check_pair(kind, folder):
     """Returns how many of its trials had a warning."""
     texts = [random_file(kind), random_file(kind)]
@@ -145,13 +122,16 @@ def check_pair(kind, folder):
     with open(f"{folder}/hunt.json") as file:
         hunt = json.load(file)
 
+    differences = set(hunt["differences"]) - {"(layout)"}
     warnings = 0
     for _ in range(TRIALS):
         chosen = [at for at in range(len(hunt["differences"])) if rng.random() < 0.5]
         has_warning = b"together" in screen_of_trial(arguments, folder, hunt, chosen)
         names = [hunt["differences"][at] for at in chosen]
-        wanted, found = expected(parse(kind, "good"), parse(kind, "bad"), names), parse(kind, "trial")
-        assert has_warning == (found != wanted), (kind, texts, names, wanted, found)
+        allowed = mixtures(parse(kind, "good"), parse(kind, "bad"), names, whole=differences)
+        wanted, found = [value for named, value in allowed if named == differences], parse(kind, "trial")
+        assert wanted, (kind, texts, differences)
+        assert has_warning == (found not in wanted), (kind, texts, names, wanted, found)
         warnings += has_warning
     return warnings
 
