@@ -4,6 +4,7 @@
 The built program, $PROGRAM, has to tie just the differences that those call for, and to warn of just
 the aliases that have no anchor above them.
 """
+import itertools
 import json
 import os
 import random
@@ -65,34 +66,61 @@ def text_of(tree, margin=""):
     return text
 
 
-def names_in(text, kind):
-    return [token.value for token in yaml.scan(text) if isinstance(token, kind)]
+def own_marks(event):
+    if not event.anchor:
+        return []
+    return [("*" if isinstance(event, yaml.AliasEvent) else "&") + event.anchor]
 
 
-def text_at(tree, other, path):
-    """Returns a setting's text, after the first line of each mapping around it that `other` lacks."""
-    name, *rest = path
-    if name not in tree:
-        return ""
-    if not rest:
-        return text_of({name: tree[name]})
-    anchor, inner = tree[name]
-    if name in other:
-        return text_at(inner, other[name][1], rest)
-    return f"{name}:{anchor}\n" + text_at(inner, {}, rest)
+def read_node(first, events, path, key_marks, nodes):
+    """Notes the marks on a node's first line, and all the marks in it, and returns those."""
+    own = key_marks + own_marks(first)
+    marks, count = list(own), 0
+    while isinstance(first, yaml.CollectionStartEvent) and not isinstance(event := next(events), yaml.CollectionEndEvent):
+        if isinstance(first, yaml.SequenceStartEvent):
+            count += 1
+            marks += read_node(event, events, (*path, f"item {count}"), [], nodes)
+        else:
+            name = " ".join([*own_marks(event), getattr(event, "value", "")])
+            on_key = read_node(event, events, (), [], {})
+            marks += read_node(next(events), events, (*path, name), on_key, nodes)
+    nodes[path] = own, marks
+    return marks
 
 
-def expected_leaders(working, broken, differences):
-    paths = [name.split(".") for name in differences]
-    texts = [(text_at(working, broken, path), text_at(broken, working, path)) for path in paths]
+def nodes_of(text):
+    """The items and documents here have no keys and never move, so they're named by their places."""
+    count = sum(isinstance(event, yaml.DocumentStartEvent) for event in yaml.parse(text))
+    events, nodes = yaml.parse(text), {}
+    starts = (event for event in events if isinstance(event, yaml.DocumentStartEvent))
+    for at, _ in enumerate(starts):
+        read_node(next(events), events, (f"document {at + 1}",) if count > 1 else (), [], nodes)
+    return nodes
+
+
+def marks_at(nodes, other, path):
+    """Returns a setting's marks, and those on the first line of each mapping around it that `other` lacks."""
+    if path not in nodes:
+        return []
+    around = [path[:size] for size in range(1, len(path)) if path[:size] not in other]
+    return [mark for outer in around for mark in nodes[outer][0]] + nodes[path][1]
+
+
+def expected_leaders(texts, differences):
+    working, broken = map(nodes_of, texts)
+    paths = [tuple(name.split(".")) for name in differences]
+    marks = [(marks_at(working, broken, path), marks_at(broken, working, path)) for path in paths]
+    documents = [path[0] if path[0].startswith("document") else None for path in paths]
     leaders = list(range(len(differences)))
 
-    def changing(measure):
-        return [at for at, (ours, theirs) in enumerate(texts) if measure(ours) != measure(theirs)]
+    def changing(document, measure):
+        return [
+            at for at, (ours, theirs) in enumerate(marks) if documents[at] == document and measure(ours) != measure(theirs)
+        ]
 
-    for name in ["v", "w", "v-2"]:
-        if members := changing(lambda text: name in names_in(text, yaml.AnchorToken)):
-            members += changing(lambda text: names_in(text, yaml.AliasToken).count(name))
+    for document, name in itertools.product(set(documents), ["v", "w", "v-2"]):
+        if members := changing(document, lambda found: f"&{name}" in found):
+            members += changing(document, lambda found: found.count(f"*{name}"))
             joined = {leaders[at] for at in members}
             leaders = [min(joined) if leader in joined else leader for leader in leaders]
     return leaders
@@ -110,26 +138,31 @@ def lost_aliases(text):
     return lost
 
 
-def check_pair(folder):
+def random_texts():
     working, broken = random_tree(), random_tree()
     broken.update({name: value for name, value in working.items() if rng.random() < 0.3})
+    return [text_of(working), text_of(broken)]
 
-    # With a document before it, a file is compared by lines.
-    start = rng.choice(["", "", "---\n", "a: &v 1\nb: *v\n---\n"])
-    texts = [start + text_of(tree) for tree in (working, broken)]
+
+def check_pair(folder):
+    starts = rng.choice([["", ""], ["", ""], ["---\n"] * 2, [text + "---\n" for text in random_texts()]])
+    by_lines = rng.random() < 0.25
+    if by_lines:
+        starts = ["a: &v 1\nb: *v\n---\n"] * 2
+    texts = [start + text for start, text in zip(starts, random_texts())]
     if texts[0] == texts[1]:
         return
     for path, text in zip(["good", "bad"], texts):
         with open(path, "w", newline=rng.choice(["\n", "\r\n"])) as file:
             file.write(text)
 
-    arguments = ["good", "bad", "trial", "--hunt", folder]
+    arguments = ["good", "bad", "trial", "--hunt", folder] + ["--format", "lines"] * by_lines
     first_screen(arguments)
     with open(f"{folder}/hunt.json") as file:
         hunt = json.load(file)
-    assert hunt["format"] == ("lines" if "&" in start else "yaml"), texts
+    assert hunt["format"] == ("lines" if by_lines else "yaml"), texts
     if hunt["format"] == "yaml":
-        assert hunt["leaders"] == expected_leaders(working, broken, hunt["differences"]), (texts, hunt)
+        assert hunt["leaders"] == expected_leaders(texts, hunt["differences"]), (texts, hunt)
 
     # With the groups separated, any set of changes can come up.
     hunt["leaders"] = list(range(len(hunt["differences"])))
