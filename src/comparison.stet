@@ -6,6 +6,7 @@ import ./anchors
 import ./formats { Format }
 import ./items { Identity }
 import ./matching { Matching }
+import ./meaning
 import ./outline { Block, Entry, Kind, Lists }
 import ./template { Choice, Node, Side, Wording }
 
@@ -99,11 +100,15 @@ pub fn compare(
 // Compares the files in the first format that both are in.
 pub fn compare_in_any_format(working: [u8], broken: [u8]) -> Comparison {
   for format in Format.all {
+    // A list such as [a, b] would pass for a header, and a trial with both files' wouldn't load.
+    if format is :ini and is_one_list(working) and is_one_list(broken) { continue }
     if compare(format, working, broken) is some(comparison) { return comparison }
   }
 
   panic("any file can be read as lines")
 }
+
+fn is_one_list(file: [u8]) -> Bool { meaning.read(split_mark(file).1) is some(:list(_)) }
 
 pub fn digest(file: [u8]) -> Text { codec.hex(sha256.sha256(file)) }
 
@@ -227,7 +232,7 @@ fn Findings.merge_blocks(
   }
 
   // A lone item doesn't show what its file would put between two.
-  if working.kind.leads_separate and working.entries.size == 1 {
+  if working.kind is :json_items and working.entries.size == 1 {
     for edit child in children {
       if edit child.versions is :both(lone, partner) { lone.lead = partner.lead }
     }
@@ -341,11 +346,17 @@ fn setting_wording(entry: Entry) -> Wording {
     trail: entry.trail,
     is_at_margin: entry.is_at_margin,
     follows_marker: entry.follows_marker,
+    empty_documents: entry.empty_documents,
   }
 }
 
 fn section_wording(entry: Entry, block: Block) -> Wording {
-  Wording { ..block_wording(block), lead: entry.lead, follows_marker: entry.follows_marker }
+  Wording {
+    ..block_wording(block),
+    lead: entry.lead,
+    follows_marker: entry.follows_marker,
+    empty_documents: entry.empty_documents,
+  }
 }
 
 fn block_wording(block: Block) -> Wording {

@@ -251,6 +251,10 @@ table Scrap       | text: Str {
   keeping_text    | "t: >+"
   item            | "- "
   marker          | "---\n"
+  unended_marker  | "--- "
+  end_marker      | "...\n"
+  dash            | "-"
+  anchor          | "&v"
   quote           | "\""
   backslash       | "\\"
   open_list       | "["

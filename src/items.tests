@@ -84,6 +84,16 @@ test "a list that's indented or anchored differently is one setting, and so is a
   expect names_of("m: !!omap\n- a: 1\n", "m: !!omap\n- b: 1\n") == ["m.item 1"]
 }
 
+test "a list or an item is compared inside even if its anchor has a line of its own" {
+  expect names_of("a:\n  &v\n  - A=1\n", "a:\n  &v\n  - A=2\n") == ["a.A"]
+  expect names_of("-\n  &v\n  id: a\n  x: 1\n", "- &v\n  id: a\n  x: 2\n") == ["a.x", "(layout)"]
+}
+
+test "files that are YAML lists in brackets aren't mixed as if they were INI headers" {
+  expect compared("[a, b]\n", "[a, c]\n").trial("x") == "[a, c]\n"
+  expect compared("[s]\n", "[s]\na=1\n").format == :ini
+}
+
 test "the order of a list isn't layout" {
   moved =
     compared("use:\n- auth\n- cache\n- log\n", "# new\nuse:\n- cache\n- gzip\n- auth\n- log\n")
@@ -164,6 +174,13 @@ test "a document that's empty or only comments is layout, and isn't counted" {
   expect names_of("a: 1\n", "---\n# c\n---\na: 2\n...\n---\n") == ["a", "(layout)"]
   expect names_of("a: 1\n---\n---\nb: 1\n", "a: 1\n---\nb: 2\n") == ["document 2.b", "(layout)"]
   expect compared("# c", "a: 1\n---\nb: 1").trial(".x.") == "# c\nb: 1"
+}
+
+test "an empty document doesn't come or go with the document below it" {
+  longer = "{service}---\n# c\n---\n{secret}"
+  expect compared(service, longer).trial("x.") == "{service}---\n{secret}"
+  expect compared(secret, longer).trial("x.") == "{service}---\n{secret}"
+  expect compared(longer, service).trial("x.") == "{service}---\n# c\n"
 }
 
 test "a trial may have no documents" {

@@ -18,6 +18,8 @@ pub data Entry {
   is_open_ended: Bool = false,
   // Whether it's a document that begins on the line of its `---`.
   follows_marker: Bool = false,
+  // For a document, those that come before its lead and are empty or only comments.
+  empty_documents: List<u8> = [],
   // For a section, `text` and `trail` again, cut into the entries inside.
   block: Block? = none,
 }
@@ -25,13 +27,13 @@ pub data Entry {
 // Whether a list is a section. It's one setting in a hunt that began before lists were looked into.
 pub type Lists = whole | by_item
 
-// What a block's entries are. Only settings have names. Where leads only separate the entries,
-// whichever entry comes first goes without its lead.
-pub table Kind | noun: Str  | leads_separate: Bool {
-  settings     | "setting"  | false
-  json_items   | "item"     | true
-  yaml_items   | "item"     | false
-  documents    | "document" | true
+// What a block's entries are. Only settings have names. The lead of a JSON item or of a document
+// only separates it from the one before, so whichever comes first goes without.
+pub table Kind | noun: Str {
+  settings     | "setting"
+  json_items   | "item"
+  yaml_items   | "item"
+  documents    | "document"
 }
 
 pub data Block {

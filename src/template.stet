@@ -13,6 +13,7 @@ pub data Wording {
   trail: List<u8>,
   is_at_margin: Bool = false,
   follows_marker: Bool = false,
+  empty_documents: List<u8> = [],
   // The column of a dash that goes on whichever line comes first.
   dash: Size? = none,
 }
@@ -76,6 +77,8 @@ fn Node.text(self, choice: Choice) -> [u8] { @chosen(choice).text }
 
 // Writes all but its lead. The first `excess` bytes of its text are indentation that's left out.
 pub fn Node.write(self, choice: Choice, edit out: List<u8>, excess: Size = 0) {
+  if @kind is :documents { return @write_documents(choice, edit out) }
+
   layout = @wording(choice.layout)
   text = @text(choice)
   if @kind is :json_items and not @has_children(choice) {
@@ -90,12 +93,11 @@ pub fn Node.write(self, choice: Choice, edit out: List<u8>, excess: Size = 0) {
     child = @child(at, choice)
     if not child.is_present(choice) { continue }
     match choice.separator {
-      :line_break => if not (is_first and is_at_marker(out)) { end_line(edit out) }
+      :line_break => end_line(edit out)
       :comma => if not is_first { out.push(',') }
     }
 
-    if not (is_first and @kind.leads_separate) { out.extend(child.wording(choice.layout).lead) }
-    if @kind is :documents and not child.chosen(choice).follows_marker { end_line(edit out) }
+    if not (is_first and @kind is :json_items) { out.extend(child.wording(choice.layout).lead) }
 
     // The two files may be indented differently.
     if child.wording(choice.layout).is_at_margin {
@@ -117,6 +119,37 @@ pub fn Node.write(self, choice: Choice, edit out: List<u8>, excess: Size = 0) {
   // A setting's text may have its own line ending.
   if @is_section or not text.ends_with("\n") { out.extend(layout.trail) }
   if layout.dash is some(column) { put_dash(edit out, start, column) }
+}
+
+fn Node.write_documents(self, choice: Choice, edit out: List<u8>) {
+  layout = @wording(choice.layout)
+  out.extend(layout.text)
+
+  var is_first = true
+  for at in 0..@children.size {
+    document = @child(at, choice)
+    wording = document.wording(choice.layout)
+
+    // Empty documents come and go with the layout, and not with the document below them.
+    is_foreign = document.versions is :only(side, _) and side != choice.layout
+    if not is_first and not is_foreign { add_lines(edit out, wording.empty_documents) }
+    if not document.is_present(choice) { continue }
+    if not is_first { add_lines(edit out, wording.lead) }
+
+    is_at_marker = out == "---" or out.ends_with("\n---")
+    if not (is_at_marker and document.chosen(choice).follows_marker) { end_line(edit out) }
+    document.write(choice, edit out)
+    is_first = false
+  }
+
+  if is_first { out.extend(layout.filler) }
+  add_lines(edit out, layout.trail)
+}
+
+fn add_lines(edit out: List<u8>, lines: [u8]) {
+  if lines.is_empty() { return }
+  end_line(edit out)
+  out.extend(lines)
 }
 
 // Makes an item of all that's been written since `start`. If that begins with a blank line, or a
@@ -177,9 +210,6 @@ fn is_only_comments(extra: [u8], setting: [u8]) -> Bool {
     and lines[0].text.is_empty()
     and lines[1..].all(line => line.text.trim_start().first() is some('#' | ';'))
 }
-
-// The document that comes next decides whether this line ends here.
-fn is_at_marker(out: [u8]) -> Bool { out == "---" or out.ends_with("\n---") }
 
 // A file's last line may have no ending, and yet not be the last in a trial.
 fn end_line(edit out: List<u8>) {

@@ -28,6 +28,15 @@ pub fn read_block(
 
   first = skip_comments(lines, from, comment_marks)
   indent = (try lines.get(first)).indent()
+
+  // An anchor or a tag may have a line of its own.
+  if lists is :by_item
+      and properties.is_empty()
+      and properties_in(lines[first].text) is some(own)
+      and not own.has(':') {
+    return read_block(lines, first + 1, own, depth, lists)
+  }
+
   is_list = lists is :by_item and is_item(lines[first].text.trim())
   var entries = List<Entry>(), at = first
   loop {

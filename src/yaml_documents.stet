@@ -1,5 +1,4 @@
-// Cuts a YAML file into its documents. The markers between them, and the documents that are empty
-// or only comments, are their leads.
+// Cuts a YAML file into its documents. The markers between them are their leads.
 import ./anchors { marker_of }
 import ./meaning
 import ./outline { Block, Entry, Line, join_lines, skip_comments }
@@ -45,7 +44,8 @@ pub fn read_all(source: [u8]) -> Block? {
     at = lines.find_where(line => marker_of(line) == :end) else lines.size
     file.opening = join_lines(lines[..at])
   } else {
-    file.opening = replace(edit file.entries[0].lead, marker.bytes)
+    edit first = file.entries[0]
+    file.opening = replace(edit first.empty_documents, []) + replace(edit first.lead, marker.bytes)
   }
 
   file.closing = join_lines(lines[at..])
@@ -92,13 +92,22 @@ fn read_document(lead: [Line], lines: [Line]) -> Entry? {
 
   if block is none and not is_one_value(body[first..]) { return none }
 
-  var document = yaml.entry_of("", lead, body, 0)
-  if follows_marker { document.lead.extend(marker) }
+  var document = yaml.entry_of("", [], body, 0)
+  (document.empty_documents, document.lead) =
+    split_lead(concat([join_lines(lead), if follows_marker { marker } else { "" }]))
 
   // Text that ends a line is written without its trail.
   if document.text.ends_with("\n") { document.text.append(replace(edit document.trail, [])) }
   document.value = outline.below_comments(document.value)
   Entry { ..document, block, follows_marker }
+}
+
+// Returns the empty documents that come above a document, and its own markers.
+fn split_lead(lead: [u8]) -> (List<u8>, List<u8>) {
+  lines = outline.split_lines(lead)
+  own = lines.find_last_where(line => marker_of(line) == :start) else 0
+  if not lines[..own].any(line => marker_of(line) == :start) { return ([], lead) }
+  (join_lines(lines[..own]), join_lines(lines[own..]))
 }
 
 // Several lines of bare text would be YAML too, but more likely the file isn't.
