@@ -72,6 +72,26 @@ for kind in ["json", "yaml", "ini", "lines"]:
     report = subprocess.run([PROGRAM, *arguments, "--report"], capture_output=True, check=True)
     assert report.stdout.count("0 → ".encode()) == 20000
 
+
+def lists(changed):
+    """Yields files of 100,000 items or settings in items, of which 20,000 have the value `changed`."""
+    values = [0 if n % 5 else changed for n in range(100000)]
+    yield json.dumps(values, indent=2)
+    yield "env:\n" + "".join(f"- K{n}={value}\n" for n, value in enumerate(values))
+    yield "".join(f"- a: {n}\n  b: 0\n  c: 0\n  d: 0\n  e: {changed}\n" for n in range(20000))
+    yield "".join(f"---\nkind: K\nmetadata:\n  name: n{n}\na: 0\nb: 0\nc: {changed}\n" for n in range(20000))
+
+
+for number, texts in enumerate(zip(lists(0), lists(1))):
+    for name, text in zip(["good", "bad"], texts):
+        with open(name, "w") as file:
+            file.write(text)
+
+    code, output = play(["good", "bad", f"trial.{number}", "--hunt", f"lists{number}"], b"fwfq")
+    assert code == 0 and "10,000 of 20,000 changes" in output and "together" not in output, output[-500:]
+    with open(f"trial.{number}") as trial, open("good") as good:
+        assert sum(ours != theirs for ours, theirs in zip(trial, good, strict=True)) == 5000
+
 # Each of 10,000 anchors is tied to its own alias.
 for name, pair in [("good", "a{n}: &v{n} 1\nu{n}: *v{n}\n"), ("bad", "a{n}: 1\nu{n}: 1\n")]:
     with open(name, "w") as file:
