@@ -258,12 +258,9 @@ fn Findings.note_order(
   working: Block,
   identities: [Identity],
 ) -> Size? {
-  order = matched.broken_order.filter_map(position => if matched.matches[position] is :both(at, _) {
-    at
-  } else {
-    none
-  })
-
+  order = matched.broken_order
+    .map(position => matched.matches[position])
+    .filter_map(found => if found is :both(at, _) { at } else { none })
   if order.is_sorted() { return none }
 
   // A lone value says more than its place does.

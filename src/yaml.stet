@@ -33,7 +33,7 @@ pub fn read_block(
   if lists is :by_item
       and properties.is_empty()
       and properties_in(lines[first].text) is some(own)
-      and not own.has(':') {
+      and not own.ends_with(":") {
     return read_block(lines, first + 1, own, depth, lists)
   }
 
@@ -178,6 +178,8 @@ data TextBlock { header: [u8], margin: Int? }
 
 // Returns the block of text that these lines end in, if they do.
 fn final_text(lines: [Line]) -> TextBlock? {
+  if not lines.any(line => line.text.has('|') or line.text.has('>')) { return none }
+
   var header: [u8]? = none, indent = 0, margin: Int? = none
   for line in lines {
     if line.text.trim().is_empty() { continue }

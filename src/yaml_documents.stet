@@ -84,12 +84,8 @@ fn read_document(lead: [Line], lines: [Line]) -> Entry? {
   if follows_marker { body[0].text = lines[0].text[marker.size..] }
 
   first = skip_comments(body, 0, comment_marks)
-  block = match yaml.properties_in(body[first].text) {
-    some(properties) => yaml.read_block(body, first + 1, properties, 0, :by_item)
-    none if follows_marker => none
-    none => yaml.read_block(body, first, [], 0, :by_item)
-  }
-
+  may_be_block = not follows_marker or yaml.properties_in(body[0].text) is not none
+  block = if may_be_block { yaml.read_block(body, first, [], 0, :by_item) } else { none }
   if block is none and not is_one_value(body[first..]) { return none }
 
   var document = yaml.entry_of("", [], body, 0)
