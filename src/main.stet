@@ -139,6 +139,9 @@ fn open_hunt(working: [u8], broken: [u8], asked: Format?, earlier: SavedHunt?) -
     hunted.holds(result) and hunted.check_files(working, broken) succeeds
   }
 
+  // It carries on with the differences that it began with, even if a new hunt would have others.
+  claim if succeeds and earlier is some(hunted) { hunted.is_about(result.comparison.value) }
+
   claim if succeeds and earlier is none {
     every members in result.comparison.anchor_ties() { result.groups.ties_all(members) }
   }

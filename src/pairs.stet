@@ -27,6 +27,9 @@ pub fn Pairs.pair_off<K: Key + Copy>(
   working_key: fn(Size) -> K?,
   broken_key: fn(Size) -> K?,
 ) {
+  // A later rule never undoes an earlier one's pairs.
+  claim every at, found in old @in_broken { found is none or @in_broken[at] == found }
+
   var unpaired = Map<K, List<Size>>()
   for at in reverse 0..@in_working.size {
     if @in_working[at] is none and broken_key(at) is some(key) {

@@ -55,7 +55,7 @@ spec fn lists(listed: [Size], changes: [Bool]) -> Bool {
     and every at, is_changed in changes { is_changed == listed.has(at) }
 }
 
-spec fn SavedHunt.is_about(self, compared: Comparison) -> Bool {
+pub spec fn SavedHunt.is_about(self, compared: Comparison) -> Bool {
   @format == compared.format
     and @lists == compared.lists
     and @differences == compared.differences.map(difference => difference.name)
