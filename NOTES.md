@@ -38,7 +38,7 @@
 - An INI-like value goes on over lines that are indented further. It goes on past a blank line or a comment only if it follows a colon, begins below its name, or already has such a line.
 - A YAML mapping that both files have keeps its key, and is `{}`, in a trial that has none of its settings.
 - A section that only one file has is in a trial whenever one of its settings is. A YAML mapping that's indented or anchored differently in the two files is one difference, which at the top level is called `(whole file)`.
-- The line breaks that end a block of YAML text are part of its value wherever YAML counts them.
+- The line breaks and spaces that end a block of YAML text are part of its value wherever YAML counts them.
 - In an INI-like trial, a setting loses any indentation that would put it further in than the ones above it, unless it's further in in its own file too.
 - A trial whose settings run together, as when one ends in a backslash and gains a neighbor, is still written and can be answered. The screen warns of it, and so does the report if that's the result.
 - A new hunt on files that are read as YAML takes each anchor that some difference adds or removes, and ties all the differences that add or remove it or an alias of it. Each setting of a mapping that only one file has adds or removes that mapping's anchor. An anchor that both files have on one setting ties nothing. Two anchors with one name in one document are taken as one. Nothing is tied in files that are compared by lines.
@@ -55,5 +55,6 @@
 - If paired items are in different orders, that's the difference `(order)` in their list. An item that only one file has goes after the nearest paired item above it in that file, or else first. Where added and removed items meet, the added ones come first.
 - An emptied list is `[]`. In YAML that's on the line below its key. The comments above a list's first item stay at the top of the list.
 - Each item of a YAML `!!omap` or `!!pairs` is one setting, since it wouldn't load with more keys or fewer.
-- If either YAML file has several documents, they follow the rules for items. The key is `kind/metadata.name`, and without both it's `document 2` or `new document 2`. A trial may have no documents. `---`, `...` and a document that's empty or only comments are layout.
-- Files aren't read as YAML if they have any directive but the same opening `%YAML`, or a document that's several lines of bare text, as below Markdown's front matter.
+- If either YAML file has several documents, they follow the rules for items. The key is `kind/metadata.name`, and without both it's `document 2` or `new document 2`. A trial may have no documents. `---`, `...` and a document that's empty or only comments are layout, but whichever document comes first in a trial loses those above it.
+- Files aren't read as YAML if they have any directive but the same opening `%YAML`, or a document that's several lines of bare text, as below Markdown's front matter. Two files that are each just a YAML list in brackets are compared by lines.
+- A YAML value in quotes or brackets goes on until it's closed, however its lines are indented. One that's never closed ends as any other value does.
