@@ -3,6 +3,7 @@
 ## Open questions
 - A block of YAML text that ends its file with no line break, or that keeps its blank lines (`|+`), can gain a line break from a new neighbor. In an item that bends rule 9. The trial has the garbled warning, as it does for a setting. Should the block's header be rewritten instead?
 - A YAML item in braces, such as `- {name: a, port: 1}`, pairs by its key but is one setting, as any mapping in braces is. Should those be compared inside?
+- Rule 10 is taken to mean that a trial is well-formed and its aliases have anchors. A loader may still refuse `<<: *v` where the trial's `&v` isn't a mapping, or an anchor that's there twice after you separate its group. Should those be warned of?
 
 ## Rules that must always hold
 1. Settings that I declared inseparable always change together.
