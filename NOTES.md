@@ -1,9 +1,7 @@
 # Notes
 
 ## Open questions
-- A block of YAML text that ends its file with no line break, or that keeps its blank lines (`|+`), can gain a line break from a new neighbor. In an item that bends rule 9. The trial has the garbled warning, as it does for a setting. Should the block's header be rewritten instead?
-- A YAML item in braces, such as `- {name: a, port: 1}`, pairs by its key but is one setting, as any mapping in braces is. Should those be compared inside?
-- Rule 10 is taken to mean that a trial is well-formed and its aliases have anchors. A loader may still refuse `<<: *v` where the trial's `&v` isn't a mapping, or an anchor that's there twice after you separate its group. Should those be warned of?
+- `--fix` is to print two lines, but its file can have settings that run together, or an alias with no anchor, as any trial can. For now it's written, with the warning on standard error and exit code 0. Should it be refused instead?
 
 ## Rules that must always hold
 1. Settings that I declared inseparable always change together.
@@ -14,8 +12,10 @@
 6. The trial file is my working configuration with exactly the changes on the screen, and my answer is recorded against those.
 7. My two configurations are never written to, and nothing that I had in the trial file is lost.
 8. I'm never given a trial that has an alias without an anchor above it, unless I'm warned.
-9. Every list in a trial has exactly the items, values and order that the changes on the screen call for. No item or document is lost, doubled or run into its neighbor.
-10. If both of my JSON or YAML files load, so does every trial, unless I'm warned or they're compared by lines.
+9. Every list in a trial has exactly the items, values and order that the changes on the screen call for. No item or document is lost, doubled or run into its neighbor. A block of YAML text may gain a line break, if I'm warned.
+10. If both of my JSON or YAML files load, so does every trial, unless I'm warned or they're compared by lines. A well-formed trial whose aliases have anchors counts as loading.
+11. The fixed file has none of the result's changes, and all of the others.
+12. The fixed file is said to work only if that's my latest answer for those very bytes.
 
 ## Other rules
 - The first two trials are the broken and the working configuration. The hunt stops, and offers a repeat, if the broken one isn't seen to fail or the working one fails. It goes on if the working one is unclear.
@@ -25,7 +25,7 @@
 - Two sets of changes that make the same file, byte for byte, are one trial. Its latest answer stands for both, even "can't tell", whether that came from a repeat or from a saved hunt with two answers for the file. Undoing or repeating it acts on every set that took its answer.
 - An answer that's taken over has no trial number and doesn't count as an answer. A result that rests on it cites the trial that was tested, and says "same file".
 - An undo drops an open repeat. If the answer that it takes back wasn't the first for its file, that trial is open again as a repeat, unless it now splits a group.
-- Groups are saved with the hunt, and `--together` adds to them. `--report` ignores it. A name that neither file has is refused. A name with no numbers covers every repeat, so `server.host` is also `server#2.host`. A setting in a section that's one difference stands for that difference.
+- Groups are saved with the hunt, and `--together` adds to them. `--report` and `--fix` ignore it. A name that neither file has is refused. A name with no numbers covers every repeat, so `server.host` is also `server#2.host`. A setting in a section that's one difference stands for that difference.
 - When groups change, every answer is kept, but a trial that splits a group counts only for a set of whole groups that makes the same file. It can be repeated only while a result rests on it, and then it comes up as that set.
 - A hunt isn't resumed if either configuration has changed by a byte, if its file is damaged, or while another run has it open.
 - Opening a finished hunt leaves the trial file alone until `t` is pressed.
@@ -45,7 +45,15 @@
 - A new hunt on files that are read as YAML takes each anchor that some difference adds or removes, and ties all the differences that add or remove it or an alias of it. Each setting of a mapping that only one file has adds or removes that mapping's anchor. An anchor that both files have on one setting ties nothing. Two anchors with one name in one document are taken as one. Nothing is tied in files that are compared by lines.
 - Those are ordinary groups: they join declared ones, `s` separates them, and a resumed hunt isn't tied afresh.
 - A trial that has an alias with no anchor above it, in its own document, is still written and can be answered. The screen names up to 20 such aliases and counts the rest, and the report names all of a result's. Files that aren't read as YAML get this warning only if the two have, between them, an anchor and an alias of one name.
-- The exit code is 0 after `q` or a report, 1 if the hunt can't start, 2 for a wrong command line, and 130 after Ctrl-C.
+- The exit code is 0 after `q`, a report or a fix, 1 if the hunt can't start or the fix can't be written, 2 for a wrong command line, such as `--fix` with `--report`, and 130 after Ctrl-C.
+
+### The fixed file
+- `--fix` needs a saved hunt with a minimal or an unconfirmed result, and no open repeat. It changes no answer or group, and works while another run has the hunt open.
+- Its first line counts changes, not groups. Its second cites the latest trial with the same bytes, even one that had other changes, that now splits a group, or whose answer I confirmed after the trial file was altered.
+- FILE is refused if it leads to a configuration, to hunt.json or to a kept copy of the trial file (rules 5 and 7).
+- FILE may be the trial file. Then what it held is kept as it is before a trial, and standard error names the copy (rule 7). That's refused while another run has the hunt open (rule 6).
+- FILE is replaced whole or not at all. An existing one keeps its permissions, a symbolic link is followed, and a missing folder isn't made. A new one is private whenever a new trial file would be.
+- A fixed file that would have a warning as a trial is still written, with the warning on standard error (rules 8 and 10).
 
 ### Lists and documents
 - A JSON list, or a YAML list with dashes, that both files have is a section. A list, an item or a document that only one file has is one difference. So is a YAML list in brackets, one that's indented or anchored differently in the two files, and any INI-like list. A file that's a list, against one that's a mapping, is `(whole file)`.
