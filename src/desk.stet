@@ -14,7 +14,7 @@ pub data Places {
   broken: Path,
   trial_file: Path,
   folder: Path,
-  // Whether a trial file that has to be created is for its owner alone.
+  // Whether a trial file or a fixed file that has to be created is for its owner alone.
   is_private: Bool = false,
 }
 
@@ -48,6 +48,24 @@ pub fn Places.check_trial_file(self) {
 
   // The saved hunt may not exist yet, and `is_within` compares paths even then.
   if io.is_within(@trial_file, @hunt_file()) { fail UnfitTrialFile.needed }
+}
+
+pub table UnfitFixedFile | reason: Str {
+  needed                 | "FILE is overwritten, so it can't be WORKING, BROKEN, TRIAL or hunt.json"
+}
+
+pub UnfitFixedFile is Shown {
+  fn text(self) -> Text { @reason }
+}
+
+fn Places.check_fixed_file(self, file: Path) {
+  claim if succeeds {
+    every other in [@working, @broken, @hunt_file()] { io.is_same_file(file, other) returned false }
+  }
+
+  for other in [@working, @broken, @trial_file, @hunt_file()] {
+    if io.is_same_file(file, other) { fail UnfitFixedFile.needed }
+  }
 }
 
 // Returns none if no hunt has been saved there.
@@ -271,6 +289,15 @@ fn Desk.replace_trial_file(edit self, previous: Changes?) -> Found {
   found
 }
 
+// Gives `file` the configuration that has the remaining changes, in place of what it held.
+pub fn Desk.write_fix(self, file: Path, remaining: [Bool]) {
+  claim before write_fixed_file(_, to, _) { Places.check_fixed_file(@places, to) returned _ }
+
+  wanted = @hunt.comparison.file_with(remaining)
+  @places.check_fixed_file(file)
+  write_fixed_file(@places, file, wanted)
+}
+
 // Says that if this is one of the configurations, it has been read from that one's own file.
 spec fn Desk.has_original(self, contents: [u8]) -> Bool {
   digest = comparison.digest(contents)
@@ -329,9 +356,18 @@ fn write_trial_file(places: Places, contents: [u8], is_new: Bool) {
       or io.save_private(places.trial_file, contents) returned _
   }
 
-  if is_new and places.is_private {
-    io.save_private(places.trial_file, contents)
-  } else {
-    io.save(places.trial_file, contents)
+  places.save_configuration(places.trial_file, contents, is_new)
+}
+
+fn write_fixed_file(places: Places, file: Path, contents: [u8]) {
+  claim if succeeds {
+    io.save(file, contents) returned _ or io.save_private(file, contents) returned _
   }
+
+  places.save_configuration(file, contents, is_new: io.stat(file) is none)
+}
+
+// A file that's there already keeps its permissions.
+fn Places.save_configuration(self, file: Path, contents: [u8], is_new: Bool) {
+  if is_new and @is_private { io.save_private(file, contents) } else { io.save(file, contents) }
 }

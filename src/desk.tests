@@ -132,3 +132,30 @@ test "a configuration that was moved onto the trial file is kept, since it's the
   :kept(kept) = desk.write_again() else panic("it was lost")
   expect io.read("hunt/{kept}") == contents
 }
+
+const remaining = [false, true]
+const fixed = "a=1\nb=2\n"
+
+test "a new fixed file is private just if a trial file would be, and an old one keeps its mode" {
+  is_private = each(false, true)
+  desk = new_desk(is_private)
+  if each(false, true) { file_details.make_symlink("not there yet", "new") }
+  io.save("open", "old")
+  io.save_private("secret", "old")
+  modes: List<(Path, Int)> = [
+    ("new", if is_private { 0o600 } else { 0o644 }),
+    ("open", 0o644),
+    ("secret", 0o600),
+  ]
+  for (file, mode) in modes {
+    desk.write_fix(file, remaining)
+    expect io.read(file) == fixed and file_details.metadata(file, true)?.mode == mode
+  }
+}
+
+test "a fix isn't written through a link to a configuration or the saved hunt" {
+  desk = started_desk()
+  file_details.make_symlink(each("good", "bad", "hunt/hunt.json"), "fixed")
+  expect desk.write_fix("fixed", remaining) fails :needed
+  expect io.read("good") == working and io.read("bad") == broken and desk.saved_answers() == 0
+}

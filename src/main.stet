@@ -13,9 +13,11 @@ import ./app { App }
 import ./comparison
 import ./declared
 import ./desk { Desk, Places }
+import ./fix
 import ./formats { Format }
 import ./groups { Groups }
 import ./hunt { Hunt }
+import ./phrases { change_count }
 import ./report
 import ./saved { SavedHunt }
 import ./view
@@ -30,7 +32,8 @@ data Options {
   hunt: cli.File?,       // the folder that keeps the answers (default: hunt)
   format: Format?,       // how to compare the files, if not by the first format that fits both
   report: Bool,          // print the result and every trial, and change nothing
-}
+  fix: cli.File?,        // write BROKEN to FILE with the result's changes taken back
+} where not report or fix is none, "--fix and --report can't be given together"
 
 Options is cli.Cli {
   working as "WORKING",
@@ -38,7 +41,8 @@ Options is cli.Cli {
   trial as "TRIAL",
   together as "--together NAMES",
   hunt as "--hunt FOLDER",
-  format as "--format"
+  format as "--format",
+  fix as "--fix FILE"
 }
 
 // Nothing but these writes, renames or removes a file. The lock only opens the hunt's folder.
@@ -49,10 +53,12 @@ claim never uses files except [
   desk.save_hunt,
   desk.keep_copy,
   desk.write_trial_file,
+  desk.write_fixed_file,
 ]
 
 // Nothing gets round the checks that come before a write.
 claim never uses desk.write_trial_file except [Desk.replace_trial_file]
+claim never uses desk.write_fixed_file except [Desk.write_fix]
 
 // Nothing gets round App's claims, by changing a copy of its desk or by making another App.
 claim never uses Desk.move_to except [App.begin, App.move_to, App.answer, App.confirm_doubted]
@@ -74,6 +80,7 @@ fn main() -> u8 {
         + " To start another, name a new folder with --hunt"
       declared.UnknownSetting(unknown) => "--together: no setting called \"{unknown.pattern}\" was found, with the files read as {unknown.format.title}"
       desk.UnfitTrialFile(unfit) => unfit.reason
+      fix.NoResult(lack) => "can't write a fix: {lack.reason}"
       desk.Trouble(:not_saved(problem)) => "can't save the hunt: {problem}"
       desk.Trouble(:not_written(problem)) => "can't write the trial: {problem}"
     }
@@ -99,10 +106,15 @@ fn run(options: Options) -> u8 {
     is_private: is_private(options.working.path()) or is_private(options.broken.path()),
   }
 
-  if options.report {
+  if options.report or options.fix is not none {
     earlier = places.load()
       else fail Refusal { reason: "there's no hunt in {folder_name(options)}" }
-    io.write_stdout(report.in_full(open_hunt(working, broken, options.format, earlier)))
+    current = open_hunt(working, broken, options.format, earlier)
+    match options.fix {
+      some(file) => give_fix(Desk.new(places, current), file)
+      none => io.write_stdout(report.in_full(current))
+    }
+
     return 0
   }
 
@@ -125,6 +137,19 @@ fn run(options: Options) -> u8 {
 
   io.write_stdout(report.summary(state.desk.hunt))
   0
+}
+
+// Writes the fixed file, and says what's known about it.
+fn give_fix(at_hand: Desk, file: cli.File) {
+  remaining = fix.remaining_changes(at_hand.step)
+  at_hand.write_fix(file.path(), remaining) catch e {
+    fail Refusal { reason: "can't write a fix: {e}" }
+  }
+
+  name = printf.replace_control_chars(file.text())
+  taken_back = change_count(remaining.count(is_kept => not is_kept))
+  answer = fix.latest_answer(at_hand.hunt, remaining)
+  io.write_stdout("Wrote {name}: the broken configuration without {taken_back}.\n{answer}\n")
 }
 
 // A configuration that others can't read may have secrets, and so may the trials that are made of

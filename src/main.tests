@@ -525,6 +525,133 @@ test "a key that waited for a slow disk still came too soon" with scenarios {
   })
 }
 
+// Starts or resumes a hunt, presses the keys and quits.
+fn visit(keys: Str) {
+  program = launch()
+  press(program, keys)
+  quit(program)
+}
+
+fn finish_hunt(options: Str, does_fail: fn(Str) -> Bool) {
+  program = launch(options)
+  _ = play(program, does_fail)
+  quit(program)
+}
+
+fn run_fix(options: Str = "") -> CommandResult {
+  run_command("good bad trial --fix fixed {options}")
+}
+
+const untested = "That file hasn't been tested."
+
+fn fixed_without(count: Str, answer: Str, file: Str = "fixed") -> CommandResult {
+  CommandResult { stdout: "Wrote {file}: the broken configuration without {count}.\n{answer}\n" }
+}
+
+test "a fix is the broken file with the culprit taken back, and changes no other file"
+    with scenarios {
+  with_pair(working, "# new\n{broken}", () => {
+    finish_hunt("", file => file.contains("b=2"))
+    earlier = (trial(), read_file("hunt/hunt.json"))
+    if each(false, true) { write_file("fixed", "old\n") }
+    expect run_fix(each("", "--together a,b", "--together z"))
+      == fixed_without("1 change", untested)
+    expect read_file("fixed") == "# new\na=2\nb=1\nc=2\nd=2\n"
+    expect (trial(), read_file("hunt/hunt.json")) == earlier
+  })
+}
+
+test "a fix that was a trial comes with its latest answer" with scenarios {
+  with_pair("a=1\nb=1\n", "a=2\nb=2\n", () => {
+    visit("fwwf")
+    expect run_fix() == fixed_without("1 change", "Trial 3 had that file: works.")
+    expect read_file("fixed") == "a=2\nb=1\n"
+    program = launch()
+    type_keys(program, "\t{row(2)}r")
+    press(program, "c")
+    quit(program)
+    expect run_fix() == fixed_without("1 change", "Trial 5 had that file: can't tell.")
+  })
+}
+
+test "a fix that makes the same bytes as the result is said to fail" with scenarios {
+  with_pair("x y\nx y\nz z\n", no_lines, () => {
+    visit("fwf")
+    expect run_fix() == fixed_without("1 change", "Trial 3 had that file: fails.")
+    expect read_file("fixed") == "x y\nz z\n"
+  })
+}
+
+test "a fix takes back a whole group, and counts its changes" with scenarios {
+  with_pair("port=80\ncert=a\nkey=a\nwait=30\n", "port=81\ncert=b\nkey=b\nwait=0\n", () => {
+    finish_hunt("--together cert,key", file => file.contains("cert=b"))
+    expect run_fix("--together cert,key") == fixed_without("2 changes", untested)
+    expect read_file("fixed") == "port=81\ncert=a\nkey=a\nwait=0\n"
+  })
+}
+
+test "a fix takes back the order of a list, and keeps its new item" with scenarios {
+  bad = "# new\nuse:\n- cache\n- gzip\n- auth\n- log\n"
+  with_pair("use:\n- auth\n- cache\n- log\n", bad, () => {
+    finish_hunt("", file => file.cut_text("auth").0.contains("cache"))
+    expect run_fix() == fixed_without("1 change", untested)
+    expect read_file("fixed") == "# new\nuse:\n- auth\n- cache\n- gzip\n- log\n"
+  })
+}
+
+test "an unconfirmed result will do for a fix" with scenarios {
+  with_pair("a=1\n", "a=2\n", () => {
+    visit("fc")
+    expect full_report().starts_with("Unconfirmed")
+    expect run_fix() == fixed_without("1 change", "Trial 2 had that file: can't tell.")
+    expect read_file("fixed") == "a=1\n"
+  })
+}
+
+// Expects the fix to be refused, and returns what was said.
+fn fix_refusal(file: Str) -> Text {
+  outcome = run_command("good bad trial --fix {file}")
+  expect outcome.exit_code == 1 and outcome.stdout == ""
+  outcome.stderr
+}
+
+test "without a result, a fix says why and writes nothing" with scenarios {
+  with_pair("a=1\nb=1\n", "a=2\nb=2\n", () => {
+    (keys, reason) = each(
+      ("", "there's no hunt"),
+      ("fw", "unfinished"),
+      ("fwwf\tr", "a repeat is open"),
+      ("ff", "the working configuration fails"),
+      ("c", "wasn't seen to fail"),
+    )
+    if not keys.is_empty() { visit(keys) }
+    expect fix_refusal("fixed").contains(reason) and read_file("fixed") is none
+    write_file("fixed", "old\n")
+    expect fix_refusal("fixed").contains(reason) and run_fix("--report").exit_code == 2
+    expect read_file("fixed") == "old\n"
+  })
+}
+
+test "a fix is refused with --report, other files, or a FILE that can't be written" with scenarios {
+  with_files(() => {
+    visit("fwff")
+    expect run_fix("--report").exit_code == 2
+    expect fix_refusal("missing/fixed").contains("no such file")
+    expect fix_refusal("hunt").contains("folder")
+    expect fix_refusal("./bad").contains("FILE is overwritten") and read_file("bad") == broken
+    write_file("bad", "{broken}e=2\n")
+    expect fix_refusal("fixed").contains("different broken file") and read_file("fixed") is none
+  })
+}
+
+test "whatever fails, a fix is written whole or not at all" with scenarios {
+  with_files(() => {
+    visit("fwff")
+    write_file("fixed", "old\n")
+    scenarios.check_all_or_nothing("good bad trial --fix fixed")
+  })
+}
+
 type Setting = Size where it < 4
 type Row = Size where it < 8
 
