@@ -20,6 +20,9 @@ pub data Places {
 
 pub fn Places.hunt_file(self) -> Path { "{@folder}/hunt.json" }
 
+// In the hunt's folder, this begins the name of each copy of what the trial file held.
+const copy_prefix = "replaced-"
+
 pub table UnfitTrialFile | reason: Str {
   not_ordinary           | "TRIAL has to be an ordinary file"
   needed                 | "TRIAL is overwritten, so it can't be WORKING, BROKEN or hunt.json"
@@ -51,7 +54,9 @@ pub fn Places.check_trial_file(self) {
 }
 
 pub table UnfitFixedFile | reason: Str {
-  needed                 | "FILE is overwritten, so it can't be WORKING, BROKEN, TRIAL or hunt.json"
+  needed                 | "FILE is overwritten, so it can't be WORKING, BROKEN or hunt.json"
+  kept_copy              | "FILE is overwritten, so it can't be a copy that was kept of TRIAL"
+  in_use                 | "FILE can't be TRIAL while the hunt is open"
 }
 
 pub UnfitFixedFile is Shown {
@@ -63,9 +68,20 @@ fn Places.check_fixed_file(self, file: Path) {
     every other in [@working, @broken, @hunt_file()] { io.is_same_file(file, other) returned false }
   }
 
-  for other in [@working, @broken, @trial_file, @hunt_file()] {
+  for other in [@working, @broken, @hunt_file()] {
     if io.is_same_file(file, other) { fail UnfitFixedFile.needed }
   }
+
+  for name in io.list_names(@folder) {
+    if name.starts_with(copy_prefix) and io.is_same_file(file, "{@folder}/{name}") {
+      fail UnfitFixedFile.kept_copy
+    }
+  }
+}
+
+// `is_within` compares the paths even if the trial file is missing, or is just being replaced.
+fn Places.is_trial_file(self, file: Path) -> Bool {
+  io.is_same_file(file, @trial_file) or io.is_within(file, @trial_file)
 }
 
 // Returns none if no hunt has been saved there.
@@ -279,8 +295,7 @@ fn Desk.replace_trial_file(edit self, previous: Changes?) -> Found {
   existing = read_if_there(@places.trial_file)
   found: Found = match existing {
     some(contents) if contents == wanted => :same
-    some(contents) if not @can_rebuild(contents, previous) or @is_last_copy(contents) =>
-      :kept(keep_copy(@places, contents))
+    some(contents) if @would_lose(contents, previous) => :kept(keep_copy(@places, contents))
     else => :replaced
   }
 
@@ -289,13 +304,37 @@ fn Desk.replace_trial_file(edit self, previous: Changes?) -> Found {
   found
 }
 
-// Gives `file` the configuration that has the remaining changes, in place of what it held.
-pub fn Desk.write_fix(self, file: Path, remaining: [Bool]) {
+// Gives `file` the configuration that has the remaining changes, in place of what it held. If it's
+// the trial file and that had to be kept, this returns the copy's name in the hunt's folder.
+pub fn Desk.write_fix(self, file: Path, remaining: [Bool]) -> Text? {
   claim before write_fixed_file(_, to, _) { Places.check_fixed_file(@places, to) returned _ }
 
   wanted = @hunt.comparison.file_with(remaining)
   @places.check_fixed_file(file)
+  if not @places.is_trial_file(file) {
+    write_fixed_file(@places, file, wanted)
+    return none
+  }
+
+  // An open hunt's screen says what the trial file holds.
+  _lock = io.lock("{@places.folder}/", 0s) catch io.Error { reason: :busy, .. } {
+    fail UnfitFixedFile.in_use
+  }
+
+  @places.check_trial_file()
+  kept: Text? = match read_if_there(file) {
+    some(contents) if contents != wanted and @would_lose(contents, none) =>
+      keep_copy(@places, contents)
+    else => none
+  }
+
   write_fixed_file(@places, file, wanted)
+  kept
+}
+
+// Returns true if the trial file may be the only place that has these contents.
+fn Desk.would_lose(self, contents: [u8], previous: Changes?) -> Bool {
+  not @can_rebuild(contents, previous) or @is_last_copy(contents)
 }
 
 // Says that if this is one of the configurations, it has been read from that one's own file.
@@ -345,7 +384,7 @@ fn Desk.can_rebuild(self, contents: [u8], previous: Changes?) -> Bool {
 fn keep_copy(places: Places, contents: [u8]) -> Text {
   claim if succeeds { io.save_private(_, contents) returned _ }
 
-  name = "replaced-{comparison.digest(contents)[..12]}"
+  name = "{copy_prefix}{comparison.digest(contents)[..12]}"
   io.save_private("{places.folder}/{name}", contents)
   name
 }

@@ -148,7 +148,7 @@ test "a new fixed file is private just if a trial file would be, and an old one 
     ("secret", 0o600),
   ]
   for (file, mode) in modes {
-    desk.write_fix(file, remaining)
+    expect desk.write_fix(file, remaining) is none
     expect io.read(file) == fixed and file_details.metadata(file, true)?.mode == mode
   }
 }
@@ -156,6 +156,21 @@ test "a new fixed file is private just if a trial file would be, and an old one 
 test "a fix isn't written through a link to a configuration or the saved hunt" {
   desk = started_desk()
   file_details.make_symlink(each("good", "bad", "hunt/hunt.json"), "fixed")
-  expect desk.write_fix("fixed", remaining) fails :needed
+  expect desk.write_fix("fixed", remaining) fails UnfitFixedFile.needed
   expect io.read("good") == working and io.read("bad") == broken and desk.saved_answers() == 0
+}
+
+test "a fix that reaches the trial file by a link keeps the last copy of a configuration" {
+  desk = started_desk()
+  io.rename("good", "trial")
+  file_details.make_symlink("trial", "fixed")
+  kept = desk.write_fix("fixed", remaining) else panic("it was lost")
+  expect io.read("hunt/{kept}") == working and io.read("trial") == fixed
+}
+
+test "a fix doesn't take the place of an open hunt's missing trial file" {
+  desk = new_desk()
+  _lock = io.lock("hunt/")
+  expect desk.write_fix("trial", remaining) fails :in_use
+  expect not io.exists("trial")
 }

@@ -111,7 +111,7 @@ fn run(options: Options) -> u8 {
       else fail Refusal { reason: "there's no hunt in {folder_name(options)}" }
     current = open_hunt(working, broken, options.format, earlier)
     match options.fix {
-      some(file) => give_fix(Desk.new(places, current), file)
+      some(file) => give_fix(Desk.new(places, current), file, folder_name(options))
       none => io.write_stdout(report.in_full(current))
     }
 
@@ -140,16 +140,19 @@ fn run(options: Options) -> u8 {
 }
 
 // Writes the fixed file, and says what's known about it.
-fn give_fix(at_hand: Desk, file: cli.File) {
+fn give_fix(at_hand: Desk, file: cli.File, folder: Str) {
   remaining = fix.remaining_changes(at_hand.step)
-  at_hand.write_fix(file.path(), remaining) catch e {
+  kept = at_hand.write_fix(file.path(), remaining) catch e {
     fail Refusal { reason: "can't write a fix: {e}" }
   }
 
   name = printf.replace_control_chars(file.text())
-  taken_back = change_count(remaining.count(is_kept => not is_kept))
+  taken_back = change_count(remaining.count(remains => not remains))
   answer = fix.latest_answer(at_hand.hunt, remaining)
   io.write_stdout("Wrote {name}: the broken configuration without {taken_back}.\n{answer}\n")
+  if kept is some(copy_name) {
+    io.print_error("whichbroke: what {name} held is kept in {folder}/{copy_name}")
+  }
 }
 
 // A configuration that others can't read may have secrets, and so may the trials that are made of

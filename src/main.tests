@@ -652,6 +652,59 @@ test "whatever fails, a fix is written whole or not at all" with scenarios {
   })
 }
 
+test "a fix may go in the trial file, and an edit that was there is kept" with scenarios {
+  with_files(() => {
+    visit("fwff")
+    file = each("trial", "./trial")
+    command = "good bad trial --fix {file}"
+    for _ in 0..2 {
+      expect run_command(command) == fixed_without("1 change", untested, file)
+      expect trial() == "a=1\nb=2\nc=2\nd=2\n"
+    }
+
+    write_file("trial", "mine")
+    kept = "hunt/replaced-{comparison.digest("mine")[..12]}"
+    expect run_command(command) == CommandResult {
+      ..fixed_without("1 change", untested, file),
+      stderr: "whichbroke: what {file} held is kept in {kept}\n",
+    }
+
+    expect fix_refusal(kept).contains("a copy that was kept")
+    expect trial() == "a=1\nb=2\nc=2\nd=2\n" and read_file(kept) == "mine"
+  })
+}
+
+test "an open hunt gives a fix, but not in its trial file" with scenarios {
+  with_files(() => {
+    program = launch()
+    press(program, "fwff")
+    expect run_fix() == fixed_without("1 change", untested)
+    expect fix_refusal("trial").contains("while the hunt is open")
+    expect trial() == "a=2\nb=1\nc=1\nd=1\n"
+    quit(program)
+  })
+}
+
+test "two fixes of one file can run at once" with scenarios {
+  with_files(() => {
+    visit("fwff")
+    write_file("trial", "mine")
+    command = "good bad trial --fix {each("fixed", "trial")}"
+    scenarios.check_concurrent(command, command, busy: ["while the hunt is open"])
+  })
+}
+
+test "whatever fails, a fix loses nothing that the trial file held" with scenarios {
+  with_files(() => {
+    visit("fwff")
+    write_file("trial", "mine")
+    simulate(() => { _ = run_command("good bad trial --fix trial") })
+    scenarios.power_loss()
+    kept = read_file("hunt/replaced-{comparison.digest("mine")[..12]}")
+    expect trial() == "mine" or (trial() == "a=1\nb=2\nc=2\nd=2\n" and kept == "mine")
+  })
+}
+
 type Setting = Size where it < 4
 type Row = Size where it < 8
 
