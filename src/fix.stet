@@ -1,6 +1,8 @@
 // The broken configuration with a result's changes taken back, and what's known about that file.
+import ./comparison { Comparison }
 import ./groups { Changes }
 import ./hunt { Hunt }
+import ./phrases
 import ./search { Step }
 
 pub table NoResult | reason: Str {
@@ -32,4 +34,16 @@ pub fn remaining_changes(step: Step) -> Changes {
 pub fn latest_answer(current: Hunt, changes: [Bool]) -> Text {
   at = current.find_tested(changes) else return "That file hasn't been tested."
   "Trial {at + 1} had that file: {current.trials[at].verdict.words}."
+}
+
+// The fixed file has the warnings that it would have as a trial.
+pub fn warnings(compared: Comparison, changes: [Bool]) -> List<Text> {
+  var found = List<Text>()
+  if compared.is_garbled(changes) {
+    found.push("Some settings run together in this file. Mend it by hand.")
+  }
+
+  lost = compared.lost_aliases(changes)
+  if not lost.is_empty() { found.push(phrases.lost_alias_warning(lost, lost.size)) }
+  found
 }

@@ -1,4 +1,3 @@
-import ./comparison
 import ./groups { Groups }
 import ./helpers { changes_of, distinct_settings, picture_of, trial_of }
 import ./trials { Verdict }

@@ -150,6 +150,10 @@ fn give_fix(at_hand: Desk, file: cli.File, folder: Str) {
   taken_back = change_count(remaining.count(remains => not remains))
   answer = fix.latest_answer(at_hand.hunt, remaining)
   io.write_stdout("Wrote {name}: the broken configuration without {taken_back}.\n{answer}\n")
+  for warning in fix.warnings(at_hand.hunt.comparison.value, remaining) {
+    io.print_error("whichbroke: {warning}")
+  }
+
   if kept is some(copy_name) {
     io.print_error("whichbroke: what {name} held is kept in {folder}/{copy_name}")
   }

@@ -608,6 +608,30 @@ test "an unconfirmed result will do for a fix" with scenarios {
   })
 }
 
+test "a fix whose settings run together is written, with a warning" with scenarios {
+  with_pair("a=x\\\n", "a=y\nb=1\n", () => {
+    visit("fwf")
+    expect run_fix() == CommandResult {
+      ..fixed_without("1 change", untested),
+      stderr: "whichbroke: Some settings run together in this file. Mend it by hand.\n",
+    }
+
+    expect read_file("fixed") == "a=x\\\nb=1\n"
+  })
+}
+
+test "a fix that has an alias above its anchor is written, with a warning" with scenarios {
+  with_pair("use: 1\nbase: &v 1\n", "base: &v 1\nuse: *v\n", () => {
+    visit("fwcf")
+    expect run_fix() == CommandResult {
+      ..fixed_without("1 change", "Trial 3 had that file: can't tell."),
+      stderr: "whichbroke: This file has no anchor above *v, so it may not load.\n",
+    }
+
+    expect read_file("fixed") == "use: *v\nbase: &v 1\n"
+  })
+}
+
 // Expects the fix to be refused, and returns what was said.
 fn fix_refusal(file: Str) -> Text {
   outcome = run_command("good bad trial --fix {file}")
