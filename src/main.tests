@@ -548,6 +548,10 @@ fn fixed_without(count: Str, answer: Str, file: Str = "fixed") -> CommandResult 
   CommandResult { stdout: "Wrote {file}: the broken configuration without {count}.\n{answer}\n" }
 }
 
+test "the help mentions --fix" with scenarios {
+  with_files(() => { expect run_command("--help").stdout.contains("--fix FILE") })
+}
+
 test "a fix is the broken file with the culprit taken back, and changes no other file"
     with scenarios {
   with_pair(working, "# new\n{broken}", () => {

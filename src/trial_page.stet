@@ -33,6 +33,7 @@ table advice(outcome: Outcome) -> Str {
 }
 
 const garbled_warning = "Some settings run together in this file. Mend it by hand, or press c."
+const fix_hint = "Run again with --fix FILE to write the broken configuration minus this set."
 
 pub fn show(edit state: App) {
   match state.desk.step {
@@ -107,6 +108,8 @@ fn show_outcome(state: App, outcome: Outcome) {
     if state.desk.is_written {
       ui.text("{state.trial_name} now holds this set, so it's broken.")
     }
+
+    if outcome is :minimal(_) | :unconfirmed(_) { ui.text(fix_hint) }
   })
 
   change_list(state.desk, positions(state.desk.step.changes() else []))

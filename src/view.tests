@@ -244,6 +244,20 @@ test "an unconfirmed result becomes minimal once its unclear trials are repeated
   expect tester.screen.contains("Minimal") and trial_file() == "a=2\nb=2\nc=1\nd=1\n"
 }
 
+test "only the panel of a minimal or an unconfirmed result mentions --fix" {
+  var tester = new_tester(working: "a=1\n", broken: "a=2\n")
+  (keys, shown, is_mentioned) = each(
+    ("fw", "Minimal", true),
+    ("fc", "Unconfirmed", true),
+    ("ff", "No result", false),
+    ("w", "No result", false),
+    ("fcr", "You asked to repeat", false),
+  )
+  tester.press(keys)
+  expect tester.screen.contains(shown) and tester.screen.contains("--fix FILE") == is_mentioned
+  expect not report.in_full(tester.state.desk.hunt).contains("--fix")
+}
+
 // Returns the screen's lines, with one space between words.
 fn Tester.rows(self) -> List<Text> { @screen.lines().map(line => line.words().list().join(" ")) }
 
