@@ -815,6 +815,24 @@ fn Notebook.check(self, shown: Str) {
   }
 }
 
+// If the screen shows a result, the trial file holds it.
+fn Notebook.check_fix(self, shown: Str) {
+  write_file("fixed", "old\n")
+  if not shown.contains("Minimal") and not shown.contains("Unconfirmed") {
+    expect fix_refusal("fixed").contains("the hunt") and read_file("fixed") == "old\n"
+    return
+  }
+
+  wanted = file_of(changes_in(trial()).map(is_blamed => not is_blamed))
+  answer = match @answers.find_last_where(noted => noted.0 == wanted) {
+    some(at) => "Trial {at + 1} had that file: {@answers[at].1.words}."
+    none => untested
+  }
+
+  expect run_fix() == fixed_without(trial().count("=2").with_noun("change", "changes"), answer)
+  expect read_file("fixed") == wanted
+}
+
 // Returns the keys that move to this row of a list: Home, and then Down.
 fn row(at: Size) -> Text { "\x1b[H" + "\x1b[B".repeat(at) }
 
@@ -873,6 +891,7 @@ test "whatever the user does, the files that come up keep the spec's rules" (act
       }
 
       notes.check(screen(program))
+      notes.check_fix(screen(program))
     }
 
     quit(program)

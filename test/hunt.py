@@ -80,3 +80,7 @@ assert report().startswith("Minimal: it fails with 3 changes")
 assert os.stat("app.ini").st_mode & 0o777 == 0o600
 with open("hunt/hunt.json") as file:
     assert len(json.load(file)["trials"]) == len(asked) <= 34
+
+fix = subprocess.run(COMMAND + ["--fix", "app.ini"], capture_output=True, text=True, check=True)
+assert fix.stdout == "Wrote app.ini: the broken configuration without 3 changes.\nThat file hasn't been tested.\n"
+assert read_trial() == asked[0] - {"s1.k0", "s3.k4", "s6.k9"} and os.listdir("hunt") == ["hunt.json"]

@@ -41,6 +41,27 @@ def play(arguments, keys, before_keys=lambda: None):
         process.kill()
 
 
+def fix(arguments, file):
+    return subprocess.run([PROGRAM, *arguments, "--fix", file], capture_output=True, text=True, timeout=60)
+
+
+def check_large_fix(arguments, folder):
+    """Saves answers that blame the first of 20,000 changes, and expects just that line to be taken back."""
+    with open(f"{folder}/hunt.json") as file:
+        hunt = json.load(file)
+    hunt["trials"].append({"changes": [0], "verdict": "failed"})
+    with open(f"{folder}/hunt.json", "w") as file:
+        json.dump(hunt, file)
+
+    done = fix(arguments, "fixed")
+    assert done.returncode == 0 and "without 1 change." in done.stdout and not done.stderr, done
+    with open("good") as good, open("bad") as bad, open("fixed") as fixed:
+        working, wanted = list(good), list(bad)
+        first = next(at for at, line in enumerate(working) if line != wanted[at])
+        wanted[first] = working[first]
+        assert list(fixed) == wanted
+
+
 def configuration(kind, changed):
     """Returns 100,000 settings, of which every fifth has the value `changed`."""
     tree = {f"s{s}": {f"k{k}": 0 if k % 5 else changed for k in range(100)} for s in range(1000)}
@@ -71,6 +92,7 @@ for kind in ["json", "yaml", "ini", "lines"]:
 
     report = subprocess.run([PROGRAM, *arguments, "--report"], capture_output=True, check=True)
     assert report.stdout.count("0 → ".encode()) == 20000
+    check_large_fix(arguments, kind)
 
 
 def lists(changed):
@@ -87,10 +109,13 @@ for number, texts in enumerate(zip(lists(0), lists(1))):
         with open(name, "w") as file:
             file.write(text)
 
-    code, output = play(["good", "bad", f"trial.{number}", "--hunt", f"lists{number}"], b"fwfq")
+    arguments = ["good", "bad", f"trial.{number}", "--hunt", f"lists{number}"]
+    code, output = play(arguments, b"fwfq")
     assert code == 0 and "10,000 of 20,000 changes" in output and "together" not in output, output[-500:]
     with open(f"trial.{number}") as trial, open("good") as good:
         assert sum(ours != theirs for ours, theirs in zip(trial, good, strict=True)) == 5000
+
+    check_large_fix(arguments, f"lists{number}")
 
 # Each of 10,000 anchors is tied to its own alias.
 for name, pair in [("good", "a{n}: &v{n} 1\nu{n}: *v{n}\n"), ("bad", "a{n}: 1\nu{n}: 1\n")]:
@@ -130,3 +155,14 @@ assert code == 0 and "Minimal" in output, output[-500:]
 [kept] = set(os.listdir("on")) - {"hunt.json"}
 with open(f"on/{kept}") as file:
     assert file.read() == "key=secret\n"
+
+# That hunt's fix is private, and can't reach a configuration by a link, or wait for a pipe.
+finished = ["secret", "open", "last", "--hunt", "on"]
+assert fix(finished, "private-fix").returncode == 0 and os.stat("private-fix").st_mode & 0o777 == 0o600
+os.symlink("open", "link-to-open")
+os.link("open", "hard-link-to-open")
+for name in ["link-to-open", "hard-link-to-open", "on/hunt.json", f"on/{kept}"]:
+    done = fix(finished, name)
+    assert done.returncode == 1 and "FILE is overwritten" in done.stderr, done
+
+assert fix(finished, "pipe").returncode == 1
