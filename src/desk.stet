@@ -307,7 +307,23 @@ fn Desk.replace_trial_file(edit self, previous: Changes?) -> Found {
 // Gives `file` the configuration that has the remaining changes, in place of what it held. If it's
 // the trial file and that had to be kept, this returns the copy's name in the hunt's folder.
 pub fn Desk.write_fix(self, file: Path, remaining: [Bool]) -> Text? {
+  claim if succeeds {
+    write_fixed_file(@places, file, @hunt.comparison.file_with(remaining)) returned _
+  }
+
+  // No write reaches a configuration or the saved hunt.
   claim before write_fixed_file(_, to, _) { Places.check_fixed_file(@places, to) returned _ }
+
+  // The trial file's contents are overwritten only if they can be made again, or have been kept.
+  claim before write_fixed_file(_, to, written) {
+    io.is_same_file(to, @places.trial_file) returned false
+      or (last read_if_there(to) returned existing and match existing {
+        some(contents) => contents == written
+          or keep_copy(contents: contents) returned _
+          or (@can_rebuild(contents, none) and @has_original(contents))
+        none => true
+      })
+  }
 
   wanted = @hunt.comparison.file_with(remaining)
   @places.check_fixed_file(file)

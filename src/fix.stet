@@ -32,6 +32,11 @@ pub fn remaining_changes(step: Step) -> Changes {
 
 // Gives the latest answer for the file that these changes make, whichever changes made it then.
 pub fn latest_answer(current: Hunt, changes: [Bool]) -> Text {
+  claim (result == "That file hasn't been tested.") == not current.was_tested(changes)
+
+  // The file is said to work only if that's the latest answer for those very bytes.
+  claim result.ends_with("works.") == current.saw(changes, :worked)
+
   at = current.find_tested(changes) else return "That file hasn't been tested."
   "Trial {at + 1} had that file: {current.trials[at].verdict.words}."
 }

@@ -41,12 +41,12 @@ pub fn Hunt.new(take compared: Comparison, take tied: Groups, take past: List<Tr
 }
 
 // Says that some trial had the file that these changes make.
-spec fn Hunt.was_tested(self, changes: [Bool]) -> Bool {
+pub spec fn Hunt.was_tested(self, changes: [Bool]) -> Bool {
   any digest in @digests { @comparison.makes(changes, digest) }
 }
 
 // Says that the last trial of the file that these changes make had this verdict.
-spec fn Hunt.saw(self, changes: [Bool], verdict: Verdict) -> Bool {
+pub spec fn Hunt.saw(self, changes: [Bool], verdict: Verdict) -> Bool {
   opaque
   any at in 0..@trials.size {
     @comparison.makes(changes, @digests[at])

@@ -141,6 +141,21 @@ fn run(options: Options) -> u8 {
 
 // Writes the fixed file, and says what's known about it.
 fn give_fix(at_hand: Desk, file: cli.File, folder: Str) {
+  // Nothing is written without a result.
+  claim if at_hand.step is not :done(:minimal(_) | :unconfirmed(_)) { Desk.write_fix never called }
+
+  // The file that's written is the fixed one, and the answer that's printed is for that file.
+  claim if succeeds {
+    Desk.write_fix(at_hand, file.path(), fix.remaining_changes(at_hand.step)) returned _
+  }
+
+  claim if succeeds {
+    io.printed() is some(lines)
+      and lines.ends_with(
+        "\n{fix.latest_answer(at_hand.hunt, fix.remaining_changes(at_hand.step))}\n"
+      )
+  }
+
   remaining = fix.remaining_changes(at_hand.step)
   kept = at_hand.write_fix(file.path(), remaining) catch e {
     fail Refusal { reason: "can't write a fix: {e}" }
