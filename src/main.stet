@@ -59,6 +59,7 @@ claim never uses files except [
 // Nothing gets round the checks that come before a write.
 claim never uses desk.write_trial_file except [Desk.replace_trial_file]
 claim never uses desk.write_fixed_file except [Desk.write_fix]
+claim never uses Desk.write_fix except [give_fix]
 
 // Nothing gets round App's claims, by changing a copy of its desk or by making another App.
 claim never uses Desk.move_to except [App.begin, App.move_to, App.answer, App.confirm_doubted]
