@@ -733,6 +733,65 @@ test "whatever fails, a fix loses nothing that the trial file held" with scenari
   })
 }
 
+// Plays a hunt to its end, and returns its fix. Each trial has to have each of `shared` once.
+fn fix_after_hunt(does_fail: fn(Str) -> Bool, shared: [Str] = [], options: Str = "") -> Text {
+  finish_hunt(options, file => {
+    expect shared.all(text => file.count(text) == 1)
+    does_fail(file)
+  })
+
+  outcome = run_fix()
+  expect outcome.exit_code == 0 and outcome.stderr == ""
+  read_file("fixed") else panic("there's no fixed file")
+}
+
+// Returns the result's changes, as the report has them.
+fn blamed() -> Text {
+  full_report().split_text("\n\n").get(1) else panic("there's no result")
+}
+
+test "a fix keeps the settings that a missing quote takes in" with scenarios {
+  with_pair("A=\"x\"\nPORT=80\nB=\"y\"\nC=1\n", "A=\"x\nPORT=80\nB=\"y\"\nC=2\n", () => {
+    options = each("", "--format ini", "--together PORT,B")
+    expect fix_after_hunt(file => file.contains("\"x\n"), ["PORT=80"], options)
+      == "A=\"x\"\nPORT=80\nB=\"y\"\nC=2\n"
+  })
+}
+
+test "a fix keeps a section that a missing quote takes in, and the result shows all of it"
+    with scenarios {
+  good = "name=\"a\"\n[db]\nhost=\"h\"\npool=1\n"
+  with_pair(good, "name=\"a\n[db]\nhost=\"h\"\npool=2\n", () => {
+    expect fix_after_hunt(file => file.contains("\"a\n"), ["[db]", "host", "pool"]) == good
+    expect blamed().contains("pool")
+  })
+}
+
+test "a fix keeps the YAML settings and items that a stray space takes in" with scenarios {
+  (good, bad, fixed) = each(
+    (
+      "port: 1\ndb:\n  host: h\nx: 1\n",
+      "port: 1\n db:\n  host: h\nx: 2\n",
+      "port: 1\ndb:\n  host: h\nx: 2\n",
+    ),
+    ("v:\n- name: a\n- name: b\n", "v:\n- name: a\n - name: b\n", "v:\n- name: a\n- name: b\n"),
+  )
+  with_pair(good, bad, () => {
+    expect fix_after_hunt(file => file.contains(" db") or file.contains(" -")) == fixed
+  })
+}
+
+test "a fix keeps a setting that either file has after an indent or a backslash" with scenarios {
+  (good, bad) = each(
+    ("A=1\nB=1\n", "A=2\n B=1\n"),
+    ("A=1\n B=1\n", "A=2\nB=1\n"),
+    ("A=1\nB=1\n", "A=2\\\nB=1\n"),
+  )
+  with_pair(good, bad, () => {
+    expect fix_after_hunt(file => file.contains("A=2"), ["B=1"]) == good
+  })
+}
+
 type Setting = Size where it < 4
 type Row = Size where it < 8
 
