@@ -16,6 +16,7 @@
 10. If both of my JSON or YAML files load, so does every trial, unless I'm warned or they're compared by lines. A well-formed trial whose aliases have anchors counts as loading.
 11. The fixed file has none of the result's changes, and all of the others.
 12. The fixed file is said to work only if that's my latest answer for those very bytes.
+13. A setting, section or item that both files have is once in every trial and fix, even where one file has it inside the value above. README.md gives the limit.
 
 ## Other rules
 - The first two trials are the broken and the working configuration. The hunt stops, and offers a repeat, if the broken one isn't seen to fail or the working one fails. It goes on if the working one is unclear.
@@ -46,6 +47,13 @@
 - Those are ordinary groups: they join declared ones, `s` separates them, and a resumed hunt isn't tied afresh.
 - A trial that has an alias with no anchor above it, in its own document, is still written and can be answered. The screen names up to 20 such aliases and counts the rest, and the report names all of a result's. Files that aren't read as YAML get this warning only if the two have, between them, an anchor and an alias of one name.
 - The exit code is 0 after `q`, a report or a fix, 1 if the hunt can't start or the fix can't be written, 2 for a wrong command line, such as `--fix` with `--report`, and 130 after Ctrl-C.
+
+### Stretches
+- Stretches are found in YAML and INI-like files, whichever file has the typo. An entry is looked for in the values of its own section, and of the sections inside that. A line counts only if the other file's value has fewer like it.
+- A setting or a section is recognized by its name. An item is recognized by its key, or else its first line, or by any dash that's read as part of a value other than a block of text. A document is recognized by its `kind`, its `name` or such a `---`.
+- A stretch has all of the entry that was taken in, and of any siblings with its name, or that have no key if it has none. Of the sibling that holds the value, it has the differences from that value on, or all of them if that's an item.
+- It's named after its first and last parts, and `--together` takes the name of any part. `s` can't separate it. An added or removed entry that follows it in its own file comes after all of it.
+- A hunt that was saved with the parts of a stretch as separate differences is refused, even for `--report` and `--fix`.
 
 ### The fixed file
 - `--fix` needs a saved hunt with a minimal or an unconfirmed result, and no open repeat. It changes no answer or group, and works while another run has the hunt open.

@@ -8,6 +8,8 @@ import ./items { Identity }
 import ./matching { Matching }
 import ./meaning
 import ./outline { Block, Entry, Kind, Lists }
+import ./signs
+import ./stretches
 import ./template { Choice, Node, Side, Wording }
 
 pub type Edit =
@@ -58,7 +60,7 @@ pub fn compare(
   (broken_mark, broken_rest) = split_mark(broken)
   (working_block, broken_block) = try format.read(working_rest, broken_rest, lists)
   var found = Findings {}
-  root = if working_block.mixes_with(broken_block) {
+  var root = if working_block.mixes_with(broken_block) {
     found.merge_blocks(
       "",
       block_wording(working_block),
@@ -74,6 +76,7 @@ pub fn compare(
     )
   }
 
+  found.join_stretches(edit root, format)
   var comparison = Comparison {
     format,
     lists,
@@ -224,11 +227,18 @@ fn Findings.merge_blocks(
   broken_names = full_names(path, theirs, broken.kind, :broken)
   var children = List<Node>()
   for found in matched.matches {
-    children.push(match found {
+    var child = match found {
       :both(at, partner) => @merge(working_names[at], working.entries[at], broken.entries[partner])
       :removed(at) => @merge_alone(working_names[at], working.entries[at], working.kind, :working)
       :added(at) => @merge_alone(broken_names[at], broken.entries[at], broken.kind, :broken)
-    })
+    }
+
+    child.key = match found {
+      :both(at, _) | :removed(at) => ours[at].key()
+      :added(at) => theirs[at].key()
+    }
+
+    children.push(child)
   }
 
   // A lone item doesn't show what its file would put between two.
@@ -290,19 +300,23 @@ fn Findings.merge(edit self, name: Str, working: Entry, broken: Entry) -> Node {
     )
   }
 
-  var node = Node { versions: :both(setting_wording(working), setting_wording(broken)) }
   path = if name == whole_file { "" } else { name }
   inner = names_inside(path, working, :working) + names_inside(path, broken, :broken)
-  if not has_one_label {
-    node.difference = @note(name, :changed(whole_text(working), whole_text(broken)), inner)
-  } else if working.value == broken.value {
+  if has_one_label and working.value == broken.value {
     @note_unchanged(name, inner)
-  } else {
-    node.difference =
-      @note(name, :changed(working.value.utf8_lossy(), broken.value.utf8_lossy()), inner)
+    return Node { versions: :both(setting_wording(working), setting_wording(broken)) }
   }
 
-  node
+  change: Edit = if has_one_label {
+    :changed(working.value.utf8_lossy(), broken.value.utf8_lossy())
+  } else {
+    :changed(whole_text(working), whole_text(broken))
+  }
+
+  Node {
+    versions: :both(differing_wording(working), differing_wording(broken)),
+    difference: @note(name, change, inner),
+  }
 }
 
 fn whole_text(entry: Entry) -> Text { entry.text.trim_start().replace("\r\n", "\n").utf8_lossy() }
@@ -333,7 +347,37 @@ fn Findings.merge_alone(edit self, name: Str, entry: Entry, among: Kind, side: S
     if side is :working { :removed(value) } else { :added(value) },
     names_inside(name, entry, side),
   )
-  Node { versions: :only(side, setting_wording(entry)), difference }
+  Node { versions: :only(side, differing_wording(entry)), difference }
+}
+
+fn Findings.join_stretches(edit self, edit root: Node, format: Format) {
+  var joined = List<List<Difference>>(), numbers = List<Size>()
+  for at, first in stretches.join(edit root, format, @differences.size) {
+    if first == at { joined.push([]) }
+    numbers.push(if first == at { joined.size - 1 } else { numbers[first] })
+    joined[numbers[at]].push(@differences[at])
+  }
+
+  root.renumber(numbers)
+  @differences = joined.map(parts => as_one(parts))
+}
+
+// A stretch shows all that each file has in it.
+fn as_one(parts: [Difference]) -> Difference {
+  if parts is [only] { return only }
+  working = parts.filter_map(part => {
+    if part.change is :changed(value, _) | :removed(value) { "{part.name}: {value}" } else { none }
+  })
+
+  broken = parts.filter_map(part => {
+    if part.change is :changed(_, value) | :added(value) { "{part.name}: {value}" } else { none }
+  })
+
+  Difference {
+    name: "{parts[0].name} to {parts[parts.size - 1].name}",
+    change: :changed(working.join("; "), broken.join("; ")),
+    aliases: parts.flat_map(part => [part.name] + part.aliases),
+  }
 }
 
 fn setting_wording(entry: Entry) -> Wording {
@@ -345,6 +389,10 @@ fn setting_wording(entry: Entry) -> Wording {
     follows_marker: entry.follows_marker,
     empty_documents: entry.empty_documents,
   }
+}
+
+fn differing_wording(entry: Entry) -> Wording {
+  Wording { ..setting_wording(entry), loose_values: signs.loose_values(entry) }
 }
 
 fn section_wording(entry: Entry, block: Block) -> Wording {

@@ -35,3 +35,12 @@ pub fn Format.read_one(self, source: [u8], lists: Lists, has_documents: Bool = f
     :lines => plain_lines.read(source)
   }
 }
+
+// Returns the name of the setting or the section that this line would begin.
+pub fn Format.name_in(self, line: [u8]) -> Text? {
+  match self {
+    :yaml => yaml.name_in(line)
+    :ini => ini.name_in(line)
+    :json | :lines => none
+  }
+}

@@ -79,6 +79,12 @@ fn read_settings(lines: [Line], edit at: Size) -> List<Entry>? {
   }
 }
 
+// A section's name keeps its brackets, so that it's never a setting's.
+pub fn name_in(text: [u8]) -> Text? {
+  line = Line { text, ending: [] }
+  if is_header(line) { "[{(try split_header(line)).0}]" } else { split_setting(text)?.0 }
+}
+
 fn is_header(line: Line) -> Bool { line.text.trim_start().starts_with("[") }
 
 // Returns the section's name, and its label, which is all of the line but a comment.

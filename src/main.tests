@@ -792,6 +792,40 @@ test "a fix keeps a setting that either file has after an indent or a backslash"
   })
 }
 
+// Saves a hunt of the two INI files as the program did before it found stretches.
+fn save_earlier_hunt(differences: [Str], answers: [(Str, Verdict)]) {
+  names = differences.map(name => "\"{name}\"").join(",")
+  leaders = List.filled_by(differences.size, at => "{at}").join(",")
+  answered =
+    answers.map(((changes, verdict)) => "\{\"changes\":[{changes}],\"verdict\":\"{verdict.name}\"}")
+  digests =
+    ["good", "bad"].map(name => comparison.digest(read_file(name) else panic("it's missing")))
+  save_old_hunt(
+    "\{\"working_sha256\":\"{digests[0]}\",\"broken_sha256\":\"{digests[1]}\","
+      + `"format":"ini","lists":"by_item",`
+      + "\"differences\":[{names}],\"leaders\":[{leaders}],\"trials\":[{answered.join(",")}]}"
+  )
+}
+
+test "an earlier hunt carries on with the same trials" with scenarios {
+  with_pair("a=1\nb=1\n", "a=2\nb=2\n", () => {
+    save_earlier_hunt(["a", "b"], [("0,1", :failed), ("", :worked)])
+    program = launch()
+    expect screen(program).contains("Trial 3") and trial() == "a=2\nb=1\n"
+    quit(program)
+  })
+}
+
+test "an earlier hunt that split a stretch is refused, and left as it was" with scenarios {
+  with_pair("A=1\nB=1\n", "A=2\n B=1\n", () => {
+    save_earlier_hunt(["A", "B"], [("0,1", :failed), ("", :worked), ("0", :failed)])
+    earlier = read_file("hunt/hunt.json")
+    expect refusal("good bad trial").contains("To start another")
+    expect fix_refusal("fixed").contains("To start another") and read_file("fixed") is none
+    expect read_file("hunt/hunt.json") == earlier
+  })
+}
+
 type Setting = Size where it < 4
 type Row = Size where it < 8
 

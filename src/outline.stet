@@ -86,6 +86,9 @@ pub fn indent_of(text: [u8]) -> Size { text.size - text.trim_start().size }
 
 pub fn without_spaces(text: [u8]) -> List<u8> { text.filter(byte => not byte.is_space()) }
 
+// Any byte that isn't ASCII may be part of a letter.
+pub fn is_in_word(byte: u8) -> Bool { byte.is_letter() or byte.is_digit() or byte >= 0x80 }
+
 pub fn Line.indent(self) -> Size { indent_of(@text) }
 
 // `marks` has the characters that begin a comment.

@@ -16,6 +16,8 @@ pub data Wording {
   empty_documents: List<u8> = [],
   // The column of a dash that goes on whichever line comes first.
   dash: Size? = none,
+  // For a difference, the values in it that may have taken in other entries.
+  loose_values: List<List<u8>> = [],
 }
 
 pub type Versions = both(working: Wording, broken: Wording) | only(Side, Wording)
@@ -24,6 +26,8 @@ pub data Node {
   versions: Versions,
   is_section: Bool = false,
   kind: Kind = :settings,
+  // Its name, or an item's key.
+  key: Text? = none,
   // The difference that chooses this setting's text, or whether it's there at all. A section has
   // none, and nor does a setting with one value in both files.
   difference: Size? = none,
@@ -32,6 +36,47 @@ pub data Node {
   broken_order: List<Size> = [],
   // For a list, the difference that chooses that order.
   reordering: Size? = none,
+}
+
+pub fn Node.is_in(self, side: Side) -> Bool { not (@versions is :only(owner, _) and owner != side) }
+
+// Returns the first line of it in that file that has a letter or a digit, and isn't a comment.
+pub fn Node.first_line(self, side: Side) -> List<u8>? {
+  if not @is_in(side) { return none }
+  for written in @wording(side).text.split('\n') {
+    line = written.trim()
+    if line.first() is not some('#' | ';') and line.any(byte => outline.is_in_word(byte)) {
+      return line
+    }
+  }
+
+  for at in 0..@children.size {
+    child = @children[if side is :working { at } else { @broken_order[at] }]
+    if child.first_line(side) is some(line) { return line }
+  }
+
+  none
+}
+
+// Returns its own differences and all those inside it, in order.
+pub fn Node.differences(self) -> List<Size> {
+  var found = @children.flat_map(child => child.differences())
+  if (@difference else @reordering) is some(own) { found.push(own) }
+  found
+}
+
+pub fn Node.renumber(edit self, numbers: [Size]) {
+  @difference = @difference.map(at => numbers[at])
+  @reordering = @reordering.map(at => numbers[at])
+  for edit child in @children { child.renumber(numbers) }
+}
+
+// Both orders have the positions that the children are in now.
+pub fn Node.rearrange(edit self, working_order: [Size], broken_order: [Size]) {
+  var moved_to = copy working_order
+  for to, from in working_order { moved_to[from] = to }
+  if not working_order.is_sorted() { @children = working_order.map(at => @children[at]) }
+  @broken_order = broken_order.map(at => moved_to[at])
 }
 
 // `layout` is the file whose comments, spacing and order of settings are used.
@@ -52,7 +97,7 @@ fn Node.has_children(self, choice: Choice) -> Bool {
   @children.any(child => child.is_present(choice))
 }
 
-fn Node.wording(self, side: Side) -> read Wording {
+pub fn Node.wording(self, side: Side) -> read Wording {
   match @versions {
     :both(working, broken) => if side is :working { working } else { broken }
     :only(_, wording) => wording

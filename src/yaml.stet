@@ -221,6 +221,10 @@ fn is_text_header(word: [u8]) -> Bool {
 
 fn is_item(text: [u8]) -> Bool { text == "-" or text.starts_with("- ") }
 
+pub fn name_in(line: [u8]) -> Text? {
+  if line.trim().is_empty() { none } else { split_key(line)?.0 }
+}
+
 // Returns the key, and where its value starts.
 fn split_key(line: [u8]) -> (Text, Size)? {
   text = line.trim_start()

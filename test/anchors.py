@@ -11,7 +11,7 @@ import random
 import re
 import sys
 
-from screens import first_screen, screen_of_trial
+from screens import first_screen, parts_of, screen_of_trial
 
 try:
     import yaml
@@ -106,16 +106,19 @@ def marks_at(nodes, other, path):
     return [mark for outer in around for mark in nodes[outer][0]] + nodes[path][1]
 
 
-def expected_leaders(texts, differences):
+def expected_leaders(texts, parts):
     working, broken = map(nodes_of, texts)
-    paths = [tuple(name.split(".")) for name in differences]
+    owners = [at for at, names in enumerate(parts) for _ in names]
+    paths = [tuple(name.split(".")) for names in parts for name in names]
     marks = [(marks_at(working, broken, path), marks_at(broken, working, path)) for path in paths]
     documents = [path[0] if path[0].startswith("document") else None for path in paths]
-    leaders = list(range(len(differences)))
+    leaders = list(range(len(parts)))
 
     def changing(document, measure):
         return [
-            at for at, (ours, theirs) in enumerate(marks) if documents[at] == document and measure(ours) != measure(theirs)
+            owners[at]
+            for at, (ours, theirs) in enumerate(marks)
+            if documents[at] == document and measure(ours) != measure(theirs)
         ]
 
     for document, name in itertools.product(set(documents), ["v", "w", "v-2"]):
@@ -162,7 +165,7 @@ def check_pair(folder):
         hunt = json.load(file)
     assert hunt["format"] == ("lines" if by_lines else "yaml"), texts
     if hunt["format"] == "yaml":
-        assert hunt["leaders"] == expected_leaders(texts, hunt["differences"]), (texts, hunt)
+        assert hunt["leaders"] == expected_leaders(texts, parts_of(arguments, hunt)), (texts, hunt)
 
     # With the groups separated, any set of changes can come up.
     hunt["leaders"] = list(range(len(hunt["differences"])))

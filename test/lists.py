@@ -10,7 +10,7 @@ import random
 import sys
 
 from model import Documents, key_of, mixtures
-from screens import first_screen, screen_of_trial
+from screens import first_screen, parts_of, screen_of_trial
 
 try:
     import yaml
@@ -120,7 +120,7 @@ def load(kind, path):
 
 
 def check_pair(kind, folder):
-    """Returns how many of its trials had a warning."""
+    """Returns how many of its trials had a warning, and whether it had a stretch."""
     if kind == "documents":
         tree = with_distinct_keys(Documents(random_document() for _ in range(rng.randint(1, 4))))
     else:
@@ -128,7 +128,7 @@ def check_pair(kind, folder):
     step = rng.choice(["", "  "])
     texts = [text_of(kind, tree, step), text_of(kind, edited(tree), step)]
     if texts[0] == texts[1]:
-        return 0
+        return 0, False
     for path, text in zip(["good", "bad"], texts):
         with open(path, "w", newline="") as file:
             file.write(text)
@@ -140,21 +140,25 @@ def check_pair(kind, folder):
 
     is_single = len(load(kind, "good")) == len(load(kind, "bad")) == 1
     working, broken = (load(kind, path)[0] if is_single else load(kind, path) for path in ["good", "bad"])
-    differences = sorted(name for name in hunt["differences"] if name != "(layout)")
+    parts = parts_of(arguments, hunt)
+    differences = sorted(name for names in parts for name in names if name != "(layout)")
+    stretched = [name for names in parts if len(names) > 1 for name in names]
     warnings = 0
     for _ in range(TRIALS):
         chosen = [at for at in range(len(hunt["differences"])) if rng.random() < 0.5]
         has_warning = b"together" in screen_of_trial(arguments, folder, hunt, chosen)
-        names = [hunt["differences"][at] for at in chosen]
-        allowed = mixtures(working, broken, names)
+        names = [name for at in chosen for name in parts[at]]
+        allowed = mixtures(working, broken, names, stretched=stretched)
         wanted = [[value] if is_single else value for found, value in allowed if sorted(found) == differences]
         assert wanted, (texts, differences, [sorted(found) for found, _ in allowed])
         assert has_warning == (load(kind, "trial") not in wanted), (texts, names, wanted, load(kind, "trial"))
         warnings += has_warning
-    return warnings
+    return warnings, bool(stretched)
 
 
 for kind in ["json", "yaml", "documents"]:
-    warnings = sum(check_pair(kind, f"{kind}{number}") for number in range(PAIRS))
+    warnings, stretched = map(sum, zip(*(check_pair(kind, f"{kind}{number}") for number in range(PAIRS))))
     # Only a block of YAML text, which can gain a line break, has reason to run together here.
     assert warnings <= (0 if kind == "json" else PAIRS * TRIALS // 20), (kind, warnings)
+    # With so few names, some YAML does look as if it had a stray indent.
+    assert stretched <= (0 if kind == "json" else PAIRS // 5), (kind, stretched)

@@ -70,13 +70,18 @@ def pairings(working, broken):
         ]
 
 
-def arranged(rows, has_broken_order):
+def arranged(rows, has_broken_order, is_stretched=lambda name: False):
     paired = sorted((row for row in rows if None not in row), key=lambda row: row[2 if has_broken_order else 1])
     in_working, in_broken = {at: at for _, at, _ in paired}, {partner: at for _, at, partner in paired}
 
     def followers(item):
         added = [row for row in rows if row[1] is None and above(row[2], in_broken) == item]
-        return added + [row for row in rows if row[2] is None and above(row[1], in_working) == item]
+        removed = [row for row in rows if row[2] is None and above(row[1], in_working) == item]
+        # Those that follow a stretch in their own file come after all of it.
+        last = [
+            row for own in (added, removed) for row in itertools.takewhile(lambda row: not is_stretched(row[0]), own[::-1])
+        ]
+        return sorted(added + removed, key=lambda row: row in last)
 
     return followers(None) + [each for row in paired for each in [row, *followers(row[1])]]
 
@@ -89,22 +94,23 @@ def item_at(items, at):
     return ABSENT if at is None else items[at]
 
 
-def mixtures(working, broken, chosen, whole=(), path=""):
+def mixtures(working, broken, chosen, whole=(), stretched=(), path=""):
     """Returns each allowed (names of the differences, value with the chosen ones).
 
-    The settings named in `whole` aren't looked into.
+    The settings named in `whole` aren't looked into, and those in `stretched` are parts of stretches.
     """
     name = path or "(whole file)"
     if name in whole:
         return [({name}, broken if name in chosen else working)]
     if isinstance(working, list) and isinstance(broken, list):
-        return list(list_mixtures(working, broken, chosen, whole, path))
+        return list(list_mixtures(working, broken, chosen, whole, stretched, path))
 
     # A mapping that only one file has comes and goes with its settings.
     ours, theirs = ({} if value is ABSENT else value for value in (working, broken))
     if isinstance(ours, dict) and isinstance(theirs, dict) and (keys := list(ours | theirs)):
         parts = [
-            mixtures(ours.get(key, ABSENT), theirs.get(key, ABSENT), chosen, whole, inside(path, key)) for key in keys
+            mixtures(ours.get(key, ABSENT), theirs.get(key, ABSENT), chosen, whole, stretched, inside(path, key))
+            for key in keys
         ]
         empty = ABSENT if ABSENT in (working, broken) else {}
         return [
@@ -114,14 +120,16 @@ def mixtures(working, broken, chosen, whole=(), path=""):
     return [(set() if working == broken else {name}, broken if name in chosen else working)]
 
 
-def list_mixtures(working, broken, chosen, whole, path):
+def list_mixtures(working, broken, chosen, whole, stretched, path):
     order = inside(path, "(order)")
     for rows in pairings(working, broken):
         moved = {order} if arranged(rows, True) != arranged(rows, False) else set()
         unpaired = [inside(path, row[0]) for row in rows if None in row]
         parts = [
-            mixtures(item_at(working, at), item_at(broken, partner), chosen, [*whole, *unpaired], inside(path, key))
-            for key, at, partner in arranged(rows, order in chosen)
+            mixtures(
+                item_at(working, at), item_at(broken, partner), chosen, [*whole, *unpaired], stretched, inside(path, key)
+            )
+            for key, at, partner in arranged(rows, order in chosen, lambda name: inside(path, name) in stretched)
         ]
         for names, values in combined(parts):
             yield names | moved, [value for value in values if value is not ABSENT]

@@ -3,6 +3,7 @@ import fcntl
 import json
 import os
 import pty
+import re
 import select
 import struct
 import subprocess
@@ -31,3 +32,13 @@ def screen_of_trial(arguments, folder, hunt, chosen):
     with open(f"{folder}/hunt.json", "w") as file:
         json.dump({**hunt, "trials": [{"changes": chosen, "verdict": "unclear"}], "repeat": 0}, file)
     return first_screen(arguments)
+
+
+def parts_of(arguments, hunt):
+    """For each difference, returns its name, or the names that the report shows in it if it's a stretch."""
+    report = subprocess.run([os.environ["PROGRAM"], *arguments, "--report"], capture_output=True, text=True, check=True)
+    rows = report.stdout.split("Every difference:\n")[1].splitlines()
+    return [
+        sorted(set(re.findall(r"(?:^ +|; | → )‹?(.+?): ", row.split(name, 1)[1]))) if " to " in name else [name]
+        for name, row in zip(hunt["differences"], rows, strict=True)
+    ]

@@ -11,7 +11,7 @@ import random
 import sys
 
 from model import mixtures
-from screens import first_screen, screen_of_trial
+from screens import first_screen, parts_of, screen_of_trial
 
 try:
     import tomllib
@@ -109,10 +109,10 @@ def parse(kind, path):
 
 
 def check_pair(kind, folder):
-    """Returns how many of its trials had a warning."""
+    """Returns how many of its trials had a warning, and whether it had a stretch."""
     texts = [random_file(kind), random_file(kind)]
     if texts[0] == texts[1]:
-        return 0
+        return 0, False
     for path, text in zip(["good", "bad"], texts):
         with open(path, "w", newline="") as file:
             file.write(text)
@@ -122,21 +122,24 @@ def check_pair(kind, folder):
     with open(f"{folder}/hunt.json") as file:
         hunt = json.load(file)
 
-    differences = set(hunt["differences"]) - {"(layout)"}
+    parts = parts_of(arguments, hunt)
+    differences = set().union(*parts) - {"(layout)"}
     warnings = 0
     for _ in range(TRIALS):
         chosen = [at for at in range(len(hunt["differences"])) if rng.random() < 0.5]
         has_warning = b"together" in screen_of_trial(arguments, folder, hunt, chosen)
-        names = [hunt["differences"][at] for at in chosen]
+        names = [name for at in chosen for name in parts[at]]
         allowed = mixtures(parse(kind, "good"), parse(kind, "bad"), names, whole=differences)
         wanted, found = [value for named, value in allowed if named == differences], parse(kind, "trial")
         assert wanted, (kind, texts, differences)
         assert has_warning == (found not in wanted), (kind, texts, names, wanted, found)
         warnings += has_warning
-    return warnings
+    return warnings, any(len(names) > 1 for names in parts)
 
 
 for kind in VALUES:
-    warnings = sum(check_pair(kind, f"{kind}{number}") for number in range(PAIRS))
+    warnings, stretched = map(sum, zip(*(check_pair(kind, f"{kind}{number}") for number in range(PAIRS))))
     # Only a block of YAML text, which can gain a line break, has reason to run together here.
     assert warnings <= (PAIRS * TRIALS // 10 if kind == "yaml" else 0), (kind, warnings)
+    # With so few names, some YAML does look as if it had a stray indent.
+    assert stretched <= (PAIRS // 3 if kind == "yaml" else 0), (kind, stretched)
