@@ -188,6 +188,11 @@ test "a trial may have no documents" {
   expect compared("{service}{end}", "{secret}---\na: 1\n{end}").trial("..x") == trial
 }
 
+test "a file that only ends a document can be compared" {
+  expect names_of(each("...", "...\n"), "a: 1\n---\nb: 1\n")
+    == ["new document 1", "new document 2", "(layout)"]
+}
+
 test "a document may begin on its marker's line, and needn't be a mapping" {
   odd = compared("--- !t\na: 1\n--- [1]\n", "--- |\n x\n--- !t\na: 2\n---\nb: 1\n")
   expect odd.differences.map(found => found.name) == ["document 1", "document 2", "new document 3"]
