@@ -50,8 +50,11 @@ pub fn read_all(source: [u8]) -> Block? {
 
   file.closing = join_lines(lines[at..])
 
-  // A file that only ended a document wouldn't load.
-  if file.opening.is_empty() and file.closing.starts_with("...") { file.filler = marker.bytes }
+  // A trial that lost every document, and only ended one, wouldn't load.
+  if not file.entries.is_empty() and file.opening.is_empty() and file.closing.starts_with("...") {
+    file.filler = marker.bytes
+  }
+
   file
 }
 
