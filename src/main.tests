@@ -792,6 +792,35 @@ test "a fix keeps a setting that either file has after an indent or a backslash"
   })
 }
 
+test "names that agree up to a colon are different settings" with scenarios {
+  (good, bad, name, fixed) = each(
+    ("Db:Host=a\n", "Db:Timeout=0\nDb:Host=b\n", "Db:Timeout", "Db:Host=b\n"),
+    (
+      "\"test:unit\" = 1\n",
+      "\"test:lint\" = 0\n\"test:unit\" = 2\n",
+      `"test:lint"`,
+      "\"test:unit\" = 2\n",
+    ),
+    (
+      "//r/:_authToken=a\n",
+      "//r/:always-auth=0\n//r/:_authToken=b\n",
+      "//r/:always-auth",
+      "//r/:_authToken=b\n",
+    ),
+  )
+  with_pair(good, bad, () => {
+    expect fix_after_hunt(file => file.contains(name)) == fixed
+    expect blamed() == "  1  {name}  added: 0"
+  })
+}
+
+test "--together takes names with colons" with scenarios {
+  with_pair("Db:Host=a\n", "Db:Timeout=0\nDb:Host=b\n", () => {
+    quit(launch("--together Db:Host,Db:Timeout"))
+    expect reported_leaders() == "1 1"
+  })
+}
+
 // Saves a hunt of the two INI files as the program did before it found stretches.
 fn save_earlier_hunt(differences: [Str], answers: [(Str, Verdict)]) {
   names = differences.map(name => "\"{name}\"").join(",")
