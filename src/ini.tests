@@ -31,6 +31,36 @@ test "other kinds of file are refused" {
     is none
 }
 
+table NamePart   | text: Str {
+  word           | "a"
+  path           | "//h:1/:_b"
+  apostrophe     | "it's"
+  quoted_colon   | `"a: b"`
+  quoted_equals  | "'a=b'"
+  escaped_quote  | `"a\"=b"`
+  backslash      | `'a\'`
+  quoted_bracket | `"a]#"`
+}
+
+table Value | text: Str {
+  empty     | ""
+  url       | "http://h/?a=1"
+  pair      | "a: b"
+  quoted    | `"a=b: 'c'"`
+}
+
+test "a name is read whole, whatever is in it and whatever follows it" (
+  first: NamePart,
+  rest: List<(Bool, NamePart)>,
+  value: Value,
+) {
+  name = first.text
+    + rest.map(((is_dotted, part)) => "{if is_dotted { "." } else { ":" }}{part.text}").join("")
+  expect sketch_of("{name}{each("=", " = ")}{value.text}") == "\{{name}={value.text}}"
+  expect sketch_of("{name}{each(": ", " :\t")}b={value.text}") == "\{{name}=b={value.text}}"
+  expect sketch_of("[{name}] # it's [c]") == "\{} {name}\{}"
+}
+
 table YamlValue    | text: Str {
   plain            | " 1"
   empty            | ""
