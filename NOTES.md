@@ -37,6 +37,7 @@
 - A repeated name is numbered, as in `server#2`, and a TOML table that follows a `[[server]]` is named after it, as in `server#2.tls`. A line is `line 12` by its place in the working file, or `new line 12` by its place in the broken one.
 - A setting or a section has changed if anything but spacing differs before its value, as with `export`, `:` for `=`, quotes around a YAML key, or `[[s]]` for `[s]`. Such a section is one difference.
 - A changed setting brings its own spacing and any comment on its line. An added or removed one also brings or takes the comments above it.
+- In an INI-like name, a quote counts only if it's closed on its line and doesn't follow a letter or a digit. A `]` within a section's quotes doesn't end its name.
 - An INI-like value goes on over lines that are indented further. It goes on past a blank line or a comment only if it follows a colon, begins below its name, or already has such a line.
 - A YAML mapping that both files have keeps its key, and is `{}`, in a trial that has none of its settings.
 - A section that only one file has is in a trial whenever one of its settings is. A YAML mapping that's indented or anchored differently in the two files is one difference, which at the top level is called `(whole file)`.

@@ -7,7 +7,7 @@ import ./formats { Format }
 import ./items { Identity }
 import ./matching { Matching }
 import ./meaning
-import ./outline { Block, Entry, Kind, Lists }
+import ./outline { Block, Entry, Kind, Lists, Rules }
 import ./signs
 import ./stretches
 import ./template { Choice, Node, Side, Wording }
@@ -29,6 +29,7 @@ pub data Difference {
 pub type Comparison {
   pub readonly format: Format,
   pub readonly lists: Lists,
+  pub readonly rules: Rules,
   pub readonly working_digest: Text,
   pub readonly broken_digest: Text,
   pub readonly differences: List<Difference>,
@@ -49,16 +50,20 @@ pub fn compare(
   working: [u8],
   broken: [u8],
   lists: Lists = :by_item,
+  rules: Rules = :revised,
 ) -> Comparison? {
   claim if result is some(comparison) { comparison.spans(working, broken) }
-  claim if result is some(comparison) { comparison.format == format and comparison.lists == lists }
+  claim if result is some(comparison) {
+    comparison.format == format and comparison.lists == lists and comparison.rules == rules
+  }
+
   claim if result is some(comparison) {
     comparison.working_digest == digest(working) and comparison.broken_digest == digest(broken)
   }
 
   (working_mark, working_rest) = split_mark(working)
   (broken_mark, broken_rest) = split_mark(broken)
-  (working_block, broken_block) = try format.read(working_rest, broken_rest, lists)
+  (working_block, broken_block) = try format.read(working_rest, broken_rest, lists, rules)
   var found = Findings {}
   var root = if working_block.mixes_with(broken_block) {
     found.merge_blocks(
@@ -80,6 +85,7 @@ pub fn compare(
   var comparison = Comparison {
     format,
     lists,
+    rules,
     working_digest: digest(working),
     broken_digest: digest(broken),
     differences: found.differences,
@@ -183,7 +189,8 @@ fn Comparison.reads_back(self, file: [u8], changes: [Bool]) -> Bool {
 
   choice = @choice_of(changes)
   if not @root.is_section or @root.is_filled(choice) { return true }
-  found = @format.read_one(split_mark(file).1, @lists, has_documents: @root.kind is :documents)
+  found =
+    @format.read_one(split_mark(file).1, @lists, @rules, has_documents: @root.kind is :documents)
   found is some(block) and @root.is_read_as(block, choice)
 }
 

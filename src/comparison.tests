@@ -67,6 +67,10 @@ test "lines that are indented further in their own file stay so" {
   expect compared(:ini, "a=1\n{deps}b=1\n", "a=2\n{deps}b=2\n").trial("x.") == "a=2\n{deps}b=1\n"
 }
 
+test "an `=` in a value after a colon isn't part of the name" {
+  expect compared(:ini, "[s]\nurl: http://h/?a=1\n", "[s]\nurl: http://h/?b=2\n").names() == "s.url"
+}
+
 test "repeated names are numbered" {
   comparison = compared(:ini, "[[s]]\nx=1\nx=2\n[[s]]\nx=3\n", "[[s]]\nx=1\nx=9\n[[s]]\nx=4\n")
   expect comparison.names() == "s.x#2 s#2.x"
@@ -397,7 +401,7 @@ test "a trial has the broken value of each chosen setting, and the working value
 
   trial = comparison.file_with(changes)
   expect comparison.reads_back(trial, changes)
-  block = format.read_one(trial, :by_item) else panic("the trial isn't valid")
+  block = format.read_one(trial, :by_item, :revised) else panic("the trial isn't valid")
   var actual = Map<Text, Text>()
   add_values(block, "", edit actual)
   expect actual == expected

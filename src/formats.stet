@@ -1,7 +1,7 @@
 // The formats in which settings can be told apart.
 import ./ini
 import ./json_config
-import ./outline { Block, Lists }
+import ./outline { Block, Lists, Rules }
 import ./plain_lines
 import ./yaml
 import ./yaml_documents
@@ -18,20 +18,32 @@ pub table Format | title: Str | separator: Separator {
 pub type Separator = line_break | comma
 
 // Returns the outlines of both files, or none unless both are in this format.
-pub fn Format.read(self, working: [u8], broken: [u8], lists: Lists) -> (Block, Block)? {
+pub fn Format.read(
+  self,
+  working: [u8],
+  broken: [u8],
+  lists: Lists,
+  rules: Rules,
+) -> (Block, Block)? {
   if self is :lines { return plain_lines.read_both(working, broken) }
   if self is :yaml and lists is :by_item { return yaml_documents.read_both(working, broken) }
-  (try @read_one(working, lists), try @read_one(broken, lists))
+  (try @read_one(working, lists, rules), try @read_one(broken, lists, rules))
 }
 
 // A trial of files that have several documents is read as documents too, however few it has.
-pub fn Format.read_one(self, source: [u8], lists: Lists, has_documents: Bool = false) -> Block? {
+pub fn Format.read_one(
+  self,
+  source: [u8],
+  lists: Lists,
+  rules: Rules,
+  has_documents: Bool = false,
+) -> Block? {
   match self {
     :json => json_config.read(source, lists)
     :yaml if lists is :whole => yaml.read_with_whole_lists(source)
     :yaml if has_documents => yaml_documents.read_all(source)
     :yaml => yaml_documents.read_single(source)
-    :ini => ini.read(source)
+    :ini => ini.read(source, rules)
     :lines => plain_lines.read(source)
   }
 }

@@ -1,18 +1,18 @@
 // Reads files of `name = value` lines, with or without [sections]: INI, .env, .properties and TOML.
-import ./outline { Block, Entry, Line, entry_of_lines, join_lines, skip_comments }
+import ./outline { Block, Entry, Line, Rules, entry_of_lines, join_lines, skip_comments }
 
 const comment_marks = "#;"
 const separators = ascii_set("=:")
 
 // Returns none if a line isn't a setting, a section's header or a comment. The settings before the
 // first header go in a section with no name, so that a trial can't put them below another.
-pub fn read(source: [u8]) -> Block? {
+pub fn read(source: [u8], rules: Rules) -> Block? {
   lines = outline.split_lines(source)
   first = skip_comments(lines, 0, comment_marks)
   var at = first
   unnamed = Block {
     opening: join_lines(lines[..first]),
-    entries: try read_settings(lines, edit at),
+    entries: try read_settings(lines, edit at, rules),
   }
 
   var sections: List<Entry> = [
@@ -26,29 +26,29 @@ pub fn read(source: [u8]) -> Block? {
     },
   ]
 
-  sections.append(try read_sections(lines, edit at, ""))
+  sections.append(try read_sections(lines, edit at, "", rules))
   Block { entries: sections, closing: join_lines(lines[at..]) }
 }
 
 // Reads sections for as long as their names begin with `prefix`, and leaves `at` after the last.
-fn read_sections(lines: [Line], edit at: Size, prefix: Str) -> List<Entry>? {
+fn read_sections(lines: [Line], edit at: Size, prefix: Str, rules: Rules) -> List<Entry>? {
   var sections = List<Entry>()
   loop {
     header = skip_comments(lines, at, comment_marks)
     if header == lines.size { return sections }
 
-    (path, label) = try split_header(lines[header])
+    (path, label) = try split_header(lines[header], rules)
     name = path.strip_prefix(prefix) else return sections
     lead = lines[at..header]
     at = header + 1
     var block = Block {
       opening: join_lines(lines[header..at]),
-      entries: try read_settings(lines, edit at),
+      entries: try read_settings(lines, edit at, rules),
     }
 
     // In TOML, [a.b] belongs to the [[a]] above it, which is one item of a list.
     if label.starts_with("[[") {
-      block.entries.append(try read_sections(lines, edit at, "{path}."))
+      block.entries.append(try read_sections(lines, edit at, "{path}.", rules))
     }
 
     sections.push(Entry {
@@ -61,13 +61,13 @@ fn read_sections(lines: [Line], edit at: Size, prefix: Str) -> List<Entry>? {
 }
 
 // Reads up to the next header, and leaves `at` after the last setting.
-fn read_settings(lines: [Line], edit at: Size) -> List<Entry>? {
+fn read_settings(lines: [Line], edit at: Size, rules: Rules) -> List<Entry>? {
   var settings = List<Entry>(), margin = Int.max_value()
   loop {
     start = skip_comments(lines, at, comment_marks)
     if start == lines.size or is_header(lines[start]) { return settings }
 
-    (name, value_start) = try split_setting(lines[start].text)
+    (name, value_start) = try split_setting(lines[start].text, rules)
     end = start + try line_count_of_setting(lines[start..], value_start)
     margin = min(margin, lines[start].indent())
     settings.push(Entry {
@@ -82,14 +82,24 @@ fn read_settings(lines: [Line], edit at: Size) -> List<Entry>? {
 // A section's name keeps its brackets, so that it's never a setting's.
 pub fn name_in(text: [u8]) -> Text? {
   line = Line { text, ending: [] }
-  if is_header(line) { "[{(try split_header(line)).0}]" } else { split_setting(text)?.0 }
+  if is_header(line) {
+    "[{(try split_header(line, :revised)).0}]"
+  } else {
+    split_setting(text, :revised)?.0
+  }
 }
 
 fn is_header(line: Line) -> Bool { line.text.trim_start().starts_with("[") }
 
 // Returns the section's name, and its label, which is all of the line but a comment.
-fn split_header(line: Line) -> (Text, List<u8>)? {
-  (opened, some(rest)) = line.text.trim().cut(']') else return none
+fn split_header(line: Line, rules: Rules) -> (Text, List<u8>)? {
+  text = line.text.trim()
+  bracket = try match rules {
+    :original => text.find(']')
+    :revised => find_unquoted(text, at => text[at] == ']')
+  }
+
+  (opened, rest) = (text[..bracket], text[bracket + 1..])
   name = opened.trim_chars(ascii_set("[")).trim()
   if name.is_empty() { return none }
   end = rest.find_where(byte => comment_marks.bytes.has(byte)) else rest.size
@@ -97,19 +107,54 @@ fn split_header(line: Line) -> (Text, List<u8>)? {
 }
 
 // Returns the setting's name, and where its value starts. A word alone is a setting with no value.
-fn split_setting(line: [u8]) -> (Text, Size)? {
+fn split_setting(line: [u8], rules: Rules) -> (Text, Size)? {
   // These begin an item or a document in YAML, and settings mustn't be matched across them.
   if line.words().first() is some("-" | "---" | "...") { return none }
 
-  separator = line.find_in(separators) else {
+  separator = find_separator(line, rules) else {
     is_word = line.trim().all(byte => byte.is_letter() or byte.is_digit() or "_-.".bytes.has(byte))
     return if is_word { (line.trim().utf8_lossy(), line.size) } else { none }
   }
 
   written = line[..separator].trim()
   name = (written.strip_prefix("export ") else written).trim()
-  if name.is_empty() or name.any(byte => "\{}<>".bytes.has(byte)) { return none }
+
+  // What follows a colon may really be a value, and so says nothing about the file's format.
+  if name.is_empty() or name.cut(':').0.any(byte => "\{}<>".bytes.has(byte)) { return none }
   (name.utf8_lossy(), line.size - line[separator + 1..].trim_start().size)
+}
+
+// A name ends at the first `=`, or at an earlier colon that's followed by a space, a tab or `=`.
+// With no `=`, it ends at the first colon.
+fn find_separator(line: [u8], rules: Rules) -> Size? {
+  if rules is :original { return line.find_in(separators) }
+  if line.find_last('=') is some(last) {
+    end = find_unquoted(line, at => line[at..] is ['=', ..] | [':', ' ' | '\t' | '=', ..])
+    if end is some(at) and at <= last { return at }
+  }
+
+  find_unquoted(line, at => line[at] == ':')
+}
+
+// An apostrophe in a word isn't a quote, and nor is one that's never closed.
+fn find_unquoted(line: [u8], is_wanted: fn(Size) -> Bool) -> Size? {
+  var at = 0
+  while at < line.size {
+    if is_wanted(at) { return at }
+    is_quote = line[at] is '"' | '\'' and (at == 0 or not outline.is_in_word(line[at - 1]))
+    at += if is_quote { quoted_size(line[at..]) else 1 } else { 1 }
+  }
+
+  none
+}
+
+fn quoted_size(text: [u8]) -> Size? {
+  var at = 1
+  while (try text.get(at)) != text[0] {
+    at += if text[0] == '"' and text[at] == '\\' { 2 } else { 1 }
+  }
+
+  at + 1
 }
 
 // A value goes on until its opening quote or bracket is closed, after a backslash, and on lines

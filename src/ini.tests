@@ -1,6 +1,6 @@
 import ./helpers { sketch }
 
-fn sketch_of(source: Str) -> Text? { sketch(try read(source)) }
+fn sketch_of(source: Str) -> Text? { sketch(try read(source, :revised)) }
 
 test "settings, sections and comments" {
   source = "# top\nexport A=1\n\n; db\n[db]\nhost = x:1\r\nmax users: 5\nskip-dns\n[[pool]]\n# end"
@@ -29,6 +29,20 @@ test "a gap ends a value that fits on its line, whatever the indentation after i
 test "other kinds of file are refused" {
   expect sketch_of(each("Port 22\n", "server \{\n}\n", "a = [1,\n", "[open\n", "=1\n", `{"a": 1}`))
     is none
+}
+
+test "a colon ends a name only before a space, a tab or `=`, or if there's no `=`" {
+  (line, name) = each(
+    ("url: http://h/?a=1", "url"),
+    ("a:b:=1", "a:b"),
+    ("a:b: 1", "a"),
+    (`"a=b:c": 1`, `"a=b:c"`),
+    ("url:http://h/?a=1", "url:http://h/?a"),
+    ("cn=a: 1", "cn"),
+    ("link:<a href=x>", "link:<a href"),
+    (`"a = 1`, `"a`),
+  )
+  expect name_in(line) == name
 }
 
 table NamePart   | text: Str {
@@ -83,11 +97,11 @@ test "YAML is either refused, or cut just where its top-level keys are" (
   first: List<YamlValue>,
   second: List<YamlValue>,
 ) {
-  if read(yaml_of(first)) is some(block) {
+  if read(yaml_of(first), :revised) is some(block) {
     [unnamed] = block.entries else panic("it has no headers")
     expect unnamed.block?.entries.map(entry => entry.name)
       == List.filled_by(first.size, at => "k{at}")
   }
 
-  expect read("{yaml_of(first)}---\n{yaml_of(second)}") is none
+  expect read("{yaml_of(first)}---\n{yaml_of(second)}", :revised) is none
 }

@@ -196,8 +196,13 @@ fn open_hunt(working: [u8], broken: [u8], asked: Format?, earlier: SavedHunt?) -
 
   if earlier is some(hunted) { hunted.check_files(working, broken) }
   compared = if (asked else earlier?.format) is some(format) {
-    comparison.compare(format, working, broken, earlier?.lists else :by_item)
-      else fail Refusal { reason: "the files can't both be read as {format.title}" }
+    comparison.compare(
+      format,
+      working,
+      broken,
+      earlier?.lists else :by_item,
+      earlier?.rules else :revised,
+    ) else fail Refusal { reason: "the files can't both be read as {format.title}" }
   } else {
     comparison.compare_in_any_format(working, broken)
   }

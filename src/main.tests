@@ -821,7 +821,7 @@ test "--together takes names with colons" with scenarios {
   })
 }
 
-// Saves a hunt of the two INI files as the program did before it found stretches.
+// Saves a hunt of the two INI files as the program did when it had only the original rules.
 fn save_earlier_hunt(differences: [Str], answers: [(Str, Verdict)]) {
   names = differences.map(name => "\"{name}\"").join(",")
   leaders = List.filled_by(differences.size, at => "{at}").join(",")
@@ -842,6 +842,19 @@ test "an earlier hunt carries on with the same trials" with scenarios {
     program = launch()
     expect screen(program).contains("Trial 3") and trial() == "a=2\nb=1\n"
     quit(program)
+  })
+}
+
+test "an earlier hunt that cut names at a colon carries on so" with scenarios {
+  with_pair("Db:Host=a\n", "Db:Timeout=0\nDb:Host=b\n", () => {
+    save_earlier_hunt(["Db", "Db#2"], [("0,1", :failed), ("", :worked)])
+
+    // The second run reads what the first has saved.
+    for _ in 0..2 {
+      program = launch()
+      expect screen(program).contains("Trial 3") and trial() == "Db:Timeout=0\n"
+      quit(program)
+    }
   })
 }
 

@@ -4,7 +4,7 @@ import ./comparison { Comparison }
 import ./formats { Format }
 import ./groups { Changes, Groups, positions }
 import ./hunt { Hunt }
-import ./outline { Lists }
+import ./outline { Lists, Rules }
 import ./trials { Trial, Verdict, find_latest }
 
 // `changes` has positions in `differences`.
@@ -15,6 +15,7 @@ pub type SavedHunt {
   broken_sha256: Text,
   pub readonly format: Format,
   pub readonly lists: Lists = :whole,
+  pub readonly rules: Rules = :original,
   differences: List<Text>,
   // The leader of each difference's group.
   leaders: List<Size>,
@@ -58,6 +59,7 @@ spec fn lists(listed: [Size], changes: [Bool]) -> Bool {
 pub spec fn SavedHunt.is_about(self, compared: Comparison) -> Bool {
   @format == compared.format
     and @lists == compared.lists
+    and @rules == compared.rules
     and @differences == compared.differences.map(difference => difference.name)
 }
 
@@ -82,6 +84,7 @@ fn SavedHunt.of(current: Hunt) -> SavedHunt {
     broken_sha256: compared.broken_digest,
     format: compared.format,
     lists: compared.lists,
+    rules: compared.rules,
     differences: compared.differences.map(difference => difference.name),
     leaders: current.groups.leaders,
     trials: current.trials.map(trial => SavedTrial {
@@ -122,6 +125,7 @@ pub fn SavedHunt.restore(self, compared: Comparison) -> Hunt {
 
   if @format != compared.format
       or @lists != compared.lists
+      or @rules != compared.rules
       or @differences != compared.differences.map(difference => difference.name) {
     fail Mismatch.other_differences
   }

@@ -7,7 +7,9 @@ fn sample() -> Comparison { comparison.compare_in_any_format(working, broken) }
 
 fn read_back(text: Str) -> Hunt {
   hunted = decode(text)
-  hunted.restore(comparison.compare(:ini, working, broken, hunted.lists) else panic("they're INI"))
+  hunted.restore(
+    comparison.compare(:ini, working, broken, hunted.lists, hunted.rules) else panic("they're INI")
+  )
 }
 
 type Position = Size where it < 4
@@ -52,6 +54,8 @@ test "a hunt is refused for other files, or another way of comparing them" {
   expect hunted.restore(by_lines) fails :other_differences
   whole_lists = comparison.compare(:ini, working, broken, :whole) else panic("they're INI")
   expect hunted.restore(whole_lists) fails :other_differences
+  original = comparison.compare(:ini, working, broken, rules: :original) else panic("they're INI")
+  expect hunted.restore(original) fails :other_differences
 }
 
 test "a damaged hunt is refused" {

@@ -2,7 +2,7 @@ import ./formats { Format }
 import ./helpers { sketch }
 
 fn sketch_of(source: Str, lists: Lists = :by_item) -> Text? {
-  sketch(try Format.yaml.read_one(source, lists))
+  sketch(try Format.yaml.read_one(source, lists, :revised))
 }
 
 test "mappings are sections" {
