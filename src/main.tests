@@ -821,6 +821,24 @@ test "--together takes names with colons" with scenarios {
   })
 }
 
+test "line endings are blamed on the layout, and not on an added setting" with scenarios {
+  (good, bad, fixed) = each(
+    ("MODE=prod\n", "MODE=prod\r\nDELAY=0\r\n", "MODE=prod\nDELAY=0\n"),
+    ("a: 1\n", "a: 1\r\nb: 2\r\n", "a: 1\nb: 2\n"),
+  )
+  with_pair(good, bad, () => {
+    expect fix_after_hunt(file => file.has('\r'), options: each("", "--format lines")) == fixed
+    expect blamed().lines().size == 1 and blamed().contains("(layout)")
+  })
+}
+
+test "an added setting takes the working file's line ending" with scenarios {
+  with_pair("a=1\r\n", "a=1\nb=2\n", () => {
+    expect fix_after_hunt(file => file.contains("b=2")) == "a=1\n"
+    expect trial() == "a=1\r\nb=2\r\n"
+  })
+}
+
 // Saves a hunt of the two INI files as the program did when it had only the original rules.
 fn save_earlier_hunt(differences: [Str], answers: [(Str, Verdict)]) {
   names = differences.map(name => "\"{name}\"").join(",")
