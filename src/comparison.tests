@@ -285,6 +285,40 @@ test "the differences of any two files add up to those files" (
   }
 }
 
+// The two files have no carriage returns, and each has a line break.
+fn check_endings(format: Format, working: Str, broken: Str, chosen: u16) {
+  endings = each(("\n", "\r\n"), ("\r\n", "\n"), ("\r\n", "\r\n"))
+  plain = compare(format, working, broken) else return
+  mixed = compared(format, working.replace("\n", endings.0), broken.replace("\n", endings.1))
+  expect mixed.differences.filter(found => found.change is not :layout)
+    == plain.differences.filter(found => found.change is not :layout)
+
+  changes = List.filled_by(mixed.differences.size, at => (chosen >> (at % 16)) & 1 == 1)
+  has_layout = any at, found in mixed.differences { changes[at] and found.change is :layout }
+  expect mixed.file_with(changes).utf8_lossy()
+    == plain.file_with(changes[..plain.differences.size])
+      .utf8_lossy()
+      .replace("\n", if has_layout { endings.1 } else { endings.0 })
+}
+
+fn with_line_feeds(scraps: [Scrap]) -> Text {
+  text = scraps.map(scrap => scrap.text).join("").replace("\r", "")
+  if text.has('\n') { text } else { "{text}\n" }
+}
+
+test "every line of a trial has the layout's ending, and endings change nothing else" (
+  scraps: (List<Scrap>, List<Scrap>),
+  settings: (List<Setting>, List<Setting>),
+  chosen: u16,
+) {
+  format = each(Format.all)
+  (working, broken) = each(
+    (with_line_feeds(scraps.0), with_line_feeds(scraps.1)),
+    ("\n{file_of(format, settings.0)}", "\n{file_of(format, settings.1)}"),
+  )
+  check_endings(format, working, broken, chosen)
+}
+
 // They share a name, so that any two may be matched.
 table Spelling   | text: Str {
   plain          | "a=1"
