@@ -1,15 +1,15 @@
 # Notes
 
 ## Open questions
-- `--fix` is to print two lines, but its file can have settings that run together, or an alias with no anchor, as any trial can. For now it's written, with the warning on standard error and exit code 0. Should it be refused instead?
+- A file with no line break at all has neither ending. For now it's treated like one with mixed endings, so against a CR LF file an added line keeps its carriage return, and can be blamed for it. Should such a file count as LF?
 
 ## Rules that must always hold
 1. Settings that I declared inseparable always change together.
 2. I'm never asked about a file whose bytes I've already answered for, unless I ask.
 3. A result is minimal only if I saw its file fail, and saw the file work that each removal of one group makes.
 4. "Can't tell" never counts as a pass, or as a failure.
-5. However the hunt is interrupted, no answer that it accepted is lost.
-6. The trial file is my working configuration with exactly the changes on the screen, and my answer is recorded against those.
+5. However the hunt is interrupted, no answer that it accepted is lost, or comes to stand for other bytes.
+6. The trial file is my working configuration with exactly the changes on the screen, line endings included, and my answer is recorded against those.
 7. My two configurations are never written to, and nothing that I had in the trial file is lost.
 8. I'm never given a trial that has an alias without an anchor above it, unless I'm warned.
 9. Every list in a trial has exactly the items, values and order that the changes on the screen call for. No item or document is lost, doubled or run into its neighbor. A block of YAML text may gain a line break, if I'm warned.
@@ -36,6 +36,7 @@
 - A name that's too long for the screen loses its start. So do the names of a group, taken as one, in a result's "without" row. The report gives them whole.
 - A repeated name is numbered, as in `server#2`, and a TOML table that follows a `[[server]]` is named after it, as in `server#2.tls`. A line is `line 12` by its place in the working file, or `new line 12` by its place in the broken one.
 - A setting or a section has changed if anything but spacing differs before its value, as with `export`, `:` for `=`, quotes around a YAML key, or `[[s]]` for `[s]`. Such a section is one difference.
+- A last line with no ending doesn't make a file's endings mixed. If both files have the same ending throughout, so does every trial.
 - A changed setting brings its own spacing and any comment on its line. An added or removed one also brings or takes the comments above it.
 - In an INI-like name, a quote counts only if it's closed on its line and doesn't follow a letter or a digit. A `]` within a section's quotes doesn't end its name.
 - An INI-like value goes on over lines that are indented further. It goes on past a blank line or a comment only if it follows a colon, begins below its name, or already has such a line.
@@ -62,7 +63,7 @@
 - FILE is refused if it leads to a configuration, to hunt.json or to a kept copy of the trial file (rules 5 and 7).
 - FILE may be the trial file. Then what it held is kept as it is before a trial, and standard error names the copy (rule 7). That's refused while another run has the hunt open (rule 6).
 - FILE is replaced whole or not at all. An existing one keeps its permissions, a symbolic link is followed, and a missing folder isn't made. A new one is private whenever a new trial file would be.
-- A fixed file that would have a warning as a trial is still written, with the warning on standard error (rules 8 and 10).
+- A fixed file that would have a warning as a trial is still written, with the warning on standard error and exit code 0 (rules 8 and 10).
 
 ### Lists and documents
 - A JSON list, or a YAML list with dashes, that both files have is a section. A list, an item or a document that only one file has is one difference. So is a YAML list in brackets, one that's indented or anchored differently in the two files, and any INI-like list. A file that's a list, against one that's a mapping, is `(whole file)`.

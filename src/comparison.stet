@@ -3,6 +3,7 @@ import codec
 import sha256
 import ./anchor_ties
 import ./anchors
+import ./encoding { Encoding, without_mark }
 import ./formats { Format }
 import ./items { Identity }
 import ./matching { Matching }
@@ -16,7 +17,7 @@ pub type Edit =
   | changed(working: Text, broken: Text)
   | added(Text)
   | removed(Text)
-  | layout  // all the comments, spacing and order of settings that differ, as one
+  | layout  // all the comments, spacing, line endings and order of settings that differ, as one
 
 // `name` has the sections that the setting is in, as in "db.pool.size".
 pub data Difference {
@@ -36,13 +37,12 @@ pub type Comparison {
   // The names and aliases of the settings that are the same in both.
   pub readonly unchanged: List<Text>,
   root: Node,
-  // The byte-order marks of the working and the broken file, which are empty if there's none.
-  marks: (List<u8>, List<u8>),
+  // Those of the working and the broken file.
+  encodings: (Encoding, Encoding),
   may_have_aliases: Bool,
 }
 
 const whole_file = "(whole file)"
-const byte_order_mark: [u8; 3] = [0xef, 0xbb, 0xbf]
 
 // Returns none unless both files are in this format.
 pub fn compare(
@@ -61,8 +61,8 @@ pub fn compare(
     comparison.working_digest == digest(working) and comparison.broken_digest == digest(broken)
   }
 
-  (working_mark, working_rest) = split_mark(working)
-  (broken_mark, broken_rest) = split_mark(broken)
+  encodings = encoding.of_both(working, broken, rules)
+  (working_rest, broken_rest) = (encodings.0.take_out(working), encodings.1.take_out(broken))
   (working_block, broken_block) = try format.read(working_rest, broken_rest, lists, rules)
   var found = Findings {}
   var root = if working_block.mixes_with(broken_block) {
@@ -91,7 +91,7 @@ pub fn compare(
     differences: found.differences,
     unchanged: found.unchanged,
     root,
-    marks: (working_mark, broken_mark),
+    encodings,
     may_have_aliases: may_have_aliases(format, working_rest, broken_rest),
   }
 
@@ -117,7 +117,7 @@ pub fn compare_in_any_format(working: [u8], broken: [u8]) -> Comparison {
   panic("any file can be read as lines")
 }
 
-fn is_one_list(file: [u8]) -> Bool { meaning.read(split_mark(file).1) is some(:list(_)) }
+fn is_one_list(file: [u8]) -> Bool { meaning.read(without_mark(file)) is some(:list(_)) }
 
 pub fn digest(file: [u8]) -> Text { codec.hex(sha256.sha256(file)) }
 
@@ -131,11 +131,6 @@ fn may_have_aliases(format: Format, working: [u8], broken: [u8]) -> Bool {
 
 fn entry_of_file(source: [u8], take block: Block) -> Entry {
   Entry { name: "", value: source, lead: [], text: source, trail: [], block }
-}
-
-fn split_mark(source: [u8]) -> ([u8], [u8]) {
-  size = if source.starts_with(byte_order_mark) { byte_order_mark.size } else { 0 }
-  (source[..size], source[size..])
 }
 
 // Returns true if no changes give the working file, and all of them the broken one, byte for byte.
@@ -154,7 +149,11 @@ pub fn Comparison.file_with(self, changes: [Bool]) -> List<u8> {
   choice = @choice_of(changes)
   var out = List<u8>()
   @root.write(choice, edit out)
-  concat([if choice.layout is :broken { @marks.1 } else { @marks.0 }, out])
+  @encoding_of(choice).put_back(out)
+}
+
+fn Comparison.encoding_of(self, choice: Choice) -> Encoding {
+  if choice.layout is :broken { @encodings.1 } else { @encodings.0 }
 }
 
 pub fn Comparison.digest_with(self, changes: [Bool]) -> Text { digest(@file_with(changes)) }
@@ -179,7 +178,7 @@ pub fn Comparison.anchor_ties(self) -> List<List<Size>> {
 pub fn Comparison.lost_aliases(self, changes: [Bool]) -> List<Text> {
   require changes.size == @differences.size
 
-  if @may_have_aliases { anchors.lost_aliases(split_mark(@file_with(changes)).1) } else { [] }
+  if @may_have_aliases { anchors.lost_aliases(without_mark(@file_with(changes))) } else { [] }
 }
 
 // Returns true if reading this file finds just the settings that these changes call for. It may
@@ -189,8 +188,8 @@ fn Comparison.reads_back(self, file: [u8], changes: [Bool]) -> Bool {
 
   choice = @choice_of(changes)
   if not @root.is_section or @root.is_filled(choice) { return true }
-  found =
-    @format.read_one(split_mark(file).1, @lists, @rules, has_documents: @root.kind is :documents)
+  source = @encoding_of(choice).take_out(file)
+  found = @format.read_one(source, @lists, @rules, has_documents: @root.kind is :documents)
   found is some(block) and @root.is_read_as(block, choice)
 }
 

@@ -56,6 +56,16 @@ test "a setting that's added after a last line with no ending gets its own line"
     == "a=1\nb=1\nc=1\n# end\n"
 }
 
+test "if either file has mixed endings, an added line keeps its own" {
+  expect compared(:ini, "a=1\n", "a=1\nb=1\r\nc=1\n").trial("x.") == "a=1\nb=1\r\n"
+  expect compared(:ini, "a=1\r\nb=1\n", "a=1\r\nb=1\r\nc=1\r\n").trial("x.")
+    == "a=1\r\nb=1\nc=1\r\n"
+}
+
+test "a last line that comes first in a trial gets the ending that both files have" {
+  expect compared(:ini, "a=1\r\n", "b=1\r\nc=1").trial(".x.") == "c=1\r\na=1\r\n"
+}
+
 test "a setting isn't left indented below another, where it would be more of that one's value" {
   comparison = compared(:ini, "[s]\n  a=1\n  b=1\n    more\n", "[s]\na=2\nb=2\n")
   expect comparison.trial("x.") == "[s]\na=2\nb=1\n    more\n"
@@ -295,10 +305,13 @@ fn check_endings(format: Format, working: Str, broken: Str, chosen: u16) {
 
   changes = List.filled_by(mixed.differences.size, at => (chosen >> (at % 16)) & 1 == 1)
   has_layout = any at, found in mixed.differences { changes[at] and found.change is :layout }
-  expect mixed.file_with(changes).utf8_lossy()
-    == plain.file_with(changes[..plain.differences.size])
-      .utf8_lossy()
-      .replace("\n", if has_layout { endings.1 } else { endings.0 })
+  trial = mixed.file_with(changes).utf8_lossy()
+  text = trial.replace("\r", "")
+  expect trial == text.replace("\n", if has_layout { endings.1 } else { endings.0 })
+
+  // A layout also says whether an added setting or a removed one comes first.
+  if has_layout and plain.differences.size < changes.size { return }
+  expect text == plain.file_with(changes[..plain.differences.size]).utf8_lossy()
 }
 
 fn with_line_feeds(scraps: [Scrap]) -> Text {

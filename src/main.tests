@@ -876,6 +876,14 @@ test "an earlier hunt that cut names at a colon carries on so" with scenarios {
   })
 }
 
+test "an earlier hunt's answers still stand for lines with their own endings" with scenarios {
+  with_pair("MODE=prod\n", "MODE=prod\r\nDELAY=0\r\n", () => {
+    save_earlier_hunt(["DELAY", "(layout)"], [("0,1", :failed), ("", :worked), ("0", :failed)])
+    visit("t")
+    expect full_report().starts_with("Minimal") and trial() == "MODE=prod\nDELAY=0\r\n"
+  })
+}
+
 test "an earlier hunt that split a stretch is refused, and left as it was" with scenarios {
   with_pair("A=1\nB=1\n", "A=2\n B=1\n", () => {
     save_earlier_hunt(["A", "B"], [("0,1", :failed), ("", :worked), ("0", :failed)])

@@ -28,7 +28,8 @@ pub data Entry {
 pub type Lists = whole | by_item
 
 // A hunt keeps the rules that it began with, so that its answers stand for the same files. By the
-// original ones, an INI name ends at its first `=` or colon.
+// original ones, an INI name ends at its first `=` or colon, and an added or removed line keeps
+// its own ending.
 pub type Rules = original | revised
 
 // What a block's entries are. Only settings have names. The lead of a JSON item or of a document
