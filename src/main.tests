@@ -894,6 +894,38 @@ test "an earlier hunt that split a stretch is refused, and left as it was" with 
   })
 }
 
+type Upheaval = removed | moved
+
+fn Upheaval.happen(self) {
+  scenarios.main_host().run_function(() => {
+    match self {
+      :removed => io.remove_tree("hunt")
+      :moved => io.rename("hunt", "moved")
+    } catch e {
+      panic("the folder is still there: {e}")
+    }
+  })
+}
+
+const stranded = "folder has been removed, moved or replaced"
+
+test "a run that's left open doesn't touch a newer hunt in its folder's place" with scenarios {
+  with_pair("a=1\nb=1\n", "a=2\nb=2\n", () => {
+    first = launch()
+    each(Upheaval.all).happen()
+    visit("fwwf")
+    newer = read_file("hunt/hunt.json")
+    for key in ["f", "y", "t"] {
+      press(first, key)
+      expect read_file("hunt/hunt.json") == newer and trial() == "a=1\nb=2\n"
+    }
+
+    expect screen(first).contains(stranded)
+    quit(first)
+    expect full_report().starts_with("Minimal") and full_report().contains("trial 4  fails  2")
+  })
+}
+
 type Setting = Size where it < 4
 type Row = Size where it < 8
 
