@@ -926,6 +926,39 @@ test "a run that's left open doesn't touch a newer hunt in its folder's place" w
   })
 }
 
+fn all_files() -> Map<Text, List<u8>> { scenarios.main_host().edit_disk(disk => copy disk.files) }
+
+test "once a run's folder has gone, no key on any page changes any file" with scenarios {
+  with_files(() => {
+    // The hunt is at a trial, at a repeat or at its result, and an answer may wait to be confirmed.
+    program = launch("--together a,d")
+    press(program, each("fw", "fw\tr", "fwff"))
+    if each(false, true) {
+      write_file("trial", "mine")
+      press(program, "f")
+    }
+
+    backup = read_file("hunt/hunt.json") else panic("it isn't saved")
+    each(Upheaval.all).happen()
+    match each("a copy", "a new hunt", "nothing") {
+      "a copy" => write_file("hunt/hunt.json", backup)
+      "a new hunt" => visit("f")
+      else => {}
+    }
+
+    files = all_files()
+    for page in 0..app.Page.all.size {
+      // A repeat goes back to the first page.
+      press(program, "\t".repeat(page) + "ywfcut\x1bs ")
+      type_keys(program, "{row(1)} gr")
+    }
+
+    expect all_files() == files and screen(program).contains(stranded)
+    quit(program)
+    expect all_files() == files
+  })
+}
+
 type Setting = Size where it < 4
 type Row = Size where it < 8
 
