@@ -29,6 +29,7 @@
 - Groups are saved with the hunt, and `--together` adds to them. `--report` and `--fix` ignore it. A name that neither file has is refused. A name with no numbers covers every repeat, so `server.host` is also `server#2.host`. A setting in a section that's one difference stands for that difference.
 - When groups change, every answer is kept, but a trial that splits a group counts only for a set of whole groups that makes the same file. It can be repeated only while a result rests on it, and then it comes up as that set.
 - A hunt isn't resumed if either configuration has changed by a byte, if its file is damaged, or while another run has it open.
+- A run whose folder was moved can go on if that very folder is put back under its name.
 - Opening a finished hunt leaves the trial file alone until `t` is pressed.
 - The trial file has to be an ordinary file, or a symbolic link to one. While it leads to a configuration or to hunt.json, it isn't written and no answer is taken. A new one is private if either configuration isn't readable by everyone.
 - The saved hunt has the settings' names, which include items' keys, and no other values.

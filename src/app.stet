@@ -1,5 +1,5 @@
 // The state of the interface, and what the user can do to it.
-import ./desk { Desk, Found, Trouble }
+import ./desk { Cause, Desk, Found, Trouble }
 import ./groups { Groups }
 import ./hunt { Hunt }
 import ./trials { Verdict }
@@ -91,6 +91,7 @@ pub fn App.answer(edit self, verdict: Verdict) {
   }
 
   is_intact = @desk.is_trial_file_intact() catch e {
+    if e is Cause(:lost_folder) { return @warn_of_lost_folder() }
     return @warn("Not recorded, since the trial file can't be checked: {e}")
   }
 
@@ -227,10 +228,15 @@ fn App.announce(edit self, found: Found, message: Str) {
 
 fn App.explain(edit self, trouble: Trouble) {
   @warn(match trouble {
+    :not_saved(:lost_folder) | :not_written(:lost_folder) => return @warn_of_lost_folder()
     :not_saved(e) => "That couldn't be saved, so it didn't count: {e}"
     :not_written(e) =>
       "The hunt is saved, but the trial file couldn't be written: {e}. Press t to try again."
   })
+}
+
+fn App.warn_of_lost_folder(edit self) {
+  @warn("Can't go on, since {Cause.lost_folder}. Press q to quit.")
 }
 
 fn App.warn(edit self, take text: Text) { @notice = Notice { text, is_warning: true } }

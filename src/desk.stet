@@ -1,5 +1,6 @@
 // A hunt together with its files. Every change to a hunt goes through here, so that it's saved
 // before it's shown, and the trial file follows it.
+import file_details
 import io
 import ./comparison { Comparison }
 import ./evidence { Evidence }
@@ -16,6 +17,47 @@ pub data Places {
   folder: Path,
   // Whether a trial file or a fixed file that has to be created is for its owner alone.
   is_private: Bool = false,
+  // The folder that this run has locked. Another may since have taken its name.
+  locked: FolderId? = none,
+}
+
+pub data FolderId { device: Int, inode: Int }
+
+// The lock keeps the folder open, so no other can be given its id for as long as that lasts.
+pub fn Places.lock(edit self) -> io.Lock {
+  lock = io.lock("{@folder}/", 0s)
+  details = file_details.metadata_of(lock.file)
+  @locked = FolderId { device: details.device, inode: details.inode }
+  lock
+}
+
+// Why a file couldn't be saved or checked. Only a lost folder isn't worth another try.
+pub type Cause = lost_folder | other(Text)
+
+pub Cause is Shown {
+  fn text(self) -> Text {
+    match self {
+      :lost_folder => "the hunt's folder has been removed, moved or replaced"
+      :other(reason) => reason
+    }
+  }
+}
+
+// Says that the folder's name was found to lead to the folder that's locked.
+pub spec fn Places.was_found_locked(self) -> Bool {
+  any io.stat(path) returned found {
+    path == @folder
+      and found is some(now)
+      and @locked == FolderId { device: now.device, inode: now.inode }
+  }
+}
+
+// Once the name leads elsewhere, another run may have a hunt there, and may own the trial file.
+fn Places.check_folder(self) {
+  claim if succeeds { @was_found_locked() }
+
+  now = io.stat(@folder) else fail Cause.lost_folder
+  if @locked != (FolderId { device: now.device, inode: now.inode }) { fail Cause.lost_folder }
 }
 
 pub fn Places.hunt_file(self) -> Path { "{@folder}/hunt.json" }
@@ -153,8 +195,8 @@ spec fn Desk.was_put_up(self) -> Bool {
 }
 
 pub type Trouble =
-  | not_saved(io.Error)  // Nothing has changed.
-  | not_written(Text)    // The hunt has moved on, and the trial file hasn't.
+  | not_saved(Cause)    // Nothing has changed.
+  | not_written(Cause)  // The hunt has moved on, and the trial file hasn't.
 
 // What a write found in the trial file. If this hunt couldn't make that again, it's `kept` in a
 // file of that name in the hunt's folder.
@@ -216,18 +258,25 @@ pub fn Desk.move_to(edit self, take next: Hunt) -> Found {
   claim before Desk.replace_trial_file(_, _) { save_hunt returned _ }
   claim if succeeds { @is_written == (@step.changes() is not none) }
 
-  save_hunt(@places, next) catch e { fail Trouble.not_saved(e) }
+  save_hunt(@places, next) catch e {
+    fail Trouble.not_saved(if e is Cause(cause) { cause } else { :other("{e}") })
+  }
+
   previous = @step.changes()
   self = Desk.new(@places, next)
-  @replace_trial_file(previous) catch e { fail Trouble.not_written("{e}") }
+  @replace_trial_file(previous) catch e {
+    fail Trouble.not_written(if e is Cause(cause) { cause } else { :other("{e}") })
+  }
 }
 
 fn save_hunt(places: Places, current: Hunt) {
   claim succeeds == io.save returned _
+  claim before io.save(_, _, _) { places.was_found_locked() }
   claim before io.save(path, bytes, is_durable) {
     is_durable and path == places.hunt_file() and bytes == saved.encode(current)
   }
 
+  places.check_folder()
   io.save(places.hunt_file(), saved.encode(current))
 }
 
@@ -248,7 +297,9 @@ pub fn Desk.answer(edit self, verdict: Verdict) -> Found {
 }
 
 pub fn Desk.write_again(edit self) -> Found {
-  @replace_trial_file(none) catch e { fail Trouble.not_written("{e}") }
+  @replace_trial_file(none) catch e {
+    fail Trouble.not_written(if e is Cause(cause) { cause } else { :other("{e}") })
+  }
 }
 
 // Returns true if the trial file is exactly what the step calls for.
@@ -260,6 +311,7 @@ pub fn Desk.is_trial_file_intact(self) -> Bool {
   }
 
   changes = @step.changes() else return false
+  @places.check_folder()
   @places.check_trial_file()
   read_if_there(@places.trial_file) == @hunt.comparison.file_with(changes)
 }
@@ -267,6 +319,10 @@ pub fn Desk.is_trial_file_intact(self) -> Bool {
 // `previous` is the trial that was up before, which may have had no answer.
 fn Desk.replace_trial_file(edit self, previous: Changes?) -> Found {
   claim if succeeds and @step.changes() is not none { @is_written and @was_put_up() }
+
+  // A run that has lost its folder writes nothing.
+  claim before write_trial_file(at, _, _) { at.was_found_locked() }
+  claim before keep_copy(at, _) { at.was_found_locked() }
 
   // No write reaches a configuration or the saved hunt, however the links have changed.
   claim before write_trial_file(at, _, _) { Places.check_trial_file(at) returned _ }
@@ -291,6 +347,7 @@ fn Desk.replace_trial_file(edit self, previous: Changes?) -> Found {
 
   changes = @step.changes() else return :same
   wanted = @hunt.comparison.file_with(changes)
+  @places.check_folder()
   @places.check_trial_file()
   existing = read_if_there(@places.trial_file)
   found: Found = match existing {

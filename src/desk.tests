@@ -1,6 +1,7 @@
 import file_details
 import system { FakeDisk }
 import ./groups { Groups }
+import ./helpers { locked_places }
 
 with Fs, Disk, FileInfo, FileControl = FakeDisk.new()
 
@@ -8,11 +9,10 @@ const working = "a=1\nb=1\n"
 const broken = "a=2\nb=2\n"
 
 fn new_desk(is_private: Bool = false) -> Desk {
-  io.make_folders("hunt")
   io.save("good", working)
   io.save("bad", broken)
   Desk.new(
-    Places { working: "good", broken: "bad", trial_file: "trial", folder: "hunt", is_private },
+    locked_places(is_private),
     Hunt.new(comparison.compare_in_any_format(working, broken), Groups.new(2)),
   )
 }

@@ -1,4 +1,6 @@
+import io
 import ./comparison { Comparison }
+import ./desk { Places }
 import ./groups { Changes }
 import ./outline { Block }
 import ./trials { Trial, Verdict }
@@ -48,3 +50,18 @@ pub fn pod(host: Str) -> Text {
 
 pub const working_manifests = "{service}---\n{pod("a")}"
 pub const broken_manifests = "{pod("b")}---\n{service}---\n{secret}---\n"
+
+// Makes the hunt's folder, and returns the places of a run that has locked it.
+pub fn locked_places(is_private: Bool = false) -> Places {
+  io.make_folders("hunt")
+  var places = Places {
+    working: "good",
+    broken: "bad",
+    trial_file: "trial",
+    folder: "hunt",
+    is_private,
+  }
+
+  _lock = places.lock()
+  places
+}

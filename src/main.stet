@@ -99,7 +99,7 @@ fn run(options: Options) -> u8 {
     fail Refusal { reason: "the two configurations are the same" }
   }
 
-  places = Places {
+  var places = Places {
     working: options.working.path(),
     broken: options.broken.path(),
     trial_file: options.trial.path(),
@@ -125,7 +125,7 @@ fn run(options: Options) -> u8 {
   }
 
   io.make_folders(places.folder)
-  _lock = io.lock("{places.folder}/", 0s) catch io.Error { reason: :busy, .. } {
+  _lock = places.lock() catch io.Error { reason: :busy, .. } {
     fail Refusal { reason: "the hunt in {folder_name(options)} is already open" }
   }
 

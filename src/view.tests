@@ -4,9 +4,9 @@ import io
 import system { FakeDisk }
 import tasks
 import ./comparison
-import ./desk { Desk, Places }
+import ./desk { Desk }
 import ./groups { Groups }
-import ./helpers { broken_manifests, working_manifests }
+import ./helpers { broken_manifests, locked_places, working_manifests }
 import ./hunt { Hunt }
 import ./report
 
@@ -19,16 +19,11 @@ fn new_tester(
   working: Str = "a=1\nb=1\nc=1\nd=1\n",
   broken: Str = "a=2\nb=2\nc=2\nd=2\n",
 ) -> Tester {
-  io.make_folders("hunt")
   io.save("good", working)
   io.save("bad", broken)
   compared = comparison.compare_in_any_format(working, broken)
   first = Hunt.new(compared, Groups.new(compared.differences.size))
-  var state = App.new(
-    Desk.new(Places { working: "good", broken: "bad", trial_file: "trial", folder: "hunt" }, first),
-    trial_name: "trial",
-    folder_name: "hunt",
-  )
+  var state = App.new(Desk.new(locked_places(), first), trial_name: "trial", folder_name: "hunt")
   state.begin(first, is_resumed: false)
   var tester = Tester { state, session: ui.Session.new(size) }
   tester.render()

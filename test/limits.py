@@ -24,7 +24,8 @@ def play(arguments, keys, before_keys=lambda: None):
     try:
         while select.select([keyboard], [], [], 30)[0] and (chunk := os.read(keyboard, 65536)):
             output += chunk
-            if typed < len(keys) and (b"Trial %d: " % typed if typed else b"quit") in output:
+            signs = [b"Trial %d: " % typed, b"Can't go on"] if typed else [b"quit"]
+            if typed < len(keys) and any(sign in output for sign in signs):
                 if typed:
                     time.sleep(0.8)  # Any sooner, and an answer would be ignored.
                 else:
@@ -146,6 +147,21 @@ for name, mode in [("secret", 0o600), ("open", 0o644)]:
 
 code, output = play(["secret", "open", "private"], b"q")
 assert code == 0 and os.stat("private").st_mode & 0o777 == 0o600, output
+
+
+def replace_folder(clear):
+    clear()
+    os.mkdir("lost")
+    with open("newer", "w") as file:
+        file.write("newer")
+
+
+# A real disk may give a new folder the number of one that was removed.
+for clear in [lambda: shutil.rmtree("lost"), lambda: os.rename("lost", "moved")]:
+    code, output = play(["secret", "open", "newer", "--hunt", "lost"], b"tq", lambda: replace_folder(clear))
+    assert code == 0 and "removed, moved or replaced" in output and not os.listdir("lost"), output[-500:]
+    with open("newer") as file:
+        assert file.read() == "newer"
 
 # An open hunt goes on after a configuration's folder has gone, and keeps the last copy of it.
 os.mkdir("gone")
