@@ -959,6 +959,22 @@ test "once a run's folder has gone, no key on any page changes any file" with sc
   })
 }
 
+test "a trial file that's its own kept copy, or a link to that, is refused" with scenarios {
+  with_pair("a=1\n", "a=2\n", () => {
+    write_file("trial", "mine=1\n")
+    quit(launch())
+    scenarios.remove_file("trial")
+    scenarios.main_host().run_function(() => {
+      file_details.make_symlink("hunt/replaced-6e9507703daa", "trial") catch e {
+        panic("there's no link: {e}")
+      }
+    })
+
+    expect refusal("good bad {each("trial", "hunt/replaced-6e9507703daa")}").contains("copy")
+    expect read_file("hunt/replaced-6e9507703daa") == "mine=1\n"
+  })
+}
+
 type Setting = Size where it < 4
 type Row = Size where it < 8
 
