@@ -65,6 +65,18 @@ pub fn Places.hunt_file(self) -> Path { "{@folder}/hunt.json" }
 // In the hunt's folder, this begins the name of each copy of what the trial file held.
 const copy_prefix = "replaced-"
 
+fn Places.copy_file(self, name: Str) -> Path { "{@folder}/{name}" }
+
+// Says that this file was found not to be any of the kept copies.
+spec fn Places.was_no_copy(self, file: Path) -> Bool {
+  (any io.list_names(listed) returned names {
+    listed == @folder and every name in names {
+      not name.starts_with(copy_prefix) or io.is_same_file(file, @copy_file(name)) returned false
+    }
+  })
+    or any io.list_names(listed) failed problem { listed == @folder and problem.reason is :missing }
+}
+
 pub table UnfitTrialFile | reason: Str {
   not_ordinary           | "TRIAL has to be an ordinary file"
   needed                 | "TRIAL is overwritten, so it can't be WORKING, BROKEN or hunt.json"
@@ -115,7 +127,7 @@ fn Places.check_fixed_file(self, file: Path) {
   }
 
   for name in io.list_names(@folder) {
-    if name.starts_with(copy_prefix) and io.is_same_file(file, "{@folder}/{name}") {
+    if name.starts_with(copy_prefix) and io.is_same_file(file, @copy_file(name)) {
       fail UnfitFixedFile.kept_copy
     }
   }
@@ -327,6 +339,9 @@ fn Desk.replace_trial_file(edit self, previous: Changes?) -> Found {
   // No write reaches a configuration or the saved hunt, however the links have changed.
   claim before write_trial_file(at, _, _) { Places.check_trial_file(at) returned _ }
 
+  // Nor does one reach a copy that was kept.
+  claim before write_trial_file(at, _, _) { at.was_no_copy(at.trial_file) }
+
   // What the file held is overwritten only if it's one of the hunt's own, or a copy has been saved.
   claim before write_trial_file(_, _, _) {
     last read_if_there((old self).places.trial_file) returned existing and match existing {
@@ -368,7 +383,8 @@ pub fn Desk.write_fix(self, file: Path, remaining: [Bool]) -> Text? {
     write_fixed_file(@places, file, @hunt.comparison.file_with(remaining)) returned _
   }
 
-  // No write reaches a configuration or the saved hunt.
+  // No write reaches a configuration, the saved hunt or a copy that was kept.
+  claim before write_fixed_file(_, to, _) { @places.was_no_copy(to) }
   claim before write_fixed_file(_, to, _) { Places.check_fixed_file(@places, to) returned _ }
 
   // The trial file's contents are overwritten only if they can be made again, or have been kept.
@@ -458,7 +474,7 @@ fn keep_copy(places: Places, contents: [u8]) -> Text {
   claim if succeeds { io.save_private(_, contents) returned _ }
 
   name = "{copy_prefix}{comparison.digest(contents)[..12]}"
-  io.save_private("{places.folder}/{name}", contents)
+  io.save_private(places.copy_file(name), contents)
   name
 }
 
