@@ -31,7 +31,7 @@
 - A hunt isn't resumed if either configuration has changed by a byte, if its file is damaged, or while another run has it open.
 - A run whose folder was moved can go on if that very folder is put back under its name.
 - Opening a finished hunt leaves the trial file alone until `t` is pressed.
-- The trial file has to be an ordinary file, or a symbolic link to one. While it leads to a configuration or to hunt.json, it isn't written and no answer is taken. A new one is private if either configuration isn't readable by everyone.
+- The trial file has to be an ordinary file, or a symbolic link to one. While it leads to a configuration, to hunt.json or to a kept copy, even by a hard link, it isn't written and no answer is taken. A new one is private if either configuration isn't readable by everyone.
 - The saved hunt has the settings' names, which include items' keys, and no other values.
 - A hunt that was saved before lists were compared by item keeps each list as one setting, and several documents as lines, for as long as it lasts.
 - A name that's too long for the screen loses its start. So do the names of a group, taken as one, in a result's "without" row. The report gives them whole.

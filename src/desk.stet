@@ -77,9 +77,26 @@ spec fn Places.was_no_copy(self, file: Path) -> Bool {
     or any io.list_names(listed) failed problem { listed == @folder and problem.reason is :missing }
 }
 
+fn Places.is_kept_copy(self, file: Path) -> Bool {
+  claim if succeeds and not result { @was_no_copy(file) }
+
+  // A new hunt has no folder yet.
+  names = io.list_names(@folder) catch io.Error { reason: :missing, .. } { return false }
+  for at, name in names {
+    invariant every done in names[..at] {
+      not done.starts_with(copy_prefix) or io.is_same_file(file, @copy_file(done)) returned false
+    }
+
+    if name.starts_with(copy_prefix) and io.is_same_file(file, @copy_file(name)) { return true }
+  }
+
+  false
+}
+
 pub table UnfitTrialFile | reason: Str {
   not_ordinary           | "TRIAL has to be an ordinary file"
   needed                 | "TRIAL is overwritten, so it can't be WORKING, BROKEN or hunt.json"
+  kept_copy              | "TRIAL is overwritten, so it can't be a copy that the hunt has kept"
 }
 
 pub UnfitTrialFile is Shown {
@@ -88,6 +105,7 @@ pub UnfitTrialFile is Shown {
 
 // Fails unless the trial file, wherever it leads just now, is safe to read and overwrite.
 pub fn Places.check_trial_file(self) {
+  claim if succeeds { @was_no_copy(@trial_file) }
   claim if succeeds {
     every other in [@working, @broken, @hunt_file()] {
       io.is_same_file(@trial_file, other) returned false
@@ -102,6 +120,8 @@ pub fn Places.check_trial_file(self) {
   for other in [@working, @broken, @hunt_file()] {
     if io.is_same_file(@trial_file, other) { fail UnfitTrialFile.needed }
   }
+
+  if @is_kept_copy(@trial_file) { fail UnfitTrialFile.kept_copy }
 
   // The saved hunt may not exist yet, and `is_within` compares paths even then.
   if io.is_within(@trial_file, @hunt_file()) { fail UnfitTrialFile.needed }
@@ -126,11 +146,7 @@ fn Places.check_fixed_file(self, file: Path) {
     if io.is_same_file(file, other) { fail UnfitFixedFile.needed }
   }
 
-  for name in io.list_names(@folder) {
-    if name.starts_with(copy_prefix) and io.is_same_file(file, @copy_file(name)) {
-      fail UnfitFixedFile.kept_copy
-    }
-  }
+  if @is_kept_copy(file) { fail UnfitFixedFile.kept_copy }
 }
 
 // `is_within` compares the paths even if the trial file is missing, or is just being replaced.

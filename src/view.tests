@@ -370,6 +370,20 @@ test "an answer waits while the trial file is a link to a configuration" {
   expect tester.screen.contains("can't be WORKING") and trial_file() == "a=1\nb=1\nc=1\nd=1\n"
 }
 
+test "an answer waits while the trial file is a link to its kept copy" {
+  io.save("trial", "mine=1\n")
+  var tester = new_tester()
+  io.remove("trial")
+  file_details.make_symlink("hunt/replaced-6e9507703daa", "trial")
+  for keys in ["fy", "t", "\t\t \x1b[B g"] {
+    _ = tasks.sleep(1s)
+    tester.session.send_keys(keys)
+    tester.render()
+    expect tester.verdicts() == [] and trial_file() == "mine=1\n"
+    expect tester.rows().join(" ").contains("can't be a copy that the hunt has kept")
+  }
+}
+
 // Files of these lines have many sets of changes that make the same bytes.
 table Piece | text: Str {
   one       | "a=1\n"

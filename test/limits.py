@@ -182,3 +182,8 @@ for name in ["link-to-open", "hard-link-to-open", "on/hunt.json", f"on/{kept}"]:
     assert done.returncode == 1 and "FILE is overwritten" in done.stderr, done
 
 assert fix(finished, "pipe").returncode == 1
+
+os.remove("last")
+os.symlink(f"on/{kept}", "last")
+code, output = play(finished, b"")
+assert code == 1 and "a copy that the hunt has kept" in output, output
