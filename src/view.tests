@@ -384,6 +384,16 @@ test "an answer waits while the trial file is a link to its kept copy" {
   }
 }
 
+test "an answer isn't confirmed once the trial file has become a link that can't be written" {
+  io.save("trial", "mine=1\n")
+  var tester = new_tester()
+  io.remove("trial")
+  tester.press("f")
+  file_details.make_symlink(each("good", "hunt/replaced-6e9507703daa"), "trial")
+  tester.press("y")
+  expect tester.verdicts() == [] and tester.screen.contains("Not recorded")
+}
+
 // Files of these lines have many sets of changes that make the same bytes.
 table Piece | text: Str {
   one       | "a=1\n"
