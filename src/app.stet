@@ -1,5 +1,5 @@
 // The state of the interface, and what the user can do to it.
-import ./desk { Cause, Desk, Found, Trouble }
+import ./desk { Cause, Desk, Found, Places, Trouble, UnfitTrialFile }
 import ./groups { Groups }
 import ./hunt { Hunt }
 import ./trials { Verdict }
@@ -101,9 +101,19 @@ pub fn App.answer(edit self, verdict: Verdict) {
 // Some programs rewrite their own configuration as they run, so the answer may still be good.
 pub fn App.confirm_doubted(edit self) {
   claim ((old @doubted) is some(verdict) and @desk.hunt.is_answer_to(old @desk.hunt, verdict))
-    or (@desk.hunt == old @desk.hunt and (was_stopped() or (old @doubted) is none))
+    or (@desk.hunt == old @desk.hunt
+      and (was_stopped()
+        or (old @doubted) is none
+        or Places.check_trial_file failed UnfitTrialFile(_)))
 
-  if @doubted.take() is some(verdict) { @record(verdict) }
+  verdict = @doubted.take() else return
+
+  // A trial file that just can't be reached is reported when the next trial is written.
+  @desk.places.check_trial_file() catch e {
+    if e is UnfitTrialFile(unfit) { return @warn("Not recorded: {unfit}") }
+  }
+
+  @record(verdict)
 }
 
 pub fn App.drop_doubted(edit self) { @doubted = none }
