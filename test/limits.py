@@ -128,6 +128,29 @@ assert code == 0 and "10,000 of 20,000 changes" in output and "no anchor" not in
 with open("anchors/hunt.json") as file:
     assert json.load(file)["leaders"] == [at - at % 2 for at in range(20000)]
 
+
+def typos():
+    """Yields files of 100,000 lines, without and with typos, and how many stretches those make."""
+    for lines, count in [
+        ("a{n}=0\nb{n}=0\nc{n}=0\nd{n}=0\n@e{n}=0\n", 20000),
+        ("- id: a{n}\n- id: b{n}\n  c: 0\n  d: 0\n@- id: e{n}\n", 1),
+    ]:
+        text = "".join(lines.format(n=n) for n in range(20000))
+        yield text.replace("@", ""), text.replace("@", " "), count
+    text = 'first = "a@\n' + configuration("ini", 0) + 'last = "z"\n'
+    yield text.replace("@", '"'), text.replace("@", ""), 1
+
+
+for number, (working, broken, count) in enumerate(typos()):
+    for name, text, ending in [("good", working, "\n"), ("bad", broken, "\r\n")]:
+        with open(name, "w", newline=ending) as file:
+            file.write(text)
+
+    code, output = play(["good", "bad", "trial.typos", "--hunt", f"typos{number}"], b"fwq")
+    assert code == 0 and f"of {count + 1:,} changes" in output and "together" not in output, output[-500:]
+    with open("trial.typos", newline="") as trial:
+        assert [line.strip(' "\n') for line in trial] == [line.strip('" ') for line in working.splitlines()]
+
 os.mkfifo("pipe")
 code, output = play(["good", "bad", "pipe"], b"")
 assert code == 1 and "ordinary file" in output, output
