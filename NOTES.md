@@ -54,6 +54,7 @@
 ### Stretches
 - Stretches are found in YAML and INI-like files, whichever file has the typo. An entry is looked for in the values of its own section, and of the sections inside that. A line counts only if the other file's value has fewer like it.
 - A setting or a section is recognized by its name. An item is recognized by its key, or else its first line, or by any dash that's read as part of a value other than a block of text. A document is recognized by its `kind`, its `name` or such a `---`.
+- A well-formed YAML entry that only one file has at the end of a section is also looked for among those just below that section. So moving a setting in or out by one level, in place, is one difference.
 - A stretch has all of the entry that was taken in, and of any siblings with its name, or that have no key if it has none. Of the sibling that holds the value, it has the differences from that value on, or all of them if that's an item.
 - It's named after its first and last parts, and `--together` takes the name of any part. `s` can't separate it. An added or removed entry that follows it in its own file comes after all of it.
 - A hunt that was saved with the parts of a stretch as separate differences is refused, even for `--report` and `--fix`.
