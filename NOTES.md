@@ -1,8 +1,5 @@
 # Notes
 
-## Open questions
-- A file with no line break at all has neither ending. For now it's treated like one with mixed endings, so against a CR LF file an added line keeps its carriage return, and can be blamed for it. Should such a file count as LF?
-
 ## Rules that must always hold
 1. Settings that I declared inseparable always change together.
 2. I'm never asked about a file whose bytes I've already answered for, unless I ask.
@@ -30,14 +27,14 @@
 - When groups change, every answer is kept, but a trial that splits a group counts only for a set of whole groups that makes the same file. It can be repeated only while a result rests on it, and then it comes up as that set.
 - A hunt isn't resumed if either configuration has changed by a byte, if its file is damaged, or while another run has it open.
 - A run whose folder was moved can go on if that very folder is put back under its name.
-- Opening a finished hunt leaves the trial file alone until `t` is pressed.
+- Opening a finished hunt leaves the trial file alone until `t` is pressed, unless `--together` ties something new.
 - The trial file has to be an ordinary file, or a symbolic link to one. While it leads to a configuration, to hunt.json or to a kept copy, even by a hard link, it isn't written and no answer is taken. A new one is private if either configuration isn't readable by everyone.
 - The saved hunt has the settings' names, which include items' keys, and no other values.
 - A hunt that was saved before lists were compared by item keeps each list as one setting, and several documents as lines, for as long as it lasts.
 - A name that's too long for the screen loses its start. So do the names of a group, taken as one, in a result's "without" row. The report gives them whole.
 - A repeated name is numbered, as in `server#2`, and a TOML table that follows a `[[server]]` is named after it, as in `server#2.tls`. A line is `line 12` by its place in the working file, or `new line 12` by its place in the broken one.
 - A setting or a section has changed if anything but spacing differs before its value, as with `export`, `:` for `=`, quotes around a YAML key, or `[[s]]` for `[s]`. Such a section is one difference.
-- A last line with no ending doesn't make a file's endings mixed. If both files have the same ending throughout, so does every trial.
+- A file with no line break is treated like one with mixed endings. Otherwise, a last line with no ending doesn't make a file's endings mixed. If both files have the same ending throughout, so does every trial.
 - A changed setting brings its own spacing and any comment on its line. An added or removed one also brings or takes the comments above it.
 - In an INI-like name, a quote counts only if it's closed on its line and doesn't follow a letter or a digit. A `]` within a section's quotes doesn't end its name.
 - An INI-like value goes on over lines that are indented further. It goes on past a blank line or a comment only if it follows a colon, begins below its name, or already has such a line.
