@@ -1,53 +1,14 @@
 // These tests run the real main on a simulated machine, where waiting takes no time.
-import extra/tui
 import server/scenarios {
   CommandResult, HostProcess, becomes_true, read_file, run_command, start_command, wait, write_file,
 }
 import ./helpers { broken_environment, broken_manifests, working_environment, working_manifests }
+import ./scenes/steps {
+  blamed, broken, finish_hunt, fix_after_hunt, fix_refusal, fixed_without, full_report, copy_name,
+  launch, play, press, quit, refusal, reported_leaders, row, run_fix, saved_answer_count, screen,
+  trial, type_keys, untested, visit, with_files, with_pair, working,
+}
 import ./trials { Verdict }
-
-const working = "a=1\nb=1\nc=1\nd=1\n"
-const broken = "a=2\nb=2\nc=2\nd=2\n"
-
-fn with_files(scene: fn()) { with_pair(working, broken, scene) }
-
-fn with_pair(good: Str, bad: Str, scene: fn()) {
-  scenarios.run(main, autostart: false, files: [("good", good), ("bad", bad)], scene)
-}
-
-fn screen(program: HostProcess) -> Text {
-  var pane = tui.Pane.new(80, 24, 0)
-  _ = pane.push(program.terminal_output().bytes)
-  pane.frame(0).text()
-}
-
-fn launch(options: Str = "") -> HostProcess {
-  program = start_command("good bad trial {options}", has_terminal: true)
-  expect becomes_true(5s, () => screen(program).contains("Which setting broke it?"))
-  program
-}
-
-// Types one key a second.
-fn press(program: HostProcess, keys: Str) {
-  for key in keys.chars {
-    program.type_text("{key}")
-    wait(1s)
-  }
-}
-
-fn quit(program: HostProcess) {
-  program.type_text("q")
-  expect program.wait_for_exit(5s) == 0
-}
-
-fn trial() -> Text { read_file("trial") else panic("there's no trial file") }
-
-// Expects the command to stop before it shows a screen, and returns what it said.
-fn refusal(arguments: Str) -> Text {
-  program = start_command(arguments, has_terminal: true)
-  expect program.wait_for_exit(5s) == 1
-  program.stderr()
-}
 
 test "a hunt runs from the first trial to a minimal result" with scenarios {
   with_files(() => {
@@ -205,10 +166,6 @@ test "a mistake on the command line is refused before anything is written" with 
   })
 }
 
-fn saved_answer_count() -> Int {
-  run_command("good bad trial --report").stdout.count("\n  trial ")
-}
-
 test "whatever fails, an accepted answer is kept, and so is what the trial file held"
     with scenarios {
   with_files(() => {
@@ -232,33 +189,9 @@ test "whatever fails, an accepted answer is kept, and so is what the trial file 
     expect accepted <= answered <= accepted + 1
     expect screen(program).contains("Trial {answered + 1}")
     expect trial() == [broken, working, "a=2\nb=2\nc=1\nd=1\n"][answered]
-    expect read_file("hunt/replaced-{comparison.digest("mine")[..12]}") == "mine"
+    expect read_file("hunt/{copy_name("mine")}") == "mine"
     quit(program)
   })
-}
-
-fn full_report() -> Text { run_command("good bad trial --report").stdout }
-
-// Answers every trial that comes up, and returns their files.
-fn play(program: HostProcess, does_fail: fn(Str) -> Bool) -> List<Text> {
-  var tested = List<Text>()
-  while screen(program).contains("Does it work?") {
-    tested.push(trial())
-    press(program, if does_fail(trial()) { "f" } else { "w" })
-  }
-
-  tested
-}
-
-// Returns the number of the difference that leads each one's group, as the report has it.
-fn reported_leaders() -> Text {
-  text = full_report()
-  rows = text.cut_text("Every difference:\n").1 else panic("there's no report")
-  leaders = rows.lines().map(line => {
-    line.cut_text("(tied to ").1?.trim_suffix(")") else line.trim().cut(' ').0
-  })
-
-  leaders.join(" ")
 }
 
 const anchored = "base: &v 2\nz: 1\nuse: *v\n"
@@ -525,29 +458,6 @@ test "a key that waited for a slow disk still came too soon" with scenarios {
   })
 }
 
-// Starts or resumes a hunt, presses the keys and quits.
-fn visit(keys: Str) {
-  program = launch()
-  press(program, keys)
-  quit(program)
-}
-
-fn finish_hunt(options: Str, does_fail: fn(Str) -> Bool) {
-  program = launch(options)
-  _ = play(program, does_fail)
-  quit(program)
-}
-
-fn run_fix(options: Str = "") -> CommandResult {
-  run_command("good bad trial --fix fixed {options}")
-}
-
-const untested = "That file hasn't been tested."
-
-fn fixed_without(count: Str, answer: Str, file: Str = "fixed") -> CommandResult {
-  CommandResult { stdout: "Wrote {file}: the broken configuration without {count}.\n{answer}\n" }
-}
-
 test "the help mentions --fix" with scenarios {
   with_files(() => { expect run_command("--help").stdout.contains("--fix FILE") })
 }
@@ -636,13 +546,6 @@ test "a fix that has an alias above its anchor is written, with a warning" with 
   })
 }
 
-// Expects the fix to be refused, and returns what was said.
-fn fix_refusal(file: Str) -> Text {
-  outcome = run_command("good bad trial --fix {file}")
-  expect outcome.exit_code == 1 and outcome.stdout == ""
-  outcome.stderr
-}
-
 test "without a result, a fix says why and writes nothing" with scenarios {
   with_pair("a=1\nb=1\n", "a=2\nb=2\n", () => {
     (keys, reason) = each(
@@ -691,7 +594,7 @@ test "a fix may go in the trial file, and an edit that was there is kept" with s
     }
 
     write_file("trial", "mine")
-    kept = "hunt/replaced-{comparison.digest("mine")[..12]}"
+    kept = "hunt/{copy_name("mine")}"
     expect run_command(command) == CommandResult {
       ..fixed_without("1 change", untested, file),
       stderr: "whichbroke: what {file} held is kept in {kept}\n",
@@ -728,26 +631,9 @@ test "whatever fails, a fix loses nothing that the trial file held" with scenari
     write_file("trial", "mine")
     simulate(() => { _ = run_command("good bad trial --fix trial") })
     scenarios.power_loss()
-    kept = read_file("hunt/replaced-{comparison.digest("mine")[..12]}")
+    kept = read_file("hunt/{copy_name("mine")}")
     expect trial() == "mine" or (trial() == "a=1\nb=2\nc=2\nd=2\n" and kept == "mine")
   })
-}
-
-// Plays a hunt to its end, and returns its fix. Each trial has to have each of `shared` once.
-fn fix_after_hunt(does_fail: fn(Str) -> Bool, shared: [Str] = [], options: Str = "") -> Text {
-  finish_hunt(options, file => {
-    expect shared.all(text => file.count(text) == 1)
-    does_fail(file)
-  })
-
-  outcome = run_fix()
-  expect outcome.exit_code == 0 and outcome.stderr == ""
-  read_file("fixed") else panic("there's no fixed file")
-}
-
-// Returns the result's changes, as the report has them.
-fn blamed() -> Text {
-  full_report().split_text("\n\n").get(1) else panic("there's no result")
 }
 
 test "a fix keeps the settings that a missing quote takes in" with scenarios {
@@ -963,15 +849,16 @@ test "a trial file that's its own kept copy, or a link to that, is refused" with
   with_pair("a=1\n", "a=2\n", () => {
     write_file("trial", "mine=1\n")
     quit(launch())
+    kept = copy_name("mine=1\n")
     scenarios.remove_file("trial")
     scenarios.main_host().run_function(() => {
-      file_details.make_symlink("hunt/replaced-6e9507703daa", "trial") catch e {
+      file_details.make_symlink(system.any_path("hunt/{kept}"), "trial") catch e {
         panic("there's no link: {e}")
       }
     })
 
-    expect refusal("good bad {each("trial", "hunt/replaced-6e9507703daa")}").contains("copy")
-    expect read_file("hunt/replaced-6e9507703daa") == "mine=1\n"
+    expect refusal("good bad {each("trial", "hunt/{kept}")}").contains("copy")
+    expect read_file("hunt/{kept}") == "mine=1\n"
   })
 }
 
@@ -1073,14 +960,6 @@ fn Notebook.check_fix(self, shown: Str) {
 
   expect run_fix() == fixed_without(trial().count("=2").with_noun("change", "changes"), answer)
   expect read_file("fixed") == wanted
-}
-
-// Returns the keys that move to this row of a list: Home, and then Down.
-fn row(at: Size) -> Text { "\x1b[H" + "\x1b[B".repeat(at) }
-
-fn type_keys(program: HostProcess, keys: Str) {
-  program.type_text(keys)
-  wait(1s)
 }
 
 type Actions = List<Action> where it.size <= 24
