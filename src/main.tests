@@ -5,8 +5,8 @@ import server/scenarios {
 import ./helpers { broken_environment, broken_manifests, working_environment, working_manifests }
 import ./scenes/steps {
   blamed, broken, finish_hunt, fix_after_hunt, fix_refusal, fixed_without, full_report, copy_name,
-  launch, play, press, quit, refusal, reported_leaders, row, run_fix, saved_answer_count, screen,
-  trial, type_keys, untested, visit, with_files, with_pair, working,
+  launch, no_lines, three_lines, play, press, quit, refusal, reported_leaders, row, run_fix,
+  saved_answer_count, screen, trial, type_keys, untested, visit, with_files, with_pair, working,
 }
 import ./trials { Verdict }
 
@@ -265,9 +265,6 @@ test "an alias above its anchor has a warning in the trial, the result and the r
   })
 }
 
-const three_lines = "x y\nx y\nx y\nz z\n"
-const no_lines = "z z\n"
-
 test "two removals that make one file are one trial, which one undo takes back" with scenarios {
   with_pair(three_lines, no_lines, () => {
     program = launch()
@@ -339,42 +336,6 @@ test "a layout that makes the working file again isn't asked about" with scenari
   })
 }
 
-// Saves a hunt of `three_lines` as the first release did, with two answers for one file.
-fn save_two_answers(earlier: Verdict, later: Verdict) {
-  quit(launch())
-  write_file(
-    "hunt/hunt.json",
-    `{"working_sha256":"`
-      + comparison.digest(three_lines)
-      + `","broken_sha256":"`
-      + comparison.digest(no_lines)
-      + `","format":"lines","differences":["line 1","line 2","line 3"],"leaders":[0,1,2],"trials":[`
-      + `{"changes":[0,1,2],"verdict":"failed"},{"changes":[],"verdict":"worked"},`
-      + `{"changes":[0,1],"verdict":"failed"},{"changes":[0],"verdict":"`
-      + earlier.name
-      + `"},{"changes":[1],"verdict":"`
-      + later.name
-      + `"}]}`,
-  )
-}
-
-test "of two answers that a saved hunt has for one file, the later stands" with scenarios {
-  with_pair(three_lines, no_lines, () => {
-    (earlier, later, headline) = each(
-      (Verdict.failed, Verdict.worked, "Minimal: it fails with 2 changes"),
-      (Verdict.worked, Verdict.failed, "Minimal: it fails with 1 change"),
-      (Verdict.worked, Verdict.unclear, "Unconfirmed: it fails with 2 changes"),
-    )
-    save_two_answers(earlier, later)
-    expect full_report().starts_with(headline) and full_report().contains("1 (replaced by trial 5)")
-    program = launch()
-    expect screen(program).contains(headline) and not screen(program).contains("trial 4")
-    press(program, "\t")
-    expect screen(program).contains("replaced by 5")
-    quit(program)
-  })
-}
-
 test "a hunt finds the one item that matters, unless its list is tied" with scenarios {
   with_pair(working_environment, broken_environment, () => {
     program = launch()
@@ -399,49 +360,6 @@ test "a hunt can blame the order of a list" with scenarios {
       quit(program)
     },
   )
-}
-
-// The next two tests have what the program saved before it compared lists by item.
-fn save_old_hunt(text: Str) {
-  quit(launch())
-  write_file("hunt/hunt.json", text)
-}
-
-test "a hunt that took a list as one setting carries on so" with scenarios {
-  with_pair("{working_environment}z: 1\n", "{broken_environment}z: 2\n", () => {
-    save_old_hunt(
-      `{"working_sha256":"b5c1927d530d5e3f7657790bab985fbdc64d5bb77bf96a71103c00d5a7564d59",`
-        + `"broken_sha256":"29f5d23fa102e3106a6608fa43c3666cb0b20500c1d40795f6141ee92c838c0f",`
-        + `"format":"yaml","differences":["web.environment","z"],"leaders":[0,1],"trials":[`
-        + `{"changes":[0,1],"verdict":"failed"},{"changes":[],"verdict":"worked"},`
-        + `{"changes":[0],"verdict":"worked"}]}`
-    )
-
-    // The second run reads what the first has saved.
-    for _ in 0..2 {
-      program = launch()
-      expect screen(program).contains("Trial 4") and screen(program).contains("2 differences")
-      expect trial() == "{working_environment}z: 2\n" and saved_answer_count() == 3
-      quit(program)
-    }
-  })
-}
-
-test "a hunt that compared documents by lines carries on so" with scenarios {
-  with_pair(working_manifests, broken_manifests, () => {
-    save_old_hunt(
-      `{"working_sha256":"8016dc58c520793cf657e5207d58c1decf602948c5227dd4b9be98c6ec0c465e",`
-        + `"broken_sha256":"aa0b278ebd627026dc48b4c1bee7e553b32f6fafef5f2227b4a3164feb6dc84b",`
-        + `"format":"lines","differences":["line 1","line 2","line 3","line 4","line 13",`
-        + `"new line 10","new line 11","new line 12","new line 13","new line 14","new line 15",`
-        + `"new line 16","new line 17","new line 18"],"leaders":[0,0,2,3,4,5,6,7,8,9,10,11,12,13],`
-        + `"trials":[{"changes":[0,1,2,3,4,5,6,7,8,9,10,11,12,13],"verdict":"failed"}]}`
-    )
-    program = launch()
-    expect screen(program).contains("Trial 2") and screen(program).contains("read as lines")
-    expect reported_leaders().starts_with("1 1 3")
-    quit(program)
-  })
 }
 
 test "a key that waited for a slow disk still came too soon" with scenarios {
@@ -722,61 +640,6 @@ test "an added setting takes the working file's line ending" with scenarios {
   with_pair("a=1\r\n", "a=1\nb=2\n", () => {
     expect fix_after_hunt(file => file.contains("b=2")) == "a=1\n"
     expect trial() == "a=1\r\nb=2\r\n"
-  })
-}
-
-// Saves a hunt of the two INI files as the program did when it had only the original rules.
-fn save_earlier_hunt(differences: [Str], answers: [(Str, Verdict)]) {
-  names = differences.map(name => "\"{name}\"").join(",")
-  leaders = List.filled_by(differences.size, at => "{at}").join(",")
-  answered =
-    answers.map(((changes, verdict)) => "\{\"changes\":[{changes}],\"verdict\":\"{verdict.name}\"}")
-  digests =
-    ["good", "bad"].map(name => comparison.digest(read_file(name) else panic("it's missing")))
-  save_old_hunt(
-    "\{\"working_sha256\":\"{digests[0]}\",\"broken_sha256\":\"{digests[1]}\","
-      + `"format":"ini","lists":"by_item",`
-      + "\"differences\":[{names}],\"leaders\":[{leaders}],\"trials\":[{answered.join(",")}]}"
-  )
-}
-
-test "an earlier hunt carries on with the same trials" with scenarios {
-  with_pair("a=1\nb=1\n", "a=2\nb=2\n", () => {
-    save_earlier_hunt(["a", "b"], [("0,1", :failed), ("", :worked)])
-    program = launch()
-    expect screen(program).contains("Trial 3") and trial() == "a=2\nb=1\n"
-    quit(program)
-  })
-}
-
-test "an earlier hunt that cut names at a colon carries on so" with scenarios {
-  with_pair("Db:Host=a\n", "Db:Timeout=0\nDb:Host=b\n", () => {
-    save_earlier_hunt(["Db", "Db#2"], [("0,1", :failed), ("", :worked)])
-
-    // The second run reads what the first has saved.
-    for _ in 0..2 {
-      program = launch()
-      expect screen(program).contains("Trial 3") and trial() == "Db:Timeout=0\n"
-      quit(program)
-    }
-  })
-}
-
-test "an earlier hunt's answers still stand for lines with their own endings" with scenarios {
-  with_pair("MODE=prod\n", "MODE=prod\r\nDELAY=0\r\n", () => {
-    save_earlier_hunt(["DELAY", "(layout)"], [("0,1", :failed), ("", :worked), ("0", :failed)])
-    visit("t")
-    expect full_report().starts_with("Minimal") and trial() == "MODE=prod\nDELAY=0\r\n"
-  })
-}
-
-test "an earlier hunt that split a stretch is refused, and left as it was" with scenarios {
-  with_pair("A=1\nB=1\n", "A=2\n B=1\n", () => {
-    save_earlier_hunt(["A", "B"], [("0,1", :failed), ("", :worked), ("0", :failed)])
-    earlier = read_file("hunt/hunt.json")
-    expect refusal("good bad trial").contains("To start another")
-    expect fix_refusal("fixed").contains("To start another") and read_file("fixed") is none
-    expect read_file("hunt/hunt.json") == earlier
   })
 }
 

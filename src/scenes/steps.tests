@@ -10,6 +10,10 @@ import ../main
 pub const working = "a=1\nb=1\nc=1\nd=1\n"
 pub const broken = "a=2\nb=2\nc=2\nd=2\n"
 
+// Removing any one of the equal lines makes the same file.
+pub const three_lines = "x y\nx y\nx y\nz z\n"
+pub const no_lines = "z z\n"
+
 pub fn with_files(scene: fn()) { with_pair(working, broken, scene) }
 
 pub fn with_pair(good: Str, bad: Str, scene: fn()) {
