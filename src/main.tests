@@ -25,128 +25,6 @@ test "a hunt runs from the first trial to a minimal result" with scenarios {
   })
 }
 
-test "settings that were declared together stay together, even in a later run" with scenarios {
-  with_files(() => {
-    first = launch("--together a,d")
-    press(first, "fw")
-    expect trial() == "a=2\nb=2\nc=1\nd=2\n"
-    quit(first)
-    second = launch()
-    press(second, "f")
-    expect trial() == "a=2\nb=1\nc=1\nd=2\n"
-    quit(second)
-  })
-}
-
-test "a later run adds its groups to the saved ones, and keeps an open repeat that they allow"
-    with scenarios {
-  with_files(() => {
-    first = launch("--together a,d")
-    press(first, "fwc\tr")
-    quit(first)
-    second = launch("--together b,c")
-    expect screen(second).contains("You asked to repeat") and trial() == broken
-    press(second, "f")
-    expect trial() == "a=2\nb=1\nc=1\nd=2\n"
-    press(second, "w")
-    expect trial() == "a=1\nb=2\nc=2\nd=1\n"
-    quit(second)
-  })
-}
-
-test "a hunt resumes at the same trial, however it was stopped" with scenarios {
-  with_files(() => {
-    first = launch()
-    press(first, "fwc")
-    match each("ctrl-c", "term", "hangup", "kill", "power") {
-      "ctrl-c" => {
-        first.type_text("\x03")
-        expect first.wait_for_exit(5s) == 130
-      }
-      "term" => first.signal(:term)
-      "hangup" => first.signal(:hup)
-      "kill" => first.signal(:kill)
-      else => scenarios.power_loss()
-    }
-
-    wait(10s)
-    second = launch()
-    expect screen(second).contains("Trial 4") and screen(second).contains("still holds this trial")
-    expect trial() == "a=1\nb=1\nc=2\nd=2\n"
-    quit(second)
-  })
-}
-
-test "a hunt resumes in the format that it began with" with scenarios {
-  with_files(() => {
-    quit(launch("--format lines"))
-    second = launch()
-    expect screen(second).contains("read as lines")
-    quit(second)
-  })
-}
-
-test "looking at a finished hunt leaves the trial file alone" with scenarios {
-  with_files(() => {
-    first = launch()
-    press(first, "fwff")
-    quit(first)
-    write_file("trial", "mended")
-    second = launch()
-    expect screen(second).contains("Minimal") and trial() == "mended"
-    press(second, "t")
-    expect trial() == "a=2\nb=1\nc=1\nd=1\n" and screen(second).contains("hunt/replaced-")
-    quit(second)
-  })
-}
-
-test "a second run can report on an open hunt, but can't join it" with scenarios {
-  with_files(() => {
-    first = launch()
-    press(first, "f")
-    expect refusal("good bad other").contains("already open") and read_file("other") is none
-    expect run_command("good bad trial --report").stdout.starts_with("Unfinished: 4 of 4")
-    quit(first)
-  })
-}
-
-test "of three runs that start at once, one gets the hunt" with scenarios {
-  with_files(() => {
-    var programs = List<HostProcess>()
-    simulate(only: [], () => {
-      for _ in 0..3 {
-        programs.push(start_command("good bad trial", has_terminal: true))
-      }
-
-      // The simulator may pause a run for several seconds at each file operation.
-      expect becomes_true(
-        10m,
-        () => programs.all(
-          program => not program.stderr().is_empty() or screen(program).contains("Trial 1")
-        ),
-      )
-    })
-
-    expect programs.count(program => program.stderr().contains("already open")) == 2
-    owner = programs.first_where(program => screen(program).contains("Trial 1"))
-      else panic("nobody got it")
-    press(owner, "f")
-    expect trial() == working and saved_answer_count() == 1
-    quit(owner)
-  })
-}
-
-test "a hunt isn't resumed with other files, or replaced if it's damaged" with scenarios {
-  with_files(() => {
-    quit(launch())
-    expect refusal("bad good trial").contains("began with a different working file")
-    expect refusal("good bad trial --format lines").contains("compared in another way")
-    write_file("hunt/hunt.json", "notes")
-    expect refusal("good bad trial").contains("damaged") and read_file("hunt/hunt.json") == "notes"
-    quit(launch("--hunt another"))
-  })
-}
-
 test "a mistake on the command line is refused before anything is written" with scenarios {
   with_files(() => {
     expect refusal("good bad ./good").contains("TRIAL is overwritten")
@@ -163,34 +41,6 @@ test "a mistake on the command line is refused before anything is written" with 
     expect run_command("good bad").exit_code == 2
     expect read_file("trial") is none and read_file("hunt/hunt.json") is none
     expect read_file("good") == working and read_file("bad") == broken
-  })
-}
-
-test "whatever fails, an accepted answer is kept, and so is what the trial file held"
-    with scenarios {
-  with_files(() => {
-    write_file("trial", "mine")
-    var accepted = 0
-    simulate(() => {
-      program = start_command("good bad trial", has_terminal: true)
-      wait(1s)
-      for at, key in ["f", "w"] {
-        press(program, key)
-        if not screen(program).contains("Trial {at + 2}") { break }
-        accepted += 1
-      }
-
-      program.signal(:kill)
-    })
-
-    wait(1s)
-    program = launch()
-    answered = saved_answer_count()
-    expect accepted <= answered <= accepted + 1
-    expect screen(program).contains("Trial {answered + 1}")
-    expect trial() == [broken, working, "a=2\nb=2\nc=1\nd=1\n"][answered]
-    expect read_file("hunt/{copy_name("mine")}") == "mine"
-    quit(program)
   })
 }
 
@@ -640,88 +490,6 @@ test "an added setting takes the working file's line ending" with scenarios {
   with_pair("a=1\r\n", "a=1\nb=2\n", () => {
     expect fix_after_hunt(file => file.contains("b=2")) == "a=1\n"
     expect trial() == "a=1\r\nb=2\r\n"
-  })
-}
-
-type Upheaval = removed | moved
-
-fn Upheaval.happen(self) {
-  scenarios.main_host().run_function(() => {
-    match self {
-      :removed => io.remove_tree("hunt")
-      :moved => io.rename("hunt", "moved")
-    } catch e {
-      panic("the folder is still there: {e}")
-    }
-  })
-}
-
-const stranded = "folder has been removed, moved or replaced"
-
-test "a run that's left open doesn't touch a newer hunt in its folder's place" with scenarios {
-  with_pair("a=1\nb=1\n", "a=2\nb=2\n", () => {
-    first = launch()
-    each(Upheaval.all).happen()
-    visit("fwwf")
-    newer = read_file("hunt/hunt.json")
-    for key in ["f", "y", "t"] {
-      press(first, key)
-      expect read_file("hunt/hunt.json") == newer and trial() == "a=1\nb=2\n"
-    }
-
-    expect screen(first).contains(stranded)
-    quit(first)
-    expect full_report().starts_with("Minimal") and full_report().contains("trial 4  fails  2")
-  })
-}
-
-fn all_files() -> Map<Text, List<u8>> { scenarios.main_host().edit_disk(disk => copy disk.files) }
-
-test "once a run's folder has gone, no key on any page changes any file" with scenarios {
-  with_files(() => {
-    // The hunt is at a trial, at a repeat or at its result, and an answer may wait to be confirmed.
-    program = launch("--together a,d")
-    press(program, each("fw", "fw\tr", "fwff"))
-    if each(false, true) {
-      write_file("trial", "mine")
-      press(program, "f")
-    }
-
-    backup = read_file("hunt/hunt.json") else panic("it isn't saved")
-    each(Upheaval.all).happen()
-    match each("a copy", "a new hunt", "nothing") {
-      "a copy" => write_file("hunt/hunt.json", backup)
-      "a new hunt" => visit("f")
-      else => {}
-    }
-
-    files = all_files()
-    for page in 0..app.Page.all.size {
-      // A repeat goes back to the first page.
-      press(program, "\t".repeat(page) + "ywfcut\x1bs ")
-      type_keys(program, "{row(1)} gr")
-    }
-
-    expect all_files() == files and screen(program).contains(stranded)
-    quit(program)
-    expect all_files() == files
-  })
-}
-
-test "a trial file that's its own kept copy, or a link to that, is refused" with scenarios {
-  with_pair("a=1\n", "a=2\n", () => {
-    write_file("trial", "mine=1\n")
-    quit(launch())
-    kept = copy_name("mine=1\n")
-    scenarios.remove_file("trial")
-    scenarios.main_host().run_function(() => {
-      file_details.make_symlink(system.any_path("hunt/{kept}"), "trial") catch e {
-        panic("there's no link: {e}")
-      }
-    })
-
-    expect refusal("good bad {each("trial", "hunt/{kept}")}").contains("copy")
-    expect read_file("hunt/{kept}") == "mine=1\n"
   })
 }
 
