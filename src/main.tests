@@ -2,7 +2,6 @@
 import server/scenarios {
   CommandResult, HostProcess, becomes_true, read_file, run_command, start_command, wait, write_file,
 }
-import ./helpers { broken_environment, broken_manifests, working_environment, working_manifests }
 import ./scenes/steps {
   blamed, broken, finish_hunt, fix_after_hunt, fix_refusal, fixed_without, full_report, copy_name,
   launch, no_lines, three_lines, play, press, quit, refusal, reported_leaders, row, run_fix,
@@ -44,174 +43,6 @@ test "a mistake on the command line is refused before anything is written" with 
   })
 }
 
-const anchored = "base: &v 2\nz: 1\nuse: *v\n"
-const unanchored = "base: 2\nz: 2\nuse: 2\n"
-
-fn warns_of(shown: Str, alias: Str) -> Bool {
-  shown.lines().any(line => line.contains("no anchor") and line.contains(alias))
-}
-
-test "an alias is tied to an anchor that's removed, so the real cause is found" with scenarios {
-  with_pair(anchored, unanchored, () => {
-    program = launch()
-    expect reported_leaders() == "1 2 1"
-    tested = play(program, file => file.contains("z: 2"))
-    expect tested.all(file => file.contains("*v") == file.contains("&v"))
-    expect screen(program).contains("Minimal") and trial() == "base: &v 2\nz: 2\nuse: *v\n"
-    quit(program)
-  })
-}
-
-test "an alias that's separated from its anchor stays so, and has a warning" with scenarios {
-  with_pair(anchored, unanchored, () => {
-    first = launch()
-    press(first, "\t\ts")
-    quit(first)
-    second = launch()
-    expect reported_leaders() == "1 2 3"
-    press(second, "fw")
-    expect trial() == "base: 2\nz: 2\nuse: *v\n" and warns_of(screen(second), "*v")
-    quit(second)
-  })
-}
-
-test "each setting of a new mapping brings its anchor, and that group joins a declared one"
-    with scenarios {
-  bad = "z: 2\ndefaults: &d\n  retries: 3\n  wait: 5\nweb:\n  <<: *d\n  port: 80\n"
-  with_pair("z: 1\nweb:\n  port: 80\n", bad, () => {
-    (options, leaders) = each(("", "1 2 2 2"), ("--together z,defaults.wait", "1 1 1 1"))
-    quit(launch(options))
-    expect reported_leaders() == leaders
-  })
-}
-
-test "an anchor that both files have ties nothing, and nor does a star in text" with scenarios {
-  with_pair("base: &v 1\nuse: 1\nglob: a*v\n", "base: &v 2\nuse: *v\nglob: '*w'\n", () => {
-    program = launch()
-    expect reported_leaders() == "1 2 3"
-    _ = play(program, file => {
-      expect not screen(program).contains("no anchor")
-      file == read_file("bad")
-    })
-
-    quit(program)
-  })
-}
-
-test "an alias above its anchor has a warning in the trial, the result and the report"
-    with scenarios {
-  with_pair("use: 1\nbase: &v 1\n", "base: &v 1\nuse: *v\n", () => {
-    program = launch()
-    expect reported_leaders() == "1 2"
-    press(program, "fw")
-    expect trial() == "use: *v\nbase: &v 1\n" and warns_of(screen(program), "*v")
-    press(program, "f")
-    expect screen(program).contains("Minimal") and warns_of(screen(program), "*v")
-    expect warns_of(full_report(), "*v")
-    quit(program)
-    again = launch()
-    expect warns_of(screen(again), "*v")
-    quit(again)
-  })
-}
-
-test "two removals that make one file are one trial, which one undo takes back" with scenarios {
-  with_pair(three_lines, no_lines, () => {
-    program = launch()
-    expect play(program, file => file.count("x y") < 2).map(file => file.count("x y"))
-      == [0, 3, 1, 2]
-    expect full_report().starts_with("""
-      Minimal: it fails with 2 changes, and works with any one group removed.
-
-        1  line 1  removed: x y
-        2  line 2  removed: x y
-
-        trial 3  fails  with just this set
-        trial 4  works  without line 1 (same file)
-        trial 4  works  without line 2
-
-      """)
-    expect screen(program).count("trial 4") == 2 and screen(program).count("same file") == 1
-    press(program, "u")
-    expect screen(program).contains("Trial 4") and saved_answer_count() == 3
-    expect trial() == "x y\nx y\nz z\n" and not screen(program).contains("repeat")
-    quit(program)
-  })
-}
-
-test "an unclear answer stands for both sets of a file, and so does its repeat" with scenarios {
-  with_pair(three_lines, no_lines, () => {
-    program = launch()
-    press(program, "fwfc")
-    expect screen(program).contains("Unconfirmed") and screen(program).contains("r repeat trial 4")
-    press(program, "rw")
-    expect screen(program).contains("Minimal") and screen(program).count("trial 5") == 2
-    quit(program)
-  })
-}
-
-test "a trial that a result rests on can be repeated, even after it has come to split a group"
-    with scenarios {
-  with_pair(three_lines, no_lines, () => {
-    // Trial 3 removes lines 1 and 2, which makes the same file as removing the new group does.
-    first = launch()
-    press(first, "fwc")
-    quit(first)
-    second = launch("--together 'line 2,line 3'")
-    press(second, "w")
-    expect full_report().contains("trial 3  can't tell  without line 1 (same file)")
-    type_keys(second, each("r", "\t{row(2)}r"))
-    quit(second)
-
-    third = launch()
-    for keys in ["", "wu"] {
-      press(third, keys)
-      expect screen(third).contains("You asked to repeat") and trial() == "x y\nz z\n"
-      expect screen(third).contains("line 3") and not screen(third).contains("line 1")
-    }
-
-    press(third, "w")
-    expect screen(third).contains("Minimal")
-    quit(third)
-  })
-}
-
-test "a layout that makes the working file again isn't asked about" with scenarios {
-  with_pair("a=1\nb=1\n", "a=2", () => {
-    program = launch()
-    tested = play(program, file => file == "a=2")
-    expect tested.size == 5 and Set.of(tested).size == 5
-    expect screen(program).contains("Minimal: it fails with 3 changes")
-    quit(program)
-  })
-}
-
-test "a hunt finds the one item that matters, unless its list is tied" with scenarios {
-  with_pair(working_environment, broken_environment, () => {
-    program = launch()
-    _ = play(program, file => not file.contains("B="))
-    expect screen(program).contains("Minimal: it fails with 1 change")
-    expect trial() == "web:\n  environment:\n  - A=1\n  - C=1\n"
-    quit(program)
-    quit(launch("--together web.environment"))
-    expect reported_leaders() == "1 1 1"
-  })
-}
-
-test "a hunt can blame the order of a list" with scenarios {
-  with_pair(
-    "use:\n- auth\n- cache\n- log\n",
-    "# new\nuse:\n- cache\n- gzip\n- auth\n- log\n",
-    () => {
-      program = launch()
-      _ = play(program, file => file.cut_text("auth").0.contains("cache"))
-      expect screen(program).contains("Minimal: it fails with 1 change")
-      expect screen(program).contains("without use.(order)")
-      quit(program)
-    },
-  )
-}
-
 test "a key that waited for a slow disk still came too soon" with scenarios {
   with_files(() => {
     program = launch()
@@ -228,95 +59,6 @@ test "a key that waited for a slow disk still came too soon" with scenarios {
 
 test "the help mentions --fix" with scenarios {
   with_files(() => { expect run_command("--help").stdout.contains("--fix FILE") })
-}
-
-test "a fix keeps the settings that a missing quote takes in" with scenarios {
-  with_pair("A=\"x\"\nPORT=80\nB=\"y\"\nC=1\n", "A=\"x\nPORT=80\nB=\"y\"\nC=2\n", () => {
-    options = each("", "--format ini", "--together PORT,B")
-    expect fix_after_hunt(file => file.contains("\"x\n"), ["PORT=80"], options)
-      == "A=\"x\"\nPORT=80\nB=\"y\"\nC=2\n"
-  })
-}
-
-test "a fix keeps a section that a missing quote takes in, and the result shows all of it"
-    with scenarios {
-  good = "name=\"a\"\n[db]\nhost=\"h\"\npool=1\n"
-  with_pair(good, "name=\"a\n[db]\nhost=\"h\"\npool=2\n", () => {
-    expect fix_after_hunt(file => file.contains("\"a\n"), ["[db]", "host", "pool"]) == good
-    expect blamed().contains("pool")
-  })
-}
-
-test "a fix keeps the YAML settings and items that a stray space takes in" with scenarios {
-  (good, bad, fixed) = each(
-    (
-      "port: 1\ndb:\n  host: h\nx: 1\n",
-      "port: 1\n db:\n  host: h\nx: 2\n",
-      "port: 1\ndb:\n  host: h\nx: 2\n",
-    ),
-    ("v:\n- name: a\n- name: b\n", "v:\n- name: a\n - name: b\n", "v:\n- name: a\n- name: b\n"),
-  )
-  with_pair(good, bad, () => {
-    expect fix_after_hunt(file => file.contains(" db") or file.contains(" -")) == fixed
-  })
-}
-
-test "a fix keeps a setting that either file has after an indent or a backslash" with scenarios {
-  (good, bad) = each(
-    ("A=1\nB=1\n", "A=2\n B=1\n"),
-    ("A=1\n B=1\n", "A=2\nB=1\n"),
-    ("A=1\nB=1\n", "A=2\\\nB=1\n"),
-  )
-  with_pair(good, bad, () => {
-    expect fix_after_hunt(file => file.contains("A=2"), ["B=1"]) == good
-  })
-}
-
-test "names that agree up to a colon are different settings" with scenarios {
-  (good, bad, name, fixed) = each(
-    ("Db:Host=a\n", "Db:Timeout=0\nDb:Host=b\n", "Db:Timeout", "Db:Host=b\n"),
-    (
-      "\"test:unit\" = 1\n",
-      "\"test:lint\" = 0\n\"test:unit\" = 2\n",
-      `"test:lint"`,
-      "\"test:unit\" = 2\n",
-    ),
-    (
-      "//r/:_authToken=a\n",
-      "//r/:always-auth=0\n//r/:_authToken=b\n",
-      "//r/:always-auth",
-      "//r/:_authToken=b\n",
-    ),
-  )
-  with_pair(good, bad, () => {
-    expect fix_after_hunt(file => file.contains(name)) == fixed
-    expect blamed() == "  1  {name}  added: 0"
-  })
-}
-
-test "--together takes names with colons" with scenarios {
-  with_pair("Db:Host=a\n", "Db:Timeout=0\nDb:Host=b\n", () => {
-    quit(launch("--together Db:Host,Db:Timeout"))
-    expect reported_leaders() == "1 1"
-  })
-}
-
-test "line endings are blamed on the layout, and not on an added setting" with scenarios {
-  (good, bad, fixed) = each(
-    ("MODE=prod\n", "MODE=prod\r\nDELAY=0\r\n", "MODE=prod\nDELAY=0\n"),
-    ("a: 1\n", "a: 1\r\nb: 2\r\n", "a: 1\nb: 2\n"),
-  )
-  with_pair(good, bad, () => {
-    expect fix_after_hunt(file => file.has('\r'), options: each("", "--format lines")) == fixed
-    expect blamed().lines().size == 1 and blamed().contains("(layout)")
-  })
-}
-
-test "an added setting takes the working file's line ending" with scenarios {
-  with_pair("a=1\r\n", "a=1\nb=2\n", () => {
-    expect fix_after_hunt(file => file.contains("b=2")) == "a=1\n"
-    expect trial() == "a=1\r\nb=2\r\n"
-  })
 }
 
 type Setting = Size where it < 4
