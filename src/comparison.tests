@@ -1,97 +1,91 @@
-import ./helpers { changes_of }
-
-fn compared(format: Format, working: Str, broken: Str) -> Comparison {
-  compare(format, working, broken) else panic("they aren't {format}")
-}
-
-fn Comparison.names(self) -> Text { @differences.map(difference => difference.name).join(" ") }
-
-fn Comparison.trial(self, picture: Str) -> Text { @file_with(changes_of(picture)).utf8_lossy() }
+import ./helpers { changes_of, comparison_in, comparison_of, names_in, names_of, trial_in }
 
 fn reads_back(format: Format, working: Str, broken: Str, picture: Str) -> Bool {
-  comparison = compared(format, working, broken)
-  comparison.reads_back(comparison.trial(picture), changes_of(picture))
+  not comparison_in(format, working, broken).is_garbled(changes_of(picture))
 }
 
 test "each setting that's changed, removed or added is a difference" {
-  comparison = compared(:ini, "a=1\n[db]\nhost=x\nport=1\n", "a=1\n[db]\nport=2\nuser=me\n")
+  comparison = comparison_in(:ini, "a=1\n[db]\nhost=x\nport=1\n", "a=1\n[db]\nport=2\nuser=me\n")
   expect comparison.differences == [
     Difference { name: "db.host", change: :removed("x") },
     Difference { name: "db.port", change: :changed("1", "2") },
     Difference { name: "db.user", change: :added("me") },
   ]
   expect comparison.unchanged == ["a"]
-  expect comparison.trial(".x.") == "a=1\n[db]\nhost=x\nport=2\n"
-  expect comparison.trial("x.x") == "a=1\n[db]\nport=1\nuser=me\n"
+  expect trial_in(comparison, ".x.") == "a=1\n[db]\nhost=x\nport=2\n"
+  expect trial_in(comparison, "x.x") == "a=1\n[db]\nport=1\nuser=me\n"
 }
 
 test "comments, spacing, order and a byte-order mark are one difference" {
-  comparison = compared(:ini, "# old\na=1\nb=1\nc=1\n", "\u{feff}c = 1\r\n# new\r\nb=2\r\na=1")
-  expect comparison.names() == "b (layout)"
-  expect comparison.trial("x.") == "# old\na=1\nb=2\nc=1\n"
-  expect comparison.trial(".x") == "\u{feff}c = 1\r\n# new\r\nb=1\r\na=1"
+  comparison = comparison_in(:ini, "# old\na=1\nb=1\nc=1\n", "\u{feff}c = 1\r\n# new\r\nb=2\r\na=1")
+  expect names_in(comparison) == ["b", "(layout)"]
+  expect trial_in(comparison, "x.") == "# old\na=1\nb=2\nc=1\n"
+  expect trial_in(comparison, ".x") == "\u{feff}c = 1\r\n# new\r\nb=1\r\na=1"
 }
 
 test "a setting or a section that's introduced differently has changed, and is shown whole" {
-  expect compared(:ini, "export A=1\nexport B=1\n", "A=1\nB=2\n").differences == [
+  expect comparison_in(:ini, "export A=1\nexport B=1\n", "A=1\nB=2\n").differences == [
     Difference { name: "A", change: :changed("export A=1", "A=1") },
     Difference { name: "B", change: :changed("export B=1", "B=2") },
   ]
-  expect compared(:ini, "[s]\na=1\n", "[[s]]\na=1\n").differences
+  expect comparison_in(:ini, "[s]\na=1\n", "[[s]]\na=1\n").differences
     == [Difference { name: "s", change: :changed("[s]\na=1", "[[s]]\na=1"), aliases: ["s.a"] }]
-  expect compared(:yaml, "on: 1\n", "'on': 1\n").names() == "on"
-  expect compared(:ini, "[s] # old\na=1\n", "[ s ] ; new\na = 1\n").names() == "(layout)"
+  expect names_in(comparison_in(:yaml, "on: 1\n", "'on': 1\n")) == ["on"]
+  expect names_in(comparison_in(:ini, "[s] # old\na=1\n", "[ s ] ; new\na = 1\n")) == ["(layout)"]
 }
 
 test "a section that only one file has comes and goes with its settings" {
-  comparison = compared(:ini, "[old]\na=1\nb=1\n", "top=1\n[new]\nc=1\n")
-  expect comparison.names() == "top new.c old.a old.b"
-  expect comparison.trial("x.x.") == "top=1\n[old]\nb=1\n"
-  expect comparison.trial(".xxx") == "[new]\nc=1\n"
+  comparison = comparison_in(:ini, "[old]\na=1\nb=1\n", "top=1\n[new]\nc=1\n")
+  expect names_in(comparison) == ["top", "new.c", "old.a", "old.b"]
+  expect trial_in(comparison, "x.x.") == "top=1\n[old]\nb=1\n"
+  expect trial_in(comparison, ".xxx") == "[new]\nc=1\n"
 }
 
 test "a setting that's added after a last line with no ending gets its own line" {
-  expect compared(:ini, "a=1\r\nb=1", "a=2\r\nb=1\r\nc=1").trial(".x") == "a=1\r\nb=1\r\nc=1"
-  expect compared(:ini, "a=1\nb=1\n# end\n", "a=1\nb=1\nc=1").trial("x.")
+  expect trial_in(comparison_in(:ini, "a=1\r\nb=1", "a=2\r\nb=1\r\nc=1"), ".x")
+    == "a=1\r\nb=1\r\nc=1"
+  expect trial_in(comparison_in(:ini, "a=1\nb=1\n# end\n", "a=1\nb=1\nc=1"), "x.")
     == "a=1\nb=1\nc=1\n# end\n"
 }
 
 test "if either file has mixed endings, an added line keeps its own" {
-  expect compared(:ini, "a=1\n", "a=1\nb=1\r\nc=1\n").trial("x.") == "a=1\nb=1\r\n"
-  expect compared(:ini, "a=1\r\nb=1\n", "a=1\r\nb=1\r\nc=1\r\n").trial("x.")
+  expect trial_in(comparison_in(:ini, "a=1\n", "a=1\nb=1\r\nc=1\n"), "x.") == "a=1\nb=1\r\n"
+  expect trial_in(comparison_in(:ini, "a=1\r\nb=1\n", "a=1\r\nb=1\r\nc=1\r\n"), "x.")
     == "a=1\r\nb=1\nc=1\r\n"
 }
 
 test "a last line that comes first in a trial gets the ending that both files have" {
-  expect compared(:ini, "a=1\r\n", "b=1\r\nc=1").trial(".x.") == "c=1\r\na=1\r\n"
+  expect trial_in(comparison_in(:ini, "a=1\r\n", "b=1\r\nc=1"), ".x.") == "c=1\r\na=1\r\n"
 }
 
 test "a setting isn't left indented below another, where it would be more of that one's value" {
-  comparison = compared(:ini, "[s]\n  a=1\n  b=1\n    more\n", "[s]\na=2\nb=2\n")
-  expect comparison.trial("x.") == "[s]\na=2\nb=1\n    more\n"
-  expect comparison.trial(".x") == "[s]\n  a=1\nb=2\n"
+  comparison = comparison_in(:ini, "[s]\n  a=1\n  b=1\n    more\n", "[s]\na=2\nb=2\n")
+  expect trial_in(comparison, "x.") == "[s]\na=2\nb=1\n    more\n"
+  expect trial_in(comparison, ".x") == "[s]\n  a=1\nb=2\n"
 }
 
 test "lines that are indented further in their own file stay so" {
   deps = "deps ={each("\n  x", " x")}\n\n  y==1\n  z==1\n"
-  expect compared(:ini, "a=1\n{deps}b=1\n", "a=2\n{deps}b=2\n").trial("x.") == "a=2\n{deps}b=1\n"
+  expect trial_in(comparison_in(:ini, "a=1\n{deps}b=1\n", "a=2\n{deps}b=2\n"), "x.")
+    == "a=2\n{deps}b=1\n"
 }
 
 test "an `=` in a value after a colon isn't part of the name" {
-  expect compared(:ini, "[s]\nurl: http://h/?a=1\n", "[s]\nurl: http://h/?b=2\n").names() == "s.url"
+  expect names_in(comparison_in(:ini, "[s]\nurl: http://h/?a=1\n", "[s]\nurl: http://h/?b=2\n"))
+    == ["s.url"]
 }
 
 test "repeated names are numbered" {
-  comparison = compared(:ini, "[[s]]\nx=1\nx=2\n[[s]]\nx=3\n", "[[s]]\nx=1\nx=9\n[[s]]\nx=4\n")
-  expect comparison.names() == "s.x#2 s#2.x"
+  comparison = comparison_in(:ini, "[[s]]\nx=1\nx=2\n[[s]]\nx=3\n", "[[s]]\nx=1\nx=9\n[[s]]\nx=4\n")
+  expect names_in(comparison) == ["s.x#2", "s#2.x"]
 }
 
 test "a TOML table stays in its own item of a list" {
   first = "[[r]]\nn=1\n[r.docker]\nimage=a\n"
-  added = compared(:ini, first, "{first}[[r]]\nn=2\n[r.docker]\nimage=b\n")
-  expect added.trial(".x") == "{first}[[r]]\n[r.docker]\nimage=b\n"
+  added = comparison_in(:ini, first, "{first}[[r]]\nn=2\n[r.docker]\nimage=b\n")
+  expect trial_in(added, ".x") == "{first}[[r]]\n[r.docker]\nimage=b\n"
 
-  shifted = compared(
+  shifted = comparison_in(
     :ini,
     "[[r]]\n[r.docker]\nimage=a\n[[r]]\nn=2\n[r.docker]\nimage=b\n",
     "[[r]]\n[r.docker]\nimage=b\n[[r]]\nn=2\n[r.docker]\nimage=c\n",
@@ -108,101 +102,112 @@ test "a TOML table stays in its own item of a list" {
 
 test "bytes that aren't UTF-8 are kept" {
   broken = concat(["a=caf", [0xe9], "\nb=2\n"])
-  comparison = compare(:ini, "a=x\nb=1\n", broken) else panic("they're INI")
+  comparison = comparison_in(:ini, "a=x\nb=1\n", broken)
   expect comparison.file_with([true, false]) == concat(["a=caf", [0xe9], "\nb=1\n"])
 }
 
 test "equal files have no differences" {
-  expect compared(:ini, "a=1", "a=1").differences.is_empty()
+  expect comparison_in(:ini, "a=1", "a=1").differences.is_empty()
 }
 
 test "JSON keeps its commas right, whichever members are there" {
   comparison =
-    compared(:json, `{"a": 1, "o": {"b": 1}}`, `{"o": {"b": 2, "c": [1]}, "n": {"d": 1}}`)
-  expect comparison.names() == "a o.b o.c n.d (layout)"
-  expect comparison.trial("x....") == `{ "o": {"b": 1}}`
-  expect comparison.trial("..xx.") == `{"a": 1, "o": {"b": 1, "c": [1]}, "n": {"d": 1}}`
+    comparison_in(:json, `{"a": 1, "o": {"b": 1}}`, `{"o": {"b": 2, "c": [1]}, "n": {"d": 1}}`)
+  expect names_in(comparison) == ["a", "o.b", "o.c", "n.d", "(layout)"]
+  expect trial_in(comparison, "x....") == `{ "o": {"b": 1}}`
+  expect trial_in(comparison, "..xx.") == `{"a": 1, "o": {"b": 1, "c": [1]}, "n": {"d": 1}}`
 }
 
 test "an object that became another kind of value is one difference" {
-  expect compared(:json, `{"o": {"b": 1, "c": 2}}`, `{"o": null}`).differences == [
+  expect comparison_in(:json, `{"o": {"b": 1, "c": 2}}`, `{"o": null}`).differences == [
     Difference { name: "o", change: :changed(`{"b":1,"c":2}`, "null"), aliases: ["o.b", "o.c"] },
   ]
 }
 
 test "YAML settings stay in their mappings" {
   comparison =
-    compared(:yaml, "db:\n  a: 1\nlog: x\n", "db:\n  a: 2\n  tls:\n    on: y\n    v: 3\n")
-  expect comparison.names() == "db.a db.tls.on db.tls.v log"
-  expect comparison.trial("..x.") == "db:\n  a: 1\n  tls:\n    v: 3\nlog: x\n"
+    comparison_in(:yaml, "db:\n  a: 1\nlog: x\n", "db:\n  a: 2\n  tls:\n    on: y\n    v: 3\n")
+  expect names_in(comparison) == ["db.a", "db.tls.on", "db.tls.v", "log"]
+  expect trial_in(comparison, "..x.") == "db:\n  a: 1\n  tls:\n    v: 3\nlog: x\n"
 }
 
 test "a YAML mapping that loses all its settings is empty, and not null" {
-  expect compared(:yaml, "a:\n  x: 1\nb: 1\n", "a:\n  y: 2\nb: 2\n").trial(".x.")
+  expect trial_in(comparison_in(:yaml, "a:\n  x: 1\nb: 1\n", "a:\n  y: 2\nb: 2\n"), ".x.")
     == "a:\n  \{}\nb: 1\n"
-  expect compared(:yaml, "a: &m # c\r\n  x: 1", "a: &m # c\r\n  y: 2").trial(".x")
+  expect trial_in(comparison_in(:yaml, "a: &m # c\r\n  x: 1", "a: &m # c\r\n  y: 2"), ".x")
     == "a: &m # c\r\n  \{}\r\n"
-  expect compared(:yaml, "---\na: 1\n", "---\nb: 1\n").trial(".x") == "---\n\{}\n"
+  expect trial_in(comparison_in(:yaml, "---\na: 1\n", "---\nb: 1\n"), ".x") == "---\n\{}\n"
 }
 
 test "YAML mappings that are indented differently aren't mixed" {
-  expect compared(:yaml, "db:\n  a: 1\n  b: 1\n", "db:\n    a: 2\n    b: 2\n").names() == "db"
-  expect compared(:yaml, "  a: 1\n  b: 1\n", "a: 2\nb: 2\n").names() == "(whole file)"
+  expect names_in(comparison_in(:yaml, "db:\n  a: 1\n  b: 1\n", "db:\n    a: 2\n    b: 2\n"))
+    == ["db"]
+  expect names_in(comparison_in(:yaml, "  a: 1\n  b: 1\n", "a: 2\nb: 2\n")) == ["(whole file)"]
 }
 
 test "YAML text that keeps its blank lines doesn't lose them with the next setting" {
-  comparison = compared(:yaml, "s:\n  t: |+\n    x\n\nb: 1\nc: 1\n", "s:\n  t: |+\n    x\n\nc: 2\n")
-  expect comparison.names() == "b c" and comparison.trial("x.") == "s:\n  t: |+\n    x\n\nc: 1\n"
-  expect compared(:yaml, "t: >+2 # c\n  x\n\nb: 1\n", "t: >+2 # c\n  x\nb: 1\n").names() == "t"
+  comparison =
+    comparison_in(:yaml, "s:\n  t: |+\n    x\n\nb: 1\nc: 1\n", "s:\n  t: |+\n    x\n\nc: 2\n")
+  expect names_in(comparison) == ["b", "c"]
+    and trial_in(comparison, "x.") == "s:\n  t: |+\n    x\n\nc: 1\n"
+  expect names_in(comparison_in(:yaml, "t: >+2 # c\n  x\n\nb: 1\n", "t: >+2 # c\n  x\nb: 1\n"))
+    == ["t"]
 }
 
 test "the text that ends a YAML setting is found, wherever its header is" {
   text = each("l:\n- t: |\n    x\n  u: |+\n    y\n\n", "t:\n  |+\n  y\n\n")
-  expect compared(:yaml, "{text}b: 1\nc: 1\n", "{text}c: 2\n").trial("x.") == "{text}c: 1\n"
+  expect trial_in(comparison_in(:yaml, "{text}b: 1\nc: 1\n", "{text}c: 2\n"), "x.")
+    == "{text}c: 1\n"
 }
 
 test "a colon in a YAML comment doesn't make a key of the value before it" {
-  expect compared(:yaml, "k:\n  a # note: x\n", "k:\n  b # note: x\n").names() == "k"
+  expect names_in(comparison_in(:yaml, "k:\n  a # note: x\n", "k:\n  b # note: x\n")) == ["k"]
 }
 
 test "YAML text has its final line break or not as in its own file" {
-  expect compared(:yaml, "a: 1\nt: 1", "a: 2\nt: |\n  x\n").trial(".x") == "a: 1\nt: |\n  x\n"
-  expect compared(:yaml, "t: 1\na: 1\n", "t: |+\n  x\na: 2\n").trial("x.") == "t: |+\n  x\na: 1\n"
-  expect compared(:yaml, "t: |\n  x", "t: |\n  x\n").names() == "t"
-  expect compared(:yaml, "t: |-\n  x", "t: |-\n  x\n").names() == "(layout)"
-  expect compared(:yaml, "t: |+-\n\n", "t: 1\n\n").names() == "t"
+  expect trial_in(comparison_in(:yaml, "a: 1\nt: 1", "a: 2\nt: |\n  x\n"), ".x")
+    == "a: 1\nt: |\n  x\n"
+  expect trial_in(comparison_in(:yaml, "t: 1\na: 1\n", "t: |+\n  x\na: 2\n"), "x.")
+    == "t: |+\n  x\na: 1\n"
+  expect names_in(comparison_in(:yaml, "t: |\n  x", "t: |\n  x\n")) == ["t"]
+  expect names_in(comparison_in(:yaml, "t: |-\n  x", "t: |-\n  x\n")) == ["(layout)"]
+  expect names_in(comparison_in(:yaml, "t: |+-\n\n", "t: 1\n\n")) == ["t"]
   expect not reads_back(:yaml, "t: |\n  x", "t: 1\na: 1\n", ".x")
 }
 
 test "in any other file, each edited, added or removed line is a difference" {
-  comparison =
-    compared(:lines, "Port 22\nUsePAM yes\nkeep\ngone\n", "Banner x\nPort 2222\nUsePAM no\nkeep\n")
-  expect comparison.names() == "new line 1 line 1 line 2 line 4"
-  expect comparison.trial(".x.x") == "Port 2222\nUsePAM yes\nkeep\n"
+  comparison = comparison_in(
+    :lines,
+    "Port 22\nUsePAM yes\nkeep\ngone\n",
+    "Banner x\nPort 2222\nUsePAM no\nkeep\n",
+  )
+  expect names_in(comparison) == ["new line 1", "line 1", "line 2", "line 4"]
+  expect trial_in(comparison, ".x.x") == "Port 2222\nUsePAM yes\nkeep\n"
 }
 
 test "the format is the first that both files are in" {
-  expect compare_in_any_format(`{"a": 1}`, "\u{feff}\{}").format == :json
-  expect compare_in_any_format("a:\n  b: 1\n", "a: 2\n").format == :yaml
-  expect compare_in_any_format("[a]\nb: 1\n", "c=1\n").format == :ini
-  expect compare_in_any_format(`{"a": 1}`, `{"a": 1,}`).format == :lines
+  expect comparison_of(`{"a": 1}`, "\u{feff}\{}").format == :json
+  expect comparison_of("a:\n  b: 1\n", "a: 2\n").format == :yaml
+  expect comparison_of("[a]\nb: 1\n", "c=1\n").format == :ini
+  expect comparison_of(`{"a": 1}`, `{"a": 1,}`).format == :lines
 }
 
 test "YAML documents, or the items of a list, aren't taken for one section of INI settings" {
   (start, between) = each(("", "---\n"), ("", "...\n"), ("- ", ""))
   working = "{start}replicas: 1\n{between}{start}replicas: 2\n"
   broken = "{start}replicas: 2\n{between}{start}replicas: 3\n"
-  expect compare_in_any_format(working, broken).format == :yaml
+  expect comparison_of(working, broken).format == :yaml
   expect compare(:ini, working, broken) is none
 }
 
 test "a value that hangs below its name isn't cut in two by a blank line or a comment" {
-  expect compare_in_any_format("", "db:\n  host: a\n\n  port: 1\nlog: x\n").names() == "db log"
-  expect compared(:ini, "x = 1\ndeps =\n  a\n# b\n  c\n", "x = 2\n").trial(".x") == "x = 1\n"
+  expect names_of("", "db:\n  host: a\n\n  port: 1\nlog: x\n") == ["db", "log"]
+  expect trial_in(comparison_in(:ini, "x = 1\ndeps =\n  a\n# b\n  c\n", "x = 2\n"), ".x")
+    == "x = 1\n"
 }
 
 test "a file doesn't read back if a setting is lost, added, altered or moved" {
-  comparison = compared(:yaml, "s:\n  a: 1\n  b: 1\nc: 1\n", "s:\n  a: 2\n  b: 2\nc: 2\n")
+  comparison = comparison_in(:yaml, "s:\n  a: 1\n  b: 1\nc: 1\n", "s:\n  a: 2\n  b: 2\nc: 2\n")
   expect comparison.reads_back("s:\n  a: 2\n  b: 1\nc: 1\n", changes_of("x.."))
   wrong = each(
     "s:\n  a: 1\n  b: 1\nc: 1\n",
@@ -225,7 +230,7 @@ test "an empty mapping and an indented comment read back, but not text that gain
 }
 
 test "an anchor that moves ties both its settings, and only the aliases that come or go" {
-  comparison = compared(
+  comparison = comparison_in(
     :yaml,
     "a: &v 1\nb: 1\nkept: [*v, 1]\nmore: [*v]\n",
     "a: 1\nb: &v 1\nkept: [*v, 2]\nmore: [*v, *v]\n",
@@ -234,17 +239,18 @@ test "an anchor that moves ties both its settings, and only the aliases that com
 }
 
 test "an anchor goes with every setting below it, however deep" {
-  comparison = compared(:yaml, "m: &v\n  a: 1\n  n:\n    b: 1\nz: 1\nu: *v\n", "z: 2\nu: 1\n")
-  expect comparison.names() == "m.a m.n.b z u" and comparison.anchor_ties() == [[0, 1, 3]]
+  comparison = comparison_in(:yaml, "m: &v\n  a: 1\n  n:\n    b: 1\nz: 1\nu: *v\n", "z: 2\nu: 1\n")
+  expect names_in(comparison) == ["m.a", "m.n.b", "z", "u"]
+    and comparison.anchor_ties() == [[0, 1, 3]]
 }
 
 test "a lost alias is found however YAML is compared, but a pattern in another file isn't one" {
   format = each(Format.yaml, Format.ini, Format.lines)
   comparison =
-    compared(format, "\u{feff}&v a: &w 1\nb: [*v, *w]\n", "\u{feff}&v a: 1\nb: [*v, 2]\n")
+    comparison_in(format, "\u{feff}&v a: &w 1\nb: [*v, *w]\n", "\u{feff}&v a: 1\nb: [*v, 2]\n")
   expect comparison.lost_aliases(changes_of("x.")) == ["w"]
   expect comparison.lost_aliases(changes_of(".x")) == []
-  expect compared(:lines, "*.log\n", "*.tmp\n*.log\n").lost_aliases([true]) == []
+  expect comparison_in(:lines, "*.log\n", "*.tmp\n*.log\n").lost_aliases([true]) == []
 }
 
 table Scrap       | text: Str {
@@ -299,7 +305,7 @@ test "the differences of any two files add up to those files" (
 fn check_endings(format: Format, working: Str, broken: Str, chosen: u16) {
   endings = each(("\n", "\r\n"), ("\r\n", "\n"), ("\r\n", "\r\n"))
   plain = compare(format, working, broken) else return
-  mixed = compared(format, working.replace("\n", endings.0), broken.replace("\n", endings.1))
+  mixed = comparison_in(format, working.replace("\n", endings.0), broken.replace("\n", endings.1))
   expect mixed.differences.filter(found => found.change is not :layout)
     == plain.differences.filter(found => found.change is not :layout)
 
@@ -433,7 +439,7 @@ test "a trial has the broken value of each chosen setting, and the working value
   chosen: u16,
 ) {
   format = each(Format.json, Format.yaml, Format.ini)
-  comparison = compared(format, file_of(format, working), file_of(format, broken))
+  comparison = comparison_in(format, file_of(format, working), file_of(format, broken))
   changes = List.filled_by(comparison.differences.size, at => (chosen >> at) & 1 == 1)
   var expected = values_of(working)
   expected["z"] = "0"

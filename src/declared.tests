@@ -1,5 +1,7 @@
+import ./helpers { comparison_of }
+
 fn leaders_after(declarations: [Str]) -> List<Size> {
-  compared = comparison.compare_in_any_format(
+  compared = comparison_of(
     "DB_HOST=1\nDB_PORT=1\nsame=1\ntlsx=1\n[tls]\ncert=1\nca=1\nca=1\n",
     "DB_HOST=2\nDB_PORT=2\nsame=1\ntlsx=2\n[tls]\ncert=2\nca=2\nca=2\n",
   )
@@ -28,13 +30,13 @@ test "a setting that doesn't differ may be named, but not one that doesn't exist
 test "a star alone ties everything, and a refused declaration ties nothing" {
   expect leaders_after(["*"]) == [0, 0, 0, 0, 0, 0]
   var tied = Groups.new(2)
-  compared = comparison.compare_in_any_format("a=1\nb=1\n", "a=2\nb=2\n")
+  compared = comparison_of("a=1\nb=1\n", "a=2\nb=2\n")
   expect tie(edit tied, compared, "a,b,c") fails UnknownSetting { pattern: "c", .. }
   expect tied.leaders == [0, 1]
 }
 
 fn leaders_of(working: Str, broken: Str, declaration: Str) -> List<Size> {
-  compared = comparison.compare_in_any_format(working, broken)
+  compared = comparison_of(working, broken)
   var tied = Groups.new(compared.differences.size)
   tie(edit tied, compared, declaration)
   tied.leaders
@@ -81,10 +83,7 @@ test "settings that the files have can be declared, and then no trial splits the
   [first, ..] = sections else return
   last = sections[sections.size - 1]
   (a, b) = ("s{first.number}k0", "s{last.number}k1")
-  compared = comparison.compare_in_any_format(
-    file_of(sections, is_yaml, "old"),
-    file_of(sections, is_yaml, "new"),
-  )
+  compared = comparison_of(file_of(sections, is_yaml, "old"), file_of(sections, is_yaml, "new"))
   var tied = Groups.new(compared.differences.size)
   tie(edit tied, compared, "s{first.number}.{a},s{last.number}.{b}")
   for group in tied.leaders {

@@ -1,7 +1,7 @@
 import file_details
 import system { FakeDisk }
 import ./groups { Groups }
-import ./helpers { locked_places }
+import ./helpers { comparison_of, locked_places }
 
 with Fs, Disk, FileInfo, FileControl = FakeDisk.new()
 
@@ -11,10 +11,7 @@ const broken = "a=2\nb=2\n"
 fn new_desk(is_private: Bool = false) -> Desk {
   io.save("good", working)
   io.save("bad", broken)
-  Desk.new(
-    locked_places(is_private),
-    Hunt.new(comparison.compare_in_any_format(working, broken), Groups.new(2)),
-  )
+  Desk.new(locked_places(is_private), Hunt.new(comparison_of(working, broken), Groups.new(2)))
 }
 
 fn started_desk() -> Desk {

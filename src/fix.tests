@@ -1,12 +1,6 @@
 import ./groups { Groups }
-import ./helpers { changes_of, distinct_settings, picture_of, trial_of }
+import ./helpers { changes_of, comparison_of, hunt_after, picture_of, trial_of }
 import ./trials { Verdict }
-
-fn hunt_after(count: Size, verdicts: [Verdict]) -> Hunt {
-  var current = Hunt.new(distinct_settings(count), Groups.new(count))
-  for verdict in verdicts { current.answer(verdict) }
-  current
-}
 
 fn remaining_after(verdicts: [Verdict]) -> Text {
   picture_of(remaining_changes(hunt_after(4, verdicts).step()))
@@ -41,10 +35,9 @@ test "the answer that's given follows a repeat and an undo" {
 }
 
 test "a later answer for the same bytes stands, even if its trial splits a group" {
-  current = Hunt.new(
-    comparison.compare_in_any_format("x y\nx y\nx y\n", ""),
-    Groups.tying(3, [[0, 1]]),
-    [trial_of("..x", :worked), trial_of("x..", :unclear)],
-  )
+  current = Hunt.new(comparison_of("x y\nx y\nx y\n", ""), Groups.tying(3, [[0, 1]]), [
+    trial_of("..x", :worked),
+    trial_of("x..", :unclear),
+  ])
   expect latest_answer(current, changes_of("..x")) == "Trial 2 had that file: can't tell."
 }

@@ -1,7 +1,9 @@
 import io
 import ./comparison { Comparison }
 import ./desk { Places }
-import ./groups { Changes }
+import ./formats { Format }
+import ./groups { Changes, Groups }
+import ./hunt { Hunt }
 import ./outline { Block }
 import ./trials { Trial, Verdict }
 
@@ -16,12 +18,40 @@ pub fn trial_of(picture: Str, verdict: Verdict) -> Trial {
   Trial { changes: changes_of(picture), verdict }
 }
 
-// Returns a comparison in which each set of changes makes a file of its own.
-pub fn distinct_settings(count: Size) -> Comparison {
-  comparison.compare_in_any_format(
+// Compares the files as a new hunt does.
+pub fn comparison_of(working: [u8], broken: [u8]) -> Comparison {
+  comparison.compare_in_any_format(working, broken)
+}
+
+pub fn comparison_in(format: Format, working: [u8], broken: [u8]) -> Comparison {
+  comparison.compare(format, working, broken) else panic("they aren't {format}")
+}
+
+pub fn names_in(compared: Comparison) -> List<Text> {
+  compared.differences.map(difference => difference.name)
+}
+
+pub fn names_of(working: Str, broken: Str) -> List<Text> {
+  names_in(comparison_of(working, broken))
+}
+
+// Returns the file for a picture of changes, and expects it to have no warning.
+pub fn trial_in(compared: Comparison, picture: Str) -> Text {
+  changes = changes_of(picture)
+  expect not compared.is_garbled(changes) and compared.lost_aliases(changes).is_empty()
+  compared.file_with(changes).utf8_lossy()
+}
+
+// Returns a hunt in which each set of changes makes a file of its own.
+pub fn hunt_after(count: Size, verdicts: [Verdict]) -> Hunt {
+  compared = comparison_of(
     List.filled_by(count, at => "k{at}=1\n").join(""),
     List.filled_by(count, at => "k{at}=2\n").join(""),
   )
+
+  var current = Hunt.new(compared, Groups.new(count))
+  for verdict in verdicts { current.answer(verdict) }
+  current
 }
 
 // Lists an outline's settings as name=value, with those of a section in braces after its name.

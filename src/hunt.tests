@@ -1,10 +1,4 @@
-import ./helpers { distinct_settings, picture_of }
-
-fn hunt_after(count: Size, verdicts: [Verdict]) -> Hunt {
-  var hunt = Hunt.new(distinct_settings(count), Groups.new(count))
-  for verdict in verdicts { hunt.answer(verdict) }
-  hunt
-}
+import ./helpers { comparison_of, hunt_after, picture_of }
 
 fn Hunt.picture(self) -> Text {
   match @step() {
@@ -70,7 +64,7 @@ test "an undo drops an open repeat, and puts up the trial that it took back" {
 }
 
 test "a hunt of 300 equal lines takes over hundreds of answers, and asks for few" {
-  compared = comparison.compare_in_any_format("x y\n".repeat(300), "")
+  compared = comparison_of("x y\n".repeat(300), "")
   var hunt = Hunt.new(compared, Groups.new(300))
   while hunt.step() is :ask(question) {
     hunt.answer(if groups.count_changes(question.changes) < 299 { :worked } else { :failed })

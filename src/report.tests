@@ -1,22 +1,18 @@
 import ./groups { Groups }
+import ./helpers { comparison_of }
 import ./trials { Verdict }
-import ./comparison
-
-fn sample() -> comparison.Comparison {
-  comparison.compare_in_any_format("a=1\nb=1\ngone=1\n", "a=2\nb=2\nnew=3\n")
-}
 
 // b and new are tied.
-fn hunt_after(verdicts: [Verdict]) -> Hunt {
+fn tied_hunt_after(verdicts: [Verdict]) -> Hunt {
   var tied = Groups.new(4)
   tied.tie([1, 2])
-  var current = Hunt.new(sample(), tied)
+  var current = Hunt.new(comparison_of("a=1\nb=1\ngone=1\n", "a=2\nb=2\nnew=3\n"), tied)
   for verdict in verdicts { current.answer(verdict) }
   current
 }
 
 test "a full report has the result, its evidence, every trial and every difference" {
-  var current = hunt_after([:failed, :worked, :failed, :unclear, :worked])
+  var current = tied_hunt_after([:failed, :worked, :failed, :unclear, :worked])
   current.ask_again(current.trials[3].changes)
   current.answer(:worked)
   expect in_full(current) == """
@@ -48,20 +44,20 @@ test "a full report has the result, its evidence, every trial and every differen
 }
 
 test "an unclear removal is named, and the word minimal isn't used" {
-  text = summary(hunt_after([:failed, :worked, :failed, :unclear, :worked]))
+  text = summary(tied_hunt_after([:failed, :worked, :failed, :unclear, :worked]))
   expect text.starts_with("Unconfirmed") and not text.lower_ascii().contains("minimal")
   expect text.contains("trial 4  can't tell  without b + new")
 }
 
 test "a hunt with no result says why" {
-  expect summary(hunt_after([:unclear]))
+  expect summary(tied_hunt_after([:unclear]))
     == "No result: the broken configuration wasn't seen to fail.\n\n  trial 1  can't tell  with every change\n"
-  expect summary(hunt_after([:failed, :failed]))
+  expect summary(tied_hunt_after([:failed, :failed]))
     == "No result: the working configuration fails too.\n\n  trial 2  fails  with no changes\n"
 }
 
 test "an unfinished hunt says how far it has got" {
-  expect summary(hunt_after([])) == "Unfinished: nothing has failed after 0 answers.\n"
-  expect summary(hunt_after([:failed, :worked, :failed]))
+  expect summary(tied_hunt_after([])) == "Unfinished: nothing has failed after 0 answers.\n"
+  expect summary(tied_hunt_after([:failed, :worked, :failed]))
     == "Unfinished: 3 of 4 changes still under suspicion after 3 answers.\n"
 }

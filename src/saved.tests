@@ -1,9 +1,9 @@
-import ./helpers { changes_of, trial_of }
+import ./helpers { changes_of, comparison_in, comparison_of, trial_of }
 
 const working = "a=1\nb=1\nc=1\nd=1\n"
 const broken = "a=2\nb=2\nc=2\nd=secret\n"
 
-fn sample() -> Comparison { comparison.compare_in_any_format(working, broken) }
+fn sample() -> Comparison { comparison_of(working, broken) }
 
 fn read_back(text: Str) -> Hunt {
   hunted = decode(text)
@@ -50,7 +50,7 @@ test "a hunt is refused for other files, or another way of comparing them" {
   hunted.check_files(working, broken)
   expect hunted.check_files(broken, working) fails :other_working
   expect hunted.check_files(working, broken + "\n") fails :other_broken
-  by_lines = comparison.compare(:lines, working, broken) else panic("any file has lines")
+  by_lines = comparison_in(:lines, working, broken)
   expect hunted.restore(by_lines) fails :other_differences
   whole_lists = comparison.compare(:ini, working, broken, :whole) else panic("they're INI")
   expect hunted.restore(whole_lists) fails :other_differences

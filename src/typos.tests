@@ -1,7 +1,7 @@
 // Files with a typo that makes a value go on over the lines below it.
 import ./comparison { Comparison, Difference }
 import ./formats { Format }
-import ./helpers { changes_of, pod, secret, service }
+import ./helpers { comparison_of, names_in, names_of, pod, secret, service, trial_in }
 import ./template { Side }
 
 type Fate = same | changed | only(Side)
@@ -88,24 +88,12 @@ test "whatever the typo, what both files have is once in every trial and fix" (
   }
 }
 
-fn comparison_of(working: Str, broken: Str) -> Comparison {
-  comparison.compare_in_any_format(working, broken)
-}
-
-fn Comparison.names(self) -> List<Text> { @differences.map(difference => difference.name) }
-
-// Expects the trial to have no warning.
-fn Comparison.trial(self, picture: Str) -> Text {
-  expect not @is_garbled(changes_of(picture))
-  @file_with(changes_of(picture)).utf8_lossy()
-}
-
 test "a stretch runs from the value with the typo, and shows what each file has in it" {
   compared = comparison_of(
     "[a]\nx=1\nhost='h'\nport=1\n[b]\nhost='i'\nport=2\n[c]\ny=1\n",
     "[a]\nx=2\nhost='h\nport=1\n[b]\nhost='i'\nport=2\n[c]\ny=2\n",
   )
-  expect compared.names() == ["a.x", "a.host to b.port", "c.y"]
+  expect names_in(compared) == ["a.x", "a.host to b.port", "c.y"]
   expect compared.differences[1] == Difference {
     name: "a.host to b.port",
     change: :changed(
@@ -118,21 +106,21 @@ test "a stretch runs from the value with the typo, and shows what each file has 
 
 test "a setting that's taken in is found even if it has moved and changed" {
   compared = comparison_of("B=1\nC=1\nA=1\n", "A=1\n B=2\nC=2\n")
-  expect compared.names() == ["B to A", "C", "(layout)"]
-  expect compared.trial(".xx") == "B=1\nA=1\nC=2\n"
+  expect names_in(compared) == ["B to A", "C", "(layout)"]
+  expect trial_in(compared, ".xx") == "B=1\nA=1\nC=2\n"
 }
 
 test "what's added after a stretch isn't part of it, and stays after it" {
-  expect comparison_of("A=1\nB=1\n", "A=1\n B=1\nC=1\n").trial(".x") == "A=1\nB=1\nC=1\n"
-  expect comparison_of("A=1\n B=1\nC=1\n", "#\nA=1\nB=1\n").trial("x.x") == "#\nA=1\nB=1\nC=1\n"
-  expect comparison_of("- id: a\n- id: b\n", "- id: a\n - id: b\n- id: c\n").trial(".x")
+  expect trial_in(comparison_of("A=1\nB=1\n", "A=1\n B=1\nC=1\n"), ".x") == "A=1\nB=1\nC=1\n"
+  expect trial_in(comparison_of("A=1\n B=1\nC=1\n", "#\nA=1\nB=1\n"), "x.x") == "#\nA=1\nB=1\nC=1\n"
+  expect trial_in(comparison_of("- id: a\n- id: b\n", "- id: a\n - id: b\n- id: c\n"), ".x")
     == "- id: a\n- id: b\n- id: c\n"
 }
 
 test "a table's settings and tables go with its header" {
   working = each("[a]\nx='1'\n[[s]]\nn='2'\n[s.t]\nk=1\n", "[[s]]\nx='1'\n[s.t]\nn='2'\nk=1\n")
   compared = comparison_of(working, working.replace("'1'", "'1") + "[z]\nk=1\n")
-  expect compared.trial(".x") == "{working}[z]\nk=1\n"
+  expect trial_in(compared, ".x") == "{working}[z]\nk=1\n"
 }
 
 test "an item is found even if it has changed, or another has been paired in its place" {
@@ -143,18 +131,18 @@ test "an item is found even if it has changed, or another has been paired in its
     ("- x: 1\n  id: a\n- x: 2\n  id: b\n", "- x: 1\n  id: a\n  - x: 2\n  id: b\n"),
     ("- \{id: a}\n", "- \{id: a\n"),
   )
-  expect comparison_of(working, broken).trial("x") == broken
+  expect trial_in(comparison_of(working, broken), "x") == broken
 }
 
 test "two values that each take in a repeat of one name are one stretch" {
-  expect comparison_of("A=1\nE=1\nB=1\nE=2\n", "A=1\n E=1\nB=1\n E=2\n").names() == ["A to E#2"]
+  expect names_of("A=1\nE=1\nB=1\nE=2\n", "A=1\n E=1\nB=1\n E=2\n") == ["A to E#2"]
 }
 
 test "a document is found even if a stray space hides its key or its marker" {
   working = "{secret}---\n{pod("a")}"
   line = each("metadata:\n  name: web", "spec:", "---")
   broken = working.replace("\n{line}", "\n {line}")
-  expect comparison_of(working, broken).trial("x") == broken
+  expect trial_in(comparison_of(working, broken), "x") == broken
 }
 
 test "other values of several lines, and other moves, make no stretch" {
@@ -168,5 +156,5 @@ test "other values of several lines, and other moves, make no stretch" {
     ("- id: a\n- run: |\n    x\n", "- id: a\n  run: |\n    - y\n", "a.run, item 2"),
     (service, "{secret}t: |\n  name: web\n---\na: 1\n", "Secret/db, new document 2, Service/web"),
   )
-  expect comparison_of(working, broken).names().join(", ") == names
+  expect names_of(working, broken).join(", ") == names
 }

@@ -3,10 +3,9 @@ import file_details
 import io
 import system { FakeDisk }
 import tasks
-import ./comparison
 import ./desk { Desk }
 import ./groups { Groups }
-import ./helpers { broken_manifests, locked_places, working_manifests }
+import ./helpers { broken_manifests, comparison_of, locked_places, working_manifests }
 import ./hunt { Hunt }
 import ./report
 
@@ -21,7 +20,7 @@ fn new_tester(
 ) -> Tester {
   io.save("good", working)
   io.save("bad", broken)
-  compared = comparison.compare_in_any_format(working, broken)
+  compared = comparison_of(working, broken)
   first = Hunt.new(compared, Groups.new(compared.differences.size))
   var state = App.new(Desk.new(locked_places(), first), trial_name: "trial", folder_name: "hunt")
   state.begin(first, is_resumed: false)
