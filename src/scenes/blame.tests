@@ -1,8 +1,9 @@
 // What a hunt blames, and what its fix keeps, for lists, typos, names and line endings.
-import server/scenarios
+import server/scenarios { read_file }
 import ../helpers { broken_environment, working_environment }
 import ./steps {
-  blamed, fix_after_hunt, launch, play, quit, reported_leaders, screen, trial, with_pair,
+  blamed, fix_after_hunt, launch, play, press, quit, reported_leaders, run_fix, saved_answer_count,
+  screen, trial, with_pair,
 }
 
 with scenarios
@@ -118,5 +119,38 @@ test "an added setting takes the working file's line ending" {
   with_pair("a=1\r\n", "a=1\nb=2\n", () => {
     expect fix_after_hunt(file => file.contains("b=2")) == "a=1\n"
     expect trial() == "a=1\r\nb=2\r\n"
+  })
+}
+
+test "against a file with no line break, an added line keeps its own ending" {
+  with_pair("a=1", "a=1\r\nb=2\r\n", () => {
+    program = launch()
+    expect play(program, file => file.contains("b=2"))[2] == "a=1\nb=2\r\n"
+    quit(program)
+    expect blamed() == "  1  b  added: 2"
+    expect run_fix().exit_code == 0 and read_file("fixed") == "a=1\r\n"
+  })
+}
+
+test "a byte-order mark is blamed on the layout, and the fix has none" {
+  with_pair("\{\n  \"a\": 1\n}\n", "\u{feff}\{\r\n  \"a\": 1,\r\n  \"b\": 2\r\n}\r\n", () => {
+    expect fix_after_hunt(file => file.starts_with("\u{feff}"))
+      == "\{\n  \"a\": 1,\n  \"b\": 2\n}\n"
+    expect blamed() == "  2  (layout)  comments, spacing or order" and saved_answer_count() == 4
+  })
+}
+
+test "a stretch can be tied by the name of a part, but can't be separated" {
+  with_pair("A=1\nB=1\nC=1\nD=1\n", "A=2\n B=1\nC=2\nD=2\n", () => {
+    expect fix_after_hunt(file => file.contains("D=2"), options: "--together B,D")
+      == "A=1\nB=1\nC=2\nD=1\n"
+    [stretch, tied] = blamed().lines() else panic("the result isn't two changes")
+    expect stretch.starts_with("  1  A to B  ") and saved_answer_count() == 3
+    expect tied.starts_with("  3  D  ") and tied.ends_with("(tied to 1)")
+
+    program = launch("--hunt another")
+    press(program, "\t\ts")
+    expect screen(program).contains("That isn't tied to anything.")
+    quit(program)
   })
 }

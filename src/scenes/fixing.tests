@@ -1,8 +1,9 @@
 // Writing the fixed file with --fix.
 import server/scenarios { CommandResult, read_file, run_command, write_file }
 import ./steps {
-  broken, copy_name, finish_hunt, fix_refusal, fixed_without, full_report, launch, no_lines, press,
-  quit, row, run_fix, trial, type_keys, untested, visit, with_files, with_pair, working,
+  all_files, broken, copy_name, finish_hunt, fix_refusal, fixed_without, full_report, launch,
+  no_lines, press, quit, row, run_fix, trial, type_keys, untested, visit, with_files, with_pair,
+  working,
 }
 
 with scenarios
@@ -146,6 +147,17 @@ test "a fix may go in the trial file, and an edit that was there is kept" {
 
     expect fix_refusal(kept).contains("a copy that was kept")
     expect trial() == "a=1\nb=2\nc=2\nd=2\n" and read_file(kept) == "mine"
+  })
+}
+
+test "a fix may take the place of a missing trial file, and no copy is kept" {
+  with_pair("a=1\nb=1\n", "a=2\nb=2\n", () => {
+    visit("fwwf")
+    scenarios.remove_file("trial")
+    expect run_command("good bad trial --fix trial")
+      == fixed_without("1 change", "Trial 3 had that file: works.", "trial")
+    expect trial() == "a=2\nb=1\n"
+    expect all_files().keys().all(name => not name.contains("replaced-"))
   })
 }
 

@@ -6,29 +6,30 @@ import server/scenarios {
   HostProcess, becomes_true, read_file, run_command, start_command, write_file,
 }
 import ./steps {
-  copy_name, full_report, launch, press, quit, refusal, row, saved_answer_count, screen, trial,
-  type_keys, visit, with_files, with_pair, working,
+  all_files, copy_name, full_report, launch, press, quit, refusal, row, saved_answer_count, screen,
+  trial, type_keys, visit, with_files, with_pair, working,
 }
 import ../app
 
 with scenarios
 
+// Changes the simulated machine's files, as a user would in another window.
+fn on_machine(change: fn() fails io.Error) {
+  scenarios.main_host().run_function(() => {
+    change() catch e { panic("{e}") }
+  })
+}
+
 type Upheaval = removed | moved
 
 fn Upheaval.happen(self) {
-  scenarios.main_host().run_function(() => {
-    match self {
-      :removed => io.remove_tree("hunt")
-      :moved => io.rename("hunt", "moved")
-    } catch e {
-      panic("the folder is still there: {e}")
-    }
+  on_machine(() => match self {
+    :removed => io.remove_tree("hunt")
+    :moved => io.rename("hunt", "moved")
   })
 }
 
 const stranded = "folder has been removed, moved or replaced"
-
-fn all_files() -> Map<Text, List<u8>> { scenarios.main_host().edit_disk(disk => copy disk.files) }
 
 test "a second run can report on an open hunt, but can't join it" {
   with_files(() => {
@@ -83,6 +84,20 @@ test "a run that's left open doesn't touch a newer hunt in its folder's place" {
   })
 }
 
+test "a run goes on once its folder has been moved back" {
+  with_pair("a=1\nb=1\n", "a=2\nb=2\n", () => {
+    program = launch()
+    Upheaval.moved.happen()
+    press(program, "f")
+    expect screen(program).contains("Can't go on")
+    on_machine(() => io.rename("moved", "hunt"))
+    press(program, "f")
+    expect screen(program).contains("Trial 2") and trial() == "a=1\nb=1\n"
+    expect saved_answer_count() == 1
+    quit(program)
+  })
+}
+
 test "once a run's folder has gone, no key on any page changes any file" {
   with_files(() => {
     // The hunt is at a trial, at a repeat or at its result, and an answer may wait to be confirmed.
@@ -120,13 +135,21 @@ test "a trial file that's its own kept copy, or a link to that, is refused" {
     quit(launch())
     kept = copy_name("mine=1\n")
     scenarios.remove_file("trial")
-    scenarios.main_host().run_function(() => {
-      file_details.make_symlink(system.any_path("hunt/{kept}"), "trial") catch e {
-        panic("there's no link: {e}")
-      }
-    })
-
+    on_machine(() => file_details.make_symlink(system.any_path("hunt/{kept}"), "trial"))
     expect refusal("good bad {each("trial", "hunt/{kept}")}").contains("copy")
+    expect read_file("hunt/{kept}") == "mine=1\n"
+  })
+}
+
+test "a trial file that's a hard link to its kept copy is refused" {
+  with_pair("a=1\n", "a=2\n", () => {
+    write_file("trial", "mine=1\n")
+    quit(launch())
+    kept = copy_name("mine=1\n")
+    scenarios.remove_file("trial")
+    on_machine(() => file_details.make_hard_link("hunt/{kept}", "trial"))
+    expect refusal("good bad trial")
+      == "whichbroke: TRIAL is overwritten, so it can't be a copy that the hunt has kept\n"
     expect read_file("hunt/{kept}") == "mine=1\n"
   })
 }

@@ -5,8 +5,8 @@ import ../comparison
 import ../helpers { broken_environment, broken_manifests, working_environment, working_manifests }
 import ../trials { Verdict }
 import ./steps {
-  fix_refusal, full_report, launch, no_lines, press, quit, refusal, reported_leaders,
-  saved_answer_count, screen, three_lines, trial, visit, with_pair,
+  fix_after_hunt, fix_refusal, full_report, launch, no_lines, press, quit, refusal,
+  reported_leaders, run_fix, saved_answer_count, screen, three_lines, trial, visit, with_pair,
 }
 
 with scenarios
@@ -81,6 +81,20 @@ test "a hunt that took a list as one setting carries on so" {
       expect trial() == "{working_environment}z: 2\n" and saved_answer_count() == 3
       quit(program)
     }
+  })
+}
+
+test "the fix of such a hunt takes back the whole list, and a new hunt's just the item" {
+  with_pair("l:\n- A=1\n- B=1\nz: 1\n", "l:\n- A=2\n- B=2\nz: 2\n", () => {
+    save_old_hunt(
+      with_whole_lists("yaml"),
+      ["l", "z"],
+      [("0,1", :failed), ("", :worked), ("0", :failed)],
+    )
+    expect run_fix().exit_code == 0 and read_file("fixed") == "l:\n- A=1\n- B=1\nz: 2\n"
+
+    scenarios.remove_file("hunt/hunt.json")
+    expect fix_after_hunt(file => file.contains("A=2")) == "l:\n- A=1\n- B=2\nz: 2\n"
   })
 }
 

@@ -90,6 +90,10 @@ pub fn refusal(arguments: Str) -> Text {
 
 pub fn trial() -> Text { read_file("trial") else panic("there's no trial file") }
 
+pub fn all_files() -> Map<Text, List<u8>> {
+  scenarios.main_host().edit_disk(disk => copy disk.files)
+}
+
 // The copy that's kept of a trial file is named after the start of its contents' SHA-256.
 pub fn copy_name(contents: Str) -> Text { "replaced-{comparison.digest(contents)[..12]}" }
 
@@ -98,7 +102,8 @@ expect copy_name("mine=1\n") == "replaced-6e9507703daa"
 pub fn full_report() -> Text { run_command("good bad trial --report").stdout }
 
 pub fn saved_answer_count() -> Int {
-  run_command("good bad trial --report").stdout.count("\n  trial ")
+  text = full_report()
+  (text.cut_text("Every trial").1 else panic("there's no report")).count("\n  trial ")
 }
 
 // Returns the number of the difference that leads each one's group, as the report has it.
