@@ -3,12 +3,13 @@ import codec
 import sha256
 import ./anchor_ties
 import ./anchors
+import ./edition { Edition }
 import ./encoding { Encoding, without_mark }
 import ./formats { Format }
 import ./items { Identity }
 import ./matching { Matching }
 import ./meaning
-import ./outline { Block, Entry, Kind, Lists, Rules }
+import ./outline { Block, Entry, Kind }
 import ./signs
 import ./stretches
 import ./template { Choice, Node, Side, Wording }
@@ -29,8 +30,7 @@ pub data Difference {
 
 pub type Comparison {
   pub readonly format: Format,
-  pub readonly lists: Lists,
-  pub readonly rules: Rules,
+  pub readonly edition: Edition,
   pub readonly working_digest: Text,
   pub readonly broken_digest: Text,
   pub readonly differences: List<Difference>,
@@ -45,25 +45,19 @@ pub type Comparison {
 const whole_file = "(whole file)"
 
 // Returns none unless both files are in this format.
-pub fn compare(
-  format: Format,
-  working: [u8],
-  broken: [u8],
-  lists: Lists = :by_item,
-  rules: Rules = :revised,
-) -> Comparison? {
+pub fn compare(format: Format, working: [u8], broken: [u8], edition: Edition) -> Comparison? {
   claim if result is some(comparison) { comparison.spans(working, broken) }
   claim if result is some(comparison) {
-    comparison.format == format and comparison.lists == lists and comparison.rules == rules
+    comparison.format == format and comparison.edition == edition
   }
 
   claim if result is some(comparison) {
     comparison.working_digest == digest(working) and comparison.broken_digest == digest(broken)
   }
 
-  encodings = encoding.of_both(working, broken, rules)
+  encodings = encoding.of_both(working, broken, edition)
   (working_rest, broken_rest) = (encodings.0.take_out(working), encodings.1.take_out(broken))
-  (working_block, broken_block) = try format.read(working_rest, broken_rest, lists, rules)
+  (working_block, broken_block) = try format.read(working_rest, broken_rest, edition)
   var found = Findings {}
   var root = if working_block.mixes_with(broken_block) {
     found.merge_blocks(
@@ -84,8 +78,7 @@ pub fn compare(
   found.join_stretches(edit root, format)
   var comparison = Comparison {
     format,
-    lists,
-    rules,
+    edition,
     working_digest: digest(working),
     broken_digest: digest(broken),
     differences: found.differences,
@@ -107,11 +100,11 @@ pub fn compare(
 }
 
 // Compares the files in the first format that both are in.
-pub fn compare_in_any_format(working: [u8], broken: [u8]) -> Comparison {
+pub fn compare_in_any_format(working: [u8], broken: [u8], edition: Edition) -> Comparison {
   for format in Format.all {
     // A list such as [a, b] would pass for a header, and a trial with both files' wouldn't load.
     if format is :ini and is_one_list(working) and is_one_list(broken) { continue }
-    if compare(format, working, broken) is some(comparison) { return comparison }
+    if compare(format, working, broken, edition) is some(comparison) { return comparison }
   }
 
   panic("any file can be read as lines")
@@ -189,7 +182,7 @@ fn Comparison.reads_back(self, file: [u8], changes: [Bool]) -> Bool {
   choice = @choice_of(changes)
   if not @root.is_section or @root.is_filled(choice) { return true }
   source = @encoding_of(choice).take_out(file)
-  found = @format.read_one(source, @lists, @rules, has_documents: @root.kind is :documents)
+  found = @format.read_one(source, @edition, has_documents: @root.kind is :documents)
   found is some(block) and @root.is_read_as(block, choice)
 }
 

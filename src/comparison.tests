@@ -197,7 +197,7 @@ test "YAML documents, or the items of a list, aren't taken for one section of IN
   working = "{start}replicas: 1\n{between}{start}replicas: 2\n"
   broken = "{start}replicas: 2\n{between}{start}replicas: 3\n"
   expect comparison_of(working, broken).format == :yaml
-  expect compare(:ini, working, broken) is none
+  expect compare(:ini, working, broken, Edition.latest()) is none
 }
 
 test "a value that hangs below its name isn't cut in two by a blank line or a comment" {
@@ -291,6 +291,7 @@ test "the differences of any two files add up to those files" (
       format,
       working.map(scrap => scrap.text).join(""),
       broken.map(scrap => scrap.text).join(""),
+      Edition.latest(),
     ) else continue
 
     // The user's own files never get a warning.
@@ -304,7 +305,7 @@ test "the differences of any two files add up to those files" (
 // The two files have no carriage returns, and each has a line break.
 fn check_endings(format: Format, working: Str, broken: Str, chosen: u16) {
   endings = each(("\n", "\r\n"), ("\r\n", "\n"), ("\r\n", "\r\n"))
-  plain = compare(format, working, broken) else return
+  plain = compare(format, working, broken, Edition.latest()) else return
   mixed = comparison_in(format, working.replace("\n", endings.0), broken.replace("\n", endings.1))
   expect mixed.differences.filter(found => found.change is not :layout)
     == plain.differences.filter(found => found.change is not :layout)
@@ -369,7 +370,7 @@ test "the layout has nothing in it but comments, spacing and order" (
   file = working.map(line => "{line.text}\n").join("")
   other = broken.map(line => "{line.text}\n").join("")
   for format in Format.all {
-    comparison = compare(format, file, other) else continue
+    comparison = compare(format, file, other, Edition.latest()) else continue
     only_layout = comparison.differences.map(difference => difference.change is :layout)
     expect gist(comparison.file_with(only_layout).utf8_lossy()) == gist(file)
   }
@@ -454,7 +455,7 @@ test "a trial has the broken value of each chosen setting, and the working value
 
   trial = comparison.file_with(changes)
   expect comparison.reads_back(trial, changes)
-  block = format.read_one(trial, :by_item, :revised) else panic("the trial isn't valid")
+  block = format.read_one(trial, Edition.latest()) else panic("the trial isn't valid")
   var actual = Map<Text, Text>()
   add_values(block, "", edit actual)
   expect actual == expected

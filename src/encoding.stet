@@ -1,14 +1,15 @@
 // What belongs to the layout in every format: a file's byte-order mark and its line endings.
 // They're taken out before the files are compared, and put back in each trial.
-import ./outline { Rules }
+import ./edition { Edition }
+import ./outline
 
 pub type Encoding { has_mark: Bool, has_returns: Bool }
 
 const byte_order_mark: [u8; 3] = [0xef, 0xbb, 0xbf]
 
 // Unless each file has just one kind of line ending, every line keeps its own.
-pub fn of_both(working: [u8], broken: [u8], rules: Rules) -> (Encoding, Encoding) {
-  takes_endings = rules is :revised and has_one_ending(working) and has_one_ending(broken)
+pub fn of_both(working: [u8], broken: [u8], edition: Edition) -> (Encoding, Encoding) {
+  takes_endings = edition.takes_out_endings and has_one_ending(working) and has_one_ending(broken)
   (Encoding.of(working, takes_endings), Encoding.of(broken, takes_endings))
 }
 

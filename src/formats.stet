@@ -1,7 +1,8 @@
 // The formats in which settings can be told apart.
+import ./edition { Edition }
 import ./ini
 import ./json_config
-import ./outline { Block, Lists, Rules }
+import ./outline { Block }
 import ./plain_lines
 import ./yaml
 import ./yaml_documents
@@ -18,32 +19,28 @@ pub table Format | title: Str | separator: Separator {
 pub type Separator = line_break | comma
 
 // Returns the outlines of both files, or none unless both are in this format.
-pub fn Format.read(
-  self,
-  working: [u8],
-  broken: [u8],
-  lists: Lists,
-  rules: Rules,
-) -> (Block, Block)? {
+pub fn Format.read(self, working: [u8], broken: [u8], edition: Edition) -> (Block, Block)? {
   if self is :lines { return plain_lines.read_both(working, broken) }
-  if self is :yaml and lists is :by_item { return yaml_documents.read_both(working, broken) }
-  (try @read_one(working, lists, rules), try @read_one(broken, lists, rules))
+  if self is :yaml and edition.compares_items {
+    return yaml_documents.read_both(working, broken, edition)
+  }
+
+  (try @read_one(working, edition), try @read_one(broken, edition))
 }
 
 // A trial of files that have several documents is read as documents too, however few it has.
 pub fn Format.read_one(
   self,
   source: [u8],
-  lists: Lists,
-  rules: Rules,
+  edition: Edition,
   has_documents: Bool = false,
 ) -> Block? {
   match self {
-    :json => json_config.read(source, lists)
-    :yaml if lists is :whole => yaml.read_with_whole_lists(source)
-    :yaml if has_documents => yaml_documents.read_all(source)
-    :yaml => yaml_documents.read_single(source)
-    :ini => ini.read(source, rules)
+    :json => json_config.read(source, edition)
+    :yaml if not edition.compares_items => yaml.read_with_whole_lists(source, edition)
+    :yaml if has_documents => yaml_documents.read_all(source, edition)
+    :yaml => yaml_documents.read_single(source, edition)
+    :ini => ini.read(source, edition)
     :lines => plain_lines.read(source)
   }
 }

@@ -1,6 +1,7 @@
 import io
 import ./comparison { Comparison }
 import ./desk { Places }
+import ./edition { Edition }
 import ./formats { Format }
 import ./groups { Changes, Groups }
 import ./hunt { Hunt }
@@ -20,11 +21,16 @@ pub fn trial_of(picture: Str, verdict: Verdict) -> Trial {
 
 // Compares the files as a new hunt does.
 pub fn comparison_of(working: [u8], broken: [u8]) -> Comparison {
-  comparison.compare_in_any_format(working, broken)
+  comparison.compare_in_any_format(working, broken, Edition.latest())
 }
 
-pub fn comparison_in(format: Format, working: [u8], broken: [u8]) -> Comparison {
-  comparison.compare(format, working, broken) else panic("they aren't {format}")
+pub fn comparison_in(
+  format: Format,
+  working: [u8],
+  broken: [u8],
+  edition: Edition = Edition.latest(),
+) -> Comparison {
+  comparison.compare(format, working, broken, edition) else panic("they aren't {format}")
 }
 
 pub fn names_in(compared: Comparison) -> List<Text> {

@@ -1,18 +1,19 @@
 // Reads files of `name = value` lines, with or without [sections]: INI, .env, .properties and TOML.
-import ./outline { Block, Entry, Line, Rules, entry_of_lines, join_lines, skip_comments }
+import ./edition { Edition }
+import ./outline { Block, Entry, Line, entry_of_lines, join_lines, skip_comments }
 
 const comment_marks = "#;"
 const separators = ascii_set("=:")
 
 // Returns none if a line isn't a setting, a section's header or a comment. The settings before the
 // first header go in a section with no name, so that a trial can't put them below another.
-pub fn read(source: [u8], rules: Rules) -> Block? {
+pub fn read(source: [u8], edition: Edition) -> Block? {
   lines = outline.split_lines(source)
   first = skip_comments(lines, 0, comment_marks)
   var at = first
   unnamed = Block {
     opening: join_lines(lines[..first]),
-    entries: try read_settings(lines, edit at, rules),
+    entries: try read_settings(lines, edit at, edition),
   }
 
   var sections: List<Entry> = [
@@ -26,29 +27,29 @@ pub fn read(source: [u8], rules: Rules) -> Block? {
     },
   ]
 
-  sections.append(try read_sections(lines, edit at, "", rules))
+  sections.append(try read_sections(lines, edit at, "", edition))
   Block { entries: sections, closing: join_lines(lines[at..]) }
 }
 
 // Reads sections for as long as their names begin with `prefix`, and leaves `at` after the last.
-fn read_sections(lines: [Line], edit at: Size, prefix: Str, rules: Rules) -> List<Entry>? {
+fn read_sections(lines: [Line], edit at: Size, prefix: Str, edition: Edition) -> List<Entry>? {
   var sections = List<Entry>()
   loop {
     header = skip_comments(lines, at, comment_marks)
     if header == lines.size { return sections }
 
-    (path, label) = try split_header(lines[header], rules)
+    (path, label) = try split_header(lines[header], edition)
     name = path.strip_prefix(prefix) else return sections
     lead = lines[at..header]
     at = header + 1
     var block = Block {
       opening: join_lines(lines[header..at]),
-      entries: try read_settings(lines, edit at, rules),
+      entries: try read_settings(lines, edit at, edition),
     }
 
     // In TOML, [a.b] belongs to the [[a]] above it, which is one item of a list.
     if label.starts_with("[[") {
-      block.entries.append(try read_sections(lines, edit at, "{path}.", rules))
+      block.entries.append(try read_sections(lines, edit at, "{path}.", edition))
     }
 
     sections.push(Entry {
@@ -61,13 +62,13 @@ fn read_sections(lines: [Line], edit at: Size, prefix: Str, rules: Rules) -> Lis
 }
 
 // Reads up to the next header, and leaves `at` after the last setting.
-fn read_settings(lines: [Line], edit at: Size, rules: Rules) -> List<Entry>? {
+fn read_settings(lines: [Line], edit at: Size, edition: Edition) -> List<Entry>? {
   var settings = List<Entry>(), margin = Int.max_value()
   loop {
     start = skip_comments(lines, at, comment_marks)
     if start == lines.size or is_header(lines[start]) { return settings }
 
-    (name, value_start) = try split_setting(lines[start].text, rules)
+    (name, value_start) = try split_setting(lines[start].text, edition)
     end = start + try line_count_of_setting(lines[start..], value_start)
     margin = min(margin, lines[start].indent())
     settings.push(Entry {
@@ -80,23 +81,26 @@ fn read_settings(lines: [Line], edit at: Size, rules: Rules) -> List<Entry>? {
 }
 
 // A section's name keeps its brackets, so that it's never a setting's.
+// Stretches are found by these names, which are only compared with each other. They're read whole
+// in a hunt of any edition, since one that's cut at a colon would match unrelated settings.
 pub fn name_in(text: [u8]) -> Text? {
   line = Line { text, ending: [] }
   if is_header(line) {
-    "[{(try split_header(line, :revised)).0}]"
+    "[{(try split_header(line, :third)).0}]"
   } else {
-    split_setting(text, :revised)?.0
+    split_setting(text, :third)?.0
   }
 }
 
 fn is_header(line: Line) -> Bool { line.text.trim_start().starts_with("[") }
 
 // Returns the section's name, and its label, which is all of the line but a comment.
-fn split_header(line: Line, rules: Rules) -> (Text, List<u8>)? {
+fn split_header(line: Line, edition: Edition) -> (Text, List<u8>)? {
   text = line.text.trim()
-  bracket = try match rules {
-    :original => text.find(']')
-    :revised => find_unquoted(text, at => text[at] == ']')
+  bracket = try if edition.has_whole_names {
+    find_unquoted(text, at => text[at] == ']')
+  } else {
+    text.find(']')
   }
 
   (opened, rest) = (text[..bracket], text[bracket + 1..])
@@ -107,11 +111,11 @@ fn split_header(line: Line, rules: Rules) -> (Text, List<u8>)? {
 }
 
 // Returns the setting's name, and where its value starts. A word alone is a setting with no value.
-fn split_setting(line: [u8], rules: Rules) -> (Text, Size)? {
+fn split_setting(line: [u8], edition: Edition) -> (Text, Size)? {
   // These begin an item or a document in YAML, and settings mustn't be matched across them.
   if line.words().first() is some("-" | "---" | "...") { return none }
 
-  separator = find_separator(line, rules) else {
+  separator = find_separator(line, edition) else {
     is_word = line.trim().all(byte => byte.is_letter() or byte.is_digit() or "_-.".bytes.has(byte))
     return if is_word { (line.trim().utf8_lossy(), line.size) } else { none }
   }
@@ -126,8 +130,8 @@ fn split_setting(line: [u8], rules: Rules) -> (Text, Size)? {
 
 // A name ends at the first `=`, or at an earlier colon that's followed by a space, a tab or `=`.
 // With no `=`, it ends at the first colon.
-fn find_separator(line: [u8], rules: Rules) -> Size? {
-  if rules is :original { return line.find_in(separators) }
+fn find_separator(line: [u8], edition: Edition) -> Size? {
+  if not edition.has_whole_names { return line.find_in(separators) }
   if line.find_last('=') is some(last) {
     end = find_unquoted(line, at => line[at..] is ['=', ..] | [':', ' ' | '\t' | '=', ..])
     if end is some(at) and at <= last { return at }

@@ -1,6 +1,6 @@
 import ./helpers { sketch }
 
-fn sketch_of(source: Str) -> Text? { sketch(try read(source, :revised)) }
+fn sketch_of(source: Str) -> Text? { sketch(try read(source, Edition.latest())) }
 
 test "settings, sections and comments" {
   source = "# top\nexport A=1\n\n; db\n[db]\nhost = x:1\r\nmax users: 5\nskip-dns\n[[pool]]\n# end"
@@ -97,11 +97,11 @@ test "YAML is either refused, or cut just where its top-level keys are" (
   first: List<YamlValue>,
   second: List<YamlValue>,
 ) {
-  if read(yaml_of(first), :revised) is some(block) {
+  if read(yaml_of(first), Edition.latest()) is some(block) {
     [unnamed] = block.entries else panic("it has no headers")
     expect unnamed.block?.entries.map(entry => entry.name)
       == List.filled_by(first.size, at => "k{at}")
   }
 
-  expect read("{yaml_of(first)}---\n{yaml_of(second)}", :revised) is none
+  expect read("{yaml_of(first)}---\n{yaml_of(second)}", Edition.latest()) is none
 }

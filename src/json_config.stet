@@ -1,25 +1,26 @@
 // Reads a JSON object or list. Each one inside it is a section, and any other value is one setting.
 import json
-import ./outline { Block, Entry, Lists }
+import ./edition { Edition }
+import ./outline { Block, Entry }
 
 const space = ascii_set(" \t\r\n")
 
-pub fn read(source: [u8], lists: Lists) -> Block? {
+pub fn read(source: [u8], edition: Edition) -> Block? {
   // The functions below rely on this check of the syntax and the depth.
   _ = json.parse_with(source, json.Options { allow_duplicates: true }) catch _ { return none }
-  read_block(source, source.skip(0, space), lists)
+  read_block(source, source.skip(0, space), edition)
 }
 
 // `source` is all of the block: what comes before the value, the value, and any space after it.
-fn read_block(source: [u8], value_start: Size, lists: Lists) -> Block? {
+fn read_block(source: [u8], value_start: Size, edition: Edition) -> Block? {
   match source[value_start] {
-    '{' => read_members(source, value_start, lists)
-    '[' if lists is :by_item => as_list(read_members(source, value_start, lists))
+    '{' => read_members(source, value_start, edition)
+    '[' if edition.compares_items => as_list(read_members(source, value_start, edition))
     else => none
   }
 }
 
-fn read_members(source: [u8], bracket: Size, lists: Lists) -> Block {
+fn read_members(source: [u8], bracket: Size, edition: Edition) -> Block {
   var entries = List<Entry>(), at = bracket + 1
   loop {
     start = source.skip(at, space)
@@ -42,7 +43,7 @@ fn read_members(source: [u8], bracket: Size, lists: Lists) -> Block {
       lead: source[at..start],
       text: source[start..value_end],
       trail: source[value_end..end],
-      block: read_block(source[start..end], value_start - start, lists),
+      block: read_block(source[start..end], value_start - start, edition),
     })
 
     at = if source[next] == ',' { next + 1 } else { value_end }

@@ -1,6 +1,6 @@
 import ./helpers { sketch }
 
-fn sketch_of(source: Str, lists: Lists = :whole) -> Text? { sketch(try read(source, lists)) }
+fn sketch_of(source: Str, edition: Edition = :first) -> Text? { sketch(try read(source, edition)) }
 
 test "objects are sections, and in an old hunt a list is one setting" {
   expect sketch_of(` { "a" : 1 , "db": {"x\u0041": "} \" ,", "e": {}}, "l": [1, {"k": 2}] } `)
@@ -13,7 +13,7 @@ test "anything but a valid object is refused" {
 }
 
 test "lists are sections at any depth, even as the whole file" {
-  expect sketch_of(` [1 , "]",[ ], {"l": [[2]]}] `, :by_item) == `=1 ="]" {} {l{{=2}}}`
-  expect sketch_of(each("7", "[1,]", "[s]", "[1] [2]"), :by_item) is none
-  expect sketch_of("[".repeat(100_000) + "]".repeat(100_000), :by_item) is none
+  expect sketch_of(` [1 , "]",[ ], {"l": [[2]]}] `, Edition.latest()) == `=1 ="]" {} {l{{=2}}}`
+  expect sketch_of(each("7", "[1,]", "[s]", "[1] [2]"), Edition.latest()) is none
+  expect sketch_of("[".repeat(100_000) + "]".repeat(100_000), Edition.latest()) is none
 }

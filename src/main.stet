@@ -13,6 +13,7 @@ import ./app { App }
 import ./comparison
 import ./declared
 import ./desk { Desk, Places }
+import ./edition { Edition }
 import ./fix
 import ./formats { Format }
 import ./groups { Groups }
@@ -195,16 +196,12 @@ fn open_hunt(working: [u8], broken: [u8], asked: Format?, earlier: SavedHunt?) -
   }
 
   if earlier is some(hunted) { hunted.check_files(working, broken) }
+  edition = earlier?.edition() else Edition.latest()
   compared = if (asked else earlier?.format) is some(format) {
-    comparison.compare(
-      format,
-      working,
-      broken,
-      earlier?.lists else :by_item,
-      earlier?.rules else :revised,
-    ) else fail Refusal { reason: "the files can't both be read as {format.title}" }
+    comparison.compare(format, working, broken, edition)
+      else fail Refusal { reason: "the files can't both be read as {format.title}" }
   } else {
-    comparison.compare_in_any_format(working, broken)
+    comparison.compare_in_any_format(working, broken, edition)
   }
 
   if earlier is some(hunted) {

@@ -24,14 +24,6 @@ pub data Entry {
   block: Block? = none,
 }
 
-// Whether a list is a section. It's one setting in a hunt that began before lists were looked into.
-pub type Lists = whole | by_item
-
-// A hunt keeps the rules that it began with, so that its answers stand for the same files. By the
-// original ones, an INI name ends at its first `=` or colon, and an added or removed line keeps
-// its own ending.
-pub type Rules = original | revised
-
 // What a block's entries are. Only settings have names. The lead of a JSON item or of a document
 // only separates it from the one before, so whichever comes first goes without.
 pub table Kind | noun: Str {

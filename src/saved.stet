@@ -1,21 +1,33 @@
 // A hunt as it's saved. It has the names of the settings, but none of their values.
 import json { Json }
 import ./comparison { Comparison }
+import ./edition { Edition }
 import ./formats { Format }
 import ./groups { Changes, Groups, positions }
 import ./hunt { Hunt }
-import ./outline { Lists, Rules }
 import ./trials { Trial, Verdict, find_latest }
 
 // `changes` has positions in `differences`.
 data SavedTrial { changes: List<Size>, verdict: Verdict }
 
+// hunt.json spells the edition in two fields. The second edition added `lists`, and the third
+// added `rules`.
+type Lists = whole | by_item
+type Rules = original | revised
+
+table edition_of(lists: Lists, rules: Rules) -> Edition {
+  :whole   | :original => :first
+  :by_item | :original => :second
+  :by_item | :revised  => :third
+  :whole   | :revised  => :mixed
+}
+
 pub type SavedHunt {
   working_sha256: Text,
   broken_sha256: Text,
   pub readonly format: Format,
-  pub readonly lists: Lists = :whole,
-  pub readonly rules: Rules = :original,
+  lists: Lists = :whole,
+  rules: Rules = :original,
   differences: List<Text>,
   // The leader of each difference's group.
   leaders: List<Size>,
@@ -27,6 +39,8 @@ pub type SavedHunt {
 }
 
 SavedHunt is Json { is_saved = true }
+
+pub fn SavedHunt.edition(self) -> Edition { edition_of(@lists, @rules) }
 
 pub table Mismatch  | reason: Str {
   damaged           | "its hunt.json is damaged, or is from a later version"
@@ -58,8 +72,7 @@ spec fn lists(listed: [Size], changes: [Bool]) -> Bool {
 
 pub spec fn SavedHunt.is_about(self, compared: Comparison) -> Bool {
   @format == compared.format
-    and @lists == compared.lists
-    and @rules == compared.rules
+    and @edition() == compared.edition
     and @differences == compared.differences.map(difference => difference.name)
 }
 
@@ -83,8 +96,8 @@ fn SavedHunt.of(current: Hunt) -> SavedHunt {
     working_sha256: compared.working_digest,
     broken_sha256: compared.broken_digest,
     format: compared.format,
-    lists: compared.lists,
-    rules: compared.rules,
+    lists: if compared.edition.compares_items { :by_item } else { :whole },
+    rules: if compared.edition.has_whole_names { :revised } else { :original },
     differences: compared.differences.map(difference => difference.name),
     leaders: current.groups.leaders,
     trials: current.trials.map(trial => SavedTrial {
@@ -124,8 +137,7 @@ pub fn SavedHunt.restore(self, compared: Comparison) -> Hunt {
   }
 
   if @format != compared.format
-      or @lists != compared.lists
-      or @rules != compared.rules
+      or @edition() != compared.edition
       or @differences != compared.differences.map(difference => difference.name) {
     fail Mismatch.other_differences
   }

@@ -7,9 +7,7 @@ fn sample() -> Comparison { comparison_of(working, broken) }
 
 fn read_back(text: Str) -> Hunt {
   hunted = decode(text)
-  hunted.restore(
-    comparison.compare(:ini, working, broken, hunted.lists, hunted.rules) else panic("they're INI")
-  )
+  hunted.restore(comparison_in(:ini, working, broken, hunted.edition()))
 }
 
 type Position = Size where it < 4
@@ -43,6 +41,17 @@ fn one_answer() -> Text {
   encode(current)
 }
 
+test "each edition is saved as it always has been" {
+  (edition, fields) = each(
+    (Edition.first, `"lists":"whole","rules":"original"`),
+    (Edition.second, `"lists":"by_item","rules":"original"`),
+    (Edition.third, `"lists":"by_item","rules":"revised"`),
+    (Edition.mixed, `"lists":"whole","rules":"revised"`),
+  )
+  text = encode(Hunt.new(comparison_in(:ini, working, broken, edition), Groups.new(4)))
+  expect text.contains(fields) and decode(text).edition() == edition
+}
+
 test "values aren't saved" { expect not one_answer().contains("secret") }
 
 test "a hunt is refused for other files, or another way of comparing them" {
@@ -52,10 +61,8 @@ test "a hunt is refused for other files, or another way of comparing them" {
   expect hunted.check_files(working, broken + "\n") fails :other_broken
   by_lines = comparison_in(:lines, working, broken)
   expect hunted.restore(by_lines) fails :other_differences
-  whole_lists = comparison.compare(:ini, working, broken, :whole) else panic("they're INI")
-  expect hunted.restore(whole_lists) fails :other_differences
-  original = comparison.compare(:ini, working, broken, rules: :original) else panic("they're INI")
-  expect hunted.restore(original) fails :other_differences
+  older = comparison_in(:ini, working, broken, each(Edition.first, Edition.second, Edition.mixed))
+  expect hunted.restore(older) fails :other_differences
 }
 
 test "a damaged hunt is refused" {

@@ -1,5 +1,6 @@
 // Files with a typo that makes a value go on over the lines below it.
 import ./comparison { Comparison, Difference }
+import ./edition { Edition }
 import ./formats { Format }
 import ./helpers { comparison_of, names_in, names_of, pod, secret, service, trial_in }
 import ./template { Side }
@@ -75,8 +76,12 @@ test "whatever the typo, what both files have is once in every trial and fix" (
   for at, line in lines_of(parts, side) {
     var files = Side.all.map(own => lines_of(parts, own))
     files[Int(side)][at] = typo.made_in(line)
-    compared = comparison.compare(format, files[0].join("\n") + "\n", files[1].join("\n") + "\n")
-      else continue
+    compared = comparison.compare(
+      format,
+      files[0].join("\n") + "\n",
+      files[1].join("\n") + "\n",
+      Edition.latest(),
+    ) else continue
     count = compared.differences.size
     for blamed in 0..count {
       for is_fix in [false, true] {

@@ -1,7 +1,8 @@
 // Reads a YAML document that's a mapping or a list. Each mapping or list with dashes inside it is a
 // section, and any other value, such as a list in brackets or a block of text, is one setting.
+import ./edition { Edition }
 import ./meaning
-import ./outline { Block, Entry, Line, Lists, entry_of_lines, join_lines, skip_comments }
+import ./outline { Block, Entry, Line, entry_of_lines, join_lines, skip_comments }
 
 pub const comment_marks = "#"
 
@@ -9,11 +10,11 @@ pub const comment_marks = "#"
 const max_depth = 100
 
 // Reads a file as the hunts that take lists whole always have. It has to be one mapping.
-pub fn read_with_whole_lists(source: [u8]) -> Block? {
+pub fn read_with_whole_lists(source: [u8], edition: Edition) -> Block? {
   lines = outline.split_lines(source)
   first = skip_comments(lines, 0, comment_marks)
   has_marker = lines.get(first) is some(line) and line.text.trim_end() == "---"
-  read_block(lines, if has_marker { first + 1 } else { first }, [], 0, :whole)
+  read_block(lines, if has_marker { first + 1 } else { first }, [], 0, edition)
 }
 
 // The lines before `from` open the block. Returns none if the rest aren't a mapping or a list.
@@ -22,7 +23,7 @@ pub fn read_block(
   from: Size,
   properties: [u8],
   depth: Size,
-  lists: Lists,
+  edition: Edition,
 ) -> Block? {
   if depth > max_depth { return none }
 
@@ -30,26 +31,26 @@ pub fn read_block(
   indent = (try lines.get(first)).indent()
 
   // An anchor or a tag may have a line of its own.
-  if lists is :by_item
+  if edition.compares_items
       and properties.is_empty()
       and properties_in(lines[first].text) is some(own)
       and not own.ends_with(":") {
-    return read_block(lines, first + 1, own, depth, lists)
+    return read_block(lines, first + 1, own, depth, edition)
   }
 
-  is_list = lists is :by_item and is_item(lines[first].text.trim())
+  is_list = edition.compares_items and is_item(lines[first].text.trim())
   var entries = List<Entry>(), at = first
   loop {
     start = skip_comments(lines, at, comment_marks)
     if start == lines.size { break }
     if lines[start].indent() != indent { return none }
 
-    end = start + line_count_of_entry(lines[start..], lists)
+    end = start + line_count_of_entry(lines[start..], edition)
     (lead, body) = (lines[at..start], lines[start..end])
     entry = if is_list {
-      read_item(lead, body, depth)
+      read_item(lead, body, depth, edition)
     } else {
-      read_setting(lead, body, depth, lists)
+      read_setting(lead, body, depth, edition)
     }
 
     entries.push(try entry)
@@ -76,10 +77,10 @@ pub fn read_block(
   }
 }
 
-fn read_setting(lead: [Line], body: [Line], depth: Size, lists: Lists) -> Entry? {
-  if lists is :by_item and is_only_a_value(body[0].text.trim()) { return none }
+fn read_setting(lead: [Line], body: [Line], depth: Size, edition: Edition) -> Entry? {
+  if edition.compares_items and is_only_a_value(body[0].text.trim()) { return none }
   (name, value_start) = try split_key(body[0].text)
-  read_entry(name, lead, body, value_start, depth, lists)
+  read_entry(name, lead, body, value_start, depth, edition)
 }
 
 // Returns true for a line such as `"a\": b"` or `&v {a: b}`, in which `split_key` would find a key.
@@ -87,20 +88,20 @@ fn is_only_a_value(text: [u8]) -> Bool {
   text[0] is '"' | '\'' | '&' | '!' and meaning.read(text) is not none
 }
 
-fn read_item(lead: [Line], body: [Line], depth: Size) -> Entry? {
+fn read_item(lead: [Line], body: [Line], depth: Size, edition: Edition) -> Entry? {
   line = body[0].text
   if not is_item(line.trim()) { return none }
 
   dash = body[0].indent()
   value_start = line.size - line[dash + 1..].trim_start().size
-  var item = read_entry("", lead, body, value_start, depth, :by_item)
+  var item = read_entry("", lead, body, value_start, depth, edition)
 
   // A block that begins beside the dash is read as if that were a space, so that any of its entries
   // can come first.
   if properties_in(line[value_start..]) is none {
     undashed = concat([line[..dash], " ", line[dash + 1..]])
     lines = [Line { text: undashed, ending: body[0].ending }] + body[1..]
-    item.block = read_block(lines, 0, [], depth + 1, :by_item)
+    item.block = read_block(lines, 0, [], depth + 1, edition)
     if edit item.block is some(block) { block.dash = dash }
   }
 
@@ -115,11 +116,11 @@ fn read_entry(
   body: [Line],
   value_start: Size,
   depth: Size,
-  lists: Lists,
+  edition: Edition,
 ) -> Entry {
   entry = entry_of(name, lead, body, value_start)
   properties = properties_in(body[0].text[value_start..]) else return entry
-  Entry { ..entry, block: read_block(body, 1, properties, depth + 1, lists) }
+  Entry { ..entry, block: read_block(body, 1, properties, depth + 1, edition) }
 }
 
 // Makes an entry of these lines, without looking for a block inside it.
@@ -145,7 +146,7 @@ pub fn properties_in(rest: [u8]) -> [u8]? {
 // An entry takes the lines below it that are indented further, and a setting takes the items of a
 // list, which needn't be. It takes the blank lines after those only if they may be part of its
 // value.
-fn line_count_of_entry(lines: [Line], lists: Lists) -> Size {
+fn line_count_of_entry(lines: [Line], edition: Edition) -> Size {
   indent = lines[0].indent()
   takes_items = not is_item(lines[0].text.trim())
   var count = 1
@@ -165,7 +166,8 @@ fn line_count_of_entry(lines: [Line], lists: Lists) -> Size {
     if not lines[at].text.trim().is_empty() { break }
 
     // Spaces that reach past the margin are text.
-    has_text = lists is :by_item and text.margin is some(margin) and lines[at].text.size > margin
+    has_text =
+      edition.compares_items and text.margin is some(margin) and lines[at].text.size > margin
     if has_text or text.header.has('+') { count = at + 1 }
   }
 

@@ -1,8 +1,8 @@
 import ./formats { Format }
 import ./helpers { sketch }
 
-fn sketch_of(source: Str, lists: Lists = :by_item) -> Text? {
-  sketch(try Format.yaml.read_one(source, lists, :revised))
+fn sketch_of(source: Str, edition: Edition = Edition.latest()) -> Text? {
+  sketch(try Format.yaml.read_one(source, edition))
 }
 
 test "mappings are sections" {
@@ -11,7 +11,7 @@ test "mappings are sections" {
 }
 
 test "a block of text is one setting, and so is a list in an old hunt" {
-  expect sketch_of("l:\n- a: 1\n# note\n- b\nm:\n  - c: 1\n", :whole)
+  expect sketch_of("l:\n- a: 1\n# note\n- b\nm:\n  - c: 1\n", :first)
     == "l=\n- a: 1\n# note\n- b m=\n  - c: 1"
   expect sketch_of("t: |\n  a: 1\n\n  # kept\nb: 2") == "t=|\n  a: 1\n\n  # kept\n b=2"
 }
@@ -25,6 +25,6 @@ test "lists with dashes are sections, and so are the mappings and lists that are
 test "other kinds of file are refused" {
   source =
     each("", "a=b: c\n", "[db]\na: 1\n", "  a: 1\nb: 2\n", "- a\nb: 1\n", "a: 1\n---\na: 2\n")
-  expect sketch_of(source, each(Lists.all)) is none
-  expect sketch_of("- a\n", :whole) is none
+  expect sketch_of(source, each(Edition.all)) is none
+  expect sketch_of("- a\n", :first) is none
 }

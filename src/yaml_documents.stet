@@ -1,5 +1,6 @@
 // Cuts a YAML file into its documents. The markers between them are their leads.
 import ./anchors { marker_of }
+import ./edition { Edition }
 import ./meaning
 import ./outline { Block, Entry, Line, join_lines, skip_comments }
 import ./yaml { comment_marks }
@@ -7,14 +8,16 @@ import ./yaml { comment_marks }
 const marker = "---"
 
 // The documents are a level of their own only if either file has several.
-pub fn read_both(working: [u8], broken: [u8]) -> (Block, Block)? {
-  (ours, theirs) = (try read_all(working), try read_all(broken))
+pub fn read_both(working: [u8], broken: [u8], edition: Edition) -> (Block, Block)? {
+  (ours, theirs) = (try read_all(working, edition), try read_all(broken, edition))
   if version_of(ours) != version_of(theirs) { return none }
   if ours.entries.size > 1 or theirs.entries.size > 1 { return (ours, theirs) }
   (try only_document(ours), try only_document(theirs))
 }
 
-pub fn read_single(source: [u8]) -> Block? { only_document(try read_all(source)) }
+pub fn read_single(source: [u8], edition: Edition) -> Block? {
+  only_document(try read_all(source, edition))
+}
 
 fn only_document(take file: Block) -> Block? {
   if file.entries.size != 1 { return none }
@@ -31,11 +34,11 @@ fn version_of(file: Block) -> List<u8>? {
 
 fn is_version(line: Line) -> Bool { line.text.starts_with("%YAML ") }
 
-pub fn read_all(source: [u8]) -> Block? {
+pub fn read_all(source: [u8], edition: Edition) -> Block? {
   lines = anchors.logical_lines(source)
   var file = Block { kind: :documents }, at = 0
   for (start, end) in find_documents(lines) {
-    file.entries.push(try read_document(lines[at..start], lines[start..end]))
+    file.entries.push(try read_document(lines[at..start], lines[start..end], edition))
     at = end
   }
 
@@ -77,7 +80,7 @@ fn has_more_than_marker(line: Line) -> Bool {
   line.text[marker.size..].trim().first() is some(first) and first != '#'
 }
 
-fn read_document(lead: [Line], lines: [Line]) -> Entry? {
+fn read_document(lead: [Line], lines: [Line], edition: Edition) -> Entry? {
   // A directive would have to move with the document below it.
   if lines.any(line => is_version(line) or line.text.starts_with("%TAG ")) { return none }
   if marker_of(lines[0]) == :end { return none }
@@ -88,7 +91,7 @@ fn read_document(lead: [Line], lines: [Line]) -> Entry? {
 
   first = skip_comments(body, 0, comment_marks)
   may_be_block = not follows_marker or yaml.properties_in(body[0].text) is not none
-  block = if may_be_block { yaml.read_block(body, first, [], 0, :by_item) } else { none }
+  block = if may_be_block { yaml.read_block(body, first, [], 0, edition) } else { none }
   if block is none and not is_one_value(body[first..]) { return none }
 
   var document = yaml.entry_of("", [], body, 0)

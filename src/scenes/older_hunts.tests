@@ -11,9 +11,9 @@ import ./steps {
 
 with scenarios
 
-// The first versions saved only the format. Later ones added "lists", and then "rules".
-fn with_whole_lists(format: Str) -> Text { "\"format\":\"{format}\"" }
-const ini_by_item = `"format":"ini","lists":"by_item"`
+// A hunt of the first edition has only a format, and one of the second has "lists" too.
+fn first_edition(format: Str) -> Text { "\"format\":\"{format}\"" }
+const second_edition_ini = `"format":"ini","lists":"by_item"`
 
 // Writes hunt.json for the scene's two files. `reading` has the fields that say how they were read,
 // and each answer has the positions of its changes. By default, no differences are tied.
@@ -53,7 +53,7 @@ test "of two answers that a saved hunt has for one file, the later stands" {
 
     // Removing the first line makes the same file as removing the second.
     save_old_hunt(
-      with_whole_lists("lines"),
+      first_edition("lines"),
       ["line 1", "line 2", "line 3"],
       [("0,1,2", :failed), ("", :worked), ("0,1", :failed), ("0", earlier), ("1", later)],
     )
@@ -69,7 +69,7 @@ test "of two answers that a saved hunt has for one file, the later stands" {
 test "a hunt that took a list as one setting carries on so" {
   with_pair("{working_environment}z: 1\n", "{broken_environment}z: 2\n", () => {
     save_old_hunt(
-      with_whole_lists("yaml"),
+      first_edition("yaml"),
       ["web.environment", "z"],
       [("0,1", :failed), ("", :worked), ("0", :worked)],
     )
@@ -87,7 +87,7 @@ test "a hunt that took a list as one setting carries on so" {
 test "the fix of such a hunt takes back the whole list, and a new hunt's just the item" {
   with_pair("l:\n- A=1\n- B=1\nz: 1\n", "l:\n- A=2\n- B=2\nz: 2\n", () => {
     save_old_hunt(
-      with_whole_lists("yaml"),
+      first_edition("yaml"),
       ["l", "z"],
       [("0,1", :failed), ("", :worked), ("0", :failed)],
     )
@@ -101,7 +101,7 @@ test "the fix of such a hunt takes back the whole list, and a new hunt's just th
 test "a hunt that compared documents by lines carries on so" {
   with_pair(working_manifests, broken_manifests, () => {
     save_old_hunt(
-      with_whole_lists("lines"),
+      first_edition("lines"),
       [
         "line 1", "line 2", "line 3", "line 4", "line 13", "new line 10", "new line 11",
         "new line 12", "new line 13", "new line 14", "new line 15", "new line 16", "new line 17",
@@ -119,7 +119,7 @@ test "a hunt that compared documents by lines carries on so" {
 
 test "an earlier hunt carries on with the same trials" {
   with_pair("a=1\nb=1\n", "a=2\nb=2\n", () => {
-    save_old_hunt(ini_by_item, ["a", "b"], [("0,1", :failed), ("", :worked)])
+    save_old_hunt(second_edition_ini, ["a", "b"], [("0,1", :failed), ("", :worked)])
     program = launch()
     expect screen(program).contains("Trial 3") and trial() == "a=2\nb=1\n"
     quit(program)
@@ -128,7 +128,7 @@ test "an earlier hunt carries on with the same trials" {
 
 test "an earlier hunt that cut names at a colon carries on so" {
   with_pair("Db:Host=a\n", "Db:Timeout=0\nDb:Host=b\n", () => {
-    save_old_hunt(ini_by_item, ["Db", "Db#2"], [("0,1", :failed), ("", :worked)])
+    save_old_hunt(second_edition_ini, ["Db", "Db#2"], [("0,1", :failed), ("", :worked)])
 
     // The second run reads what the first has saved.
     for _ in 0..2 {
@@ -142,7 +142,7 @@ test "an earlier hunt that cut names at a colon carries on so" {
 test "an earlier hunt's answers still stand for lines with their own endings" {
   with_pair("MODE=prod\n", "MODE=prod\r\nDELAY=0\r\n", () => {
     save_old_hunt(
-      ini_by_item,
+      second_edition_ini,
       ["DELAY", "(layout)"],
       [("0,1", :failed), ("", :worked), ("0", :failed)],
     )
@@ -153,7 +153,7 @@ test "an earlier hunt's answers still stand for lines with their own endings" {
 
 test "an earlier hunt that split a stretch is refused, and left as it was" {
   with_pair("A=1\nB=1\n", "A=2\n B=1\n", () => {
-    save_old_hunt(ini_by_item, ["A", "B"], [("0,1", :failed), ("", :worked), ("0", :failed)])
+    save_old_hunt(second_edition_ini, ["A", "B"], [("0,1", :failed), ("", :worked), ("0", :failed)])
     earlier = read_file("hunt/hunt.json")
     expect refusal("good bad trial").contains("To start another")
     expect fix_refusal("fixed").contains("To start another") and read_file("fixed") is none
