@@ -1,5 +1,5 @@
 // The state of the interface, and what the user can do to it.
-import ./desk { Cause, Desk, Found, Places, Trouble, UnfitTrialFile }
+import ./desk { Cause, Desk, Found, Places, Trouble, Unfit }
 import ./groups { Groups }
 import ./hunt { Hunt }
 import ./trials { Verdict }
@@ -90,7 +90,11 @@ pub fn App.answer(edit self, verdict: Verdict) {
     return @warn("Not recorded, since this trial isn't in {@trial_name}. Press t to write it.")
   }
 
-  is_intact = @desk.is_trial_file_intact() catch e {
+  is_intact = {
+    @desk.places.check_folder()
+    @desk.places.check_trial_file()
+    @desk.is_trial_file_intact()
+  } catch e {
     if e is Cause(:lost_folder) { return @warn_of_lost_folder() }
     return @warn("Not recorded, since the trial file can't be checked: {e}")
   }
@@ -102,15 +106,13 @@ pub fn App.answer(edit self, verdict: Verdict) {
 pub fn App.confirm_doubted(edit self) {
   claim ((old @doubted) is some(verdict) and @desk.hunt.is_answer_to(old @desk.hunt, verdict))
     or (@desk.hunt == old @desk.hunt
-      and (was_stopped()
-        or (old @doubted) is none
-        or Places.check_trial_file failed UnfitTrialFile(_)))
+      and (was_stopped() or (old @doubted) is none or Places.check_trial_file failed Unfit(_)))
 
   verdict = @doubted.take() else return
 
   // A trial file that just can't be reached is reported when the next trial is written.
   @desk.places.check_trial_file() catch e {
-    if e is UnfitTrialFile(unfit) { return @warn("Not recorded: {unfit}") }
+    if e is Unfit(unfit) { return @warn("Not recorded: {unfit}") }
   }
 
   @record(verdict)

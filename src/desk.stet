@@ -43,6 +43,13 @@ pub Cause is Shown {
   }
 }
 
+// Turns any failure of the work into a Cause.
+pub fn with_cause<T>(work: fn() -> T fails Cause | Unfit | io.Error) -> T {
+  work() catch e {
+    fail if e is Cause(cause) { cause } else { Cause.other("{e}") }
+  }
+}
+
 // Says that the folder's name was found to lead to the folder that's locked.
 pub spec fn Places.was_found_locked(self) -> Bool {
   any io.stat(path) returned found {
@@ -53,7 +60,7 @@ pub spec fn Places.was_found_locked(self) -> Bool {
 }
 
 // Once the name leads elsewhere, another run may have a hunt there, and may own the trial file.
-fn Places.check_folder(self) {
+pub fn Places.check_folder(self) {
   claim if succeeds { @was_found_locked() }
 
   now = io.stat(@folder) else fail Cause.lost_folder
@@ -93,60 +100,55 @@ fn Places.is_kept_copy(self, file: Path) -> Bool {
   false
 }
 
-pub table UnfitTrialFile | reason: Str {
-  not_ordinary           | "TRIAL has to be an ordinary file"
-  needed                 | "TRIAL is overwritten, so it can't be WORKING, BROKEN or hunt.json"
-  kept_copy              | "TRIAL is overwritten, so it can't be a copy that the hunt has kept"
-}
+// The two files that the user names to be overwritten.
+pub type Output = trial | fix
 
-pub UnfitTrialFile is Shown {
-  fn text(self) -> Text { @reason }
-}
+pub type Unfit = needed(Output) | kept_copy(Output) | not_ordinary | in_use
 
-// Fails unless the trial file, wherever it leads just now, is safe to read and overwrite.
-pub fn Places.check_trial_file(self) {
-  claim if succeeds { @was_no_copy(@trial_file) }
-  claim if succeeds {
-    every other in [@working, @broken, @hunt_file()] {
-      io.is_same_file(@trial_file, other) returned false
+pub Unfit is Shown {
+  fn text(self) -> Text {
+    match self {
+      :needed(:trial) => "TRIAL is overwritten, so it can't be WORKING, BROKEN or hunt.json"
+      :needed(:fix) => "FILE is overwritten, so it can't be WORKING, BROKEN or hunt.json"
+      :kept_copy(:trial) => "TRIAL is overwritten, so it can't be a copy that the hunt has kept"
+      :kept_copy(:fix) => "FILE is overwritten, so it can't be a copy that was kept of TRIAL"
+      :not_ordinary => "TRIAL has to be an ordinary file"
+      :in_use => "FILE can't be TRIAL while the hunt is open"
     }
   }
+}
+
+// Says that this file was found not to be a configuration, the saved hunt or a kept copy.
+pub spec fn Places.was_found_overwritable(self, file: Path) -> Bool {
+  @was_no_copy(file) and every other in [@working, @broken, @hunt_file()] {
+    io.is_same_file(file, other) returned false
+  }
+}
+
+// Fails if the file, wherever it leads just now, is one that the hunt must never overwrite.
+pub fn Places.check_overwritable(self, file: Path, output: Output) {
+  claim if succeeds { @was_found_overwritable(file) }
+
+  for other in [@working, @broken, @hunt_file()] {
+    if io.is_same_file(file, other) { fail Unfit.needed(output) }
+  }
+
+  if @is_kept_copy(file) { fail Unfit.kept_copy(output) }
+}
+
+// Fails unless the trial file is safe to read and overwrite.
+pub fn Places.check_trial_file(self) {
+  claim if succeeds { @was_found_overwritable(@trial_file) }
 
   // Reading a pipe or a device, to keep what it holds, might never end.
   if io.stat(@trial_file) is some(existing) and existing.kind is not :file {
-    fail UnfitTrialFile.not_ordinary
+    fail Unfit.not_ordinary
   }
 
-  for other in [@working, @broken, @hunt_file()] {
-    if io.is_same_file(@trial_file, other) { fail UnfitTrialFile.needed }
-  }
-
-  if @is_kept_copy(@trial_file) { fail UnfitTrialFile.kept_copy }
+  @check_overwritable(@trial_file, :trial)
 
   // The saved hunt may not exist yet, and `is_within` compares paths even then.
-  if io.is_within(@trial_file, @hunt_file()) { fail UnfitTrialFile.needed }
-}
-
-pub table UnfitFixedFile | reason: Str {
-  needed                 | "FILE is overwritten, so it can't be WORKING, BROKEN or hunt.json"
-  kept_copy              | "FILE is overwritten, so it can't be a copy that was kept of TRIAL"
-  in_use                 | "FILE can't be TRIAL while the hunt is open"
-}
-
-pub UnfitFixedFile is Shown {
-  fn text(self) -> Text { @reason }
-}
-
-fn Places.check_fixed_file(self, file: Path) {
-  claim if succeeds {
-    every other in [@working, @broken, @hunt_file()] { io.is_same_file(file, other) returned false }
-  }
-
-  for other in [@working, @broken, @hunt_file()] {
-    if io.is_same_file(file, other) { fail UnfitFixedFile.needed }
-  }
-
-  if @is_kept_copy(file) { fail UnfitFixedFile.kept_copy }
+  if io.is_within(@trial_file, @hunt_file()) { fail Unfit.needed(:trial) }
 }
 
 // `is_within` compares the paths even if the trial file is missing, or is just being replaced.
@@ -219,7 +221,11 @@ pub type Desk {
 spec fn Desk.was_put_up(self) -> Bool {
   @step.changes() is some(changes)
     and (was_read(@places.trial_file, @hunt.comparison.file_with(changes))
-      or write_trial_file(@places, @hunt.comparison.file_with(changes)) returned _)
+      or write_configuration(
+        @places,
+        @places.trial_file,
+        @hunt.comparison.file_with(changes),
+      ) returned _)
 }
 
 pub type Trouble =
@@ -286,15 +292,11 @@ pub fn Desk.move_to(edit self, take next: Hunt) -> Found {
   claim before Desk.replace_trial_file(_, _) { save_hunt returned _ }
   claim if succeeds { @is_written == (@step.changes() is not none) }
 
-  save_hunt(@places, next) catch e {
-    fail Trouble.not_saved(if e is Cause(cause) { cause } else { :other("{e}") })
-  }
+  with_cause(() => save_hunt(@places, next)) catch cause { fail Trouble.not_saved(cause) }
 
   previous = @step.changes()
   self = Desk.new(@places, next)
-  @replace_trial_file(previous) catch e {
-    fail Trouble.not_written(if e is Cause(cause) { cause } else { :other("{e}") })
-  }
+  @put_up_trial(previous)
 }
 
 fn save_hunt(places: Places, current: Hunt) {
@@ -324,10 +326,10 @@ pub fn Desk.answer(edit self, verdict: Verdict) -> Found {
   @move_to(next)
 }
 
-pub fn Desk.write_again(edit self) -> Found {
-  @replace_trial_file(none) catch e {
-    fail Trouble.not_written(if e is Cause(cause) { cause } else { :other("{e}") })
-  }
+pub fn Desk.write_again(edit self) -> Found { @put_up_trial(none) }
+
+fn Desk.put_up_trial(edit self, previous: Changes?) -> Found {
+  with_cause(() => @replace_trial_file(previous)) catch cause { fail Trouble.not_written(cause) }
 }
 
 // Returns true if the trial file is exactly what the step calls for.
@@ -339,8 +341,6 @@ pub fn Desk.is_trial_file_intact(self) -> Bool {
   }
 
   changes = @step.changes() else return false
-  @places.check_folder()
-  @places.check_trial_file()
   read_if_there(@places.trial_file) == @hunt.comparison.file_with(changes)
 }
 
@@ -349,29 +349,18 @@ fn Desk.replace_trial_file(edit self, previous: Changes?) -> Found {
   claim if succeeds and @step.changes() is not none { @is_written and @was_put_up() }
 
   // A run that has lost its folder writes nothing.
-  claim before write_trial_file(at, _, _) { at.was_found_locked() }
+  claim before write_configuration(at, _, _) { at.was_found_locked() }
   claim before keep_copy(at, _) { at.was_found_locked() }
 
-  // No write reaches a configuration or the saved hunt, however the links have changed.
-  claim before write_trial_file(at, _, _) { Places.check_trial_file(at) returned _ }
-
-  // Nor does one reach a copy that was kept.
-  claim before write_trial_file(at, _, _) { at.was_no_copy(at.trial_file) }
-
-  // What the file held is overwritten only if it's one of the hunt's own, or a copy has been saved.
-  claim before write_trial_file(_, _, _) {
-    last read_if_there((old self).places.trial_file) returned existing and match existing {
-      some(contents) =>
-        (old self).can_rebuild(contents, previous) or keep_copy(contents: contents) returned _
-      none => true
-    }
+  // No write reaches a configuration, the saved hunt or a kept copy, however the links have
+  // changed.
+  claim before write_configuration(at, to, _) {
+    to == at.trial_file and Places.check_trial_file(at) returned _ and at.was_found_overwritable(to)
   }
 
-  // Nor is a configuration overwritten there, unless its own file still has it or it has been kept.
-  claim before write_trial_file(_, _, _) {
+  claim before write_configuration(_, _, _) {
     last read_if_there((old self).places.trial_file) returned existing and match existing {
-      some(contents) =>
-        keep_copy(contents: contents) returned _ or (old self).has_original(contents)
+      some(contents) => is_safe_elsewhere((old self).places, (old self).hunt, contents, previous)
       none => true
     }
   }
@@ -379,15 +368,8 @@ fn Desk.replace_trial_file(edit self, previous: Changes?) -> Found {
   changes = @step.changes() else return :same
   wanted = @hunt.comparison.file_with(changes)
   @places.check_folder()
-  @places.check_trial_file()
-  existing = read_if_there(@places.trial_file)
-  found: Found = match existing {
-    some(contents) if contents == wanted => :same
-    some(contents) if @would_lose(contents, previous) => :kept(keep_copy(@places, contents))
-    else => :replaced
-  }
-
-  if found is not :same { write_trial_file(@places, wanted, is_new: existing is none) }
+  found = make_way(@places, @hunt, @places.trial_file, wanted, previous)
+  if found is not :same { write_configuration(@places, @places.trial_file, wanted) }
   @is_written = true
   found
 }
@@ -396,57 +378,76 @@ fn Desk.replace_trial_file(edit self, previous: Changes?) -> Found {
 // the trial file and that had to be kept, this returns the copy's name in the hunt's folder.
 pub fn Desk.write_fix(self, file: Path, remaining: [Bool]) -> Text? {
   claim if succeeds {
-    write_fixed_file(@places, file, @hunt.comparison.file_with(remaining)) returned _
+    write_configuration(@places, file, @hunt.comparison.file_with(remaining)) returned _
   }
 
-  // No write reaches a configuration, the saved hunt or a copy that was kept.
-  claim before write_fixed_file(_, to, _) { @places.was_no_copy(to) }
-  claim before write_fixed_file(_, to, _) { Places.check_fixed_file(@places, to) returned _ }
+  // No write reaches a configuration, the saved hunt or a kept copy.
+  claim before write_configuration(_, to, _) { @places.was_found_overwritable(to) }
 
-  // The trial file's contents are overwritten only if they can be made again, or have been kept.
-  claim before write_fixed_file(_, to, written) {
+  // Nothing that the trial file held is lost.
+  claim before write_configuration(_, to, written) {
     io.is_same_file(to, @places.trial_file) returned false
       or (last read_if_there(to) returned existing and match existing {
-        some(contents) => contents == written
-          or keep_copy(contents: contents) returned _
-          or (@can_rebuild(contents, none) and @has_original(contents))
+        some(contents) => contents == written or is_safe_elsewhere(@places, @hunt, contents, none)
         none => true
       })
   }
 
   wanted = @hunt.comparison.file_with(remaining)
-  @places.check_fixed_file(file)
+  @places.check_overwritable(file, :fix)
   if not @places.is_trial_file(file) {
-    write_fixed_file(@places, file, wanted)
+    write_configuration(@places, file, wanted)
     return none
   }
 
   // An open hunt's screen says what the trial file holds.
   _lock = io.lock("{@places.folder}/", 0s) catch io.Error { reason: :busy, .. } {
-    fail UnfitFixedFile.in_use
+    fail Unfit.in_use
   }
 
-  @places.check_trial_file()
-  kept: Text? = match read_if_there(file) {
-    some(contents) if contents != wanted and @would_lose(contents, none) =>
-      keep_copy(@places, contents)
-    else => none
-  }
-
-  write_fixed_file(@places, file, wanted)
-  kept
+  found = make_way(@places, @hunt, file, wanted, none)
+  write_configuration(@places, file, wanted)
+  if found is :kept(name) { name } else { none }
 }
 
-// Returns true if the trial file may be the only place that has these contents.
-fn Desk.would_lose(self, contents: [u8], previous: Changes?) -> Bool {
-  not @can_rebuild(contents, previous) or @is_last_copy(contents)
+// Gets the trial file ready to be given `wanted`, by checking it and keeping what would be lost.
+// `file` is the name that will be written. `previous` is a trial that may have had no answer.
+pub fn make_way(
+  places: Places,
+  current: Hunt,
+  file: Path,
+  wanted: [u8],
+  previous: Changes?,
+) -> Found {
+  places.check_trial_file()
+  contents = read_if_there(file) else return :replaced
+  if contents == wanted { return :same }
+  if can_rebuild(current, contents, previous)
+      and not is_last_copy(places, current.comparison.value, contents) {
+    return :replaced
+  }
+
+  :kept(keep_copy(places, contents))
+}
+
+// Says that a copy of these contents has been saved, or else that they're one of the hunt's own
+// files, and not a configuration that's gone from its place.
+pub spec fn is_safe_elsewhere(
+  places: Places,
+  current: Hunt,
+  contents: [u8],
+  previous: Changes?,
+) -> Bool {
+  keep_copy(contents: contents) returned _
+    or (can_rebuild(current, contents, previous)
+      and has_original(places, current.comparison.value, contents))
 }
 
 // Says that if this is one of the configurations, it has been read from that one's own file.
-spec fn Desk.has_original(self, contents: [u8]) -> Bool {
+spec fn has_original(places: Places, compared: Comparison, contents: [u8]) -> Bool {
   digest = comparison.digest(contents)
-  (digest != @hunt.comparison.working_digest or was_found(@places.working, contents))
-    and (digest != @hunt.comparison.broken_digest or was_found(@places.broken, contents))
+  (digest != compared.working_digest or was_found(places.working, contents))
+    and (digest != compared.broken_digest or was_found(places.broken, contents))
 }
 
 spec fn was_found(path: Path, contents: [u8]) -> Bool {
@@ -454,12 +455,12 @@ spec fn was_found(path: Path, contents: [u8]) -> Bool {
 }
 
 // Returns true for a configuration that's no longer in its own file, as after `mv WORKING TRIAL`.
-fn Desk.is_last_copy(self, contents: [u8]) -> Bool {
-  claim result or @has_original(contents)
+fn is_last_copy(places: Places, compared: Comparison, contents: [u8]) -> Bool {
+  claim result or has_original(places, compared, contents)
 
   digest = comparison.digest(contents)
-  (digest == @hunt.comparison.working_digest and not file_holds(@places.working, contents))
-    or (digest == @hunt.comparison.broken_digest and not file_holds(@places.broken, contents))
+  (digest == compared.working_digest and not file_holds(places.working, contents))
+    or (digest == compared.broken_digest and not file_holds(places.broken, contents))
 }
 
 // A file that can't be read is no help, and nor is a pipe, which has been read once already.
@@ -469,20 +470,20 @@ fn file_holds(path: Path, contents: [u8]) -> Bool {
   (io.stat(path)?.kind is some(:file) and io.read(path) == contents) catch _ { false }
 }
 
-fn Desk.can_rebuild(self, contents: [u8], previous: Changes?) -> Bool {
+fn can_rebuild(current: Hunt, contents: [u8], previous: Changes?) -> Bool {
   claim if result {
-    [@hunt.comparison.working_digest, @hunt.comparison.broken_digest].has(
+    [current.comparison.working_digest, current.comparison.broken_digest].has(
       comparison.digest(contents)
     )
-      or (previous is some(changes) and @hunt.comparison.file_with(changes) == contents)
-      or any trial in @hunt.trials { @hunt.comparison.file_with(trial.changes) == contents }
+      or (previous is some(changes) and current.comparison.file_with(changes) == contents)
+      or any trial in current.trials { current.comparison.file_with(trial.changes) == contents }
   }
 
-  if previous is some(changes) and @hunt.comparison.file_with(changes) == contents { return true }
+  if previous is some(changes) and current.comparison.file_with(changes) == contents { return true }
   digest = comparison.digest(contents)
-  digest == @hunt.comparison.working_digest
-    or digest == @hunt.comparison.broken_digest
-    or @hunt.trials.any(trial => @hunt.comparison.file_with(trial.changes) == contents)
+  digest == current.comparison.working_digest
+    or digest == current.comparison.broken_digest
+    or current.trials.any(trial => current.comparison.file_with(trial.changes) == contents)
 }
 
 // Returns the copy's name in the hunt's folder.
@@ -494,24 +495,16 @@ fn keep_copy(places: Places, contents: [u8]) -> Text {
   name
 }
 
-fn write_trial_file(places: Places, contents: [u8], is_new: Bool) {
-  claim if succeeds {
-    io.save(places.trial_file, contents) returned _
-      or io.save_private(places.trial_file, contents) returned _
-  }
-
-  places.save_configuration(places.trial_file, contents, is_new)
-}
-
-fn write_fixed_file(places: Places, file: Path, contents: [u8]) {
+// Writes a trial or a fix. A file that's there already keeps its permissions.
+fn write_configuration(places: Places, file: Path, contents: [u8]) {
   claim if succeeds {
     io.save(file, contents) returned _ or io.save_private(file, contents) returned _
   }
 
-  places.save_configuration(file, contents, is_new: io.stat(file) is none)
-}
-
-// A file that's there already keeps its permissions.
-fn Places.save_configuration(self, file: Path, contents: [u8], is_new: Bool) {
-  if is_new and @is_private { io.save_private(file, contents) } else { io.save(file, contents) }
+  is_new = io.stat(file) is none
+  if is_new and places.is_private {
+    io.save_private(file, contents)
+  } else {
+    io.save(file, contents)
+  }
 }

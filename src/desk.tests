@@ -153,7 +153,7 @@ test "a new fixed file is private just if a trial file would be, and an old one 
 test "a fix isn't written through a link to a configuration or the saved hunt" {
   desk = started_desk()
   file_details.make_symlink(each("good", "bad", "hunt/hunt.json"), "fixed")
-  expect desk.write_fix("fixed", remaining) fails UnfitFixedFile.needed
+  expect desk.write_fix("fixed", remaining) fails Unfit.needed(:fix)
   expect io.read("good") == working and io.read("bad") == broken and desk.saved_answers() == 0
 }
 

@@ -53,13 +53,11 @@ claim never uses files except [
   io.lock,
   desk.save_hunt,
   desk.keep_copy,
-  desk.write_trial_file,
-  desk.write_fixed_file,
+  desk.write_configuration,
 ]
 
 // Nothing gets round the checks that come before a write.
-claim never uses desk.write_trial_file except [Desk.replace_trial_file]
-claim never uses desk.write_fixed_file except [Desk.write_fix]
+claim never uses desk.write_configuration except [Desk.replace_trial_file, Desk.write_fix]
 claim never uses Desk.write_fix except [give_fix]
 
 // Nothing gets round App's claims, by changing a copy of its desk or by making another App.
@@ -81,7 +79,7 @@ fn main() -> u8 {
       saved.Mismatch(mismatch) => "can't use the hunt in {folder_name(options)}: {mismatch.reason}."
         + " To start another, name a new folder with --hunt"
       declared.UnknownSetting(unknown) => "--together: no setting called \"{unknown.pattern}\" was found, with the files read as {unknown.format.title}"
-      desk.UnfitTrialFile(unfit) => unfit.reason
+      desk.Unfit(unfit) => "{unfit}"
       fix.NoResult(lack) => "can't write a fix: {lack.reason}"
       desk.Trouble(:not_saved(problem)) => "can't save the hunt: {problem}"
       desk.Trouble(:not_written(problem)) => "can't write the trial: {problem}"
