@@ -1,7 +1,9 @@
 // The state of the interface, and what the user can do to it.
-import ./desk { Cause, Desk, Found, Places, Trouble, Unfit }
+import ./copies { Found }
+import ./desk { Desk, Trouble }
 import ./groups { Groups }
 import ./hunt { Hunt }
+import ./places { Cause, Places, Unfit }
 import ./trials { Verdict }
 import ./typing { Typing }
 

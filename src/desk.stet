@@ -1,192 +1,14 @@
 // A hunt together with its files. Every change to a hunt goes through here, so that it's saved
 // before it's shown, and the trial file follows it.
-import file_details
-import io
 import ./comparison { Comparison }
+import ./copies { Found, is_safe_elsewhere, make_way }
 import ./evidence { Evidence }
 import ./groups { Changes }
 import ./hunt { Hunt, Progress }
-import ./saved { SavedHunt }
+import ./places { Cause, Places, with_cause }
 import ./search { Step }
+import ./storage { read_if_there, save_hunt, was_read, write_configuration }
 import ./trials { Verdict }
-
-pub data Places {
-  working: Path,
-  broken: Path,
-  trial_file: Path,
-  folder: Path,
-  // Whether a trial file or a fixed file that has to be created is for its owner alone.
-  is_private: Bool = false,
-  // The folder that this run has locked. Another may since have taken its name.
-  locked: FolderId? = none,
-}
-
-pub data FolderId { device: Int, inode: Int }
-
-// The lock keeps the folder open, so no other can be given its id for as long as that lasts.
-pub fn Places.lock(edit self) -> io.Lock {
-  lock = io.lock("{@folder}/", 0s)
-  details = file_details.metadata_of(lock.file)
-  @locked = FolderId { device: details.device, inode: details.inode }
-  lock
-}
-
-// Why a file couldn't be saved or checked. Only a lost folder isn't worth another try.
-pub type Cause = lost_folder | other(Text)
-
-pub Cause is Shown {
-  fn text(self) -> Text {
-    match self {
-      :lost_folder => "the hunt's folder has been removed, moved or replaced"
-      :other(reason) => reason
-    }
-  }
-}
-
-// Turns any failure of the work into a Cause.
-pub fn with_cause<T>(work: fn() -> T fails Cause | Unfit | io.Error) -> T {
-  work() catch e {
-    fail if e is Cause(cause) { cause } else { Cause.other("{e}") }
-  }
-}
-
-// Says that the folder's name was found to lead to the folder that's locked.
-pub spec fn Places.was_found_locked(self) -> Bool {
-  any io.stat(path) returned found {
-    path == @folder
-      and found is some(now)
-      and @locked == FolderId { device: now.device, inode: now.inode }
-  }
-}
-
-// Once the name leads elsewhere, another run may have a hunt there, and may own the trial file.
-pub fn Places.check_folder(self) {
-  claim if succeeds { @was_found_locked() }
-
-  now = io.stat(@folder) else fail Cause.lost_folder
-  if @locked != (FolderId { device: now.device, inode: now.inode }) { fail Cause.lost_folder }
-}
-
-pub fn Places.hunt_file(self) -> Path { "{@folder}/hunt.json" }
-
-// In the hunt's folder, this begins the name of each copy of what the trial file held.
-const copy_prefix = "replaced-"
-
-fn Places.copy_file(self, name: Str) -> Path { "{@folder}/{name}" }
-
-// Says that this file was found not to be any of the kept copies.
-spec fn Places.was_no_copy(self, file: Path) -> Bool {
-  (any io.list_names(listed) returned names {
-    listed == @folder and every name in names {
-      not name.starts_with(copy_prefix) or io.is_same_file(file, @copy_file(name)) returned false
-    }
-  })
-    or any io.list_names(listed) failed problem { listed == @folder and problem.reason is :missing }
-}
-
-fn Places.is_kept_copy(self, file: Path) -> Bool {
-  claim if succeeds and not result { @was_no_copy(file) }
-
-  // A new hunt has no folder yet.
-  names = io.list_names(@folder) catch io.Error { reason: :missing, .. } { return false }
-  for at, name in names {
-    invariant every done in names[..at] {
-      not done.starts_with(copy_prefix) or io.is_same_file(file, @copy_file(done)) returned false
-    }
-
-    if name.starts_with(copy_prefix) and io.is_same_file(file, @copy_file(name)) { return true }
-  }
-
-  false
-}
-
-// The two files that the user names to be overwritten.
-pub type Output = trial | fix
-
-pub type Unfit = needed(Output) | kept_copy(Output) | not_ordinary | in_use
-
-pub Unfit is Shown {
-  fn text(self) -> Text {
-    match self {
-      :needed(:trial) => "TRIAL is overwritten, so it can't be WORKING, BROKEN or hunt.json"
-      :needed(:fix) => "FILE is overwritten, so it can't be WORKING, BROKEN or hunt.json"
-      :kept_copy(:trial) => "TRIAL is overwritten, so it can't be a copy that the hunt has kept"
-      :kept_copy(:fix) => "FILE is overwritten, so it can't be a copy that was kept of TRIAL"
-      :not_ordinary => "TRIAL has to be an ordinary file"
-      :in_use => "FILE can't be TRIAL while the hunt is open"
-    }
-  }
-}
-
-// Says that this file was found not to be a configuration, the saved hunt or a kept copy.
-pub spec fn Places.was_found_overwritable(self, file: Path) -> Bool {
-  @was_no_copy(file) and every other in [@working, @broken, @hunt_file()] {
-    io.is_same_file(file, other) returned false
-  }
-}
-
-// Fails if the file, wherever it leads just now, is one that the hunt must never overwrite.
-pub fn Places.check_overwritable(self, file: Path, output: Output) {
-  claim if succeeds { @was_found_overwritable(file) }
-
-  for other in [@working, @broken, @hunt_file()] {
-    if io.is_same_file(file, other) { fail Unfit.needed(output) }
-  }
-
-  if @is_kept_copy(file) { fail Unfit.kept_copy(output) }
-}
-
-// Fails unless the trial file is safe to read and overwrite.
-pub fn Places.check_trial_file(self) {
-  claim if succeeds { @was_found_overwritable(@trial_file) }
-
-  // Reading a pipe or a device, to keep what it holds, might never end.
-  if io.stat(@trial_file) is some(existing) and existing.kind is not :file {
-    fail Unfit.not_ordinary
-  }
-
-  @check_overwritable(@trial_file, :trial)
-
-  // The saved hunt may not exist yet, and `is_within` compares paths even then.
-  if io.is_within(@trial_file, @hunt_file()) { fail Unfit.needed(:trial) }
-}
-
-// `is_within` compares the paths even if the trial file is missing, or is just being replaced.
-fn Places.is_trial_file(self, file: Path) -> Bool {
-  io.is_same_file(file, @trial_file) or io.is_within(file, @trial_file)
-}
-
-// Returns none if no hunt has been saved there.
-pub fn Places.load(self) -> SavedHunt? {
-  claim if succeeds {
-    any read_if_there(path) returned found {
-      path == @hunt_file() and match found {
-        some(bytes) => result == saved.decode(bytes)
-        none => result is none
-      }
-    }
-  }
-
-  saved.decode(try read_if_there(@hunt_file()))
-}
-
-// A file that can't be read isn't taken for a missing one, which would then be overwritten.
-fn read_if_there(path: Path) -> List<u8>? {
-  claim if succeeds {
-    match result {
-      some(contents) => any io.read(from, _) returned bytes { from == path and bytes == contents }
-      none => any io.read(from, _) failed problem { from == path and problem.reason is :missing }
-    }
-  }
-
-  io.read(path) catch io.Error { reason: :missing, .. } { return none }
-}
-
-spec fn was_read(path: Path, contents: [u8]) -> Bool {
-  any read_if_there(from) returned found {
-    from == path and found is some(bytes) and bytes == contents
-  }
-}
 
 pub type Desk {
   pub readonly places: Places,
@@ -231,10 +53,6 @@ spec fn Desk.was_put_up(self) -> Bool {
 pub type Trouble =
   | not_saved(Cause)    // Nothing has changed.
   | not_written(Cause)  // The hunt has moved on, and the trial file hasn't.
-
-// What a write found in the trial file. If this hunt couldn't make that again, it's `kept` in a
-// file of that name in the hunt's folder.
-pub type Found = same | replaced | kept(Text)
 
 // This touches no file.
 pub fn Desk.new(take places: Places, take current: Hunt) -> Desk {
@@ -299,17 +117,6 @@ pub fn Desk.move_to(edit self, take next: Hunt) -> Found {
   @put_up_trial(previous)
 }
 
-fn save_hunt(places: Places, current: Hunt) {
-  claim succeeds == io.save returned _
-  claim before io.save(_, _, _) { places.was_found_locked() }
-  claim before io.save(path, bytes, is_durable) {
-    is_durable and path == places.hunt_file() and bytes == saved.encode(current)
-  }
-
-  places.check_folder()
-  io.save(places.hunt_file(), saved.encode(current))
-}
-
 pub fn Desk.answer(edit self, verdict: Verdict) -> Found {
   require @step is :ask(_) and @is_written
 
@@ -350,7 +157,7 @@ fn Desk.replace_trial_file(edit self, previous: Changes?) -> Found {
 
   // A run that has lost its folder writes nothing.
   claim before write_configuration(at, _, _) { at.was_found_locked() }
-  claim before keep_copy(at, _) { at.was_found_locked() }
+  claim before copies.keep_copy(at, _) { at.was_found_locked() }
 
   // No write reaches a configuration, the saved hunt or a kept copy, however the links have
   // changed.
@@ -372,139 +179,4 @@ fn Desk.replace_trial_file(edit self, previous: Changes?) -> Found {
   if found is not :same { write_configuration(@places, @places.trial_file, wanted) }
   @is_written = true
   found
-}
-
-// Gives `file` the configuration that has the remaining changes, in place of what it held. If it's
-// the trial file and that had to be kept, this returns the copy's name in the hunt's folder.
-pub fn Desk.write_fix(self, file: Path, remaining: [Bool]) -> Text? {
-  claim if succeeds {
-    write_configuration(@places, file, @hunt.comparison.file_with(remaining)) returned _
-  }
-
-  // No write reaches a configuration, the saved hunt or a kept copy.
-  claim before write_configuration(_, to, _) { @places.was_found_overwritable(to) }
-
-  // Nothing that the trial file held is lost.
-  claim before write_configuration(_, to, written) {
-    io.is_same_file(to, @places.trial_file) returned false
-      or (last read_if_there(to) returned existing and match existing {
-        some(contents) => contents == written or is_safe_elsewhere(@places, @hunt, contents, none)
-        none => true
-      })
-  }
-
-  wanted = @hunt.comparison.file_with(remaining)
-  @places.check_overwritable(file, :fix)
-  if not @places.is_trial_file(file) {
-    write_configuration(@places, file, wanted)
-    return none
-  }
-
-  // An open hunt's screen says what the trial file holds.
-  _lock = io.lock("{@places.folder}/", 0s) catch io.Error { reason: :busy, .. } {
-    fail Unfit.in_use
-  }
-
-  found = make_way(@places, @hunt, file, wanted, none)
-  write_configuration(@places, file, wanted)
-  if found is :kept(name) { name } else { none }
-}
-
-// Gets the trial file ready to be given `wanted`, by checking it and keeping what would be lost.
-// `file` is the name that will be written. `previous` is a trial that may have had no answer.
-pub fn make_way(
-  places: Places,
-  current: Hunt,
-  file: Path,
-  wanted: [u8],
-  previous: Changes?,
-) -> Found {
-  places.check_trial_file()
-  contents = read_if_there(file) else return :replaced
-  if contents == wanted { return :same }
-  if can_rebuild(current, contents, previous)
-      and not is_last_copy(places, current.comparison.value, contents) {
-    return :replaced
-  }
-
-  :kept(keep_copy(places, contents))
-}
-
-// Says that a copy of these contents has been saved, or else that they're one of the hunt's own
-// files, and not a configuration that's gone from its place.
-pub spec fn is_safe_elsewhere(
-  places: Places,
-  current: Hunt,
-  contents: [u8],
-  previous: Changes?,
-) -> Bool {
-  keep_copy(contents: contents) returned _
-    or (can_rebuild(current, contents, previous)
-      and has_original(places, current.comparison.value, contents))
-}
-
-// Says that if this is one of the configurations, it has been read from that one's own file.
-spec fn has_original(places: Places, compared: Comparison, contents: [u8]) -> Bool {
-  digest = comparison.digest(contents)
-  (digest != compared.working_digest or was_found(places.working, contents))
-    and (digest != compared.broken_digest or was_found(places.broken, contents))
-}
-
-spec fn was_found(path: Path, contents: [u8]) -> Bool {
-  any io.read(from, _) returned bytes { from == path and bytes == contents }
-}
-
-// Returns true for a configuration that's no longer in its own file, as after `mv WORKING TRIAL`.
-fn is_last_copy(places: Places, compared: Comparison, contents: [u8]) -> Bool {
-  claim result or has_original(places, compared, contents)
-
-  digest = comparison.digest(contents)
-  (digest == compared.working_digest and not file_holds(places.working, contents))
-    or (digest == compared.broken_digest and not file_holds(places.broken, contents))
-}
-
-// A file that can't be read is no help, and nor is a pipe, which has been read once already.
-fn file_holds(path: Path, contents: [u8]) -> Bool {
-  claim if result { was_found(path, contents) }
-
-  (io.stat(path)?.kind is some(:file) and io.read(path) == contents) catch _ { false }
-}
-
-fn can_rebuild(current: Hunt, contents: [u8], previous: Changes?) -> Bool {
-  claim if result {
-    [current.comparison.working_digest, current.comparison.broken_digest].has(
-      comparison.digest(contents)
-    )
-      or (previous is some(changes) and current.comparison.file_with(changes) == contents)
-      or any trial in current.trials { current.comparison.file_with(trial.changes) == contents }
-  }
-
-  if previous is some(changes) and current.comparison.file_with(changes) == contents { return true }
-  digest = comparison.digest(contents)
-  digest == current.comparison.working_digest
-    or digest == current.comparison.broken_digest
-    or current.trials.any(trial => current.comparison.file_with(trial.changes) == contents)
-}
-
-// Returns the copy's name in the hunt's folder.
-fn keep_copy(places: Places, contents: [u8]) -> Text {
-  claim if succeeds { io.save_private(_, contents) returned _ }
-
-  name = "{copy_prefix}{comparison.digest(contents)[..12]}"
-  io.save_private(places.copy_file(name), contents)
-  name
-}
-
-// Writes a trial or a fix. A file that's there already keeps its permissions.
-fn write_configuration(places: Places, file: Path, contents: [u8]) {
-  claim if succeeds {
-    io.save(file, contents) returned _ or io.save_private(file, contents) returned _
-  }
-
-  is_new = io.stat(file) is none
-  if is_new and places.is_private {
-    io.save_private(file, contents)
-  } else {
-    io.save(file, contents)
-  }
 }

@@ -1,7 +1,10 @@
 import file_details
+import io
 import system { FakeDisk }
+import ./fixed_file { write_fix }
 import ./groups { Groups }
 import ./helpers { comparison_of, locked_places }
+import ./places { Unfit }
 
 with Fs, Disk, FileInfo, FileControl = FakeDisk.new()
 
@@ -21,7 +24,9 @@ fn started_desk() -> Desk {
 }
 
 fn Desk.saved_answers(self) -> Size {
-  (@places.load() else panic("it isn't saved")).restore(@hunt.comparison.value).trials.size
+  (storage.load_hunt(@places) else panic("it isn't saved")).restore(
+    @hunt.comparison.value
+  ).trials.size
 }
 
 test "each answer is saved, and the trial file follows the hunt to its result" {
@@ -145,7 +150,7 @@ test "a new fixed file is private just if a trial file would be, and an old one 
     ("secret", 0o600),
   ]
   for (file, mode) in modes {
-    expect desk.write_fix(file, remaining) is none
+    expect write_fix(desk.places, desk.hunt, file, remaining) is none
     expect io.read(file) == fixed and file_details.metadata(file, true)?.mode == mode
   }
 }
@@ -153,7 +158,7 @@ test "a new fixed file is private just if a trial file would be, and an old one 
 test "a fix isn't written through a link to a configuration or the saved hunt" {
   desk = started_desk()
   file_details.make_symlink(each("good", "bad", "hunt/hunt.json"), "fixed")
-  expect desk.write_fix("fixed", remaining) fails Unfit.needed(:fix)
+  expect write_fix(desk.places, desk.hunt, "fixed", remaining) fails Unfit.needed(:fix)
   expect io.read("good") == working and io.read("bad") == broken and desk.saved_answers() == 0
 }
 
@@ -161,13 +166,13 @@ test "a fix that reaches the trial file by a link keeps the last copy of a confi
   desk = started_desk()
   io.rename("good", "trial")
   file_details.make_symlink("trial", "fixed")
-  kept = desk.write_fix("fixed", remaining) else panic("it was lost")
+  kept = write_fix(desk.places, desk.hunt, "fixed", remaining) else panic("it was lost")
   expect io.read("hunt/{kept}") == working and io.read("trial") == fixed
 }
 
 test "a fix doesn't take the place of an open hunt's missing trial file" {
   desk = new_desk()
   _lock = io.lock("hunt/")
-  expect desk.write_fix("trial", remaining) fails :in_use
+  expect write_fix(desk.places, desk.hunt, "trial", remaining) fails :in_use
   expect not io.exists("trial")
 }

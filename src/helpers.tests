@@ -1,11 +1,11 @@
 import io
 import ./comparison { Comparison }
-import ./desk { Places }
 import ./edition { Edition }
 import ./formats { Format }
 import ./groups { Changes, Groups }
 import ./hunt { Hunt }
 import ./outline { Block }
+import ./places { Places }
 import ./trials { Trial, Verdict }
 
 // Reads a picture such as "x..x", where each x is a difference that's changed.

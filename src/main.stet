@@ -11,16 +11,20 @@ import terminal
 import extra/term_ui as ui
 import ./app { App }
 import ./comparison
+import ./copies
 import ./declared
-import ./desk { Desk, Places }
+import ./desk { Desk }
 import ./edition { Edition }
 import ./fix
+import ./fixed_file { write_fix }
 import ./formats { Format }
 import ./groups { Groups }
 import ./hunt { Hunt }
 import ./phrases { change_count }
+import ./places { Places, Unfit }
 import ./report
 import ./saved { SavedHunt }
+import ./storage { load_hunt }
 import ./view
 
 // Finds which of the differences between WORKING and BROKEN cause a failure. It writes one trial at
@@ -51,14 +55,14 @@ claim never uses files except [
   files.read,
   io.make_folders,
   io.lock,
-  desk.save_hunt,
-  desk.keep_copy,
-  desk.write_configuration,
+  storage.save_hunt,
+  copies.keep_copy,
+  storage.write_configuration,
 ]
 
 // Nothing gets round the checks that come before a write.
-claim never uses desk.write_configuration except [Desk.replace_trial_file, Desk.write_fix]
-claim never uses Desk.write_fix except [give_fix]
+claim never uses storage.write_configuration except [Desk.replace_trial_file, write_fix]
+claim never uses write_fix except [give_fix]
 
 // Nothing gets round App's claims, by changing a copy of its desk or by making another App.
 claim never uses Desk.move_to except [App.begin, App.move_to, App.answer, App.confirm_doubted]
@@ -79,7 +83,7 @@ fn main() -> u8 {
       saved.Mismatch(mismatch) => "can't use the hunt in {folder_name(options)}: {mismatch.reason}."
         + " To start another, name a new folder with --hunt"
       declared.UnknownSetting(unknown) => "--together: no setting called \"{unknown.pattern}\" was found, with the files read as {unknown.format.title}"
-      desk.Unfit(unfit) => "{unfit}"
+      Unfit(unfit) => "{unfit}"
       fix.NoResult(lack) => "can't write a fix: {lack.reason}"
       desk.Trouble(:not_saved(problem)) => "can't save the hunt: {problem}"
       desk.Trouble(:not_written(problem)) => "can't write the trial: {problem}"
@@ -107,7 +111,7 @@ fn run(options: Options) -> u8 {
   }
 
   if options.report or options.fix is not none {
-    earlier = places.load()
+    earlier = load_hunt(places)
       else fail Refusal { reason: "there's no hunt in {folder_name(options)}" }
     current = open_hunt(working, broken, options.format, earlier)
     match options.fix {
@@ -142,11 +146,16 @@ fn run(options: Options) -> u8 {
 // Writes the fixed file, and says what's known about it.
 fn give_fix(at_hand: Desk, file: cli.File, folder: Str) {
   // Nothing is written without a result.
-  claim if at_hand.step is not :done(:minimal(_) | :unconfirmed(_)) { Desk.write_fix never called }
+  claim if at_hand.step is not :done(:minimal(_) | :unconfirmed(_)) { write_fix never called }
 
   // The file that's written is the fixed one, and the answer that's printed is for that file.
   claim if succeeds {
-    Desk.write_fix(at_hand, file.path(), fix.remaining_changes(at_hand.step)) returned _
+    write_fix(
+      at_hand.places,
+      at_hand.hunt,
+      file.path(),
+      fix.remaining_changes(at_hand.step),
+    ) returned _
   }
 
   claim if succeeds {
@@ -157,7 +166,7 @@ fn give_fix(at_hand: Desk, file: cli.File, folder: Str) {
   }
 
   remaining = fix.remaining_changes(at_hand.step)
-  kept = at_hand.write_fix(file.path(), remaining) catch e {
+  kept = write_fix(at_hand.places, at_hand.hunt, file.path(), remaining) catch e {
     fail Refusal { reason: "can't write a fix: {e}" }
   }
 
@@ -220,7 +229,7 @@ fn start(options: Options, places: Places, working: [u8], broken: [u8]) -> App {
 
   // It has the answers that were saved, the groups, and the open repeat unless that's now split.
   claim if succeeds {
-    any Places.load(from) returned earlier {
+    any load_hunt(from) returned earlier {
       from == places and match earlier {
         some(hunted) => any saved_hunt: Hunt {
           hunted.holds(saved_hunt) and result.desk.hunt.carries_on(saved_hunt)
@@ -230,7 +239,7 @@ fn start(options: Options, places: Places, working: [u8], broken: [u8]) -> App {
     }
   }
 
-  earlier = places.load()
+  earlier = load_hunt(places)
   current = open_hunt(working, broken, options.format, earlier)
   var tied = current.groups
   declared.tie_all(edit tied, current.comparison.value, options.together)

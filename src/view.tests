@@ -8,6 +8,7 @@ import ./groups { Groups }
 import ./helpers { broken_manifests, comparison_of, locked_places, working_manifests }
 import ./hunt { Hunt }
 import ./report
+import ./storage
 
 with Fs, Disk, FileInfo, FileControl = FakeDisk.new()
 
@@ -348,8 +349,9 @@ test "whatever is pressed, the disk and the trial file agree with the screen" (
     if tester.session.has_quit() { break }
 
     at_hand = tester.state.desk
-    restored =
-      (at_hand.places.load() else panic("it isn't saved")).restore(at_hand.hunt.comparison.value)
+    restored = (storage.load_hunt(at_hand.places) else panic("it isn't saved")).restore(
+      at_hand.hunt.comparison.value
+    )
     expect restored.trials == at_hand.hunt.trials and restored.step() == at_hand.step
     if at_hand.step is :ask(question) {
       values = question.changes.map(is_changed => if is_changed { 2 } else { 1 })
