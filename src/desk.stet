@@ -165,6 +165,7 @@ fn Desk.replace_trial_file(edit self, previous: Changes?) -> Found {
     to == at.trial_file and Places.check_trial_file(at) returned _ and at.was_found_overwritable(to)
   }
 
+  // Nothing that the trial file held is lost.
   claim before write_configuration(_, _, _) {
     last read_if_there((old self).places.trial_file) returned existing and match existing {
       some(contents) => is_safe_elsewhere((old self).places, (old self).hunt, contents, previous)

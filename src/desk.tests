@@ -1,3 +1,4 @@
+// Writing trials and fixes on a fake disk, with the checks and the copies that come first.
 import file_details
 import io
 import system { FakeDisk }

@@ -62,6 +62,8 @@ claim never uses files except [
 
 // Nothing gets round the checks that come before a write.
 claim never uses storage.write_configuration except [Desk.replace_trial_file, write_fix]
+claim never uses copies.make_way except [Desk.replace_trial_file, write_fix]
+claim never uses storage.save_hunt except [Desk.move_to]
 claim never uses write_fix except [give_fix]
 
 // Nothing gets round App's claims, by changing a copy of its desk or by making another App.
