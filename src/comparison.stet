@@ -25,7 +25,7 @@ pub data Difference {
   name: Text,
   change: Edit,
   // What else a user may call it: its name with no numbers, and the name of any setting inside it.
-  aliases: List<Text> = [],
+  other_names: List<Text> = [],
 }
 
 pub type Comparison {
@@ -34,7 +34,7 @@ pub type Comparison {
   pub readonly working_digest: Text,
   pub readonly broken_digest: Text,
   pub readonly differences: List<Difference>,
-  // The names and aliases of the settings that are the same in both.
+  // Every name, and other name, of the settings that are the same in both.
   pub readonly unchanged: List<Text>,
   root: Node,
   // Those of the working and the broken file.
@@ -198,13 +198,13 @@ fn Comparison.choice_of(self, changes: [Bool]) -> Choice {
 data Findings { differences: List<Difference> = [], unchanged: List<Text> = [] }
 
 fn Findings.note(edit self, name: Str, take change: Edit, inner: [Text] = []) -> Size {
-  @differences.push(Difference { name, change, aliases: aliases_of(name, inner) })
+  @differences.push(Difference { name, change, other_names: other_names_of(name, inner) })
   @differences.size - 1
 }
 
 fn Findings.note_unchanged(edit self, name: Str, inner: [Text] = []) {
   @unchanged.push(name)
-  @unchanged.append(aliases_of(name, inner))
+  @unchanged.append(other_names_of(name, inner))
 }
 
 fn Findings.merge_blocks(
@@ -375,7 +375,7 @@ fn as_one(parts: [Difference]) -> Difference {
   Difference {
     name: "{parts[0].name} to {parts[parts.size - 1].name}",
     change: :changed(working.join("; "), broken.join("; ")),
-    aliases: parts.flat_map(part => [part.name] + part.aliases),
+    other_names: parts.flat_map(part => [part.name] + part.other_names),
   }
 }
 
@@ -442,11 +442,11 @@ fn names_inside(path: Str, entry: Entry, side: Side) -> List<Text> {
   found
 }
 
-fn aliases_of(name: Str, inner: [Text]) -> List<Text> {
-  var aliases = Set.of(inner)
-  for other in inner { aliases.add(without_numbers(other)) }
-  if name.has('#') { aliases.add(without_numbers(name)) }
-  aliases.keys()
+fn other_names_of(name: Str, inner: [Text]) -> List<Text> {
+  var found = Set.of(inner)
+  for other in inner { found.add(without_numbers(other)) }
+  if name.has('#') { found.add(without_numbers(name)) }
+  found.keys()
 }
 
 // Turns "server#2.host" into "server.host".

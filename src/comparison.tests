@@ -29,7 +29,7 @@ test "a setting or a section that's introduced differently has changed, and is s
     Difference { name: "B", change: :changed("export B=1", "B=2") },
   ]
   expect comparison_in(:ini, "[s]\na=1\n", "[[s]]\na=1\n").differences
-    == [Difference { name: "s", change: :changed("[s]\na=1", "[[s]]\na=1"), aliases: ["s.a"] }]
+    == [Difference { name: "s", change: :changed("[s]\na=1", "[[s]]\na=1"), other_names: ["s.a"] }]
   expect names_in(comparison_in(:yaml, "on: 1\n", "'on': 1\n")) == ["on"]
   expect names_in(comparison_in(:ini, "[s] # old\na=1\n", "[ s ] ; new\na = 1\n")) == ["(layout)"]
 }
@@ -95,7 +95,7 @@ test "a TOML table stays in its own item of a list" {
     Difference {
       name: "r#2.docker.image",
       change: :changed("b", "c"),
-      aliases: ["r.docker.image"],
+      other_names: ["r.docker.image"],
     },
   ]
 }
@@ -120,7 +120,11 @@ test "JSON keeps its commas right, whichever members are there" {
 
 test "an object that became another kind of value is one difference" {
   expect comparison_in(:json, `{"o": {"b": 1, "c": 2}}`, `{"o": null}`).differences == [
-    Difference { name: "o", change: :changed(`{"b":1,"c":2}`, "null"), aliases: ["o.b", "o.c"] },
+    Difference {
+      name: "o",
+      change: :changed(`{"b":1,"c":2}`, "null"),
+      other_names: ["o.b", "o.c"],
+    },
   ]
 }
 

@@ -73,7 +73,7 @@ spec fn is_known(pattern: [u8], compared: Comparison) -> Bool {
 }
 
 spec fn refers_to(pattern: [u8], difference: Difference) -> Bool {
-  covers(pattern, difference.name) or any alias in difference.aliases { covers(pattern, alias) }
+  covers(pattern, difference.name) or any name in difference.other_names { covers(pattern, name) }
 }
 
 // A pattern is a setting's name, a section's name, or the start of a name and a star.
@@ -115,7 +115,7 @@ fn differences_named(compared: Comparison, declaration: Str) -> List<Size> {
 fn matches_difference(pattern: Str, difference: Difference) -> Bool {
   claim result == refers_to(pattern, difference)
 
-  matches(pattern, difference.name) or difference.aliases.any(alias => matches(pattern, alias))
+  matches(pattern, difference.name) or difference.other_names.any(name => matches(pattern, name))
 }
 
 fn matches(pattern: Str, name: Str) -> Bool {

@@ -105,7 +105,7 @@ test "a stretch runs from the value with the typo, and shows what each file has 
       "a.host: 'h'; a.port: 1; b.host: 'i'; b.port: 2",
       "a.host: 'h\nport=1\n[b]\nhost='i'; a.port: 2",
     ),
-    aliases: ["a.host", "a.port", "b.host", "b.port"],
+    other_names: ["a.host", "a.port", "b.host", "b.port"],
   }
 }
 
