@@ -1,4 +1,5 @@
 import ./helpers { changes_of, comparison_in, comparison_of, names_in, names_of, trial_in }
+import ./outline { Block }
 
 fn reads_back(format: Format, working: Str, broken: Str, picture: Str) -> Bool {
   not comparison_in(format, working, broken).is_garbled(changes_of(picture))

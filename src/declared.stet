@@ -1,5 +1,6 @@
 // Ties the settings that the command line declares inseparable.
-import ./comparison { Comparison, Difference }
+import ./comparison { Comparison }
+import ./differences { Difference }
 import ./formats { Format }
 import ./groups { Groups }
 

@@ -1,7 +1,7 @@
 // Words that the screen and the report share. What comes from a configuration is made safe to
 // print.
 import printf
-import ./comparison { Difference }
+import ./differences { Difference }
 
 pub fn name_of(difference: Difference) -> Text { printf.replace_control_chars(difference.name) }
 

@@ -2,17 +2,27 @@
 // other file has by themselves. They'd be lost or doubled unless they changed along with that
 // value, so the differences in such a stretch are joined.
 import graph { UnionFind }
+import ./differences { Difference }
 import ./formats { Format }
 import ./outline { Kind }
 import ./signs { Sign }
 import ./template { Node, Side }
 
-// For each difference, returns the first one in its stretch. This also moves any added or removed
-// entry that would split a stretch to the end of it.
-pub fn join(edit root: Node, format: Format, difference_count: Size) -> List<Size> {
+// Returns the differences with each stretch as one, and gives the tree their new positions. This
+// also moves any added or removed entry that would split a stretch to the end of it.
+pub fn join(edit root: Node, format: Format, differences: [Difference]) -> List<Difference> {
   var joiner = Joiner { format, joined: UnionFind.new() }
   if format is :yaml | :ini { _ = joiner.visit(edit root) }
-  joiner.joined.labels(difference_count)
+
+  var stretches = List<List<Difference>>(), positions = List<Size>()
+  for at, first in joiner.joined.labels(differences.size) {
+    if first == at { stretches.push([]) }
+    positions.push(if first == at { stretches.size - 1 } else { positions[first] })
+    stretches[positions[at]].push(differences[at])
+  }
+
+  root.renumber(positions)
+  stretches.map(parts => Difference.of_stretch(parts))
 }
 
 data Joiner { format: Format, joined: UnionFind }

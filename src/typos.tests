@@ -1,5 +1,6 @@
 // Files with a typo that makes a value go on over the lines below it.
-import ./comparison { Comparison, Difference }
+import ./comparison
+import ./differences { Difference }
 import ./edition { Edition }
 import ./formats { Format }
 import ./helpers { comparison_of, names_in, names_of, pod, secret, service, trial_in }

@@ -2,7 +2,7 @@
 import unicode
 import extra/term_ui as ui
 import extra/tui { Color, Style }
-import ./comparison { Difference }
+import ./differences { Difference }
 import ./phrases
 import ./trials { Verdict }
 
