@@ -22,8 +22,9 @@ pub fn find(root: Node) -> List<List<Size>> {
 // `around` has the marks on the mappings that come and go with this node.
 fn collect(node: Node, around: [Mark], edit movers: Movers) {
   moved = match node.versions {
-    :only(_, wording) => around + marks_in(wording.text)
-    :both(working, broken) => changed_marks(marks_in(working.text), marks_in(broken.text))
+    :only(_, version) => around + marks_in(version.wording.text)
+    :both(working, broken) =>
+      changed_marks(marks_in(working.wording.text), marks_in(broken.wording.text))
   }
 
   if node.difference is some(difference) {

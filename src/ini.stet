@@ -1,6 +1,6 @@
 // Reads files of `name = value` lines, with or without [sections]: INI, .env, .properties and TOML.
 import ./edition { Edition }
-import ./outline { Block, Entry, Line, entry_of_lines, join_lines, skip_comments }
+import ./outline { Block, Entry, Line, Wording, entry_of_lines, join_lines, skip_comments }
 
 const comment_marks = "#;"
 const separators = ascii_set("=:")
@@ -20,9 +20,7 @@ pub fn read(source: [u8], edition: Edition) -> Block? {
     Entry {
       name: "",
       value: [],
-      lead: [],
-      text: join_lines(lines[..at]),
-      trail: [],
+      wording: Wording { text: join_lines(lines[..at]) },
       block: unnamed,
     },
   ]
@@ -71,11 +69,9 @@ fn read_settings(lines: [Line], edit at: Size, edition: Edition) -> List<Entry>?
     (name, value_start) = try split_setting(lines[start].text, edition)
     end = start + try line_count_of_setting(lines[start..], value_start)
     margin = min(margin, lines[start].indent())
-    settings.push(Entry {
-      ..entry_of_lines(name, lines[at..start], lines[start..end], value_start),
-      is_at_margin: lines[start].indent() == margin,
-    })
-
+    var setting = entry_of_lines(name, lines[at..start], lines[start..end], value_start)
+    setting.wording.is_at_margin = lines[start].indent() == margin
+    settings.push(setting)
     at = end
   }
 }

@@ -1,7 +1,7 @@
 // Reads a JSON object or list. Each one inside it is a section, and any other value is one setting.
 import json
 import ./edition { Edition }
-import ./outline { Block, Entry }
+import ./outline { Block, Entry, Wording }
 
 const space = ascii_set(" \t\r\n")
 
@@ -40,9 +40,11 @@ fn read_members(source: [u8], bracket: Size, edition: Edition) -> Block {
     entries.push(Entry {
       name,
       value,
-      lead: source[at..start],
-      text: source[start..value_end],
-      trail: source[value_end..end],
+      wording: Wording {
+        lead: source[at..start],
+        text: source[start..value_end],
+        trail: source[value_end..end],
+      },
       block: read_block(source[start..end], value_start - start, edition),
     })
 
@@ -59,8 +61,10 @@ fn as_list(take block: Block) -> Block {
     bracket = block.closing.split_off(block.closing.skip(0, space))
     block.filler = replace(edit block.closing, bracket)
   } else {
-    block.opening.extend(block.entries[0].lead)
-    if block.entries.size > 1 { block.entries[0].lead = block.entries[1].lead }
+    block.opening.extend(block.entries[0].wording.lead)
+    if block.entries.size > 1 {
+      block.entries[0].wording.lead = block.entries[1].wording.lead
+    }
   }
 
   block

@@ -1,7 +1,7 @@
 // Each word is an entry: a letter for its name, and then its value.
 fn entries_of(words: Str) -> List<Entry> {
   words.words()
-    .map(word => Entry { name: word[..1], value: word[1..].bytes, lead: [], text: [], trail: [] })
+    .map(word => Entry { name: word[..1], value: word[1..].bytes, wording: outline.Wording {} })
 }
 
 fn matching_of(working: Str, broken: Str) -> Matching {
@@ -25,7 +25,7 @@ fn list_of(words: Str) -> outline.Block {
   outline.Block {
     kind: :json_items,
     entries: words.words()
-      .map(word => Entry { name: "", value: word.bytes, lead: [], text: [], trail: [] }),
+      .map(word => Entry { name: "", value: word.bytes, wording: outline.Wording {} }),
   }
 }
 

@@ -3,9 +3,9 @@ import ./differences { Difference, Edit }
 import ./items { Identity }
 import ./matching { Matching }
 import ./names { full_name, full_names, names_inside, other_names_of, whole_file }
-import ./outline { Block, Entry, Kind }
+import ./outline { Block, Entry, Kind, Wording }
 import ./signs
-import ./template { Node, Side, Wording }
+import ./template { Node, Side, Version }
 
 pub data Findings { differences: List<Difference> = [], unchanged: List<Text> = [] }
 
@@ -13,7 +13,7 @@ pub data Findings { differences: List<Difference> = [], unchanged: List<Text> = 
 pub fn merge_files(working: [u8], ours: Block, broken: [u8], theirs: Block) -> (Node, Findings) {
   var found = Findings {}
   root = if ours.mixes_with(theirs) {
-    found.merge_blocks("", block_wording(ours), ours, block_wording(theirs), theirs)
+    found.merge_blocks("", Version.of_section(ours), ours, Version.of_section(theirs), theirs)
   } else {
     found.merge(whole_file, entry_of_file(working, ours), entry_of_file(broken, theirs))
   }
@@ -22,7 +22,7 @@ pub fn merge_files(working: [u8], ours: Block, broken: [u8], theirs: Block) -> (
 }
 
 fn entry_of_file(source: [u8], take block: Block) -> Entry {
-  Entry { name: "", value: source, lead: [], text: source, trail: [], block }
+  Entry { name: "", value: source, wording: Wording { text: source }, block }
 }
 
 fn Findings.note(edit self, name: Str, take change: Edit, inner: [Text] = []) -> Size {
@@ -38,9 +38,9 @@ fn Findings.note_unchanged(edit self, name: Str, inner: [Text] = []) {
 fn Findings.merge_blocks(
   edit self,
   path: Str,
-  take working_wording: Wording,
+  take working_version: Version,
   working: Block,
-  take broken_wording: Wording,
+  take broken_version: Version,
   broken: Block,
 ) -> Node {
   (ours, theirs) = (items.identify(working), items.identify(broken))
@@ -71,14 +71,14 @@ fn Findings.merge_blocks(
   // A lone item doesn't show what its file would put between two.
   if working.kind is :json_items and working.entries.size == 1 {
     for edit child in children {
-      if edit child.versions is :both(lone, partner) { lone.lead = partner.lead }
+      if edit child.versions is :both(lone, partner) { lone.wording.lead = partner.wording.lead }
     }
   }
 
   is_list = working.kind is not :settings
   if is_list and children.is_empty() { @note_unchanged(path) }
   Node {
-    versions: :both(working_wording, broken_wording),
+    versions: :both(working_version, broken_version),
     is_section: true,
     kind: working.kind,
     children,
@@ -120,9 +120,9 @@ fn Findings.merge(edit self, name: Str, working: Entry, broken: Entry) -> Node {
       and ours.mixes_with(theirs) {
     return @merge_blocks(
       name,
-      section_wording(working, ours),
+      Version.of_section(ours, working.wording),
       ours,
-      section_wording(broken, theirs),
+      Version.of_section(theirs, broken.wording),
       theirs,
     )
   }
@@ -131,7 +131,9 @@ fn Findings.merge(edit self, name: Str, working: Entry, broken: Entry) -> Node {
   inner = names_inside(path, working, :working) + names_inside(path, broken, :broken)
   if has_one_label and working.value == broken.value {
     @note_unchanged(name, inner)
-    return Node { versions: :both(setting_wording(working), setting_wording(broken)) }
+    return Node {
+      versions: :both(Version { wording: working.wording }, Version { wording: broken.wording }),
+    }
   }
 
   change: Edit = if has_one_label {
@@ -141,12 +143,14 @@ fn Findings.merge(edit self, name: Str, working: Entry, broken: Entry) -> Node {
   }
 
   Node {
-    versions: :both(differing_wording(working), differing_wording(broken)),
+    versions: :both(differing_version(working), differing_version(broken)),
     difference: @note(name, change, inner),
   }
 }
 
-fn whole_text(entry: Entry) -> Text { entry.text.trim_start().replace("\r\n", "\n").utf8_lossy() }
+fn whole_text(entry: Entry) -> Text {
+  entry.wording.text.trim_start().replace("\r\n", "\n").utf8_lossy()
+}
 
 // For an entry that only one file has. A list or an item comes and goes whole.
 fn Findings.merge_alone(edit self, name: Str, entry: Entry, among: Kind, side: Side) -> Node {
@@ -161,7 +165,7 @@ fn Findings.merge_alone(edit self, name: Str, entry: Entry, among: Kind, side: S
     }
 
     return Node {
-      versions: :only(side, section_wording(entry, block)),
+      versions: :only(side, Version.of_section(block, entry.wording)),
       is_section: true,
       broken_order: List.filled_by(children.size, at => at),
       children,
@@ -174,39 +178,9 @@ fn Findings.merge_alone(edit self, name: Str, entry: Entry, among: Kind, side: S
     if side is :working { :removed(value) } else { :added(value) },
     names_inside(name, entry, side),
   )
-  Node { versions: :only(side, differing_wording(entry)), difference }
+  Node { versions: :only(side, differing_version(entry)), difference }
 }
 
-fn setting_wording(entry: Entry) -> Wording {
-  Wording {
-    lead: entry.lead,
-    text: entry.text,
-    trail: entry.trail,
-    is_at_margin: entry.is_at_margin,
-    follows_marker: entry.follows_marker,
-    empty_documents: entry.empty_documents,
-  }
-}
-
-fn differing_wording(entry: Entry) -> Wording {
-  Wording { ..setting_wording(entry), loose_values: signs.loose_values(entry) }
-}
-
-fn section_wording(entry: Entry, block: Block) -> Wording {
-  Wording {
-    ..block_wording(block),
-    lead: entry.lead,
-    follows_marker: entry.follows_marker,
-    empty_documents: entry.empty_documents,
-  }
-}
-
-fn block_wording(block: Block) -> Wording {
-  Wording {
-    lead: [],
-    text: block.opening,
-    filler: block.filler,
-    trail: block.closing,
-    dash: block.dash,
-  }
+fn differing_version(entry: Entry) -> Version {
+  Version { wording: entry.wording, loose_values: signs.loose_values(entry) }
 }

@@ -1,27 +1,32 @@
 // A configuration cut into named entries, whatever its format. Every byte of the file is kept.
 
-// A setting, or a section of them. In the file it's `lead`, `text` and `trail`, in that order.
+// A setting, or a section of them.
 pub data Entry {
   name: Text,
   // The words that introduce it, as in `export A=`, `'on':` or `[[s]]`, with the spaces left out.
   label: List<u8> = [],
   // What's compared and shown. Two entries with one name, label and value differ only in layout.
   value: List<u8>,
-  // The comments and blank space before it.
-  lead: List<u8>,
-  text: List<u8>,
-  // Its line ending, or the space after it.
-  trail: List<u8>,
-  // Whether it would be read as more of an earlier setting if it were indented further than that.
-  is_at_margin: Bool = false,
+  wording: Wording,
   // Whether a setting that came after it would be read as part of it, as after an INI header.
   is_open_ended: Bool = false,
+  // For a section, its text and trail again, cut into the entries inside.
+  block: Block? = none,
+}
+
+// How an entry is written. In the file it's `lead`, `text` and `trail`, in that order.
+pub data Wording {
+  // The comments and blank space before it.
+  lead: List<u8> = [],
+  text: List<u8> = [],
+  // Its line ending, or the space after it.
+  trail: List<u8> = [],
+  // Whether it would be read as more of an earlier setting if it were indented further than that.
+  is_at_margin: Bool = false,
   // Whether it's a document that begins on the line of its `---`.
   follows_marker: Bool = false,
   // For a document, those that come before its lead and are empty or only comments.
   empty_documents: List<u8> = [],
-  // For a section, `text` and `trail` again, cut into the entries inside.
-  block: Block? = none,
 }
 
 // What a block's entries are. Only settings have names. The lead of a JSON item or of a document
@@ -103,9 +108,7 @@ pub fn entry_of_lines(take name: Text, lead: [Line], body: [Line], value_start: 
     name,
     label: without_spaces(text[..value_start]),
     value: text[value_start..].replace("\r\n", "\n"),
-    lead: join_lines(lead),
-    text,
-    trail: last.ending,
+    wording: Wording { lead: join_lines(lead), text, trail: last.ending },
   }
 }
 

@@ -49,7 +49,7 @@ pub fn inside(format: Format, text: [u8]) -> List<Sign> {
 // Returns the texts of the values in an entry that take several lines, or that can't be read.
 pub fn loose_values(entry: Entry) -> List<List<u8>> {
   if entry.block is some(block) { return block.entries.flat_map(inner => loose_values(inner)) }
-  if entry.value.has('\n') or meaning.read(entry.value) is none { [entry.text] } else { [] }
+  if entry.value.has('\n') or meaning.read(entry.value) is none { [entry.wording.text] } else { [] }
 }
 
 const field_ends = ascii_set(",\{}#")

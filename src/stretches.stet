@@ -6,7 +6,7 @@ import ./differences { Difference }
 import ./formats { Format }
 import ./outline { Kind }
 import ./signs { Sign }
-import ./template { Node, Side }
+import ./template { Node, Side, Version }
 
 // Returns the differences with each stretch as one, and gives the tree their new positions. This
 // also moves any added or removed entry that would split a stretch to the end of it.
@@ -79,9 +79,9 @@ fn Joiner.sightings_in(self, node: Node, difference: Size) -> Sightings {
   var found = Sightings {}
   for (side, other) in [(Side.working, Side.broken), (Side.broken, Side.working)] {
     if not node.is_in(side) { continue }
-    wording = node.wording(side)
+    Version { wording, loose_values, .. } = node.version(side)
     may_have_grown = node.is_in(other) and wording.text.has('\n')
-    if wording.loose_values.is_empty() and not may_have_grown { continue }
+    if loose_values.is_empty() and not may_have_grown { continue }
 
     var surplus = Map<Sign, Int>()
     for sign in signs.inside(@format, wording.text) { surplus.increment(sign) }
@@ -91,7 +91,7 @@ fn Joiner.sightings_in(self, node: Node, difference: Size) -> Sightings {
       }
     }
 
-    loose = Set.of(wording.loose_values.flat_map(text => signs.inside(@format, text)))
+    loose = Set.of(loose_values.flat_map(text => signs.inside(@format, text)))
     for sign, count in surplus {
       if count <= 0 { continue }
       edit sightings = if loose.has(sign) { found.in_values } else { found.at_end }

@@ -1,26 +1,31 @@
 // Both configurations merged into one tree, from which any trial file can be written.
 import ./formats { Separator }
-import ./outline { Block, Entry, Kind, below_comments, indent_of }
+import ./outline { Block, Entry, Kind, Wording, below_comments, indent_of }
 
 pub type Side = working | broken
 
-// For a section, `text` is what comes before its children, and `trail` what comes after them.
-// `filler` comes between the two if no child does.
-pub data Wording {
-  lead: List<u8>,
-  text: List<u8>,
+// A node as one of the files has it.
+pub data Version {
+  // For a section, `text` is what comes before its children, and `trail` what comes after them.
+  wording: Wording,
+  // What comes between those two if no child does.
   filler: List<u8> = [],
-  trail: List<u8>,
-  is_at_margin: Bool = false,
-  follows_marker: Bool = false,
-  empty_documents: List<u8> = [],
   // The column of a dash that goes on whichever line comes first.
   dash: Size? = none,
   // For a difference, the values in it that may have taken in other entries.
   loose_values: List<List<u8>> = [],
 }
 
-pub type Versions = both(working: Wording, broken: Wording) | only(Side, Wording)
+// `whole` is the wording of the entry that has this block. A file's own block has no entry.
+pub fn Version.of_section(block: Block, whole: Wording = Wording {}) -> Version {
+  Version {
+    wording: Wording { ..whole, text: block.opening, trail: block.closing },
+    filler: block.filler,
+    dash: block.dash,
+  }
+}
+
+pub type Versions = both(working: Version, broken: Version) | only(Side, Version)
 
 pub data Node {
   versions: Versions,
@@ -97,12 +102,14 @@ fn Node.has_children(self, choice: Choice) -> Bool {
   @children.any(child => child.is_present(choice))
 }
 
-pub fn Node.wording(self, side: Side) -> read Wording {
+pub fn Node.version(self, side: Side) -> read Version {
   match @versions {
     :both(working, broken) => if side is :working { working } else { broken }
-    :only(_, wording) => wording
+    :only(_, version) => version
   }
 }
+
+pub fn Node.wording(self, side: Side) -> read Wording { @version(side).wording }
 
 fn Node.order(self, choice: Choice) -> Side {
   if @kind is :settings { return choice.layout }
@@ -124,10 +131,10 @@ fn Node.text(self, choice: Choice) -> [u8] { @chosen(choice).text }
 pub fn Node.write(self, choice: Choice, edit out: List<u8>, excess: Size = 0) {
   if @kind is :documents { return @write_documents(choice, edit out) }
 
-  layout = @wording(choice.layout)
+  layout = @version(choice.layout)
   text = @text(choice)
   if @kind is :json_items and not @has_children(choice) {
-    return out.append(concat([text.trim_end(), layout.filler, layout.trail.trim_start()]))
+    return out.append(concat([text.trim_end(), layout.filler, layout.wording.trail.trim_start()]))
   }
 
   start = out.size
@@ -157,18 +164,20 @@ pub fn Node.write(self, choice: Choice, edit out: List<u8>, excess: Size = 0) {
   }
 
   if is_first { out.extend(layout.filler) }
-  if choice.separator is :line_break and not @children.is_empty() and not layout.trail.is_empty() {
+  if choice.separator is :line_break
+      and not @children.is_empty()
+      and not layout.wording.trail.is_empty() {
     end_line(edit out)
   }
 
   // A setting's text may have its own line ending.
-  if @is_section or not text.ends_with("\n") { out.extend(layout.trail) }
+  if @is_section or not text.ends_with("\n") { out.extend(layout.wording.trail) }
   if layout.dash is some(column) { put_dash(edit out, start, column) }
 }
 
 fn Node.write_documents(self, choice: Choice, edit out: List<u8>) {
-  layout = @wording(choice.layout)
-  out.extend(layout.text)
+  layout = @version(choice.layout)
+  out.extend(layout.wording.text)
 
   var is_first = true
   for at in 0..@children.size {
@@ -188,7 +197,7 @@ fn Node.write_documents(self, choice: Choice, edit out: List<u8>) {
   }
 
   if is_first { out.extend(layout.filler) }
-  add_lines(edit out, layout.trail)
+  add_lines(edit out, layout.wording.trail)
 }
 
 fn add_lines(edit out: List<u8>, lines: [u8]) {
@@ -226,7 +235,7 @@ pub fn Node.is_read_as(self, block: Block, choice: Choice) -> Bool {
 }
 
 fn Node.is_entry(self, entry: Entry, among: Kind, choice: Choice) -> Bool {
-  (text, found) = (content_of(@text(choice), among), content_of(entry.text, among))
+  (text, found) = (content_of(@text(choice), among), content_of(entry.wording.text, among))
   if not @is_section {
     return found.strip_prefix(text) is some(extra) and is_only_comments(extra, text)
   }
@@ -242,7 +251,7 @@ fn content_of(text: [u8], among: Kind) -> [u8] {
 
 // Returns true if this section has lost all its children, and has its filler in their place.
 pub fn Node.is_filled(self, choice: Choice) -> Bool {
-  not @wording(choice.layout).filler.is_empty() and not @has_children(choice)
+  not @version(choice.layout).filler.is_empty() and not @has_children(choice)
 }
 
 // A reader takes an indented comment along with the setting above it. That's harmless, unless the

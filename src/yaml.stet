@@ -128,9 +128,11 @@ pub fn entry_of(take name: Text, lead: [Line], body: [Line], value_start: Size) 
   var entry = entry_of_lines(name, lead, body, value_start)
 
   // This line break is part of the value, so it mustn't come and go with the layout.
-  if final_text(body) is some(text) and not text.header.has('-') and not entry.trail.is_empty() {
+  if final_text(body) is some(text)
+      and not text.header.has('-')
+      and not entry.wording.trail.is_empty() {
     entry.value.push('\n')
-    entry.text.append(replace(edit entry.trail, []))
+    entry.wording.text.append(replace(edit entry.wording.trail, []))
   }
 
   entry

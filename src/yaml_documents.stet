@@ -47,7 +47,7 @@ pub fn read_all(source: [u8], edition: Edition) -> Block? {
     at = lines.find_where(line => marker_of(line) == :end) else lines.size
     file.opening = join_lines(lines[..at])
   } else {
-    edit first = file.entries[0]
+    edit first = file.entries[0].wording
     file.opening = replace(edit first.empty_documents, []) + replace(edit first.lead, marker.bytes)
   }
 
@@ -95,13 +95,17 @@ fn read_document(lead: [Line], lines: [Line], edition: Edition) -> Entry? {
   if block is none and not is_one_value(body[first..]) { return none }
 
   var document = yaml.entry_of("", [], body, 0)
-  (document.empty_documents, document.lead) =
+  document.value = outline.below_comments(document.value)
+  document.block = block
+
+  edit wording = document.wording
+  wording.follows_marker = follows_marker
+  (wording.empty_documents, wording.lead) =
     split_lead(concat([join_lines(lead), if follows_marker { marker } else { "" }]))
 
   // Text that ends a line is written without its trail.
-  if document.text.ends_with("\n") { document.text.append(replace(edit document.trail, [])) }
-  document.value = outline.below_comments(document.value)
-  Entry { ..document, block, follows_marker }
+  if wording.text.ends_with("\n") { wording.text.append(replace(edit wording.trail, [])) }
+  document
 }
 
 // Returns the empty documents that come above a document, and its own markers.
