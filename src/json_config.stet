@@ -64,6 +64,8 @@ fn as_list(take block: Block) -> Block {
     block.opening.extend(block.entries[0].wording.lead)
     if block.entries.size > 1 {
       block.entries[0].wording.lead = block.entries[1].wording.lead
+    } else {
+      block.entries[0].wording.is_lead_guessed = true
     }
   }
 

@@ -68,13 +68,6 @@ fn Findings.merge_blocks(
     children.push(child)
   }
 
-  // A lone item doesn't show what its file would put between two.
-  if working.kind is :json_items and working.entries.size == 1 {
-    for edit child in children {
-      if edit child.versions is :both(lone, partner) { lone.wording.lead = partner.wording.lead }
-    }
-  }
-
   is_list = working.kind is not :settings
   if is_list and children.is_empty() { @note_unchanged(path) }
   Node {

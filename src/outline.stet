@@ -21,6 +21,8 @@ pub data Wording {
   text: List<u8> = [],
   // Its line ending, or the space after it.
   trail: List<u8> = [],
+  // Whether the lead is only a guess. A lone JSON item doesn't show what would come between two.
+  is_lead_guessed: Bool = false,
   // Whether it would be read as more of an earlier setting if it were indented further than that.
   is_at_margin: Bool = false,
   // Whether it's a document that begins on the line of its `---`.

@@ -111,6 +111,11 @@ pub fn Node.version(self, side: Side) -> read Version {
 
 pub fn Node.wording(self, side: Side) -> read Wording { @version(side).wording }
 
+// A lead that's a guess in the working file gives way to the broken file's.
+fn Node.lead(self, layout: Side) -> [u8] {
+  @wording(if @wording(layout).is_lead_guessed { :broken } else { layout }).lead
+}
+
 fn Node.order(self, choice: Choice) -> Side {
   if @kind is :settings { return choice.layout }
   if @reordering is some(difference) { choice.side_of(difference) } else { :working }
@@ -149,7 +154,7 @@ pub fn Node.write(self, choice: Choice, edit out: List<u8>, excess: Size = 0) {
       :comma => if not is_first { out.push(',') }
     }
 
-    if not (is_first and @kind is :json_items) { out.extend(child.wording(choice.layout).lead) }
+    if not (is_first and @kind is :json_items) { out.extend(child.lead(choice.layout)) }
 
     // The two files may be indented differently.
     if child.wording(choice.layout).is_at_margin {
