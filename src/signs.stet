@@ -1,4 +1,6 @@
 // How a setting, a section or an item is recognized in a line that was read as part of a value.
+// The setting `port = 80` has the sign name("port"), and the item `- name: web` has key("web") and
+// opener(yaml_items). A value that has taken in either line has the same signs inside it.
 import ./formats { Format }
 import ./meaning
 import ./outline { Entry, Kind }

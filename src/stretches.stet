@@ -1,12 +1,12 @@
 // After a missing quote, a stray indent or a final backslash, a value takes in entries that the
 // other file has by themselves. They'd be lost or doubled unless they changed along with that
-// value, so the differences in such a stretch are joined.
+// value, so the differences in such a stretch are joined. sightings.stet finds those entries, and
+// has an example.
 import graph { UnionFind }
 import ./differences { Difference }
 import ./formats { Format }
-import ./outline { Kind }
-import ./signs { Sign }
-import ./template { Node, Side, Version }
+import ./sightings { Sightings, Survey, Taken }
+import ./template { Node, Side }
 
 // Returns the differences with each stretch as one, and gives the tree their new positions. This
 // also moves any added or removed entry that would split a stretch to the end of it.
@@ -27,127 +27,29 @@ pub fn join(edit root: Node, format: Format, differences: [Difference]) -> List<
 
 data Joiner { format: Format, joined: UnionFind }
 
-// A sign that one file has in a difference, and that the other hasn't there.
-data Sighting { side: Side, sign: Sign, difference: Size }
-
-// An indent of a whole level leaves YAML well-formed, with more entries `at_end` of a section.
-// Those may only stand for the entries just below it, since names recur from one section to
-// another.
-data Sightings { in_values: List<Sighting> = [], at_end: List<Sighting> = [] }
-
-// For a sighting at the end of a section, `below` is that section's position.
-data Clue { side: Side, sign: Sign, below: Size? = none }
-
-// The sibling that has a clue in it, and the difference there that does.
-data Holder { sibling: Size, difference: Size }
-type Holders = Map<Clue, List<Holder>>
-
-// Joins the stretches inside this node, and returns its sightings.
+// Joins the stretches inside this node, from the innermost out, and returns its sightings.
 fn Joiner.visit(edit self, edit node: Node) -> Sightings {
-  if node.difference is some(difference) { return @sightings_in(node, difference) }
+  if node.difference is some(difference) {
+    return sightings.in_difference(@format, node, difference)
+  }
 
-  var all = Sightings {}, holders = Holders()
+  var survey = Survey.new(@format)
   for at in 0..node.children.size {
-    seen = @visit(edit node.children[at])
-    child = node.children[at]
-    if child.versions is :only(side, _) {
-      // A document that had taken in another would have been paired with one of the two.
-      if node.kind is :documents and child.key is not none { continue }
-      difference = child.differences()[0]
-      all.at_end.append(@signs_of(child, node.kind, side)
-        .map(sign => Sighting { side, sign, difference }))
-    } else {
-      note_holder(edit holders, at, seen.at_end, below: at)
-      all.at_end = seen.at_end
-    }
-
-    note_holder(edit holders, at, seen.in_values, below: none)
-    all.in_values.append(seen.in_values)
+    inside = @visit(edit node.children[at])
+    survey.add_child(node, at, inside)
   }
 
-  if not holders.is_empty() { @join_siblings(edit node, @find_taken(node, holders)) }
-  all
+  taken = survey.find_taken(node)
+  if not taken.is_empty() { @join_siblings(edit node, taken) }
+  survey.all
 }
 
-fn note_holder(edit holders: Holders, sibling: Size, sightings: [Sighting], below: Size?) {
-  for Sighting { side, sign, difference } in sightings {
-    holders.get_or_insert(Clue { side, sign, below }, []).push(Holder { sibling, difference })
-  }
-}
-
-fn Joiner.sightings_in(self, node: Node, difference: Size) -> Sightings {
-  var found = Sightings {}
-  for (side, other) in [(Side.working, Side.broken), (Side.broken, Side.working)] {
-    if not node.is_in(side) { continue }
-    Version { wording, loose_values, .. } = node.version(side)
-    may_have_grown = node.is_in(other) and wording.text.has('\n')
-    if loose_values.is_empty() and not may_have_grown { continue }
-
-    var surplus = Map<Sign, Int>()
-    for sign in signs.inside(@format, wording.text) { surplus.increment(sign) }
-    if node.is_in(other) {
-      for sign in signs.inside(@format, node.wording(other).text) {
-        surplus.get_or_insert(sign, 0) -= 1
-      }
-    }
-
-    loose = Set.of(loose_values.flat_map(text => signs.inside(@format, text)))
-    for sign, count in surplus {
-      if count <= 0 { continue }
-      edit sightings = if loose.has(sign) { found.in_values } else { found.at_end }
-      sightings.push(Sighting { side, sign, difference })
-    }
-  }
-
-  found
-}
-
-fn Joiner.signs_of(self, node: Node, among: Kind, side: Side) -> List<Sign> {
-  if not node.is_in(side) { return [] }
-  signs.of_entry(@format, among, node.key, node.first_line(side) else [])
-}
-
-// Returns the position of each child that a sibling has taken in, with that sibling.
-fn Joiner.find_taken(
-  self,
-  node: Node,
-  take holders: Map<Clue, List<Holder>>,
-) -> List<(Size, Holder)> {
-  var taken = List<(Size, Holder)>(), above: Size? = none
-  for at, child in node.children {
-    for clue in @clues_to(child, node.kind, above) {
-      edit found = holders.get(clue) else continue
-      taken.append(found.filter(holder => holder.sibling != at).map(holder => (at, holder)))
-
-      // They're in one stretch now, so one can stand for all.
-      found.truncate(1)
-    }
-
-    if child.versions is :both(_, _) { above = at }
-  }
-
-  taken
-}
-
-// Returns the clues that a file has this entry, though it seems not to. An item with no key may
-// have been paired with another in its place.
-fn Joiner.clues_to(self, node: Node, among: Kind, above: Size?) -> List<Clue> {
-  (working, broken) = (@signs_of(node, among, :working), @signs_of(node, among, :broken))
-  (working + broken)
-    .filter(sign => working.has(sign) != broken.has(sign))
-    .map(sign => Clue { side: if working.has(sign) { :broken } else { :working }, sign })
-    .flat_map(clue => {
-      // Every item has a dash, so a well-formed one shows nothing.
-      if clue.sign is :opener(_) { [clue] } else { [clue, Clue { ..clue, below: above }] }
-    })
-}
-
-fn Joiner.join_siblings(edit self, edit node: Node, taken: [(Size, Holder)]) {
+fn Joiner.join_siblings(edit self, edit node: Node, taken: [Taken]) {
   // For each child that's in a stretch, the first of its differences that may be.
   var starts = List<Size?>.filled(node.children.size, none)
 
-  for (at, holder) in taken {
-    _ = @joined.union(holder.difference, node.children[at].differences()[0])
+  for Taken { child, holder } in taken {
+    _ = @joined.union(holder.difference, node.children[child].differences()[0])
 
     // What follows a value in its section may belong to what it took in. An item goes whole, since
     // the typo may have hidden its key.
@@ -172,12 +74,12 @@ fn Joiner.join_siblings(edit self, edit node: Node, taken: [(Size, Holder)]) {
 
 // For each child that was taken in, or may have been misread since another was, returns a
 // difference in that stretch.
-fn Joiner.stretch_of_each(self, node: Node, taken: [(Size, Holder)]) -> List<Size?> {
+fn Joiner.stretch_of_each(self, node: Node, taken: [Taken]) -> List<Size?> {
   // Repeats of a name pair by place, and so do items with no key.
-  by_key = Map.of(taken, ((at, holder)) => (copy node.children[at].key, holder.difference))
+  by_key = Map.of(taken, found => (copy node.children[found.child].key, found.holder.difference))
 
   // Without its header, an INI section's settings and tables are read as the holder's neighbors.
-  of_header = taken.first_where(((at, _)) => @is_header(node.children[at]))?.1
+  of_header = taken.first_where(found => @is_header(node.children[found.child]))?.holder
   List.filled_by(node.children.size, at => {
     child = node.children[at]
     if by_key.get(child.key) is some(difference) { return some(difference) }
