@@ -40,11 +40,20 @@ fn Joiner.visit(edit self, edit node: Node) -> Sightings {
   }
 
   taken = survey.find_taken(node)
-  if not taken.is_empty() { @join_siblings(edit node, taken) }
+  if not taken.is_empty() {
+    is_in_stretch = @join_siblings(node, taken)
+    node.rearrange(
+      unsplit(node, List.filled_by(node.children.size, at => at), is_in_stretch),
+      unsplit(node, node.broken_order, is_in_stretch),
+    )
+  }
+
   survey.all
 }
 
-fn Joiner.join_siblings(edit self, edit node: Node, taken: [Taken]) {
+// Joins the differences of each holder with those of what it took in. For each child, returns
+// whether it's now in a stretch.
+fn Joiner.join_siblings(edit self, node: Node, taken: [Taken]) -> List<Bool> {
   // For each child that's in a stretch, the first of its differences that may be.
   var starts = List<Size?>.filled(node.children.size, none)
 
@@ -68,8 +77,7 @@ fn Joiner.join_siblings(edit self, edit node: Node, taken: [Taken]) {
     for member in members { _ = @joined.union(members[0], member) }
   }
 
-  working_order = gathered(node, List.filled_by(starts.size, at => at), starts)
-  node.rearrange(working_order, gathered(node, node.broken_order, starts))
+  starts.map(start => start is not none)
 }
 
 // For each child that was taken in, or may have been misread since another was, returns a
@@ -103,19 +111,29 @@ fn Joiner.is_header(self, node: Node) -> Bool {
     and Side.all.any(side => node.first_line(side) is some(line) and line.starts_with("["))
 }
 
-// Between two paired children, puts last those that follow a stretch in their own file.
-fn gathered(node: Node, order: [Size], starts: [Size?]) -> List<Size> {
-  var ranks = List.filled(order.size, (0, 0)), gap = 0, in_stretch = Set<Side>()
+// Where a child goes in a run, which is a paired child and the added or removed ones below it.
+type Place =
+  | first           // the paired child
+  | within_stretch  // one that's in a stretch, or is above such a one in its own file
+  | after_stretch   // any other
+
+// Returns the order with no child in the middle of a stretch that it follows in its own file.
+//
+// Say that the working file has A and B, and the broken one has A, which has taken in B, and then
+// C. Added entries come before removed ones, so the order is A, C, B. This makes it A, B, C.
+fn unsplit(node: Node, order: [Size], is_in_stretch: [Bool]) -> List<Size> {
+  // This goes from the bottom up, so the runs' numbers count down.
+  var places = List.filled(order.size, (0, Place.first)), run = 0, has_stretch_below = Set<Side>()
   for at in reverse order {
     if node.children[at].versions is :only(side, _) {
-      if starts[at] is not none { in_stretch.add(side) }
-      ranks[at] = (gap, if in_stretch.has(side) { 1 } else { 2 })
+      if is_in_stretch[at] { has_stretch_below.add(side) }
+      places[at] = (run, if has_stretch_below.has(side) { :within_stretch } else { :after_stretch })
     } else {
-      ranks[at] = (gap, 0)
-      gap -= 1
-      in_stretch.clear()
+      places[at] = (run, :first)
+      run -= 1
+      has_stretch_below.clear()
     }
   }
 
-  order.sorted_by(at => ranks[at])
+  order.sorted_by(at => (places[at].0, Int(places[at].1)))
 }
