@@ -53,3 +53,6 @@ pub fn Format.name_in(self, line: [u8]) -> Text? {
     :json | :lines => none
   }
 }
+
+// Returns true if the reader would take this line for the header of an INI section.
+pub fn Format.is_header(self, line: [u8]) -> Bool { self is :ini and ini.is_header(line) }

@@ -36,7 +36,7 @@ fn read_sections(lines: [Line], edit at: Size, prefix: Str, edition: Edition) ->
     header = skip_comments(lines, at, comment_marks)
     if header == lines.size { return sections }
 
-    (path, label) = try split_header(lines[header], edition)
+    (path, label) = try split_header(lines[header].text, edition)
     name = path.strip_prefix(prefix) else return sections
     lead = lines[at..header]
     at = header + 1
@@ -64,7 +64,7 @@ fn read_settings(lines: [Line], edit at: Size, edition: Edition) -> List<Entry>?
   var settings = List<Entry>(), margin = Int.max_value()
   loop {
     start = skip_comments(lines, at, comment_marks)
-    if start == lines.size or is_header(lines[start]) { return settings }
+    if start == lines.size or is_header(lines[start].text) { return settings }
 
     (name, value_start) = try split_setting(lines[start].text, edition)
     end = start + try line_count_of_setting(lines[start..], value_start)
@@ -79,20 +79,19 @@ fn read_settings(lines: [Line], edit at: Size, edition: Edition) -> List<Entry>?
 // A section's name keeps its brackets, so that it's never a setting's.
 // Stretches are found by these names, which are only compared with each other. They're read whole
 // in a hunt of any edition, since one that's cut at a colon would match unrelated settings.
-pub fn name_in(text: [u8]) -> Text? {
-  line = Line { text, ending: [] }
+pub fn name_in(line: [u8]) -> Text? {
   if is_header(line) {
     "[{(try split_header(line, :third)).0}]"
   } else {
-    split_setting(text, :third)?.0
+    split_setting(line, :third)?.0
   }
 }
 
-fn is_header(line: Line) -> Bool { line.text.trim_start().starts_with("[") }
+pub fn is_header(line: [u8]) -> Bool { line.trim_start().starts_with("[") }
 
 // Returns the section's name, and its label, which is all of the line but a comment.
-fn split_header(line: Line, edition: Edition) -> (Text, List<u8>)? {
-  text = line.text.trim()
+fn split_header(line: [u8], edition: Edition) -> (Text, List<u8>)? {
+  text = line.trim()
   bracket = try if edition.has_whole_names {
     find_unquoted(text, at => text[at] == ']')
   } else {
@@ -174,7 +173,7 @@ fn line_count_of_setting(lines: [Line], value_start: Size) -> Size? {
       continue
     }
 
-    if next.text.trim().is_empty() or is_header(next) { break }
+    if next.text.trim().is_empty() or is_header(next.text) { break }
     if not lines[count - 1].text.ends_with("\\") {
       if next.indent() <= indent { break }
       is_hanging = not next.is_comment(comment_marks)

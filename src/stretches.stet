@@ -87,12 +87,12 @@ fn Joiner.stretch_of_each(self, node: Node, taken: [Taken]) -> List<Size?> {
   by_key = Map.of(taken, found => (copy node.children[found.child].key, found.holder.difference))
 
   // Without its header, an INI section's settings and tables are read as the holder's neighbors.
-  of_header = taken.first_where(found => @is_header(node.children[found.child]))?.holder
+  of_header = taken.first_where(found => @is_known_by_header(node.children[found.child]))?.holder
   List.filled_by(node.children.size, at => {
     child = node.children[at]
     if by_key.get(child.key) is some(difference) { return some(difference) }
     holder = try of_header
-    if not @is_header(child) {
+    if not @is_known_by_header(child) {
       return if at > holder.sibling { holder.difference } else { none }
     }
 
@@ -106,9 +106,11 @@ fn Joiner.stretch_of_each(self, node: Node, taken: [Taken]) -> List<Size?> {
   })
 }
 
-fn Joiner.is_header(self, node: Node) -> Bool {
-  @format is :ini
-    and Side.all.any(side => node.first_line(side) is some(line) and line.starts_with("["))
+// Returns true if the line that gives this entry its sign is a header. That isn't so for every
+// section, since `[*]` has no letter or digit and is known by its first setting. Going by
+// `Entry.is_open_ended` would change such a file's differences, and so strand its saved hunts.
+fn Joiner.is_known_by_header(self, node: Node) -> Bool {
+  Side.all.any(side => node.first_line(side) is some(line) and @format.is_header(line))
 }
 
 // Where a child goes in a run, which is a paired child and the added or removed ones below it.

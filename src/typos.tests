@@ -129,6 +129,13 @@ test "a table's settings and tables go with its header" {
   expect trial_in(compared, ".x") == "{working}[z]\nk=1\n"
 }
 
+test "a section whose header has no letter or digit stays in the stretch above it" {
+  (header, names) = each(("*", "a to *.c"), ("t", "a to s.b, t.c"))
+  expect names_of("a='x'\n[s]\nb='y'\n[{header}]\nc=1\n", "a='x\n[s]\nb='y'\n[{header}]\nc=2\n")
+      .join(", ")
+    == names
+}
+
 test "an item is found even if it has changed, or another has been paired in its place" {
   (working, broken) = each(
     ("- a\n- b\n", "- a\n - c\n"),
