@@ -1,6 +1,6 @@
 // Finds the differences that have to change together, so that YAML aliases keep their anchors.
-import ./anchors { Mark, marks_in }
 import ./template { Node }
+import ./yaml_scanner { Mark, marks_in }
 
 // For each anchor and alias, the differences that add or remove it.
 type Movers = Map<Mark, List<Size>>

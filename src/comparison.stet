@@ -51,7 +51,7 @@ pub fn compare(format: Format, working: [u8], broken: [u8], edition: Edition) ->
     unchanged: found.unchanged,
     root,
     encodings,
-    may_have_aliases: may_have_aliases(format, working_rest, broken_rest),
+    may_have_aliases: anchors.may_have_aliases(format, working_rest, broken_rest),
   }
 
   if comparison.file_with_all(true) != broken {
@@ -79,14 +79,6 @@ pub fn compare_in_any_format(working: [u8], broken: [u8], edition: Edition) -> C
 fn is_one_list(file: [u8]) -> Bool { meaning.read(without_mark(file)) is some(:list(_)) }
 
 pub fn digest(file: [u8]) -> Text { codec.hex(sha256.sha256(file)) }
-
-// YAML may be compared in another format, as it is with `--format lines`. But there a star
-// shows nothing without an anchor, since it may begin a pattern such as *.log.
-fn may_have_aliases(format: Format, working: [u8], broken: [u8]) -> Bool {
-  if format is :yaml { return working.has('*') or broken.has('*') }
-  found = Set.of(anchors.marks_in(working) + anchors.marks_in(broken))
-  found.any(mark => mark is :anchor(name) and found.has(:alias(name)))
-}
 
 // Returns true if no changes give the working file, and all of them the broken one, byte for byte.
 fn Comparison.spans(self, working: [u8], broken: [u8]) -> Bool {

@@ -1,9 +1,9 @@
 // Cuts a YAML file into its documents. The markers between them are their leads.
-import ./anchors { marker_of }
 import ./edition { Edition }
 import ./meaning
 import ./outline { Block, Entry, Line, join_lines, skip_comments }
 import ./yaml { comment_marks }
+import ./yaml_scanner { logical_lines, marker_of }
 
 const marker = "---"
 
@@ -35,7 +35,7 @@ fn version_of(file: Block) -> List<u8>? {
 fn is_version(line: Line) -> Bool { line.text.starts_with("%YAML ") }
 
 pub fn read_all(source: [u8], edition: Edition) -> Block? {
-  lines = anchors.logical_lines(source)
+  lines = logical_lines(source)
   var file = Block { kind: :documents }, at = 0
   for (start, end) in find_documents(lines) {
     file.entries.push(try read_document(lines[at..start], lines[start..end], edition))
