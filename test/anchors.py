@@ -5,13 +5,12 @@ The built program, $PROGRAM, has to tie just the differences that those call for
 the aliases that have no anchor above them.
 """
 import itertools
-import json
 import os
 import random
 import re
 import sys
 
-from screens import first_screen, parts_of, screen_of_trial
+from pairs import Hunt
 
 try:
     import yaml
@@ -155,29 +154,24 @@ def check_pair(folder):
     texts = [start + text for start, text in zip(starts, random_texts())]
     if texts[0] == texts[1]:
         return
-    for path, text in zip(["good", "bad"], texts):
-        with open(path, "w", newline=rng.choice(["\n", "\r\n"])) as file:
-            file.write(text)
 
-    arguments = ["good", "bad", "trial", "--hunt", folder] + ["--format", "lines"] * by_lines
-    first_screen(arguments)
-    with open(f"{folder}/hunt.json") as file:
-        hunt = json.load(file)
-    assert hunt["format"] == ("lines" if by_lines else "yaml"), texts
-    if hunt["format"] == "yaml":
-        assert hunt["leaders"] == expected_leaders(texts, parts_of(arguments, hunt)), (texts, hunt)
+    ended = [text.replace("\n", rng.choice(["\n", "\r\n"])) for text in texts]
+    hunt = Hunt(ended, folder, ["--format", "lines"] * by_lines)
+    assert hunt.saved["format"] == ("lines" if by_lines else "yaml"), texts
+    if not by_lines:
+        assert hunt.saved["leaders"] == expected_leaders(texts, hunt.parts()), (texts, hunt.saved)
 
     # With the groups separated, any set of changes can come up.
-    hunt["leaders"] = list(range(len(hunt["differences"])))
+    hunt.saved["leaders"] = list(range(len(hunt.saved["differences"])))
     for _ in range(TRIALS):
-        chosen = [at for at in range(len(hunt["differences"])) if rng.random() < 0.5]
-        warning = re.search("no anchor[^\x1b]*", screen_of_trial(arguments, folder, hunt, chosen).decode())
+        _, screen = hunt.put_up_random_trial(rng)
+        warning = re.search("no anchor[^\x1b]*", screen)
         with open("trial") as file:
             trial = file.read()
         try:
             list(yaml.parse(trial))
         except yaml.YAMLError:
-            assert hunt["format"] == "lines", (texts, trial)  # Only a mixture of lines may not be YAML.
+            assert by_lines, (texts, trial)  # Only a mixture of lines may not be YAML.
             continue
         lost = lost_aliases(trial)
         assert set(re.findall(r"\*([\w-]+)", warning[0]) if warning else []) == lost, (trial, warning, lost)

@@ -10,7 +10,7 @@ import random
 import sys
 
 from model import Documents, key_of, mixtures
-from screens import first_screen, parts_of, screen_of_trial
+from pairs import Hunt
 
 try:
     import yaml
@@ -129,24 +129,17 @@ def check_pair(kind, folder):
     texts = [text_of(kind, tree, step), text_of(kind, edited(tree), step)]
     if texts[0] == texts[1]:
         return 0, False
-    for path, text in zip(["good", "bad"], texts):
-        with open(path, "w", newline="") as file:
-            file.write(text)
 
-    arguments = ["good", "bad", "trial", "--hunt", folder]
-    first_screen(arguments)
-    with open(f"{folder}/hunt.json") as file:
-        hunt = json.load(file)
-
+    hunt = Hunt(texts, folder)
     is_single = len(load(kind, "good")) == len(load(kind, "bad")) == 1
     working, broken = (load(kind, path)[0] if is_single else load(kind, path) for path in ["good", "bad"])
-    parts = parts_of(arguments, hunt)
+    parts = hunt.parts()
     differences = sorted(name for names in parts for name in names if name != "(layout)")
     stretched = [name for names in parts if len(names) > 1 for name in names]
     warnings = 0
     for _ in range(TRIALS):
-        chosen = [at for at in range(len(hunt["differences"])) if rng.random() < 0.5]
-        has_warning = b"together" in screen_of_trial(arguments, folder, hunt, chosen)
+        chosen, screen = hunt.put_up_random_trial(rng)
+        has_warning = "together" in screen
         names = [name for at in chosen for name in parts[at]]
         allowed = mixtures(working, broken, names, stretched=stretched)
         wanted = [[value] if is_single else value for found, value in allowed if sorted(found) == differences]

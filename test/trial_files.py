@@ -11,7 +11,7 @@ import random
 import sys
 
 from model import mixtures
-from screens import first_screen, parts_of, screen_of_trial
+from pairs import Hunt
 
 try:
     import tomllib
@@ -113,21 +113,14 @@ def check_pair(kind, folder):
     texts = [random_file(kind), random_file(kind)]
     if texts[0] == texts[1]:
         return 0, False
-    for path, text in zip(["good", "bad"], texts):
-        with open(path, "w", newline="") as file:
-            file.write(text)
 
-    arguments = ["good", "bad", "trial", "--hunt", folder, "--format", kind.replace("toml", "ini")]
-    first_screen(arguments)
-    with open(f"{folder}/hunt.json") as file:
-        hunt = json.load(file)
-
-    parts = parts_of(arguments, hunt)
+    hunt = Hunt(texts, folder, ["--format", kind.replace("toml", "ini")])
+    parts = hunt.parts()
     differences = set().union(*parts) - {"(layout)"}
     warnings = 0
     for _ in range(TRIALS):
-        chosen = [at for at in range(len(hunt["differences"])) if rng.random() < 0.5]
-        has_warning = b"together" in screen_of_trial(arguments, folder, hunt, chosen)
+        chosen, screen = hunt.put_up_random_trial(rng)
+        has_warning = "together" in screen
         names = [name for at in chosen for name in parts[at]]
         allowed = mixtures(parse(kind, "good"), parse(kind, "bad"), names, whole=differences)
         wanted, found = [value for named, value in allowed if named == differences], parse(kind, "trial")
