@@ -3,16 +3,14 @@ import json
 import re
 from pathlib import Path
 
-from program import Run, report
+from program import Run, report, write_pair
 
 
 class Hunt:
     """A new hunt on the files good and bad, whose trial file is trial. `saved` is its hunt.json."""
 
     def __init__(self, texts, folder, options=()):
-        for name, text in zip(["good", "bad"], texts, strict=True):
-            Path(name).write_bytes(text.encode())
-
+        write_pair(*texts)
         self.arguments = ["good", "bad", "trial", "--hunt", folder, *options]
         self.file = Path(folder, "hunt.json")
         self.first_screen()

@@ -5,10 +5,28 @@ import pty
 import select
 import struct
 import subprocess
+import tempfile
 import termios
 import time
+from pathlib import Path
 
 PROGRAM = os.environ["PROGRAM"]
+
+
+def in_empty_folder(check, *arguments):
+    """Calls the check in a folder of its own, so that it can't rely on another's files."""
+    start = os.getcwd()
+    with tempfile.TemporaryDirectory(dir=start) as folder:
+        os.chdir(folder)
+        try:
+            check(*arguments)
+        finally:
+            os.chdir(start)
+
+
+def write_pair(working, broken):
+    Path("good").write_bytes(working.encode())
+    Path("bad").write_bytes(broken.encode())
 
 
 def command(*arguments):
