@@ -10,7 +10,12 @@ import ./template { Node, Side, Version }
 pub data Findings { differences: List<Difference> = [], unchanged: List<Text> = [] }
 
 // Each outline comes with the text that it was cut from.
-pub fn merge_files(working: [u8], ours: Block, broken: [u8], theirs: Block) -> (Node, Findings) {
+pub fn merge_files(
+  working: [u8],
+  take ours: Block,
+  broken: [u8],
+  take theirs: Block,
+) -> (Node, Findings) {
   var found = Findings {}
   root = if ours.mixes_with(theirs) {
     found.merge_blocks("", Version.of_section(ours), ours, Version.of_section(theirs), theirs)
