@@ -1,7 +1,8 @@
 // A hunt from end to end, and the command line. The other scenes are in scenes/, by subject.
 import server/scenarios { CommandResult, read_file, run_command, wait, write_file }
 import ./scenes/steps {
-  broken, launch, press, quit, refusal, saved_answer_count, screen, trial, with_files, working,
+  broken, fixed_without, launch, press, quit, refusal, run_fix, saved_answer_count, screen, trial,
+  with_files, with_pair, working,
 }
 
 with scenarios
@@ -18,6 +19,26 @@ test "a hunt runs from the first trial to a minimal result" {
     expect program.terminal_output().contains("trial 2  works  without c")
     expect read_file("good") == working and read_file("bad") == broken
     expect run_command("good bad trial --report").stdout.contains("trial 4  fails  3-4")
+  })
+}
+
+test "the example in README.md runs as shown" {
+  good = "port=80\ncert=a.pem\nkey=a.key\ntimeout=30\n"
+  with_pair(good, "port=81\ncert=b.pem\nkey=b.key\ntimeout=0\n", () => {
+    program = launch("--together cert,key")
+    press(program, "fwwf")
+    quit(program)
+    expect program.terminal_output().replace("\r", "").ends_with("""
+      Minimal: it fails with 1 change, and works with any one group removed.
+
+        4  timeout  30 → 0
+
+        trial 4  fails  with just this set
+        trial 2  works  without timeout
+
+      """)
+    expect run_fix() == fixed_without("1 change", "Trial 3 had that file: works.")
+    expect read_file("fixed") == "port=81\ncert=b.pem\nkey=b.key\ntimeout=30\n"
   })
 }
 

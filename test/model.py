@@ -1,4 +1,4 @@
-"""A slow, plain model of the rules for lists and documents in NOTES.md, on values that Python has loaded."""
+"""A slow, plain model of the rules for lists and documents in README.md and NOTES.md, on values that Python has loaded."""
 import itertools
 import re
 
