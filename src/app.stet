@@ -83,6 +83,11 @@ pub fn App.answer(edit self, verdict: Verdict) {
     given == verdict and last Desk.is_trial_file_intact returned true
   }
 
+  // By then, the folder and the trial file's links have been checked too.
+  claim before Desk.answer(_, _) {
+    Places.check_folder returned _ and Places.check_trial_file returned _
+  }
+
   claim @desk.hunt.is_answer_to(old @desk.hunt, verdict)
     or (@desk.hunt == old @desk.hunt
       and (was_stopped() or not Desk.is_trial_file_intact returned true))
